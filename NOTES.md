@@ -1,0 +1,62 @@
+# Notes
+
+## Open questions
+- **What if only one person offers to share?** The brief says that being left alone costs no extra,
+  and also that the sharers cover the empty bed. With one sharer, both can't be true. Today they pay
+  for the whole room, the city's screen warns of that, and it doesn't use up their lucky turn.
+  Should the company pay half instead?
+- **Does "had it least" count cities or nights?** Today it counts cities, and nights break a tie.
+
+## Rules that must always hold
+Money
+- Everyone who offered to share in a city pays the same nightly amount, to within a cent.
+- A private room costs its guest the room's whole price, and no sharer pays more than that.
+- A sharer who is left alone never pays more than one who has a roommate.
+- A city's charges add up to exactly what its rooms cost.
+- Nobody pays for privacy unless they asked for it, and nobody who asked for it is given a roommate.
+- Nobody is in two rooms in one city, so nobody is charged twice.
+- A city that's on the bills doesn't change, and can't be deleted, until a manager reopens it.
+- A payment is never edited or erased. One that was a mistake is marked void, and stays in view.
+
+The lucky room
+- It's suggested for whichever of that city's sharers has had it least.
+
+Choices
+- Only a performer can make their own choice. A manager can't make it for them.
+- Nobody's choice changes once the manager has locked that city, and a lock can't be undone.
+- A city is locked with just the choices that people had made.
+
+Who may see and do what
+- Nobody gets in without an invitation.
+- **Everyone in the company** sees the cities, their prices, each person's choice, the rooming lists
+  and the line for the lucky room.
+- **A performer** makes their own choices. They see their own bill, payments and roommate request,
+  and nobody else's.
+- **A company manager** invites performers, says who is touring, adds and locks cities, enters rooms,
+  bills cities and records payments. They see every bill and request. They may be in the cast too.
+- **An admin** is a manager who can also give out roles.
+
+## Other rules that a user would notice
+- A server holds one tour, and its money is in US dollars.
+- A performer may also say that they don't need a bed in a city.
+- Someone who hasn't answered for a city gets their usual choice, which starts as sharing.
+- Choices stay open until the lock, even if the city's dates have passed. A city whose dates have
+  passed can be added, to catch up on a tour that has begun.
+- A city has one room price, and everyone in a room pays for all of its nights. If the price or the
+  rooms change partway through, enter the city twice.
+- A room holds one or two people. Only those in a room are charged, whatever they had chosen. Anyone
+  who is given a bed without having asked for privacy counts as a sharer, as does a late arrival to
+  the cast.
+- The lucky room is only a suggestion. A manager may give it to someone else, or leave several
+  sharers alone, and then all the empty beds are spread across the sharers.
+- A lucky turn counts as soon as that city's rooms are saved. Among those who have had equally few
+  turns, the first in line has had the fewest lucky nights, then has waited longest, and then comes
+  first by name.
+- Suggested rooms pair those who asked for each other, and then those who shared in the city before.
+- Cents that don't divide evenly go one each to the sharers at the top of the rooming list, with
+  those who have a roommate first.
+- A running bill counts only the cities that a manager has billed. The others show as estimates.
+- A manager can correct a city's price or dates until it's billed, even after the lock. Each city
+  lists what managers have done to it.
+- Someone who leaves the tour keeps their bill and their lucky turns, and any room that they have in
+  a locked city.
