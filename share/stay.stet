@@ -1,0 +1,17 @@
+// Where and when the company stays, and what a room costs there.
+import time
+import ./money { Price }
+
+pub type CityName = Text
+  where not it.is_blank() and it.char_count() <= 60, "Enter a city of up to 60 characters."
+
+pub type HotelName = Text where it.char_count() <= 100, "Keep the hotel to 100 characters."
+pub type Nights = Int where 1 <= it <= 365, "Enter from 1 to 365 nights."
+pub type Day = time.Date where 2000 <= it.year <= 2999, "Check the year of that date."
+
+// `price` is for one room for one night, however many sleep in it.
+pub data Stay { city: CityName, hotel: HotelName, check_in: Day, nights: Nights, price: Price }
+
+pub fn Stay.check_out(self) -> time.Date {
+  @check_in.plus_days(@nights) else panic("a stay ends long before the year 9999")
+}
