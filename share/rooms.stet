@@ -1,0 +1,62 @@
+// Who sleeps where. People go by their account's id.
+
+pub type RoomNumber = Text where it.char_count() <= 12, "Keep a room's number to 12 characters."
+
+// There's no way to write an empty room, or one with three people in it.
+pub type Guests =
+  | private_room(Text)  // They asked for privacy.
+  | pair(Text, Text)
+  | odd_bed(Text)  // They offered to share, and have the room to themselves.
+
+// `number` is the one on the hotel's door, and is blank until that's known.
+pub data Room { number: RoomNumber, guests: Guests }
+
+pub table Guests.ids(self) -> List<Text> {
+  :private_room(id) or :odd_bed(id) => [id]
+  :pair(first, second) => [first, second]
+}
+
+pub type Bed = private_room | shared | odd_bed
+
+// How many beds of this kind the person has in these rooms. Only claims use it.
+pub spec fn bed_count(list: [Room], person: Text, bed: Bed) -> Int {
+  list.sum(room => match room.guests {
+    :private_room(id) => one_if(bed == :private_room and id == person)
+    :pair(first, second) =>
+      one_if(bed == :shared and first == person) + one_if(bed == :shared and second == person)
+    :odd_bed(id) => one_if(bed == :odd_bed and id == person)
+  })
+}
+
+spec fn one_if(is_true: Bool) -> Int { if is_true { 1 } else { 0 } }
+
+pub data Sleepers { private: List<Text> = [], paired: List<Text> = [], alone: List<Text> = [] }
+
+// Groups people by their kind of bed, and keeps them in the order of their rooms.
+pub fn sleepers(list: [Room]) -> Sleepers {
+  claim are_sleepers_of(result, list)
+
+  var found = Sleepers {}
+  for at, room in list {
+    invariant are_sleepers_of(found, list[..at])
+    match room.guests {
+      :private_room(id) => found.private.push(id)
+      :pair(first, second) => {
+        found.paired.push(first)
+        found.paired.push(second)
+      }
+      :odd_bed(id) => found.alone.push(id)
+    }
+  }
+
+  found
+}
+
+spec fn are_sleepers_of(found: Sleepers, list: [Room]) -> Bool {
+  2 * list.size == 2 * found.private.size + found.paired.size + 2 * found.alone.size
+    and every person: Text {
+      found.private.count(it => it == person) == bed_count(list, person, :private_room)
+        and found.paired.count(it => it == person) == bed_count(list, person, :shared)
+        and found.alone.count(it => it == person) == bed_count(list, person, :odd_bed)
+    }
+}
