@@ -13,7 +13,7 @@ pub data Room { number: RoomNumber, guests: Guests }
 
 pub table Guests.ids(self) -> List<Text> {
   :private_room(id) or :odd_bed(id) => [id]
-  :pair(first, second) => [first, second]
+  :pair(first, second)              => [first, second]
 }
 
 pub type Bed = private_room | shared | odd_bed
@@ -28,7 +28,9 @@ pub spec fn bed_count(list: [Room], person: Text, bed: Bed) -> Int {
   })
 }
 
-spec fn one_if(is_true: Bool) -> Int { if is_true { 1 } else { 0 } }
+spec fn one_if(is_true: Bool) -> Int {
+  if is_true { 1 } else { 0 }
+}
 
 pub data Sleepers { private: List<Text> = [], paired: List<Text> = [], alone: List<Text> = [] }
 
@@ -39,6 +41,7 @@ pub fn sleepers(list: [Room]) -> Sleepers {
   var found = Sleepers {}
   for at, room in list {
     invariant are_sleepers_of(found, list[..at])
+
     match room.guests {
       :private_room(id) => found.private.push(id)
       :pair(first, second) => {

@@ -6,6 +6,9 @@
 :root { --font-heading: "Iowan Old Style", "Palatino Linotype", Palatino, Georgia, "Liberation Serif", serif }
 
 .me > a { display: flex; align-items: center; gap: .5rem; min-width: 0; color: inherit; text-decoration: none }
+.person { display: inline-flex; align-items: center; gap: .55rem; min-width: 0 }
+.person .name { font-weight: 500; overflow-wrap: anywhere }
+.capitalized { text-transform: capitalize }
 .field-pair { display: grid; grid-template-columns: 3fr 2fr; gap: 1rem }
 
 /* Signing in */

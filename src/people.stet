@@ -1,9 +1,10 @@
-// What staff and admins do to other people's accounts. Each can change those of a lower rank, and
-// admins can also demote or disable each other. Nobody can change their own, so an admin is always
-// left.
+// What managers and admins do to other people's accounts. Each can change those of a lower rank,
+// and admins can also demote or disable each other. Nobody can change their own, so an admin is
+// always left.
 //
 // Nothing here sets a password or an address, since whoever can do that can sign in as anyone, and
 // read what's private to them. People choose their own passwords, by a link that's mailed to them.
+import fields
 import server/backend { After, Staff, Tx }
 import server/members
 import server/password_reset
@@ -33,8 +34,11 @@ pub data Person {
   role: Role,
   is_invited: Bool,
   is_disabled: Bool,
+  is_touring: Bool,
   may_change: Bool,
 }
+
+pub Person is fields.Fields
 
 export query list(staff: Staff) -> List<Person> {
   database.members().list().items.map(member => Person {
@@ -44,6 +48,7 @@ export query list(staff: Staff) -> List<Person> {
     role: roles.with_rank(member.role),
     is_invited: member.invited,
     is_disabled: member.disabled,
+    is_touring: database.state().is_touring(member.id),
     may_change: member.role < staff.role
       or (member.role == staff.role and staff.role >= Role.admin.rank() and member.id != staff.id),
   })
@@ -65,13 +70,15 @@ Invitation is backend.Change {
     member = password_reset.invite(edit tx, @email, members.as_staff(staff), database)
     members.set_role(edit tx, member.id, @role.rank(), members.as_staff(staff), database)
     db.names.put(member.id, @name)
+    if @role is :performer { db.cast.put(member.id, true) }
   }
 }
 
-// Removes someone who hasn't accepted, which ends their link and frees their address.
+// Removes someone who hasn't accepted, which ends their link and frees their address. Their name
+// is kept, since they may already be in a rooming list or have a bill.
 export mutation withdraw(staff: Staff, edit db: State, edit tx: Tx, id: Text) {
   members.withdraw_invitation(edit tx, id, members.as_staff(staff), database)
-  db.names.remove(id)
+  db.cast.remove(id)
 }
 
 export mutation set_role(staff: Staff, edit _db: State, edit tx: Tx, id: Text, role: Role) {
@@ -79,16 +86,17 @@ export mutation set_role(staff: Staff, edit _db: State, edit tx: Tx, id: Text, r
   members.set_role(edit tx, id, role.rank(), members.as_staff(staff), database)
 }
 
-// For someone who has left. They're signed out and can't sign in, and their rows stay.
+// For someone who has left. They're signed out and taken off the tour, and their bill stays.
 export mutation set_disabled(
   staff: Staff,
-  edit _db: State,
+  edit db: State,
   edit tx: Tx,
   id: Text,
   is_disabled: Bool,
 ) {
   if is_disabled {
     members.disable(edit tx, id, members.as_staff(staff), database)
+    db.cast.remove(id)
   } else {
     members.enable(edit tx, id, members.as_staff(staff), database)
   }

@@ -15,6 +15,7 @@ pub data City { stay: Stay }
 pub type State {
   // By user id. Show these to others, and not email addresses.
   pub names: store.Table<Text, UserName> = store.Table(),
+  pub cast: store.Table<Text, Bool> = store.Table(),    // whether they're on tour, by user id
   pub cities: store.Table<Text, City> = store.Table(),  // by id
 }
 
@@ -40,14 +41,17 @@ pub State is saved_state.Stored {
   // saved. `stet prove` shows that no mutation can break one that has a `proved require`.
   fn rules(before: State, after: State, edit tx: saved_state.Tx) {
     // A new table won't compile until it's listed here.
-    State { names, cities } = after
+    State { names, cast, cities } = after
     is_manager = tx.role >= Role.manager.rank()
 
     only_own_name = names.all_changes(before.names, (member_id, _, _) => member_id == tx.user_id)
     tx.guard_rule("only a manager can set someone else's name", only_own_name or is_manager)
 
     by_manager = cities.all_changes(before.cities, (_, _, _) => is_manager)
-    kept_by_manager = tx.keeps_rule("only a manager can change a city", by_manager)
+      and cast.all_changes(before.cast, (_, _, _) => is_manager)
+    kept_by_manager = tx.keeps_rule("only a manager can change the cast or a city", by_manager)
     proved require kept_by_manager
   }
 }
+
+pub fn State.is_touring(self, id: Str) -> Bool { @cast.get(id) == true }

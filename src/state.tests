@@ -23,7 +23,8 @@ test "only a manager can set someone else's name" {
   expect is_allowed("bo", :manager, db => db.names.put("ann", "Ann"))
 }
 
-test "only a manager can change a city" {
+test "only a manager can change the cast or a city" {
+  expect not is_allowed("ann", :performer, db => db.cast.put("ann", false))
   expect is_allowed("max", :manager, db => db.cities.remove("open"))
   expect not is_allowed("ann", :performer, db => db.cities.remove("open"))
   expect not is_allowed("ann", :performer, db => db.cities.put("new", City {
