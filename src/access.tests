@@ -1,7 +1,11 @@
+import calls { Seen }
 import server/access_test { Customer }
 import server/scenarios { anonymous }
 import server/two_worlds
 import ./account { joined, signed_in }
+import ./choices
+import ./cities
+import ./company { stay_in }
 import ./main { play }
 import ./people { invited }
 
@@ -13,7 +17,8 @@ test "each route keeps users apart" with scenarios {
   access_test.run(play, set_up_users, [
     :shared("/_calls/account/join"),
     :shared("/_calls/reset/*"),
-    :shared("/_calls/cities/list"),
+    :shared("/_calls/tour/*"),
+    :shared_input("/_calls/choices/choose", "city_id"),  // The whole cast plays the same cities.
   ])
 }
 
@@ -46,10 +51,12 @@ fn set_up_users(name: Str) -> Customer {
   expect signed_out.post("/_calls/sign_out", "").status() == 204
   ((clerk, _), (leaver, leaver_id)) =
     (invited("clerk-{name}", :manager), invited("left-{name}", :manager))
+  city_id = admin.send(Server.cities.add(stay_in("Omaha")))
+  user.send(Server.choices.choose(city_id, Seen.of(stay_in("Omaha")), :private_room))
   Customer {
     people: [user],
     staff: [copy admin, copy clerk],  // They may see every user's data.
-    staff_only: ["/_calls/people/*", "/_calls/cast/set_touring", "/_calls/cities/add"],
+    staff_only: ["/_calls/people/*", "/_calls/cast/set_touring", "/_calls/cities/*"],
     refused: [(signed_out, "/_calls/account/my_name"), (clerk, only_for_admins)],
     leavers: [(leaver, admin.new_call(Server.people.set_disabled(leaver_id, true)))],
   }

@@ -3,6 +3,7 @@ import server/scenarios { anonymous, kill, start }
 import ./account { joined, signed_in }
 import ./company { stay_in }
 import ./main { play }
+import ./tour
 
 with scenarios
 
@@ -43,7 +44,7 @@ test "cities are listed by date, and last through a restart" {
     _ = manager.send(Server.cities.add(stay_in("Tulsa", "2027-01-15")))
     kill()
     start([])
-    expect manager.send(Server.cities.list()).map(it => it.stay.city) == ["Tulsa", "Austin"]
+    expect manager.send(Server.tour.cities()).map(it => it.stay.city) == ["Tulsa", "Austin"]
   })
 }
 
@@ -52,6 +53,6 @@ test "a performer can't add a city, and a stranger can't see the tour" with test
     ann = joined("ann")
     expect not ann.open_tab("/").is_visible("Add a city")
     expect ann.send(Server.cities.add(stay_in("Reno"))) fails e and e.kind is :forbidden
-    expect anonymous().send(Server.cities.list()) fails e and e.kind is :signed_out
+    expect anonymous().send(Server.tour.cities()) fails e and e.kind is :signed_out
   })
 }

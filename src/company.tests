@@ -1,7 +1,15 @@
 // Helpers that set up a company and its tour for the scenes.
+import calls { Seen }
 import time
+import server/scenarios { TestClient }
+import ../share/choice { Choice, Choices }
 import ../share/money { Price }
 import ../share/stay { CityName, Day, Nights, Stay }
+import ./account { signed_in }
+import ./choices
+import ./cities
+import ./people { invited }
+import ./tour { ListedCity }
 
 // A scene starts on 2027-03-01.
 pub fn day(text: Str) -> Day { time.Date.parse(text) else panic("that isn't a date") }
@@ -13,4 +21,40 @@ pub fn stay_in(
   price: Price = 100.00,
 ) -> Stay {
   Stay { city, hotel: "The Grand", check_in: day(check_in), nights, price }
+}
+
+// The admin manages the company, and isn't in the cast.
+pub type Company { pub manager: TestClient, performers: Map<Text, (TestClient, Text)> }
+
+pub fn company_of(names: [Str]) -> Company {
+  Company {
+    manager: signed_in("admin"),
+    performers: Map.of(names, name => (Text(name), invited(name))),
+  }
+}
+
+pub fn Company.as(self, name: Str) -> TestClient { copy @find(name).0 }
+pub fn Company.id(self, name: Str) -> Text { copy @find(name).1 }
+
+fn Company.find(self, name: Str) -> (TestClient, Text) {
+  @performers.get(name) else panic("they aren't in the cast")
+}
+
+pub fn Company.add(self, stay: Stay) -> Text { @manager.send(Server.cities.add(stay)) }
+
+pub fn Company.choose(self, name: Str, city_id: Str, choice: Choice) {
+  stay = listing(@as(name), city_id).stay
+  @as(name).send(Server.choices.choose(city_id, Seen.of(stay), choice))
+}
+
+pub fn Company.choices(self, city_id: Str) -> Choices {
+  @manager.send(Server.tour.city(city_id)).choices
+}
+
+pub fn Company.lock(self, city_id: Str) {
+  @manager.send(Server.cities.lock(city_id, Seen.of(@choices(city_id))))
+}
+
+pub fn listing(viewer: TestClient, city_id: Str) -> ListedCity {
+  viewer.send(Server.tour.cities()).first_where(it => it.id == city_id) else panic("not listed")
 }

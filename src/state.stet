@@ -1,8 +1,11 @@
 // What the server saves. Rows are held in memory, and each change is synced to a log on disk before
-// the reply is sent.
+// the reply is sent. rules.stet has the rules that every change follows.
+part rules
+
 import server/members
 import server/saved_state
 import server/store
+import ../share/choice { Choice, Choices }
 import ../share/stay { Stay }
 import ./roles { Role }
 
@@ -10,13 +13,18 @@ import ./roles { Role }
 pub type UserName = Text
   where not it.is_blank() and it.char_count() <= 100, "Enter a name of up to 100 characters."
 
-pub data City { stay: Stay }
+pub type Stage = open | locked | billed
+
+// `choices` is filled in by the lock. Until then, they're worked out from people's answers.
+pub data City { stay: Stay, stage: Stage = :open, choices: Choices = Map() }
 
 pub type State {
   // By user id. Show these to others, and not email addresses.
   pub names: store.Table<Text, UserName> = store.Table(),
-  pub cast: store.Table<Text, Bool> = store.Table(),    // whether they're on tour, by user id
+  pub cast: store.Table<Text, Bool> = store.Table(),  // whether they're on tour, by user id
   pub cities: store.Table<Text, City> = store.Table(),  // by id
+  pub answers: store.Table<(Text, Text), Choice> = store.Table(),  // by city id and user id
+  pub usual_choices: store.Table<Text, Choice> = store.Table(),  // by user id
 }
 
 pub State is store.Tables
@@ -32,26 +40,28 @@ pub const store_options: saved_state.Options = saved_state.Options {
   },
 }
 
-pub State is saved_state.Stored {
-  keeps_members = true
-  keeps_jobs = true
-  staff_role = Role.manager.rank()  // The lowest rank for an export that takes `Staff`.
+pub fn State.is_touring(self, id: Str) -> Bool { @cast.get(id) == true }
 
-  // This runs after every change, whichever mutation made it. If a rule is broken, nothing is
-  // saved. `stet prove` shows that no mutation can break one that has a `proved require`.
-  fn rules(before: State, after: State, edit tx: saved_state.Tx) {
-    // A new table won't compile until it's listed here.
-    State { names, cast, cities } = after
-    is_manager = tx.role >= Role.manager.rank()
+pub fn State.usual_choice(self, id: Str) -> Choice { @usual_choices.get(id) else :sharing }
 
-    only_own_name = names.all_changes(before.names, (member_id, _, _) => member_id == tx.user_id)
-    tx.guard_rule("only a manager can set someone else's name", only_own_name or is_manager)
-
-    by_manager = cities.all_changes(before.cities, (_, _, _) => is_manager)
-      and cast.all_changes(before.cast, (_, _, _) => is_manager)
-    kept_by_manager = tx.keeps_rule("only a manager can change the cast or a city", by_manager)
-    proved require kept_by_manager
+// What everyone on tour would be held to if this city were locked now.
+pub fn State.current_choices(self, city_id: Str) -> Choices {
+  // The rules and the code both call this, so only these claims would notice a mistake in it.
+  claim every id: Text { result.has(id) == (@cast.row(id) == true) }
+  claim every id, choice in result {
+    choice == (@answers.row((city_id, id)) else @usual_choices.row(id) else Choice.sharing)
   }
+
+  var choices = Choices()
+  for id in @cast.all().keys() {
+    if @is_touring(id) {
+      choices[id] = @answers.get((city_id, id)) else @usual_choice(id)
+    }
+  }
+
+  choices
 }
 
-pub fn State.is_touring(self, id: Str) -> Bool { @cast.get(id) == true }
+pub fn State.choices_in(self, city_id: Str, city: City) -> Choices {
+  if city.stage == :open { @current_choices(city_id) } else { city.choices }
+}

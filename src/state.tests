@@ -2,10 +2,21 @@
 // would notice if a rule were weakened or removed.
 import ./company { stay_in }
 
+// Ann usually pays for privacy, and Bo hasn't said.
 fn sample_state() -> State {
   var sample = State {}
+  for id in ["ann", "bo"] { sample.cast.insert(id, true) }
+  sample.usual_choices.insert("ann", :private_room)
   sample.cities.insert("open", City { stay: stay_in("Omaha") })
+  sample.cities.insert("locked", locked_with(:private_room))
   sample
+}
+
+fn locked_with(anns_choice: Choice) -> City {
+  var choices = Choices()
+  choices["ann"] = anns_choice
+  choices["bo"] = :sharing
+  City { stay: stay_in("Omaha"), stage: :locked, choices }
 }
 
 // Returns whether the rules let this user make this edit to the sample.
@@ -30,4 +41,24 @@ test "only a manager can change the cast or a city" {
   expect not is_allowed("ann", :performer, db => db.cities.put("new", City {
     stay: stay_in("Reno"),
   }))
+}
+
+test "only a performer can make their own choice" {
+  expect is_allowed("ann", :performer, db => db.answers.put(("open", "ann"), :sharing))
+  expect is_allowed("ann", :performer, db => db.usual_choices.remove("ann"))
+  expect not is_allowed("max", :admin, db => db.answers.put(("open", "ann"), :sharing))
+  expect not is_allowed("max", :admin, db => db.usual_choices.remove("ann"))
+}
+
+test "nobody answers for a city that's locked" {
+  expect not is_allowed("ann", :performer, db => db.answers.put(("locked", "ann"), :sharing))
+}
+
+test "a city is locked for good, with the choices that people made" {
+  expect is_allowed("max", :admin, db => db.cities.put("open", locked_with(:private_room)))
+  id = each("open", "locked", "new")
+  expect not is_allowed("max", :admin, db => db.cities.put(id, locked_with(:sharing)))
+
+  unlocked = City { ..locked_with(:private_room), stage: :open }
+  expect not is_allowed("max", :admin, db => db.cities.put("locked", unlocked))
 }

@@ -1,13 +1,13 @@
 // The first screen, which lists the tour's cities.
 import icons { Icon }
 import ../../src/account
-import ../../src/cities { ListedCity }
+import ../../src/tour { ListedCity }
 import ./layout { Shell }
 import ./stay_form { NewCityDialog }
 import ./words
 
 view TourScreen() at "/" in Shell {
-  live tour = await Server.cities.list()
+  live cities = await Server.tour.cities()
   live is_manager = await Server.account.is_manager()
   var is_adding = false
 
@@ -19,9 +19,9 @@ view TourScreen() at "/" in Shell {
       </button>
     }
   </header>
-  if @tour.is_empty() { <p class="empty">"No cities have been announced yet."</p> }
+  if @cities.is_empty() { <p class="empty">"No cities have been announced yet."</p> }
   <ol class="tickets">
-    for city in @tour { <Ticket city={city}/> }
+    for city in @cities { <Ticket city={city}/> }
   </ol>
   if @is_adding { <NewCityDialog on.close={@is_adding = false}/> }
 }
