@@ -88,3 +88,10 @@ fn charge_each(people: [Text], bed: Bed, cents: Int, odd_cents: Int = 0) -> List
 
   charged
 }
+
+// The most that each of this many sharers pays for a night, if they're paired up as far as can be.
+pub fn sharing_estimate(price: Price, sharer_count: Int) -> Usd {
+  require sharer_count > 0
+
+  Usd.units((price.units * sharer_count.ceil_div(2)).ceil_div(sharer_count))
+}

@@ -31,3 +31,10 @@ test "a city may have one sharer, no sharers or nobody at all" {
   expect nightly(99.99, [:private_room("bo")]) == ["bo 99.99"]
   expect nightly(99.99, []).is_empty()
 }
+
+test "an estimate is the highest of the sharers' charges" (price: Price) {
+  sharer_count = each(1..=7)
+  var list = List.filled(sharer_count / 2, Room { number: "", guests: :pair("a", "b") })
+  if sharer_count % 2 == 1 { list.push(Room { number: "", guests: :odd_bed("c") }) }
+  expect charges(price, list).map(it => it.nightly).max() == sharing_estimate(price, sharer_count)
+}

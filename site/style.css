@@ -3,8 +3,14 @@
 /* The build works out the page's colors from this one, which is the red of a house curtain. */
 @palette { color: #9b1c3a; gray: warm }
 
-:root { --font-heading: "Iowan Old Style", "Palatino Linotype", Palatino, Georgia, "Liberation Serif", serif }
+:root {
+  --font-heading: "Iowan Old Style", "Palatino Linotype", Palatino, Georgia, "Liberation Serif", serif;
+  --font-size: 15px;
+  --curtain: #5e1024;
+  --marquee: #f3c969;
+}
 
+.tickets { display: grid; gap: .75rem; margin: 0; padding: 0; list-style: none }
 .me > a { display: flex; align-items: center; gap: .5rem; min-width: 0; color: inherit; text-decoration: none }
 .person { display: inline-flex; align-items: center; gap: .55rem; min-width: 0 }
 .person .name { font-weight: 500; overflow-wrap: anywhere }

@@ -51,6 +51,7 @@ fn set_up_users(name: Str) -> Customer {
   expect signed_out.post("/_calls/sign_out", "").status() == 204
   ((clerk, _), (leaver, leaver_id)) =
     (invited("clerk-{name}", :manager), invited("left-{name}", :manager))
+  admin.send(Server.people.invite("new-{name}", "new-{name}@example.com", :performer))
   city_id = admin.send(Server.cities.add(stay_in("Omaha")))
   user.send(Server.choices.choose(city_id, Seen.of(stay_in("Omaha")), :private_room))
   Customer {

@@ -1,4 +1,5 @@
 import tasks
+import test_tabs { css }
 import server/scenarios { anonymous }
 import ./company { company_of, listing, stay_in }
 import ./main { play }
@@ -84,5 +85,49 @@ test "only those on tour choose, and only a manager locks" {
     expect company.as("ann")
         .send(Server.cities.lock(denver, Seen.of(company.choices(denver)))) fails e
       and e.kind is :forbidden
+  })
+}
+
+// ## Through the page
+
+test "a performer sees what each choice would cost, and makes one" with test_tabs {
+  play(() => {
+    company = company_of(["ann", "bo", "cy"])
+    denver = company.add(stay_in("Denver"))
+    tab = company.as("ann").open_tab("/")
+    expect tab.texts(css(".picker small")) == ["about $66.67", "$100.00", "no charge"]
+    expect tab.has_text(css(".ticket"), "You haven't answered")
+
+    // Going back to sharing would make three sharers again, so its price stays.
+    tab.click(css(".picker button", showing: "Private"))
+    expect tab.texts(css(".picker [aria-pressed=true] b")) == ["Private"]
+    expect tab.texts(css(".picker small"))[0] == "about $66.67"
+    expect company.as("bo").open_tab("/").texts(css(".picker small"))[0] == "about $50.00"
+    expect company.choices(denver).get(company.id("ann")) == :private_room
+  })
+}
+
+test "a performer whose screen is behind is told that the city has been locked" with test_tabs {
+  play(() => {
+    company = company_of(["ann"])
+    denver = company.add(stay_in("Denver"))
+    tab = company.as("ann").open_tab("/")
+    tab.set_network(:late_request(2s))
+    tab.click(css(".picker button", showing: "Private"))
+    company.lock(denver)
+    test_tabs.wait(10s)
+    expect tab.is_visible("Denver is locked, so choices there can't be changed.")
+    expect tab.count(css(".picker")) == 0 and tab.texts(css(".outcome b")) == ["Share"]
+  })
+}
+
+test "a usual choice is set on the account screen" with test_tabs {
+  play(() => {
+    company = company_of(["ann"])
+    _ = company.add(stay_in("Denver"))
+    tab = company.as("ann").open_tab("/account")
+    tab.click("Private")
+    tab.click("Tour")
+    expect tab.texts(css(".picker [aria-pressed=true] b")) == ["Private"]
   })
 }

@@ -18,7 +18,7 @@ fn fill_in_city(tab: BrowserTab, price: Str) {
 test "a manager adds a city once, even if the reply is lost" with test_tabs {
   play(() => {
     tab = signed_in("admin").open_tab("/")
-    expect tab.is_visible("No cities have been announced yet.")
+    expect tab.is_visible("Add the tour's first city, and invite the cast from People.")
     fill_in_city(tab, "189.50")
     tab.set_network(:lost_reply(1))
     tab.click("Add to the tour")
@@ -54,5 +54,20 @@ test "a performer can't add a city, and a stranger can't see the tour" with test
     expect not ann.open_tab("/").is_visible("Add a city")
     expect ann.send(Server.cities.add(stay_in("Reno"))) fails e and e.kind is :forbidden
     expect anonymous().send(Server.tour.cities()) fails e and e.kind is :signed_out
+  })
+}
+
+test "a city counts as played once the company has checked out" with test_tabs {
+  play(() => {
+    manager = signed_in("admin")
+    for (city, check_in) in [
+      ("Reno", "2027-01-05"), ("Tulsa", "2027-02-25"), ("Austin", "2027-02-26"),
+    ] {
+      _ = manager.send(Server.cities.add(stay_in(city, check_in)))
+    }
+
+    tab = manager.open_tab("/")
+    expect tab.texts(css("[aria-label='On the road'] h3")) == ["Austin"]
+    expect tab.texts(css("[aria-label='Already played'] h3")) == ["Tulsa", "Reno"]
   })
 }

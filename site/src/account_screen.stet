@@ -1,12 +1,44 @@
-// A user's own account.
+// A user's own account, and what they'd like when they haven't said otherwise.
+import ../../share/choice { Choice }
 import ../../src/account
+import ../../src/choices
 import ./layout { Field, Shell }
+import ./words
 
 view AccountScreen() at "/account" in Shell {
-  var is_changed = false
+  live usual = await Server.choices.usual()
 
   <title>"Your account"</title>
   <h1>"Your account"</h1>
+  <div class="columns">
+    <section>
+      <h2>"Your rooms"</h2>
+      <UsualChoice usual={@usual}/>
+    </section>
+    <section>
+      <h2>"Your password"</h2>
+      <PasswordForm/>
+    </section>
+  </div>
+}
+
+view UsualChoice(usual: Choice) {
+  <div class="card stack">
+    <b>"Your usual choice"</b>
+    <div class="segmented" role="group" aria-label="Your usual choice">
+      for option in Choice.all key option {
+        <button aria-pressed={option == usual} on.click={await Server.choices.set_usual(option)}>
+          {words.choice_name(option)}
+        </button>
+      }
+    </div>
+    <p class="muted">"You get this in any city that's locked before you've answered."</p>
+  </div>
+}
+
+view PasswordForm() {
+  var is_changed = false
+
   <form
     class="card"
     on.submit={

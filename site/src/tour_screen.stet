@@ -2,13 +2,16 @@
 import icons { Icon }
 import ../../src/account
 import ../../src/tour { ListedCity }
+import ./calendar
 import ./layout { Shell }
 import ./stay_form { NewCityDialog }
-import ./words
+import ./ticket { Ticket }
 
 view TourScreen() at "/" in Shell {
   live cities = await Server.tour.cities()
   live is_manager = await Server.account.is_manager()
+  live ahead = @cities.filter(city => city.stay.check_out() >= calendar.today)
+  live played = @cities.filter(city => city.stay.check_out() < calendar.today).reversed()
   var is_adding = false
 
   <header>
@@ -19,19 +22,26 @@ view TourScreen() at "/" in Shell {
       </button>
     }
   </header>
-  if @cities.is_empty() { <p class="empty">"No cities have been announced yet."</p> }
-  <ol class="tickets">
-    for city in @cities { <Ticket city={city}/> }
-  </ol>
+  if @cities.is_empty() {
+    <p class="empty">
+      if @is_manager {
+        "Add the tour's first city, and invite the cast from People."
+      } else {
+        "No cities have been announced yet."
+      }
+    </p>
+  }
+  <Tickets title="On the road" cities={@ahead}/>
+  <Tickets title="Already played" cities={@played}/>
   if @is_adding { <NewCityDialog on.close={@is_adding = false}/> }
 }
 
-view Ticket(city: ListedCity) {
-  live stay = city.stay
-
-  <li class="ticket">
-    <h3>{@stay.city}</h3>
-    <p class="when">"{words.dates(@stay)} · {words.nights(@stay.nights)}"</p>
-    <p class="where">"{words.dollars(@stay.price)} a room"</p>
-  </li>
+view Tickets(title: Str, cities: List<ListedCity>) {
+  if cities.is_empty() { return }
+  <section aria-label={title}>
+    <h2>{title}</h2>
+    <ol class="tickets">
+      for city in cities { <Ticket city={city}/> }
+    </ol>
+  </section>
 }

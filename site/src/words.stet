@@ -1,5 +1,6 @@
 // How the screens write amounts and dates.
 import locale
+import ../../share/choice { Choice }
 import ../../share/money { Usd }
 import ../../share/stay { Stay }
 
@@ -9,4 +10,15 @@ pub fn nights(count: Int) -> Text { count.with_noun("night", "nights") }
 
 pub fn dates(stay: Stay) -> Text {
   "{locale.date(stay.check_in, :month_and_day)} – {locale.date(stay.check_out())}"
+}
+
+pub fn hotel_and_price(stay: Stay) -> Text {
+  price = "{dollars(stay.price)} a room"
+  if stay.hotel.is_blank() { price } else { "{stay.hotel} · {price}" }
+}
+
+pub table choice_name(chosen: Choice) -> Str {
+  :sharing      => "Share"
+  :private_room => "Private"
+  :no_bed       => "No bed"
 }
