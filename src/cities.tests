@@ -1,7 +1,7 @@
 import test_tabs { BrowserTab, css }
 import server/scenarios { anonymous, kill, start }
 import ./account { joined, signed_in }
-import ./company { stay_in }
+import ./company { company_of, listing, stay_in }
 import ./main { play }
 import ./tour
 
@@ -69,5 +69,79 @@ test "a city counts as played once the company has checked out" with test_tabs {
     tab = manager.open_tab("/")
     expect tab.texts(css("[aria-label='On the road'] h3")) == ["Austin"]
     expect tab.texts(css("[aria-label='Already played'] h3")) == ["Tulsa", "Reno"]
+  })
+}
+
+test "a manager sees who asked for what, and locks the city" with test_tabs {
+  play(() => {
+    company = company_of(["cy", "bo", "ann"])
+    denver = company.add(stay_in("Denver"))
+    company.choose("bo", denver, :private_room)
+    tab = company.manager.open_tab("/")
+    tab.click("Denver")
+    expect tab.texts(css("[aria-label=Share] .name")) == ["ann", "cy"]
+    expect tab.texts(css("[aria-label=Private] .name")) == ["bo"]
+
+    tab.click("Lock choices")
+    expect tab.has_text(css("dialog"), "2 sharing and 1 private. 2 who didn't answer")
+    tab.click("Lock")
+    expect tab.is_visible("Locked") and not tab.is_visible("Lock choices")
+    expect tab.texts(css(".history div")) == ["Admin locked the choices", "Admin added the city"]
+  })
+}
+
+test "a lock is refused if a choice changes while the manager is being asked" with test_tabs {
+  play(() => {
+    company = company_of(["ann"])
+    denver = company.add(stay_in("Denver"))
+    tab = company.manager.open_tab("/cities/{denver}")
+    tab.click("Lock choices")
+    company.choose("ann", denver, :private_room)
+    test_tabs.wait(15s)
+    tab.click("Lock")
+    expect tab.has_text(css("body"), "Someone's choice has just changed.")
+    expect listing(company.manager, denver).stage == :open
+  })
+}
+
+test "a corrected price shows in the history, and a city can be deleted" with test_tabs {
+  play(() => {
+    company = company_of(["ann"])
+    denver = company.add(stay_in("Denver"))
+    company.choose("ann", denver, :private_room)
+    (tab, anns_tab) =
+      (company.manager.open_tab("/cities/{denver}"), company.as("ann").open_tab("/cities/{denver}"))
+    expect not anns_tab.is_visible("More for Denver") and not anns_tab.is_visible("Lock choices")
+
+    tab.click("More for Denver")
+    tab.click("Edit price or dates")
+    tab.type("Room price per night ($)", "120")
+    tab.click("Save")
+    test_tabs.wait(15s)
+    expect anns_tab.has_text(css("hgroup"), "$120.00 a room")
+    expect anns_tab.texts(css(".history div"))[0]
+      == "Admin edited it. It was Denver, Mar 9 – Mar 12, 2027, The Grand · $100.00 a room"
+
+    tab.click("More for Denver")
+    tab.click("Delete this city")
+    tab.click("Delete")
+    test_tabs.wait(15s)
+    expect tab.address() == "/" and tab.count(css(".ticket")) == 0
+    expect anns_tab.is_visible("That city isn't on the tour any more.")
+  })
+}
+
+test "one manager's edit doesn't overwrite another's" {
+  play(() => {
+    company = company_of([])
+    stay = stay_in("Denver")
+    denver = company.add(stay)
+    _ = company.manager.send(Server.cities.update(denver, Edit.of(stay, Stay {
+      ..stay,
+      nights: 4,
+    })))
+
+    stale = Server.cities.update(denver, Edit.of(stay, Stay { ..stay, nights: 5 }))
+    expect company.manager.send(stale) fails e and e.code == "changed_elsewhere"
   })
 }

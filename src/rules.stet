@@ -20,13 +20,17 @@ pub State is saved_state.Stored {
     kept_by_manager = tx.keeps_rule("only a manager can change the cast or a city", by_manager)
     proved require kept_by_manager
 
+    // Answers are also removed along with their city.
     own_choices = usual_choices.all_changes(before.usual_choices, (id, _, _) => id == tx.user_id)
-      and answers.all_changes(before.answers, (key, _, _) => key.1 == tx.user_id)
+      and answers.all_changes(before.answers, (key, _, answer) => {
+        key.1 == tx.user_id or (answer is none and not cities.has(key.0))
+      })
+
     kept_own_choices = tx.keeps_rule("only a performer can make their own choice", own_choices)
     proved require kept_own_choices
 
-    in_time = answers.all_changes(before.answers, (key, _, _) => {
-      before.cities.get(key.0)?.stage == :open
+    in_time = answers.all_changes(before.answers, (key, _, answer) => {
+      before.cities.get(key.0)?.stage == :open or (answer is none and not cities.has(key.0))
     })
 
     kept_in_time = tx.keeps_rule("nobody answers for a city that's locked", in_time)

@@ -16,7 +16,16 @@ pub type UserName = Text
 pub type Stage = open | locked | billed
 
 // `choices` is filled in by the lock. Until then, they're worked out from people's answers.
-pub data City { stay: Stay, stage: Stage = :open, choices: Choices = Map() }
+pub data City {
+  stay: Stay,
+  stage: Stage = :open,
+  choices: Choices = Map(),
+  history: List<Event> = [],
+}
+
+// Something that a manager did to a city.
+pub data Event { deed: Deed, by: Text, at: Moment }
+pub type Deed = added | edited(was: Stay) | locked
 
 pub type State {
   // By user id. Show these to others, and not email addresses.

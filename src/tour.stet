@@ -21,7 +21,11 @@ pub data CityPage {
   choices: Choices,
   unanswered: List<Text>,  // Those who get their usual choice, since they haven't answered.
   names: Map<Text, Text>,  // by id
+  history: List<ShownEvent>,
 }
+
+pub type Deed = state.Deed
+pub data ShownEvent { deed: Deed, by: Text, at: Moment }
 
 export query cities(user: User, db: State) -> List<ListedCity> {
   access.tour(db).map(((id, city)) => listed(db, user, id, city))
@@ -35,6 +39,11 @@ export query city(user: User, db: State, id: Text) -> CityPage {
     choices,
     unanswered: choices.keys().filter(person => not db.answers.has((id, person))),
     names: Map.of(choices.keys(), person => (person, account.name_of(db, person))),
+    history: found.history.map(event => ShownEvent {
+      deed: event.deed,
+      by: account.name_of(db, event.by),
+      at: event.at,
+    }),
   }
 }
 

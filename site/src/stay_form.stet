@@ -3,6 +3,7 @@ import editing { Draft }
 import widgets/dialog
 import ../../share/stay { Stay }
 import ../../src/cities
+import ../../src/tour { ListedCity }
 import ./layout { Field }
 
 pub view NewCityDialog(on.close) {
@@ -22,6 +23,28 @@ pub view NewCityDialog(on.close) {
       <footer>
         <button type="button" on.click={on.close()}>"Cancel"</button>
         <button class="primary">"Add to the tour"</button>
+      </footer>
+    </form>
+  </dialog.Dialog>
+}
+
+pub view EditCityDialog(city: ListedCity, on.close) {
+  var draft = Draft.of(city.stay)
+
+  <dialog.Dialog aria-label="Edit {city.stay.city}" on.close={on.close()}>
+    <h2>"Edit {city.stay.city}"</h2>
+    <form
+      edits={edit @draft}
+      key={city.id}
+      on.submit={
+        await Server.cities.update(city.id, form)
+        on.close()
+      }
+    >
+      <StayFields stay={edit @draft}/>
+      <footer>
+        <button type="button" on.click={on.close()}>"Cancel"</button>
+        <button class="primary">"Save"</button>
       </footer>
     </form>
   </dialog.Dialog>

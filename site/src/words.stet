@@ -22,3 +22,5 @@ pub table choice_name(chosen: Choice) -> Str {
   :private_room => "Private"
   :no_bed       => "No bed"
 }
+
+pub fn name(names: Map<Text, Text>, id: Str) -> Text { names.get(id) else "Someone" }

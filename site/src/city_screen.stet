@@ -1,0 +1,59 @@
+// One city: who asked for what, and what a manager can do next.
+import ../../share/choice { Choice }
+import ../../src/account
+import ../../src/tour { CityPage }
+import ./choice_picker { ChoiceIcon, ChoicePicker }
+import ./city_actions { CityActions }
+import ./city_history { CityHistory }
+import ./layout { PersonName, Shell }
+import ./ticket { StageBadge }
+import ./words
+
+view CityScreen(id: Text) at "/cities/{id}" in Shell {
+  live page = await Server.tour.city(id)
+  live is_manager = await Server.account.is_manager()
+  live city = @page.city
+  live stay = @city.stay
+
+  <title>{@stay.city}</title>
+  <header>
+    <hgroup>
+      <div class="row"><h1>{@stay.city}</h1><StageBadge city={@city}/></div>
+      <p>"{words.dates(@stay)} · {words.nights(@stay.nights)} · {words.hotel_and_price(@stay)}"</p>
+    </hgroup>
+    if @is_manager { <CityActions page={@page}/> }
+  </header>
+  if @city.stage == :open and @city.my_choice is not none {
+    <section class="my-choice">
+      <h2>"Your bed, per night"</h2>
+      <ChoicePicker city={@city}/>
+    </section>
+  }
+  <section>
+    <h2>"Who asked for what"</h2>
+    <div class="choice-groups">
+      for choice in Choice.all key choice { <ChoiceGroup page={@page} choice={choice}/> }
+    </div>
+  </section>
+  <CityHistory events={@page.history}/>
+}
+
+view ChoiceGroup(page: CityPage, choice: Choice) {
+  live ids = page.choices.keys().filter(id => page.choices.get(id) == choice)
+
+  <div class="card stack" aria-label={words.choice_name(choice)} role="group">
+    <h3 class="row">
+      <ChoiceIcon choice={choice}/>{words.choice_name(choice)}
+      <span class="badge end">"{@ids.size}"</span>
+    </h3>
+    if @ids.is_empty() { <p class="muted">"Nobody"</p> }
+    <ul class="names">
+      for id in @ids.sorted_by(id => words.name(page.names, id)) key id {
+        <li class="row">
+          <PersonName name={words.name(page.names, id)}/>
+          if page.unanswered.has(id) { <small class="muted end">"no answer"</small> }
+        </li>
+      }
+    </ul>
+  </div>
+}
