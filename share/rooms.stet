@@ -16,6 +16,13 @@ pub table Guests.ids(self) -> List<Text> {
   :pair(first, second)              => [first, second]
 }
 
+pub fn everyone(list: [Room]) -> List<Text> { list.flat_map(room => room.guests.ids()) }
+
+pub fn has_nobody_twice(list: [Room]) -> Bool {
+  ids = everyone(list)
+  Set.of(ids).size == ids.size
+}
+
 pub type Bed = private_room | shared | odd_bed
 
 // How many beds of this kind the person has in these rooms. Only claims use it.

@@ -31,3 +31,13 @@ pub fn city_to_choose_in(db: State, user_id: Str, id: Str) -> City {
 
   found
 }
+
+// Rooms are entered once the choices are final.
+pub fn city_to_room(db: State, id: Str) -> City {
+  found = city(db, id)
+  if found.stage == :open {
+    fail calls.invalid("Lock {found.stay.city} first, so that nobody's choice can change.")
+  }
+
+  found
+}

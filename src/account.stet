@@ -11,6 +11,10 @@ pub type UserName = state.UserName
 
 pub fn name_of(db: State, user_id: Str) -> Text { db.names.get(user_id) else "" }
 
+pub fn names_of(db: State, ids: [Text]) -> Map<Text, Text> {
+  Map.of(ids, id => (id, name_of(db, id)))
+}
+
 export query my_name(user: User, db: State) -> Text { name_of(db, user.id) }
 
 export query is_manager(user: User) -> Bool { access.is_manager(user) }

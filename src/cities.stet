@@ -4,11 +4,11 @@ import server/backend { Staff, Tx }
 import ../share/choice { Choices }
 import ../share/stay { Stay }
 import ./access
-import ./state { City, Deed, Event, Stage, State }
+import ./state { City, Stage, State }
 
 export mutation add(_manager: Staff, edit db: State, edit tx: Tx, stay: Stay) -> Text {
   id = tx.new_id()
-  db.cities.insert(id, noting(City { stay }, :added, tx))
+  db.cities.insert(id, City { stay }.noting(:added, tx))
   id
 }
 
@@ -22,7 +22,7 @@ export mutation update(
   city = access.city(db, id)
   stay = change.over(city.stay)
   if stay != city.stay {
-    db.cities.put(id, noting(City { ..city, stay }, :edited(city.stay), tx))
+    db.cities.put(id, City { ..city, stay }.noting(:edited(city.stay), tx))
   }
 
   stay
@@ -42,11 +42,5 @@ export mutation lock(_manager: Staff, edit db: State, edit tx: Tx, id: Text, see
   if city.stage != :open { fail calls.invalid("{city.stay.city} is already locked.") }
   choices = db.current_choices(id)
   seen.check_unchanged(choices, "Someone's choice has just changed. Look again before you lock.")
-  db.cities.put(id, noting(City { ..city, stage: :locked, choices }, :locked, tx))
-}
-
-// Adds a line to the city's history.
-fn noting(take city: City, deed: Deed, tx: Tx) -> City {
-  city.history.push(Event { deed, by: tx.user_id, at: tx.now })
-  city
+  db.cities.put(id, City { ..city, stage: :locked, choices }.noting(:locked, tx))
 }

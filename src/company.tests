@@ -4,11 +4,13 @@ import time
 import server/scenarios { TestClient }
 import ../share/choice { Choice, Choices }
 import ../share/money { Price }
+import ../share/plan { Entry }
 import ../share/stay { CityName, Day, Nights, Stay }
 import ./account { signed_in }
 import ./choices
 import ./cities
 import ./people { invited }
+import ./rooming
 import ./tour { ListedCity }
 
 // A scene starts on 2027-03-01.
@@ -53,6 +55,18 @@ pub fn Company.choices(self, city_id: Str) -> Choices {
 
 pub fn Company.lock(self, city_id: Str) {
   @manager.send(Server.cities.lock(city_id, Seen.of(@choices(city_id))))
+}
+
+// Each text has the names of those in one room, as in "ann bo". Rooms are numbered from 101.
+pub fn Company.room(self, city_id: Str, rooms: [Str]) {
+  var entries = List<Entry>()
+  for at, names in rooms {
+    people = names.split(' ').list().map(name => @id(name))
+    entries.push(Entry { number: "{101 + at}", people })
+  }
+
+  saved = @manager.send(Server.tour.city(city_id)).rooms
+  @manager.send(Server.rooming.save(city_id, Seen.of(saved), entries))
 }
 
 pub fn listing(viewer: TestClient, city_id: Str) -> ListedCity {

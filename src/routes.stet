@@ -8,6 +8,7 @@ import ./choices
 import ./cities
 import ./people
 import ./reset
+import ./rooming
 import ./state { database }
 import ./tour
 
@@ -26,6 +27,7 @@ pub fn add(edit router: backend.Router) {
   cities.add_routes(edit router)
   people.add_routes(edit router)
   reset.add_routes(edit router)
+  rooming.add_routes(edit router)
   tour.add_routes(edit router)
   backend.add_sign_out(edit router, database)
   router.background(() => account_mail.send_codes(database))

@@ -6,6 +6,9 @@ import server/members
 import server/saved_state
 import server/store
 import ../share/choice { Choice, Choices }
+import ../share/plan
+import ../share/rooms { Room }
+import ../share/split { Charge }
 import ../share/stay { Stay }
 import ./roles { Role }
 
@@ -20,12 +23,27 @@ pub data City {
   stay: Stay,
   stage: Stage = :open,
   choices: Choices = Map(),
+  rooms: List<Room> = [],
   history: List<Event> = [],
+} where are_billable(@rooms, @choices)
+
+// Nobody is charged twice, and people pay for privacy just if they asked for it.
+fn are_billable(list: [Room], choices: Choices) -> Bool {
+  rooms.has_nobody_twice(list) and list.all(room => plan.honors(room.guests, choices))
+}
+
+// Charges aren't saved, so they can't disagree with the rooms or the price.
+pub fn City.charges(self) -> List<Charge> { split.charges(@stay.price, @rooms) }
+
+// Returns the city with one more line in its history.
+pub fn City.noting(take self, deed: Deed, tx: saved_state.Tx) -> City {
+  @history.push(Event { deed, by: tx.user_id, at: tx.now })
+  self
 }
 
 // Something that a manager did to a city.
 pub data Event { deed: Deed, by: Text, at: Moment }
-pub type Deed = added | edited(was: Stay) | locked
+pub type Deed = added | edited(was: Stay) | locked | saved_rooms
 
 pub type State {
   // By user id. Show these to others, and not email addresses.
@@ -51,6 +69,8 @@ pub const store_options: saved_state.Options = saved_state.Options {
 
 pub fn State.is_touring(self, id: Str) -> Bool { @cast.get(id) == true }
 
+pub fn State.touring(self) -> List<Text> { @cast.all().keys().filter(id => @is_touring(id)) }
+
 pub fn State.usual_choice(self, id: Str) -> Choice { @usual_choices.get(id) else :sharing }
 
 // What everyone on tour would be held to if this city were locked now.
@@ -73,4 +93,14 @@ pub fn State.current_choices(self, city_id: Str) -> Choices {
 
 pub fn State.choices_in(self, city_id: Str, city: City) -> Choices {
   if city.stage == :open { @current_choices(city_id) } else { city.choices }
+}
+
+// Those who were on tour at the lock, those who are now, and anyone else who has a room already.
+pub fn State.possible_guests(self, city: City) -> List<Text> {
+  var ids = city.choices.keys()
+  for id in @touring() + rooms.everyone(city.rooms) {
+    if not ids.has(id) { ids.push(id) }
+  }
+
+  ids
 }

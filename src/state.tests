@@ -62,3 +62,16 @@ test "a city is locked for good, with the choices that people made" {
   unlocked = City { ..locked_with(:private_room), stage: :open }
   expect not is_allowed("max", :admin, db => db.cities.put("locked", unlocked))
 }
+
+test "a city can't hold rooms that charge someone twice, or against their choice" {
+  choices = locked_with(:private_room).choices
+  expect are_billable(rooms_of([:private_room("ann"), :odd_bed("bo")]), choices)
+  expect not are_billable(rooms_of([:private_room("bo")]), choices)
+  expect not are_billable(rooms_of([:odd_bed("ann")]), choices)
+  expect not are_billable(rooms_of([:pair("bo", "ann")]), choices)
+  expect not are_billable(rooms_of([:pair("bo", "cy"), :odd_bed("bo")]), choices)
+}
+
+fn rooms_of(guests: [rooms.Guests]) -> List<Room> {
+  guests.map(it => Room { number: "", guests: it })
+}

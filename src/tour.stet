@@ -1,6 +1,8 @@
 // The tour as the whole company sees it.
 import server/backend { User }
 import ../share/choice { Choice, Choices }
+import ../share/money { Usd }
+import ../share/rooms { Room }
 import ../share/stay { Stay }
 import ./access
 import ./account
@@ -14,12 +16,17 @@ pub data ListedCity {
   private_count: Int,
   my_choice: Choice?,  // This is none for someone who isn't traveling there.
   have_answered: Bool,
+  has_rooms: Bool,
+  my_bed: MyBed?,
 }
+
+pub data MyBed { room_number: Text, roommate: Text?, kind: rooms.Bed, nightly: Usd }
 
 pub data CityPage {
   city: ListedCity,
   choices: Choices,
   unanswered: List<Text>,  // Those who get their usual choice, since they haven't answered.
+  rooms: List<Room>,
   names: Map<Text, Text>,  // by id
   history: List<ShownEvent>,
 }
@@ -38,7 +45,8 @@ export query city(user: User, db: State, id: Text) -> CityPage {
     city: listed(db, user, id, found),
     choices,
     unanswered: choices.keys().filter(person => not db.answers.has((id, person))),
-    names: Map.of(choices.keys(), person => (person, account.name_of(db, person))),
+    rooms: found.rooms,
+    names: account.names_of(db, choices.keys() + rooms.everyone(found.rooms)),
     history: found.history.map(event => ShownEvent {
       deed: event.deed,
       by: account.name_of(db, event.by),
@@ -57,5 +65,15 @@ fn listed(db: State, user: User, id: Str, city: City) -> ListedCity {
     private_count: choices.count((_, choice) => choice == :private_room),
     my_choice: choices.get(user.id),
     have_answered: db.answers.has((id, user.id)),
+    has_rooms: not city.rooms.is_empty(),
+    my_bed: bed_of(db, city, user.id),
   }
+}
+
+fn bed_of(db: State, city: City, id: Str) -> MyBed? {
+  room = try city.rooms.first_where(it => it.guests.ids().has(id))
+  charge = city.charges().first_where(it => it.id == id) else panic("everyone in a room is charged")
+  roommate =
+    room.guests.ids().first_where(other => other != id).map(other => account.name_of(db, other))
+  MyBed { room_number: room.number, roommate, kind: charge.bed, nightly: charge.nightly }
 }

@@ -22,5 +22,6 @@ fn describe(deed: Deed) -> Text {
     :added => "added the city"
     :edited(was) => "edited it. It was {was.city}, {words.dates(was)}, {words.hotel_and_price(was)}"
     :locked => "locked the choices"
+    :saved_rooms => "saved the rooms"
   }
 }
