@@ -23,6 +23,12 @@ pub fn has_nobody_twice(list: [Room]) -> Bool {
   Set.of(ids).size == ids.size
 }
 
+// An odd bed is only lucky if some sharers are paired. Otherwise its guest pays for the whole room.
+pub fn is_lucky(list: [Room], id: Str) -> Bool {
+  list.any(room => room.guests is :odd_bed(guest) and guest == id)
+    and list.any(room => room.guests is :pair(_, _))
+}
+
 pub type Bed = private_room | shared | odd_bed
 
 // How many beds of this kind the person has in these rooms. Only claims use it.

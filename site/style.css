@@ -17,6 +17,13 @@
 .capitalized { text-transform: capitalize }
 .field-pair { display: grid; grid-template-columns: 3fr 2fr; gap: 1rem }
 
+/* Rooms, as they're shown and as they're entered */
+.rooms { display: grid; grid-template-columns: repeat(auto-fill, minmax(15rem, 1fr)); gap: .75rem; margin: 0; padding: 0; list-style: none }
+.room { display: grid; gap: .4rem; align-content: start; padding: .7rem; border: 1px solid var(--border); border-radius: .75rem; background: var(--card) }
+.room.lucky { border-color: var(--marquee); background: var(--warning-soft); box-shadow: 0 0 0 1px var(--marquee) }
+.door { display: flex; align-items: center; justify-content: space-between; gap: .5rem; min-height: 1.75rem }
+.badge.gold { background: var(--marquee); color: #442b00 }
+
 /* Signing in */
 .sign-in { width: 100%; max-width: 24rem; margin-inline: auto }
 .signed-out { visibility: hidden }

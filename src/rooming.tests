@@ -1,4 +1,5 @@
 import calls { Seen }
+import test_tabs { css }
 import server/scenarios
 import ./company { company_of, listing, stay_in }
 import ./main { play }
@@ -68,5 +69,52 @@ test "only those in rooms are charged, and a late arrival counts as a sharer" {
     expect listing(company.as("bo"), denver).my_bed?.nightly == 66.67
     expect listing(di, denver).my_bed?.nightly == 66.66
     expect listing(company.as("cy"), denver).my_bed is none
+  })
+}
+
+// ## Through the page
+
+test "a city shows each room, each charge and the sums behind them" with test_tabs {
+  play(() => {
+    company = company_of(["ann", "bo", "cy", "di"])
+    denver = company.add(stay_in("Denver", nights: 4, price: 130.00))
+    company.choose("di", denver, :private_room)
+    company.lock(denver)
+    company.room(denver, ["cy", "ann bo", "di"])
+
+    // Three sharers divide two rooms, which cost $260.00.
+    tab = company.as("ann").open_tab("/")
+    expect tab.texts(css(".outcome > *"))
+      == ["Sharing with bo · Room 102", "$86.67 a night, $346.68 in all"]
+    tab.click("Denver")
+    expect tab.has_text(css(".my-bed"), "You pay $86.67 a night, which is $346.68 for the stay.")
+    expect tab.texts(css(".room .name")) == ["cy", "ann", "bo", "di"]
+    expect tab.texts(css(".room .nightly")) == ["$86.66", "$86.67", "$86.67", "$130.00"]
+    expect tab.texts(css(".room .badge")) == ["Lucky room", "Private"]
+    expect tab.texts(css(".split-summary dd")) == [
+      "$86.66–86.67",
+      "2 rooms among 3 sharers, with 1 empty bed",
+      "$130.00",
+      "1 room",
+      "$1,560.00",
+      "3 rooms for 4 nights",
+    ]
+  })
+}
+
+test "an only sharer is warned, and their room isn't called lucky" with test_tabs {
+  play(() => {
+    company = company_of(["ann", "bo"])
+    denver = company.add(stay_in("Denver"))
+    company.choose("bo", denver, :no_bed)
+    tab = company.as("ann").open_tab("/cities/{denver}")
+    expect tab.has_text(css(".alert.warning"), "With only one sharer")
+
+    company.lock(denver)
+    company.room(denver, ["ann"])
+    tab.reload()
+    expect tab.has_text(css(".alert.warning"), "With only one sharer")
+    expect tab.texts(css(".room .nightly")) == ["$100.00"] and not tab.is_visible("Lucky room")
+    expect company.as("bo").open_tab("/").texts(css(".outcome b")) == ["Not at the hotel"]
   })
 }

@@ -1,4 +1,4 @@
-// One city: who asked for what, and what a manager can do next.
+// One city: who asked for what, who sleeps where, and what a manager can do next.
 import ../../share/choice { Choice }
 import ../../src/account
 import ../../src/tour { CityPage }
@@ -6,6 +6,8 @@ import ./choice_picker { ChoiceIcon, ChoicePicker }
 import ./city_actions { CityActions }
 import ./city_history { CityHistory }
 import ./layout { PersonName, Shell }
+import ./room_cards { RoomCards }
+import ./split_summary { LoneSharerWarning, SplitSummary }
 import ./ticket { StageBadge }
 import ./words
 
@@ -29,12 +31,29 @@ view CityScreen(id: Text) at "/cities/{id}" in Shell {
       <ChoicePicker city={@city}/>
     </section>
   }
-  <section>
-    <h2>"Who asked for what"</h2>
-    <div class="choice-groups">
-      for choice in Choice.all key choice { <ChoiceGroup page={@page} choice={choice}/> }
-    </div>
-  </section>
+  if @city.my_bed is some(bed) {
+    <p class="alert primary my-bed">
+      <span>
+        <b>"{words.bed(bed.kind, bed.roommate)}. "</b>
+        "You pay {words.dollars(bed.nightly)} a night, which is {words.dollars(bed.nightly * @stay.nights)} for the stay."
+      </span>
+    </p>
+  }
+  if @city.has_rooms {
+    <SplitSummary price={@stay.price} nights={@stay.nights} list={@page.rooms}/>
+    <section>
+      <h2>"Who sleeps where"</h2>
+      <RoomCards price={@stay.price} list={@page.rooms} names={@page.names}/>
+    </section>
+  } else {
+    <section>
+      <h2>"Who asked for what"</h2>
+      if @city.sharer_count == 1 { <LoneSharerWarning/> }
+      <div class="choice-groups">
+        for choice in Choice.all key choice { <ChoiceGroup page={@page} choice={choice}/> }
+      </div>
+    </section>
+  }
   <CityHistory events={@page.history}/>
 }
 

@@ -38,12 +38,25 @@ pub view Ticket(city: ListedCity) {
   </li>
 }
 
+// Says where the viewer sleeps, or else how far the city has got.
 view Outcome(city: ListedCity) {
   <p class="outcome">
-    if city.my_choice is some(choice) {
-      <b>{words.choice_name(choice)}</b>
+    if city.my_bed is some(bed) {
+      <b>
+        {words.bed(bed.kind, bed.roommate)}
+        if bed.room_number != "" { " · {words.room_name(bed.room_number)}" }
+      </b>
+      <span class="muted">
+        "{words.dollars(bed.nightly)} a night, {words.dollars(bed.nightly * city.stay.nights)} in all"
+      </span>
+    } else if city.my_choice is some(choice) {
+      if city.has_rooms or choice == :no_bed {
+        <b>"Not at the hotel"</b><span class="muted">"No charge"</span>
+      } else {
+        <b>{words.choice_name(choice)}</b><span class="muted">"Rooms to come"</span>
+      }
     } else {
-      <b>"{city.sharer_count} sharing, {city.private_count} private"</b>
+      <b>"{city.sharer_count} chose to share, {city.private_count} private"</b>
     }
   </p>
 }

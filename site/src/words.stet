@@ -2,6 +2,7 @@
 import locale
 import ../../share/choice { Choice }
 import ../../share/money { Usd }
+import ../../share/rooms { Bed }
 import ../../share/stay { Stay }
 
 pub fn dollars(amount: Usd) -> Text { locale.money(amount, "USD") }
@@ -24,3 +25,15 @@ pub table choice_name(chosen: Choice) -> Str {
 }
 
 pub fn name(names: Map<Text, Text>, id: Str) -> Text { names.get(id) else "Someone" }
+
+pub fn room_name(number: Str) -> Text {
+  if number == "" { "Room" } else { "Room {number}" }
+}
+
+pub fn bed(kind: Bed, roommate: Text?) -> Text {
+  match kind {
+    :private_room => "Private room"
+    :shared => "Sharing with {roommate else "someone"}"
+    :odd_bed => "The odd bed out"
+  }
+}
