@@ -24,6 +24,15 @@
 .door { display: flex; align-items: center; justify-content: space-between; gap: .5rem; min-height: 1.75rem }
 .badge.gold { background: var(--marquee); color: #442b00 }
 
+.lucky-note { display: flex; align-items: center; gap: .6rem; padding: .65rem .9rem; border-radius: .6rem; background: var(--warning-soft) }
+.lucky-note > svg { flex: none; color: var(--warning) }
+
+/* A sign whose dotted outline is its ring of bulbs */
+.marquee { display: grid; justify-items: center; gap: .35rem; padding: 2.25rem 2rem; border-radius: 1rem; outline: 5px dotted var(--marquee); outline-offset: -16px; background: radial-gradient(ellipse at 50% 0, #8d1c3a, var(--curtain) 75%); color: #fff; text-align: center }
+.marquee > :is(h1, h2) { font-size: clamp(1.8rem, 5vw, 2.75rem); color: inherit }
+.marquee > p { display: flex; align-items: center; gap: .6rem; color: var(--marquee); font-size: .8rem; font-weight: 600; letter-spacing: .16em; text-transform: uppercase }
+.marquee > small { color: #f5dfe4; font-size: .9rem }
+
 /* Signing in */
 .sign-in { width: 100%; max-width: 24rem; margin-inline: auto }
 .signed-out { visibility: hidden }

@@ -22,6 +22,7 @@ test "each route keeps users apart" with scenarios {
     :shared("/_calls/account/join"),
     :shared("/_calls/reset/*"),
     :shared("/_calls/tour/*"),
+    :shared("/_calls/luck/line"),
     :shared_input("/_calls/choices/choose", "city_id"),  // The whole cast plays the same cities.
   ])
 }

@@ -114,7 +114,7 @@ test "an only sharer is warned, and their room isn't called lucky" with test_tab
     company.room(denver, ["ann"])
     tab.reload()
     expect tab.has_text(css(".alert.warning"), "With only one sharer")
-    expect tab.texts(css(".room .nightly")) == ["$100.00"] and not tab.is_visible("Lucky room")
+    expect tab.texts(css(".room .nightly")) == ["$100.00"] and tab.count(css(".room .badge")) == 0
     expect company.as("bo").open_tab("/").texts(css(".outcome b")) == ["Not at the hotel"]
   })
 }

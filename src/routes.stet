@@ -6,6 +6,7 @@ import ./account_mail
 import ./cast
 import ./choices
 import ./cities
+import ./luck
 import ./people
 import ./reset
 import ./rooming
@@ -25,6 +26,7 @@ pub fn add(edit router: backend.Router) {
   cast.add_routes(edit router)
   choices.add_routes(edit router)
   cities.add_routes(edit router)
+  luck.add_routes(edit router)
   people.add_routes(edit router)
   reset.add_routes(edit router)
   rooming.add_routes(edit router)

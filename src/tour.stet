@@ -6,6 +6,7 @@ import ../share/rooms { Room }
 import ../share/stay { Stay }
 import ./access
 import ./account
+import ./luck
 import ./state { City, State }
 
 pub data ListedCity {
@@ -26,6 +27,7 @@ pub data CityPage {
   city: ListedCity,
   choices: Choices,
   unanswered: List<Text>,  // Those who get their usual choice, since they haven't answered.
+  lucky_next: Text?,       // The id of whoever is suggested for the lucky room, if there is one.
   rooms: List<Room>,
   names: Map<Text, Text>,  // by id
   history: List<ShownEvent>,
@@ -41,10 +43,12 @@ export query cities(user: User, db: State) -> List<ListedCity> {
 export query city(user: User, db: State, id: Text) -> CityPage {
   found = access.city(db, id)
   choices = db.choices_in(id, found)
+  sharers = choices.keys().filter(person => choices.get(person) == :sharing)
   CityPage {
     city: listed(db, user, id, found),
     choices,
     unanswered: choices.keys().filter(person => not db.answers.has((id, person))),
+    lucky_next: luck.suggest(db, sharers, luck.other_cities(db, id)),
     rooms: found.rooms,
     names: account.names_of(db, choices.keys() + rooms.everyone(found.rooms)),
     history: found.history.map(event => ShownEvent {

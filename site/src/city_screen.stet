@@ -1,4 +1,5 @@
 // One city: who asked for what, who sleeps where, and what a manager can do next.
+import icons { Icon }
 import ../../share/choice { Choice }
 import ../../src/account
 import ../../src/tour { CityPage }
@@ -48,13 +49,32 @@ view CityScreen(id: Text) at "/cities/{id}" in Shell {
   } else {
     <section>
       <h2>"Who asked for what"</h2>
-      if @city.sharer_count == 1 { <LoneSharerWarning/> }
+      <Forecast page={@page}/>
       <div class="choice-groups">
         for choice in Choice.all key choice { <ChoiceGroup page={@page} choice={choice}/> }
       </div>
     </section>
   }
   <CityHistory events={@page.history}/>
+}
+
+view Forecast(page: CityPage) {
+  live count = page.city.sharer_count
+
+  if @count == 1 {
+    <LoneSharerWarning/>
+  } else if page.lucky_next is some(id) {
+    <p class="forecast lucky-note">
+      <Icon name={icons.star}/>
+      <span>
+        "{@count} sharers, so there's a lucky room. It's "
+        <b>{words.name(page.names, id)}</b>
+        "'s turn."
+      </span>
+    </p>
+  } else if @count > 0 {
+    <p class="forecast muted">"{@count} sharers, so everyone has a roommate."</p>
+  }
 }
 
 view ChoiceGroup(page: CityPage, choice: Choice) {

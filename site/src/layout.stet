@@ -39,6 +39,9 @@ pub view Shell(children: view()) in Layout {
         <a href="/" aria-current={if @section is "" | "cities" { "page" }}>
           <Icon name={icons.route}/>"Tour"
         </a>
+        <a href="/lucky" aria-current={if @section == "lucky" { "page" }}>
+          <Icon name={icons.star}/>"Lucky room"
+        </a>
         if @is_manager {
           <a href="/people" aria-current={if @section == "people" { "page" }}>
             <Icon name={icons.users}/>"People"

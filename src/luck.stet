@@ -1,0 +1,80 @@
+// Who has had the lucky room, and whose turn is next. It's all counted from the rooming lists, so
+// correcting one corrects the line too.
+import time
+import server/backend { User }
+import ../share/rooms
+import ./access
+import ./account
+import ./state { City, State }
+
+pub data Standing {
+  key id: Text,
+  name: Text,
+  turns: Int,
+  nights: Int,
+  last_turn: time.Date?,
+  cities: List<Text>,  // Where they had it.
+}
+
+// Everyone on tour, with whoever is next at the front.
+export query line(_user: User, db: State) -> List<Standing> {
+  line_up(db, db.touring(), access.tour(db).map(((_, city)) => copy city))
+}
+
+// The cities whose lucky rooms count toward this one's, which is all the others.
+pub fn other_cities(db: State, city_id: Str) -> List<City> {
+  access.tour(db).filter(((id, _)) => id != city_id).map(((_, city)) => copy city)
+}
+
+// Who should get the lucky room among these sharers, if they can't all be paired.
+pub fn suggest(db: State, sharers: [Text], cities: [City]) -> Text? {
+  claim (result is none) == (sharers.size % 2 == 0)
+  claim if result is some(lucky) {
+    sharers.has(lucky)
+      and every other in sharers { turns_of(lucky, cities) <= turns_of(other, cities) }
+  }
+
+  if sharers.size % 2 == 0 { return none }
+  line_up(db, sharers, cities)[0].id
+}
+
+// The number of cities in which someone had an odd bed while other sharers were paired.
+spec fn turns_of(id: Text, cities: [City]) -> Int {
+  cities.count(
+    city => (any room in city.rooms { room.guests == :odd_bed(id) })
+      and (any room in city.rooms { room.guests is :pair(_, _) })
+  )
+}
+
+pub fn line_up(db: State, ids: [Text], cities: [City]) -> List<Standing> {
+  claim result.size == ids.size
+  claim every entry in result {
+    ids.has(entry.id) and entry.turns == turns_of(entry.id, cities)
+  }
+
+  claim every id in ids {
+    any entry in result { entry.id == id }
+  }
+
+  claim every i in 0..result.size {
+    every j in i..result.size { result[i].turns <= result[j].turns }
+  }
+
+  ids
+    .map(id => standing(id, account.name_of(db, id), cities))
+    .sorted_by(it => (it.turns, it.nights, it.last_turn?.day_number() else 0, it.name[..]))
+}
+
+fn standing(id: Text, name: Text, cities: [City]) -> Standing {
+  claim result.id == id and result.turns == turns_of(id, cities)
+
+  lucky_in = cities.filter(city => rooms.is_lucky(city.rooms, id))
+  Standing {
+    id,
+    name,
+    turns: lucky_in.size,
+    nights: lucky_in.sum(city => Int(city.stay.nights)),
+    last_turn: lucky_in.map(city => city.stay.check_in).max(),
+    cities: lucky_in.map(city => Text(city.stay.city)),
+  }
+}
