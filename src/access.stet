@@ -1,13 +1,17 @@
 // Who may see what. Queries and mutations get their rows from these functions, and don't test the
 // user themselves. An export that takes `Staff` is only for managers.
 import calls
-import server/backend { User }
+import server/backend { Staff, User }
+import server/private_rows { Private }
 import ./roles { Role }
 import ./state { City, State }
 
 pub fn is_manager(user: User) -> Bool { user.role >= Role.manager.rank() }
 
-// Everyone in the company may see every city. This gives them with their ids, in the tour's order.
+// ## Cities
+// Everyone in the company may see every city.
+
+// This gives them with their ids, in the tour's order.
 pub fn tour(db: State) -> List<(Text, City)> {
   db.cities.all().to_list().sorted_by(((_, city)) => city.stay.check_in.day_number())
 }
@@ -40,4 +44,32 @@ pub fn city_to_room(db: State, id: Str) -> City {
   }
 
   found
+}
+
+// ## Private rows
+// A claim in main.stet says that these two functions are the only ways to look inside one.
+
+pub fn read_own<T>(user: User, stored: Private<T>) -> read T? {
+  from stored
+
+  claim if result is not none { stored.owner == user.id }
+
+  stored.read(private_rows.read_as(user.id))
+}
+
+// Only a manager's call is given a `Staff`.
+pub fn read_as_manager<T>(_manager: Staff, stored: Private<T>) -> read T? {
+  from stored
+
+  stored.read(private_rows.read_as(stored.owner))
+}
+
+pub fn own_request(db: State, user: User) -> Text? {
+  stored = try db.requests.get(user.id)
+  read_own(user, stored)?.wanted_id
+}
+
+pub fn request_of(db: State, manager: Staff, id: Str) -> Text? {
+  stored = try db.requests.get(id)
+  read_as_manager(manager, stored)?.wanted_id
 }

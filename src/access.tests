@@ -23,6 +23,7 @@ test "each route keeps users apart" with scenarios {
     :shared("/_calls/reset/*"),
     :shared("/_calls/tour/*"),
     :shared("/_calls/luck/line"),
+    :shared_input("/_calls/requests/set", "wanted_id"),
     :shared_input("/_calls/choices/choose", "city_id"),  // The whole cast plays the same cities.
   ])
 }

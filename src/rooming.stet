@@ -6,6 +6,13 @@ import ../share/rooms { Room }
 import ./access
 import ./account
 import ./state { City, State }
+import ./suggestion
+
+export query suggest(manager: Staff, db: State, id: Text, staying: List<Text>) -> List<Entry> {
+  city = access.city_to_room(db, id)
+  guests = db.possible_guests(city).filter(person => staying.has(person))
+  suggestion.rooms_for(db, manager, id, city, guests)
+}
 
 // `seen` is the rooming list that they began from, so two managers can't overwrite each other.
 export mutation save(

@@ -8,6 +8,7 @@ import ./choices
 import ./cities
 import ./luck
 import ./people
+import ./requests
 import ./reset
 import ./rooming
 import ./state { database }
@@ -28,6 +29,7 @@ pub fn add(edit router: backend.Router) {
   cities.add_routes(edit router)
   luck.add_routes(edit router)
   people.add_routes(edit router)
+  requests.add_routes(edit router)
   reset.add_routes(edit router)
   rooming.add_routes(edit router)
   tour.add_routes(edit router)

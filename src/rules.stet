@@ -9,7 +9,7 @@ pub State is saved_state.Stored {
 
   fn rules(before: State, after: State, edit tx: saved_state.Tx) {
     // A new table won't compile until it's listed here.
-    State { names, cast, cities, answers, usual_choices } = after
+    State { names, cast, cities, answers, usual_choices, requests } = after
     is_manager = tx.role >= Role.manager.rank()
 
     only_own_name = names.all_changes(before.names, (member_id, _, _) => member_id == tx.user_id)
@@ -22,6 +22,7 @@ pub State is saved_state.Stored {
 
     // Answers are also removed along with their city.
     own_choices = usual_choices.all_changes(before.usual_choices, (id, _, _) => id == tx.user_id)
+      and requests.all_changes(before.requests, (id, _, _) => id == tx.user_id)
       and answers.all_changes(before.answers, (key, _, answer) => {
         key.1 == tx.user_id or (answer is none and not cities.has(key.0))
       })

@@ -3,6 +3,7 @@
 part rules
 
 import server/members
+import server/private_rows { Private }
 import server/saved_state
 import server/store
 import ../share/choice { Choice, Choices }
@@ -45,6 +46,8 @@ pub fn City.noting(take self, deed: Deed, tx: saved_state.Tx) -> City {
 pub data Event { deed: Deed, by: Text, at: Moment }
 pub type Deed = added | edited(was: Stay) | locked | saved_rooms
 
+pub data Request { wanted_id: Text }
+
 pub type State {
   // By user id. Show these to others, and not email addresses.
   pub names: store.Table<Text, UserName> = store.Table(),
@@ -52,6 +55,7 @@ pub type State {
   pub cities: store.Table<Text, City> = store.Table(),  // by id
   pub answers: store.Table<(Text, Text), Choice> = store.Table(),  // by city id and user id
   pub usual_choices: store.Table<Text, Choice> = store.Table(),  // by user id
+  pub requests: store.Table<Text, Private<Request>> = store.Table(),  // by user id
 }
 
 pub State is store.Tables

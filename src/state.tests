@@ -48,6 +48,9 @@ test "only a performer can make their own choice" {
   expect is_allowed("ann", :performer, db => db.usual_choices.remove("ann"))
   expect not is_allowed("max", :admin, db => db.answers.put(("open", "ann"), :sharing))
   expect not is_allowed("max", :admin, db => db.usual_choices.remove("ann"))
+  request = Private("ann", Request { wanted_id: "bo" })
+  expect is_allowed("ann", :performer, db => db.requests.put("ann", request))
+  expect not is_allowed("bo", :admin, db => db.requests.put("ann", request))
 }
 
 test "nobody answers for a city that's locked" {

@@ -36,6 +36,14 @@ pub data CityPage {
 pub type Deed = state.Deed
 pub data ShownEvent { deed: Deed, by: Text, at: Moment }
 
+pub data Castmate { key id: Text, name: Text }
+
+// Everyone else who is on tour.
+export query castmates(user: User, db: State) -> List<Castmate> {
+  others = db.touring().filter(id => id != user.id)
+  others.map(id => Castmate { id, name: account.name_of(db, id) }).sorted_by(it => it.name[..])
+}
+
 export query cities(user: User, db: State) -> List<ListedCity> {
   access.tour(db).map(((id, city)) => listed(db, user, id, city))
 }

@@ -2,11 +2,15 @@
 import ../../share/choice { Choice }
 import ../../src/account
 import ../../src/choices
+import ../../src/requests
+import ../../src/tour { Castmate }
 import ./layout { Field, Shell }
 import ./words
 
 view AccountScreen() at "/account" in Shell {
   live usual = await Server.choices.usual()
+  live wanted_id = await Server.requests.mine()
+  live castmates = await Server.tour.castmates()
 
   <title>"Your account"</title>
   <h1>"Your account"</h1>
@@ -14,6 +18,7 @@ view AccountScreen() at "/account" in Shell {
     <section>
       <h2>"Your rooms"</h2>
       <UsualChoice usual={@usual}/>
+      <RoommateRequest wanted_id={@wanted_id} castmates={@castmates}/>
     </section>
     <section>
       <h2>"Your password"</h2>
@@ -33,6 +38,24 @@ view UsualChoice(usual: Choice) {
       }
     </div>
     <p class="muted">"You get this in any city that's locked before you've answered."</p>
+  </div>
+}
+
+view RoommateRequest(wanted_id: Text?, castmates: List<Castmate>) {
+  <div class="card stack">
+    <label>
+      "Roommate"
+      <select
+        value={wanted_id else ""}
+        on.change={await Server.requests.set(if value == "" { none } else { value })}
+      >
+        <option value="">"Anyone"</option>
+        for castmate in castmates { <option value={castmate.id}>{castmate.name}</option> }
+      </select>
+    </label>
+    <p class="muted">
+      "If they pick you too, you'll be suggested as a pair. Only you and the managers see this."
+    </p>
   </div>
 }
 

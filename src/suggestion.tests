@@ -1,0 +1,88 @@
+import test_tabs
+import server/scenarios { anonymous }
+import server/two_worlds
+import ./company { Company, company_of, stay_in }
+import ./main { play }
+import ./requests
+import ./rooming
+
+with scenarios
+
+// Each text has the names of those in one suggested room.
+fn suggested(company: Company, city_id: Str, staying: [Str]) -> List<Text> {
+  entries =
+    company.manager.send(Server.rooming.suggest(city_id, staying.map(name => company.id(name))))
+  entries.map(
+    entry => entry.people
+      .map(id => staying.first_where(name => company.id(name) == id) else "?")
+      .join(" ")
+  )
+}
+
+test "nobody is offered the lucky room twice until everyone has had it" {
+  play(() => {
+    cast: [Str] = ["ann", "bo", "cy"]
+    company = company_of(cast)
+    var lucky = List<Text>()
+    for day in 1..=7 {
+      id = company.add(stay_in("Reno", "2027-04-0{day}", nights: 1))
+      company.lock(id)
+      list = suggested(company, id, cast)
+      company.room(id, list.map(names => names[..]))
+      lucky.push(list[0])
+
+      // The city's own lucky room doesn't count against its guest.
+      expect suggested(company, id, cast) == list
+    }
+
+    expect lucky == ["ann", "bo", "cy", "ann", "bo", "cy", "ann"]
+  })
+}
+
+test "mutual requests are paired first, and then the last city's roommates" {
+  play(() => {
+    cast: [Str] = ["ann", "bo", "cy", "di", "ed", "flo", "gus"]
+    company = company_of(cast)
+    (reno, tulsa) = (company.add(stay_in("Reno", "2027-02-01")), company.add(stay_in("Tulsa")))
+    company.choose("gus", tulsa, :private_room)
+    for id in [copy reno, copy tulsa] { company.lock(id) }
+    company.room(reno, ["ann bo", "cy flo", "di ed"])
+    for (name, wanted) in [("ann", "di"), ("di", "ann"), ("bo", "cy")] {
+      company.as(name).send(Server.requests.set(company.id(wanted)))
+    }
+
+    expect suggested(company, tulsa, cast) == ["ann di", "cy flo", "bo ed", "gus"]
+
+    // Without Ed the numbers are odd, and Ann's turn comes before her request.
+    expect suggested(company, tulsa, ["ann", "bo", "cy", "di", "flo"]) == ["ann", "cy flo", "bo di"]
+  })
+}
+
+test "a performer makes a request and takes it back, but can't ask for themselves" with test_tabs {
+  play(() => {
+    company = company_of(["ann", "bo"])
+    ann = company.as("ann")
+    tab = ann.open_tab("/account")
+    tab.type("Roommate", "bo")
+    expect ann.send(Server.requests.mine()) == company.id("bo")
+    tab.type("Roommate", "Anyone")
+    expect ann.send(Server.requests.mine()) is none
+    expect ann.send(Server.requests.set(company.id("ann"))) fails e
+      and e.message == "Choose someone else who is on tour."
+  })
+}
+
+test "the cast can't tell whom someone has asked for" {
+  set_time_limit(5m)
+  two_worlds.run(play, worlds => {
+    company = company_of(["ann", "bo", "cy"])
+    company.lock(company.add(stay_in("Reno")))
+    ann = company.as("ann")
+    _ = worlds.secretly_either(
+      owner: ann,
+      outsiders: [company.as("bo"), anonymous()],
+      () => ann.post_call(Server.requests.set(company.id("bo"))),
+      () => ann.post_call(Server.requests.set(company.id("cy"))),
+    )
+  })
+}
