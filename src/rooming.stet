@@ -1,12 +1,46 @@
 // A manager enters who slept where.
 import calls { Seen }
 import server/backend { Staff, Tx }
+import ../share/choice { Choices }
 import ../share/plan { Entry }
 import ../share/rooms { Room }
+import ../share/stay { Stay }
 import ./access
 import ./account
+import ./luck { Standing }
 import ./state { City, State }
 import ./suggestion
+
+pub data Sheet {
+  stay: Stay,
+  choices: Choices,
+  saved: List<Room>,
+  suggested: List<Entry>,  // This has everyone who asked for a bed.
+  line: List<Standing>,  // Everyone who could be given a bed, by their luck in the other cities.
+  names: Map<Text, Text>,  // by id
+  requests: Map<Text, Text>,  // The name of the roommate that each has asked for, by id.
+}
+
+export query sheet(manager: Staff, db: State, id: Text) -> Sheet {
+  city = access.city_to_room(db, id)
+  guests = db.possible_guests(city)
+  staying = guests.filter(person => city.choices.get(person) is some(:sharing | :private_room))
+  var requests = Map<Text, Text>()
+  for person in guests {
+    wanted_id = access.request_of(db, manager, person) else continue
+    if guests.has(wanted_id) { requests[person] = account.name_of(db, wanted_id) }
+  }
+
+  Sheet {
+    stay: city.stay,
+    choices: city.choices,
+    saved: city.rooms,
+    suggested: suggestion.rooms_for(db, manager, id, city, staying),
+    line: luck.line_up(db, guests, luck.other_cities(db, id)),
+    names: account.names_of(db, guests),
+    requests,
+  }
+}
 
 export query suggest(manager: Staff, db: State, id: Text, staying: List<Text>) -> List<Entry> {
   city = access.city_to_room(db, id)

@@ -8,6 +8,7 @@ import ./city_screen
 import ./lucky_screen
 import ./people_screen
 import ./reset_screens
+import ./rooming_screen
 import ./sign_in { SignInForm }
 import ./tour_screen
 

@@ -26,6 +26,12 @@ pub view CityActions(page: CityPage) {
 
   <div class="row">
     if @city.stage == :open { <LockButton page={page}/> }
+    if @city.stage == :locked {
+      <a class="button" class.primary={not @city.has_rooms} href="/cities/{@city.id}/rooms">
+        <Icon name={icons.bed_double}/>
+        if @city.has_rooms { "Edit rooms" } else { "Assign rooms" }
+      </a>
+    }
     <menus.Menu class="icon" aria-label="More for {@city.stay.city}">
       view label() { <Icon name={icons.ellipsis}/> }
       <menus.MenuItem on.click={@is_editing = true}>"Edit price or dates"</menus.MenuItem>

@@ -1,0 +1,34 @@
+// A rooming list as a manager rearranges it, before it's saved.
+import ../../share/plan { Entry }
+import ../../share/rooms { Room }
+import ../../src/luck { Standing }
+
+// There's always an empty room to move someone into.
+pub fn with_spare_room(take entries: List<Entry>) -> List<Entry> {
+  if not entries.any(entry => entry.people.is_empty()) { entries.push(Entry {}) }
+  entries
+}
+
+// `room` is a position in the list, or none to take them out of the hotel.
+pub fn moved(take entries: List<Entry>, id: Text, room: Int?, before: Text?) -> List<Entry> {
+  for edit entry in entries { entry.people.retain(other => other != id) }
+  if room is some(at) {
+    edit people = entries[at].people
+    people.insert(people.find_where(other => other == before) else people.size, id)
+  }
+
+  with_spare_room(entries)
+}
+
+// The hotel's room numbers stay where they were typed when the people are dealt out again.
+pub fn renumbered(take suggested: List<Entry>, typed: [Entry]) -> List<Entry> {
+  for at in 0..min(suggested.size, typed.size) { suggested[at].number = typed[at].number }
+  with_spare_room(suggested)
+}
+
+// Returns a sharer who has had the lucky room less than someone who is being given it.
+pub fn passed_over(list: [Room], line: [Standing]) -> Standing? {
+  sleepers = rooms.sleepers(list)
+  next = try line.first_where(it => sleepers.paired.has(it.id))
+  if line.any(it => sleepers.alone.has(it.id) and it.turns > next.turns) { next } else { none }
+}

@@ -1,0 +1,103 @@
+// Where a manager says who sleeps where, by moving people between rooms.
+import calls
+import icons { Icon }
+import router
+import extra/sortable
+import ../../share/plan { Entry }
+import ../../share/rooms { Room }
+import ../../src/rooming { Sheet }
+import ./layout { Shell }
+import ./rooming_draft
+import ./rooming_parts { GuestTag, Preview, RoomLabel }
+import ./words
+
+view RoomingScreen(id: Text) at "/cities/{id}/rooms" in Shell {
+  live sheet = await Server.rooming.sheet(id)
+
+  <title>"Rooms in {@sheet.stay.city}"</title>
+  <RoomingEditor id={id} sheet={@sheet}/>
+}
+
+view RoomingEditor(id: Text, sheet: Sheet) {
+  var began: List<Room> = sheet.saved
+  var entries = starting_entries(sheet)
+  live placed = @entries.flat_map(entry => copy entry.people)
+  live unplaced = sheet.line.map(it => copy it.id).filter(it => not @placed.has(it))
+
+  // The board's first list has those who aren't at the hotel, and each of the others is a room.
+  live lists = List.filled(1, @unplaced) + @entries.map(entry => copy entry.people)
+  live board = sortable.board(@lists, it => copy it, it => name_in(sheet, it), on.move: move(value))
+
+  fn move(made: sortable.Move<Text>) {
+    room: Int? = if made.to.list == 0 { none } else { made.to.list - 1 }
+    @entries = rooming_draft.moved(@entries, made.id, room, made.before)
+  }
+
+  fn suggest() {
+    staying = if @placed.is_empty() { @unplaced } else { @placed }
+    suggested = await Server.rooming.suggest(id, staying)
+    @entries = rooming_draft.renumbered(suggested, @entries)
+  }
+
+  fn save() {
+    // allow(unchecked-edit): `began` is the list that this draft was made from, not the latest one.
+    await Server.rooming.save(id, calls.Seen.of(@began), @entries)
+    router.push("/cities/{id}")
+  }
+
+  <header>
+    <hgroup>
+      <h1>"Rooms in {sheet.stay.city}"</h1>
+      <p>
+        "Drag people between rooms, or tap a handle and then a room. Nothing counts until you save."
+      </p>
+    </hgroup>
+    <div class="row">
+      <button class="ghost" on.click={router.push("/cities/{id}")}>"Cancel"</button>
+      <button on.click={await suggest()}><Icon name={icons.sparkles}/>"Suggest again"</button>
+      <button class="primary" on.click={await save()}>"Save rooms"</button>
+    </div>
+  </header>
+  if sheet.saved != @began {
+    <div class="alert warning row">
+      "Another manager has saved different rooms since you began."
+      <button class="small" on.click={(@began, @entries) = (sheet.saved, starting_entries(sheet))}>
+        "Use theirs"
+      </button>
+      <button class="small" on.click={@began = sheet.saved}>"Keep mine"</button>
+    </div>
+  }
+  <ul class="rooms">
+    for at, entry in @entries key at {
+      <li class="room" class.spare={entry.people.is_empty()}>
+        <div class="door">
+          <input
+            aria-label="Number of room {at + 1}"
+            placeholder="Room no."
+            maxlength="12"
+            value={edit @entries[at].number}
+          />
+          <RoomLabel people={entry.people} sheet={sheet}/>
+        </div>
+        <sortable.Column board={@board} index={at + 1} label="Room {at + 1}" class="beds">
+          view row(person) { <GuestTag id={person} sheet={sheet}/> }
+        </sortable.Column>
+      </li>
+    }
+    <li class="room away">
+      <div class="door"><b>"Not at the hotel"</b><small class="muted">"No charge"</small></div>
+      <sortable.Column board={@board} index={0} label="Not at the hotel" class="beds">
+        view row(person) { <GuestTag id={person} sheet={sheet}/> }
+      </sortable.Column>
+    </li>
+  </ul>
+  <Preview entries={@entries} unplaced={@unplaced} sheet={sheet}/>
+}
+
+fn starting_entries(sheet: Sheet) -> List<Entry> {
+  rooming_draft.with_spare_room(
+    if sheet.saved.is_empty() { sheet.suggested } else { plan.entries_of(sheet.saved) }
+  )
+}
+
+fn name_in(sheet: Sheet, id: Str) -> Text { words.name(sheet.names, id) }

@@ -1,0 +1,95 @@
+import test_tabs { BrowserTab, css }
+import server/scenarios
+import ./company { Company, company_of, listing, stay_in }
+import ./main { play }
+
+with scenarios, test_tabs
+
+// Ann has had the lucky room in Reno, and Di wants privacy in Denver, whose id this returns.
+fn set_up_denver(company: Company) -> Text {
+  (reno, denver) = (company.add(stay_in("Reno", "2027-02-01")), company.add(stay_in("Denver")))
+  company.choose("di", denver, :private_room)
+  for id in [copy reno, copy denver] { company.lock(id) }
+  company.room(reno, ["ann", "bo cy"])
+  denver
+}
+
+fn in_room(tab: BrowserTab, label: Str) -> List<Text> {
+  tab.texts(css("[aria-label='{label}'] .name"))
+}
+
+fn drag(tab: BrowserTab, name: Str, label: Str) {
+  tab.drag(css(".guest .name", text: name), css(".beds[aria-label='{label}']"))
+  test_tabs.wait(1s)
+}
+
+test "a manager starts from the suggested rooms, numbers one, and saves" {
+  play(() => {
+    company = company_of(["ann", "bo", "cy", "di"])
+    denver = set_up_denver(company)
+    tab = company.manager.open_tab("/cities/{denver}")
+    tab.click("Assign rooms")
+    expect in_room(tab, "Room 1") == ["bo"] and in_room(tab, "Room 2") == ["ann", "cy"]
+    expect in_room(tab, "Room 3") == ["di"] and tab.texts(css(".turns")) == ["1"]
+    expect tab.has_text(css(".preview"), "$66.66–66.67") and tab.count(css(".alert")) == 0
+
+    tab.type("Number of room 1", " 12B ")
+    tab.click("Save rooms")
+    expect tab.address() == "/cities/{denver}"
+    expect tab.texts(css(".lucky .door b")) == ["Room 12B"]
+      and tab.texts(css(".lucky .name")) == ["bo"]
+  })
+}
+
+test "a manager who moves people about is told what's wrong or unfair" {
+  play(() => {
+    company = company_of(["ann", "bo", "cy", "di"])
+    denver = set_up_denver(company)
+    tab = company.manager.open_tab("/cities/{denver}/rooms")
+    tab.resize(1400, 1000)
+    drag(tab, "bo", "Room 2")
+    expect tab.texts(css(".preview .alert")) == ["A room holds at most two people."]
+    tab.click("Save rooms")
+    expect not listing(company.manager, denver).has_rooms
+
+    drag(tab, "ann", "Room 1")
+    expect tab.texts(css(".preview .alert")) == ["bo has had the lucky room less often."]
+
+    drag(tab, "cy", "Not at the hotel")
+    expect tab.texts(css(".preview .alert")) == [
+      "More than one sharer is alone, so every sharer pays more.",
+      "cy asked for a bed, but won't have one or be charged.",
+    ]
+
+    tab.click("Suggest again")
+    expect in_room(tab, "Room 1") == ["ann", "bo"] and in_room(tab, "Not at the hotel") == ["cy"]
+    tab.click("Save rooms")
+    expect tab.texts(css(".room .nightly")) == ["$50.00", "$50.00", "$100.00"]
+  })
+}
+
+test "a manager chooses whose rooms to keep when another saves first" {
+  play(() => {
+    company = company_of(["ann", "bo", "cy", "di"])
+    denver = set_up_denver(company)
+    tab = company.manager.open_tab("/cities/{denver}/rooms")
+    company.room(denver, ["cy", "ann bo", "di"])
+    tab.click("Save rooms")
+    test_tabs.wait(15s)
+    expect listing(company.as("cy"), denver).my_bed?.kind == :odd_bed
+
+    (button, lucky) = each(("Use theirs", "cy"), ("Keep mine", "bo"))
+    tab.click(button)
+    tab.click("Save rooms")
+    expect tab.texts(css(".lucky .name")) == [lucky]
+  })
+}
+
+test "a performer can't open the rooming screen" {
+  play(() => {
+    company = company_of(["ann", "bo", "cy", "di"])
+    denver = set_up_denver(company)
+    tab = company.as("ann").open_tab("/cities/{denver}/rooms")
+    expect tab.is_visible("Go to the tour") and not tab.is_visible("Save rooms")
+  })
+}
