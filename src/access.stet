@@ -36,9 +36,18 @@ pub fn city_to_choose_in(db: State, user_id: Str, id: Str) -> City {
   found
 }
 
+pub fn city_to_change(db: State, id: Str) -> City {
+  found = city(db, id)
+  if found.stage == :billed {
+    fail calls.invalid("{found.stay.city} is on people's bills. Reopen it to make a correction.")
+  }
+
+  found
+}
+
 // Rooms are entered once the choices are final.
 pub fn city_to_room(db: State, id: Str) -> City {
-  found = city(db, id)
+  found = city_to_change(db, id)
   if found.stage == :open {
     fail calls.invalid("Lock {found.stay.city} first, so that nobody's choice can change.")
   }

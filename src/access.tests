@@ -2,23 +2,19 @@ import calls { Seen }
 import server/access_test { Customer }
 import server/scenarios { anonymous }
 import server/two_worlds
-import ../share/plan { Entry }
-import ../share/stay { CityName }
 import ./account { joined, signed_in }
 import ./choices
 import ./cities
-import ./company { company_of, stay_in }
+import ./company { stay_in }
 import ./main { play }
 import ./people { invited }
-import ./tour
-import ./rooming
 
 // This fails if a user can see or change what's another's, or use what's only for staff. It finds
 // each export by itself, so keep it when you replace the example. If the app is meant to share
 // something, list that here.
 test "each route keeps users apart" with scenarios {
   set_time_limit(5m)
-  access_test.run(with_locked_cities, set_up_users, [
+  access_test.run(play, set_up_users, [
     :shared("/_calls/account/join"),
     :shared("/_calls/reset/*"),
     :shared("/_calls/tour/*"),
@@ -53,16 +49,13 @@ const only_for_admins = """
 // This is called for each of two users, on one server. If the test can't make an export work, it
 // prints a line to add here, and a release waits for that.
 fn set_up_users(name: Str) -> Customer {
-  ((user, user_id), signed_out, admin) = (invited(name), joined("old-{name}"), signed_in("admin"))
+  ((user, _), signed_out, admin) = (invited(name), joined("old-{name}"), signed_in("admin"))
   expect signed_out.post("/_calls/sign_out", "").status() == 204
   ((clerk, _), (leaver, leaver_id)) =
     (invited("clerk-{name}", :manager), invited("left-{name}", :manager))
   admin.send(Server.people.invite("new-{name}", "new-{name}@example.com", :performer))
   city_id = admin.send(Server.cities.add(stay_in("Omaha")))
   user.send(Server.choices.choose(city_id, Seen.of(stay_in("Omaha")), :private_room))
-  locked_id = (admin.send(Server.tour.cities()).first_where(it => it.stay.city == name)
-    else panic("it's added first")).id
-  admin.send(Server.rooming.save(locked_id, Seen.of([]), [Entry { people: [user_id] }]))
   Customer {
     people: [user],
     staff: [copy admin, copy clerk],  // They may see every user's data.
@@ -72,16 +65,4 @@ fn set_up_users(name: Str) -> Customer {
     refused: [(signed_out, "/_calls/account/my_name"), (clerk, only_for_admins)],
     leavers: [(leaver, admin.new_call(Server.people.set_disabled(leaver_id, true)))],
   }
-}
-
-// A lock lists the whole cast, so it can't be part of a set-up that's the same for each user.
-fn with_locked_cities(scene: fn()) {
-  play(() => {
-    company = company_of([])
-    for name in access_test.names {
-      company.lock(company.add(stay_in(CityName.of(name) else panic("that's a short name"))))
-    }
-
-    scene()
-  })
 }

@@ -69,6 +69,14 @@ pub fn Company.room(self, city_id: Str, rooms: [Str]) {
   @manager.send(Server.rooming.save(city_id, Seen.of(saved), entries))
 }
 
+pub fn Company.revision(self, city_id: Str) -> Seen<Int> {
+  Seen.of(@manager.send(Server.tour.city(city_id)).revision)
+}
+
+pub fn Company.bill(self, city_id: Str) {
+  @manager.send(Server.cities.bill(city_id, @revision(city_id)))
+}
+
 pub fn listing(viewer: TestClient, city_id: Str) -> ListedCity {
   viewer.send(Server.tour.cities()).first_where(it => it.id == city_id) else panic("not listed")
 }

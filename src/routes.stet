@@ -3,6 +3,7 @@ import server/backend
 import server/http
 import ./account
 import ./account_mail
+import ./bills
 import ./cast
 import ./choices
 import ./cities
@@ -24,6 +25,7 @@ pub fn config() -> http.Config {
 // A file's add_routes serves its queries and mutations.
 pub fn add(edit router: backend.Router) {
   account.add_routes(edit router)
+  bills.add_routes(edit router)
   cast.add_routes(edit router)
   choices.add_routes(edit router)
   cities.add_routes(edit router)

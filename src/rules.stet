@@ -49,5 +49,14 @@ pub State is saved_state.Stored {
     kept_lock =
       tx.keeps_rule("a city is locked for good, with the choices that people made", lock_holds)
     proved require kept_lock
+
+    bills_hold = cities.all_changes(before.cities, (_, old_city, new_city) => {
+      previous = old_city else return true
+      previous.stage != :billed
+        or (new_city is some(city) and city.stay == previous.stay and city.rooms == previous.rooms)
+    })
+
+    kept_bills = tx.keeps_rule("a billed city keeps its price, nights and rooms", bills_hold)
+    proved require kept_bills
   }
 }

@@ -36,6 +36,9 @@ fn are_billable(list: [Room], choices: Choices) -> Bool {
 // Charges aren't saved, so they can't disagree with the rooms or the price.
 pub fn City.charges(self) -> List<Charge> { split.charges(@stay.price, @rooms) }
 
+// This goes up with every change, so it tells whether a screen is out of date.
+pub fn City.revision(self) -> Int { @history.size }
+
 // Returns the city with one more line in its history.
 pub fn City.noting(take self, deed: Deed, tx: saved_state.Tx) -> City {
   @history.push(Event { deed, by: tx.user_id, at: tx.now })
@@ -44,7 +47,7 @@ pub fn City.noting(take self, deed: Deed, tx: saved_state.Tx) -> City {
 
 // Something that a manager did to a city.
 pub data Event { deed: Deed, by: Text, at: Moment }
-pub type Deed = added | edited(was: Stay) | locked | saved_rooms
+pub type Deed = added | edited(was: Stay) | locked | saved_rooms | billed | reopened
 
 pub data Request { wanted_id: Text }
 

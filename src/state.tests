@@ -9,7 +9,12 @@ fn sample_state() -> State {
   sample.usual_choices.insert("ann", :private_room)
   sample.cities.insert("open", City { stay: stay_in("Omaha") })
   sample.cities.insert("locked", locked_with(:private_room))
+  sample.cities.insert("billed", billed_city())
   sample
+}
+
+fn billed_city() -> City {
+  City { ..locked_with(:private_room), stage: :billed, rooms: rooms_of([:private_room("ann")]) }
 }
 
 fn locked_with(anns_choice: Choice) -> City {
@@ -64,6 +69,16 @@ test "a city is locked for good, with the choices that people made" {
 
   unlocked = City { ..locked_with(:private_room), stage: :open }
   expect not is_allowed("max", :admin, db => db.cities.put("locked", unlocked))
+}
+
+test "a billed city keeps its price, nights and rooms" {
+  billed = billed_city()
+  expect is_allowed("max", :admin, db => db.cities.put("billed", City { ..billed, stage: :locked }))
+  expect not is_allowed("max", :admin, db => db.cities.remove("billed"))
+
+  changed =
+    each(City { ..billed, rooms: [] }, City { ..billed, stay: stay_in("Omaha", price: 1.00) })
+  expect not is_allowed("max", :admin, db => db.cities.put("billed", changed))
 }
 
 test "a city can't hold rooms that charge someone twice, or against their choice" {

@@ -25,6 +25,7 @@ pub data MyBed { room_number: Text, roommate: Text?, kind: rooms.Bed, nightly: U
 
 pub data CityPage {
   city: ListedCity,
+  revision: Int,
   choices: Choices,
   unanswered: List<Text>,  // Those who get their usual choice, since they haven't answered.
   lucky_next: Text?,       // The id of whoever is suggested for the lucky room, if there is one.
@@ -54,6 +55,7 @@ export query city(user: User, db: State, id: Text) -> CityPage {
   sharers = choices.keys().filter(person => choices.get(person) == :sharing)
   CityPage {
     city: listed(db, user, id, found),
+    revision: found.revision(),
     choices,
     unanswered: choices.keys().filter(person => not db.answers.has((id, person))),
     lucky_next: luck.suggest(db, sharers, luck.other_cities(db, id)),

@@ -6,6 +6,7 @@ import ./layout { Layout }
 import ./account_screen
 import ./city_screen
 import ./lucky_screen
+import ./my_bill_screen
 import ./people_screen
 import ./reset_screens
 import ./rooming_screen

@@ -4,39 +4,64 @@ import icons { Icon }
 import router
 import widgets/dialog
 import widgets/menus
+import ../../share/rooms
 import ../../src/cities
 import ../../src/tour { CityPage }
 import ./stay_form { EditCityDialog }
+import ./words
 
 pub view CityActions(page: CityPage) {
   live city = page.city
-  live deleting = calls.deciding_on(@city.stage)
+  live decision = calls.deciding_on(page.revision)
   var is_editing = false
 
-  action delete() {
-    skip if running
+  fn bill() {
+    total = words.dollars(@city.stay.price * (page.rooms.size * @city.stay.nights))
+    guests = rooms.everyone(page.rooms).size.with_noun("person", "people")
+    detail = "{total} will be added to the bills of {guests}."
+    if await dialog.confirm("Bill {@city.stay.city}?", detail, accept: "Bill") {
+      await Server.cities.bill(@city.id, @decision.seen)
+    }
+  }
 
-    detail = "Everyone's choices and rooms there will be lost."
-    question = "Delete {@city.stay.city}?"
+  fn reopen() {
+    detail = "It comes off everyone's bill until you bill it again. Choices stay locked."
+    if await dialog.confirm("Reopen {@city.stay.city}?", detail, accept: "Reopen") {
+      await Server.cities.reopen(@city.id, @decision.seen)
+    }
+  }
+
+  fn delete() {
+    (question, detail) = ("Delete {@city.stay.city}?", "Its choices and rooms will be lost.")
     if await dialog.confirm(question, detail, accept: "Delete", is_destructive: true) {
-      await Server.cities.delete(@city.id, @deleting.seen)
+      await Server.cities.delete(@city.id, @decision.seen)
       router.push("/")
     }
   }
 
   <div class="row">
-    if @city.stage == :open { <LockButton page={page}/> }
-    if @city.stage == :locked {
-      <a class="button" class.primary={not @city.has_rooms} href="/cities/{@city.id}/rooms">
-        <Icon name={icons.bed_double}/>
-        if @city.has_rooms { "Edit rooms" } else { "Assign rooms" }
-      </a>
+    match @city.stage {
+      :open => <LockButton page={page}/>
+      :locked => {
+        <a class="button" class.primary={not @city.has_rooms} href="/cities/{@city.id}/rooms">
+          <Icon name={icons.bed_double}/>
+          if @city.has_rooms { "Edit rooms" } else { "Assign rooms" }
+        </a>
+        if @city.has_rooms {
+          <button class="primary" on.click={await bill()}>
+            <Icon name={icons.receipt}/>"Bill the cast"
+          </button>
+        }
+      }
+      :billed => <button on.click={await reopen()}>"Reopen to correct"</button>
     }
-    <menus.Menu class="icon" aria-label="More for {@city.stay.city}">
-      view label() { <Icon name={icons.ellipsis}/> }
-      <menus.MenuItem on.click={@is_editing = true}>"Edit price or dates"</menus.MenuItem>
-      <menus.MenuItem on.click={delete()}>"Delete this city"</menus.MenuItem>
-    </menus.Menu>
+    if @city.stage != :billed {
+      <menus.Menu class="icon" aria-label="More for {@city.stay.city}">
+        view label() { <Icon name={icons.ellipsis}/> }
+        <menus.MenuItem on.click={@is_editing = true}>"Edit price or dates"</menus.MenuItem>
+        <menus.MenuItem on.click={await delete()}>"Delete this city"</menus.MenuItem>
+      </menus.Menu>
+    }
   </div>
   if @is_editing {
     <EditCityDialog city={@city} on.close={@is_editing = false}/>

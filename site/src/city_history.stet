@@ -23,5 +23,7 @@ fn describe(deed: Deed) -> Text {
     :edited(was) => "edited it. It was {was.city}, {words.dates(was)}, {words.hotel_and_price(was)}"
     :locked => "locked the choices"
     :saved_rooms => "saved the rooms"
+    :billed => "billed the cast"
+    :reopened => "took it off the bills to correct it"
   }
 }

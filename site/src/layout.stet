@@ -44,6 +44,9 @@ pub view Shell(children: view()) in Layout {
         <a href="/lucky" aria-current={if @section == "lucky" { "page" }}>
           <Icon name={icons.star}/>"Lucky room"
         </a>
+        <a href="/my-bill" aria-current={if @section == "my-bill" { "page" }}>
+          <Icon name={icons.receipt}/>"My bill"
+        </a>
         if @is_manager {
           <a href="/people" aria-current={if @section == "people" { "page" }}>
             <Icon name={icons.users}/>"People"

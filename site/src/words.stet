@@ -37,3 +37,9 @@ pub fn bed(kind: Bed, roommate: Text?) -> Text {
     :odd_bed => "The odd bed out"
   }
 }
+
+pub table bed_kind(kind: Bed) -> Str {
+  :private_room => "Private"
+  :shared       => "Shared"
+  :odd_bed      => "Odd bed"
+}

@@ -1,0 +1,104 @@
+import calls { Edit }
+import test_tabs { css }
+import server/scenarios
+import ./cities
+import ./company { Company, company_of, stay_in }
+import ./main { play }
+
+with scenarios
+
+// Ann shares in Reno and pays for privacy in Tulsa, which are both billed. She has the lucky room
+// in Omaha, which isn't. This returns Reno's id.
+pub fn play_three_cities(company: Company) -> Text {
+  reno = company.add(stay_in("Reno", "2027-01-05", nights: 3, price: 100.00))
+  tulsa = company.add(stay_in("Tulsa", "2027-01-12", nights: 2, price: 149.99))
+  omaha = company.add(stay_in("Omaha", "2027-03-09", nights: 5, price: 90.00))
+  company.choose("ann", tulsa, :private_room)
+  for id in [copy reno, copy tulsa, copy omaha] { company.lock(id) }
+  company.room(reno, ["ann bo", "cy"])
+  company.room(tulsa, ["ann", "bo cy"])
+  company.room(omaha, ["ann", "bo cy"])
+  for id in [copy reno, copy tulsa] { company.bill(id) }
+  reno
+}
+
+fn billed_to(company: Company, name: Str) -> Usd {
+  company.as(name).send(Server.bills.mine()).totals.billed
+}
+
+test "a running bill lists each city, and adds up only those that are billed" with test_tabs {
+  play(() => {
+    company = company_of(["ann", "bo", "cy"])
+    tab = company.as("ann").open_tab("/my-bill")
+    expect tab.is_visible("No hotel nights yet.")
+
+    _ = play_three_cities(company)
+    tab.reload()
+    expect tab.texts(css(".charges td a")) == ["Reno", "Tulsa", "Omaha"]
+    expect tab.texts(css(".charges td:nth-child(3)")) == ["Shared", "Private", "Odd bed"]
+    expect tab.texts(css(".charges td:nth-child(5)")) == ["$66.67", "$149.99", "$60.00"]
+    expect tab.texts(css(".charges .amount")) == ["$200.01", "$299.98", "$300.00"]
+    expect tab.texts(css(".totals dd")) == ["$499.99", "$300.00"]
+
+    // The hotels asked $600.00 and $599.96.
+    expect ["ann", "bo", "cy"].map(name => billed_to(company, name)) == [499.99, 350.01, 349.96]
+  })
+}
+
+test "a billed city can't be changed or deleted until it's reopened" {
+  play(() => {
+    company = company_of(["ann", "bo", "cy"])
+    reno = play_three_cities(company)
+    (manager, stay) = (company.manager, stay_in("Reno", "2027-01-05"))
+    repricing = Server.cities.update(reno, Edit.of(stay, Stay { ..stay, price: 120.00 }))
+    refusal = "Reno is on people's bills. Reopen it to make a correction."
+    expect manager.send(repricing) fails e and e.message == refusal
+    expect company.room(reno, ["ann cy", "bo"]) fails e and e.message == refusal
+    expect manager.send(Server.cities.delete(reno, company.revision(reno))) fails e
+      and e.message == refusal
+    expect company.bill(reno) fails e and e.message == refusal
+
+    manager.send(Server.cities.reopen(reno, company.revision(reno)))
+    expect billed_to(company, "ann") == 299.98
+    expect company.choose("ann", reno, :private_room) fails e and e.kind is :forbidden
+    _ = manager.send(repricing)
+    company.bill(reno)
+    expect billed_to(company, "ann") == 539.98
+  })
+}
+
+test "a city is only billed by a manager, once it has rooms, and as they saw it" {
+  play(() => {
+    company = company_of(["ann", "bo"])
+    reno = company.add(stay_in("Reno"))
+    expect company.bill(reno) fails e and e.message.contains("Lock Reno first")
+    company.lock(reno)
+    expect company.bill(reno) fails e and e.message == "Assign the rooms before you bill Reno."
+    expect company.manager.send(Server.cities.reopen(reno, company.revision(reno))) fails e
+      and e.message == "Reno hasn't been billed."
+
+    company.room(reno, ["ann bo"])
+    billing = Server.cities.bill(reno, company.revision(reno))
+    expect company.as("ann").send(billing) fails e and e.kind is :forbidden
+    company.room(reno, ["ann", "bo"])
+    expect company.manager.send(billing) fails e and e.code == "changed_elsewhere"
+  })
+}
+
+test "a manager bills a city from its screen, and reopens it" with test_tabs {
+  play(() => {
+    company = company_of(["ann", "bo"])
+    reno = company.add(stay_in("Reno"))
+    company.lock(reno)
+    company.room(reno, ["ann bo"])
+    tab = company.manager.open_tab("/cities/{reno}")
+    tab.click("Bill the cast")
+    expect tab.has_text(css("dialog"), "$300.00 will be added to the bills of 2 people.")
+    tab.click("Bill")
+    expect tab.is_visible("Billed") and billed_to(company, "bo") == 150.00
+
+    tab.click("Reopen to correct")
+    tab.click("Reopen")
+    expect tab.is_visible("Edit rooms") and billed_to(company, "bo") == 0
+  })
+}
