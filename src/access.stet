@@ -4,7 +4,7 @@ import calls
 import server/backend { Staff, User }
 import server/private_rows { Private }
 import ./roles { Role }
-import ./state { City, State }
+import ./state { City, Payment, State }
 
 pub fn is_manager(user: User) -> Bool { user.role >= Role.manager.rank() }
 
@@ -56,7 +56,7 @@ pub fn city_to_room(db: State, id: Str) -> City {
 }
 
 // ## Private rows
-// A claim in main.stet says that these two functions are the only ways to look inside one.
+// A claim in main.stet says that these two functions are an export's only ways to look inside one.
 
 pub fn read_own<T>(user: User, stored: Private<T>) -> read T? {
   from stored
@@ -81,4 +81,18 @@ pub fn own_request(db: State, user: User) -> Text? {
 pub fn request_of(db: State, manager: Staff, id: Str) -> Text? {
   stored = try db.requests.get(id)
   read_as_manager(manager, stored)?.wanted_id
+}
+
+// Payments are given in the order that they were recorded.
+pub fn own_payments(db: State, user: User) -> List<Payment> {
+  db.payments.all().under(user.id).values().map(stored => {
+    copy (read_own(user, stored) else panic("a payment is saved under its owner's id"))
+  })
+}
+
+pub fn payments_of(db: State, manager: Staff, id: Str) -> List<Payment> {
+  if not db.names.has(id) { fail calls.not_found("That person isn't in the company.") }
+  db.payments.all().under(id).values().map(stored => {
+    copy (read_as_manager(manager, stored) else panic("a manager can read every row"))
+  })
 }

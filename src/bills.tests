@@ -38,7 +38,7 @@ test "a running bill lists each city, and adds up only those that are billed" wi
     expect tab.texts(css(".charges td:nth-child(3)")) == ["Shared", "Private", "Odd bed"]
     expect tab.texts(css(".charges td:nth-child(5)")) == ["$66.67", "$149.99", "$60.00"]
     expect tab.texts(css(".charges .amount")) == ["$200.01", "$299.98", "$300.00"]
-    expect tab.texts(css(".totals dd")) == ["$499.99", "$300.00"]
+    expect tab.texts(css(".totals dd")) == ["$499.99", "$499.99", "$0.00", "$300.00"]
 
     // The hotels asked $600.00 and $599.96.
     expect ["ann", "bo", "cy"].map(name => billed_to(company, name)) == [499.99, 350.01, 349.96]

@@ -17,8 +17,12 @@ import ./people
 import ./routes
 import ./state { database }
 
-// A private row can only be read by its owner or a manager.
-claim never uses private_rows.read_as except [access.read_own, access.read_as_manager]
+// A private row can only be read by its owner, a manager or the rules.
+claim never uses private_rows.read_as except [
+  access.read_own,
+  access.read_as_manager,
+  state.State.rules,
+]
 
 fn main() {
   system.private_file_modes()  // so that this machine's other users can't read what it saves

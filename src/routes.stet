@@ -7,6 +7,7 @@ import ./bills
 import ./cast
 import ./choices
 import ./cities
+import ./ledger
 import ./luck
 import ./people
 import ./requests
@@ -29,6 +30,7 @@ pub fn add(edit router: backend.Router) {
   cast.add_routes(edit router)
   choices.add_routes(edit router)
   cities.add_routes(edit router)
+  ledger.add_routes(edit router)
   luck.add_routes(edit router)
   people.add_routes(edit router)
   requests.add_routes(edit router)

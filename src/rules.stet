@@ -9,7 +9,7 @@ pub State is saved_state.Stored {
 
   fn rules(before: State, after: State, edit tx: saved_state.Tx) {
     // A new table won't compile until it's listed here.
-    State { names, cast, cities, answers, usual_choices, requests } = after
+    State { names, cast, cities, answers, usual_choices, requests, payments } = after
     is_manager = tx.role >= Role.manager.rank()
 
     only_own_name = names.all_changes(before.names, (member_id, _, _) => member_id == tx.user_id)
@@ -17,7 +17,9 @@ pub State is saved_state.Stored {
 
     by_manager = cities.all_changes(before.cities, (_, _, _) => is_manager)
       and cast.all_changes(before.cast, (_, _, _) => is_manager)
-    kept_by_manager = tx.keeps_rule("only a manager can change the cast or a city", by_manager)
+      and payments.all_changes(before.payments, (_, _, _) => is_manager)
+    kept_by_manager =
+      tx.keeps_rule("only a manager can change the cast, a city or a payment", by_manager)
     proved require kept_by_manager
 
     // Answers are also removed along with their city.
@@ -58,5 +60,16 @@ pub State is saved_state.Stored {
 
     kept_bills = tx.keeps_rule("a billed city keeps its price, nights and rooms", bills_hold)
     proved require kept_bills
+
+    only_voided = payments.all_changes(before.payments, (_, old_row, new_row) => {
+      previous = old_row else return true
+      row = new_row else return false
+      reader = private_rows.read_as(previous.owner)
+      (some(was), some(now)) = (previous.read(reader), row.read(reader)) else return false
+      was.voided_by is none and now == Payment { ..was, voided_by: tx.user_id }
+    })
+
+    kept_payments = tx.keeps_rule("a payment can be voided, but not edited or erased", only_voided)
+    proved require kept_payments
   }
 }

@@ -11,6 +11,7 @@ import ../share/plan
 import ../share/rooms { Room }
 import ../share/split { Charge }
 import ../share/stay { Stay }
+import ../share/transfer { Transfer }
 import ./roles { Role }
 
 // A form shows the message that follows each `where`.
@@ -51,6 +52,9 @@ pub type Deed = added | edited(was: Stay) | locked | saved_rooms | billed | reop
 
 pub data Request { wanted_id: Text }
 
+// `recorded_by` and `voided_by` are managers' ids.
+pub data Payment { transfer: Transfer, recorded_by: Text, voided_by: Text? = none }
+
 pub type State {
   // By user id. Show these to others, and not email addresses.
   pub names: store.Table<Text, UserName> = store.Table(),
@@ -59,6 +63,9 @@ pub type State {
   pub answers: store.Table<(Text, Text), Choice> = store.Table(),  // by city id and user id
   pub usual_choices: store.Table<Text, Choice> = store.Table(),  // by user id
   pub requests: store.Table<Text, Private<Request>> = store.Table(),  // by user id
+
+  // The key is the payer's id, and how many of theirs came before it.
+  pub payments: store.Table<(Text, Int), Private<Payment>> = store.Table(),
 }
 
 pub State is store.Tables

@@ -1,6 +1,7 @@
 // These tests break each rule in `State.rules` on purpose. The mutations never do, so nothing else
 // would notice if a rule were weakened or removed.
-import ./company { stay_in }
+import ../share/money { Amount }
+import ./company { day, stay_in }
 
 // Ann usually pays for privacy, and Bo hasn't said.
 fn sample_state() -> State {
@@ -10,7 +11,14 @@ fn sample_state() -> State {
   sample.cities.insert("open", City { stay: stay_in("Omaha") })
   sample.cities.insert("locked", locked_with(:private_room))
   sample.cities.insert("billed", billed_city())
+  sample.payments.insert(("ann", 0), paid(80.00))
+  sample.payments.insert(("ann", 1), paid(80.00, voided_by: "max"))
   sample
+}
+
+fn paid(amount: Amount, voided_by: Text? = none, payer: Str = "ann") -> Private<Payment> {
+  transfer = Transfer { kind: :payment, amount, date: day("2027-02-20"), note: "" }
+  Private(payer, Payment { transfer, recorded_by: "max", voided_by })
 }
 
 fn billed_city() -> City {
@@ -39,7 +47,9 @@ test "only a manager can set someone else's name" {
   expect is_allowed("bo", :manager, db => db.names.put("ann", "Ann"))
 }
 
-test "only a manager can change the cast or a city" {
+test "only a manager can change the cast, a city or a payment" {
+  expect is_allowed("max", :manager, db => db.payments.put(("ann", 2), paid(5.00)))
+  expect not is_allowed("ann", :performer, db => db.payments.put(("ann", 2), paid(5.00)))
   expect not is_allowed("ann", :performer, db => db.cast.put("ann", false))
   expect is_allowed("max", :manager, db => db.cities.remove("open"))
   expect not is_allowed("ann", :performer, db => db.cities.remove("open"))
@@ -79,6 +89,15 @@ test "a billed city keeps its price, nights and rooms" {
   changed =
     each(City { ..billed, rooms: [] }, City { ..billed, stay: stay_in("Omaha", price: 1.00) })
   expect not is_allowed("max", :admin, db => db.cities.put("billed", changed))
+}
+
+test "a payment can be voided, but not edited or erased" {
+  expect is_allowed("max", :admin, db => db.payments.put(("ann", 0), paid(80.00, voided_by: "max")))
+  expect not is_allowed("max", :admin, db => db.payments.remove(("ann", 0)))
+  expect not is_allowed("max", :admin, db => db.payments.put(("ann", 1), paid(80.00)))
+
+  edited = each(paid(8.00), paid(8.00, voided_by: "max"), paid(80.00, payer: "bo"))
+  expect not is_allowed("max", :admin, db => db.payments.put(("ann", 0), edited))
 }
 
 test "a city can't hold rooms that charge someone twice, or against their choice" {

@@ -5,6 +5,7 @@ import site
 import ./layout { Layout }
 import ./account_screen
 import ./city_screen
+import ./ledger_screens
 import ./lucky_screen
 import ./my_bill_screen
 import ./people_screen

@@ -48,6 +48,9 @@ pub view Shell(children: view()) in Layout {
           <Icon name={icons.receipt}/>"My bill"
         </a>
         if @is_manager {
+          <a href="/bills" aria-current={if @section == "bills" { "page" }}>
+            <Icon name={icons.book_open}/>"Bills"
+          </a>
           <a href="/people" aria-current={if @section == "people" { "page" }}>
             <Icon name={icons.users}/>"People"
           </a>

@@ -1,6 +1,7 @@
 // A performer's own running bill.
 import ../../src/bills
 import ./layout { Shell }
+import ./payments { Payments }
 import ./statement { Charges, StatementTotals }
 
 view MyBillScreen() at "/my-bill" in Shell {
@@ -10,4 +11,5 @@ view MyBillScreen() at "/my-bill" in Shell {
   <h1>"My bill"</h1>
   <StatementTotals statement={@mine}/>
   <Charges lines={@mine.lines}/>
+  <Payments statement={@mine}/>
 }

@@ -25,7 +25,14 @@ pub view StatementTotals(statement: Statement) {
   live totals = statement.totals
 
   <dl class="stats totals">
+    <div>
+      <dt>
+        if @totals.balance < 0 { "In credit" } else { "To pay" }
+      </dt>
+      <dd>{words.dollars(@totals.balance.abs())}</dd>
+    </div>
     <div><dt>"Billed so far"</dt><dd>{words.dollars(@totals.billed)}</dd></div>
+    <div><dt>"Paid so far"</dt><dd>{words.dollars(@totals.paid)}</dd></div>
     <div><dt>"Not billed yet"</dt><dd>{words.dollars(@totals.to_come)}</dd></div>
   </dl>
 }

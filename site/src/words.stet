@@ -7,6 +7,11 @@ import ../../share/stay { Stay }
 
 pub fn dollars(amount: Usd) -> Text { locale.money(amount, "USD") }
 
+pub fn balance(owed: Usd) -> Text {
+  if owed == 0 { return "Settled" }
+  if owed < 0 { "{dollars(-owed)} in credit" } else { dollars(owed) }
+}
+
 pub fn nights(count: Int) -> Text { count.with_noun("night", "nights") }
 
 pub fn dates(stay: Stay) -> Text {
