@@ -74,6 +74,11 @@ test "the books count refunds and those who have left, and one's credit doesn't 
     expect tab.texts(css("tbody b")) == ["$50.01 in credit", "Settled", "$349.96"]
     expect tab.texts(css(".totals dd")) == ["$349.96", "from 1 person", "$1,199.96", "$900.01"]
     expect company.as("ann").open_tab("/my-bill").texts(css(".totals dt"))[0] == "In credit"
+
+    // The writer may put any cell in quotes, which a spreadsheet takes off again.
+    tab.click("Download for payroll")
+    expect tab.downloads()[0].text().replace(`"`, "").lines()[1..]
+      == ["ann,499.99,550.00,-50.01", "bo,350.01,350.01,0.00", "cy,349.96,0.00,349.96"]
   })
 }
 

@@ -102,6 +102,20 @@ test "a city shows each room, each charge and the sums behind them" with test_ta
   })
 }
 
+test "a manager downloads the rooming list for the hotel" with test_tabs {
+  play(() => {
+    company = company_of(["ann", "bo", "cy"])
+    denver = company.add(stay_in("Denver"))
+    company.lock(denver)
+    company.room(denver, ["cy", "ann bo"])
+    tab = company.manager.open_tab("/cities/{denver}")
+    tab.click("Download for the hotel")
+    expect tab.downloads()[0].name == "Rooms in Denver.csv"
+    expect tab.downloads()[0].text().lines()[1..]
+      == ["101,2027-03-09,2027-03-12,cy,", "102,2027-03-09,2027-03-12,ann,bo"]
+  })
+}
+
 test "an only sharer is warned, and their room isn't called lucky" with test_tabs {
   play(() => {
     company = company_of(["ann", "bo"])

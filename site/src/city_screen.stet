@@ -9,6 +9,7 @@ import ./city_history { CityHistory }
 import ./layout { PersonName, Shell }
 import ./room_cards { RoomCards }
 import ./split_summary { LoneSharerWarning, SplitSummary }
+import ./spreadsheet
 import ./ticket { StageBadge }
 import ./words
 
@@ -43,7 +44,14 @@ view CityScreen(id: Text) at "/cities/{id}" in Shell {
   if @city.has_rooms {
     <SplitSummary price={@stay.price} nights={@stay.nights} list={@page.rooms}/>
     <section>
-      <h2>"Who sleeps where"</h2>
+      <header>
+        <h2>"Who sleeps where"</h2>
+        if @is_manager {
+          <button class="ghost small" on.click={download_rooming_list(@page)}>
+            <Icon name={icons.download}/>"Download for the hotel"
+          </button>
+        }
+      </header>
       <RoomCards price={@stay.price} list={@page.rooms} names={@page.names}/>
     </section>
   } else {
@@ -56,6 +64,18 @@ view CityScreen(id: Text) at "/cities/{id}" in Shell {
     </section>
   }
   <CityHistory events={@page.history}/>
+}
+
+// This leaves out what people pay, which is no business of the hotel's.
+fn download_rooming_list(page: CityPage) {
+  stay = page.city.stay
+  var sheet: List<List<Text>> = [["Room", "Check-in", "Check-out", "Guest", "Second guest"]]
+  for room in page.rooms {
+    guests = room.guests.ids().map(id => words.name(page.names, id))
+    sheet.push([room.number, "{stay.check_in}", "{stay.check_out()}", guests[0], guests.get(1) else ""])
+  }
+
+  spreadsheet.download("Rooms in {stay.city}", sheet)
 }
 
 view Forecast(page: CityPage) {

@@ -4,8 +4,10 @@ import icons { Icon }
 import extra/data_table
 import ../../share/money { Usd }
 import ../../src/ledger { Account }
+import ./calendar
 import ./layout { PersonName, Shell }
 import ./payments { PaymentDialog, Payments }
+import ./spreadsheet
 import ./statement { Charges, StatementTotals }
 import ./words
 
@@ -25,7 +27,12 @@ view LedgerScreen() at "/bills" in Shell {
   live owing = @rows.filter(row => row.balance > 0)
 
   <title>"Bills"</title>
-  <header><h1>"Bills"</h1></header>
+  <header>
+    <h1>"Bills"</h1>
+    <button on.click={download_bills(@table.matching_rows())}>
+      <Icon name={icons.download}/>"Download for payroll"
+    </button>
+  </header>
   <dl class="stats totals">
     <div>
       <dt>"Still to collect"</dt>
@@ -48,6 +55,12 @@ view LedgerScreen() at "/bills" in Shell {
       }
     }
   </data_table.Table>
+}
+
+fn download_bills(rows: [Row]) {
+  var sheet: List<List<Text>> = [["Performer", "Billed ($)", "Paid ($)", "Balance ($)"]]
+  for row in rows { sheet.push([row.name, "{row.billed}", "{row.paid}", "{row.balance}"]) }
+  spreadsheet.download("Bills {calendar.today}", sheet)
 }
 
 fn row_of(account: Account) -> Row {
