@@ -18,7 +18,7 @@ test "each route keeps users apart" with scenarios {
     :shared("/_calls/account/join"),
     :shared("/_calls/reset/*"),
     :shared("/_calls/tour/*"),
-    :shared("/_calls/luck/line"),
+    :shared("/_calls/luck/*"),
     :shared_input("/_calls/requests/set", "wanted_id"),
     :shared_input("/_calls/choices/choose", "city_id"),  // The whole cast plays the same cities.
   ])

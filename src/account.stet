@@ -1,6 +1,6 @@
 // Joining, signing in, and a user's own account.
-import calls
-import server/backend { Password, Session, User }
+import calls { Edit }
+import server/backend { Password, Session, Tx, User }
 import ../share/joining { anyone_may_join }
 import ./access
 import ./account_mail
@@ -15,7 +15,17 @@ pub fn names_of(db: State, ids: [Text]) -> Map<Text, Text> {
   Map.of(ids, id => (id, name_of(db, id)))
 }
 
-export query my_name(user: User, db: State) -> Text { name_of(db, user.id) }
+fn own_name(db: State, id: Str) -> UserName {
+  db.names.get(id) else panic("every account has a name")
+}
+
+export query my_name(user: User, db: State) -> UserName { own_name(db, user.id) }
+
+export mutation rename(edit db: State, edit tx: Tx, change: Edit<UserName>) -> UserName {
+  name = change.over(own_name(db, tx.user_id))
+  db.names.put(tx.user_id, name)
+  name
+}
 
 export query is_manager(user: User) -> Bool { access.is_manager(user) }
 export query is_admin(user: User) -> Bool { user.role >= Role.admin.rank() }

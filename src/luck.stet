@@ -17,7 +17,14 @@ pub data Standing {
 }
 
 // Everyone on tour, with whoever is next at the front.
-export query line(_user: User, db: State) -> List<Standing> {
+export query line(_user: User, db: State) -> List<Standing> { whole_line(db) }
+
+// This counts from 1, and is none for someone who isn't on tour.
+export query my_place(user: User, db: State) -> Int? {
+  whole_line(db).find_where(it => it.id == user.id).map(at => at + 1)
+}
+
+fn whole_line(db: State) -> List<Standing> {
   line_up(db, db.touring(), access.tour(db).map(((_, city)) => copy city))
 }
 

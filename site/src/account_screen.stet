@@ -1,4 +1,5 @@
 // A user's own account, and what they'd like when they haven't said otherwise.
+import editing { Draft }
 import ../../share/choice { Choice }
 import ../../src/account
 import ../../src/choices
@@ -8,6 +9,7 @@ import ./layout { Field, Shell }
 import ./words
 
 view AccountScreen() at "/account" in Shell {
+  live name = await Server.account.my_name()
   live usual = await Server.choices.usual()
   live wanted_id = await Server.requests.mine()
   live castmates = await Server.tour.castmates()
@@ -21,7 +23,8 @@ view AccountScreen() at "/account" in Shell {
       <RoommateRequest wanted_id={@wanted_id} castmates={@castmates}/>
     </section>
     <section>
-      <h2>"Your password"</h2>
+      <h2>"Your details"</h2>
+      <NameForm name={@name}/>
       <PasswordForm/>
     </section>
   </div>
@@ -59,6 +62,15 @@ view RoommateRequest(wanted_id: Text?, castmates: List<Castmate>) {
   </div>
 }
 
+view NameForm(name: account.UserName) {
+  var draft = Draft.of(name)
+
+  <form class="card" edits={edit @draft} key={1} on.submit={await Server.account.rename(form)}>
+    <Field label="Your name" value={edit @draft} required autocomplete="name"/>
+    <button>"Save name"</button>
+  </form>
+}
+
 view PasswordForm() {
   var is_changed = false
 
@@ -85,7 +97,7 @@ view PasswordForm() {
       required
       autocomplete="new-password"
     />
-    <button class="primary">"Change password"</button>
+    <button>"Change password"</button>
     <p role="status">
       if @is_changed { "Your password has been changed." }
     </p>

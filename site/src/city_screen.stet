@@ -72,7 +72,13 @@ fn download_rooming_list(page: CityPage) {
   var sheet: List<List<Text>> = [["Room", "Check-in", "Check-out", "Guest", "Second guest"]]
   for room in page.rooms {
     guests = room.guests.ids().map(id => words.name(page.names, id))
-    sheet.push([room.number, "{stay.check_in}", "{stay.check_out()}", guests[0], guests.get(1) else ""])
+    sheet.push([
+      room.number,
+      "{stay.check_in}",
+      "{stay.check_out()}",
+      guests[0],
+      guests.get(1) else "",
+    ])
   }
 
   spreadsheet.download("Rooms in {stay.city}", sheet)

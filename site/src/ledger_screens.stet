@@ -59,7 +59,10 @@ view LedgerScreen() at "/bills" in Shell {
 
 fn download_bills(rows: [Row]) {
   var sheet: List<List<Text>> = [["Performer", "Billed ($)", "Paid ($)", "Balance ($)"]]
-  for row in rows { sheet.push([row.name, "{row.billed}", "{row.paid}", "{row.balance}"]) }
+  for row in rows {
+    sheet.push([row.name, "{row.billed}", "{row.paid}", "{row.balance}"])
+  }
+
   spreadsheet.download("Bills {calendar.today}", sheet)
 }
 

@@ -1,15 +1,20 @@
 // The first screen, which lists the tour's cities.
 import icons { Icon }
 import ../../src/account
+import ../../src/bills
+import ../../src/luck
 import ../../src/tour { ListedCity }
 import ./calendar
 import ./layout { Shell }
+import ./overview { MyStanding, ToDo }
 import ./stay_form { NewCityDialog }
 import ./ticket { Ticket }
 
 view TourScreen() at "/" in Shell {
   live cities = await Server.tour.cities()
   live is_manager = await Server.account.is_manager()
+  live my_bill = await Server.bills.mine()
+  live my_place = await Server.luck.my_place()
   live ahead = @cities.filter(city => city.stay.check_out() >= calendar.today)
   live played = @cities.filter(city => city.stay.check_out() < calendar.today).reversed()
   var is_adding = false
@@ -22,6 +27,10 @@ view TourScreen() at "/" in Shell {
       </button>
     }
   </header>
+  if @my_place is some(place) {
+    <MyStanding totals={@my_bill.totals} place_in_line={place} cities={@cities}/>
+  }
+  if @is_manager { <ToDo cities={@cities}/> }
   if @cities.is_empty() {
     <p class="empty">
       if @is_manager {
