@@ -36,7 +36,8 @@ test "a running bill lists each city, and adds up only those that are billed" wi
     tab.reload()
     expect tab.texts(css(".charges td a")) == ["Reno", "Tulsa", "Omaha"]
     expect tab.texts(css(".charges td:nth-child(3)")) == ["Shared", "Private", "Odd bed"]
-    expect tab.texts(css(".charges td:nth-child(5)")) == ["$66.67", "$149.99", "$60.00"]
+    expect tab.texts(css(".charges .status")) == ["Billed", "Billed", "Not yet"]
+    expect tab.texts(css(".charges td:nth-child(6)")) == ["$66.67", "$149.99", "$60.00"]
     expect tab.texts(css(".charges .amount")) == ["$200.01", "$299.98", "$300.00"]
     expect tab.texts(css(".totals dd")) == ["$499.99", "$499.99", "$0.00", "$300.00"]
 

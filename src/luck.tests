@@ -28,10 +28,12 @@ test "the line goes by turns, then nights, then the longest wait, and then name"
 
     tab = company.as("bo").open_tab("/lucky")
     expect tab.texts(css(".marquee h2")) == ["ed"]
-    expect tab.texts(css("tbody .name")) == ["ed", "flo", "di", "cy", "bo", "ann"]
-    expect tab.texts(css("tbody td:nth-child(3)")) == ["0", "0", "1", "1", "1", "2"]
-    expect tab.texts(css("tbody td:nth-child(4)")) == ["0", "0", "3", "3", "7", "2"]
-    expect tab.texts(css("tbody td:nth-child(5)")).last() == "Reno, Boise"
+    expect tab.texts(css(".line .name")) == ["ed", "flo", "di", "cy", "bo", "ann"]
+    expect tab.texts(css(".record > :first-child")) == [
+      "Not yet", "Not yet", "1 turn, 3 nights", "1 turn, 3 nights", "1 turn, 7 nights",
+      "2 turns, 2 nights",
+    ]
+    expect tab.texts(css(".record small")) == ["Fargo", "Omaha", "Tulsa", "Reno, Boise"]
   })
 }
 
@@ -69,6 +71,7 @@ test "a city names the first of its sharers in line, and only if they're an odd 
     // Ann is first in line but isn't sharing, and Bo has just had a turn.
     company.choose("ann", denver, :private_room)
     tab.reload()
-    expect tab.texts(css(".forecast")) == ["3 sharers, so there's a lucky room. It's cy's turn."]
+    expect tab.texts(css(".forecast"))
+      == ["3 sharers, so there's a lucky room. As things stand, it's cy's turn."]
   })
 }

@@ -16,7 +16,7 @@ test "a performer's first screen has their balance, their place and what's left 
     company.choose("ann", company.add(stay_in("Fargo")), :sharing)
 
     figures = css(".overview dt + dd")
-    expect company.as("ann").open_tab("/").texts(figures) == ["$399.99", "No. 3", "1 city"]
+    expect company.as("ann").open_tab("/").texts(figures) == ["$399.99", "No. 3 in line", "1 city"]
     expect company.as("bo").open_tab("/").texts(figures) == ["$350.01", "You're next", "2 cities"]
     expect company.manager.open_tab("/").count(figures) == 0
   })

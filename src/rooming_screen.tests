@@ -48,15 +48,15 @@ test "a manager who moves people about is told what's wrong or unfair" {
     tab = company.manager.open_tab("/cities/{denver}/rooms")
     tab.resize(1400, 1000)
     drag(tab, "bo", "Room 2")
-    expect tab.texts(css(".preview .alert")) == ["A room holds at most two people."]
+    expect tab.texts(css(".save-bar .alert")) == ["A room holds at most two people."]
     tab.click("Save rooms")
     expect not listing(company.manager, denver).has_rooms
 
     drag(tab, "ann", "Room 1")
-    expect tab.texts(css(".preview .alert")) == ["bo has had the lucky room less often."]
+    expect tab.texts(css(".save-bar .alert")) == ["bo has had the lucky room less often."]
 
     drag(tab, "cy", "Not at the hotel")
-    expect tab.texts(css(".preview .alert")) == [
+    expect tab.texts(css(".save-bar .alert")) == [
       "More than one sharer is alone, so every sharer pays more.",
       "cy asked for a bed, but won't have one or be charged.",
     ]
@@ -91,5 +91,18 @@ test "a performer can't open the rooming screen" {
     denver = set_up_denver(company)
     tab = company.as("ann").open_tab("/cities/{denver}/rooms")
     expect tab.is_visible("Go to the tour") and not tab.is_visible("Save rooms")
+  })
+}
+
+test "on a phone, a tap on a handle and then on a room moves someone" {
+  play(() => {
+    company = company_of(["ann", "bo", "cy", "di"])
+    tab = company.manager.open_tab("/cities/{set_up_denver(company)}/rooms")
+    tab.resize(390, 1400)
+    tab.tap(css("[aria-label='Room 2'] li:first-of-type button"))
+    tab.tap(css(".beds[aria-label='Room 4']"))
+    test_tabs.wait(1s)
+    expect in_room(tab, "Room 2") == ["cy"] and in_room(tab, "Room 4") == ["ann"]
+    expect tab.count(css(".spare")) == 1
   })
 }

@@ -34,7 +34,8 @@ view CityScreen(id: Text) at "/cities/{id}" in Shell {
     </section>
   }
   if @city.my_bed is some(bed) {
-    <p class="alert primary my-bed">
+    <p class="callout my-bed">
+      <Icon name={icons.key_round}/>
       <span>
         <b>"{words.bed(bed.kind, bed.roommate)}. "</b>
         "You pay {words.dollars(bed.nightly)} a night, which is {words.dollars(bed.nightly * @stay.nights)} for the stay."
@@ -90,10 +91,10 @@ view Forecast(page: CityPage) {
   if @count == 1 {
     <LoneSharerWarning/>
   } else if page.lucky_next is some(id) {
-    <p class="forecast lucky-note">
+    <p class="forecast callout">
       <Icon name={icons.star}/>
       <span>
-        "{@count} sharers, so there's a lucky room. It's "
+        "{@count} sharers, so there's a lucky room. As things stand, it's "
         <b>{words.name(page.names, id)}</b>
         "'s turn."
       </span>

@@ -49,7 +49,7 @@ pub view Shell(children: view()) in Layout {
         </a>
         if @is_manager {
           <a href="/bills" aria-current={if @section == "bills" { "page" }}>
-            <Icon name={icons.book_open}/>"Bills"
+            <Icon name={icons.book_open}/>"All bills"
           </a>
           <a href="/people" aria-current={if @section == "people" { "page" }}>
             <Icon name={icons.users}/>"People"

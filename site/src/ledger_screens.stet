@@ -26,9 +26,9 @@ view LedgerScreen() at "/bills" in Shell {
   live table = data_table.table(@rows, it => it.id, @columns, default_sort: "name", is_paged: false)
   live owing = @rows.filter(row => row.balance > 0)
 
-  <title>"Bills"</title>
+  <title>"All bills"</title>
   <header>
-    <h1>"Bills"</h1>
+    <h1>"All bills"</h1>
     <button on.click={download_bills(@table.matching_rows())}>
       <Icon name={icons.download}/>"Download for payroll"
     </button>

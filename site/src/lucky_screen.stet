@@ -1,24 +1,11 @@
 // The line for the lucky room.
-import fields
 import icons { Icon }
-import extra/data_table
-import ../../src/luck
+import ../../src/luck { Standing }
 import ./layout { PersonName, Shell }
-
-data Row { id: Text, place: Int, name: Text, turns: Int, nights: Int, cities: Text }
-Row is fields.Fields
+import ./words
 
 view LuckyScreen() at "/lucky" in Shell {
   live line = await Server.luck.line()
-  live columns = [
-    data_table.column("place", "Place", width: 90),
-    data_table.column("name", "Name"),
-    data_table.column("turns", "Turns", numeric: true),
-    data_table.column("nights", "Nights", numeric: true),
-    data_table.column("cities", "Where", sortable: false),
-  ]
-  live table =
-    data_table.table(rows_of(@line), it => it.id, @columns, default_sort: "place", is_paged: false)
 
   <title>"The lucky room"</title>
   <header>
@@ -37,26 +24,31 @@ view LuckyScreen() at "/lucky" in Shell {
         "If they aren't sharing in that city, it passes down the line and they keep their place."
       </small>
     </div>
+  } else {
+    <p class="empty">"Nobody is on tour yet."</p>
   }
-  <data_table.Table table={@table} label="The line" empty="Nobody is on tour yet." cards={false}>
-    view cell(row, field) {
-      match field {
-        "name" => <PersonName name={row.name}/>
-        "cities" => <span class="muted">
-          if row.turns == 0 { "Not yet" } else { "{row.cities}" }
-        </span>
-        else => "{@table.cell_text(row, field)}"
-      }
-    }
-  </data_table.Table>
+  <ol class="line">
+    for at, standing in @line { <Place number={at + 1} standing={standing}/> }
+  </ol>
   <p class="muted">
     "The fewest turns go first. Ties go to the fewest lucky nights, then the longest wait, then by name."
   </p>
 }
 
-fn rows_of(line: [luck.Standing]) -> List<Row> {
-  List.filled_by(line.size, at => {
-    luck.Standing { id, name, turns, nights, cities, .. } = line[at]
-    Row { id, place: at + 1, name, turns, nights, cities: cities.join(", ") }
-  })
+view Place(number: Int, standing: Standing) {
+  <li>
+    <span class="place">"{number}"</span>
+    <PersonName name={standing.name}/>
+    <span class="record">
+      if standing.turns == 0 {
+        <span class="muted">"Not yet"</span>
+      } else {
+        <span class="badge gold">
+          <Icon name={icons.star}/>
+          "{standing.turns.with_noun("turn", "turns")}, {words.nights(standing.nights)}"
+        </span>
+        <small class="muted">{standing.cities.join(", ")}</small>
+      }
+    </span>
+  </li>
 }

@@ -16,9 +16,9 @@ pub view MyStanding(totals: Totals, place_in_line: Int, cities: List<ListedCity>
       <dd><a href="/my-bill">"See your bill"</a></dd>
     </div>
     <div>
-      <dt>"For the lucky room"</dt>
+      <dt>"Lucky room"</dt>
       <dd>
-        if place_in_line == 1 { "You're next" } else { "No. {place_in_line}" }
+        if place_in_line == 1 { "You're next" } else { "No. {place_in_line} in line" }
       </dd>
       <dd><a href="/lucky">"See the line"</a></dd>
     </div>

@@ -1,4 +1,5 @@
 // A manager's list of the company. For anyone else the query is refused.
+import avatar { Avatar }
 import icons { Icon }
 import extra/data_table
 import widgets/dialog
@@ -8,16 +9,15 @@ import ../../src/account
 import ../../src/cast
 import ../../src/people { Person }
 import ../../src/roles { Role }
-import ./layout { Field, PersonName, Shell }
+import ./layout { Field, Shell }
 
 view PeopleScreen() at "/people" in Shell {
   live everyone = await Server.people.list()
   live is_admin = await Server.account.is_admin()
   live columns = [
     data_table.column("name", "Name"),
-    data_table.column("email", "Email"),
     data_table.column("role", "Role"),
-    data_table.column("is_touring", "On tour"),
+    data_table.column("is_touring", "On tour", width: 110),
     data_table.actions_column("Actions"),
   ]
   live table =
@@ -37,17 +37,23 @@ view PeopleScreen() at "/people" in Shell {
   <data_table.Table table={@table} label="People">
     view cell(person, field) {
       match field {
-        "name" => <PersonName name={person.name}/>
+        "name" => <NameAndEmail person={person}/>
         "role" => <Standing person={person}/>
         "is_touring" => <TouringSwitch person={person}/>
-        "actions" => <PersonMenu person={person} is_admin={@is_admin}/>
-        else => "{person.email}"
+        else => <PersonMenu person={person} is_admin={@is_admin}/>
       }
     }
   </data_table.Table>
   if @is_inviting {
     <InviteDialog is_admin={@is_admin} on.close={@is_inviting = false}/>
   }
+}
+
+view NameAndEmail(person: Person) {
+  <span class="person">
+    <Avatar name={person.name} aria-hidden="true"/>
+    <span class="name">{person.name}<br/><small class="muted">{person.email}</small></span>
+  </span>
 }
 
 view Standing(person: Person) {

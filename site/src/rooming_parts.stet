@@ -61,28 +61,34 @@ pub view RoomLabel(people: List<Text>, sheet: Sheet) {
   }
 }
 
-// Shows what everyone would pay if the list were saved, or else why it can't be.
-pub view Preview(entries: List<Entry>, unplaced: List<Text>, sheet: Sheet) {
-  live left_out = unplaced.filter(id => sheet.choices.get(id) is some(:sharing | :private_room))
-
+// Shows what everyone would pay if the list were saved.
+pub view Preview(entries: List<Entry>, sheet: Sheet) {
   <section class="preview">
     <h2>"If you save this"</h2>
     match check_list(entries, sheet) {
-      :wrong(problem) => <p class="alert danger">{problem.explain(sheet.names)}</p>
-      :fine(list) => {
-        <SplitSummary price={sheet.stay.price} nights={sheet.stay.nights} list={list}/>
-        if rooming_draft.passed_over(list, sheet.line) is some(next) {
-          <p class="alert warning">"{next.name} has had the lucky room less often."</p>
-        }
-        if list.count(room => room.guests is :odd_bed(_)) > 1 {
-          <p class="alert warning">"More than one sharer is alone, so every sharer pays more."</p>
-        }
-      }
-    }
-    if not @left_out.is_empty() {
-      <p class="alert warning">
-        "{locale.list(@left_out.map(id => words.name(sheet.names, id)))} asked for a bed, but won't have one or be charged."
-      </p>
+      :fine(list) => <SplitSummary price={sheet.stay.price} nights={sheet.stay.nights} list={list}/>
+      :wrong(_) => <p class="empty">"The charges will show once the rooms are in order."</p>
     }
   </section>
+}
+
+// Says why the list can't be saved, or what may be unfair about it.
+pub view Warnings(entries: List<Entry>, unplaced: List<Text>, sheet: Sheet) {
+  live left_out = unplaced.filter(id => sheet.choices.get(id) is some(:sharing | :private_room))
+  live their_names = locale.list(@left_out.map(id => words.name(sheet.names, id)))
+
+  match check_list(entries, sheet) {
+    :wrong(problem) => <p class="alert danger">{problem.explain(sheet.names)}</p>
+    :fine(list) => {
+      if rooming_draft.passed_over(list, sheet.line) is some(next) {
+        <p class="alert warning">"{next.name} has had the lucky room less often."</p>
+      }
+      if list.count(room => room.guests is :odd_bed(_)) > 1 {
+        <p class="alert warning">"More than one sharer is alone, so every sharer pays more."</p>
+      }
+    }
+  }
+  if not @left_out.is_empty() {
+    <p class="alert warning">"{@their_names} asked for a bed, but won't have one or be charged."</p>
+  }
 }

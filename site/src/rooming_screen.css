@@ -6,3 +6,9 @@
 .away :global(.beds > li) { background: var(--card) }
 .room:has(:global(.gold)) { border-color: var(--marquee); box-shadow: 0 0 0 1px var(--marquee) }
 .room:has(:global(.danger)) { border-color: var(--destructive); box-shadow: 0 0 0 1px var(--destructive) }
+
+.save-bar { position: sticky; bottom: 0; display: grid; gap: .4rem; padding-block: .6rem; border-top: 1px solid var(--border); background: var(--background) }
+.save-bar :global(.alert) { margin: 0; padding-block: .45rem }
+
+/* On a phone it sits above the navigation. */
+@media (width < 48rem) { .save-bar { bottom: 3.4rem } }

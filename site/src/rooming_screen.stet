@@ -8,7 +8,7 @@ import ../../share/rooms { Room }
 import ../../src/rooming { Sheet }
 import ./layout { Shell }
 import ./rooming_draft
-import ./rooming_parts { GuestTag, Preview, RoomLabel }
+import ./rooming_parts { GuestTag, Preview, RoomLabel, Warnings }
 import ./words
 
 view RoomingScreen(id: Text) at "/cities/{id}/rooms" in Shell {
@@ -48,25 +48,10 @@ view RoomingEditor(id: Text, sheet: Sheet) {
   <header>
     <hgroup>
       <h1>"Rooms in {sheet.stay.city}"</h1>
-      <p>
-        "Drag people between rooms, or tap a handle and then a room. Nothing counts until you save."
-      </p>
+      <p>"Drag people between rooms, or tap a handle and then a room."</p>
     </hgroup>
-    <div class="row">
-      <button class="ghost" on.click={router.push("/cities/{id}")}>"Cancel"</button>
-      <button on.click={await suggest()}><Icon name={icons.sparkles}/>"Suggest again"</button>
-      <button class="primary" on.click={await save()}>"Save rooms"</button>
-    </div>
+    <button on.click={await suggest()}><Icon name={icons.sparkles}/>"Suggest again"</button>
   </header>
-  if sheet.saved != @began {
-    <div class="alert warning row">
-      "Another manager has saved different rooms since you began."
-      <button class="small" on.click={(@began, @entries) = (sheet.saved, starting_entries(sheet))}>
-        "Use theirs"
-      </button>
-      <button class="small" on.click={@began = sheet.saved}>"Keep mine"</button>
-    </div>
-  }
   <ul class="rooms">
     for at, entry in @entries key at {
       <li class="room" class.spare={entry.people.is_empty()}>
@@ -91,7 +76,29 @@ view RoomingEditor(id: Text, sheet: Sheet) {
       </sortable.Column>
     </li>
   </ul>
-  <Preview entries={@entries} unplaced={@unplaced} sheet={sheet}/>
+  <Preview entries={@entries} sheet={sheet}/>
+
+  // This stays in view, since a large cast's rooms fill more than a screen.
+  <footer class="save-bar">
+    if sheet.saved != @began {
+      <div class="alert warning row">
+        "Another manager has saved different rooms since you began."
+        <button
+          class="small"
+          on.click={(@began, @entries) = (sheet.saved, starting_entries(sheet))}
+        >
+          "Use theirs"
+        </button>
+        <button class="small" on.click={@began = sheet.saved}>"Keep mine"</button>
+      </div>
+    }
+    <Warnings entries={@entries} unplaced={@unplaced} sheet={sheet}/>
+    <div class="row">
+      <small class="muted wide-only">"Nothing counts until you save."</small>
+      <button class="ghost end" on.click={router.push("/cities/{id}")}>"Cancel"</button>
+      <button class="primary" on.click={await save()}>"Save rooms"</button>
+    </div>
+  </footer>
 }
 
 fn starting_entries(sheet: Sheet) -> List<Entry> {

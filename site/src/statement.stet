@@ -42,6 +42,7 @@ pub view Charges(lines: List<Line>) {
     data_table.column("city", "City"),
     data_table.column("check_in", "Check-in"),
     data_table.column("bed", "Bed"),
+    data_table.column("is_billed", "Billed"),
     data_table.column("nights", "Nights", numeric: true),
     data_table.column("nightly", "Per night", numeric: true),
     data_table.column("amount", "Amount", numeric: true),
@@ -59,9 +60,9 @@ pub view Charges(lines: List<Line>) {
     <data_table.Table table={@table} label="Hotels" empty="No hotel nights yet.">
       view cell(row, field) {
         match field {
-          "city" => <span class="row">
-            <a href="/cities/{row.id}">{row.city}</a>
-            if not row.is_billed { <span class="badge">"Not billed yet"</span> }
+          "city" => <a class="wraps" href="/cities/{row.id}">{row.city}</a>
+          "is_billed" => <span class="status" class.success={row.is_billed}>
+            if row.is_billed { "Billed" } else { "Not yet" }
           </span>
           "check_in" => "{locale.date(row.check_in)}"
           "bed" => "{words.bed_kind(row.bed)}"

@@ -26,12 +26,11 @@
 .about h3 { font-size: 1.35rem }
 .about h3 a { color: inherit; text-decoration: none }
 .about h3 a:hover { text-decoration: underline }
-.about p { color: var(--muted-foreground) }
+.about p { margin: 0; color: var(--muted-foreground) }
 .mine { display: grid; gap: .3rem; width: 23rem; padding-block: .75rem; text-align: end }
-.outcome { display: grid; justify-items: end; text-align: end }
+.outcome { display: grid; margin: 0; justify-items: end; text-align: end }
 
 @media (width < 62rem) {
-  .ticket { grid-template-columns: 3.75rem minmax(0, 1fr); column-gap: .9rem; padding-inline-end: .75rem }
-  .stub { grid-row: span 2 }
-  .mine, .outcome { width: auto; padding-block: 0 .9rem; justify-items: stretch; text-align: start }
+  .ticket { grid-template-columns: 3.75rem minmax(0, 1fr); column-gap: .9rem; padding-inline-end: 0 }
+  .mine, .outcome { grid-column: 1 / -1; width: auto; padding: .7rem; border-top: 1px dashed var(--border); justify-items: stretch; text-align: start }
 }

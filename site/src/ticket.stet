@@ -56,7 +56,7 @@ view Outcome(city: ListedCity) {
         <b>{words.choice_name(choice)}</b><span class="muted">"Rooms to come"</span>
       }
     } else {
-      <b>"{city.sharer_count} chose to share, {city.private_count} private"</b>
+      <b>"{city.sharer_count} sharing, {city.private_count} private"</b>
     }
   </p>
 }

@@ -39,7 +39,7 @@ pub fn bed(kind: Bed, roommate: Text?) -> Text {
   match kind {
     :private_room => "Private room"
     :shared => "Sharing with {roommate else "someone"}"
-    :odd_bed => "The odd bed out"
+    :odd_bed => "A room to yourself"
   }
 }
 
