@@ -50,8 +50,8 @@ Who may see and do what
 - The lucky room is only a suggestion. A manager may give it to someone else, or leave several
   sharers alone, and then all the empty beds are spread across the sharers.
 - A lucky turn counts as soon as that city's rooms are saved. Among those who have had equally few
-  turns, the first in line has had the fewest lucky nights, then has waited longest, and then comes
-  first by name.
+  turns, the first in line has had the fewest lucky nights, then has waited longest, and then joined
+  the company first.
 - Suggested rooms pair those who asked for each other, and then those who shared in the city before.
 - Cents that don't divide evenly go one each to the sharers at the top of the rooming list, with
   those who have a roommate first.

@@ -53,6 +53,7 @@ spec fn turns_of(id: Text, cities: [City]) -> Int {
   )
 }
 
+// The last tie goes by id, which is the order of joining. Anyone could change their name to Aaron.
 pub fn line_up(db: State, ids: [Text], cities: [City]) -> List<Standing> {
   claim result.size == ids.size
   claim every entry in result {
@@ -69,7 +70,7 @@ pub fn line_up(db: State, ids: [Text], cities: [City]) -> List<Standing> {
 
   ids
     .map(id => standing(id, account.name_of(db, id), cities))
-    .sorted_by(it => (it.turns, it.nights, it.last_turn?.day_number() else 0, it.name[..]))
+    .sorted_by(it => (it.turns, it.nights, it.last_turn?.day_number() else 0, it.id[..]))
 }
 
 fn standing(id: Text, name: Text, cities: [City]) -> Standing {

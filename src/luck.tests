@@ -17,7 +17,7 @@ fn names_in_line(company: Company) -> List<Text> {
   company.manager.send(Server.luck.line()).map(it => it.name)
 }
 
-test "the line goes by turns, then nights, then the longest wait, and then name" with test_tabs {
+test "the line goes by turns, then nights, then the longest wait, and then joining" with test_tabs {
   play(() => {
     company = company_of(["flo", "ed", "di", "cy", "bo", "ann"])
     play_city(company, stay_in("Reno", "2027-01-04", nights: 1), ["ann", "ed flo"])
@@ -27,8 +27,8 @@ test "the line goes by turns, then nights, then the longest wait, and then name"
     play_city(company, stay_in("Fargo", "2027-02-01", nights: 3), ["di", "ed flo"])
 
     tab = company.as("bo").open_tab("/lucky")
-    expect tab.texts(css(".marquee h2")) == ["ed"]
-    expect tab.texts(css(".line .name")) == ["ed", "flo", "di", "cy", "bo", "ann"]
+    expect tab.texts(css(".marquee h2")) == ["flo"]
+    expect tab.texts(css(".line .name")) == ["flo", "ed", "di", "cy", "bo", "ann"]
     expect tab.texts(css(".record > :first-child")) == [
       "Not yet", "Not yet", "1 turn, 3 nights", "1 turn, 3 nights", "1 turn, 7 nights",
       "2 turns, 2 nights",

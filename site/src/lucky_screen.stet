@@ -31,7 +31,7 @@ view LuckyScreen() at "/lucky" in Shell {
     for at, standing in @line { <Place number={at + 1} standing={standing}/> }
   </ol>
   <p class="muted">
-    "The fewest turns go first. Ties go to the fewest lucky nights, then the longest wait, then by name."
+    "The fewest turns go first. Ties go to the fewest lucky nights, then the longest wait, then whoever joined first."
   </p>
 }
 
