@@ -1,0 +1,87 @@
+#!/usr/bin/env python3
+"""Plays a long tour with a large cast on the built server, and checks the books against its own sums."""
+import http.cookiejar
+import json
+import os
+import random
+import subprocess
+import tempfile
+import time
+import urllib.error
+import urllib.request
+from collections import Counter
+from datetime import date, timedelta
+from decimal import Decimal
+
+CAST_SIZE, CITY_COUNT = 61, 150
+URL = os.environ["URL"]
+browser = urllib.request.build_opener(
+    urllib.request.ProxyHandler({}), urllib.request.HTTPCookieProcessor(http.cookiejar.CookieJar())
+)
+
+
+def call(export, **arguments):
+    headers = {"content-type": "application/json", "origin": URL}
+    request = urllib.request.Request(f"{URL}/_calls/{export}", json.dumps(arguments).encode(), headers)
+    try:
+        return json.load(browser.open(request, timeout=30), parse_float=Decimal)
+    except urllib.error.HTTPError as refusal:
+        raise SystemExit(f"{export} got {refusal.code}: {refusal.read().decode()}")
+
+
+def wait_for_server():
+    for _ in range(300):
+        try:
+            return browser.open(f"{URL}/healthz", timeout=5)
+        except OSError:
+            time.sleep(0.1)
+    raise SystemExit("the server didn't start")
+
+
+def play_city(week, cents, nights):
+    """Takes a city from its announcement to its bill, and returns its rooms."""
+    check_in = date(2027, 1, 4) + timedelta(weeks=week)
+    stay = {"city": f"City {week}", "hotel": "", "check_in": str(check_in), "nights": nights, "price": cents / 100}
+    city_id = call("cities/add", stay=stay)
+    call("cities/lock", id=city_id, seen=call("tour/city", id=city_id)["choices"])
+    rooms = call("rooming/sheet", id=city_id)["suggested"]
+    call("rooming/save", id=city_id, seen=[], entries=rooms)
+    call("cities/bill", id=city_id, revision=call("tour/city", id=city_id)["revision"])
+    return rooms
+
+
+def play_tour():
+    call("account/sign_in", email="admin@example.com", password="a-long-password")
+    for number in range(CAST_SIZE):
+        call("people/invite", name=f"Performer {number}", email=f"p{number}@example.com", role="performer")
+
+    dice, hotel_cents, all_nights, turns = random.Random(1), 0, 0, Counter()
+    for week in range(CITY_COUNT):
+        cents, nights = dice.randint(8_000, 40_000), dice.randint(1, 7)
+        rooms = play_city(week, cents, nights)
+        hotel_cents += cents * nights * (CAST_SIZE + 1) // 2
+        all_nights += nights
+        turns.update(room["people"][0] for room in rooms if len(room["people"]) == 1)
+
+    bills = [account["totals"]["billed"] * 100 for account in call("ledger/accounts")]
+    assert len(bills) == CAST_SIZE and sum(bills) == hotel_cents, "the bills don't add up"
+    assert max(bills) - min(bills) <= all_nights, "two sharers differ by over a cent a night"
+    assert len(turns) == CAST_SIZE and set(turns.values()) == {2, 3}, "the lucky room didn't go round"
+
+
+with tempfile.TemporaryDirectory() as folder:
+    settings = {
+        "DATA": f"{folder}/data",
+        "SMTP": "log",
+        "ADMIN_EMAIL": "admin@example.com",
+        "ADMIN_PASSWORD": "a-long-password",
+    }
+    server = subprocess.Popen(
+        [os.environ["PROGRAM"]], env=os.environ | settings, stdout=subprocess.DEVNULL, stderr=subprocess.DEVNULL
+    )
+    try:
+        wait_for_server()
+        play_tour()
+    finally:
+        server.terminate()
+        server.wait()
