@@ -1,8 +1,11 @@
 import test_tabs { css }
 import server/scenarios { TestClient }
 import ./account { signed_in }
+import ./ledger { paying }
 import ./main { play }
 import ./people { invited }
+import ./tour
+import ./luck
 
 with scenarios
 
@@ -38,5 +41,17 @@ test "only a manager says who is on tour, and only of real people" {
     expect ann.send(Server.cast.set_touring(ann_id, false)) fails e and e.kind is :forbidden
     expect signed_in("admin").send(Server.cast.set_touring("nobody", true)) fails e
       and e.message == "That person isn't in the company."
+  })
+}
+
+test "someone whose invitation is withdrawn leaves the tour, and their bill stays in the books" {
+  play(() => {
+    manager = signed_in("admin")
+    manager.send(Server.people.invite("ann", "ann@example.com", :performer))
+    ann_id = manager.send(Server.tour.castmates())[0].id
+    manager.send(paying(ann_id, 80.00))
+    manager.send(Server.people.withdraw(ann_id))
+    expect manager.send(Server.luck.line()).is_empty()
+    expect manager.send(Server.ledger.accounts()).map(it => it.name) == ["ann"]
   })
 }

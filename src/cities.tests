@@ -145,3 +145,14 @@ test "one manager's edit doesn't overwrite another's" {
     expect company.manager.send(stale) fails e and e.code == "changed_elsewhere"
   })
 }
+
+test "a city isn't deleted from a screen that hasn't seen its rooms" {
+  play(() => {
+    company = company_of(["ann"])
+    denver = company.add(stay_in("Denver"))
+    company.lock(denver)
+    deleting = Server.cities.delete(denver, company.revision(denver))
+    company.room(denver, ["ann"])
+    expect company.manager.send(deleting) fails e and e.code == "changed_elsewhere"
+  })
+}

@@ -2,6 +2,7 @@ import test_tabs { BrowserTab, css }
 import server/scenarios
 import ./company { Company, company_of, listing, stay_in }
 import ./main { play }
+import ./requests
 
 with scenarios, test_tabs
 
@@ -104,5 +105,17 @@ test "on a phone, a tap on a handle and then on a room moves someone" {
     test_tabs.wait(1s)
     expect in_room(tab, "Room 2") == ["cy"] and in_room(tab, "Room 4") == ["ann"]
     expect tab.count(css(".spare")) == 1
+  })
+}
+
+test "the board shows a request, and keeps its room numbers through a new suggestion" {
+  play(() => {
+    company = company_of(["ann", "bo", "cy", "di"])
+    company.as("ann").send(Server.requests.set(company.id("bo")))
+    tab = company.manager.open_tab("/cities/{set_up_denver(company)}/rooms")
+    expect tab.texts(css("[aria-label='Room 2'] small")) == ["Asked for bo"]
+    tab.type("Number of room 2", "314")
+    tab.click("Suggest again")
+    expect tab.value("Number of room 2") == "314"
   })
 }

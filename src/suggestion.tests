@@ -47,6 +47,11 @@ test "mutual requests are paired first, and then the last city's roommates" {
     company.choose("gus", tulsa, :private_room)
     for id in [copy reno, copy tulsa] { company.lock(id) }
     company.room(reno, ["ann bo", "cy flo", "di ed"])
+
+    // This comes later, so its pairs don't count.
+    boise = company.add(stay_in("Boise", "2027-06-01"))
+    company.lock(boise)
+    company.room(boise, ["bo cy", "ed flo"])
     for (name, wanted) in [("ann", "di"), ("di", "ann"), ("bo", "cy")] {
       company.as(name).send(Server.requests.set(company.id(wanted)))
     }
