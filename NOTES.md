@@ -30,8 +30,8 @@ Who may see and do what
 - Nobody gets in without an invitation.
 - **Everyone in the company** sees the cities, their prices, each person's choice, the rooming lists
   and the line for the lucky room.
-- **A performer** makes their own choices. They see their own bill, payments and roommate request,
-  and nobody else's.
+- **A performer** makes their own choices. They see their own balance, payments and roommate
+  request, and nobody else's. What each guest is charged in a city is on its rooming list.
 - **A company manager** invites performers, says who is touring, adds and locks cities, enters rooms,
   bills cities and records payments. They see every bill and request. They may be in the cast too.
 - **An admin** is a manager who can also give out roles.
@@ -55,8 +55,10 @@ Who may see and do what
 - Suggested rooms pair those who asked for each other, and then those who shared in the city before.
 - Cents that don't divide evenly go one each to the sharers at the top of the rooming list, with
   those who have a roommate first.
-- A running bill counts only the cities that a manager has billed. The others show as estimates.
+- A running bill counts only the cities that a manager has billed. Others that have rooms are
+  listed as not billed yet.
 - A manager can correct a city's price or dates until it's billed, even after the lock. Each city
   lists what managers have done to it.
+- A manager is reminded to lock a city from 14 days before check-in, and to bill it from check-out.
 - Someone who leaves the tour keeps their bill and their lucky turns, and any room that they have in
   a locked city.
