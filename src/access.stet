@@ -91,6 +91,8 @@ pub fn own_payments(db: State, user: User) -> List<Payment> {
 }
 
 pub fn payments_of(db: State, manager: Staff, id: Str) -> List<Payment> {
+  claim if succeeds { result.size == db.payments.count_in(:under(id)) }
+
   if not db.names.has(id) { fail calls.not_found("That person isn't in the company.") }
   db.payments.all().under(id).values().map(stored => {
     copy (read_as_manager(manager, stored) else panic("a manager can read every row"))

@@ -52,6 +52,26 @@ pub State is saved_state.Stored {
       tx.keeps_rule("a city is locked for good, with the choices that people made", lock_holds)
     proved require kept_lock
 
+    // A lock is for good, so this leaves an open city with no rooms.
+    roomed_after_lock = cities.all_changes(before.cities, (_, old_city, new_city) => {
+      city = new_city else return true
+      previous = old_city else return city.rooms.is_empty()
+      previous.stage != :open or city.rooms == previous.rooms
+    })
+
+    kept_roomed_after_lock =
+      tx.keeps_rule("rooms are only saved in a city that's already locked", roomed_after_lock)
+    proved require kept_roomed_after_lock
+
+    billed_with_rooms = cities.all_changes(before.cities, (_, _, new_city) => {
+      city = new_city else return true
+      city.stage != :billed or not city.rooms.is_empty()
+    })
+
+    kept_billed_with_rooms =
+      tx.keeps_rule("a city is only billed once it has rooms", billed_with_rooms)
+    proved require kept_billed_with_rooms
+
     bills_hold = cities.all_changes(before.cities, (_, old_city, new_city) => {
       previous = old_city else return true
       previous.stage != :billed
@@ -71,5 +91,33 @@ pub State is saved_state.Stored {
 
     kept_payments = tx.keeps_rule("a payment can be voided, but not edited or erased", only_voided)
     proved require kept_payments
+
+    // Rows are found by their keys, and shown to their owners. A row that's edited keeps its owner.
+    under_owner = requests.all_changes(before.requests, (id, _, new_row) => {
+      row = new_row else return true
+      row.owner == id
+    })
+      and payments.all_changes(before.payments, (key, old_row, new_row) => {
+        old_row is not none or new_row?.owner == key.0
+      })
+
+    kept_under_owner =
+      tx.keeps_rule("a payment or a request is saved under its owner's id", under_owner)
+    proved require kept_under_owner
+
+    // A bill numbers its payments by their places, so with a gap the wrong one would be voided.
+    begins_right = payments.all_changes(before.payments, (key, old_row, new_row) => {
+      (none, some(row)) = (old_row, new_row) else return true
+      payment = row.read(private_rows.read_as(row.owner)) else return false
+      0 <= key.1 < payments.count_under(key.0)
+        and payment.recorded_by == tx.user_id
+        and payment.voided_by is none
+    })
+
+    kept_begins_right = tx.keeps_rule(
+      "a new payment takes the next number, names who recorded it, and isn't void",
+      begins_right,
+    )
+    proved require kept_begins_right
   }
 }

@@ -81,6 +81,24 @@ test "a city is locked for good, with the choices that people made" {
   expect not is_allowed("max", :admin, db => db.cities.put("locked", unlocked))
 }
 
+test "rooms are only saved in a city that's already locked" {
+  list = rooms_of([:private_room("ann")])
+  with_rooms = City { ..locked_with(:private_room), rooms: list }
+  expect is_allowed("max", :admin, db => db.cities.put("locked", with_rooms))
+
+  id = each("open", "new")
+  expect not is_allowed("max", :admin, db => db.cities.put(id, with_rooms))
+  expect not is_allowed("max", :admin, db => db.cities.put(id, City { ..with_rooms, stage: :open }))
+}
+
+test "a city is only billed once it has rooms" {
+  expect is_allowed("max", :admin, db => db.cities.put("locked", billed_city()))
+
+  without_rooms = City { ..billed_city(), rooms: [] }
+  id = each("open", "locked", "new")
+  expect not is_allowed("max", :admin, db => db.cities.put(id, without_rooms))
+}
+
 test "a billed city keeps its price, nights and rooms" {
   billed = billed_city()
   expect is_allowed("max", :admin, db => db.cities.put("billed", City { ..billed, stage: :locked }))
@@ -98,6 +116,22 @@ test "a payment can be voided, but not edited or erased" {
 
   edited = each(paid(8.00), paid(8.00, voided_by: "max"), paid(80.00, payer: "bo"))
   expect not is_allowed("max", :admin, db => db.payments.put(("ann", 0), edited))
+}
+
+test "a payment or a request is saved under its owner's id" {
+  expect is_allowed("max", :admin, db => db.payments.put(("bo", 0), paid(5.00, payer: "bo")))
+  expect not is_allowed("max", :admin, db => db.payments.put(("bo", 0), paid(5.00, payer: "ann")))
+
+  request = Private("bo", Request { wanted_id: "cy" })
+  expect not is_allowed("ann", :performer, db => db.requests.put("ann", request))
+}
+
+test "a new payment takes the next number, names who recorded it, and isn't void" {
+  expect not is_allowed("max", :admin, db => db.payments.put(("ann", each(-1, 3)), paid(5.00)))
+  expect not is_allowed("moe", :admin, db => db.payments.put(("ann", 2), paid(5.00)))
+  expect not is_allowed("max", :admin, db => {
+    db.payments.put(("ann", 2), paid(5.00, voided_by: "max"))
+  })
 }
 
 test "a city can't hold rooms that charge someone twice, or against their choice" {
