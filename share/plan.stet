@@ -13,11 +13,47 @@ pub fn entries_of(list: [Room]) -> List<Entry> {
 
 // Empty rooms are left out, since nobody pays for them.
 pub fn to_rooms(entries: [Entry], choices: Choices) -> List<Room> fails Problem {
+  // Every good list is accepted, and no other.
+  claim succeeds == is_good(entries, choices)
+  claim if succeeds { are_rooms_of(result, entries, choices) }
+
+  // Nobody is charged twice, whatever was entered.
+  claim if succeeds {
+    every person: Text { rooms.beds_of(result, person) <= 1 }
+  }
+
   var list = List<Room>(), placed = Set<Text>()
-  for entry in entries {
+  for at, entry in entries {
+    invariant is_good(entries[..at], choices) and are_rooms_of(list, entries[..at], choices)
+    invariant every person: Text {
+      times_listed(entries[..at], person) == Int(placed.has(person))
+        and rooms.beds_of(list, person) == Int(placed.has(person))
+    }
+
+    invariant every room in list {
+      any i in 0..at {
+        entries[i].people.size > 0 and entries[i].number.trim() == room.number
+      }
+    }
+
+    invariant every i in 0..at {
+      entries[i].people.size == 0 or any room in list { entries[i].number.trim() == room.number }
+    }
+
     if entry.people.is_empty() { continue }
-    for id in entry.people {
-      if placed.has(id) { fail Problem.placed_twice(id) }
+    for place, id in entry.people {
+      invariant every person: Text {
+        times_listed(entries[..at], person) + entry.people[..place].count(it => it == person)
+          == Int(placed.has(person))
+      }
+
+      if placed.has(id) {
+        prove entry.people.count(it => it == id) > entry.people[..place].count(it => it == id)
+        prove times_listed(entries, id) >= times_listed(entries[..at + 1], id)
+        prove times_listed(entries, id) > 1
+        fail Problem.placed_twice(id)
+      }
+
       placed.add(id)
     }
 
@@ -27,6 +63,44 @@ pub fn to_rooms(entries: [Entry], choices: Choices) -> List<Room> fails Problem 
   }
 
   list
+}
+
+// Nobody is listed twice, no two rooms that are in use share a number, and each has one guest, or
+// two who didn't ask for privacy.
+pub spec fn is_good(entries: [Entry], choices: Choices) -> Bool {
+  (every person: Text { times_listed(entries, person) <= 1 })
+    and (every entry in entries { fits(entry.people, choices) })
+    and every j in 0..entries.size {
+      every i in 0..j { not clash(entries[i], entries[j]) }
+    }
+}
+
+pub spec fn times_listed(entries: [Entry], person: Text) -> Int {
+  entries.sum(entry => entry.people.count(it => it == person))
+}
+
+spec fn fits(people: [Text], choices: Choices) -> Bool {
+  people.size <= 1 or (people.size == 2 and every id in people { choices.get(id) != :private_room })
+}
+
+spec fn clash(a: Entry, b: Entry) -> Bool {
+  a.people.size > 0
+    and b.people.size > 0
+    and a.number.trim() != ""
+    and a.number.trim() == b.number.trim()
+}
+
+// There's a room for each entry that isn't empty, in the same order, with its number and its
+// people.
+pub spec fn are_rooms_of(list: [Room], entries: [Entry], choices: Choices) -> Bool {
+  used = entries.filter(entry => entry.people.size > 0)
+  list.size == used.size and every at, room in list {
+    room.number == used[at].number.trim()
+      and room.guests.ids() == used[at].people
+      and every id in used[at].people {
+        (room.guests is :private_room(_)) == (choices.get(id) == :private_room)
+      }
+  }
 }
 
 // What kind of room it is comes from people's own choices, and never from the manager.

@@ -1,4 +1,5 @@
 // Who sleeps where. People go by their account's id.
+import ./counting
 
 pub type RoomNumber = Text where it.char_count() <= 12, "Keep a room's number to 12 characters."
 
@@ -16,10 +17,22 @@ pub table Guests.ids(self) -> List<Text> {
   :pair(first, second)              => [first, second]
 }
 
-pub fn everyone(list: [Room]) -> List<Text> { list.flat_map(room => room.guests.ids()) }
+pub fn everyone(list: [Room]) -> List<Text> {
+  claim every person: Text { result.count(it => it == person) == beds_of(list, person) }
+
+  list.flat_map(room => room.guests.ids())
+}
+
+// How many beds the person has in these rooms. Only claims use it.
+pub spec fn beds_of(list: [Room], person: Text) -> Int {
+  list.sum(room => room.guests.ids().count(it => it == person))
+}
 
 pub fn has_nobody_twice(list: [Room]) -> Bool {
+  claim result == every person: Text { beds_of(list, person) <= 1 }
+
   ids = everyone(list)
+  proof counting.distinct_is_at_most_once(ids)
   Set.of(ids).size == ids.size
 }
 

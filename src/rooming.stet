@@ -57,6 +57,26 @@ export mutation save(
   seen: Seen<List<Room>>,
   entries: List<Entry>,
 ) {
+  // A good list of people who may have a bed is always saved, and no other list is.
+  claim succeeds
+    == (old db.cities.row(id) is some(was)
+      and was.stage == :locked
+      and was.rooms == seen.value
+      and plan.is_good(entries, was.choices)
+      and every entry in entries {
+        every person in entry.people { (old db).may_have_bed(was, person) }
+      })
+
+  // The rooms that are saved are the ones that were entered, and no other city is touched.
+  claim if succeeds {
+    db.cities.row(id) is some(now)
+      and plan.are_rooms_of(now.rooms, entries, now.choices)
+      and now.stage == :locked
+      and now.stay == (old db).cities.row(id)?.stay
+  }
+
+  claim db.cities.differs_only_at(old db.cities, id)
+
   city = access.city_to_room(db, id)
   seen.check_unchanged(city.rooms, "Another manager has just saved different rooms.")
   names = account.names_of(db, db.possible_guests(city))

@@ -7,6 +7,7 @@ import server/private_rows { Private }
 import server/saved_state
 import server/store
 import ../share/choice { Choice, Choices }
+import ../share/counting
 import ../share/plan
 import ../share/rooms { Room }
 import ../share/split { Charge }
@@ -83,7 +84,11 @@ pub const store_options: saved_state.Options = saved_state.Options {
 
 pub fn State.is_touring(self, id: Str) -> Bool { @cast.get(id) == true }
 
-pub fn State.touring(self) -> List<Text> { @cast.all().keys().filter(id => @is_touring(id)) }
+pub fn State.touring(self) -> List<Text> {
+  claim every id: Text { result.has(id) == (@cast.row(id) == true) }
+
+  @cast.all().keys().filter(id => @is_touring(id))
+}
 
 pub fn State.usual_choice(self, id: Str) -> Choice { @usual_choices.get(id) else :sharing }
 
@@ -110,9 +115,21 @@ pub fn State.choices_in(self, city_id: Str, city: City) -> Choices {
 }
 
 // Those who were on tour at the lock, those who are now, and anyone else who has a room already.
+pub spec fn State.may_have_bed(self, city: City, id: Text) -> Bool {
+  city.choices.has(id) or @cast.row(id) == true or rooms.beds_of(city.rooms, id) > 0
+}
+
 pub fn State.possible_guests(self, city: City) -> List<Text> {
+  claim every id: Text { result.count(it => it == id) == Int(@may_have_bed(city, id)) }
+
   var ids = city.choices.keys()
-  for id in @touring() + rooms.everyone(city.rooms) {
+  others = @touring() + rooms.everyone(city.rooms)
+  proof counting.distinct_is_at_most_once(ids)
+  for at, id in others {
+    invariant every person: Text {
+      ids.count(it => it == person) == Int(city.choices.has(person) or others[..at].has(person))
+    }
+
     if not ids.has(id) { ids.push(id) }
   }
 

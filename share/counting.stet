@@ -1,0 +1,15 @@
+// Lemmas about lists of ids, for the proofs in other files. None of this is built.
+
+pub proof fn distinct_is_at_most_once(ids: [Text]) {
+  claim ids.all_distinct(id => id) == every person: Text { ids.count(it => it == person) <= 1 }
+
+  last = ids.last() else return
+  earlier = ids[..ids.size - 1]
+  distinct_is_at_most_once(earlier)
+  prove every person: Text {
+    ids.count(it => it == person) == earlier.count(it => it == person) + Int(last == person)
+  }
+
+  prove ids.all_distinct(id => id)
+    == (earlier.all_distinct(id => id) and earlier.count(it => it == last) == 0)
+}
