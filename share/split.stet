@@ -1,4 +1,6 @@
 // How a city's rooms are paid for. The server bills by this, and the page previews with it.
+part proofs/split
+
 import ./money { Price, Usd }
 import ./rooms { Bed, Room, Sleepers }
 
@@ -50,6 +52,11 @@ pub fn charges(price: Price, list: [Room]) -> List<Charge> {
   charge_each(private, :private_room, price.units)
     + charge_each(paired, :shared, each_pays, odd_cents: min(left_over, paired.size))
     + charge_each(alone, :odd_bed, each_pays, odd_cents: max(0, left_over - paired.size))
+}
+
+// All that these charges ask of one person for a night, in cents. Only claims use it.
+pub spec fn cents_of(charged: [Charge], person: Text) -> Int {
+  charged.sum(it => if it.id == person { it.nightly.units } else { 0 })
 }
 
 // Returns each sharer's whole cents, and the cents that are left over.

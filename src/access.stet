@@ -13,6 +13,8 @@ pub fn is_manager(user: User) -> Bool { user.role >= Role.manager.rank() }
 
 // This gives them with their ids, in the tour's order.
 pub fn tour(db: State) -> List<(Text, City)> {
+  claim is_permutation(result, db.cities.entries())
+
   db.cities.all().to_list().sorted_by(((_, city)) => city.stay.check_in.day_number())
 }
 
@@ -85,16 +87,63 @@ pub fn request_of(db: State, manager: Staff, id: Str) -> Text? {
 
 // Payments are given in the order that they were recorded.
 pub fn own_payments(db: State, user: User) -> List<Payment> {
-  db.payments.all().under(user.id).values().map(stored => {
+  claim are_payments_of(result, db, user.id)
+
+  payment_rows(db, user.id).map(((_, stored)) => {
     copy (read_own(user, stored) else panic("a payment is saved under its owner's id"))
   })
 }
 
 pub fn payments_of(db: State, manager: Staff, id: Str) -> List<Payment> {
-  claim if succeeds { result.size == db.payments.count_in(:under(id)) }
+  claim succeeds == (db.names.row(id) is not none)
+  claim if succeeds {
+    are_payments_of(result, db, id) and result.size == db.payments.count_in(:under(id))
+  }
 
   if not db.names.has(id) { fail calls.not_found("That person isn't in the company.") }
-  db.payments.all().under(id).values().map(stored => {
+  payment_rows(db, id).map(((_, stored)) => {
     copy (read_as_manager(manager, stored) else panic("a manager can read every row"))
   })
+}
+
+fn payment_rows(db: State, id: Str) -> List<((Text, Int), Private<Payment>)> {
+  claim identical(result, rows_under(db, id)) and result.size == db.payments.count_in(:under(id))
+
+  found = db.payments.all().under(id).to_list()
+  spec wanted = rows_under(db, id)
+  prove every row in found {
+    row.0.0 == id and identical(db.payments.row(row.0), some(row.1))
+  }
+
+  prove every row in wanted {
+    row.0.0 == id and identical(db.payments.row(row.0), some(row.1))
+  }
+
+  prove every row in found {
+    any other in wanted { identical(row, other) }
+  }
+
+  prove every row in wanted {
+    any other in found { identical(row, other) }
+  }
+
+  prove found.strictly_sorted((a, b) => a.0.1 < b.0.1)
+  prove wanted.strictly_sorted((a, b) => a.0.1 < b.0.1)
+  proof same_members_sorted(found, wanted, (a, b) => a.0.1 < b.0.1)
+  found
+}
+
+// Only claims use these, so they show a payment to nobody.
+
+pub spec fn rows_under(db: State, id: Text) -> [((Text, Int), Private<Payment>)] {
+  db.payments.entries().filter(((key, _)) => key.0 == id)
+}
+
+pub spec fn are_payments_of(payments: [Payment], db: State, id: Text) -> Bool {
+  rows = rows_under(db, id)
+  payments.size == rows.size and every at, payment in payments { contents(rows[at].1) == payment }
+}
+
+pub spec fn contents<T>(stored: Private<T>) -> T? {
+  stored.read(private_rows.read_as(stored.owner))
 }

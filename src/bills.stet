@@ -33,11 +33,27 @@ pub data Statement {
 }
 
 export query mine(user: User, db: State) -> Statement {
+  claim succeeds and result.id == user.id and are_totals_of(result.totals, db, user.id)
+
   statement(db, access.tour(db), user.id, access.own_payments(db, user))
 }
 
 pub fn statement(db: State, tour: [(Text, City)], id: Str, payments: [Payment]) -> Statement {
-  lines = tour.filter_map(((city_id, city)) => line_for(id, city_id, city))
+  claim result.id == id and are_lines_of(result.lines, tour, id)
+  claim result.totals.billed.units == cents_over(tour, id, is_billed: true)
+  claim result.totals.to_come.units == cents_over(tour, id, is_billed: false)
+  claim result.totals.paid.units == payments.sum(cents_paid)
+  claim result.totals.balance.units == result.totals.billed.units - result.totals.paid.units
+
+  // Every payment stays in view, even a void one.
+  claim result.payments.size == payments.size
+  claim every number, it in result.payments {
+    it.number == number
+      and it.transfer == payments[number].transfer
+      and (it.voided_by is none) == (payments[number].voided_by is none)
+  }
+
+  lines = lines_for(id, tour)
   billed = total(lines, is_billed: true)
   paid = payments.filter(it => it.voided_by is none).sum(it => it.transfer.credit())
   Statement {
@@ -63,8 +79,34 @@ fn shown(db: State, number: Int, payment: Payment) -> ShownPayment {
   }
 }
 
+fn lines_for(id: Str, tour: [(Text, City)]) -> List<Line> {
+  claim are_lines_of(result, tour, id)
+  claim every is_billed: Bool {
+    cents_on(result, is_billed) == cents_over(tour, id, is_billed)
+  }
+
+  var lines = List<Line>()
+  for at, (city_id, city) in tour {
+    invariant are_lines_of(lines, tour[..at], id)
+    invariant every is_billed: Bool {
+      cents_on(lines, is_billed) == cents_over(tour[..at], id, is_billed)
+    }
+
+    if line_for(id, city_id, city) is some(line) { lines.push(line) }
+  }
+
+  lines
+}
+
 fn line_for(id: Str, city_id: Str, city: City) -> Line? {
-  charge = try city.charges().first_where(it => it.id == id)
+  claim (result is none) == (rooms.beds_of(city.rooms, id) == 0)
+  claim if result is some(line) {
+    is_line_of(line, city_id, city, id)
+  } else {
+    cents_for(city, id) == 0
+  }
+
+  charge = try city.charge_to(id)
   Line {
     city_id,
     stay: city.stay,
@@ -76,5 +118,64 @@ fn line_for(id: Str, city_id: Str, city: City) -> Line? {
 }
 
 fn total(lines: [Line], is_billed: Bool) -> Usd {
+  claim result.units == cents_on(lines, is_billed)
+
   lines.filter(line => line.is_billed == is_billed).sum(line => line.amount)
+}
+
+// ## What the claims mean
+// These are in cents, and none of them is built.
+
+// Someone owes for the cities that are billed, less what they've paid.
+pub spec fn are_totals_of(totals: Totals, db: State, id: Text) -> Bool {
+  totals.billed.units == cents_over(db.cities.entries(), id, is_billed: true)
+    and totals.to_come.units == cents_over(db.cities.entries(), id, is_billed: false)
+    and totals.paid.units
+      == access.rows_under(db, id)
+        .sum(((_, stored)) => if access.contents(stored) is some(payment) {
+          cents_paid(payment)
+        } else {
+          0
+        })
+    and totals.balance.units == totals.billed.units - totals.paid.units
+}
+
+// What someone owes for a whole stay.
+pub spec fn cents_for(city: City, id: Text) -> Int { city.nightly_cents(id) * city.stay.nights }
+
+// What they owe for all the cities that are billed, or for all the others.
+pub spec fn cents_over(tour: [(Text, City)], id: Text, is_billed: Bool) -> Int {
+  tour.sum(((_, city)) => if (city.stage == :billed) == is_billed {
+    cents_for(city, id)
+  } else {
+    0
+  })
+}
+
+spec fn cents_on(lines: [Line], is_billed: Bool) -> Int {
+  lines.sum(line => if line.is_billed == is_billed { line.amount.units } else { 0 })
+}
+
+pub spec fn cents_paid(payment: Payment) -> Int {
+  if payment.voided_by is not none { return 0 }
+  match payment.transfer.kind {
+    :payment => payment.transfer.amount.units
+    :refund => -payment.transfer.amount.units
+  }
+}
+
+// There's one line for each city in which they had a bed, in the tour's order.
+pub spec fn are_lines_of(lines: [Line], tour: [(Text, City)], id: Text) -> Bool {
+  stays = tour.filter(((_, city)) => rooms.beds_of(city.rooms, id) > 0)
+  lines.size == stays.size
+    and every at, line in lines { is_line_of(line, stays[at].0, stays[at].1, id) }
+}
+
+spec fn is_line_of(line: Line, city_id: Text, city: City, id: Text) -> Bool {
+  line.city_id == city_id
+    and line.stay == city.stay
+    and line.is_billed == (city.stage == :billed)
+    and rooms.bed_count(city.rooms, id, line.bed) == 1
+    and line.nightly.units == city.nightly_cents(id)
+    and line.amount.units == cents_for(city, id)
 }

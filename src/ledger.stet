@@ -21,6 +21,11 @@ export query accounts(manager: Staff, db: State) -> List<Account> {
 }
 
 export query statement(manager: Staff, db: State, id: Text) -> Statement {
+  claim succeeds == (db.names.row(id) is not none)
+  claim if succeeds {
+    result.id == id and bills.are_totals_of(result.totals, db, id)
+  }
+
   bills.statement(db, access.tour(db), id, access.payments_of(db, manager, id))
 }
 

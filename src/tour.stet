@@ -85,8 +85,11 @@ fn listed(db: State, user: User, id: Str, city: City) -> ListedCity {
 }
 
 fn bed_of(db: State, city: City, id: Str) -> MyBed? {
-  room = try city.rooms.first_where(it => it.guests.ids().has(id))
-  charge = city.charges().first_where(it => it.id == id) else panic("everyone in a room is charged")
+  // A city's screen shows the same nightly charge as the bill.
+  claim (result?.nightly.units else 0) == city.nightly_cents(id)
+
+  charge = try city.charge_to(id)
+  room = city.rooms.first_where(it => it.guests.ids().has(id)) else panic("only guests are charged")
   roommate =
     room.guests.ids().first_where(other => other != id).map(other => account.name_of(db, other))
   MyBed { room_number: room.number, roommate, kind: charge.bed, nightly: charge.nightly }
