@@ -19,6 +19,7 @@ pub table Guests.ids(self) -> List<Text> {
 
 pub fn everyone(list: [Room]) -> List<Text> {
   claim every person: Text { result.count(it => it == person) == beds_of(list, person) }
+  claim result.size >= list.size
 
   list.flat_map(room => room.guests.ids())
 }
@@ -28,8 +29,12 @@ pub spec fn beds_of(list: [Room], person: Text) -> Int {
   list.sum(room => room.guests.ids().count(it => it == person))
 }
 
+// A Set can't hold more guests than this, and it's few enough that a night's sums can't overflow.
+pub const max_rooms = 1 << 32
+
 pub fn has_nobody_twice(list: [Room]) -> Bool {
   claim result == every person: Text { beds_of(list, person) <= 1 }
+  claim if result { list.size <= max_rooms }
 
   ids = everyone(list)
   proof counting.distinct_is_at_most_once(ids)

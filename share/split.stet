@@ -12,6 +12,8 @@ pub fn Charge.is_sharer(self) -> Bool { @bed != :private_room }
 // Those in private rooms pay for their own. The sharers divide the cost of all the other rooms,
 // empty beds included.
 pub fn charges(price: Price, list: [Room]) -> List<Charge> {
+  require list.size <= rooms.max_rooms
+
   // People are charged once for each bed that they have, as that kind of bed, and for nothing else.
   claim every person: Text {
     every bed: Bed {

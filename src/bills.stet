@@ -1,8 +1,12 @@
 // A performer's running bill. It's worked out from the cities each time, so it can't drift from
 // them.
+part proofs/bills
+
 import server/backend { User }
 import ../share/money { Usd }
+import ../share/plan
 import ../share/rooms { Bed }
+import ../share/split
 import ../share/stay { Stay }
 import ../share/transfer { Transfer }
 import ./access
@@ -178,4 +182,20 @@ spec fn is_line_of(line: Line, city_id: Text, city: City, id: Text) -> Bool {
     and rooms.bed_count(city.rooms, id, line.bed) == 1
     and line.nightly.units == city.nightly_cents(id)
     and line.amount.units == cents_for(city, id)
+}
+
+// What the hotel asks for a whole stay.
+pub spec fn hotel_cents(city: City) -> Int {
+  city.stay.price.units * city.rooms.size * city.stay.nights
+}
+
+pub spec fn hotel_cents_over(tour: [(Text, City)], is_billed: Bool) -> Int {
+  tour.sum(((_, city)) => if (city.stage == :billed) == is_billed { hotel_cents(city) } else { 0 })
+}
+
+// Everyone who has a bed in this city is among these people, once.
+pub spec fn covers_guests(people: [Text], city: City) -> Bool {
+  every id: Text {
+    if rooms.beds_of(city.rooms, id) > 0 { people.count(it => it == id) == 1 }
+  }
 }

@@ -30,3 +30,29 @@ pub proof fn an_only_charge_is_the_total(charged: [Charge], person: Text) {
     an_only_charge_is_the_total(charged[..charged.size - 1], person)
   }
 }
+
+// Adding up person by person loses no charge, and counts none twice.
+pub proof fn people_cover_the_charges(charged: [Charge], people: [Text]) {
+  require every charge in charged { people.count(it => it == charge.id) == 1 }
+  claim people.sum(person => cents_of(charged, person)) == charged.sum(it => it.nightly.units)
+
+  prove every charge in charged {
+    people.sum(person => if charge.id == person { charge.nightly.units } else { 0 })
+      == charge.nightly.units
+  } by {
+    sum_scaled(
+      people,
+      charge.nightly.units,
+      person => Int(person == charge.id),
+      person => if charge.id == person { charge.nightly.units } else { 0 },
+    )
+  }
+
+  sum_by_rows_or_columns(
+    people,
+    charged,
+    (person, charge) => if charge.id == person { charge.nightly.units } else { 0 },
+    person => cents_of(charged, person),
+    charge => charge.nightly.units,
+  )
+}
