@@ -46,6 +46,7 @@ pub fn statement(db: State, tour: [(Text, City)], id: Str, payments: [Payment]) 
   claim result.id == id and are_lines_of(result.lines, tour, id)
   claim result.totals.billed.units == cents_over(tour, id, is_billed: true)
   claim result.totals.to_come.units == cents_over(tour, id, is_billed: false)
+  claim result.totals.billed.units == cents_on(result.lines, is_billed: true)
   claim result.totals.paid.units == payments.sum(cents_paid)
   claim result.totals.balance.units == result.totals.billed.units - result.totals.paid.units
 
@@ -156,7 +157,7 @@ pub spec fn cents_over(tour: [(Text, City)], id: Text, is_billed: Bool) -> Int {
   })
 }
 
-spec fn cents_on(lines: [Line], is_billed: Bool) -> Int {
+pub spec fn cents_on(lines: [Line], is_billed: Bool) -> Int {
   lines.sum(line => if line.is_billed == is_billed { line.amount.units } else { 0 })
 }
 

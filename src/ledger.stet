@@ -2,22 +2,80 @@
 import calls { Seen }
 import server/backend { Staff, Tx }
 import server/private_rows { Private }
+import ../share/counting
+import ../share/rooms
 import ../share/transfer { Transfer }
 import ./access
 import ./bills { Statement, Totals }
-import ./state { Payment, State }
+import ./state { City, Payment, State }
 
 pub data Account { key id: Text, name: Text, is_touring: Bool, totals: Totals }
 
 // Someone who isn't on tour is listed if they've ever had a bed or made a payment.
 export query accounts(manager: Staff, db: State) -> List<Account> {
+  claim succeeds and every account in result { bills.are_totals_of(account.totals, db, account.id) }
+  claim succeeds and every id: Text {
+    result.count(it => it.id == id) == Int(is_in_the_books(db, id))
+  }
+
+  // The books add up to what the billed cities' rooms cost. `State.invariants` keeps the condition.
+  claim if succeeds and every (_, city) in db.cities.entries() { db.are_guests_named(city.rooms) } {
+    result.sum(it => it.totals.billed.units)
+      == bills.hotel_cents_over(db.cities.entries(), is_billed: true)
+  }
+
   tour = access.tour(db)
-  db.names.all().keys().filter_map(id => {
-    bill = bills.statement(db, tour, id, access.payments_of(db, manager, id))
-    is_touring = db.is_touring(id)
-    if not is_touring and bill.lines.is_empty() and bill.payments.is_empty() { return none }
-    some(Account { id, name: bill.name, is_touring, totals: bill.totals })
-  })
+  people = db.names.all().keys()
+  var listed = List<Account>()
+  for at, id in people {
+    invariant every account in listed { bills.are_totals_of(account.totals, db, account.id) }
+    invariant every person: Text {
+      listed.count(it => it.id == person)
+        == if is_in_the_books(db, person) { people[..at].count(it => it == person) } else { 0 }
+    }
+
+    invariant listed.sum(it => it.totals.billed.units)
+      == people[..at].sum(person => bills.cents_over(db.cities.entries(), person, is_billed: true))
+
+    if account_of(db, manager, tour, id) is some(account) { listed.push(account) }
+  }
+
+  proof counting.distinct_is_at_most_once(people)
+  prove every id: Text {
+    people.count(it => it == id) == Int(db.names.row(id) is not none)
+  }
+
+  prove if every (_, city) in db.cities.entries() { db.are_guests_named(city.rooms) } {
+    people.sum(person => bills.cents_over(db.cities.entries(), person, is_billed: true))
+      == bills.hotel_cents_over(db.cities.entries(), is_billed: true)
+  } by {
+    bills.the_tour_adds_up(db.cities.entries(), people, true)
+  }
+
+  listed
+}
+
+fn account_of(db: State, manager: Staff, tour: [(Text, City)], id: Text) -> Account? {
+  proved require is_permutation(tour, db.cities.entries()) and db.names.row(id) is not none
+  claim succeeds and (result is not none) == is_in_the_books(db, id)
+  claim succeeds
+    and if result is some(account) {
+      account.id == id and bills.are_totals_of(account.totals, db, id)
+    } else {
+      bills.cents_over(db.cities.entries(), id, is_billed: true) == 0
+    }
+
+  bill = bills.statement(db, tour, id, access.payments_of(db, manager, id))
+  is_touring = db.is_touring(id)
+  if not is_touring and bill.lines.is_empty() and bill.payments.is_empty() { return none }
+  Account { id, name: bill.name, is_touring, totals: bill.totals }
+}
+
+spec fn is_in_the_books(db: State, id: Text) -> Bool {
+  db.names.row(id) is not none
+    and (db.cast.row(id) == true
+      or access.rows_under(db, id).size > 0
+      or any (_, city) in db.cities.entries() { rooms.beds_of(city.rooms, id) > 0 })
 }
 
 export query statement(manager: Staff, db: State, id: Text) -> Statement {

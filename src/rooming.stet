@@ -64,7 +64,9 @@ export mutation save(
       and was.rooms == seen.value
       and plan.is_good(entries, was.choices)
       and every entry in entries {
-        every person in entry.people { (old db).may_have_bed(was, person) }
+        every person in entry.people {
+          (old db).may_have_bed(was, person) and (old db).names.row(person) is not none
+        }
       })
 
   // The rooms that are saved are the ones that were entered, and no other city is touched.
@@ -80,7 +82,9 @@ export mutation save(
   city = access.city_to_room(db, id)
   seen.check_unchanged(city.rooms, "Another manager has just saved different rooms.")
   names = account.names_of(db, db.possible_guests(city))
-  if not entries.all(entry => entry.people.all(person => names.has(person))) {
+  if not entries.all(
+    entry => entry.people.all(person => names.has(person) and db.names.has(person))
+  ) {
     fail calls.invalid("Someone in those rooms isn't on tour.")
   }
 

@@ -120,4 +120,38 @@ pub State is saved_state.Stored {
     )
     proved require kept_begins_right
   }
+
+  // The books list people by their names, so a bill with no name would drop out of them. A release
+  // also tests these on the rows that it starts with.
+  fn invariants(before: State, after: State, edit checks: saved_state.Checks) {
+    State { names, cities, payments, .. } = after
+
+    names_stay = names.all_changes(before.names, (id, _, _) => names.has(id))
+    kept_names = checks.keeps_rule("a name is never removed", names_stay)
+    proved require kept_names
+
+    guests_are_named =
+      cities.all_new_values(before.cities, city => city.rooms, list => after.has_names_for(list))
+    kept_guests = checks.keeps_rule("everyone who has a bed has a name", guests_are_named)
+    proved require kept_guests
+
+    payers_are_named = payments.all_changes(before.payments, (key, old_row, _) => {
+      old_row is not none or names.has(key.0)
+    })
+
+    kept_payers = checks.keeps_rule("everyone who has a payment has a name", payers_are_named)
+    proved require kept_payers
+  }
+}
+
+fn State.has_names_for(self, list: [Room]) -> Bool {
+  claim result == @are_guests_named(list)
+
+  rooms.everyone(list).all(id => @names.has(id))
+}
+
+pub spec fn State.are_guests_named(self, list: [Room]) -> Bool {
+  every id: Text {
+    if rooms.beds_of(list, id) > 0 { @names.row(id) is not none }
+  }
 }

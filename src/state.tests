@@ -6,7 +6,11 @@ import ./company { day, stay_in }
 // Ann usually pays for privacy, and Bo hasn't said.
 fn sample_state() -> State {
   var sample = State {}
-  for id in ["ann", "bo"] { sample.cast.insert(id, true) }
+  for id in ["ann", "bo"] {
+    sample.names.insert(id, "Performer")
+    sample.cast.insert(id, true)
+  }
+
   sample.usual_choices.insert("ann", :private_room)
   sample.cities.insert("open", City { stay: stay_in("Omaha") })
   sample.cities.insert("locked", locked_with(:private_room))
@@ -131,6 +135,18 @@ test "a new payment takes the next number, names who recorded it, and isn't void
   expect not is_allowed("moe", :admin, db => db.payments.put(("ann", 2), paid(5.00)))
   expect not is_allowed("max", :admin, db => {
     db.payments.put(("ann", 2), paid(5.00, voided_by: "max"))
+  })
+}
+
+test "nobody's bill can drop out of the books for want of a name" {
+  expect not is_allowed("max", :admin, db => db.names.remove("ann"))
+  expect not is_allowed("max", :admin, db => db.payments.put(("cy", 0), paid(5.00, payer: "cy")))
+
+  with_stranger = City { ..locked_with(:private_room), rooms: rooms_of([:pair("bo", "cy")]) }
+  expect not is_allowed("max", :admin, db => db.cities.put("locked", with_stranger))
+  expect is_allowed("max", :admin, db => {
+    db.names.put("cy", "Cy")
+    db.cities.put("locked", with_stranger)
   })
 }
 
