@@ -13,3 +13,17 @@ pub proof fn distinct_is_at_most_once(ids: [Text]) {
   prove ids.all_distinct(id => id)
     == (earlier.all_distinct(id => id) and earlier.count(it => it == last) == 0)
 }
+
+pub proof fn two_filters_are_one(
+  ids: [Text],
+  first: fn(Text) -> Bool,
+  second: fn(Text) -> Bool,
+  both: fn(Text) -> Bool,
+) {
+  require every id in ids { both(id) == (first(id) and second(id)) }
+  claim identical(ids.filter(first).filter(second), ids.filter(both))
+
+  if ids.size > 0 {
+    two_filters_are_one(ids[..ids.size - 1], first, second, both)
+  }
+}

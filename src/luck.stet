@@ -30,6 +30,8 @@ fn whole_line(db: State) -> List<Standing> {
 
 // The cities whose lucky rooms count toward this one's, which is all the others.
 pub fn other_cities(db: State, city_id: Str) -> List<City> {
+  claim every id: Text { turns_of(id, result) == turns_elsewhere(db, city_id, id) }
+
   access.tour(db).filter(((id, _)) => id != city_id).map(((_, city)) => copy city)
 }
 
@@ -45,12 +47,32 @@ pub fn suggest(db: State, sharers: [Text], cities: [City]) -> Text? {
   line_up(db, sharers, cities)[0].id
 }
 
-// The number of cities in which someone had an odd bed while other sharers were paired.
-spec fn turns_of(id: Text, cities: [City]) -> Int {
-  cities.count(
-    city => (any room in city.rooms { room.guests == :odd_bed(id) })
-      and (any room in city.rooms { room.guests is :pair(_, _) })
-  )
+// They had an odd bed there while other sharers were paired.
+spec fn had_it(id: Text, city: City) -> Bool {
+  (any room in city.rooms { room.guests == :odd_bed(id) })
+    and (any room in city.rooms { room.guests is :pair(_, _) })
+}
+
+pub spec fn turns_of(id: Text, cities: [City]) -> Int { cities.count(city => had_it(id, city)) }
+
+// Their turns in every saved city but this one.
+pub spec fn turns_elsewhere(db: State, city_id: Text, id: Text) -> Int {
+  db.cities.entries().count(((other_id, city)) => other_id != city_id and had_it(id, city))
+}
+
+// Nobody is picked from an even number of sharers. Otherwise it's one who has had it least.
+pub spec fn is_fair_pick(pick: Text?, sharers: [Text], db: State, city_id: Text) -> Bool {
+  lucky = pick else return sharers.size % 2 == 0
+  sharers.size % 2 == 1 and sharers.has(lucky) and every other in sharers {
+    turns_elsewhere(db, city_id, lucky) <= turns_elsewhere(db, city_id, other)
+  }
+}
+
+// Whose turn it is in this city. Its screen and its suggested rooms both go by this.
+pub fn pick(db: State, city_id: Str, sharers: [Text]) -> Text? {
+  claim is_fair_pick(result, sharers, db, city_id)
+
+  suggest(db, sharers, other_cities(db, city_id))
 }
 
 // The last tie goes by id, which is the order of joining. Anyone could change their name to Aaron.

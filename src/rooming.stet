@@ -1,7 +1,10 @@
 // A manager enters who slept where.
+part proofs/rooming
+
 import calls { Seen }
-import server/backend { Staff, Tx }
+import server/backend { Staff, Tx, User }
 import ../share/choice { Choices }
+import ../share/counting
 import ../share/plan { Entry }
 import ../share/rooms { Room }
 import ../share/stay { Stay }
@@ -10,6 +13,7 @@ import ./account
 import ./luck { Standing }
 import ./state { City, State }
 import ./suggestion
+import ./tour
 
 pub data Sheet {
   stay: Stay,
@@ -22,9 +26,32 @@ pub data Sheet {
 }
 
 export query sheet(manager: Staff, db: State, id: Text) -> Sheet {
+  claim succeeds == (db.cities.row(id)?.stage == :locked)
+
+  // The offered rooms have one bed for each who asked for one, and can be saved as they are.
+  claim if succeeds {
+    db.cities.row(id) is some(saved)
+      and identical(result.choices, saved.choices)
+      and plan.is_good(result.suggested, result.choices)
+      and every person: Text {
+        plan.times_listed(result.suggested, person)
+          == Int(result.choices.get(person) is some(:sharing | :private_room))
+      }
+  }
+
+  // The only sharer who is left alone is the one whose turn it is.
+  claim if succeeds {
+    every person: Text {
+      suggestion.is_alone(result.suggested, person)
+        == (result.choices.get(person) == :private_room
+          or luck.pick(db, id, choice.sharers(result.choices)) == person)
+    }
+  }
+
   city = access.city_to_room(db, id)
   guests = db.possible_guests(city)
-  staying = guests.filter(person => city.choices.get(person) is some(:sharing | :private_room))
+  staying = city.choices.keys().filter(person => city.choices.get(person) != :no_bed)
+  proof staying_by_choice(staying, city)
   var requests = Map<Text, Text>()
   for person in guests {
     wanted_id = access.request_of(db, manager, person) else continue
@@ -43,6 +70,14 @@ export query sheet(manager: Staff, db: State, id: Text) -> Sheet {
 }
 
 export query suggest(manager: Staff, db: State, id: Text, staying: List<Text>) -> List<Entry> {
+  claim succeeds == (db.cities.row(id)?.stage == :locked)
+  claim if succeeds and db.cities.row(id) is some(saved) {
+    plan.is_good(result, saved.choices) and every person: Text {
+      plan.times_listed(result, person)
+        == Int(staying.has(person) and db.may_have_bed(saved, person))
+    }
+  }
+
   city = access.city_to_room(db, id)
   guests = db.possible_guests(city).filter(person => staying.has(person))
   suggestion.rooms_for(db, manager, id, city, guests)

@@ -14,17 +14,88 @@ pub fn rooms_for(
   city: City,
   staying: [Text],
 ) -> List<Entry> {
-  private = staying.filter(id => city.choices.get(id) == :private_room)
-  sharers = staying.filter(id => not private.has(id))
-  others = luck.other_cities(db, city_id)
-  lucky: List<Text> = if luck.suggest(db, sharers, others) is some(id) { [id] } else { [] }
+  proved require every person: Text { staying.count(it => it == person) <= 1 }
 
-  preferred = mutual_requests(db, manager, sharers) + previous_pairs(others, city)
-  pairs = pairing.pair_up(sharers.filter(id => not lucky.has(id)), preferred)
-  lucky.map(room_alone) + pairs.map(people => Entry { people }) + private.map(room_alone)
+  // Everyone who is staying has one bed, and nobody else has any.
+  claim every person: Text {
+    plan.times_listed(result, person) == staying.count(it => it == person)
+  }
+
+  // The only ones alone are those who asked for privacy, and the sharer whose turn it is.
+  claim every person: Text {
+    is_alone(result, person)
+      == ((staying.has(person) and city.choices.get(person) == :private_room)
+        or luck.pick(db, city_id, sharers_among(staying, city)) == person)
+  }
+
+  // The manager can save it as it is.
+  claim plan.is_good(result, city.choices)
+
+  private = staying.filter(id => city.choices.get(id) == :private_room)
+  sharers = staying.filter(id => city.choices.get(id) != :private_room)
+  lucky: List<Text> = if luck.pick(db, city_id, sharers) is some(id) { [id] } else { [] }
+
+  preferred =
+    mutual_requests(db, manager, sharers) + previous_pairs(luck.other_cities(db, city_id), city)
+  rest = sharers.filter(id => not lucky.has(id))
+  prove every person: Text {
+    sharers.count(it => it == person) + private.count(it => it == person)
+      == staying.count(it => it == person)
+  }
+
+  prove every person: Text {
+    rest.count(it => it == person) + lucky.count(it => it == person)
+      == sharers.count(it => it == person)
+  }
+
+  prove every id in lucky { rest.size == sharers.size - sharers.count(it => it == id) } by {
+    count_same(sharers, it => not lucky.has(it), it => it != id)
+  }
+
+  prove rest.size + lucky.size == sharers.size
+  pairs = pairing.pair_up(rest, preferred)
+  prove every id in rest { city.choices.get(id) != :private_room }
+  prove every pair in pairs {
+    every id in pair { city.choices.get(id) != :private_room }
+  }
+
+  prove every entry in together(pairs) {
+    every id in entry.people { city.choices.get(id) != :private_room }
+  }
+
+  alone(lucky) + together(pairs) + alone(private)
 }
 
-fn room_alone(id: Text) -> Entry { Entry { people: [id] } }
+pub spec fn sharers_among(staying: [Text], city: City) -> [Text] {
+  staying.filter(id => city.choices.get(id) != :private_room)
+}
+
+pub spec fn is_alone(entries: [Entry], person: Text) -> Bool {
+  any entry in entries { entry.people == [person] }
+}
+
+fn alone(people: [Text]) -> List<Entry> {
+  claim every person: Text {
+    plan.times_listed(result, person) == people.count(it => it == person)
+  }
+
+  claim every person: Text { is_alone(result, person) == people.has(person) }
+  claim every entry in result { entry.number == "" and entry.people.size == 1 }
+
+  people.map(id => Entry { people: [id] })
+}
+
+fn together(groups: [List<Text>]) -> List<Entry> {
+  claim every person: Text {
+    plan.times_listed(result, person) == pairing.places_of(groups, person)
+  }
+
+  claim every entry in result {
+    entry.number == "" and any group in groups { identical(entry.people, group) }
+  }
+
+  groups.map(people => Entry { people })
+}
 
 // A request only counts if it's returned, so nobody can pick a roommate who wouldn't pick them.
 fn mutual_requests(db: State, manager: Staff, sharers: [Text]) -> List<(Text, Text)> {

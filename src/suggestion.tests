@@ -3,6 +3,9 @@ import server/scenarios { anonymous }
 import server/two_worlds
 import ./company { Company, company_of, stay_in }
 import ./main { play }
+import ./people { invited }
+import ./cast
+import ./tour
 import ./requests
 import ./rooming
 
@@ -60,6 +63,24 @@ test "mutual requests are paired first, and then the last city's roommates" {
 
     // Without Ed the numbers are odd, and Ann's turn comes before her request.
     expect suggested(company, tulsa, ["ann", "bo", "cy", "di", "flo"]) == ["ann", "cy flo", "bo di"]
+  })
+}
+
+test "a city's screen and its offered rooms agree, after people have joined and left" {
+  play(() => {
+    company = company_of(["ann", "bo", "cy", "di", "ed"])
+    (reno, tulsa) = (company.add(stay_in("Reno", "2027-02-01")), company.add(stay_in("Tulsa")))
+    company.choose("ann", tulsa, :no_bed)
+    company.choose("bo", tulsa, :private_room)
+    for id in [copy reno, copy tulsa] { company.lock(id) }
+    company.room(reno, ["cy", "di ed"])
+
+    // Both go by the locked choices, which have Di and not Flo.
+    company.manager.send(Server.cast.set_touring(company.id("di"), false))
+    _ = invited("flo")
+    expect company.as("ed").send(Server.tour.city(tulsa)).lucky_next == company.id("di")
+    expect company.manager.send(Server.rooming.sheet(tulsa)).suggested.map(it => it.people)
+      == [[company.id("di")], [company.id("cy"), company.id("ed")], [company.id("bo")]]
   })
 }
 

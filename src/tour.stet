@@ -50,15 +50,19 @@ export query cities(user: User, db: State) -> List<ListedCity> {
 }
 
 export query city(user: User, db: State, id: Text) -> CityPage {
+  claim succeeds == (db.cities.row(id) is not none)
+  claim if succeeds {
+    luck.is_fair_pick(result.lucky_next, choice.sharers(result.choices), db, id)
+  }
+
   found = access.city(db, id)
   choices = db.choices_in(id, found)
-  sharers = choices.keys().filter(person => choices.get(person) == :sharing)
   CityPage {
     city: listed(db, user, id, found),
     revision: found.revision(),
     choices,
     unanswered: choices.keys().filter(person => not db.answers.has((id, person))),
-    lucky_next: luck.suggest(db, sharers, luck.other_cities(db, id)),
+    lucky_next: luck.pick(db, id, choice.sharers(choices)),
     rooms: found.rooms,
     names: account.names_of(db, choices.keys() + rooms.everyone(found.rooms)),
     history: found.history.map(event => ShownEvent {
