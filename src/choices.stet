@@ -14,6 +14,14 @@ export mutation choose(
   seen: Seen<Stay>,
   choice: Choice,
 ) {
+  claim succeeds
+    == (old db.cities.row(city_id) is some(shown)
+      and shown.stage == :open
+      and shown.stay == seen.value
+      and old db.cast.row(tx.user_id) == true)
+  claim if succeeds { db.answers.row((city_id, tx.user_id)) == choice }
+  claim db.answers.differs_only_at(old db.answers, (city_id, tx.user_id))
+
   city = access.city_to_choose_in(db, tx.user_id, city_id)
   seen.check_unchanged(city.stay)
   db.answers.put((city_id, tx.user_id), choice)

@@ -96,6 +96,17 @@ export mutation record(
   seen_count: Seen<Int>,
   transfer: Transfer,
 ) {
+  // What's saved is the transfer that was entered, once, on that person's bill.
+  claim succeeds
+    == (old db.names.row(id) is not none
+      and seen_count.value == old db.payments.count_in(:under(id)))
+  claim if succeeds {
+    db.payments.row((id, seen_count.value)) is some(stored)
+      and access.contents(stored)?.transfer == transfer
+  }
+
+  claim db.payments.differs_only_at(old db.payments, (id, seen_count.value))
+
   count = access.payments_of(db, manager, id).size
   seen_count.check_unchanged(
     count,
@@ -105,6 +116,15 @@ export mutation record(
 }
 
 export mutation void(manager: Staff, edit db: State, edit tx: Tx, id: Text, number: Int) {
+  claim succeeds == (old db.payments.row((id, number)) is not none)
+  claim if succeeds {
+    db.payments.row((id, number)) is some(row)
+      and access.contents(row) is some(voided)
+      and voided.voided_by is not none
+  }
+
+  claim db.payments.differs_only_at(old db.payments, (id, number))
+
   stored = db.payments.get((id, number)) else fail calls.not_found("There's no such payment.")
   payment = access.read_as_manager(manager, stored) else panic("a manager can read every row")
   if payment.voided_by is not none { return }

@@ -17,7 +17,16 @@ pub data Standing {
 }
 
 // Everyone on tour, with whoever is next at the front.
-export query line(_user: User, db: State) -> List<Standing> { whole_line(db) }
+export query line(_user: User, db: State) -> List<Standing> {
+  claim succeeds and every id: Text { result.any(it => it.id == id) == (db.cast.row(id) == true) }
+  claim succeeds and every entry in result {
+    entry.turns == db.cities.entries().count(((_, city)) => had_it(entry.id, city))
+  }
+
+  claim succeeds and every i in 1..result.size { result[i - 1].turns <= result[i].turns }
+
+  whole_line(db)
+}
 
 // This counts from 1, and is none for someone who isn't on tour.
 export query my_place(user: User, db: State) -> Int? {
