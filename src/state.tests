@@ -36,114 +36,134 @@ fn locked_with(anns_choice: Choice) -> City {
   City { stay: stay_in("Omaha"), stage: :locked, choices }
 }
 
-// Returns whether the rules let this user make this edit to the sample.
-fn is_allowed(user_id: Str, role: Role, make_edit: fn(edit State)) -> Bool {
+// Returns the first rule that this user would break by this edit to the sample. A test names the
+// rule that it expects, since another might refuse the same edit and hide that this one is gone.
+fn broken(user_id: Str, role: Role, make_edit: fn(edit State)) -> Text? {
   before = sample_state()
   var after = copy before, tx = saved_state.fake_tx(user_id, Moment.epoch(), role.rank())
   make_edit(edit after)
   saved_state.run_rules(before, after, edit tx)
-  tx.broken_rule is none
+  tx.broken_rule.map(error => "{error.text()}")
+}
+
+fn is_allowed(user_id: Str, role: Role, make_edit: fn(edit State)) -> Bool {
+  broken(user_id, role, make_edit) is none
 }
 
 test "only a manager can set someone else's name" {
+  rule = "only a manager can set someone else's name"
   expect is_allowed("ann", :performer, db => db.names.put("ann", "Ann"))
-  expect not is_allowed("bo", :performer, db => db.names.put("ann", "Ann"))
+  expect broken("bo", :performer, db => db.names.put("ann", "Ann")) == rule
   expect is_allowed("bo", :manager, db => db.names.put("ann", "Ann"))
 }
 
 test "only a manager can change the cast, a city or a payment" {
+  rule = "only a manager can change the cast, a city or a payment"
   expect is_allowed("max", :manager, db => db.payments.put(("ann", 2), paid(5.00)))
-  expect not is_allowed("ann", :performer, db => db.payments.put(("ann", 2), paid(5.00)))
-  expect not is_allowed("ann", :performer, db => db.cast.put("ann", false))
+  expect broken("ann", :performer, db => db.payments.put(("ann", 2), paid(5.00))) == rule
+  expect broken("ann", :performer, db => db.cast.put("ann", false)) == rule
   expect is_allowed("max", :manager, db => db.cities.remove("open"))
-  expect not is_allowed("ann", :performer, db => db.cities.remove("open"))
-  expect not is_allowed("ann", :performer, db => db.cities.put("new", City {
-    stay: stay_in("Reno"),
-  }))
+  expect broken("ann", :performer, db => db.cities.remove("open")) == rule
+  expect broken("ann", :performer, db => db.cities.put("new", City { stay: stay_in("Reno") }))
+    == rule
 }
 
 test "only a performer can make their own choice" {
+  rule = "only a performer can make their own choice"
   expect is_allowed("ann", :performer, db => db.answers.put(("open", "ann"), :sharing))
   expect is_allowed("ann", :performer, db => db.usual_choices.remove("ann"))
-  expect not is_allowed("max", :admin, db => db.answers.put(("open", "ann"), :sharing))
-  expect not is_allowed("max", :admin, db => db.usual_choices.remove("ann"))
+  expect broken("max", :admin, db => db.answers.put(("open", "ann"), :sharing)) == rule
+  expect broken("max", :admin, db => db.usual_choices.remove("ann")) == rule
   request = Private("ann", Request { wanted_id: "bo" })
   expect is_allowed("ann", :performer, db => db.requests.put("ann", request))
-  expect not is_allowed("bo", :admin, db => db.requests.put("ann", request))
+  expect broken("bo", :admin, db => db.requests.put("ann", request)) == rule
 }
 
 test "nobody answers for a city that's locked" {
-  expect not is_allowed("ann", :performer, db => db.answers.put(("locked", "ann"), :sharing))
+  rule = "nobody answers for a city that's locked"
+  expect broken("ann", :performer, db => db.answers.put(("locked", "ann"), :sharing)) == rule
 }
 
 test "a city is locked for good, with the choices that people made" {
+  rule = "a city is locked for good, with the choices that people made"
   expect is_allowed("max", :admin, db => db.cities.put("open", locked_with(:private_room)))
   id = each("open", "locked", "new")
-  expect not is_allowed("max", :admin, db => db.cities.put(id, locked_with(:sharing)))
+  expect broken("max", :admin, db => db.cities.put(id, locked_with(:sharing))) == rule
 
   unlocked = City { ..locked_with(:private_room), stage: :open }
-  expect not is_allowed("max", :admin, db => db.cities.put("locked", unlocked))
+  expect broken("max", :admin, db => db.cities.put("locked", unlocked)) == rule
 }
 
 test "rooms are only saved in a city that's already locked" {
+  rule = "rooms are only saved in a city that's already locked"
   list = rooms_of([:private_room("ann")])
   with_rooms = City { ..locked_with(:private_room), rooms: list }
   expect is_allowed("max", :admin, db => db.cities.put("locked", with_rooms))
 
   id = each("open", "new")
-  expect not is_allowed("max", :admin, db => db.cities.put(id, with_rooms))
-  expect not is_allowed("max", :admin, db => db.cities.put(id, City { ..with_rooms, stage: :open }))
+  expect broken("max", :admin, db => db.cities.put(id, with_rooms)) == rule
+  expect broken("max", :admin, db => db.cities.put(id, City { ..with_rooms, stage: :open })) == rule
 }
 
 test "a city is only billed once it has rooms" {
+  rule = "a city is only billed once it has rooms"
   expect is_allowed("max", :admin, db => db.cities.put("locked", billed_city()))
 
   without_rooms = City { ..billed_city(), rooms: [] }
-  id = each("open", "locked", "new")
-  expect not is_allowed("max", :admin, db => db.cities.put(id, without_rooms))
+  id = each("open", "locked", "billed", "new")
+  expect broken("max", :admin, db => db.cities.put(id, without_rooms)) == rule
 }
 
 test "a billed city keeps its price, nights and rooms" {
+  rule = "a billed city keeps its price, nights and rooms"
   billed = billed_city()
   expect is_allowed("max", :admin, db => db.cities.put("billed", City { ..billed, stage: :locked }))
-  expect not is_allowed("max", :admin, db => db.cities.remove("billed"))
+  expect broken("max", :admin, db => db.cities.remove("billed")) == rule
 
-  changed =
-    each(City { ..billed, rooms: [] }, City { ..billed, stay: stay_in("Omaha", price: 1.00) })
-  expect not is_allowed("max", :admin, db => db.cities.put("billed", changed))
+  changed = each(
+    City { ..billed, stage: :locked, rooms: [] },
+    City { ..billed, rooms: rooms_of([:odd_bed("bo")]) },
+    City { ..billed, stay: stay_in("Omaha", price: 1.00) },
+    City { ..billed, stay: stay_in("Omaha", nights: 1) },
+  )
+  expect broken("max", :admin, db => db.cities.put("billed", changed)) == rule
 }
 
 test "a payment can be voided, but not edited or erased" {
+  rule = "a payment can be voided, but not edited or erased"
   expect is_allowed("max", :admin, db => db.payments.put(("ann", 0), paid(80.00, voided_by: "max")))
-  expect not is_allowed("max", :admin, db => db.payments.remove(("ann", 0)))
-  expect not is_allowed("max", :admin, db => db.payments.put(("ann", 1), paid(80.00)))
+  expect broken("max", :admin, db => db.payments.remove(("ann", 0))) == rule
+  expect broken("max", :admin, db => db.payments.put(("ann", 1), paid(80.00))) == rule
 
   edited = each(paid(8.00), paid(8.00, voided_by: "max"), paid(80.00, payer: "bo"))
-  expect not is_allowed("max", :admin, db => db.payments.put(("ann", 0), edited))
+  expect broken("max", :admin, db => db.payments.put(("ann", 0), edited)) == rule
 }
 
 test "a payment or a request is saved under its owner's id" {
+  rule = "a payment or a request is saved under its owner's id"
   expect is_allowed("max", :admin, db => db.payments.put(("bo", 0), paid(5.00, payer: "bo")))
-  expect not is_allowed("max", :admin, db => db.payments.put(("bo", 0), paid(5.00, payer: "ann")))
+  expect broken("max", :admin, db => db.payments.put(("bo", 0), paid(5.00, payer: "ann"))) == rule
 
   request = Private("bo", Request { wanted_id: "cy" })
-  expect not is_allowed("ann", :performer, db => db.requests.put("ann", request))
+  expect broken("ann", :performer, db => db.requests.put("ann", request)) == rule
 }
 
 test "a new payment takes the next number, names who recorded it, and isn't void" {
-  expect not is_allowed("max", :admin, db => db.payments.put(("ann", each(-1, 3)), paid(5.00)))
-  expect not is_allowed("moe", :admin, db => db.payments.put(("ann", 2), paid(5.00)))
-  expect not is_allowed("max", :admin, db => {
-    db.payments.put(("ann", 2), paid(5.00, voided_by: "max"))
-  })
+  rule = "a new payment takes the next number, names who recorded it, and isn't void"
+  expect broken("max", :admin, db => db.payments.put(("ann", each(-1, 3)), paid(5.00))) == rule
+  expect broken("moe", :admin, db => db.payments.put(("ann", 2), paid(5.00))) == rule
+  expect broken("max", :admin, db => { db.payments.put(("ann", 2), paid(5.00, voided_by: "max")) })
+    == rule
 }
 
 test "nobody's bill can drop out of the books for want of a name" {
-  expect not is_allowed("max", :admin, db => db.names.remove("ann"))
-  expect not is_allowed("max", :admin, db => db.payments.put(("cy", 0), paid(5.00, payer: "cy")))
+  expect broken("max", :admin, db => db.names.remove("ann")) == "a name is never removed"
+  expect broken("max", :admin, db => db.payments.put(("cy", 0), paid(5.00, payer: "cy")))
+    == "everyone who has a payment has a name"
 
   with_stranger = City { ..locked_with(:private_room), rooms: rooms_of([:pair("bo", "cy")]) }
-  expect not is_allowed("max", :admin, db => db.cities.put("locked", with_stranger))
+  expect broken("max", :admin, db => db.cities.put("locked", with_stranger))
+    == "everyone who has a bed has a name"
   expect is_allowed("max", :admin, db => {
     db.names.put("cy", "Cy")
     db.cities.put("locked", with_stranger)
