@@ -81,6 +81,19 @@ pub State is saved_state.Stored {
     kept_bills = tx.keeps_rule("a billed city keeps its price, nights and rooms", bills_hold)
     proved require kept_bills
 
+    // A city's revision is the size of its history, so a change that added no line could be billed
+    // or deleted from a screen that hadn't shown it.
+    is_noted = cities.all_changes(before.cities, (_, old_city, new_city) => {
+      city = new_city else return true
+      earlier = old_city?.history else []
+      city.history.size > earlier.size
+        and city.history[..earlier.size] == earlier
+        and city.history[earlier.size..].all(event => event.by == tx.user_id)
+    })
+
+    kept_noted = tx.keeps_rule("each change to a city is added to its history", is_noted)
+    proved require kept_noted
+
     only_voided = payments.all_changes(before.payments, (_, old_row, new_row) => {
       previous = old_row else return true
       row = new_row else return false

@@ -15,6 +15,7 @@ fn sample_state() -> State {
   sample.cities.insert("open", City { stay: stay_in("Omaha") })
   sample.cities.insert("locked", locked_with(:private_room))
   sample.cities.insert("billed", billed_city())
+  sample.cities.insert("noted", noted(City { stay: stay_in("Omaha") }, by: "moe"))
   sample.payments.insert(("ann", 0), paid(80.00))
   sample.payments.insert(("ann", 1), paid(80.00, voided_by: "max"))
   sample
@@ -34,6 +35,11 @@ fn locked_with(anns_choice: Choice) -> City {
   choices["ann"] = anns_choice
   choices["bo"] = :sharing
   City { stay: stay_in("Omaha"), stage: :locked, choices }
+}
+
+fn noted(take city: City, by: Text = "max") -> City {
+  city.history.push(Event { deed: :added, by, at: Moment.epoch() })
+  city
 }
 
 // Returns the first rule that this user would break by this edit to the sample. A test names the
@@ -86,7 +92,7 @@ test "nobody answers for a city that's locked" {
 
 test "a city is locked for good, with the choices that people made" {
   rule = "a city is locked for good, with the choices that people made"
-  expect is_allowed("max", :admin, db => db.cities.put("open", locked_with(:private_room)))
+  expect is_allowed("max", :admin, db => db.cities.put("open", noted(locked_with(:private_room))))
   id = each("open", "locked", "new")
   expect broken("max", :admin, db => db.cities.put(id, locked_with(:sharing))) == rule
 
@@ -98,7 +104,7 @@ test "rooms are only saved in a city that's already locked" {
   rule = "rooms are only saved in a city that's already locked"
   list = rooms_of([:private_room("ann")])
   with_rooms = City { ..locked_with(:private_room), rooms: list }
-  expect is_allowed("max", :admin, db => db.cities.put("locked", with_rooms))
+  expect is_allowed("max", :admin, db => db.cities.put("locked", noted(with_rooms)))
 
   id = each("open", "new")
   expect broken("max", :admin, db => db.cities.put(id, with_rooms)) == rule
@@ -107,7 +113,7 @@ test "rooms are only saved in a city that's already locked" {
 
 test "a city is only billed once it has rooms" {
   rule = "a city is only billed once it has rooms"
-  expect is_allowed("max", :admin, db => db.cities.put("locked", billed_city()))
+  expect is_allowed("max", :admin, db => db.cities.put("locked", noted(billed_city())))
 
   without_rooms = City { ..billed_city(), rooms: [] }
   id = each("open", "locked", "billed", "new")
@@ -117,7 +123,11 @@ test "a city is only billed once it has rooms" {
 test "a billed city keeps its price, nights and rooms" {
   rule = "a billed city keeps its price, nights and rooms"
   billed = billed_city()
-  expect is_allowed("max", :admin, db => db.cities.put("billed", City { ..billed, stage: :locked }))
+  expect is_allowed("max", :admin, db => db.cities.put("billed", noted(City {
+    ..billed,
+    stage: :locked,
+  })))
+
   expect broken("max", :admin, db => db.cities.remove("billed")) == rule
 
   changed = each(
@@ -127,6 +137,18 @@ test "a billed city keeps its price, nights and rooms" {
     City { ..billed, stay: stay_in("Omaha", nights: 1) },
   )
   expect broken("max", :admin, db => db.cities.put("billed", changed)) == rule
+}
+
+test "each change to a city is added to its history" {
+  rule = "each change to a city is added to its history"
+  blank = City { stay: stay_in("Omaha", price: 120.00) }
+  repriced = noted(blank, by: "moe")
+  expect is_allowed("max", :admin, db => db.cities.put("noted", noted(repriced)))
+  expect broken("max", :admin, db => db.cities.put("new", blank)) == rule
+
+  // These add no line, erase one, rewrite one, and sign one with someone else's id.
+  changed = each(repriced, blank, noted(noted(blank)), noted(repriced, by: "moe"))
+  expect broken("max", :admin, db => db.cities.put("noted", changed)) == rule
 }
 
 test "a payment can be voided, but not edited or erased" {
@@ -161,7 +183,7 @@ test "nobody's bill can drop out of the books for want of a name" {
   expect broken("max", :admin, db => db.payments.put(("cy", 0), paid(5.00, payer: "cy")))
     == "everyone who has a payment has a name"
 
-  with_stranger = City { ..locked_with(:private_room), rooms: rooms_of([:pair("bo", "cy")]) }
+  with_stranger = noted(City { ..locked_with(:private_room), rooms: rooms_of([:pair("bo", "cy")]) })
   expect broken("max", :admin, db => db.cities.put("locked", with_stranger))
     == "everyone who has a bed has a name"
   expect is_allowed("max", :admin, db => {
