@@ -1,0 +1,256 @@
+// Plays generated tours on the real server, and on a plain model that's written from NOTES.md and
+// calls none of the app's sums. This covers what the proofs leave out, such as who gets an odd cent
+// and how a tie in the line is broken.
+import calls { CallError, Edit }
+import server/scenarios { kill, start }
+import ../share/choice { Choice }
+import ../share/money { Amount, Price }
+import ../share/stay { Stay }
+import ../share/transfer { Kind }
+import ./company { Company, company_of, stay_in }
+import ./ledger { paying }
+import ./main { play }
+import ./state { Stage }
+
+// They join in this order, which isn't the alphabet's.
+type Person = ed | bo | di | ann | cy
+type Slot = first | second | third
+
+// With few values, dates and nights often tie.
+type Small = Int where 1 <= it <= 3
+data Terms { day: Small, nights: Small, price: Price }
+type Door = away | one | two | three
+
+type Step =
+  | choose(Person, Slot, Choice)
+  | set_usual(Person, Choice)
+  | set_touring(Person, Bool)
+  | lock(Slot)
+  | take_offer(Slot)
+  | arrange(Slot, (Door, Door, Door, Door, Door))
+  | bill(Slot)
+  | reopen(Slot)
+  | correct(Slot, Terms)
+  | replace(Slot, Terms)
+  | pay(Person, Kind, Amount)
+  | void(Person, Small)
+  | crash
+
+type Steps = List<Step> where it.size <= 24
+
+data Stop {
+  id: Text,
+  terms: Terms,
+  stage: Stage = :open,
+  answers: Map<Person, Choice> = Map(),
+  held_to: Map<Person, Choice> = Map(),
+  rooms: List<List<Person>> = [],
+}
+
+data Model {
+  stops: List<Stop>,
+  away: List<Person> = [],
+  usual: Map<Person, Choice> = Map(),
+  credits: Map<Person, List<Int>> = Map(),  // In cents. Voiding one makes it 0.
+}
+
+fn Model.choice(self, stop: Stop, person: Person) -> Choice? {
+  if stop.stage != :open { return stop.held_to.get(person) }
+  if @away.has(person) { return none }
+  stop.answers.get(person) else @usual.get(person) else Choice.sharing
+}
+
+fn Stop.is_private(self, person: Person) -> Bool { @held_to.get(person) == :private_room }
+
+// Deals out the shared rooms' cost in turn, to those with roommates first.
+fn Stop.cents(self, person: Person) -> Int {
+  if not @rooms.any(room => room.has(person)) { return 0 }
+  if @is_private(person) { return @terms.price.units * @terms.nights }
+  shared = @rooms.filter(room => not @is_private(room[0]))
+  sharers = shared.sorted_by(room => -room.size).flat_map(room => copy room)
+  place = sharers.find(person) else panic("they have a room")
+  (@terms.price.units * shared.size - place).ceil_div(sharers.size) * @terms.nights
+}
+
+fn Stop.was_lucky(self, person: Person) -> Bool {
+  @rooms.has([person]) and not @is_private(person) and @rooms.any(room => room.size == 2)
+}
+
+fn in_line(people: [Person], stops: [Stop]) -> List<Person> {
+  people.sorted_by(person => {
+    turns = stops.filter(stop => stop.was_lucky(person)).map(stop => copy stop.terms)
+    (
+      turns.size,
+      turns.sum(it => Int(it.nights)),
+      turns.map(it => Int(it.day)).max() else 0,
+      Int(person),
+    )
+  })
+}
+
+fn Model.lucky(self, stop: Stop) -> Person? {
+  sharers = Person.all.filter(person => @choice(stop, person) == :sharing)
+  if sharers.size % 2 == 0 { return none }
+  in_line(sharers, @stops.filter(other => other.id != stop.id))[0]
+}
+
+fn Terms.stay(self) -> Stay {
+  stay_in("Reno", "2027-04-0{@day}", nights: @nights, price: @price)
+}
+
+// A refusal has to be a deliberate one, and not a broken rule or a panic.
+fn is_taken(call: fn() fails CallError) -> Bool {
+  call() catch refusal {
+    expect refusal.kind is :invalid | :forbidden | :not_found
+    return false
+  }
+
+  true
+}
+
+fn Model.arrange(edit self, company: Company, slot: Slot, rooms: List<List<Person>>) {
+  stop = copy @stops[Int(slot)]
+  may_stay = Person.all.filter(person => {
+    stop.held_to.has(person) or not @away.has(person) or stop.rooms.any(room => room.has(person))
+  })
+
+  is_good = rooms.all(room => {
+    room.all(person => may_stay.has(person))
+      and (room.size == 1 or (room.size == 2 and not room.any(person => stop.is_private(person))))
+  })
+
+  names = rooms.map(room => room.map(person => person.name).join(" "))
+  is_saved = is_taken(() => company.room(stop.id, names.map(it => it[..])))
+  expect is_saved == (stop.stage == :locked and is_good)
+  if is_saved { @stops[Int(slot)].rooms = rooms }
+}
+
+fn Model.play_step(edit self, company: Company, step: Step) {
+  manager = company.manager
+  match step {
+    :choose(person, slot, choice) => {
+      stop = copy @stops[Int(slot)]
+      may = stop.stage == :open and not @away.has(person)
+      expect is_taken(() => company.choose(person.name, stop.id, choice)) == may
+      if may { @stops[Int(slot)].answers[person] = choice }
+    }
+    :set_usual(person, choice) => {
+      company.as(person.name).send(Server.choices.set_usual(choice))
+      @usual[person] = choice
+    }
+    :set_touring(person, is_touring) => {
+      manager.send(Server.cast.set_touring(company.id(person.name), is_touring))
+      @away.retain(other => other != person)
+      if not is_touring { @away.push(person) }
+    }
+    :lock(slot) => {
+      var stop = copy @stops[Int(slot)]
+      expect is_taken(() => company.lock(stop.id)) == (stop.stage == :open)
+      if stop.stage != :open { return }
+      for person in Person.all {
+        if @choice(stop, person) is some(choice) { stop.held_to[person] = choice }
+      }
+
+      @stops[Int(slot)] = Stop { ..stop, stage: :locked }
+    }
+    :take_offer(slot) => {
+      if @stops[Int(slot)].stage == :open { @play_step(company, :lock(slot)) }
+      stop = copy @stops[Int(slot)]
+      if stop.stage == :billed { return }
+      offer = manager.send(Server.rooming.sheet(stop.id)).suggested
+      rooms = offer.map(entry => entry.people.map(id => person_with(company, id)))
+      expect rooms.first_where(room => room.size == 1 and not stop.is_private(room[0]))?.first()
+        == @lucky(stop)
+      @arrange(company, slot, rooms)
+    }
+    :arrange(slot, (a, b, c, d, e)) => {
+      doors = [a, b, c, d, e]
+      rooms = [Door.one, :two, :three].map(door => Person.all.filter(it => doors[Int(it)] == door))
+      @arrange(company, slot, rooms.filter(room => not room.is_empty()))
+    }
+    :bill(slot) => {
+      edit stop = @stops[Int(slot)]
+      may = stop.stage == :locked and not stop.rooms.is_empty()
+      expect is_taken(() => company.bill(stop.id)) == may
+      if may { stop.stage = :billed }
+    }
+    :reopen(slot) => {
+      edit stop = @stops[Int(slot)]
+      reopening = Server.cities.reopen(stop.id, company.revision(stop.id))
+      expect is_taken(() => manager.send(reopening)) == (stop.stage == :billed)
+      if stop.stage == :billed { stop.stage = :locked }
+    }
+    :correct(slot, terms) => {
+      edit stop = @stops[Int(slot)]
+      correcting = Server.cities.update(stop.id, Edit.of(stop.terms.stay(), terms.stay()))
+      expect is_taken(() => _ = manager.send(correcting)) == (stop.stage != :billed)
+      if stop.stage != :billed { stop.terms = terms }
+    }
+    :replace(slot, terms) => {
+      edit stop = @stops[Int(slot)]
+      deleting = Server.cities.delete(stop.id, company.revision(stop.id))
+      expect is_taken(() => manager.send(deleting)) == (stop.stage != :billed)
+      if stop.stage != :billed { stop = Stop { id: company.add(terms.stay()), terms } }
+    }
+    :pay(person, kind, amount) => {
+      edit credits = @credits.get_or_insert(person, [])
+      manager.send(paying(company.id(person.name), amount, seen_count: credits.size, kind: kind))
+      credits.push(if kind == :payment { amount.units } else { -amount.units })
+    }
+    :void(person, place) => {
+      edit credits = @credits.get_or_insert(person, [])
+      voiding = Server.ledger.void(company.id(person.name), place - 1)
+      expect is_taken(() => manager.send(voiding)) == (place <= credits.size)
+      if place <= credits.size { credits[place - 1] = 0 }
+    }
+    :crash => {
+      kill()
+      start([])
+    }
+  }
+}
+
+fn person_with(company: Company, id: Str) -> Person {
+  Person.all.first_where(person => company.id(person.name) == id) else panic("not in the cast")
+}
+
+fn Model.compare(self, company: Company) {
+  for stop in @stops {
+    page = company.manager.send(Server.tour.city(stop.id))
+    expect page.city.stage == stop.stage and page.city.stay == stop.terms.stay()
+    expect Person.all.map(it => page.choices.get(company.id(it.name)))
+      == Person.all.map(it => @choice(stop, it))
+    expect page.lucky_next.map(id => person_with(company, id)) == @lucky(stop)
+  }
+
+  expect company.manager.send(Server.luck.line()).map(it => person_with(company, it.id))
+    == in_line(Person.all.filter(person => not @away.has(person)), @stops)
+
+  books = company.manager.send(Server.ledger.accounts())
+  for person in Person.all {
+    billed = @stops.filter(stop => stop.stage == :billed).sum(stop => stop.cents(person))
+    totals = books.first_where(it => it.id == company.id(person.name))?.totals
+    expect (totals?.balance.units else 0) == billed - (@credits.get(person)?.sum() else 0)
+    expect (totals?.to_come.units else 0) == @stops.sum(stop => stop.cents(person)) - billed
+  }
+}
+
+test "the server agrees with a plain model of a tour" (terms: (Terms, Terms, Terms), steps: Steps)
+    with scenarios {
+  set_time_limit(2m)
+  play(() => {
+    company = company_of(Person.all.map(person => person.name))
+    var model = Model {
+      stops: [terms.0, terms.1, terms.2].map(it => Stop { id: company.add(it.stay()), terms: it }),
+    }
+
+    // Few runs would get this far by chance: a billed city, one with rooms, and one that's open.
+    opening: List<Step> = [
+      :take_offer(:first), :bill(:first), :take_offer(:second), :pay(:ed, :payment, 80.00),
+    ]
+    for step in opening + steps {
+      model.play_step(company, step)
+      model.compare(company)
+    }
+  })
+}
