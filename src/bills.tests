@@ -1,9 +1,14 @@
-import calls { Edit }
+import calls { Edit, Seen }
+import tasks
 import test_tabs { css }
 import server/scenarios
+import ../share/plan { Entry }
 import ./cities
 import ./company { Company, company_of, stay_in }
 import ./main { play }
+import ./people { invited }
+import ./rooming
+import ./tour
 
 with scenarios
 
@@ -83,6 +88,36 @@ test "a city is only billed by a manager, once it has rooms, and as they saw it"
     expect company.as("ann").send(billing) fails e and e.kind is :forbidden
     company.room(reno, ["ann", "bo"])
     expect company.manager.send(billing) fails e and e.code == "changed_elsewhere"
+  })
+}
+
+test "when a bill races a correction, the cast is billed just what its manager saw, or nothing" {
+  play(() => {
+    company = company_of(["ann", "bo"])
+    (max, _) = invited("max", :manager)
+    stay = stay_in("Reno")
+    reno = company.add(stay)
+    company.lock(reno)
+    company.room(reno, ["ann bo"])
+    billing = Server.cities.bill(reno, company.revision(reno))
+    saved = Seen.of(max.send(Server.tour.city(reno)).rooms)
+    changes_rooms = each(true, false)
+    simulate(only: [], () => {
+      replies = tasks.map_index(2, i => {
+        if i == 0 {
+          company.manager.post_call(billing)
+        } else if changes_rooms {
+          max.post_call(Server.rooming.save(reno, saved, [Entry { people: [company.id("ann")] }]))
+        } else {
+          max.post_call(Server.cities.update(reno, Edit.of(stay, Stay { ..stay, price: 200.00 })))
+        }
+      })
+
+      expect replies.count(reply => reply.status() == 200) == 1
+      totals = company.as("ann").send(Server.bills.mine()).totals
+      expect (totals.billed, totals.to_come)
+        == if replies[0].status() == 200 { (150.00, 0.00) } else { (0.00, 300.00) }
+    })
   })
 }
 
