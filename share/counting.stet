@@ -6,9 +6,6 @@ pub proof fn distinct_is_at_most_once(ids: [Text]) {
   last = ids.last() else return
   earlier = ids[..ids.size - 1]
   distinct_is_at_most_once(earlier)
-  prove every person: Text {
-    ids.count(it => it == person) == earlier.count(it => it == person) + Int(last == person)
-  }
 
   prove ids.all_distinct(id => id)
     == (earlier.all_distinct(id => id) and earlier.count(it => it == last) == 0)

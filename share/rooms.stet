@@ -70,9 +70,7 @@ pub fn sleepers(list: [Room]) -> Sleepers {
   claim are_sleepers_of(result, list)
 
   var found = Sleepers {}
-  for at, room in list {
-    invariant are_sleepers_of(found, list[..at])
-
+  for room in list {
     match room.guests {
       :private_room(id) => found.private.push(id)
       :pair(first, second) => {

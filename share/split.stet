@@ -77,7 +77,10 @@ fn divide(price: Price, room_count: Int, sharer_count: Int) -> (Int, Int) {
 fn charge_each(people: [Text], bed: Bed, cents: Int, odd_cents: Int = 0) -> List<Charge> {
   proved require 0 <= odd_cents <= people.size
   claim every person: Text {
-    result.count(it => it.id == person and it.bed == bed) == people.count(it => it == person)
+    every kind: Bed {
+      result.count(it => it.id == person and it.bed == kind)
+        == if kind == bed { people.count(it => it == person) } else { 0 }
+    }
   }
 
   claim result.sum(it => it.nightly.units) == cents * people.size + odd_cents

@@ -38,6 +38,7 @@ pub data Statement {
 
 export query mine(user: User, db: State) -> Statement {
   claim succeeds and result.id == user.id and are_totals_of(result.totals, db, user.id)
+  claim succeeds and are_lines_of(result.lines, access.tour(db), user.id)
 
   statement(db, access.tour(db), user.id, access.own_payments(db, user))
 }
@@ -92,7 +93,6 @@ fn lines_for(id: Str, tour: [(Text, City)]) -> List<Line> {
 
   var lines = List<Line>()
   for at, (city_id, city) in tour {
-    invariant are_lines_of(lines, tour[..at], id)
     invariant every is_billed: Bool {
       cents_on(lines, is_billed) == cents_over(tour[..at], id, is_billed)
     }

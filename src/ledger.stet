@@ -2,7 +2,6 @@
 import calls { Seen }
 import server/backend { Staff, Tx }
 import server/private_rows { Private }
-import ../share/counting
 import ../share/rooms
 import ../share/transfer { Transfer }
 import ./access
@@ -28,7 +27,6 @@ export query accounts(manager: Staff, db: State) -> List<Account> {
   people = db.names.all().keys()
   var listed = List<Account>()
   for at, id in people {
-    invariant every account in listed { bills.are_totals_of(account.totals, db, account.id) }
     invariant every person: Text {
       listed.count(it => it.id == person)
         == if is_in_the_books(db, person) { people[..at].count(it => it == person) } else { 0 }
@@ -40,7 +38,6 @@ export query accounts(manager: Staff, db: State) -> List<Account> {
     if account_of(db, manager, tour, id) is some(account) { listed.push(account) }
   }
 
-  proof counting.distinct_is_at_most_once(people)
   prove every id: Text {
     people.count(it => it == id) == Int(db.names.row(id) is not none)
   }
@@ -81,7 +78,9 @@ spec fn is_in_the_books(db: State, id: Text) -> Bool {
 export query statement(manager: Staff, db: State, id: Text) -> Statement {
   claim succeeds == (db.names.row(id) is not none)
   claim if succeeds {
-    result.id == id and bills.are_totals_of(result.totals, db, id)
+    result.id == id
+      and bills.are_totals_of(result.totals, db, id)
+      and bills.are_lines_of(result.lines, access.tour(db), id)
   }
 
   bills.statement(db, access.tour(db), id, access.payments_of(db, manager, id))

@@ -24,7 +24,6 @@ pub fn pair_up(people: [Text], preferred: [(Text, Text)]) -> List<List<Text>> {
     }
 
     invariant waiting.size % 2 == people.size % 2
-    invariant every group in groups { group.size == 2 }
 
     if first != second and waiting.has(first) and waiting.has(second) {
       groups.push([first, second])

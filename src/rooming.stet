@@ -78,8 +78,29 @@ export query suggest(manager: Staff, db: State, id: Text, staying: List<Text>) -
     }
   }
 
+  // No sharer is left alone while another who is staying has had fewer turns.
+  claim if succeeds and db.cities.row(id) is some(saved) {
+    every lucky in staying {
+      every other in staying {
+        if suggestion.is_alone(result, lucky)
+            and saved.choices.get(lucky) != :private_room
+            and db.may_have_bed(saved, other)
+            and saved.choices.get(other) != :private_room {
+          luck.turns_elsewhere(db, id, lucky) <= luck.turns_elsewhere(db, id, other)
+        }
+      }
+    }
+  }
+
   city = access.city_to_room(db, id)
   guests = db.possible_guests(city).filter(person => staying.has(person))
+  spec sharers = suggestion.sharers_among(guests, city)
+  prove every other in staying {
+    if db.may_have_bed(city, other) and city.choices.get(other) != :private_room {
+      sharers.has(other)
+    }
+  }
+
   suggestion.rooms_for(db, manager, id, city, guests)
 }
 

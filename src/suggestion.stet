@@ -33,26 +33,16 @@ pub fn rooms_for(
 
   private = staying.filter(id => city.choices.get(id) == :private_room)
   sharers = staying.filter(id => city.choices.get(id) != :private_room)
-  lucky: List<Text> = if luck.pick(db, city_id, sharers) is some(id) { [id] } else { [] }
-
-  preferred =
-    mutual_requests(db, manager, sharers) + previous_pairs(luck.other_cities(db, city_id), city)
-  rest = sharers.filter(id => not lucky.has(id))
   prove every person: Text {
     sharers.count(it => it == person) + private.count(it => it == person)
       == staying.count(it => it == person)
   }
 
-  prove every person: Text {
-    rest.count(it => it == person) + lucky.count(it => it == person)
-      == sharers.count(it => it == person)
-  }
+  lucky: List<Text> = if luck.pick(db, city_id, sharers) is some(id) { [id] } else { [] }
 
-  prove every id in lucky { rest.size == sharers.size - sharers.count(it => it == id) } by {
-    count_same(sharers, it => not lucky.has(it), it => it != id)
-  }
-
-  prove rest.size + lucky.size == sharers.size
+  preferred =
+    mutual_requests(db, manager, sharers) + previous_pairs(luck.other_cities(db, city_id), city)
+  rest = all_but(lucky, sharers)
   pairs = pairing.pair_up(rest, preferred)
   prove every id in rest { city.choices.get(id) != :private_room }
   prove every pair in pairs {
@@ -72,6 +62,22 @@ pub spec fn sharers_among(staying: [Text], city: City) -> [Text] {
 
 pub spec fn is_alone(entries: [Entry], person: Text) -> Bool {
   any entry in entries { entry.people == [person] }
+}
+
+fn all_but(lucky: [Text], sharers: [Text]) -> List<Text> {
+  proved require lucky.size <= 1 and every id in lucky { sharers.count(it => it == id) == 1 }
+  claim result.size + lucky.size == sharers.size and every id in result { sharers.has(id) }
+  claim every person: Text {
+    result.count(it => it == person) + lucky.count(it => it == person)
+      == sharers.count(it => it == person)
+  }
+
+  rest = sharers.filter(id => not lucky.has(id))
+  prove every id in lucky { rest.size == sharers.size - sharers.count(it => it == id) } by {
+    count_same(sharers, it => not lucky.has(it), it => it != id)
+  }
+
+  rest
 }
 
 fn alone(people: [Text]) -> List<Entry> {

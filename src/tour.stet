@@ -55,6 +55,10 @@ export query city(user: User, db: State, id: Text) -> CityPage {
     luck.is_fair_pick(result.lucky_next, choice.sharers(result.choices), db, id)
   }
 
+  claim if succeeds and db.cities.row(id) is some(saved) {
+    result.choices == if saved.stage == :open { db.current_choices(id) } else { saved.choices }
+  }
+
   found = access.city(db, id)
   choices = db.choices_in(id, found)
   CityPage {

@@ -8,10 +8,6 @@ pub proof fn one_charge_for_each_bed(charged: [Charge], list: [Room], person: Te
 
   claim charged.count(it => it.id == person) == rooms.beds_of(list, person)
 
-  prove charged.count(it => it.id == person)
-    == charged.count(it => it.id == person and it.bed == :private_room)
-      + charged.count(it => it.id == person and it.bed == :shared)
-      + charged.count(it => it.id == person and it.bed == :odd_bed)
   prove rooms.beds_of(list, person)
     == rooms.bed_count(list, person, :private_room)
       + rooms.bed_count(list, person, :shared)
@@ -39,13 +35,6 @@ pub proof fn people_cover_the_charges(charged: [Charge], people: [Text]) {
   prove every charge in charged {
     people.sum(person => if charge.id == person { charge.nightly.units } else { 0 })
       == charge.nightly.units
-  } by {
-    sum_scaled(
-      people,
-      charge.nightly.units,
-      person => Int(person == charge.id),
-      person => if charge.id == person { charge.nightly.units } else { 0 },
-    )
   }
 
   sum_by_rows_or_columns(

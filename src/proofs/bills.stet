@@ -46,21 +46,9 @@ pub proof fn a_stay_is_fair(city: City, one: Text, other: Text) {
     mine <= theirs
   }
 
+  // Each of them has at most one charge, and the split's claims compare those two.
   is_charged_by_choice(city, one)
   is_charged_by_choice(city, other)
-  charged = split.charges(city.stay.price, city.rooms)
-  prove 0 <= city.nightly_cents(one) <= city.stay.price.units
-  prove if rooms.beds_of(city.rooms, one) > 0
-      and city.choices.get(one) != :private_room
-      and rooms.beds_of(city.rooms, other) > 0
-      and city.choices.get(other) != :private_room {
-    city.nightly_cents(one) - city.nightly_cents(other) <= 1
-  }
-
-  prove if rooms.bed_count(city.rooms, one, :odd_bed) > 0
-      and rooms.bed_count(city.rooms, other, :shared) > 0 {
-    city.nightly_cents(one) <= city.nightly_cents(other)
-  }
 }
 
 proof fn is_charged_by_choice(city: City, id: Text) {

@@ -30,7 +30,6 @@ proof fn staying_by_choice(staying: [Text], city: City) {
   claim identical(suggestion.sharers_among(staying, city), choice.sharers(city.choices))
 
   ids = city.choices.keys()
-  counting.distinct_is_at_most_once(ids)
   prove every person: Text {
     ids.count(it => it == person) == Int(city.choices.has(person))
   }
