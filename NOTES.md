@@ -15,11 +15,18 @@ Money
 - A city's charges add up to exactly what its rooms cost.
 - Nobody pays for privacy unless they asked for it, and nobody who asked for it is given a roommate.
 - Nobody is in two rooms in one city, so nobody is charged twice.
+- A performer owes their nightly charge times the nights of each billed city, less what they've paid.
+- Rooms are saved as they were entered, and only once the city is locked. A city with no rooms can't
+  be billed.
 - A city that's on the bills doesn't change, and can't be deleted, until a manager reopens it.
 - A payment is never edited or erased. One that was a mistake is marked void, and stays in view.
+- A payment is on its payer's bill and nobody else's, and says who recorded it.
+- Nobody who has had a bed or a payment drops out of the books.
+- Each change to a city is added to its history, which is never rewritten.
 
 The lucky room
 - It's suggested for whichever of that city's sharers has had it least.
+- The suggested rooms leave no other sharer alone, and the city's screen names the same person.
 
 Choices
 - Only a performer can make their own choice. A manager can't make it for them.
@@ -57,8 +64,7 @@ Who may see and do what
   those who have a roommate first.
 - A running bill counts only the cities that a manager has billed. Others that have rooms are
   listed as not billed yet.
-- A manager can correct a city's price or dates until it's billed, even after the lock. Each city
-  lists what managers have done to it.
+- A manager can correct a city's price or dates until it's billed, even after the lock.
 - A manager is reminded to lock a city from 14 days before check-in, and to bill it from check-out.
 - Someone who leaves the tour keeps their bill and their lucky turns, and any room that they have in
   a locked city.

@@ -17,30 +17,62 @@ Open http://127.0.0.1:8081, sign in with those, and invite the cast from People.
     stet release    # writes a release of the server, with the page in it, to out/
 
 ## What's proved
-**For every price and rooming list** (share/split.stet):
+The proofs are about the server and the sums in share/, and stop at what a query returns. They take Stet's store and sign-in on trust. They say nothing of a call that panics, which gets an error and saves nothing.
+
+**What a city costs each person** (share/split.stet, src/proofs/bills.stet):
 - All of a city's sharers are charged the same for a night, to within a cent, and one who is alone is never charged more than one who has a roommate.
-- A private room is charged at its whole price, and nobody is charged more.
-- A night's charges add up to just what the rooms cost, and there's one for each bed that's slept in.
+- A guest whose locked choice is privacy pays the room's whole price, and nobody pays more. Someone with no bed pays nothing.
+- A city's lines on all the bills add up to just what its rooms cost for the whole stay.
 
-Multiplying those by the nights, and adding them into a running bill, is only tested.
+Which sharers get the odd cents is only tested.
 
-**For every mutation** (src/rules.stet):
+**What a performer owes** (src/bills.stet, src/ledger.stet):
+- Their bill has one line for each city in which they had a bed, which is their nightly charge times its nights.
+- Their balance is the sum of the billed cities, less their payments and plus their refunds, leaving out any that are void. It's the same on their own bill, on a manager's copy and in the books.
+- The books list everyone who is on tour or has had a bed or a payment, once, and what they've been billed adds up to what the billed cities' rooms cost. That rests on all of those people having names. It's proved below for those with a bed or a payment, and only tested for the rest of the cast.
+- A payment is saved as it was entered. That Void is sent the number of the payment that's shown is only tested.
+
+**The lucky room** (src/luck.stet, src/suggestion.stet, src/rooming.stet):
+- If a city has an odd number of sharers, its screen names one who has had the lucky room no more often than any other, counting every other saved city. With an even number it names nobody.
+- The rooms that a manager is offered leave just that sharer alone, along with those who asked for privacy. Everyone who asked for a bed has one, nobody else does, and the list is a good one, as below.
+- "Suggest again" gives one bed to each person who is staying, and doesn't leave a sharer alone while another has had fewer turns.
+- The line has just those who are on tour, with the right number of turns, and the fewest first.
+
+Breaking ties, and who is paired with whom, are only tested.
+
+**Saving rooms** (share/plan.stet, src/rooming.stet):
+- A list is good if nobody is in it twice, no two rooms share a number, and each room has one guest or two who didn't ask for privacy.
+- A list is saved just if it's good, its people may have a bed there, the city is locked but not billed, and its saved rooms are still the ones that the manager began from.
+- The saved rooms are the ones that were entered, in order, less any empty ones and any spaces around a number.
+
+**For every mutation,** including any that's added later (src/rules.stet):
 - A city is locked with the choices that people had made. After that, its choices never change and it's never unlocked, though it can be deleted while it isn't billed.
 - Nobody can set someone else's choice or roommate request.
 - Only a manager can change the cast, a city or a payment.
+- Rooms are only saved in a city that's already locked, and a city is only billed once it has rooms.
 - A billed city keeps its price, nights and rooms, and can't be deleted, until it's reopened.
+- Each change to a city, short of deleting it, is added to its history under the id of whoever made it, and earlier lines stay as they were.
+- A payment or a request is saved under its owner's id. A new payment takes their next number, names who recorded it, and isn't void.
 - A payment can be voided, but not edited or erased.
+- Everyone who has a bed or a payment has a name, and a name is never removed.
 
-**For the lucky room** (src/luck.stet): of an odd number of sharers, the one who is suggested has had it no more often than any other. Picking out those sharers and the cities to count, and breaking ties, are only tested.
+These are about changes, and are checked again as each one is saved. Only the last is also checked on the rows that a new release starts with. A server that refused everything would keep them all, so it's also proved that a valid call to choose, to add, lock, bill, reopen or delete a city, or to record or void a payment, isn't refused by its mutation. That a valid correction to a city is accepted is only tested.
+
+**What's private** (src/privacy.stet): someone else's payments and roommate request make no difference to the reply or the refusal of any query that a performer can call on the saved data. A new query has to be added to that file's list. The proof leaves out timing and mutations. The rooms that a manager saves can hint at who asked for whom.
 
 ## What's checked or tested
-Every save of a city checks that nobody is in two rooms, and that a guest is charged for privacy just if they asked for it. The compiler checks that an export can only look inside a payment or a roommate request through two functions in src/access.stet, one for its owner and one for managers.
+Two rules are checked at run time, whichever mutation is saving. A city can't hold rooms that have someone twice, or that charge for privacy against their choice, which the proofs about bills rest on. And only a manager can set someone else's name. The compiler checks that an export can only look inside a payment or a roommate request through two functions in src/access.stet, one for its owner and one for managers, and that no change skips its proof.
 
-The rest is only tested, including all of the page. Scenes cover stale screens, races, lost replies, crashes and direct calls by the wrong person, and check that the cast can't tell who has paid or whom anyone asked to room with. test/long_tour.py plays 150 cities with a cast of 61 on the built server.
+The rest is only tested, including accounts, invitations, roles, who may call a manager's queries, and all of the page, with its previews, estimates, totals and downloads.
+- src/routes.tests plays generated tours, with crashes, on the server and on a plain model, and compares the choices, the line and every balance after each step.
+- src/state.tests breaks each rule on purpose, and checks that it's that rule which refuses.
+- Scenes cover stale screens, races, lost replies and direct calls by the wrong person. They check through every route that the cast can't tell who has paid, whom anyone asked to room with, or anyone's email address.
+- test/long_tour.py plays 150 cities with a cast of 61 on the built server.
 
 ## Finding your way
 - share/ has the sums and types that both sides use. Start with split.stet.
 - src/ is the server. state.stet has the data, rules.stet its rules, and access.stet who may see what.
+- share/proofs/ and src/proofs/ have the longer proofs, and proofs/ has what the prover saves.
 - site/ is the page, which starts in site/src/app.stet.
 
 The page uses Stet's look, tables, sortable board, dialogs, menus, toasts and tooltips. The line for the lucky room, the payments and a city's history are plain lists and not extra/data_table, since each has one order that means something. The roommate picker is a plain select and not a combobox, since a cast is short enough to scroll through.
