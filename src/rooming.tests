@@ -5,6 +5,7 @@ import ./company { company_of, listing, stay_in }
 import ./main { play }
 import ./people { invited }
 import ./choices
+import ./cast
 
 with scenarios
 
@@ -69,6 +70,35 @@ test "only those in rooms are charged, and a late arrival counts as a sharer" {
     expect listing(company.as("bo"), denver).my_bed?.nightly == 66.67
     expect listing(di, denver).my_bed?.nightly == 66.66
     expect listing(company.as("cy"), denver).my_bed is none
+  })
+}
+
+test "someone who was off tour at the lock still gets the privacy that they asked for" {
+  play(() => {
+    company = company_of(["ann", "bo", "cy"])
+    (manager, bo, denver) = (company.manager, company.as("bo"), company.add(stay_in("Denver")))
+    if each(true, false) {
+      company.choose("bo", denver, :private_room)
+    } else {
+      bo.send(Server.choices.set_usual(:private_room))
+    }
+
+    manager.send(Server.cast.set_touring(company.id("bo"), false))
+    company.lock(denver)
+
+    // While he's away, he isn't expected at the hotel.
+    expect listing(manager, denver).private_count == 0
+    expect manager.send(Server.rooming.sheet(denver)).suggested.size == 1
+    expect company.room(denver, ["bo", "ann cy"]) fails e
+      and e.message == "Someone in those rooms isn't on tour."
+
+    manager.send(Server.cast.set_touring(company.id("bo"), true))
+    bo.send(Server.choices.set_usual(:sharing))
+    expect company.room(denver, ["ann bo", "cy"]) fails e
+      and e.message == "bo asked for privacy, so can't have a roommate."
+    company.room(denver, ["bo", "ann cy"])
+    expect listing(bo, denver).my_bed?.nightly == 100.00
+    expect listing(company.as("ann"), denver).my_bed?.nightly == 50.00
   })
 }
 
