@@ -43,7 +43,8 @@ data Stop {
   terms: Terms,
   stage: Stage = :open,
   answers: Map<Person, Choice> = Map(),
-  held_to: Map<Person, Choice> = Map(),
+  held_to: Map<Person, Choice> = Map(),  // Those who were on tour at the lock.
+  private: List<Person> = [],            // All who had asked for privacy by then, on tour or not.
   rooms: List<List<Person>> = [],
 }
 
@@ -56,11 +57,14 @@ data Model {
 
 fn Model.choice(self, stop: Stop, person: Person) -> Choice? {
   if stop.stage != :open { return stop.held_to.get(person) }
-  if @away.has(person) { return none }
+  if @away.has(person) { none } else { @wish(stop, person) }
+}
+
+fn Model.wish(self, stop: Stop, person: Person) -> Choice {
   stop.answers.get(person) else @usual.get(person) else Choice.sharing
 }
 
-fn Stop.is_private(self, person: Person) -> Bool { @held_to.get(person) == :private_room }
+fn Stop.is_private(self, person: Person) -> Bool { @private.has(person) }
 
 // Deals out the shared rooms' cost in turn, to those with roommates first.
 fn Stop.cents(self, person: Person) -> Int {
@@ -151,7 +155,8 @@ fn Model.play_step(edit self, company: Company, step: Step) {
         if @choice(stop, person) is some(choice) { stop.held_to[person] = choice }
       }
 
-      @stops[Int(slot)] = Stop { ..stop, stage: :locked }
+      private = Person.all.filter(person => @wish(stop, person) == :private_room)
+      @stops[Int(slot)] = Stop { ..stop, stage: :locked, private }
     }
     :take_offer(slot) => {
       if @stops[Int(slot)].stage == :open { @play_step(company, :lock(slot)) }

@@ -52,6 +52,19 @@ pub State is saved_state.Stored {
       tx.keeps_rule("a city is locked for good, with the choices that people made", lock_holds)
     proved require kept_lock
 
+    // A manager says who is on tour, so that mustn't affect who pays for privacy.
+    privacy_holds = cities.all_changes(before.cities, (id, old_city, new_city) => {
+      city = new_city else return true
+      if city.stage == :open or (old_city?.stage else :open) != :open { return true }
+      before.names.all().keys().all(person => {
+        (city.choices.get(person) == :private_room)
+          == (before.own_choice(id, person) == :private_room)
+      })
+    })
+
+    kept_privacy = tx.keeps_rule("a lock gives privacy to all who asked for it", privacy_holds)
+    proved require kept_privacy
+
     // A lock is for good, so this leaves an open city with no rooms.
     roomed_after_lock = cities.all_changes(before.cities, (_, old_city, new_city) => {
       city = new_city else return true

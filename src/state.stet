@@ -107,6 +107,13 @@ pub fn State.touring(self) -> List<Text> {
 
 pub fn State.usual_choice(self, id: Str) -> Choice { @usual_choices.get(id) else :sharing }
 
+// What someone has asked for in a city that's still open, whether or not they're on tour.
+pub fn State.own_choice(self, city_id: Str, id: Str) -> Choice {
+  claim result == (@answers.row((city_id, id)) else @usual_choices.row(id) else Choice.sharing)
+
+  @answers.get((city_id, id)) else @usual_choice(id)
+}
+
 // What everyone on tour would be held to if this city were locked now.
 pub fn State.current_choices(self, city_id: Str) -> Choices {
   // The rules and the code both call this, so only these claims would notice a mistake in it.
@@ -117,9 +124,7 @@ pub fn State.current_choices(self, city_id: Str) -> Choices {
 
   var choices = Choices()
   for id in @cast.all().keys() {
-    if @is_touring(id) {
-      choices[id] = @answers.get((city_id, id)) else @usual_choice(id)
-    }
+    if @is_touring(id) { choices[id] = @own_choice(city_id, id) }
   }
 
   choices
