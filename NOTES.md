@@ -31,7 +31,7 @@ The lucky room
 Choices
 - Only a performer can make their own choice. A manager can't make it for them.
 - Nobody's choice changes once the manager has locked that city, and a lock can't be undone.
-- A city is locked with just the choices that people had made.
+- A city is locked with just the choices that people had made, even those who are off tour then.
 
 Who may see and do what
 - Nobody gets in without an invitation.
@@ -52,8 +52,10 @@ Who may see and do what
 - A city has one room price, and everyone in a room pays for all of its nights. If the price or the
   rooms change partway through, enter the city twice.
 - A room holds one or two people. Only those in a room are charged, whatever they had chosen. Anyone
-  who is given a bed without having asked for privacy counts as a sharer, as does a late arrival to
-  the cast.
+  who is given a bed without having asked for privacy counts as a sharer, as does someone who was
+  invited after the lock.
+- Someone who was off tour at the lock isn't counted or offered a room in that city. If they come
+  back, a manager can give them a bed, and the choice that they had at the lock stands.
 - The lucky room is only a suggestion. A manager may give it to someone else, or leave several
   sharers alone, and then all the empty beds are spread across the sharers.
 - A lucky turn counts as soon as that city's rooms are saved. Among those who have had equally few

@@ -34,7 +34,7 @@ Which sharers get the odd cents is only tested.
 
 **The lucky room** (src/luck.stet, src/suggestion.stet, src/rooming.stet):
 - If a city has an odd number of sharers, its screen names one who has had the lucky room no more often than any other, counting every other saved city. With an even number it names nobody.
-- The rooms that a manager is offered leave just that sharer alone, along with those who asked for privacy. Everyone who asked for a bed has one, nobody else does, and the list is a good one, as below.
+- The rooms that a manager is offered leave just that sharer alone, along with those who asked for privacy. Everyone who was on tour at the lock and asked for a bed has one, nobody else does, and the list is a good one, as below.
 - "Suggest again" gives one bed to each person who is staying, and doesn't leave a sharer alone while another has had fewer turns.
 - The line has just those who are on tour, with the right number of turns, and the fewest first.
 
@@ -46,7 +46,7 @@ Breaking ties, and who is paired with whom, are only tested.
 - The saved rooms are the ones that were entered, in order, less any empty ones and any spaces around a number.
 
 **For every mutation,** including any that's added later (src/rules.stet):
-- A city is locked with the choices that people had made. After that, its choices never change and it's never unlocked, though it can be deleted while it isn't billed.
+- A city is locked with the choices that people had made, whether or not they're on tour. After that, its choices never change and it's never unlocked, though it can be deleted while it isn't billed.
 - Nobody can set someone else's choice or roommate request.
 - Only a manager can change the cast, a city or a payment.
 - Rooms are only saved in a city that's already locked, and a city is only billed once it has rooms.

@@ -68,12 +68,18 @@ export mutation lock(_manager: Staff, edit db: State, edit tx: Tx, id: Text, see
   claim succeeds
     == (old db.cities.row(id)?.stage == :open and seen.value == (old db).current_choices(id))
   claim if succeeds { only_stage_changed(old db, db, id, :locked) }
+  claim if succeeds and db.cities.row(id) is some(now) {
+    every person: Text { now.cast_choices().get(person) == seen.value.get(person) }
+  }
 
   city = access.city(db, id)
   if city.stage != :open { fail calls.invalid("{city.stay.city} is already locked.") }
-  choices = db.current_choices(id)
-  seen.check_unchanged(choices, "Someone's choice has just changed. Look again before you lock.")
-  db.cities.put(id, City { ..city, stage: :locked, choices }.noting(:locked, tx))
+  seen.check_unchanged(
+    db.current_choices(id),
+    "Someone's choice has just changed. Look again before you lock.",
+  )
+  (choices, off_tour) = (db.choices_to_lock(id), db.off_tour())
+  db.cities.put(id, City { ..city, stage: :locked, choices, off_tour }.noting(:locked, tx))
 }
 
 // Puts the city's charges on everyone's running bill.

@@ -17,7 +17,7 @@ import ./tour
 
 pub data Sheet {
   stay: Stay,
-  choices: Choices,
+  choices: Choices,  // This includes those who were off tour at the lock.
   saved: List<Room>,
   suggested: List<Entry>,  // This has everyone who asked for a bed.
   line: List<Standing>,  // Everyone who could be given a bed, by their luck in the other cities.
@@ -28,29 +28,30 @@ pub data Sheet {
 export query sheet(manager: Staff, db: State, id: Text) -> Sheet {
   claim succeeds == (db.cities.row(id)?.stage == :locked)
 
-  // The offered rooms have one bed for each who asked for one, and can be saved as they are.
+  // The offered rooms have one bed for each of the cast who asked for one, and can be saved.
   claim if succeeds {
     db.cities.row(id) is some(saved)
       and identical(result.choices, saved.choices)
       and plan.is_good(result.suggested, result.choices)
       and every person: Text {
         plan.times_listed(result.suggested, person)
-          == Int(result.choices.get(person) is some(:sharing | :private_room))
+          == Int(saved.cast_choices().get(person) is some(:sharing | :private_room))
       }
   }
 
   // The only sharer who is left alone is the one whose turn it is.
-  claim if succeeds {
+  claim if succeeds and db.cities.row(id) is some(saved) {
     every person: Text {
       suggestion.is_alone(result.suggested, person)
-        == (result.choices.get(person) == :private_room
-          or luck.pick(db, id, choice.sharers(result.choices)) == person)
+        == (saved.cast_choices().get(person) == :private_room
+          or luck.pick(db, id, choice.sharers(saved.cast_choices())) == person)
     }
   }
 
   city = access.city_to_room(db, id)
   guests = db.possible_guests(city)
-  staying = city.choices.keys().filter(person => city.choices.get(person) != :no_bed)
+  expected = city.cast_choices()
+  staying = expected.keys().filter(person => expected.get(person) != :no_bed)
   proof staying_by_choice(staying, city)
   var requests = Map<Text, Text>()
   for person in guests {

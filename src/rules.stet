@@ -39,19 +39,6 @@ pub State is saved_state.Stored {
     kept_in_time = tx.keeps_rule("nobody answers for a city that's locked", in_time)
     proved require kept_in_time
 
-    lock_holds = cities.all_changes(before.cities, (id, old_city, new_city) => {
-      city = new_city else return true
-      if old_city is some(previous) and previous.stage != :open {
-        city.stage != :open and city.choices == previous.choices
-      } else {
-        city.stage == :open or city.choices == before.current_choices(id)
-      }
-    })
-
-    kept_lock =
-      tx.keeps_rule("a city is locked for good, with the choices that people made", lock_holds)
-    proved require kept_lock
-
     // A manager says who is on tour, so that mustn't affect who pays for privacy.
     privacy_holds = cities.all_changes(before.cities, (id, old_city, new_city) => {
       city = new_city else return true
@@ -64,6 +51,22 @@ pub State is saved_state.Stored {
 
     kept_privacy = tx.keeps_rule("a lock gives privacy to all who asked for it", privacy_holds)
     proved require kept_privacy
+
+    lock_holds = cities.all_changes(before.cities, (id, old_city, new_city) => {
+      city = new_city else return true
+      if old_city is some(previous) and previous.stage != :open {
+        city.stage != :open
+          and city.choices == previous.choices
+          and city.off_tour == previous.off_tour
+      } else {
+        city.stage == :open
+          or (city.choices == before.choices_to_lock(id) and city.off_tour == before.off_tour())
+      }
+    })
+
+    kept_lock =
+      tx.keeps_rule("a city is locked for good, with the choices that people made", lock_holds)
+    proved require kept_lock
 
     // A lock is for good, so this leaves an open city with no rooms.
     roomed_after_lock = cities.all_changes(before.cities, (_, old_city, new_city) => {

@@ -22,10 +22,13 @@ pub type UserName = Text
 pub type Stage = open | locked | billed
 
 // `choices` is filled in by the lock. Until then, they're worked out from people's answers.
+// `off_tour` lists those in it who weren't on tour at the lock. They aren't expected at the hotel,
+// but their choice stands if they come back.
 pub data City {
   stay: Stay,
   stage: Stage = :open,
   choices: Choices = Map(),
+  off_tour: List<Text> = [],
   rooms: List<Room> = [],
   history: List<Event> = [],
 } where are_billable(@rooms, @choices)
@@ -33,6 +36,15 @@ pub data City {
 // Nobody is charged twice, and people pay for privacy just if they asked for it.
 fn are_billable(list: [Room], choices: Choices) -> Bool {
   rooms.has_nobody_twice(list) and list.all(room => plan.honors(room.guests, choices))
+}
+
+// The locked choices of those who were on tour.
+pub fn City.cast_choices(self) -> Choices {
+  claim every id: Text {
+    result.get(id) == if @off_tour.has(id) { none } else { @choices.get(id) }
+  }
+
+  @choices.filter((id, _) => not @off_tour.has(id))
 }
 
 // What the split asks of someone for a night here, in cents. Only claims use it.
@@ -105,6 +117,14 @@ pub fn State.touring(self) -> List<Text> {
   @cast.all().keys().filter(id => @is_touring(id))
 }
 
+pub fn State.off_tour(self) -> List<Text> {
+  claim every id: Text {
+    result.has(id) == (@names.row(id) is not none and @cast.row(id) != true)
+  }
+
+  @names.all().keys().filter(id => not @is_touring(id))
+}
+
 pub fn State.usual_choice(self, id: Str) -> Choice { @usual_choices.get(id) else :sharing }
 
 // What someone has asked for in a city that's still open, whether or not they're on tour.
@@ -130,24 +150,38 @@ pub fn State.current_choices(self, city_id: Str) -> Choices {
   choices
 }
 
+// The same for everyone in the company, on tour or not.
+pub fn State.choices_to_lock(self, city_id: Str) -> Choices {
+  claim every id: Text {
+    result.has(id) == (@cast.row(id) == true or @names.row(id) is not none)
+  }
+
+  claim every id, choice in result { choice == @own_choice(city_id, id) }
+
+  var choices = @current_choices(city_id)
+  for id in @off_tour() { choices[id] = @own_choice(city_id, id) }
+  choices
+}
+
 pub fn State.choices_in(self, city_id: Str, city: City) -> Choices {
-  if city.stage == :open { @current_choices(city_id) } else { city.choices }
+  if city.stage == :open { @current_choices(city_id) } else { city.cast_choices() }
 }
 
 // Those who were on tour at the lock, those who are now, and anyone else who has a room already.
 pub spec fn State.may_have_bed(self, city: City, id: Text) -> Bool {
-  city.choices.has(id) or @cast.row(id) == true or rooms.beds_of(city.rooms, id) > 0
+  city.cast_choices().has(id) or @cast.row(id) == true or rooms.beds_of(city.rooms, id) > 0
 }
 
 pub fn State.possible_guests(self, city: City) -> List<Text> {
   claim every id: Text { result.count(it => it == id) == Int(@may_have_bed(city, id)) }
 
-  var ids = city.choices.keys()
+  var ids = city.cast_choices().keys()
   others = @touring() + rooms.everyone(city.rooms)
   proof counting.distinct_is_at_most_once(ids)
   for at, id in others {
     invariant every person: Text {
-      ids.count(it => it == person) == Int(city.choices.has(person) or others[..at].has(person))
+      ids.count(it => it == person)
+        == Int(city.cast_choices().has(person) or others[..at].has(person))
     }
 
     if not ids.has(id) { ids.push(id) }

@@ -45,7 +45,10 @@ fn noted(take city: City, by: Text = "max") -> City {
 // Returns the first rule that this user would break by this edit to the sample. A test names the
 // rule that it expects, since another might refuse the same edit and hide that this one is gone.
 fn broken(user_id: Str, role: Role, make_edit: fn(edit State)) -> Text? {
-  before = sample_state()
+  broken_from(sample_state(), user_id, role, make_edit)
+}
+
+fn broken_from(before: State, user_id: Str, role: Role, make_edit: fn(edit State)) -> Text? {
   var after = copy before, tx = saved_state.fake_tx(user_id, Moment.epoch(), role.rank())
   make_edit(edit after)
   saved_state.run_rules(before, after, edit tx)
@@ -90,14 +93,40 @@ test "nobody answers for a city that's locked" {
   expect broken("ann", :performer, db => db.answers.put(("locked", "ann"), :sharing)) == rule
 }
 
+test "a lock gives privacy to all who asked for it" {
+  rule = "a lock gives privacy to all who asked for it"
+  var before = sample_state()
+  before.cast.put("ann", each(true, false))
+  var locked = locked_with(:sharing)
+  if each(true, false) { _ = locked.choices.swap_remove("ann") }
+  id = each("open", "new")
+  expect broken_from(before, "max", :admin, db => db.cities.put(id, locked)) == rule
+}
+
 test "a city is locked for good, with the choices that people made" {
   rule = "a city is locked for good, with the choices that people made"
   expect is_allowed("max", :admin, db => db.cities.put("open", noted(locked_with(:private_room))))
+  expect broken("max", :admin, db => db.cities.put("locked", locked_with(:sharing))) == rule
+
+  var bo_left_out = locked_with(:private_room)
+  bo_left_out.choices["bo"] = :no_bed
   id = each("open", "locked", "new")
-  expect broken("max", :admin, db => db.cities.put(id, locked_with(:sharing))) == rule
+  expect broken("max", :admin, db => db.cities.put(id, bo_left_out)) == rule
 
   unlocked = City { ..locked_with(:private_room), stage: :open }
   expect broken("max", :admin, db => db.cities.put("locked", unlocked)) == rule
+}
+
+test "a lock keeps the choice of someone who is off tour, and doesn't count them in the cast" {
+  rule = "a city is locked for good, with the choices that people made"
+  var before = sample_state()
+  before.cast.put("ann", false)
+  locked = noted(City { ..locked_with(:private_room), off_tour: ["ann"] })
+  expect broken_from(before, "max", :admin, db => db.cities.put("open", locked)) is none
+
+  changed = City { ..locked, off_tour: each([], ["ann", "bo"]) }
+  expect broken_from(before, "max", :admin, db => db.cities.put("open", changed)) == rule
+  expect broken_from(before, "max", :admin, db => db.cities.put("locked", locked)) == rule
 }
 
 test "rooms are only saved in a city that's already locked" {

@@ -56,7 +56,8 @@ export query city(user: User, db: State, id: Text) -> CityPage {
   }
 
   claim if succeeds and db.cities.row(id) is some(saved) {
-    result.choices == if saved.stage == :open { db.current_choices(id) } else { saved.choices }
+    result.choices
+      == if saved.stage == :open { db.current_choices(id) } else { saved.cast_choices() }
   }
 
   found = access.city(db, id)

@@ -21,23 +21,26 @@ pub fn screens_agree(
 }
 
 proof fn staying_by_choice(staying: [Text], city: City) {
-  require identical(staying, city.choices.keys().filter(id => city.choices.get(id) != :no_bed))
+  require identical(
+    staying,
+    city.cast_choices().keys().filter(id => city.cast_choices().get(id) != :no_bed),
+  )
   claim every person: Text {
     staying.count(it => it == person)
-      == Int(city.choices.get(person) is some(:sharing | :private_room))
+      == Int(city.cast_choices().get(person) is some(:sharing | :private_room))
   }
 
-  claim identical(suggestion.sharers_among(staying, city), choice.sharers(city.choices))
+  claim identical(suggestion.sharers_among(staying, city), choice.sharers(city.cast_choices()))
 
-  ids = city.choices.keys()
+  ids = city.cast_choices().keys()
   prove every person: Text {
-    ids.count(it => it == person) == Int(city.choices.has(person))
+    ids.count(it => it == person) == Int(city.cast_choices().has(person))
   }
 
   counting.two_filters_are_one(
     ids,
-    id => city.choices.get(id) != :no_bed,
+    id => city.cast_choices().get(id) != :no_bed,
     id => city.choices.get(id) != :private_room,
-    id => city.choices.get(id) == :sharing,
+    id => city.cast_choices().get(id) == :sharing,
   )
 }
