@@ -1,6 +1,7 @@
 import test_tabs { open_tab }
 import server/scenarios { TestClient, anonymous, checkpoint }
 import ./account { mailed_code, signed_in }
+import ./ledger { paying }
 import ./main { play }
 import ./people
 import ./reset
@@ -40,6 +41,22 @@ test "an admin invites someone as a manager, demotes them, and disables them"
     office.click("Change ann@example.com")
     office.click("Disable account")
     expect ann.send(Server.people.list()) fails e and e.kind is :signed_out
+  })
+}
+
+test "inviting a second person at the same address doesn't hand them the first one's bill"
+    with scenarios {
+  play(() => {
+    manager = signed_in("admin")
+    manager.send(Server.people.invite("Ann", "mom@example.com", :performer))
+    manager.send(paying(id_of(manager, "mom"), 80.00))
+    expect manager.send(Server.people.invite("Bo", "Mom@example.com", :performer)) fails e
+      and e.message.starts_with("That address is Ann's.")
+
+    // Her own invitation can still be sent again.
+    expect manager.send(Server.people.invite("ann ", "mom@example.com", :performer)) succeeds
+    expect manager.send(Server.ledger.accounts()).map(it => (it.name, it.totals.paid))
+      == [("Ann", 80.00)]
   })
 }
 
