@@ -15,6 +15,14 @@ pub State is saved_state.Stored {
     only_own_name = names.all_changes(before.names, (member_id, _, _) => member_id == tx.user_id)
     tx.guard_rule("only a manager can set someone else's name", only_own_name or is_manager)
 
+    // The books go by names, so changing someone's would show their bill as another person's.
+    own_renaming = names.all_changes(before.names, (id, old_name, new_name) => {
+      old_name is none or new_name is none or id == tx.user_id
+    })
+
+    kept_own_renaming = tx.keeps_rule("only its owner can change a name", own_renaming)
+    proved require kept_own_renaming
+
     by_manager = cities.all_changes(before.cities, (_, _, _) => is_manager)
       and cast.all_changes(before.cast, (_, _, _) => is_manager)
       and payments.all_changes(before.payments, (_, _, _) => is_manager)

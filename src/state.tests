@@ -63,7 +63,12 @@ test "only a manager can set someone else's name" {
   rule = "only a manager can set someone else's name"
   expect is_allowed("ann", :performer, db => db.names.put("ann", "Ann"))
   expect broken("bo", :performer, db => db.names.put("ann", "Ann")) == rule
-  expect is_allowed("bo", :manager, db => db.names.put("ann", "Ann"))
+  expect is_allowed("bo", :manager, db => db.names.put("cy", "Cy"))
+}
+
+test "only its owner can change a name" {
+  rule = "only its owner can change a name"
+  expect broken("max", :admin, db => db.names.put("ann", "Bo")) == rule
 }
 
 test "only a manager can change the cast, a city or a payment" {
