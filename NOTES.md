@@ -35,6 +35,7 @@ Choices
 
 Who may see and do what
 - Nobody gets in without an invitation.
+- Only its owner can change a name, so one person's bill is never relabeled as another's.
 - **Everyone in the company** sees the cities, their prices, each person's choice, the rooming lists
   and the line for the lucky room.
 - **A performer** makes their own choices. They see their own balance, payments and roommate
@@ -45,6 +46,8 @@ Who may see and do what
 
 ## Other rules that a user would notice
 - A server holds one tour, and its money is in US dollars.
+- Each person needs an address of their own. An invitation can be sent again under the same name,
+  and then gives the role that's chosen this time, and puts a performer back on tour.
 - A performer may also say that they don't need a bed in a city.
 - Someone who hasn't answered for a city gets their usual choice, which starts as sharing.
 - Choices stay open until the lock, even if the city's dates have passed. A city whose dates have

@@ -47,7 +47,7 @@ Breaking ties, and who is paired with whom, are only tested.
 
 **For every mutation,** including any that's added later (src/rules.stet):
 - A city is locked with the choices that people had made, whether or not they're on tour. After that, its choices never change and it's never unlocked, though it can be deleted while it isn't billed.
-- Nobody can set someone else's choice or roommate request.
+- Nobody can set someone else's choice or roommate request, or change their name.
 - Only a manager can change the cast, a city or a payment.
 - Rooms are only saved in a city that's already locked, and a city is only billed once it has rooms.
 - A billed city keeps its price, nights and rooms, and can't be deleted, until it's reopened.
@@ -61,7 +61,7 @@ These are about changes, and are checked again as each one is saved. Only the la
 **What's private** (src/privacy.stet): someone else's payments and roommate request make no difference to the reply or the refusal of any query that a performer can call on the saved data. A new query has to be added to that file's list. The proof leaves out timing and mutations. The rooms that a manager saves can hint at who asked for whom.
 
 ## What's checked or tested
-Two rules are checked at run time, whichever mutation is saving. A city can't hold rooms that have someone twice, or that charge for privacy against their choice, which the proofs about bills rest on. And only a manager can set someone else's name. The compiler checks that an export can only look inside a payment or a roommate request through two functions in src/access.stet, one for its owner and one for managers, and that no change skips its proof.
+Two rules are checked at run time, whichever mutation is saving. A city can't hold rooms that have someone twice, or that charge for privacy against their choice, which the proofs about bills rest on. And only a manager can give a newcomer their name. The compiler checks that an export can only look inside a payment or a roommate request through two functions in src/access.stet, one for its owner and one for managers, and that no change skips its proof.
 
 The rest is only tested, including accounts, invitations, roles, who may call a manager's queries, and all of the page, with its previews, estimates, totals and downloads.
 - src/routes.tests plays generated tours, with crashes, on the server and on a plain model, and compares the choices, the line and every balance after each step.

@@ -4,7 +4,9 @@
 //
 // Nothing here sets a password or an address, since whoever can do that can sign in as anyone, and
 // read what's private to them. People choose their own passwords, by a link that's mailed to them.
+import calls
 import fields
+import unicode
 import server/backend { After, Staff, Tx }
 import server/members
 import server/password_reset
@@ -69,7 +71,15 @@ Invitation is backend.Change {
     if @role is not :performer { roles.check_at_least(staff.role, :admin) }
     member = password_reset.invite(edit tx, @email, members.as_staff(staff), database)
     members.set_role(edit tx, member.id, @role.rank(), members.as_staff(staff), database)
-    db.names.put(member.id, @name)
+    if not db.names.has(member.id) { db.names.insert(member.id, @name) }
+    known_as = account.name_of(db, member.id)
+    if unicode.name_key(known_as) != unicode.name_key(@name) {
+      fail calls.invalid(
+        "That address is {known_as}'s. Use that name to invite them again, or another address for someone else.",
+        field: "email",
+      )
+    }
+
     if @role is :performer { db.cast.put(member.id, true) }
   }
 }
