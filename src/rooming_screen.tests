@@ -2,6 +2,7 @@ import test_tabs { BrowserTab, css }
 import server/scenarios
 import ./company { Company, company_of, listing, stay_in }
 import ./main { play }
+import ./people { invited }
 import ./requests
 
 with scenarios, test_tabs
@@ -117,5 +118,21 @@ test "the board shows a request, and keeps its room numbers through a new sugges
     tab.type("Number of room 2", "314")
     tab.click("Suggest again")
     expect tab.value("Number of room 2") == "314"
+  })
+}
+
+test "a new suggestion for an empty board only has those who asked for a bed" {
+  play(() => {
+    company = company_of(["ann", "bo", "cy"])
+    denver = company.add(stay_in("Denver"))
+    company.choose("ann", denver, :no_bed)
+    company.lock(denver)
+    _ = invited("di")
+    tab = company.manager.open_tab("/cities/{denver}/rooms")
+    tab.resize(1400, 1000)
+    for name in ["bo", "cy"] { drag(tab, name, "Not at the hotel") }
+    tab.click("Suggest again")
+    expect in_room(tab, "Room 1") == ["bo", "cy"]
+    expect in_room(tab, "Not at the hotel") == ["ann", "di"]
   })
 }
