@@ -2,6 +2,7 @@
 import ../../share/plan { Entry }
 import ../../share/rooms { Room }
 import ../../src/luck { Standing }
+import ../../src/rooming { Sheet }
 
 // There's always an empty room to move someone into.
 pub fn with_spare_room(take entries: List<Entry>) -> List<Entry> {
@@ -18,6 +19,23 @@ pub fn moved(take entries: List<Entry>, id: Text, room: Int?, before: Text?) -> 
   }
 
   with_spare_room(entries)
+}
+
+// Who is dealt out again when the manager asks for a new suggestion.
+pub fn staying(entries: [Entry], sheet: Sheet) -> List<Text> {
+  // Nobody loses a bed, and nobody gains one that the server's own offer wouldn't give them.
+  claim every id: Text {
+    if has_bed(entries, id) { result.has(id) }
+  }
+
+  claim every id in result { has_bed(entries, id) or has_bed(sheet.suggested, id) }
+
+  placed = entries.flat_map(entry => copy entry.people)
+  if placed.is_empty() { sheet.line.map(it => copy it.id) } else { placed }
+}
+
+spec fn has_bed(entries: [Entry], id: Text) -> Bool {
+  any entry in entries { entry.people.has(id) }
 }
 
 // The hotel's room numbers stay where they were typed when the people are dealt out again.

@@ -34,8 +34,7 @@ view RoomingEditor(id: Text, sheet: Sheet) {
   }
 
   fn suggest() {
-    staying = if @placed.is_empty() { @unplaced } else { @placed }
-    suggested = await Server.rooming.suggest(id, staying)
+    suggested = await Server.rooming.suggest(id, rooming_draft.staying(@entries, sheet))
     @entries = rooming_draft.renumbered(suggested, @entries)
   }
 
