@@ -65,6 +65,8 @@ Who may see and do what
   turns, the first in line has had the fewest lucky nights, then has waited longest, and then joined
   the company first.
 - Suggested rooms pair those who asked for each other, and then those who shared in the city before.
+- "Suggest again" deals out those who are in a room. On an empty board, it goes back to those who
+  asked for a bed.
 - Cents that don't divide evenly go one each to the sharers at the top of the rooming list, with
   those who have a roommate first.
 - A running bill counts only the cities that a manager has billed. Others that have rooms are

@@ -30,8 +30,8 @@ pub fn staying(entries: [Entry], sheet: Sheet) -> List<Text> {
 
   claim every id in result { has_bed(entries, id) or has_bed(sheet.suggested, id) }
 
-  placed = entries.flat_map(entry => copy entry.people)
-  if placed.is_empty() { sheet.line.map(it => copy it.id) } else { placed }
+  is_empty = entries.all(entry => entry.people.is_empty())
+  (if is_empty { sheet.suggested[..] } else { entries }).flat_map(entry => copy entry.people)
 }
 
 spec fn has_bed(entries: [Entry], id: Text) -> Bool {
