@@ -136,3 +136,18 @@ test "a new suggestion for an empty board only has those who asked for a bed" {
     expect in_room(tab, "Not at the hotel") == ["ann", "di"]
   })
 }
+
+test "a new suggestion leaves people in the rooms that they're still in" {
+  play(() => {
+    company = company_of(["ann", "bo", "cy", "di"])
+    denver = set_up_denver(company)
+    company.room(denver, ["bo", "ann cy", "di"])
+    tab = company.manager.open_tab("/cities/{denver}/rooms")
+    tab.resize(1400, 1000)
+    drag(tab, "bo", "Not at the hotel")
+    tab.click("Suggest again")
+    tab.click("Save rooms")
+    expect ["ann", "di"].map(name => listing(company.as(name), denver).my_bed?.room_number else "")
+      == ["102", "103"]
+  })
+}
