@@ -38,10 +38,24 @@ spec fn has_bed(entries: [Entry], id: Text) -> Bool {
   any entry in entries { entry.people.has(id) }
 }
 
-// The hotel's room numbers stay where they were typed when the people are dealt out again.
-pub fn renumbered(take suggested: List<Entry>, typed: [Entry]) -> List<Entry> {
-  for at in 0..min(suggested.size, typed.size) { suggested[at].number = typed[at].number }
-  with_spare_room(suggested)
+// Puts the suggested people in the board's rooms, whose numbers stay where they were typed. Those
+// whose roommate hasn't changed stay where they are, and the rest fill the rooms that were in use
+// before any spare one.
+pub fn dealt_out(suggested: [Entry], board: [Entry]) -> List<Entry> {
+  movers = suggested.filter(group => not has_room_of(board, group))
+  free = List
+    .filled_by(board.size, at => at)
+    .filter(at => not has_room_of(suggested, board[at]))
+    .sorted_by(at => board[at].people.is_empty())
+
+  var entries: List<Entry> = board
+  for turn, at in free { entries[at].people = movers.get(turn)?.people else [] }
+  entries.extend(movers[min(free.size, movers.size)..])
+  with_spare_room(entries)
+}
+
+fn has_room_of(entries: [Entry], group: Entry) -> Bool {
+  entries.any(entry => entry.people.sorted() == group.people.sorted())
 }
 
 // Returns a sharer who has had the lucky room less than someone who is being given it.

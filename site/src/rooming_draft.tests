@@ -21,7 +21,7 @@ test "a suggestion loses no room's number, and only moves those whose roommates 
 ) {
   typed = board(before)[..each(1, 4)]
   suggested = groups(board(after)).map(people => Entry { people: people.reversed() })
-  dealt = renumbered(suggested, typed)
+  dealt = dealt_out(suggested, typed)
 
   expect groups(dealt) == groups(suggested)
   expect dealt.map(it => it.number).filter(it => it != "") == typed.map(it => it.number)

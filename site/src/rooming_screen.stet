@@ -35,7 +35,7 @@ view RoomingEditor(id: Text, sheet: Sheet) {
 
   fn suggest() {
     suggested = await Server.rooming.suggest(id, rooming_draft.staying(@entries, sheet))
-    @entries = rooming_draft.renumbered(suggested, @entries)
+    @entries = rooming_draft.dealt_out(suggested, @entries)
   }
 
   fn save() {
