@@ -151,3 +151,16 @@ test "a new suggestion leaves people in the rooms that they're still in" {
       == ["102", "103"]
   })
 }
+
+test "a manager is asked before rooms that aren't saved are lost" {
+  play(() => {
+    company = company_of(["ann", "bo", "cy", "di"])
+    tab = company.manager.open_tab("/cities/{set_up_denver(company)}/rooms")
+    tab.resize(1400, 1000)
+    drag(tab, "ann", "Room 1")
+
+    // A test's tab answers that it wants to stay.
+    tab.click("Lucky room")
+    expect in_room(tab, "Room 2") == ["cy"]
+  })
+}
