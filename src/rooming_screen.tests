@@ -153,14 +153,32 @@ test "a new suggestion leaves people in the rooms that they're still in" {
 }
 
 test "a manager is asked before rooms that aren't saved are lost" {
+  set_time_limit(2m)
   play(() => {
     company = company_of(["ann", "bo", "cy", "di"])
-    tab = company.manager.open_tab("/cities/{set_up_denver(company)}/rooms")
+    denver = set_up_denver(company)
+    company.room(denver, ["ann", "bo cy", "di"])
+    tab = company.manager.open_tab("/cities/{denver}")
     tab.resize(1400, 1000)
-    drag(tab, "ann", "Room 1")
+    tab.click("Edit rooms")
+    match each("drag", "suggest", "number") {
+      "drag" => drag(tab, "bo", "Room 1")
+      "suggest" => tab.click("Suggest again")
+      else => tab.type("Number of room 2", "314")
+    }
 
     // A test's tab answers that it wants to stay.
+    board = (in_room(tab, "Room 1"), tab.value("Number of room 2"))
     tab.click("Lucky room")
-    expect in_room(tab, "Room 2") == ["cy"]
+    expect tab.address() == "/cities/{denver}/rooms"
+    tab.back()
+    expect tab.address() == "/cities/{denver}/rooms"
+    expect (in_room(tab, "Room 1"), tab.value("Number of room 2")) == board
+
+    // Nothing is asked at Cancel, or when there's nothing to lose.
+    tab.click("Cancel")
+    tab.click("Edit rooms")
+    tab.click("Lucky room")
+    expect tab.address() == "/lucky"
   })
 }
