@@ -67,6 +67,7 @@ Who may see and do what
 - Suggested rooms pair those who asked for each other, and then those who shared in the city before.
 - "Suggest again" deals out those who are in a room. On an empty board, it goes back to those who
   asked for a bed. Room numbers stay, and so do guests whose roommate doesn't change.
+- Rooms that aren't saved aren't kept, so a manager is asked before they leave a changed board.
 - Cents that don't divide evenly go one each to the sharers at the top of the rooming list, with
   those who have a roommate first.
 - A running bill counts only the cities that a manager has billed. Others that have rooms are

@@ -28,6 +28,14 @@ view RoomingEditor(id: Text, sheet: Sheet) {
   live lists = List.filled(1, @unplaced) + @entries.map(entry => copy entry.people)
   live board = sortable.board(@lists, it => copy it, it => name_in(sheet, it), on.move: move(value))
 
+  live is_changed = @entries != starting_entries(sheet)
+
+  task ask_before_losing_it {
+    run while @is_changed
+
+    await router.ask_before_leaving("Leave without saving these rooms?")
+  }
+
   fn move(made: sortable.Move<Text>) {
     room: Int? = if made.to.list == 0 { none } else { made.to.list - 1 }
     @entries = rooming_draft.moved(@entries, made.id, room, made.before)
