@@ -1,6 +1,7 @@
 import calls { Seen }
 import test_tabs { css }
 import server/scenarios
+import ../share/rooms { RoomNumber }
 import ./company { company_of, listing, stay_in }
 import ./main { play }
 import ./people { invited }
@@ -143,6 +144,20 @@ test "a manager downloads the rooming list for the hotel" with test_tabs {
     expect tab.downloads()[0].name == "Rooms in Denver.csv"
     expect tab.downloads()[0].text().lines()[1..]
       == ["101,2027-03-09,2027-03-12,cy,", "102,2027-03-09,2027-03-12,ann,bo"]
+  })
+}
+
+test "the hotel's list marks a room's number that a spreadsheet would change" with test_tabs {
+  play(() => {
+    company = company_of(["ann"])
+    denver = company.add(stay_in("Denver"))
+    company.lock(denver)
+    number: RoomNumber = each("3-12", "0412", "2E14")
+    entry = Entry { number, people: [company.id("ann")] }
+    company.manager.send(Server.rooming.save(denver, Seen.of([]), [entry]))
+    tab = company.manager.open_tab("/cities/{denver}")
+    tab.click("Download for the hotel")
+    expect tab.downloads()[0].text().replace(`"`, "").lines()[1].starts_with("'{number},")
   })
 }
 
