@@ -70,6 +70,7 @@ Who may see and do what
 - Rooms that aren't saved aren't kept, so a manager is asked before they leave a changed board.
 - Cents that don't divide evenly go one each to the sharers at the top of the rooming list, with
   those who have a roommate first.
+- In the hotel's download, a room number that a spreadsheet would change, such as 3-12, follows a '.
 - A running bill counts only the cities that a manager has billed. Others that have rooms are
   listed as not billed yet.
 - A manager can correct a city's price or dates until it's billed, even after the lock.
