@@ -54,6 +54,24 @@ test "a manager records a payment and voids it, and the performer sees both" wit
   })
 }
 
+test "Void takes off the payment that's shown, when a later one has an earlier date"
+    with test_tabs {
+  play(() => {
+    company = company_of(["ann"])
+    company.manager.send(paying(company.id("ann"), 80.00))
+    tab = company.manager.open_tab("/bills/{company.id("ann")}")
+    tab.click("Record a payment")
+    tab.type("Amount ($)", "1,200")
+    tab.type("Date", "2027-01-05")
+    tab.click("Record")
+    expect tab.texts(css(".payments b")) == ["Paid $1,200.00", "Paid $80.00"]
+
+    tab.click("Void: Paid $1,200.00")
+    tab.click("Void it")
+    expect company.as("ann").send(Server.bills.mine()).totals.paid == 80.00
+  })
+}
+
 test "the books count refunds and those who have left, and one's credit doesn't hide another's debt"
     with test_tabs {
   play(() => {
