@@ -6,6 +6,23 @@
   for the whole room, the city's screen warns of that, and it doesn't use up their lucky turn.
   Should the company pay half instead?
 - **Does "had it least" count cities or nights?** Today it counts cities, and nights break a tie.
+- **Should a higher price let people choose again?** Today someone who chose privacy at $100 is held
+  to it if a manager corrects the price to $400, and only the city's history tells them. Before the
+  lock, their answer could be cleared. After it, the brief says that it can't change.
+- **Should names be unique?** Today anyone can take a castmate's name, and the books, the board and
+  payroll's download then have two rows that look alike. A name that's taken could be refused, or
+  managers could be shown addresses there.
+- **Should someone who leaves after the lock still be offered a room?** Today they are, even the
+  lucky one, and the board doesn't say that they've left, so they're charged unless the manager takes
+  them out. That includes an invitation that was withdrawn for a wrong address, whose bill and turns
+  don't pass to the new account. They could be marked, or left out of the offer.
+- **May a city that has been billed be deleted?** Today a manager can reopen it and then delete it,
+  which erases its charges, its history and its lucky turn with no record. Adding it again gets
+  around the lock. Deleting could be refused once a city has been billed.
+- **Should two stays be allowed to overlap?** Today a city that's entered twice for the same nights
+  is billed twice, with no warning. One that's entered in two parts counts as two lucky turns.
+- **Can a newcomer pay for privacy in a city that's already locked?** Today they count as a sharer,
+  so if they're alone the sharers pay for the empty bed. They could be allowed one late choice.
 
 ## Rules that must always hold
 Money
@@ -63,8 +80,10 @@ Who may see and do what
   sharers alone, and then all the empty beds are spread across the sharers.
 - A lucky turn counts as soon as that city's rooms are saved. Among those who have had equally few
   turns, the first in line has had the fewest lucky nights, then has waited longest, and then joined
-  the company first.
+  the company first. Cities whose rooms aren't saved yet may all name the same person.
 - Suggested rooms pair those who asked for each other, and then those who shared in the city before.
+- A request for someone who has left the tour shows as "Anyone". It still counts in a city where
+  both have beds, and comes back if they do.
 - "Suggest again" deals out those who are in a room. On an empty board, it goes back to those who
   asked for a bed. Room numbers stay, and so do guests whose roommate doesn't change.
 - Rooms that aren't saved aren't kept, so a manager is asked before they leave a changed board.

@@ -17,7 +17,7 @@ Open http://127.0.0.1:8081, sign in with those, and invite the cast from People.
     stet release    # writes a release of the server, with the page in it, to out/
 
 ## What's proved
-The proofs are about the server and the sums in share/, and stop at what a query returns. They take Stet's store and sign-in on trust. They say nothing of a call that panics, which gets an error and saves nothing.
+The proofs are about the server and the sums in share/, and stop at what a query returns, apart from one about "Suggest again". They take Stet's store and sign-in on trust. They say nothing of a call that panics, which gets an error and saves nothing.
 
 **What a city costs each person** (share/split.stet, src/proofs/bills.stet):
 - All of a city's sharers are charged the same for a night, to within a cent, and one who is alone is never charged more than one who has a roommate.
@@ -33,12 +33,12 @@ Which sharers get the odd cents is only tested.
 - A payment is saved as it was entered. That Void is sent the number of the payment that's shown is only tested.
 
 **The lucky room** (src/luck.stet, src/suggestion.stet, src/rooming.stet):
-- If a city has an odd number of sharers, its screen names one who has had the lucky room no more often than any other, counting every other saved city. With an even number it names nobody.
+- If a city has an odd number of sharers, its screen is given the name of one who has had the lucky room no more often than any other, counting every other saved city. With an even number it's given none. The page shows that name until the rooms are saved, unless there's only one sharer.
 - The rooms that a manager is offered leave just that sharer alone, along with those who asked for privacy. Everyone who was on tour at the lock and asked for a bed has one, nobody else does, and the list is a good one, as below.
-- "Suggest again" gives one bed to each person who is staying, and doesn't leave a sharer alone while another has had fewer turns.
+- "Suggest again" gives one bed to each person who is staying, and doesn't leave a sharer alone while another has had fewer turns. The page asks it for everyone who is in a room, and for nobody else who wasn't in the first offer.
 - The line has just those who are on tour, with the right number of turns, and the fewest first.
 
-Breaking ties, and who is paired with whom, are only tested.
+Breaking ties, who is paired with whom, and which room number they get are only tested.
 
 **Saving rooms** (share/plan.stet, src/rooming.stet):
 - A list is good if nobody is in it twice, no two rooms share a number, and each room has one guest or two who didn't ask for privacy.
@@ -56,7 +56,7 @@ Breaking ties, and who is paired with whom, are only tested.
 - A payment can be voided, but not edited or erased.
 - Everyone who has a bed or a payment has a name, and a name is never removed.
 
-These are about changes, and are checked again as each one is saved. Only the last is also checked on the rows that a new release starts with. A server that refused everything would keep them all, so it's also proved that a valid call to choose, to add, lock, bill, reopen or delete a city, or to record or void a payment, isn't refused by its mutation. That a valid correction to a city is accepted is only tested.
+These are about changes, and are checked again as each one is saved. Only the last is also checked on the rows that a new release starts with. A server that refused everything would keep them all, so it's also proved that a valid call to choose, to add, lock, bill, reopen or delete a city, or to record or void a payment, isn't refused by its mutation. It's only tested that a correction to a city or a usual choice is saved as it was entered, and that a line of history describes the right change.
 
 **What's private** (src/privacy.stet): someone else's payments and roommate request make no difference to the reply or the refusal of any query that a performer can call on the saved data. A new query has to be added to that file's list. The proof leaves out timing and mutations. The rooms that a manager saves can hint at who asked for whom.
 
@@ -67,6 +67,7 @@ The rest is only tested, including accounts, invitations, roles, who may call a 
 - src/routes.tests plays generated tours, with crashes, on the server and on a plain model, and compares the choices, the line and every balance after each step.
 - src/state.tests breaks each rule on purpose, and checks that it's that rule which refuses.
 - Scenes cover stale screens, races, lost replies and direct calls by the wrong person. They check through every route that the cast can't tell who has paid, whom anyone asked to room with, or anyone's email address.
+- site/src/rooming_draft.tests deals suggestions into generated boards, and checks the rooms' numbers.
 - test/long_tour.py plays 150 cities with a cast of 61 on the built server.
 
 ## Finding your way

@@ -5,7 +5,7 @@ import server/private_rows { Private }
 import ./access
 import ./state { State }
 
-// A request for someone who has left the tour has no effect, so it isn't shown.
+// Only those on tour can be picked, so a request for someone who has left isn't shown.
 export query mine(user: User, db: State) -> Text? {
   wanted_id = try access.own_request(db, user)
   if db.is_touring(wanted_id) { wanted_id } else { none }
