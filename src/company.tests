@@ -3,10 +3,12 @@ import calls { Seen }
 import time
 import server/scenarios { TestClient }
 import ../share/choice { Choice, Choices }
-import ../share/money { Price }
+import ../share/money { Price, Usd }
 import ../share/plan { Entry }
 import ../share/stay { CityName, Day, Nights, Stay }
 import ./account { signed_in }
+import ./bills
+import ./cast
 import ./choices
 import ./cities
 import ./people { invited }
@@ -49,6 +51,10 @@ pub fn Company.choose(self, name: Str, city_id: Str, choice: Choice) {
   @as(name).send(Server.choices.choose(city_id, Seen.of(stay), choice))
 }
 
+pub fn Company.set_touring(self, name: Str, is_touring: Bool) {
+  @manager.send(Server.cast.set_touring(@id(name), is_touring))
+}
+
 pub fn Company.choices(self, city_id: Str) -> Choices {
   @manager.send(Server.tour.city(city_id)).choices
 }
@@ -75,6 +81,18 @@ pub fn Company.revision(self, city_id: Str) -> Seen<Int> {
 
 pub fn Company.bill(self, city_id: Str) {
   @manager.send(Server.cities.bill(city_id, @revision(city_id)))
+}
+
+// Everyone's balance, in the order that they joined.
+pub fn Company.balances(self) -> List<Usd> {
+  @performers.values().map(((client, _)) => client.send(Server.bills.mine()).totals.balance)
+}
+
+// Five sharers, and the id of a city that's still open: 3 nights at $100.00 a room.
+pub fn five_in_tulsa() -> (Company, Text) {
+  company = company_of(["Ann", "Bo", "Cy", "Di", "Ed"])
+  tulsa = company.add(stay_in("Tulsa", "2027-02-01"))
+  (company, tulsa)
 }
 
 pub fn listing(viewer: TestClient, city_id: Str) -> ListedCity {

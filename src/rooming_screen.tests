@@ -16,11 +16,11 @@ fn set_up_denver(company: Company) -> Text {
   denver
 }
 
-fn in_room(tab: BrowserTab, label: Str) -> List<Text> {
+pub fn in_room(tab: BrowserTab, label: Str) -> List<Text> {
   tab.texts(css("[aria-label='{label}'] .name"))
 }
 
-fn drag(tab: BrowserTab, name: Str, label: Str) {
+pub fn drag(tab: BrowserTab, name: Str, label: Str) {
   tab.drag(css(".guest .name", text: name), css(".beds[aria-label='{label}']"))
   test_tabs.wait(1s)
 }

@@ -1,0 +1,109 @@
+// What happens in a locked city when someone leaves the tour.
+import test_tabs { BrowserTab, css }
+import server/scenarios
+import ./company { five_in_tulsa }
+import ./main { play }
+import ./rooming_screen { drag, in_room }
+
+with scenarios, test_tabs
+
+// Each text has the names of those in one room that's in use.
+fn board(tab: BrowserTab) -> List<Text> {
+  List
+    .filled_by(tab.count(css(".door input")), at => in_room(tab, "Room {at + 1}").join(" "))
+    .filter(names => names != "")
+}
+
+fn marked_off_tour(tab: BrowserTab) -> List<Text> {
+  tab.texts(css(".guest"))
+    .filter(it => it.contains("Off tour"))
+    .map(it => { Text(it.cut_text("Off tour").0.trim()) })
+}
+
+test "someone who leaves after the lock isn't counted, offered a room or billed" {
+  play(() => {
+    (company, tulsa) = five_in_tulsa()
+    company.lock(tulsa)
+    company.set_touring("Ann", false)
+    tab = company.manager.open_tab("/")
+    expect tab.texts(css(".outcome")) == ["4 sharing, 0 private"]
+    tab.click("Tulsa")
+    expect tab.texts(css(".forecast")) == ["4 sharers, so everyone has a roommate."]
+    expect tab.texts(css("[aria-label=Share] .name")) == ["Bo", "Cy", "Di", "Ed"]
+
+    tab.click("Assign rooms")
+    expect board(tab) == ["Bo Cy", "Di Ed"] and in_room(tab, "Not at the hotel") == ["Ann"]
+    expect marked_off_tour(tab) == ["Ann"] and tab.count(css(".alert")) == 0
+    expect tab.has_text(css(".preview"), "2 rooms among 4 sharers")
+    tab.click("Save rooms")
+    company.bill(tulsa)
+    expect company.balances() == [0.00, 150.00, 150.00, 150.00, 150.00]
+  })
+}
+
+test "the lucky room goes to the first in line who is still on tour" {
+  play(() => {
+    (company, tulsa) = five_in_tulsa()
+    company.lock(tulsa)
+    for name in ["Ann", "Bo"] { company.set_touring(name, false) }
+    tab = company.manager.open_tab("/cities/{tulsa}")
+    expect tab.texts(css(".forecast b")) == ["Cy"]
+    tab.click("Assign rooms")
+    expect board(tab) == ["Cy", "Di Ed"]
+    tab.click("Save rooms")
+    company.bill(tulsa)
+    expect company.balances() == [0.00, 0.00, 199.98, 200.01, 200.01]
+  })
+}
+
+test "a leaver's locked choice stands if they come back, or are put in a room by hand" {
+  play(() => {
+    (company, tulsa) = five_in_tulsa()
+    company.choose("Ann", tulsa, :private_room)
+    company.lock(tulsa)
+    company.set_touring("Ann", false)
+    tab = company.manager.open_tab("/cities/{tulsa}/rooms")
+    tab.resize(1400, 1000)
+    expect board(tab) == ["Bo Cy", "Di Ed"]
+
+    company.set_touring("Ann", true)
+    tab.reload()
+    expect board(tab) == ["Bo Cy", "Di Ed", "Ann"] and marked_off_tour(tab).is_empty()
+    expect tab.texts(css(".door .badge")) == ["Private"]
+
+    company.set_touring("Ann", false)
+    tab.reload()
+    drag(tab, "Ann", "Room 3")
+    tab.click("Save rooms")
+    company.bill(tulsa)
+    expect company.balances() == [300.00, 150.00, 150.00, 150.00, 150.00]
+  })
+}
+
+test "a leaver keeps a room that's saved, and is marked on the board" {
+  play(() => {
+    (company, tulsa) = five_in_tulsa()
+    company.lock(tulsa)
+    tab = company.manager.open_tab("/cities/{tulsa}/rooms")
+    tab.click("Save rooms")
+    company.set_touring("Ann", false)
+    tab.click("Edit rooms")
+    expect board(tab) == ["Ann", "Bo Cy", "Di Ed"] and marked_off_tour(tab) == ["Ann"]
+    company.bill(tulsa)
+    expect company.balances() == [180.00, 180.00, 180.00, 180.00, 180.00]
+  })
+}
+
+test "a new suggestion for an empty board leaves out a leaver" {
+  play(() => {
+    (company, tulsa) = five_in_tulsa()
+    company.lock(tulsa)
+    company.room(tulsa, ["Ann"])
+    company.set_touring("Ann", false)
+    tab = company.manager.open_tab("/cities/{tulsa}/rooms")
+    tab.resize(1400, 1000)
+    drag(tab, "Ann", "Not at the hotel")
+    tab.click("Suggest again")
+    expect board(tab) == ["Bo Cy", "Di Ed"]
+  })
+}
