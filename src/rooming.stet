@@ -28,6 +28,13 @@ pub data Sheet {
 export query sheet(manager: Staff, db: State, id: Text) -> Sheet {
   claim succeeds == (db.cities.row(id)?.stage == :locked)
 
+  // Nobody who is off tour is offered a room.
+  claim if succeeds {
+    every person: Text {
+      if db.cast.row(person) != true { plan.times_listed(result.suggested, person) == 0 }
+    }
+  }
+
   // The offered rooms have one bed for each of the cast who asked for one, and can be saved.
   claim if succeeds {
     db.cities.row(id) is some(saved)

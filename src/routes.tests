@@ -56,8 +56,8 @@ data Model {
 }
 
 fn Model.choice(self, stop: Stop, person: Person) -> Choice? {
-  if stop.stage != :open { return stop.held_to.get(person) }
-  if @away.has(person) { none } else { @wish(stop, person) }
+  if @away.has(person) { return none }
+  if stop.stage == :open { @wish(stop, person) } else { stop.held_to.get(person) }
 }
 
 fn Model.wish(self, stop: Stop, person: Person) -> Choice {
@@ -166,6 +166,8 @@ fn Model.play_step(edit self, company: Company, step: Step) {
       rooms = offer.map(entry => entry.people.map(id => person_with(company, id)))
       expect rooms.first_where(room => room.size == 1 and not stop.is_private(room[0]))?.first()
         == @lucky(stop)
+      expect Person.all.filter(person => rooms.any(room => room.has(person)))
+        == Person.all.filter(person => @choice(stop, person) is some(:sharing | :private_room))
       @arrange(company, slot, rooms)
     }
     :arrange(slot, (a, b, c, d, e)) => {
@@ -225,6 +227,11 @@ fn Model.compare(self, company: Company) {
     expect page.city.stage == stop.stage and page.city.stay == stop.terms.stay()
     expect Person.all.map(it => page.choices.get(company.id(it.name)))
       == Person.all.map(it => @choice(stop, it))
+    expect (page.city.sharer_count, page.city.private_count)
+      == (
+        Person.all.count(it => @choice(stop, it) == :sharing),
+        Person.all.count(it => @choice(stop, it) == :private_room),
+      )
     expect page.lucky_next.map(id => person_with(company, id)) == @lucky(stop)
   }
 

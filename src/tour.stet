@@ -55,6 +55,15 @@ export query city(user: User, db: State, id: Text) -> CityPage {
     luck.is_fair_pick(result.lucky_next, choice.sharers(result.choices), db, id)
   }
 
+  // Nobody who is off tour is listed as asking for a bed, or named for the lucky room.
+  claim if succeeds {
+    every person: Text {
+      if db.cast.row(person) != true {
+        not result.choices.has(person) and result.lucky_next != person
+      }
+    }
+  }
+
   claim if succeeds and db.cities.row(id) is some(saved) {
     result.choices
       == if saved.stage == :open { db.current_choices(id) } else { saved.cast_choices() }
