@@ -12,10 +12,6 @@
 - **Should names be unique?** Today anyone can take a castmate's name, and the books, the board and
   payroll's download then have two rows that look alike. A name that's taken could be refused, or
   managers could be shown addresses there.
-- **Should someone who leaves after the lock still be offered a room?** Today they are, even the
-  lucky one, and the board doesn't say that they've left, so they're charged unless the manager takes
-  them out. That includes an invitation that was withdrawn for a wrong address, whose bill and turns
-  don't pass to the new account. They could be marked, or left out of the offer.
 - **May a city that has been billed be deleted?** Today a manager can reopen it and then delete it,
   which erases its charges, its history and its lucky turn with no record. Adding it again gets
   around the lock. Deleting could be refused once a city has been billed.
@@ -44,6 +40,7 @@ Money
 The lucky room
 - It's suggested for whichever of that city's sharers has had it least.
 - The suggested rooms leave no other sharer alone, and the city's screen names the same person.
+- Nobody who is off tour is offered a room unless a manager has put them in one.
 
 Choices
 - Only a performer can make their own choice. A manager can't make it for them.
@@ -76,6 +73,10 @@ Who may see and do what
   invited after the lock.
 - Someone who was off tour at the lock isn't counted or offered a room in that city. If they come
   back, a manager can give them a bed, and the choice that they had at the lock stands.
+- Someone who leaves after the lock isn't counted, listed or offered a room there, even once it's
+  billed. If they come back they count again, with their locked choice. They may have slept there,
+  so a manager can still put them in a room. The board marks them "Off tour", in a room or not, and
+  doesn't warn that they have no bed.
 - The lucky room is only a suggestion. A manager may give it to someone else, or leave several
   sharers alone, and then all the empty beds are spread across the sharers.
 - A lucky turn counts as soon as that city's rooms are saved. Among those who have had equally few
@@ -84,8 +85,8 @@ Who may see and do what
 - Suggested rooms pair those who asked for each other, and then those who shared in the city before.
 - A request for someone who has left the tour shows as "Anyone". It still counts in a city where
   both have beds, and comes back if they do.
-- "Suggest again" deals out those who are in a room. On an empty board, it goes back to those who
-  asked for a bed. Room numbers stay, and so do guests whose roommate doesn't change.
+- "Suggest again" deals out those who are in a room. On an empty board, it goes back to those on
+  tour who asked for a bed. Room numbers stay, and so do guests whose roommate doesn't change.
 - Rooms that aren't saved aren't kept, so a manager is asked before they leave a changed board.
 - Cents that don't divide evenly go one each to the sharers at the top of the rooming list, with
   those who have a roommate first.
@@ -94,5 +95,5 @@ Who may see and do what
   listed as not billed yet.
 - A manager can correct a city's price or dates until it's billed, even after the lock.
 - A manager is reminded to lock a city from 14 days before check-in, and to bill it from check-out.
-- Someone who leaves the tour keeps their bill and their lucky turns, and any room that they have in
-  a locked city.
+- Someone who leaves the tour keeps their bill and their lucky turns, and any room that's saved for
+  them. Saved rooms never change by themselves.

@@ -24,7 +24,7 @@ test "an answer beats a usual choice, which beats the default of sharing" {
   })
 }
 
-test "after the lock, neither an answer, a usual choice nor the cast changes a city" {
+test "after the lock, neither an answer, a usual choice nor the cast changes a choice" {
   play(() => {
     company = company_of(["ann", "bo"])
     (denver, tulsa) = (company.add(stay_in("Denver")), company.add(stay_in("Tulsa")))
@@ -37,6 +37,9 @@ test "after the lock, neither an answer, a usual choice nor the cast changes a c
     company.manager.send(Server.cast.set_touring(company.id("bo"), false))
     _ = invited("cy")
 
+    // Bo isn't listed while he's away, and comes back to the choice that he had.
+    expect company.choices(denver) == as_locked.filter((id, _) => id != company.id("bo"))
+    company.set_touring("bo", true)
     expect company.choices(denver) == as_locked and as_locked.size == 2
     expect listing(company.as("ann"), tulsa).my_choice == :private_room
     expect company.lock(denver) fails e and e.message == "Denver is already locked."

@@ -19,7 +19,8 @@ pub data Sheet {
   stay: Stay,
   choices: Choices,  // This includes those who were off tour at the lock.
   saved: List<Room>,
-  suggested: List<Entry>,  // This has everyone who asked for a bed.
+  on_tour: List<Text>,  // Those who are on tour now.
+  suggested: List<Entry>,  // This has everyone who is expected, and asked for a bed.
   line: List<Standing>,  // Everyone who could be given a bed, by their luck in the other cities.
   names: Map<Text, Text>,  // by id
   requests: Map<Text, Text>,  // The name of the roommate that each has asked for, by id.
@@ -35,14 +36,14 @@ export query sheet(manager: Staff, db: State, id: Text) -> Sheet {
     }
   }
 
-  // The offered rooms have one bed for each of the cast who asked for one, and can be saved.
+  // The offered rooms have one bed for each who is expected and asked for one, and can be saved.
   claim if succeeds {
     db.cities.row(id) is some(saved)
       and identical(result.choices, saved.choices)
       and plan.is_good(result.suggested, result.choices)
       and every person: Text {
         plan.times_listed(result.suggested, person)
-          == Int(saved.cast_choices().get(person) is some(:sharing | :private_room))
+          == Int(db.expected_in(saved).get(person) is some(:sharing | :private_room))
       }
   }
 
@@ -50,16 +51,16 @@ export query sheet(manager: Staff, db: State, id: Text) -> Sheet {
   claim if succeeds and db.cities.row(id) is some(saved) {
     every person: Text {
       suggestion.is_alone(result.suggested, person)
-        == (saved.cast_choices().get(person) == :private_room
-          or luck.pick(db, id, choice.sharers(saved.cast_choices())) == person)
+        == (db.expected_in(saved).get(person) == :private_room
+          or luck.pick(db, id, choice.sharers(db.expected_in(saved))) == person)
     }
   }
 
   city = access.city_to_room(db, id)
   guests = db.possible_guests(city)
-  expected = city.cast_choices()
+  expected = db.expected_in(city)
   staying = expected.keys().filter(person => expected.get(person) != :no_bed)
-  proof staying_by_choice(staying, city)
+  proof staying_by_choice(staying, expected, city)
   var requests = Map<Text, Text>()
   for person in guests {
     wanted_id = access.request_of(db, manager, person) else continue
@@ -70,6 +71,7 @@ export query sheet(manager: Staff, db: State, id: Text) -> Sheet {
     stay: city.stay,
     choices: city.choices,
     saved: city.rooms,
+    on_tour: db.touring(),
     suggested: suggestion.rooms_for(db, manager, id, city, staying),
     line: luck.line_up(db, guests, luck.other_cities(db, id)),
     names: account.names_of(db, guests),

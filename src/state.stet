@@ -38,7 +38,7 @@ fn are_billable(list: [Room], choices: Choices) -> Bool {
   rooms.has_nobody_twice(list) and list.all(room => plan.honors(room.guests, choices))
 }
 
-// The locked choices of those who were on tour.
+// The locked choices of those who were on tour at the lock.
 pub fn City.cast_choices(self) -> Choices {
   claim every id: Text {
     result.get(id) == if @off_tour.has(id) { none } else { @choices.get(id) }
@@ -163,8 +163,18 @@ pub fn State.choices_to_lock(self, city_id: Str) -> Choices {
   choices
 }
 
+// The locked choices of those who are expected at the hotel. They were on tour at the lock, and are
+// on tour now.
+pub fn State.expected_in(self, city: City) -> Choices {
+  claim every id: Text {
+    result.get(id) == if @cast.row(id) == true { city.cast_choices().get(id) } else { none }
+  }
+
+  city.cast_choices().filter((id, _) => @is_touring(id))
+}
+
 pub fn State.choices_in(self, city_id: Str, city: City) -> Choices {
-  if city.stage == :open { @current_choices(city_id) } else { city.cast_choices() }
+  if city.stage == :open { @current_choices(city_id) } else { @expected_in(city) }
 }
 
 // Those who were on tour at the lock, those who are now, and anyone else who has a room already.

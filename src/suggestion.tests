@@ -4,7 +4,6 @@ import server/two_worlds
 import ./company { Company, company_of, stay_in }
 import ./main { play }
 import ./people { invited }
-import ./cast
 import ./tour
 import ./requests
 import ./rooming
@@ -75,9 +74,14 @@ test "a city's screen and its offered rooms agree, after people have joined and 
     for id in [copy reno, copy tulsa] { company.lock(id) }
     company.room(reno, ["cy", "di ed"])
 
-    // Both go by the locked choices, which have Di and not Flo.
-    company.manager.send(Server.cast.set_touring(company.id("di"), false))
+    // Neither counts Flo, who joins after the lock, or Di while she's away.
+    company.set_touring("di", false)
     _ = invited("flo")
+    expect company.as("ed").send(Server.tour.city(tulsa)).lucky_next is none
+    expect company.manager.send(Server.rooming.sheet(tulsa)).suggested.map(it => it.people)
+      == [[company.id("cy"), company.id("ed")], [company.id("bo")]]
+
+    company.set_touring("di", true)
     expect company.as("ed").send(Server.tour.city(tulsa)).lucky_next == company.id("di")
     expect company.manager.send(Server.rooming.sheet(tulsa)).suggested.map(it => it.people)
       == [[company.id("di")], [company.id("cy"), company.id("ed")], [company.id("bo")]]

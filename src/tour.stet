@@ -66,7 +66,7 @@ export query city(user: User, db: State, id: Text) -> CityPage {
 
   claim if succeeds and db.cities.row(id) is some(saved) {
     result.choices
-      == if saved.stage == :open { db.current_choices(id) } else { saved.cast_choices() }
+      == if saved.stage == :open { db.current_choices(id) } else { db.expected_in(saved) }
   }
 
   found = access.city(db, id)

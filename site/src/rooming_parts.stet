@@ -24,6 +24,7 @@ pub view GuestTag(id: Text, sheet: Sheet) {
   <span class="guest">
     <span>
       <span class="name">{words.name(sheet.names, id)}</span>
+      if not sheet.on_tour.has(id) { <small class="off-tour">"Off tour"</small> }
       match sheet.choices.get(id) {
         some(:private_room) => <small>"Asked for privacy"</small>
         some(:no_bed) => <small>"Didn't ask for a bed"</small>
@@ -74,7 +75,10 @@ pub view Preview(entries: List<Entry>, sheet: Sheet) {
 
 // Says why the list can't be saved, or what may be unfair about it.
 pub view Warnings(entries: List<Entry>, unplaced: List<Text>, sheet: Sheet) {
-  live left_out = unplaced.filter(id => sheet.choices.get(id) is some(:sharing | :private_room))
+  live left_out = unplaced.filter(id => {
+    sheet.on_tour.has(id) and sheet.choices.get(id) is some(:sharing | :private_room)
+  })
+
   live their_names = locale.list(@left_out.map(id => words.name(sheet.names, id)))
 
   match check_list(entries, sheet) {

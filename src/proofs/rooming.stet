@@ -20,27 +20,22 @@ pub fn screens_agree(
   )
 }
 
-proof fn staying_by_choice(staying: [Text], city: City) {
-  require identical(
-    staying,
-    city.cast_choices().keys().filter(id => city.cast_choices().get(id) != :no_bed),
-  )
+proof fn staying_by_choice(staying: [Text], expected: Choices, city: City) {
+  require every id, chosen in expected { city.choices.get(id) == chosen }
+  require identical(staying, expected.keys().filter(id => expected.get(id) != :no_bed))
   claim every person: Text {
-    staying.count(it => it == person)
-      == Int(city.cast_choices().get(person) is some(:sharing | :private_room))
+    staying.count(it => it == person) == Int(expected.get(person) is some(:sharing | :private_room))
   }
 
-  claim identical(suggestion.sharers_among(staying, city), choice.sharers(city.cast_choices()))
+  claim identical(suggestion.sharers_among(staying, city), choice.sharers(expected))
 
-  ids = city.cast_choices().keys()
-  prove every person: Text {
-    ids.count(it => it == person) == Int(city.cast_choices().has(person))
-  }
+  ids = expected.keys()
+  prove every person: Text { ids.count(it => it == person) == Int(expected.has(person)) }
 
   counting.two_filters_are_one(
     ids,
-    id => city.cast_choices().get(id) != :no_bed,
+    id => expected.get(id) != :no_bed,
     id => city.choices.get(id) != :private_room,
-    id => city.cast_choices().get(id) == :sharing,
+    id => expected.get(id) == :sharing,
   )
 }
