@@ -107,3 +107,34 @@ test "a new suggestion for an empty board leaves out a leaver" {
     expect board(tab) == ["Bo Cy", "Di Ed"]
   })
 }
+
+test "an offer that's on the screen follows the cast" {
+  play(() => {
+    (company, tulsa) = five_in_tulsa()
+    company.lock(tulsa)
+    tab = company.manager.open_tab("/cities/{tulsa}/rooms")
+    company.set_touring("Bo", false)
+    test_tabs.wait(15s)
+    expect board(tab) == ["Ann Cy", "Di Ed"] and marked_off_tour(tab) == ["Bo"]
+    company.set_touring("Bo", true)
+    test_tabs.wait(15s)
+    expect board(tab) == ["Ann", "Bo Cy", "Di Ed"]
+  })
+}
+
+test "on a board that's being changed, a leaver only keeps a bed that a manager gave them" {
+  play(() => {
+    (company, tulsa) = five_in_tulsa()
+    company.lock(tulsa)
+    was_saved = each(false, true)
+    if was_saved { company.room(tulsa, ["Ann", "Bo Cy", "Di Ed"]) }
+    tab = company.manager.open_tab("/cities/{tulsa}/rooms")
+    tab.resize(1400, 1000)
+    tab.type("Number of room 3", "314")
+    drag(tab, "Bo", "Room 4")
+    for name in ["Ann", "Bo"] { company.set_touring(name, false) }
+    test_tabs.wait(15s)
+    expect in_room(tab, "Room 1") == if was_saved { ["Ann"] } else { [] }
+    expect in_room(tab, "Room 4") == ["Bo"] and tab.value("Number of room 3") == "314"
+  })
+}
