@@ -21,6 +21,12 @@ pub fn moved(take entries: List<Entry>, id: Text, room: Int?, before: Text?) -> 
   with_spare_room(entries)
 }
 
+// Takes everyone else out of the hotel.
+pub fn with_only(take entries: List<Entry>, people: [Text]) -> List<Entry> {
+  for edit entry in entries { entry.people.retain(id => people.has(id)) }
+  entries
+}
+
 // Who is dealt out again when the manager asks for a new suggestion.
 pub fn staying(entries: [Entry], sheet: Sheet) -> List<Text> {
   // Nobody loses a bed, and nobody gains one that the server's own offer wouldn't give them.

@@ -21,6 +21,8 @@ view RoomingScreen(id: Text) at "/cities/{id}/rooms" in Shell {
 view RoomingEditor(id: Text, sheet: Sheet) {
   var began: List<Room> = sheet.saved
   var entries = starting_entries(sheet)
+  var offered = sheet.suggested
+  var placed_by_hand: List<Text> = []
   live placed = @entries.flat_map(entry => copy entry.people)
   live unplaced = sheet.line.map(it => copy it.id).filter(it => not @placed.has(it))
 
@@ -36,8 +38,22 @@ view RoomingEditor(id: Text, sheet: Sheet) {
     await router.ask_before_leaving("Leave without saving these rooms?")
   }
 
+  // Someone who leaves while the board is open only keeps a bed that a manager gave them.
+  task follow_the_cast {
+    restart on sheet.on_tour
+
+    is_untouched_offer = @began.is_empty() and @entries == rooming_draft.with_spare_room(@offered)
+    @offered = sheet.suggested
+    @entries = if is_untouched_offer {
+      rooming_draft.with_spare_room(@offered)
+    } else {
+      rooming_draft.with_only(@entries, sheet.on_tour + @placed_by_hand + rooms.everyone(@began))
+    }
+  }
+
   fn move(made: sortable.Move<Text>) {
     room: Int? = if made.to.list == 0 { none } else { made.to.list - 1 }
+    if room is not none { @placed_by_hand.push(made.id) }
     @entries = rooming_draft.moved(@entries, made.id, room, made.before)
   }
 
