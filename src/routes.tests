@@ -42,6 +42,7 @@ data Stop {
   id: Text,
   terms: Terms,
   stage: Stage = :open,
+  was_billed: Bool = false,
   answers: Map<Person, Choice> = Map(),
   held_to: Map<Person, Choice> = Map(),  // Those who were on tour at the lock.
   private: List<Person> = [],            // All who had asked for privacy by then, on tour or not.
@@ -179,7 +180,7 @@ fn Model.play_step(edit self, company: Company, step: Step) {
       edit stop = @stops[Int(slot)]
       may = stop.stage == :locked and not stop.rooms.is_empty()
       expect is_taken(() => company.bill(stop.id)) == may
-      if may { stop.stage = :billed }
+      if may { (stop.stage, stop.was_billed) = (:billed, true) }
     }
     :reopen(slot) => {
       edit stop = @stops[Int(slot)]
@@ -196,8 +197,8 @@ fn Model.play_step(edit self, company: Company, step: Step) {
     :replace(slot, terms) => {
       edit stop = @stops[Int(slot)]
       deleting = Server.cities.delete(stop.id, company.revision(stop.id))
-      expect is_taken(() => manager.send(deleting)) == (stop.stage != :billed)
-      if stop.stage != :billed { stop = Stop { id: company.add(terms.stay()), terms } }
+      expect is_taken(() => manager.send(deleting)) != stop.was_billed
+      if not stop.was_billed { stop = Stop { id: company.add(terms.stay()), terms } }
     }
     :pay(person, kind, amount) => {
       edit credits = @credits.get_or_insert(person, [])

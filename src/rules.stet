@@ -118,6 +118,16 @@ pub State is saved_state.Stored {
     kept_noted = tx.keeps_rule("each change to a city is added to its history", is_noted)
     proved require kept_noted
 
+    // People may have paid for it. The rule above keeps its history.
+    stays_on_record = cities.all_changes(before.cities, (_, old_city, new_city) => {
+      previous = old_city else return true
+      not previous.was_billed() or (new_city is some(city) and city.was_billed())
+    })
+
+    kept_on_record =
+      tx.keeps_rule("a city that has ever been billed stays on record", stays_on_record)
+    proved require kept_on_record
+
     only_voided = payments.all_changes(before.payments, (_, old_row, new_row) => {
       previous = old_row else return true
       row = new_row else return false

@@ -68,6 +68,11 @@ pub fn City.charge_to(self, id: Str) -> Charge? {
 // This goes up with every change, so it tells whether a screen is out of date.
 pub fn City.revision(self) -> Int { @history.size }
 
+// Whether it's on the bills, or ever has been.
+pub fn City.was_billed(self) -> Bool {
+  @stage == :billed or @history.any(event => event.deed is :billed | :reopened)
+}
+
 // Returns the city with one more line in its history.
 pub fn City.noting(take self, deed: Deed, tx: saved_state.Tx) -> City {
   @history.push(Event { deed, by: tx.user_id, at: tx.now })

@@ -37,8 +37,8 @@ fn locked_with(anns_choice: Choice) -> City {
   City { stay: stay_in("Omaha"), stage: :locked, choices }
 }
 
-fn noted(take city: City, by: Text = "max") -> City {
-  city.history.push(Event { deed: :added, by, at: Moment.epoch() })
+fn noted(take city: City, by: Text = "max", deed: Deed = :added) -> City {
+  city.history.push(Event { deed, by, at: Moment.epoch() })
   city
 }
 
@@ -157,10 +157,8 @@ test "a city is only billed once it has rooms" {
 test "a billed city keeps its price, nights and rooms" {
   rule = "a billed city keeps its price, nights and rooms"
   billed = billed_city()
-  expect is_allowed("max", :admin, db => db.cities.put("billed", noted(City {
-    ..billed,
-    stage: :locked,
-  })))
+  reopened = noted(City { ..billed, stage: :locked }, deed: :reopened)
+  expect is_allowed("max", :admin, db => db.cities.put("billed", reopened))
 
   expect broken("max", :admin, db => db.cities.remove("billed")) == rule
 
@@ -183,6 +181,18 @@ test "each change to a city is added to its history" {
   // These add no line, erase one, rewrite one, and sign one with someone else's id.
   changed = each(repriced, blank, noted(noted(blank)), noted(repriced, by: "moe"))
   expect broken("max", :admin, db => db.cities.put("noted", changed)) == rule
+}
+
+test "a city that has ever been billed stays on record" {
+  rule = "a city that has ever been billed stays on record"
+  var before = sample_state()
+  before.cities.put("reopened", noted(locked_with(:private_room), deed: each(:billed, :reopened)))
+  expect broken_from(before, "max", :admin, db => db.cities.remove("reopened")) == rule
+  expect broken_from(before, "max", :admin, db => db.cities.remove("locked")) is none
+
+  // This would leave no sign that it had been billed.
+  unmarked = noted(City { ..billed_city(), stage: :locked })
+  expect broken("max", :admin, db => db.cities.put("billed", unmarked)) == rule
 }
 
 test "a payment can be voided, but not edited or erased" {
