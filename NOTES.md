@@ -12,9 +12,6 @@
 - **Should names be unique?** Today anyone can take a castmate's name, and the books, the board and
   payroll's download then have two rows that look alike. A name that's taken could be refused, or
   managers could be shown addresses there.
-- **May a city that has been billed be deleted?** Today a manager can reopen it and then delete it,
-  which erases its charges, its history and its lucky turn with no record. Adding it again gets
-  around the lock. Deleting could be refused once a city has been billed.
 - **Should two stays be allowed to overlap?** Today a city that's entered twice for the same nights
   is billed twice, with no warning. One that's entered in two parts counts as two lucky turns.
 - **Can a newcomer pay for privacy in a city that's already locked?** Today they count as a sharer,
@@ -31,7 +28,8 @@ Money
 - A performer owes their nightly charge times the nights of each billed city, less what they've paid.
 - Rooms are saved as they were entered, and only once the city is locked. A city with no rooms can't
   be billed.
-- A city that's on the bills doesn't change, and can't be deleted, until a manager reopens it.
+- A city that's on the bills doesn't change until a manager reopens it.
+- A city that has ever been billed stays on record, with its history.
 - A payment is never edited or erased. One that was a mistake is marked void, and stays in view.
 - A payment is on its payer's bill and nobody else's, and says who recorded it.
 - Nobody who has had a bed or a payment drops out of the books.
@@ -96,6 +94,9 @@ Who may see and do what
 - A running bill counts only the cities that a manager has billed. Others that have rooms are
   listed as not billed yet.
 - A manager can correct a city's price or dates until it's billed, even after the lock.
+- To cancel a city that has been billed, a manager reopens it and saves it with nobody in a room. It
+  then costs nothing, is nobody's lucky turn and isn't under "To do", and its screen says that it's
+  canceled. Saving rooms there brings it back. A city that was never billed can be deleted.
 - A manager is reminded to lock a city from 14 days before check-in, and to bill it from check-out.
 - Someone who leaves the tour keeps their bill and their lucky turns, and any room that's saved for
   them. Saved rooms never change by themselves.

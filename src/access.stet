@@ -47,6 +47,17 @@ pub fn city_to_change(db: State, id: Str) -> City {
   found
 }
 
+pub fn city_to_delete(db: State, id: Str) -> City {
+  found = city_to_change(db, id)
+  if found.was_billed() {
+    fail calls.invalid(
+      "{found.stay.city} has been billed, so it stays on record. To cancel it, save it with nobody in a room."
+    )
+  }
+
+  found
+}
+
 // Rooms are entered once the choices are final.
 pub fn city_to_room(db: State, id: Str) -> City {
   found = city_to_change(db, id)

@@ -51,7 +51,7 @@ test "a running bill lists each city, and adds up only those that are billed" wi
   })
 }
 
-test "a billed city can't be changed or deleted until it's reopened" {
+test "a billed city can't be deleted, or changed until it's reopened" {
   play(() => {
     company = company_of(["ann", "bo", "cy"])
     reno = play_three_cities(company)

@@ -48,7 +48,7 @@ export mutation update(
 export mutation delete(_manager: Staff, edit db: State, id: Text, revision: Seen<Int>) {
   claim succeeds
     == if old db.cities.row(id) is some(was) {
-      was.stage != :billed and revision.value == was.revision()
+      not was.was_billed() and revision.value == was.revision()
     } else {
       true
     }
@@ -57,7 +57,7 @@ export mutation delete(_manager: Staff, edit db: State, id: Text, revision: Seen
   claim db.cities.differs_only_at(old db.cities, id)
 
   if not db.cities.has(id) { return }
-  city = access.city_to_change(db, id)
+  city = access.city_to_delete(db, id)
   revision.check_unchanged(city.revision())
   db.cities.remove(id)
   _ = db.answers.remove_range(:under(id))

@@ -18,6 +18,8 @@ pub data ListedCity {
   my_choice: Choice?,  // This is none for someone who isn't traveling there.
   have_answered: Bool,
   has_rooms: Bool,
+  was_billed: Bool,
+  is_canceled: Bool,  // It was billed, and then saved with nobody in a room.
   my_bed: MyBed?,
 }
 
@@ -98,6 +100,8 @@ fn listed(db: State, user: User, id: Str, city: City) -> ListedCity {
     my_choice: choices.get(user.id),
     have_answered: db.answers.has((id, user.id)),
     has_rooms: not city.rooms.is_empty(),
+    was_billed: city.was_billed(),
+    is_canceled: city.was_billed() and city.rooms.is_empty(),
     my_bed: bed_of(db, city, user.id),
   }
 }

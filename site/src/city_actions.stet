@@ -25,7 +25,7 @@ pub view CityActions(page: CityPage) {
   }
 
   fn reopen() {
-    detail = "It comes off everyone's bill until you bill it again. Choices stay locked."
+    detail = "It comes off everyone's bill until you bill it again. Choices stay locked. To cancel it, save it with nobody in a room."
     if await dialog.confirm("Reopen {@city.stay.city}?", detail, accept: "Reopen") {
       await Server.cities.reopen(@city.id, @decision.seen)
     }
@@ -59,7 +59,9 @@ pub view CityActions(page: CityPage) {
       <menus.Menu class="icon" aria-label="More for {@city.stay.city}">
         view label() { <Icon name={icons.ellipsis}/> }
         <menus.MenuItem on.click={@is_editing = true}>"Edit price or dates"</menus.MenuItem>
-        <menus.MenuItem on.click={await delete()}>"Delete this city"</menus.MenuItem>
+        if not @city.was_billed {
+          <menus.MenuItem on.click={await delete()}>"Delete this city"</menus.MenuItem>
+        }
       </menus.Menu>
     }
   </div>

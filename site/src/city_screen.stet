@@ -88,7 +88,9 @@ fn download_rooming_list(page: CityPage) {
 view Forecast(page: CityPage) {
   live count = page.city.sharer_count
 
-  if @count == 1 {
+  if page.city.is_canceled {
+    <p class="forecast muted">"This city is canceled, so nobody is charged for it."</p>
+  } else if @count == 1 {
     <LoneSharerWarning/>
   } else if page.lucky_next is some(id) {
     <p class="forecast callout">

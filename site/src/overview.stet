@@ -50,6 +50,7 @@ pub view ToDo(cities: List<ListedCity>) {
 const days_of_notice = 14
 
 fn next_job(city: ListedCity, today: time.Date) -> Text? {
+  if city.is_canceled { return none }
   name = city.stay.city
   match city.stage {
     :open if time.days_between(today, city.stay.check_in) <= days_of_notice => "Lock {name}"

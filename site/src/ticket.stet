@@ -50,7 +50,7 @@ view Outcome(city: ListedCity) {
         "{words.dollars(bed.nightly)} a night, {words.dollars(bed.nightly * city.stay.nights)} in all"
       </span>
     } else if city.my_choice is some(choice) {
-      if city.has_rooms or choice == :no_bed {
+      if city.has_rooms or city.is_canceled or choice == :no_bed {
         <b>"Not at the hotel"</b><span class="muted">"No charge"</span>
       } else {
         <b>{words.choice_name(choice)}</b><span class="muted">"Rooms to come"</span>
