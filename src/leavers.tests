@@ -1,8 +1,12 @@
 // What happens in a locked city when someone leaves the tour.
+import calls { Seen }
 import test_tabs { BrowserTab, css }
 import server/scenarios
-import ./company { five_in_tulsa }
+import ../share/plan { Entry }
+import ./company { five_in_tulsa, stay_in }
 import ./main { play }
+import ./people { id_of }
+import ./rooming
 import ./rooming_screen { drag, in_room }
 
 with scenarios, test_tabs
@@ -136,5 +140,38 @@ test "on a board that's being changed, a leaver only keeps a bed that a manager 
     test_tabs.wait(15s)
     expect in_room(tab, "Room 1") == if was_saved { ["Ann"] } else { [] }
     expect in_room(tab, "Room 4") == ["Bo"] and tab.value("Number of room 3") == "314"
+  })
+}
+
+test "someone whose invitation is withdrawn keeps a bed that's saved, but gets no new one" {
+  play(() => {
+    (company, tulsa) = five_in_tulsa()
+    (manager, omaha) = (company.manager, company.add(stay_in("Omaha")))
+    manager.send(Server.people.invite("Gus", "wrong@example.com", :performer))
+    gus = id_of(manager, "wrong")
+    for id in [copy tulsa, copy omaha] { company.lock(id) }
+    manager.send(Server.rooming.save(omaha, Seen.of([]), [Entry { people: [gus] }]))
+    manager.send(Server.people.withdraw(gus))
+
+    expect manager.send(Server.rooming.save(tulsa, Seen.of([]), [Entry { people: [gus] }])) fails e
+      and e.message == "Someone in those rooms isn't on tour."
+    expect manager.send(Server.rooming.suggest(tulsa, [gus])).is_empty()
+    tab = manager.open_tab("/cities/{tulsa}/rooms")
+    expect board(tab) == ["Ann", "Bo Cy", "Di Ed"] and in_room(tab, "Not at the hotel").is_empty()
+
+    tab.visit("/cities/{omaha}/rooms")
+    expect board(tab) == ["Gus"] and marked_off_tour(tab) == ["Gus"]
+    tab.type("Number of room 1", "314")
+    tab.click("Save rooms")
+    expect tab.texts(css(".door b")) == ["Room 314"] and tab.texts(css(".room .name")) == ["Gus"]
+  })
+}
+
+test "someone whose account is disabled after the lock can still be put in a room" {
+  play(() => {
+    (company, tulsa) = five_in_tulsa()
+    company.lock(tulsa)
+    company.manager.send(Server.people.set_disabled(company.id("Ann"), true))
+    expect company.room(tulsa, ["Ann Bo"]) succeeds
   })
 }
