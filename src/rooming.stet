@@ -135,6 +135,15 @@ export mutation save(
         }
       })
 
+  // Nobody is given a new bed once their invitation has been withdrawn.
+  claim if succeeds and old db.cities.row(id) is some(was) {
+    every entry in entries {
+      every person in entry.people {
+        (old tx.members).get(person) is not none or rooms.beds_of(was.rooms, person) > 0
+      }
+    }
+  }
+
   // The rooms that are saved are the ones that were entered, and no other city is touched.
   claim if succeeds {
     db.cities.row(id) is some(now)
