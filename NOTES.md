@@ -75,6 +75,7 @@ Who may see and do what
   billed. If they come back they count again, with their locked choice. They may have slept there,
   so a manager can still put them in a room. The board marks them "Off tour", in a room or not, and
   doesn't warn that they have no bed.
+- Someone whose invitation is withdrawn keeps any room that's saved, but can't be given a new bed.
 - If someone leaves or comes back while an untouched offer is on the screen, it's made afresh. On
   any other open board, a leaver is taken out unless their room was saved or given by hand.
 - The lucky room is only a suggestion. A manager may give it to someone else, or leave several

@@ -3,6 +3,7 @@ part proofs/rooming
 
 import calls { Seen }
 import server/backend { Staff, Tx, User }
+import server/members { Members }
 import ../share/choice { Choices }
 import ../share/counting
 import ../share/plan { Entry }
@@ -11,7 +12,7 @@ import ../share/stay { Stay }
 import ./access
 import ./account
 import ./luck { Standing }
-import ./state { City, State }
+import ./state { database, City, State }
 import ./suggestion
 import ./tour
 
@@ -26,7 +27,16 @@ pub data Sheet {
   requests: Map<Text, Text>,  // The name of the roommate that each has asked for, by id.
 }
 
-export query sheet(manager: Staff, db: State, id: Text) -> Sheet {
+// A query that takes `db` can't read the accounts, so these two fetch both.
+export query sheet(manager: Staff, id: Text) -> Sheet {
+  sheet_for(manager, database.state(), database.members(), id)
+}
+
+export query suggest(manager: Staff, id: Text, staying: List<Text>) -> List<Entry> {
+  suggest_for(manager, database.state(), database.members(), id, staying)
+}
+
+fn sheet_for(manager: Staff, db: State, accounts: Members, id: Text) -> Sheet {
   claim succeeds == (db.cities.row(id)?.stage == :locked)
 
   // Nobody who is off tour is offered a room.
@@ -57,7 +67,7 @@ export query sheet(manager: Staff, db: State, id: Text) -> Sheet {
   }
 
   city = access.city_to_room(db, id)
-  guests = db.possible_guests(city)
+  guests = db.possible_guests(accounts, city)
   expected = db.expected_in(city)
   staying = expected.keys().filter(person => expected.get(person) != :no_bed)
   proof staying_by_choice(staying, expected, city)
@@ -79,12 +89,18 @@ export query sheet(manager: Staff, db: State, id: Text) -> Sheet {
   }
 }
 
-export query suggest(manager: Staff, db: State, id: Text, staying: List<Text>) -> List<Entry> {
+fn suggest_for(
+  manager: Staff,
+  db: State,
+  accounts: Members,
+  id: Text,
+  staying: [Text],
+) -> List<Entry> {
   claim succeeds == (db.cities.row(id)?.stage == :locked)
   claim if succeeds and db.cities.row(id) is some(saved) {
     plan.is_good(result, saved.choices) and every person: Text {
       plan.times_listed(result, person)
-        == Int(staying.has(person) and db.may_have_bed(saved, person))
+        == Int(staying.has(person) and db.may_have_bed(accounts, saved, person))
     }
   }
 
@@ -94,7 +110,7 @@ export query suggest(manager: Staff, db: State, id: Text, staying: List<Text>) -
       every other in staying {
         if suggestion.is_alone(result, lucky)
             and saved.choices.get(lucky) != :private_room
-            and db.may_have_bed(saved, other)
+            and db.may_have_bed(accounts, saved, other)
             and saved.choices.get(other) != :private_room {
           luck.turns_elsewhere(db, id, lucky) <= luck.turns_elsewhere(db, id, other)
         }
@@ -103,10 +119,10 @@ export query suggest(manager: Staff, db: State, id: Text, staying: List<Text>) -
   }
 
   city = access.city_to_room(db, id)
-  guests = db.possible_guests(city).filter(person => staying.has(person))
+  guests = db.possible_guests(accounts, city).filter(person => staying.has(person))
   spec sharers = suggestion.sharers_among(guests, city)
   prove every other in staying {
-    if db.may_have_bed(city, other) and city.choices.get(other) != :private_room {
+    if db.may_have_bed(accounts, city, other) and city.choices.get(other) != :private_room {
       sharers.has(other)
     }
   }
@@ -131,7 +147,8 @@ export mutation save(
       and plan.is_good(entries, was.choices)
       and every entry in entries {
         every person in entry.people {
-          (old db).may_have_bed(was, person) and (old db).names.row(person) is not none
+          (old db).may_have_bed(old tx.members, was, person)
+            and (old db).names.row(person) is not none
         }
       })
 
@@ -156,7 +173,7 @@ export mutation save(
 
   city = access.city_to_room(db, id)
   seen.check_unchanged(city.rooms, "Another manager has just saved different rooms.")
-  names = account.names_of(db, db.possible_guests(city))
+  names = account.names_of(db, db.possible_guests(tx.members, city))
   if not entries.all(
     entry => entry.people.all(person => names.has(person) and db.names.has(person))
   ) {

@@ -2,7 +2,7 @@
 // the reply is sent. rules.stet has the rules that every change follows.
 part rules
 
-import server/members
+import server/members { Members }
 import server/private_rows { Private }
 import server/saved_state
 import server/store
@@ -182,21 +182,24 @@ pub fn State.choices_in(self, city_id: Str, city: City) -> Choices {
   if city.stage == :open { @current_choices(city_id) } else { @expected_in(city) }
 }
 
-// Those who were on tour at the lock, those who are now, and anyone else who has a room already.
-pub spec fn State.may_have_bed(self, city: City, id: Text) -> Bool {
-  city.cast_choices().has(id) or @cast.row(id) == true or rooms.beds_of(city.rooms, id) > 0
+// Those who were on tour at the lock or are now, and anyone else who has a room already.
+// Withdrawing an invitation removes its account, after which that person gets no new bed.
+pub spec fn State.may_have_bed(self, accounts: Members, city: City, id: Text) -> Bool {
+  rooms.beds_of(city.rooms, id) > 0
+    or (accounts.get(id) is not none and (city.cast_choices().has(id) or @cast.row(id) == true))
 }
 
-pub fn State.possible_guests(self, city: City) -> List<Text> {
-  claim every id: Text { result.count(it => it == id) == Int(@may_have_bed(city, id)) }
+pub fn State.possible_guests(self, accounts: Members, city: City) -> List<Text> {
+  claim every id: Text {
+    result.count(it => it == id) == Int(@may_have_bed(accounts, city, id))
+  }
 
-  var ids = city.cast_choices().keys()
-  others = @touring() + rooms.everyone(city.rooms)
-  proof counting.distinct_is_at_most_once(ids)
-  for at, id in others {
+  welcome = (city.cast_choices().keys() + @touring()).filter(id => accounts.get(id) is not none)
+  people = welcome + rooms.everyone(city.rooms)
+  var ids = List<Text>()
+  for at, id in people {
     invariant every person: Text {
-      ids.count(it => it == person)
-        == Int(city.cast_choices().has(person) or others[..at].has(person))
+      ids.count(it => it == person) == Int(people[..at].has(person))
     }
 
     if not ids.has(id) { ids.push(id) }

@@ -7,12 +7,13 @@ pub fn screens_agree(
   user: User,
   manager: Staff,
   db: State,
+  accounts: Members,
   id: Text,
   person: Text,
 ) -> ProofOnly<Bool> fails nothing {
   claim result
 
-  offered = sheet(manager, db, id) catch _ { return proof_only(true) }
+  offered = sheet_for(manager, db, accounts, id) catch _ { return proof_only(true) }
   page = tour.city(user, db, id) catch _ { return proof_only(false) }
   proof_only(
     (page.lucky_next == person)
