@@ -68,7 +68,7 @@ fn account_of(db: State, manager: Staff, tour: [(Text, City)], id: Text) -> Acco
   Account { id, name: bill.name, is_touring, totals: bill.totals }
 }
 
-spec fn is_in_the_books(db: State, id: Text) -> Bool {
+pub spec fn is_in_the_books(db: State, id: Text) -> Bool {
   db.names.row(id) is not none
     and (db.cast.row(id) == true
       or access.rows_under(db, id).size > 0

@@ -104,7 +104,7 @@ fn Terms.stay(self) -> Stay {
 }
 
 // A refusal has to be a deliberate one, and not a broken rule or a panic.
-fn is_taken(call: fn() fails CallError) -> Bool {
+pub fn is_taken(call: fn() fails CallError) -> Bool {
   call() catch refusal {
     expect refusal.kind is :invalid | :forbidden | :not_found
     return false

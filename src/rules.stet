@@ -23,6 +23,21 @@ pub State is saved_state.Stored {
     kept_own_renaming = tx.keeps_rule("only its owner can change a name", own_renaming)
     proved require kept_own_renaming
 
+    // Names that are already alike stay. An admin from the server's settings names themselves as
+    // they're added, and isn't refused, since they may be the only one who can sign in.
+    names_differ = names.all_changes(before.names, (id, old_name, new_name) => {
+      name = new_name else return true
+      if old_name is some(was) and naming.are_alike(was, name) { return true }
+      if old_name is none and id == tx.user_id and name == first_admin_name { return true }
+      names.all().to_list().all(((other, theirs)) => {
+        other == id or not naming.are_alike(theirs, name) or not naming.is_in_books(after, other)
+      })
+    })
+
+    kept_names_differ =
+      tx.keeps_rule("nobody takes a name that someone else has in the books", names_differ)
+    proved require kept_names_differ
+
     by_manager = cities.all_changes(before.cities, (_, _, _) => is_manager)
       and cast.all_changes(before.cast, (_, _, _) => is_manager)
       and payments.all_changes(before.payments, (_, _, _) => is_manager)

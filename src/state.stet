@@ -13,11 +13,15 @@ import ../share/rooms { Room }
 import ../share/split { Charge }
 import ../share/stay { Stay }
 import ../share/transfer { Transfer }
+import ./naming
 import ./roles { Role }
 
 // A form shows the message that follows each `where`.
 pub type UserName = Text
   where not it.is_blank() and it.char_count() <= 100, "Enter a name of up to 100 characters."
+
+// What an admin from the server's settings is called, until they change it.
+pub const first_admin_name: UserName = "Admin"
 
 pub type Stage = open | locked | billed
 

@@ -71,6 +71,30 @@ test "only its owner can change a name" {
   expect broken("max", :admin, db => db.names.put("ann", "Bo")) == rule
 }
 
+test "nobody takes a name that someone else has in the books" {
+  rule = "nobody takes a name that someone else has in the books"
+  var before = sample_state()
+  before.names.put("cy", "Admin")
+  expect broken_from(before, "bo", :performer, db => db.names.put("bo", "Admin")) is none
+  match each("on tour", "a payment", "a bed") {
+    "on tour" => before.cast.put("cy", true)
+    "a payment" => before.payments.put(("cy", 0), paid(5.00, voided_by: "max", payer: "cy"))
+    else => before.cities.put("locked", City {
+      ..locked_with(:sharing),
+      rooms: rooms_of([:odd_bed("cy")]),
+    })
+  }
+
+  expect broken_from(before, "bo", :admin, db => db.names.put("bo", " aDMIN ")) == rule
+  expect broken_from(before, "bo", :admin, db => db.names.put("bo", "Admin")) == rule
+  expect broken_from(before, "max", :admin, db => db.names.put("di", "Admin")) == rule
+  expect broken_from(before, "di", :performer, db => db.names.put("di", "Performer")) == rule
+
+  // An admin who is being added may, and so may someone whose name was already alike.
+  expect broken_from(before, "max", :admin, db => db.names.put("max", "Admin")) is none
+  expect is_allowed("bo", :performer, db => db.names.put("bo", "PERFORMER"))
+}
+
 test "only a manager can change the cast, a city or a payment" {
   rule = "only a manager can change the cast, a city or a payment"
   expect is_allowed("max", :manager, db => db.payments.put(("ann", 2), paid(5.00)))

@@ -1,15 +1,16 @@
-// The books go by names, so no two people in the company may have the same one.
 import calls { Edit, Seen }
 import tasks
 import test_tabs { css }
 import server/scenarios { TestClient, checkpoint, kill, start }
 import ../share/plan { Entry }
 import ./account { UserName, mailed_code, signed_in }
-import ./company { Company, company_of, five_in_tulsa }
+import ./company { Company, company_of, five_in_tulsa, stay_in }
 import ./ledger { paying }
 import ./main { play }
 import ./people { id_of }
 import ./rooming
+import ./routes { is_taken }
+import ./tour
 import ./cast
 
 with scenarios
@@ -127,5 +128,121 @@ test "an admin from the server's settings is never refused, and keeps a name tha
     expect rename(second, "ADMIN") succeeds
     rename(second, "Max")
     expect rename(second, "Admin") fails e and e.message == taken
+  })
+}
+
+// ## Generated changes, against a plain list
+
+table Spelling | typed: UserName | sound: Int {
+  plain        | "Gus"           | 1
+  shouted      | " GUS "         | 1
+  accented     | "Zoë"           | 2
+  capitals     | "ZOË"           | 2
+}
+
+// Counts back from the last to be invited, and wraps around.
+type Who = Int where 0 <= it <= 2
+
+type Step =
+  | rename(Spelling)
+  | invite(Spelling)
+  | invite_again(Who)
+  | withdraw(Who)
+  | take_off_tour(Who)
+  | pay(Who)
+  | put_in_the_room(Who)
+  | empty_the_room
+
+type Steps = List<Step> where it.size <= 16
+
+data Person { id: Text, name: Spelling, is_withdrawn: Bool = false, payments: Int = 0 }
+
+// The first person is signed in, and the rest haven't accepted. The one city has one bed.
+data Model { people: List<Person>, city_id: Text, guest: Int? = none }
+
+fn Model.holds_name(self, at: Int) -> Bool {
+  not @people[at].is_withdrawn or @people[at].payments > 0 or @guest == at
+}
+
+fn Model.is_free(self, name: Spelling, asker: Int? = none) -> Bool {
+  List
+    .filled_by(@people.size, at => at)
+    .all(at => asker == at or not @holds_name(at) or @people[at].name.sound != name.sound)
+}
+
+fn Model.invitee(self, who: Who) -> Int { @people.size - 1 - who % (@people.size - 1) }
+
+fn Model.play_step(edit self, company: Company, step: Step) {
+  manager = company.manager
+  match step {
+    :rename(name) => {
+      may = @is_free(name, asker: 0)
+      expect is_taken(() => rename(company.as("Zoe"), name.typed)) == may
+      if may { @people[0].name = name }
+    }
+    :invite(name) => {
+      (may, login) = (@is_free(name), "p{@people.size}")
+      expect is_taken(() => invite(company, name.typed, login)) == may
+      if may { @people.push(Person { id: id_of(manager, login), name }) }
+    }
+    :invite_again(who) => {
+      at = @invitee(who)
+      if not @people[at].is_withdrawn { invite(company, @people[at].name.typed, "p{at}") }
+    }
+    :withdraw(who) => {
+      at = @invitee(who)
+      if not @people[at].is_withdrawn { manager.send(Server.people.withdraw(@people[at].id)) }
+      @people[at].is_withdrawn = true
+    }
+    :take_off_tour(who) => {
+      person = @people[@invitee(who)]
+      expect is_taken(() => manager.send(Server.cast.set_touring(person.id, false)))
+        != person.is_withdrawn
+    }
+    :pay(who) => {
+      at = @invitee(who)
+      may = @is_free(@people[at].name, asker: at)
+      recording = paying(@people[at].id, 5.00, seen_count: @people[at].payments)
+      expect is_taken(() => manager.send(recording)) == may
+      if may { @people[at].payments += 1 }
+    }
+    :put_in_the_room(who) => {
+      at = @invitee(who)
+      if not @people[at].is_withdrawn {
+        manager.send(Server.cast.set_touring(@people[at].id, true))
+      }
+
+      may = not @people[at].is_withdrawn or @guest == at
+      saved = Seen.of(manager.send(Server.tour.city(@city_id)).rooms)
+      saving = Server.rooming.save(@city_id, saved, [Entry { people: [copy @people[at].id] }])
+      expect is_taken(() => manager.send(saving)) == may
+      if may { @guest = at }
+    }
+    :empty_the_room => {
+      company.room(@city_id, [])
+      @guest = none
+    }
+  }
+}
+
+test "the books never have two names alike, and a free name is never refused" (steps: Steps) {
+  set_time_limit(2m)
+  play(() => {
+    company = company_of(["Zoe"])
+    var model = Model {
+      people: [Person { id: company.id("Zoe"), name: :accented }],
+      city_id: company.add(stay_in("Tulsa")),
+    }
+
+    for step in [Step.rename(:accented), :invite(:plain)] { model.play_step(company, step) }
+    company.lock(model.city_id)
+    for step in steps {
+      model.play_step(company, step)
+      sounds = names_in_books(company).map(name => {
+        Spelling.all.first_where(it => it.typed == name)?.sound else panic("nobody typed that")
+      })
+
+      expect Set.of(sounds).size == sounds.size
+    }
   })
 }
