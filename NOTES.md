@@ -9,9 +9,6 @@
 - **Should a higher price let people choose again?** Today someone who chose privacy at $100 is held
   to it if a manager corrects the price to $400, and only the city's history tells them. Before the
   lock, their answer could be cleared. After it, the brief says that it can't change.
-- **Should names be unique?** Today anyone can take a castmate's name, and the books, the board and
-  payroll's download then have two rows that look alike. A name that's taken could be refused, or
-  managers could be shown addresses there.
 - **Should two stays be allowed to overlap?** Today a city that's entered twice for the same nights
   is billed twice, with no warning. One that's entered in two parts counts as two lucky turns.
 - **Can a newcomer pay for privacy in a city that's already locked?** Today they count as a sharer,
@@ -48,6 +45,8 @@ Choices
 Who may see and do what
 - Nobody gets in without an invitation.
 - Only its owner can change a name, so one person's bill is never relabeled as another's.
+- Nobody can take a name that someone else has in the books, apart from an admin added by the
+  server's settings, who is always called Admin at first.
 - **Everyone in the company** sees the cities, their prices, each person's choice, the rooming lists
   and the line for the lucky room.
 - **A performer** makes their own choices. They see their own balance, payments and roommate
@@ -60,6 +59,11 @@ Who may see and do what
 - A server holds one tour, and its money is in US dollars.
 - Each person needs an address of their own. An invitation can be sent again under the same name,
   and then gives the role that's chosen this time, and puts a performer back on tour.
+- A new name, in a rename or an invitation, is refused if someone else in the company has it, on
+  tour or not, and even if their account is disabled. Capitals and surrounding spaces make no
+  difference. Names that are already alike stay until their owners change them.
+- A withdrawn invitation holds its name only while that person has a bed or a payment, even a void
+  one. Once someone else has taken the name, no payment can be recorded for the first.
 - A performer may also say that they don't need a bed in a city.
 - Someone who hasn't answered for a city gets their usual choice, which starts as sharing.
 - Choices stay open until the lock, even if the city's dates have passed. A city whose dates have

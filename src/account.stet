@@ -1,9 +1,11 @@
 // Joining, signing in, and a user's own account.
 import calls { Edit }
+import error
 import server/backend { Password, Session, Tx, User }
 import ../share/joining { anyone_may_join }
 import ./access
 import ./account_mail
+import ./naming
 import ./roles { Role }
 import ./state { database, State }
 
@@ -22,7 +24,12 @@ fn own_name(db: State, id: Str) -> UserName {
 export query my_name(user: User, db: State) -> UserName { own_name(db, user.id) }
 
 export mutation rename(edit db: State, edit tx: Tx, change: Edit<UserName>) -> UserName {
-  name = change.over(own_name(db, tx.user_id))
+  was = own_name(db, tx.user_id)
+  name = change.over(was)
+  if not naming.are_alike(was, name) and naming.is_taken(db, tx.members, name, tx.user_id) {
+    fail calls.invalid(naming.refusal, field: "name")
+  }
+
   db.names.put(tx.user_id, name)
   name
 }
@@ -46,6 +53,10 @@ export mutation join(
   if not anyone_may_join { fail calls.forbidden("You need an invitation to join.") }
   account_mail.check_can_send()
   backend.sign_up_with_code(edit session, email, password, code, database, (draft, user) => {
+    if naming.is_taken(draft.state, draft.tx.members, name, user.id) {
+      fail error.bad_request(naming.refusal)
+    }
+
     draft.state.names.insert(user.id, name)
   })
 }

@@ -6,6 +6,7 @@ import ../share/rooms
 import ../share/transfer { Transfer }
 import ./access
 import ./bills { Statement, Totals }
+import ./naming
 import ./state { City, Payment, State }
 
 pub data Account { key id: Text, name: Text, is_touring: Bool, totals: Totals }
@@ -98,6 +99,7 @@ export mutation record(
   // What's saved is the transfer that was entered, once, on that person's bill.
   claim succeeds
     == (old db.names.row(id) is not none
+      and not naming.has_lost_name(old db, old tx.members, id)
       and seen_count.value == old db.payments.count_in(:under(id)))
   claim if succeeds {
     db.payments.row((id, seen_count.value)) is some(stored)
@@ -105,6 +107,11 @@ export mutation record(
   }
 
   claim db.payments.differs_only_at(old db.payments, (id, seen_count.value))
+
+  // A payment would bring them into the books, beside whoever has their name now.
+  if naming.has_lost_name(db, tx.members, id) {
+    fail calls.invalid("Their invitation was withdrawn, and someone else now has that name.")
+  }
 
   count = access.payments_of(db, manager, id).size
   seen_count.check_unchanged(

@@ -9,7 +9,7 @@ import ./ledger { paying }
 import ./main { play }
 import ./people { id_of }
 import ./rooming
-import ./routes { is_taken }
+import ./routes
 import ./tour
 import ./cast
 
@@ -51,8 +51,10 @@ test "a name that's taken is refused beside its field, and nothing is saved or m
     tab = company.as("Bo").open_tab("/account")
     tab.type("Your name", "Ann")
     tab.click("Save name")
-    expect tab.has_text(css("div:has(> label > [autocomplete=name])"), taken)
-    expect tab.attribute("Your name", "aria-invalid") == "true"
+    expect tab.texts(css("[name=name] .field-error")) == [taken] and tab.is_focused("Your name")
+    tab.type("Your name", "Bob")
+    tab.click("Save name")
+    expect tab.count(css(".field-error")) == 0
 
     (office, since) = (company.manager.open_tab("/people"), checkpoint())
     office.click("Invite someone")
@@ -67,7 +69,7 @@ test "a name that's taken is refused beside its field, and nothing is saved or m
     office.type("Their name", "Cyrus")
     office.click("Invite")
     expect mailed_code("cyrus", since) != ""
-    expect names_in_books(company) == ["Ann", "Bo", "Cy", "Di", "Ed", "Cyrus"]
+    expect names_in_books(company) == ["Ann", "Bob", "Cy", "Di", "Ed", "Cyrus"]
   })
 }
 
@@ -177,12 +179,12 @@ fn Model.play_step(edit self, company: Company, step: Step) {
   match step {
     :rename(name) => {
       may = @is_free(name, asker: 0)
-      expect is_taken(() => rename(company.as("Zoe"), name.typed)) == may
+      expect routes.is_taken(() => rename(company.as("Zoe"), name.typed)) == may
       if may { @people[0].name = name }
     }
     :invite(name) => {
       (may, login) = (@is_free(name), "p{@people.size}")
-      expect is_taken(() => invite(company, name.typed, login)) == may
+      expect routes.is_taken(() => invite(company, name.typed, login)) == may
       if may { @people.push(Person { id: id_of(manager, login), name }) }
     }
     :invite_again(who) => {
@@ -196,14 +198,14 @@ fn Model.play_step(edit self, company: Company, step: Step) {
     }
     :take_off_tour(who) => {
       person = @people[@invitee(who)]
-      expect is_taken(() => manager.send(Server.cast.set_touring(person.id, false)))
+      expect routes.is_taken(() => manager.send(Server.cast.set_touring(person.id, false)))
         != person.is_withdrawn
     }
     :pay(who) => {
       at = @invitee(who)
       may = @is_free(@people[at].name, asker: at)
       recording = paying(@people[at].id, 5.00, seen_count: @people[at].payments)
-      expect is_taken(() => manager.send(recording)) == may
+      expect routes.is_taken(() => manager.send(recording)) == may
       if may { @people[at].payments += 1 }
     }
     :put_in_the_room(who) => {
@@ -215,7 +217,7 @@ fn Model.play_step(edit self, company: Company, step: Step) {
       may = not @people[at].is_withdrawn or @guest == at
       saved = Seen.of(manager.send(Server.tour.city(@city_id)).rooms)
       saving = Server.rooming.save(@city_id, saved, [Entry { people: [copy @people[at].id] }])
-      expect is_taken(() => manager.send(saving)) == may
+      expect routes.is_taken(() => manager.send(saving)) == may
       if may { @guest = at }
     }
     :empty_the_room => {

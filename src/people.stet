@@ -6,13 +6,13 @@
 // read what's private to them. People choose their own passwords, by a link that's mailed to them.
 import calls
 import fields
-import unicode
 import server/backend { After, Staff, Tx }
 import server/members
 import server/password_reset
 import ./account
 import ./account { UserName }
 import ./account_mail
+import ./naming
 import ./roles
 import ./roles { Role }
 import ./state { database, State }
@@ -25,7 +25,9 @@ pub fn add_first_admin() {
     "ADMIN_PASSWORD",
     database,
     Role.admin.rank(),
-    (draft, _) => { draft.state.names.insert(draft.tx.user_id, state.first_admin_name) },
+    (draft, _) => {
+      draft.state.names.insert(draft.tx.user_id, state.first_admin_name)
+    },
   )
 }
 
@@ -71,9 +73,16 @@ Invitation is backend.Change {
     if @role is not :performer { roles.check_at_least(staff.role, :admin) }
     member = password_reset.invite(edit tx, @email, members.as_staff(staff), database)
     members.set_role(edit tx, member.id, @role.rank(), members.as_staff(staff), database)
-    if not db.names.has(member.id) { db.names.insert(member.id, @name) }
+    if not db.names.has(member.id) {
+      if naming.is_taken(db, tx.members, @name, member.id) {
+        fail calls.invalid(naming.refusal, field: "name")
+      }
+
+      db.names.insert(member.id, @name)
+    }
+
     known_as = account.name_of(db, member.id)
-    if unicode.name_key(known_as) != unicode.name_key(@name) {
+    if not naming.are_alike(known_as, @name) {
       fail calls.invalid(
         "That address is {known_as}'s. Use that name to invite them again, or another address for someone else.",
         field: "email",
@@ -85,7 +94,7 @@ Invitation is backend.Change {
 }
 
 // Removes someone who hasn't accepted, which ends their link and frees their address. Their name
-// is kept, since they may already be in a rooming list or have a bill.
+// stays on record, since they may have a bed or a payment. If they don't, someone else may take it.
 export mutation withdraw(staff: Staff, edit db: State, edit tx: Tx, id: Text) {
   members.withdraw_invitation(edit tx, id, members.as_staff(staff), database)
   db.cast.remove(id)

@@ -66,7 +66,10 @@ view NameForm(name: account.UserName) {
   var draft = Draft.of(name)
 
   <form class="card" edits={edit @draft} key={1} on.submit={await Server.account.rename(form)}>
-    <Field label="Your name" value={edit @draft} required autocomplete="name"/>
+    // A draft of one text has no field's name, so this gives a refusal somewhere to be shown.
+    <fieldset name="name">
+      <Field label="Your name" value={edit @draft} required autocomplete="name"/>
+    </fieldset>
     <button>"Save name"</button>
   </form>
 }
