@@ -1,0 +1,41 @@
+import test_tabs { css }
+import server/scenarios
+import ./company { company_of, five_in_tulsa, stay_in }
+import ./main { play }
+import ./cities
+
+with scenarios
+
+test "a manager is warned of shared nights on a city's screen, and before billing it"
+    with test_tabs {
+  play(() => {
+    (company, tulsa) = five_in_tulsa()
+    _ = company.add(stay_in("Boise", "2027-02-04", nights: 2))
+    omaha = company.add(stay_in("Omaha", "2027-02-03", nights: 2))
+    tab = company.manager.open_tab("/cities/{tulsa}")
+    expect tab.texts(css(".alert")) == ["This stay shares nights with Omaha (1 night)."]
+
+    company.lock(omaha)
+    company.room(omaha, ["Ann", "Bo Cy", "Di Ed"])
+    tab.visit("/cities/{omaha}")
+    warning = "This stay shares nights with Tulsa (1 night) and Boise (1 night)."
+    expect tab.texts(css(".alert")) == [warning]
+    tab.click("Bill the cast")
+    expect tab.has_text(css("dialog"), "$600.00 will be added to the bills of 5 people. {warning}")
+    tab.click("Bill")
+    expect tab.is_visible("Billed") and tab.texts(css(".alert")) == [warning]
+    expect company.as("Ann").open_tab("/cities/{omaha}").count(css(".alert")) == 0
+  })
+}
+
+test "a city that's entered twice warns of its twin, until that's deleted" with test_tabs {
+  play(() => {
+    company = company_of([])
+    (omaha, twin) = (company.add(stay_in("Omaha")), company.add(stay_in("Omaha")))
+    tab = company.manager.open_tab("/cities/{omaha}")
+    expect tab.texts(css(".alert")) == ["This stay shares nights with Omaha (3 nights)."]
+    company.manager.send(Server.cities.delete(twin, company.revision(twin)))
+    test_tabs.wait(15s)
+    expect tab.count(css(".alert")) == 0
+  })
+}
