@@ -39,3 +39,39 @@ test "a city that's entered twice warns of its twin, until that's deleted" with 
     expect tab.count(css(".alert")) == 0
   })
 }
+
+// With few days to choose from, stays often touch, nest or begin together. They cross a leap day.
+type Offset = Int where 0 <= it <= 5
+type Length = Int where 1 <= it <= 4
+data Span { start: Offset, nights: Length }
+
+const days: List<Text> = [
+  "2028-02-26", "2028-02-27", "2028-02-28", "2028-02-29", "2028-03-01", "2028-03-02",
+]
+
+fn Span.slept(self) -> List<Int> { List.filled_by(@nights, night => @start + night) }
+
+test "the warning names just the cities that share a night, in check-in order" (
+  own: Span,
+  others: (Span, Span, Span),
+) with test_tabs {
+  set_time_limit(2m)
+  play(() => {
+    company = company_of([])
+    reno = company.add(stay_in("Reno", days[own.start], nights: own.nights))
+    spans = [others.0, others.1, others.2]
+    var expected = List<(Int, Text)>()
+    for at, span in spans {
+      _ = company.add(stay_in("City {at}", days[span.start], nights: span.nights))
+      count = span.slept().count(night => own.slept().has(night))
+      if count > 0 {
+        expected.push((span.start, "{at} ({count.with_noun("night", "nights")})"))
+      }
+    }
+
+    warning = company.manager.open_tab("/cities/{reno}").texts(css(".alert")).join("")
+    named = warning.split_text("City ").list()[1..].map(part => "{part.cut(')').0})")
+    expect named == expected.sorted().map(it => it.1)
+    expect warning.is_empty() == expected.is_empty()
+  })
+}
