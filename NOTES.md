@@ -9,8 +9,6 @@
 - **Should a higher price let people choose again?** Today someone who chose privacy at $100 is held
   to it if a manager corrects the price to $400, and only the city's history tells them. Before the
   lock, their answer could be cleared. After it, the brief says that it can't change.
-- **Should two stays be allowed to overlap?** Today a city that's entered twice for the same nights
-  is billed twice, with no warning. One that's entered in two parts counts as two lucky turns.
 - **Can a newcomer pay for privacy in a city that's already locked?** Today they count as a sharer,
   so if they're alone the sharers pay for the empty bed. They could be allowed one late choice.
 
@@ -99,6 +97,9 @@ Who may see and do what
 - A running bill counts only the cities that a manager has billed. Others that have rooms are
   listed as not billed yet.
 - A manager can correct a city's price or dates until it's billed, even after the lock.
+- Stays may overlap. A manager is warned on a city's screen, and in the question before billing it,
+  of each other city that shares a night with it and of how many, in check-in order. The day of
+  check-out isn't a night. A city that's entered in two parts counts as two lucky turns.
 - To cancel a city that has been billed, a manager reopens it and saves it with nobody in a room. It
   then costs nothing, is nobody's lucky turn and isn't under "To do", and its screen says that it's
   canceled. Saving rooms there brings it back. A city that was never billed can be deleted.

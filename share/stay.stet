@@ -15,3 +15,9 @@ pub data Stay { city: CityName, hotel: HotelName, check_in: Day, nights: Nights,
 pub fn Stay.check_out(self) -> time.Date {
   @check_in.plus_days(@nights) else panic("a stay ends long before the year 9999")
 }
+
+// The day of check-out isn't a night.
+pub fn Stay.nights_shared_with(self, other: Stay) -> Int {
+  (ours, theirs) = (Int(@check_in.day_number()), Int(other.check_in.day_number()))
+  max(0, min(ours + @nights, theirs + other.nights) - max(ours, theirs))
+}

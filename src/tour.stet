@@ -34,7 +34,11 @@ pub data CityPage {
   rooms: List<Room>,
   names: Map<Text, Text>,  // by id
   history: List<ShownEvent>,
+  overlaps: List<Overlap>,  // in check-in order
 }
+
+// Another city that shares this many nights with the one that's shown.
+pub data Overlap { city: Text, nights: Int }
 
 pub type Deed = state.Deed
 pub data ShownEvent { deed: Deed, by: Text, at: Moment }
@@ -86,7 +90,19 @@ export query city(user: User, db: State, id: Text) -> CityPage {
       by: account.name_of(db, event.by),
       at: event.at,
     }),
+    overlaps: overlaps_with(db, id, found.stay),
   }
+}
+
+fn overlaps_with(db: State, id: Str, stay: Stay) -> List<Overlap> {
+  access.tour(db).filter_map(((other_id, other)) => {
+    nights = stay.nights_shared_with(other.stay)
+    if other_id != id and nights > 0 {
+      some(Overlap { city: other.stay.city, nights })
+    } else {
+      none
+    }
+  })
 }
 
 fn listed(db: State, user: User, id: Str, city: City) -> ListedCity {

@@ -18,7 +18,8 @@ pub view CityActions(page: CityPage) {
   fn bill() {
     total = words.dollars(@city.stay.price * (page.rooms.size * @city.stay.nights))
     guests = rooms.everyone(page.rooms).size.with_noun("person", "people")
-    detail = "{total} will be added to the bills of {guests}."
+    var detail = "{total} will be added to the bills of {guests}."
+    if words.overlap_warning(page.overlaps) is some(warning) { detail.add(" {warning}") }
     if await dialog.confirm("Bill {@city.stay.city}?", detail, accept: "Bill") {
       await Server.cities.bill(@city.id, @decision.seen)
     }

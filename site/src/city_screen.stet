@@ -27,6 +27,9 @@ view CityScreen(id: Text) at "/cities/{id}" in Shell {
     </hgroup>
     if @is_manager { <CityActions page={@page}/> }
   </header>
+  if @is_manager and words.overlap_warning(@page.overlaps) is some(warning) {
+    <p class="alert warning">{warning}</p>
+  }
   if @city.stage == :open and @city.my_choice is not none {
     <section class="my-choice">
       <h2>"Your bed, per night"</h2>

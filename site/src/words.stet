@@ -4,6 +4,7 @@ import ../../share/choice { Choice }
 import ../../share/money { Usd }
 import ../../share/rooms { Bed }
 import ../../share/stay { Stay }
+import ../../src/tour { Overlap }
 
 pub fn dollars(amount: Usd) -> Text { locale.money(amount, "USD") }
 
@@ -21,6 +22,12 @@ pub fn dates(stay: Stay) -> Text {
 pub fn hotel_and_price(stay: Stay) -> Text {
   price = "{dollars(stay.price)} a room"
   if stay.hotel.is_blank() { price } else { "{stay.hotel} · {price}" }
+}
+
+pub fn overlap_warning(overlaps: [Overlap]) -> Text? {
+  if overlaps.is_empty() { return none }
+  others = overlaps.map(it => "{it.city} ({nights(it.nights)})")
+  "This stay shares nights with {locale.list(others)}."
 }
 
 pub table choice_name(chosen: Choice) -> Str {
