@@ -1,16 +1,12 @@
 # Notes
 
 ## Open questions
-- **What if only one person offers to share?** The brief says that being left alone costs no extra,
-  and also that the sharers cover the empty bed. With one sharer, both can't be true. Today they pay
-  for the whole room, the city's screen warns of that, and it doesn't use up their lucky turn.
-  Should the company pay half instead?
-- **Does "had it least" count cities or nights?** Today it counts cities, and nights break a tie.
-- **Should a higher price let people choose again?** Today someone who chose privacy at $100 is held
-  to it if a manager corrects the price to $400, and only the city's history tells them. Before the
-  lock, their answer could be cleared. After it, the brief says that it can't change.
-- **Can a newcomer pay for privacy in a city that's already locked?** Today they count as a sharer,
-  so if they're alone the sharers pay for the empty bed. They could be allowed one late choice.
+- **Should a canceled city count as an overlap?** Today it does, since the warning names each other
+  city that shares a night. So if a twin was billed and then canceled, the real city goes on warning
+  of it. It could be left out, or marked as canceled.
+- **May a refused name hint at a payment?** A withdrawn invitation holds its name if it has a bed or
+  a payment. So a performer who tries that name can work out that someone with no bed has a payment,
+  though not its amount. A rename could be refused for every withdrawn name instead.
 
 ## Rules that must always hold
 Money
@@ -69,8 +65,7 @@ Who may see and do what
 - A city has one room price, and everyone in a room pays for all of its nights. If the price or the
   rooms change partway through, enter the city twice.
 - A room holds one or two people. Only those in a room are charged, whatever they had chosen. Anyone
-  who is given a bed without having asked for privacy counts as a sharer, as does someone who was
-  invited after the lock.
+  who is given a bed without having asked for privacy counts as a sharer.
 - Someone who was off tour at the lock isn't counted or offered a room in that city. If they come
   back, a manager can give them a bed, and the choice that they had at the lock stands.
 - Someone who leaves after the lock isn't counted, listed or offered a room there, even once it's
@@ -82,6 +77,7 @@ Who may see and do what
   any other open board, a leaver is taken out unless their room was saved or given by hand.
 - The lucky room is only a suggestion. A manager may give it to someone else, or leave several
   sharers alone, and then all the empty beds are spread across the sharers.
+- An only sharer is warned that they pay for the whole room, and it doesn't use up their lucky turn.
 - A lucky turn counts as soon as that city's rooms are saved. Among those who have had equally few
   turns, the first in line has had the fewest lucky nights, then has waited longest, and then joined
   the company first. Cities whose rooms aren't saved yet may all name the same person.

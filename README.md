@@ -4,6 +4,13 @@ A web app with which a touring cast shares its hotel costs. A private room costs
 
 The company manager adds each city with its room price. Performers choose to share or to pay for privacy, until the manager locks that city. The app then suggests the rooms, with the lucky one for whoever has had it least. The manager drags people to where they really slept and bills the cast, and any empty bed is spread across all the sharers. Each performer has a running bill, against which the manager records payments. NOTES.md has the rules and the open questions.
 
+## Limits
+- An only sharer pays for the whole room, since the charges have to cover the hotel's bill.
+- "Had it least" counts cities, and nights break a tie.
+- A choice stands when the price is corrected.
+- Someone invited after the lock counts as a sharer there.
+- A bill and lucky turns don't pass from a withdrawn invitation to a new one.
+
 ## Starting it
 It's written in Stet, and its tests and `stet run --watch` need Node 22.15 or later.
 
@@ -34,8 +41,9 @@ Which sharers get the odd cents is only tested.
 
 **The lucky room** (src/luck.stet, src/suggestion.stet, src/rooming.stet):
 - If a city has an odd number of sharers, its screen is given the name of one who has had the lucky room no more often than any other, counting every other saved city. With an even number it's given none. The page shows that name until the rooms are saved, unless there's only one sharer.
-- The rooms that a manager is offered leave just that sharer alone, along with those who asked for privacy. Everyone who was on tour at the lock and asked for a bed has one, nobody else does, and the list is a good one, as below.
-- "Suggest again" gives one bed to each person who is staying, and doesn't leave a sharer alone while another has had fewer turns. The page asks it for everyone who is in a room, and for nobody else who wasn't in the first offer.
+- The rooms that a manager is offered leave just that sharer alone, along with those who asked for privacy. Everyone who asked for a bed has one if they were on tour at the lock and are now, nobody else does, and the list is a good one, as below.
+- Nobody who is off tour is in that offer, in a city's list of choices, or named for its lucky room. That a board which is already open follows the cast is only tested.
+- "Suggest again" gives one bed to each person who is staying and may have one, and doesn't leave a sharer alone while another has had fewer turns. The page asks it for everyone who is in a room, and for nobody else who isn't in the server's offer.
 - The line has just those who are on tour, with the right number of turns, and the fewest first.
 
 Breaking ties, who is paired with whom, and which room number they get are only tested.
@@ -43,14 +51,16 @@ Breaking ties, who is paired with whom, and which room number they get are only 
 **Saving rooms** (share/plan.stet, src/rooming.stet):
 - A list is good if nobody is in it twice, no two rooms share a number, and each room has one guest or two who didn't ask for privacy.
 - A list is saved just if it's good, its people may have a bed there, the city is locked but not billed, and its saved rooms are still the ones that the manager began from.
+- Someone who has no account, as after a withdrawn invitation, is only saved in a city where they already have a bed.
 - The saved rooms are the ones that were entered, in order, less any empty ones and any spaces around a number.
 
 **For every mutation,** including any that's added later (src/rules.stet):
-- A city is locked with the choices that people had made, whether or not they're on tour. After that, its choices never change and it's never unlocked, though it can be deleted while it isn't billed.
+- A city is locked with the choices that people had made, whether or not they're on tour. After that, its choices never change and it's never unlocked, though it can be deleted if it has never been billed.
 - Nobody can set someone else's choice or roommate request, or change their name.
+- Nobody takes a name that someone else has in the books, whatever its capitals and surrounding spaces, except that a new account may start as Admin, as one from the server's settings does. It's only tested that the names of others in the company are refused too, that a free name is accepted, and that a withdrawn person can't come back into the books beside a namesake.
 - Only a manager can change the cast, a city or a payment.
 - Rooms are only saved in a city that's already locked, and a city is only billed once it has rooms.
-- A billed city keeps its price, nights and rooms, and can't be deleted, until it's reopened.
+- A billed city keeps its price, nights and rooms until it's reopened, and a city that has ever been billed is never deleted.
 - Each change to a city, short of deleting it, is added to its history under the id of whoever made it, and earlier lines stay as they were.
 - A payment or a request is saved under its owner's id. A new payment takes their next number, names who recorded it, and isn't void.
 - A payment can be voided, but not edited or erased.
@@ -63,8 +73,10 @@ These are about changes, and are checked again as each one is saved. Only the la
 ## What's checked or tested
 Two rules are checked at run time, whichever mutation is saving. A city can't hold rooms that have someone twice, or that charge for privacy against their choice, which the proofs about bills rest on. And only a manager can give a newcomer their name. The compiler checks that an export can only look inside a payment or a roommate request through two functions in src/access.stet, one for its owner and one for managers, and that no change skips its proof.
 
-The rest is only tested, including accounts, invitations, roles, who may call a manager's queries, and all of the page, with its previews, estimates, totals and downloads.
+The rest is only tested, including accounts, invitations, roles, which cities share a night, who may call a manager's queries, and all of the page, with its previews, estimates, totals and downloads.
 - src/routes.tests plays generated tours, with crashes, on the server and on a plain model, and compares the choices, the line and every balance after each step.
+- src/naming.tests plays generated renames, invitations and withdrawals against a plain list.
+- src/overlaps.tests reads the warning about shared nights back from the page, for generated stays.
 - src/state.tests breaks each rule on purpose, and checks that it's that rule which refuses.
 - Scenes cover stale screens, races, lost replies and direct calls by the wrong person. They check through every route that the cast can't tell who has paid, whom anyone asked to room with, or anyone's email address.
 - site/src/rooming_draft.tests deals suggestions into generated boards, and checks the rooms' numbers.

@@ -1,4 +1,4 @@
-// Who is on the tour. Only they are given beds.
+// Who is on the tour. Only they are offered beds.
 import calls
 import server/backend { Staff, Tx }
 import ./state { State }
