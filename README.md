@@ -46,7 +46,7 @@ Which sharers get the odd cents is only tested.
 - "Suggest again" gives one bed to each person who is staying and may have one, and doesn't leave a sharer alone while another has had fewer turns. The page asks it for everyone who is in a room, and for nobody else who isn't in the server's offer.
 - The line has just those who are on tour, with the right number of turns, and the fewest first.
 
-Breaking ties, who is paired with whom, and which room number they get are only tested.
+Breaking ties, who is paired with whom, and which room number they get are only tested. So are the two lines that hand the saved data to the offer and to "Suggest again".
 
 **Saving rooms** (share/plan.stet, src/rooming.stet):
 - A list is good if nobody is in it twice, no two rooms share a number, and each room has one guest or two who didn't ask for privacy.
@@ -57,7 +57,7 @@ Breaking ties, who is paired with whom, and which room number they get are only 
 **For every mutation,** including any that's added later (src/rules.stet):
 - A city is locked with the choices that people had made, whether or not they're on tour. After that, its choices never change and it's never unlocked, though it can be deleted if it has never been billed.
 - Nobody can set someone else's choice or roommate request, or change their name.
-- Nobody takes a name that someone else has in the books, whatever its capitals and surrounding spaces, except that a new account may start as Admin, as one from the server's settings does. It's only tested that the names of others in the company are refused too, that a free name is accepted, and that a withdrawn person can't come back into the books beside a namesake.
+- Nobody takes a name that someone else has in the books, except that a new account may start as Admin, as one from the server's settings does. It's only tested that capitals and surrounding spaces make no difference, that the names of others in the company are refused too, that a free name is accepted, and that a withdrawn person can't come back into the books beside a namesake.
 - Only a manager can change the cast, a city or a payment.
 - Rooms are only saved in a city that's already locked, and a city is only billed once it has rooms.
 - A billed city keeps its price, nights and rooms until it's reopened, and a city that has ever been billed is never deleted.
@@ -66,9 +66,9 @@ Breaking ties, who is paired with whom, and which room number they get are only 
 - A payment can be voided, but not edited or erased.
 - Everyone who has a bed or a payment has a name, and a name is never removed.
 
-These are about changes, and are checked again as each one is saved. Only the last is also checked on the rows that a new release starts with. A server that refused everything would keep them all, so it's also proved that a valid call to choose, to add, lock, bill, reopen or delete a city, or to record or void a payment, isn't refused by its mutation. It's only tested that a correction to a city or a usual choice is saved as it was entered, and that a line of history describes the right change.
+These are about changes, and are checked again as each one is saved. Only the last is also checked on the rows that a new release starts with. A server that refused everything would keep them all, so it's also proved that a valid call to choose, to add, lock, bill, reopen or delete a city, or to record or void a payment, isn't refused by its mutation. A payment isn't valid for a withdrawn invitation whose name has gone to someone else. It's only tested that a correction to a city or a usual choice is saved as it was entered, and that a line of history describes the right change.
 
-**What's private** (src/privacy.stet): someone else's payments and roommate request make no difference to the reply or the refusal of any query that a performer can call on the saved data. A new query has to be added to that file's list. The proof leaves out timing and mutations. The rooms that a manager saves can hint at who asked for whom.
+**What's private** (src/privacy.stet): someone else's payments and roommate request make no difference to the reply or the refusal of any query that a performer can call on the saved data. A new query has to be added to that file's list. The proof leaves out timing and mutations. The rooms that a manager saves can hint at who asked for whom, and a refused name at whether a withdrawn invitation has a payment.
 
 ## What's checked or tested
 Two rules are checked at run time, whichever mutation is saving. A city can't hold rooms that have someone twice, or that charge for privacy against their choice, which the proofs about bills rest on. And only a manager can give a newcomer their name. The compiler checks that an export can only look inside a payment or a roommate request through two functions in src/access.stet, one for its owner and one for managers, and that no change skips its proof.
