@@ -1,24 +1,25 @@
 # Notes
 
 ## Open questions
-- **Should a canceled city count as an overlap?** Today it does, since the warning names each other
-  city that shares a night. So if a twin was billed and then canceled, the real city goes on warning
-  of it. It could be left out, or marked as canceled.
-- **May a refused name hint at a payment?** A withdrawn invitation holds its name if it has a bed or
-  a payment. So a performer who tries that name can work out that someone with no bed has a payment,
-  though not its amount. A rename could be refused for every withdrawn name instead.
+- **Should "Suggest again" look at dates?** It pairs people as if they all stayed throughout. So it
+  parts a replacement from the bed that they took over, and may leave someone alone whose stay is too
+  short to be a turn. The preview shows what that costs before anything is saved.
 
 ## Rules that must always hold
 Money
-- Everyone who offered to share in a city pays the same nightly amount, to within a cent.
-- A private room costs its guest the room's whole price, and no sharer pays more than that.
-- A sharer who is left alone never pays more than one who has a roommate.
-- A city's charges add up to exactly what its rooms cost.
+- All sharers' nights in a city cost the same, to within a cent.
+- A private guest pays the room's whole price for their own nights, and no night costs more.
+- No sharer pays more per night than one who spent fewer nights alone.
+- Nobody pays for a night outside their own dates.
+- A city's charges add up to exactly what its rooms cost on the nights when someone is in them.
+- Where everyone stays throughout, bills and lucky turns are just as they were before part stays.
+- A guest's dates are within the city's, and at least a night apart.
+- A room never has more than two people on one night, and a private room lists only its guest.
 - Nobody pays for privacy unless they asked for it, and nobody who asked for it is given a roommate.
 - Nobody is in two rooms in one city, so nobody is charged twice.
-- A performer owes their nightly charge times the nights of each billed city, less what they've paid.
-- Rooms are saved as they were entered, and only once the city is locked. A city with no rooms can't
-  be billed.
+- A performer owes for their own nights in each billed city, less what they've paid.
+- Rooms and their guests' dates are saved as they were entered, and only once the city is locked. A
+  city with no rooms can't be billed.
 - A city that's on the bills doesn't change until a manager reopens it.
 - A city that has ever been billed stays on record, with its history.
 - A payment is never edited or erased. One that was a mistake is marked void, and stays in view.
@@ -28,6 +29,8 @@ Money
 
 The lucky room
 - It's suggested for whichever of that city's sharers has had it least.
+- Each night that a sharer spends alone is a lucky night, unless no two people ever share a room in
+  that city. They make a turn only when they're more than half of the city's nights.
 - The suggested rooms leave no other sharer alone, and the city's screen names the same person.
 - Nobody who is off tour is offered a room unless a manager has put them in one.
 
@@ -45,8 +48,9 @@ Who may see and do what
   and the line for the lucky room.
 - **A performer** makes their own choices. They see their own balance, payments and roommate
   request, and nobody else's. What each guest is charged in a city is on its rooming list.
-- **A company manager** invites performers, says who is touring, adds and locks cities, enters rooms,
-  bills cities and records payments. They see every bill and request. They may be in the cast too.
+- **A company manager** invites performers, says who is touring, adds and locks cities, enters rooms
+  and guests' dates, bills cities and records payments. They see every bill and request. They may be
+  in the cast too.
 - **An admin** is a manager who can also give out roles.
 
 ## Other rules that a user would notice
@@ -62,10 +66,16 @@ Who may see and do what
 - Someone who hasn't answered for a city gets their usual choice, which starts as sharing.
 - Choices stay open until the lock, even if the city's dates have passed. A city whose dates have
   passed can be added, to catch up on a tour that has begun.
-- A city has one room price, and everyone in a room pays for all of its nights. If the price or the
-  rooms change partway through, enter the city twice.
-- A room holds one or two people. Only those in a room are charged, whatever they had chosen. Anyone
-  who is given a bed without having asked for privacy counts as a sharer.
+- A city has one room price, which is per night. If it changes partway through, enter the city twice.
+- Only those in a room are charged, whatever they had chosen. Anyone who is given a bed without
+  having asked for privacy counts as a sharer.
+- A guest stays throughout unless a manager gives them dates on the board. Those follow them to
+  another room and through "Suggest again", but aren't saved for someone who isn't at the hotel.
+- A room may list more than two sharers. A refusal names the first night that any room is crowded.
+- Roommates are those who spend a night in a room together, and not all who are listed in it.
+- The sharers' rate is the cost of all their rooms' nights, divided by all their own nights, and
+  rounded down to the cent. Leftover cents go one to a night, filling one sharer's nights before the
+  next's: fewest nights alone first, then down the rooming list.
 - Someone who was off tour at the lock isn't counted or offered a room in that city. If they come
   back, a manager can give them a bed, and the choice that they had at the lock stands.
 - Someone who leaves after the lock isn't counted, listed or offered a room there, even once it's
@@ -81,21 +91,27 @@ Who may see and do what
 - A lucky turn counts as soon as that city's rooms are saved. Among those who have had equally few
   turns, the first in line has had the fewest lucky nights, then has waited longest, and then joined
   the company first. Cities whose rooms aren't saved yet may all name the same person.
+- Lucky nights count toward that tie even where they made no turn. "Lucky room" marks just a turn. On
+  a bill, any other sharer's bed is "Shared", or "Alone" if they never had a roommate there.
 - Suggested rooms pair those who asked for each other, and then those who shared in the city before.
 - A request for someone who has left the tour shows as "Anyone". It still counts in a city where
   both have beds, and comes back if they do.
 - "Suggest again" deals out those who are in a room. On an empty board, it goes back to those on
   tour who asked for a bed. Room numbers stay, and so do guests whose roommate doesn't change.
 - Rooms that aren't saved aren't kept, so a manager is asked before they leave a changed board.
-- Cents that don't divide evenly go one each to the sharers at the top of the rooming list, with
-  those who have a roommate first.
-- In the hotel's download, a room number that a spreadsheet would change, such as 3-12, follows a '.
+- The rooming list says how many nights each sharer is alone. The board only does once someone has a
+  part stay, and only warns of several lone sharers if they're alone on the same night.
+- The hotel's download has a row for each guest, with their dates. A room number that a spreadsheet
+  would change, such as 3-12, follows a '.
 - A running bill counts only the cities that a manager has billed. Others that have rooms are
   listed as not billed yet.
-- A manager can correct a city's price or dates until it's billed, even after the lock.
+- A manager can correct a city's price or dates until it's billed, even after the lock. A guest's
+  check-in or check-out that matches the city's moves with it, and any other stays put. If that would
+  leave anyone with no night, or a night outside the stay, it's refused and they're all named.
 - Stays may overlap. A manager is warned on a city's screen, and in the question before billing it,
   of each other city that shares a night with it and of how many, in check-in order. The day of
-  check-out isn't a night. A city that's entered in two parts counts as two lucky turns.
+  check-out isn't a night. A city that's entered in two parts counts as two lucky turns. A canceled
+  city overlaps nothing, so it isn't warned of, and its own screen has no warning.
 - To cancel a city that has been billed, a manager reopens it and saves it with nobody in a room. It
   then costs nothing, is nobody's lucky turn and isn't under "To do", and its screen says that it's
   canceled. Saving rooms there brings it back. A city that was never billed can be deleted.

@@ -10,6 +10,7 @@ The company manager adds each city with its room price. Performers choose to sha
 - A choice stands when the price is corrected.
 - Someone invited after the lock counts as a sharer there.
 - A bill and lucky turns don't pass from a withdrawn invitation to a new one.
+- A refused name can hint that a withdrawn invitation has a payment, though not how much.
 
 ## Starting it
 It's written in Stet, and its tests and `stet run --watch` need Node 22.15 or later.
