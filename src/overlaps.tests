@@ -40,6 +40,31 @@ test "a city that's entered twice warns of its twin, until that's deleted" with 
   })
 }
 
+test "a canceled city overlaps nothing, until rooms are saved there again" with test_tabs {
+  play(() => {
+    company = company_of(["Ann", "Bo"])
+    tulsa = company.add(stay_in("Tulsa", "2027-02-01", nights: 4))
+    company.lock(tulsa)
+    company.room(tulsa, ["Ann Bo"])
+    company.bill(tulsa)
+    omaha = company.add(stay_in("Omaha", "2027-02-04", nights: 2))
+    company.manager.send(Server.cities.reopen(tulsa, company.revision(tulsa)))
+    tab = company.manager.open_tab("/cities/{omaha}")
+    warning = "This stay shares nights with Tulsa (1 night)."
+    expect tab.texts(css(".alert")) == [warning]
+
+    company.room(tulsa, [])
+    for id in [copy tulsa, copy omaha] {
+      tab.visit("/cities/{id}")
+      expect tab.count(css(".alert")) == 0
+    }
+
+    company.room(tulsa, ["Ann Bo"])
+    tab.reload()
+    expect tab.texts(css(".alert")) == [warning]
+  })
+}
+
 // With few days to choose from, stays often touch, nest or begin together. They cross a leap day.
 type Offset = Int where 0 <= it <= 5
 type Length = Int where 1 <= it <= 4

@@ -77,6 +77,9 @@ pub fn City.was_billed(self) -> Bool {
   @stage == :billed or @history.any(event => event.deed is :billed | :reopened)
 }
 
+// It was billed, and then saved with nobody in a room.
+pub fn City.is_canceled(self) -> Bool { @was_billed() and @rooms.is_empty() }
+
 // Returns the city with one more line in its history.
 pub fn City.noting(take self, deed: Deed, tx: saved_state.Tx) -> City {
   @history.push(Event { deed, by: tx.user_id, at: tx.now })

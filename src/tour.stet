@@ -19,7 +19,7 @@ pub data ListedCity {
   have_answered: Bool,
   has_rooms: Bool,
   was_billed: Bool,
-  is_canceled: Bool,  // It was billed, and then saved with nobody in a room.
+  is_canceled: Bool,
   my_bed: MyBed?,
 }
 
@@ -90,14 +90,15 @@ export query city(user: User, db: State, id: Text) -> CityPage {
       by: account.name_of(db, event.by),
       at: event.at,
     }),
-    overlaps: overlaps_with(db, id, found.stay),
+    overlaps: overlaps_with(db, id, found),
   }
 }
 
-fn overlaps_with(db: State, id: Str, stay: Stay) -> List<Overlap> {
+fn overlaps_with(db: State, id: Str, city: City) -> List<Overlap> {
+  if city.is_canceled() { return [] }
   access.tour(db).filter_map(((other_id, other)) => {
-    nights = stay.nights_shared_with(other.stay)
-    if other_id != id and nights > 0 {
+    nights = city.stay.nights_shared_with(other.stay)
+    if other_id != id and nights > 0 and not other.is_canceled() {
       some(Overlap { city: other.stay.city, nights })
     } else {
       none
@@ -117,7 +118,7 @@ fn listed(db: State, user: User, id: Str, city: City) -> ListedCity {
     have_answered: db.answers.has((id, user.id)),
     has_rooms: not city.rooms.is_empty(),
     was_billed: city.was_billed(),
-    is_canceled: city.was_billed() and city.rooms.is_empty(),
+    is_canceled: city.is_canceled(),
     my_bed: bed_of(db, city, user.id),
   }
 }
