@@ -24,7 +24,7 @@ test "a manager adds a city once, even if the reply is lost" with test_tabs {
     tab.click("Add to the tour")
     test_tabs.wait(45s)
     expect tab.texts(css(".ticket .when")) == ["Mar 30 – Apr 5, 2027 · 6 nights"]
-    expect tab.has_text(css(".ticket"), "$189.50 a room")
+    expect tab.has_text(css(".ticket"), "$189.50 a room per night")
   })
 }
 
@@ -118,9 +118,9 @@ test "a corrected price shows in the history, and a city can be deleted" with te
     tab.type("Room price per night ($)", "120")
     tab.click("Save")
     test_tabs.wait(15s)
-    expect anns_tab.has_text(css("hgroup"), "$120.00 a room")
+    expect anns_tab.has_text(css("hgroup"), "$120.00 a room per night")
     expect anns_tab.texts(css(".history div"))[0]
-      == "Admin edited it. It was Denver, Mar 9 – Mar 12, 2027, The Grand · $100.00 a room"
+      == "Admin edited it. It was Denver, Mar 9 – Mar 12, 2027, The Grand · $100.00 a room per night"
 
     tab.click("More for Denver")
     tab.click("Delete this city")

@@ -20,7 +20,7 @@ pub fn dates(stay: Stay) -> Text {
 }
 
 pub fn hotel_and_price(stay: Stay) -> Text {
-  price = "{dollars(stay.price)} a room"
+  price = "{dollars(stay.price)} a room per night"
   if stay.hotel.is_blank() { price } else { "{stay.hotel} · {price}" }
 }
 
