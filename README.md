@@ -47,7 +47,7 @@ Which sharers get the odd cents is only tested.
 - "Suggest again" gives one bed to each person who is staying and may have one, and doesn't leave a sharer alone while another has had fewer turns. The page asks it for everyone who is in a room, and for nobody else who isn't in the server's offer.
 - The line has just those who are on tour, with the right number of turns, and the fewest first.
 
-Breaking ties, who is paired with whom, and which room number they get are only tested. So are the two lines that hand the saved data to the offer and to "Suggest again".
+The proofs about the offer and "Suggest again" reach the manager's reply, and go by the data that its query fetched. Breaking ties, who is paired with whom, and which room number they get are only tested.
 
 **Saving rooms** (share/plan.stet, src/rooming.stet):
 - A list is good if nobody is in it twice, no two rooms share a number, and each room has one guest or two who didn't ask for privacy.

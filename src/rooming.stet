@@ -4,6 +4,7 @@ part proofs/rooming
 import calls { Seen }
 import server/backend { Staff, Tx, User }
 import server/members { Members }
+import server/saved_state { Database }
 import ../share/choice { Choices }
 import ../share/counting
 import ../share/plan { Entry }
@@ -27,44 +28,84 @@ pub data Sheet {
   requests: Map<Text, Text>,  // The name of the roommate that each has asked for, by id.
 }
 
-// A query that takes `db` can't read the accounts, so these two fetch both.
+// A query that takes `db` can't read the accounts, so these two fetch both. Their claims are about
+// the reply and the data that was fetched for it.
 export query sheet(manager: Staff, id: Text) -> Sheet {
+  claim last Database<State>.state(_) returned db
+    and succeeds == (db.cities.row(id)?.stage == :locked)
+    and if succeeds { is_fair_offer(result, db, id) }
+
   sheet_for(manager, database.state(), database.members(), id)
 }
 
 export query suggest(manager: Staff, id: Text, staying: List<Text>) -> List<Entry> {
+  claim last Database<State>.state(_) returned db
+    and last Database<State>.members(_) returned accounts
+    and succeeds == (db.cities.row(id)?.stage == :locked)
+    and if succeeds { is_fair_suggestion(result, db, accounts, id, staying) }
+
   suggest_for(manager, database.state(), database.members(), id, staying)
+}
+
+spec fn is_fair_offer(offer: Sheet, db: State, id: Text) -> Bool {
+  saved = db.cities.row(id) else return false
+  expected = db.expected_in(saved)
+
+  has_nobody_off_tour = every person: Text {
+    if db.cast.row(person) != true { plan.times_listed(offer.suggested, person) == 0 }
+  }
+
+  has_a_bed_for_each_who_asked = every person: Text {
+    plan.times_listed(offer.suggested, person)
+      == Int(expected.get(person) is some(:sharing | :private_room))
+  }
+
+  // The only sharer who is left alone is the one whose turn it is.
+  goes_by_turns = every person: Text {
+    suggestion.is_alone(offer.suggested, person)
+      == (expected.get(person) == :private_room
+        or luck.pick(db, id, choice.sharers(expected)) == person)
+  }
+
+  identical(offer.choices, saved.choices)
+    and plan.is_good(offer.suggested, offer.choices)
+    and has_nobody_off_tour
+    and has_a_bed_for_each_who_asked
+    and goes_by_turns
+}
+
+spec fn is_fair_suggestion(
+  entries: [Entry],
+  db: State,
+  accounts: Members,
+  id: Text,
+  staying: [Text],
+) -> Bool {
+  saved = db.cities.row(id) else return false
+
+  has_a_bed_for_each_who_stays = every person: Text {
+    plan.times_listed(entries, person)
+      == Int(staying.has(person) and db.may_have_bed(accounts, saved, person))
+  }
+
+  // No sharer is left alone while another who is staying has had fewer turns.
+  goes_by_turns = every lucky in staying {
+    every other in staying {
+      if suggestion.is_alone(entries, lucky)
+          and saved.choices.get(lucky) != :private_room
+          and db.may_have_bed(accounts, saved, other)
+          and saved.choices.get(other) != :private_room {
+        luck.turns_elsewhere(db, id, lucky) <= luck.turns_elsewhere(db, id, other)
+      }
+    }
+  }
+
+  plan.is_good(entries, saved.choices) and has_a_bed_for_each_who_stays and goes_by_turns
 }
 
 fn sheet_for(manager: Staff, db: State, accounts: Members, id: Text) -> Sheet {
   claim succeeds == (db.cities.row(id)?.stage == :locked)
-
-  // Nobody who is off tour is offered a room.
-  claim if succeeds {
-    every person: Text {
-      if db.cast.row(person) != true { plan.times_listed(result.suggested, person) == 0 }
-    }
-  }
-
-  // The offered rooms have one bed for each who is expected and asked for one, and can be saved.
-  claim if succeeds {
-    db.cities.row(id) is some(saved)
-      and identical(result.choices, saved.choices)
-      and plan.is_good(result.suggested, result.choices)
-      and every person: Text {
-        plan.times_listed(result.suggested, person)
-          == Int(db.expected_in(saved).get(person) is some(:sharing | :private_room))
-      }
-  }
-
-  // The only sharer who is left alone is the one whose turn it is.
-  claim if succeeds and db.cities.row(id) is some(saved) {
-    every person: Text {
-      suggestion.is_alone(result.suggested, person)
-        == (db.expected_in(saved).get(person) == :private_room
-          or luck.pick(db, id, choice.sharers(db.expected_in(saved))) == person)
-    }
-  }
+  claim if succeeds { is_fair_offer(result, db, id) }
 
   city = access.city_to_room(db, id)
   guests = db.possible_guests(accounts, city)
@@ -97,26 +138,7 @@ fn suggest_for(
   staying: [Text],
 ) -> List<Entry> {
   claim succeeds == (db.cities.row(id)?.stage == :locked)
-  claim if succeeds and db.cities.row(id) is some(saved) {
-    plan.is_good(result, saved.choices) and every person: Text {
-      plan.times_listed(result, person)
-        == Int(staying.has(person) and db.may_have_bed(accounts, saved, person))
-    }
-  }
-
-  // No sharer is left alone while another who is staying has had fewer turns.
-  claim if succeeds and db.cities.row(id) is some(saved) {
-    every lucky in staying {
-      every other in staying {
-        if suggestion.is_alone(result, lucky)
-            and saved.choices.get(lucky) != :private_room
-            and db.may_have_bed(accounts, saved, other)
-            and saved.choices.get(other) != :private_room {
-          luck.turns_elsewhere(db, id, lucky) <= luck.turns_elsewhere(db, id, other)
-        }
-      }
-    }
-  }
+  claim if succeeds { is_fair_suggestion(result, db, accounts, id, staying) }
 
   city = access.city_to_room(db, id)
   guests = db.possible_guests(accounts, city).filter(person => staying.has(person))
