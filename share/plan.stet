@@ -1,6 +1,6 @@
 // Turns a manager's rooming list into rooms that can be billed, or says what's wrong with it.
 import ./choice { Choices }
-import ./rooms { Guests, Room, RoomNumber }
+import ./rooms { Guest, Room, RoomNumber }
 
 // A room as a manager is filling it in, so it may be empty or too full.
 pub data Entry { number: RoomNumber = "", people: List<Text> = [] }
@@ -8,7 +8,7 @@ pub data Entry { number: RoomNumber = "", people: List<Text> = [] }
 pub type Problem = crowded | wants_privacy(id: Text) | placed_twice(id: Text) | same_number(Text)
 
 pub fn entries_of(list: [Room]) -> List<Entry> {
-  list.map(room => Entry { number: room.number, people: room.guests.ids() })
+  list.map(room => Entry { number: room.number, people: room.ids() })
 }
 
 // Empty rooms are left out, since nobody pays for them.
@@ -59,7 +59,7 @@ pub fn to_rooms(entries: [Entry], choices: Choices) -> List<Room> fails Problem 
 
     number = RoomNumber.of(entry.number.trim()) else panic("trimming doesn't lengthen it")
     if number != "" and list.any(room => room.number == number) { fail Problem.same_number(number) }
-    list.push(Room { number, guests: guests_of(entry.people, choices) })
+    list.push(room_of(number, entry.people, choices))
   }
 
   list
@@ -96,36 +96,27 @@ pub spec fn are_rooms_of(list: [Room], entries: [Entry], choices: Choices) -> Bo
   used = entries.filter(entry => entry.people.size > 0)
   list.size == used.size and every at, room in list {
     room.number == used[at].number.trim()
-      and room.guests.ids() == used[at].people
-      and every id in used[at].people {
-        (room.guests is :private_room(_)) == (choices.get(id) == :private_room)
-      }
+      and room.ids() == used[at].people
+      and every id in used[at].people { room.is_private == (choices.get(id) == :private_room) }
   }
 }
 
 // What kind of room it is comes from people's own choices, and never from the manager.
-pub fn guests_of(people: [Text], choices: Choices) -> Guests fails Problem {
-  claim succeeds
-    == (people.size == 1
-      or (people.size == 2 and every id in people { choices.get(id) != :private_room }))
+pub fn room_of(number: RoomNumber, people: [Text], choices: Choices) -> Room fails Problem {
+  claim succeeds == fits(people, choices)
   claim if succeeds { result.ids() == people and honors(result, choices) }
 
-  match people {
-    [only] => if wants_privacy(only, choices) { :private_room(only) } else { :odd_bed(only) }
-    [first, second] => {
-      if wants_privacy(first, choices) { fail Problem.wants_privacy(first) }
-      if wants_privacy(second, choices) { fail Problem.wants_privacy(second) }
-      :pair(first, second)
-    }
-    else => fail Problem.crowded
-  }
+  if people.size > 2 { fail Problem.crowded }
+  private = people.first_where(id => wants_privacy(id, choices))
+  if private is some(id) and people.size > 1 { fail Problem.wants_privacy(id) }
+  Room { number, is_private: private is not none, guests: people.map(id => Guest { id }) }
 }
 
 fn wants_privacy(id: Str, choices: Choices) -> Bool { choices.get(id) == :private_room }
 
 // Whether these guests are charged for privacy just if they asked for it.
-pub fn honors(guests: Guests, choices: Choices) -> Bool {
-  guests.ids().all(id => (choices.get(id) == :private_room) == (guests is :private_room(_)))
+pub fn honors(room: Room, choices: Choices) -> Bool {
+  room.guests.all(guest => (choices.get(guest.id) == :private_room) == room.is_private)
 }
 
 pub fn Problem.explain(self, names: Map<Text, Text>) -> Text {

@@ -1,5 +1,6 @@
 // The claims say what a good list is. These cases, worked out by hand, check that they say it
 // right.
+import ./rooms { private, shared }
 
 fn entry(number: RoomNumber, people: [Str]) -> Entry {
   Entry { number, people: people.map(id => Text(id)) }
@@ -17,11 +18,7 @@ fn sample_choices() -> Choices {
 test "rooms keep their order and their people, and are read back for another edit" {
   entries = [entry(" 7 ", ["ed"]), entry("7", []), entry("", ["cy", "ann"]), entry(" ", ["di"])]
   list = to_rooms(entries, sample_choices())
-  expect list == [
-    Room { number: "7", guests: :odd_bed("ed") },
-    Room { number: "", guests: :pair("cy", "ann") },
-    Room { number: "", guests: :private_room("di") },
-  ]
+  expect list == [shared(["ed"], number: "7"), shared(["cy", "ann"]), private("di")]
   expect to_rooms(entries_of(list), sample_choices()) == list
 }
 

@@ -1,32 +1,50 @@
 // Who sleeps where. People go by their account's id.
+import bytes
 import ./counting
 
 pub type RoomNumber = Text where it.char_count() <= 12, "Keep a room's number to 12 characters."
 
-// There's no way to write an empty room, or one with three people in it.
-pub type Guests =
-  | private_room(Text)  // They asked for privacy.
-  | pair(Text, Text)
-  | odd_bed(Text)  // They offered to share, and have the room to themselves.
+pub data Guest { id: Text }
 
-// `number` is the one on the hotel's door, and is blank until that's known.
-pub data Room { number: RoomNumber, guests: Guests }
+// `number` is the one on the hotel's door, and is blank until that's known. A room is private if
+// its guest asked for privacy. There's no way to write an empty room, or a private one for two.
+pub data Room { number: RoomNumber, is_private: Bool, guests: List<Guest> }
+  where @guests.size == 1 or (@guests.size > 1 and not @is_private)
 
-pub table Guests.ids(self) -> List<Text> {
-  :private_room(id) or :odd_bed(id) => [id]
-  :pair(first, second)              => [first, second]
+pub Room is bytes.Bytes<bytes.InStore> {
+  version = 2
+
+  fn upgrade(take old: RoomV1) -> Room {
+    guests: List<Guest> = match old.guests {
+      :private_room(id) | :odd_bed(id) => [Guest { id }]
+      :pair(first, second) => [Guest { id: first }, Guest { id: second }]
+    }
+
+    Room { number: old.number, is_private: old.guests is :private_room(_), guests }
+  }
+}
+
+// A room as it was saved before there were part stays.
+data RoomV1 { number: RoomNumber, guests: Guests }
+pub RoomV1 is bytes.Bytes<bytes.InStore>
+type Guests = private_room(Text) | pair(Text, Text) | odd_bed(Text)
+
+pub fn Room.ids(self) -> List<Text> { @guests.map(guest => copy guest.id) }
+
+pub fn Room.bed(self) -> Bed {
+  if @is_private { :private_room } else if @guests.size == 1 { :odd_bed } else { :shared }
 }
 
 pub fn everyone(list: [Room]) -> List<Text> {
   claim every person: Text { result.count(it => it == person) == beds_of(list, person) }
   claim result.size >= list.size
 
-  list.flat_map(room => room.guests.ids())
+  list.flat_map(room => room.ids())
 }
 
 // How many beds the person has in these rooms. Only claims use it.
 pub spec fn beds_of(list: [Room], person: Text) -> Int {
-  list.sum(room => room.guests.ids().count(it => it == person))
+  list.sum(room => room.ids().count(it => it == person))
 }
 
 // A Set can't hold more guests than this, and it's few enough that a night's sums can't overflow.
@@ -43,24 +61,15 @@ pub fn has_nobody_twice(list: [Room]) -> Bool {
 
 // An odd bed is only lucky if some sharers are paired. Otherwise its guest pays for the whole room.
 pub fn is_lucky(list: [Room], id: Str) -> Bool {
-  list.any(room => room.guests is :odd_bed(guest) and guest == id)
-    and list.any(room => room.guests is :pair(_, _))
+  list.any(room => room.bed() == :odd_bed and room.guests[0].id == id)
+    and list.any(room => room.bed() == :shared)
 }
 
 pub type Bed = private_room | shared | odd_bed
 
 // How many beds of this kind the person has in these rooms. Only claims use it.
 pub spec fn bed_count(list: [Room], person: Text, bed: Bed) -> Int {
-  list.sum(room => match room.guests {
-    :private_room(id) => one_if(bed == :private_room and id == person)
-    :pair(first, second) =>
-      one_if(bed == :shared and first == person) + one_if(bed == :shared and second == person)
-    :odd_bed(id) => one_if(bed == :odd_bed and id == person)
-  })
-}
-
-spec fn one_if(is_true: Bool) -> Int {
-  if is_true { 1 } else { 0 }
+  list.sum(room => if room.bed() == bed { room.ids().count(it => it == person) } else { 0 })
 }
 
 pub data Sleepers { private: List<Text> = [], paired: List<Text> = [], alone: List<Text> = [] }
@@ -71,13 +80,10 @@ pub fn sleepers(list: [Room]) -> Sleepers {
 
   var found = Sleepers {}
   for room in list {
-    match room.guests {
-      :private_room(id) => found.private.push(id)
-      :pair(first, second) => {
-        found.paired.push(first)
-        found.paired.push(second)
-      }
-      :odd_bed(id) => found.alone.push(id)
+    match room.bed() {
+      :private_room => found.private.append(room.ids())
+      :shared => found.paired.append(room.ids())
+      :odd_bed => found.alone.append(room.ids())
     }
   }
 

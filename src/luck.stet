@@ -58,8 +58,8 @@ pub fn suggest(db: State, sharers: [Text], cities: [City]) -> Text? {
 
 // They had an odd bed there while other sharers were paired.
 spec fn had_it(id: Text, city: City) -> Bool {
-  (any room in city.rooms { room.guests == :odd_bed(id) })
-    and (any room in city.rooms { room.guests is :pair(_, _) })
+  (any room in city.rooms { room.bed() == :odd_bed and room.ids() == [id] })
+    and (any room in city.rooms { room.bed() == :shared })
 }
 
 pub spec fn turns_of(id: Text, cities: [City]) -> Int { cities.count(city => had_it(id, city)) }

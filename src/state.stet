@@ -39,7 +39,8 @@ pub data City {
 
 // Nobody is charged twice, and people pay for privacy just if they asked for it.
 fn are_billable(list: [Room], choices: Choices) -> Bool {
-  rooms.has_nobody_twice(list) and list.all(room => plan.honors(room.guests, choices))
+  rooms.has_nobody_twice(list)
+    and list.all(room => room.guests.size <= 2 and plan.honors(room, choices))
 }
 
 // The locked choices of those who were on tour at the lock.

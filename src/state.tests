@@ -1,6 +1,7 @@
 // These tests break each rule in `State.rules` on purpose. The mutations never do, so nothing else
 // would notice if a rule were weakened or removed.
 import ../share/money { Amount }
+import ../share/rooms { private, shared }
 import ./company { day, stay_in }
 
 // Ann usually pays for privacy, and Bo hasn't said.
@@ -27,7 +28,7 @@ fn paid(amount: Amount, voided_by: Text? = none, payer: Str = "ann") -> Private<
 }
 
 fn billed_city() -> City {
-  City { ..locked_with(:private_room), stage: :billed, rooms: rooms_of([:private_room("ann")]) }
+  City { ..locked_with(:private_room), stage: :billed, rooms: [private("ann")] }
 }
 
 fn locked_with(anns_choice: Choice) -> City {
@@ -79,10 +80,7 @@ test "nobody takes a name that someone else has in the books" {
   match each("on tour", "a payment", "a bed") {
     "on tour" => before.cast.put("cy", true)
     "a payment" => before.payments.put(("cy", 0), paid(5.00, voided_by: "max", payer: "cy"))
-    else => before.cities.put("locked", City {
-      ..locked_with(:sharing),
-      rooms: rooms_of([:odd_bed("cy")]),
-    })
+    else => before.cities.put("locked", City { ..locked_with(:sharing), rooms: [shared(["cy"])] })
   }
 
   expect broken_from(before, "bo", :admin, db => db.names.put("bo", " aDMIN ")) == rule
@@ -160,7 +158,7 @@ test "a lock keeps the choice of someone who is off tour, and doesn't count them
 
 test "rooms are only saved in a city that's already locked" {
   rule = "rooms are only saved in a city that's already locked"
-  list = rooms_of([:private_room("ann")])
+  list: List<Room> = [private("ann")]
   with_rooms = City { ..locked_with(:private_room), rooms: list }
   expect is_allowed("max", :admin, db => db.cities.put("locked", noted(with_rooms)))
 
@@ -188,7 +186,7 @@ test "a billed city keeps its price, nights and rooms" {
 
   changed = each(
     City { ..billed, stage: :locked, rooms: [] },
-    City { ..billed, rooms: rooms_of([:odd_bed("bo")]) },
+    City { ..billed, rooms: [shared(["bo"])] },
     City { ..billed, stay: stay_in("Omaha", price: 1.00) },
     City { ..billed, stay: stay_in("Omaha", nights: 1) },
   )
@@ -251,7 +249,7 @@ test "nobody's bill can drop out of the books for want of a name" {
   expect broken("max", :admin, db => db.payments.put(("cy", 0), paid(5.00, payer: "cy")))
     == "everyone who has a payment has a name"
 
-  with_stranger = noted(City { ..locked_with(:private_room), rooms: rooms_of([:pair("bo", "cy")]) })
+  with_stranger = noted(City { ..locked_with(:private_room), rooms: [shared(["bo", "cy"])] })
   expect broken("max", :admin, db => db.cities.put("locked", with_stranger))
     == "everyone who has a bed has a name"
   expect is_allowed("max", :admin, db => {
@@ -262,13 +260,9 @@ test "nobody's bill can drop out of the books for want of a name" {
 
 test "a city can't hold rooms that charge someone twice, or against their choice" {
   choices = locked_with(:private_room).choices
-  expect are_billable(rooms_of([:private_room("ann"), :odd_bed("bo")]), choices)
-  expect not are_billable(rooms_of([:private_room("bo")]), choices)
-  expect not are_billable(rooms_of([:odd_bed("ann")]), choices)
-  expect not are_billable(rooms_of([:pair("bo", "ann")]), choices)
-  expect not are_billable(rooms_of([:pair("bo", "cy"), :odd_bed("bo")]), choices)
-}
-
-fn rooms_of(guests: [rooms.Guests]) -> List<Room> {
-  guests.map(it => Room { number: "", guests: it })
+  expect are_billable([private("ann"), shared(["bo"])], choices)
+  expect not are_billable([private("bo")], choices)
+  expect not are_billable([shared(["ann"])], choices)
+  expect not are_billable([shared(["bo", "ann"])], choices)
+  expect not are_billable([shared(["bo", "cy"]), shared(["bo"])], choices)
 }

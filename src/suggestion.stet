@@ -115,8 +115,8 @@ fn previous_pairs(others: [City], city: City) -> List<(Text, Text)> {
   previous = others.last_where(
     it => it.stay.check_in <= city.stay.check_in and not it.rooms.is_empty()
   ) else return []
-  previous.rooms.filter_map(room => if room.guests is :pair(a, b) {
-    some((copy a, copy b))
+  previous.rooms.filter_map(room => if room.guests is [a, b] {
+    some((copy a.id, copy b.id))
   } else {
     none
   })

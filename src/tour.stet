@@ -128,8 +128,7 @@ fn bed_of(db: State, city: City, id: Str) -> MyBed? {
   claim (result?.nightly.units else 0) == city.nightly_cents(id)
 
   charge = try city.charge_to(id)
-  room = city.rooms.first_where(it => it.guests.ids().has(id)) else panic("only guests are charged")
-  roommate =
-    room.guests.ids().first_where(other => other != id).map(other => account.name_of(db, other))
+  room = city.rooms.first_where(it => it.ids().has(id)) else panic("only guests are charged")
+  roommate = room.ids().first_where(other => other != id).map(other => account.name_of(db, other))
   MyBed { room_number: room.number, roommate, kind: charge.bed, nightly: charge.nightly }
 }

@@ -75,7 +75,7 @@ fn download_rooming_list(page: CityPage) {
   stay = page.city.stay
   var sheet: List<List<Text>> = [["Room", "Check-in", "Check-out", "Guest", "Second guest"]]
   for room in page.rooms {
-    guests = room.guests.ids().map(id => words.name(page.names, id))
+    guests = room.ids().map(id => words.name(page.names, id))
     sheet.push([
       room.number,
       "{stay.check_in}",

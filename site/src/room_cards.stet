@@ -10,23 +10,23 @@ pub view RoomCards(price: Price, list: List<Room>, names: Map<Text, Text>) {
   live charges = split.charges(price, list)
 
   <ul class="rooms">
-    for room in list key room.guests.ids()[0] {
-      is_lucky = room.guests is :odd_bed(id) and rooms.is_lucky(list, id)
+    for room in list key room.ids()[0] {
+      is_lucky = rooms.is_lucky(list, room.guests[0].id)
       <li class="room" class.lucky={is_lucky}>
         <div class="door">
           <b>{words.room_name(room.number)}</b>
           if is_lucky { <LuckyBadge/> }
-          if room.guests is :private_room(_) {
+          if room.is_private {
             <span class="badge"><Icon name={icons.key_round}/>"Private"</span>
           }
         </div>
-        for charge in @charges.filter(it => room.guests.ids().has(it.id)) {
+        for charge in @charges.filter(it => room.ids().has(it.id)) {
           <Guest charge={charge} name={words.name(names, charge.id)}/>
         }
-        match room.guests {
-          :pair(_, _) => {}
-          :private_room(_) => <EmptyBed note="Paid for by its guest"/>
-          :odd_bed(_) => <EmptyBed note="Split among the sharers"/>
+        match room.bed() {
+          :shared => {}
+          :private_room => <EmptyBed note="Paid for by its guest"/>
+          :odd_bed => <EmptyBed note="Split among the sharers"/>
         }
       </li>
     }

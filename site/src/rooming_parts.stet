@@ -2,7 +2,7 @@
 import icons { Icon }
 import locale
 import ../../share/plan { Entry, Problem }
-import ../../share/rooms { Guests, Room }
+import ../../share/rooms { Bed, Room }
 import ../../src/rooming { Sheet }
 import ./rooming_draft
 import ./split_summary { SplitSummary }
@@ -10,8 +10,8 @@ import ./words
 
 type Checked<T> = fine(T) | wrong(Problem)
 
-fn check_room(people: [Text], sheet: Sheet) -> Checked<Guests> {
-  :fine(plan.guests_of(people, sheet.choices) catch problem { return :wrong(problem) })
+fn check_room(people: [Text], sheet: Sheet) -> Checked<Bed> {
+  :fine(plan.room_of("", people, sheet.choices).bed() catch problem { return :wrong(problem) })
 }
 
 fn check_list(entries: [Entry], sheet: Sheet) -> Checked<List<Room>> {
@@ -54,9 +54,9 @@ pub view RoomLabel(people: List<Text>, sheet: Sheet) {
   }
 
   match check_room(people, sheet) {
-    :fine(:private_room(_)) => <span class="badge">"Private"</span>
-    :fine(:odd_bed(_)) => <span class="badge gold">"Odd bed"</span>
-    :fine(:pair(_, _)) => {}
+    :fine(:private_room) => <span class="badge">"Private"</span>
+    :fine(:odd_bed) => <span class="badge gold">"Odd bed"</span>
+    :fine(:shared) => {}
     :wrong(:crowded) => <span class="badge danger">"Too many"</span>
     :wrong(_) => <span class="badge danger">"Must be alone"</span>
   }
@@ -87,7 +87,7 @@ pub view Warnings(entries: List<Entry>, unplaced: List<Text>, sheet: Sheet) {
       if rooming_draft.passed_over(list, sheet.line) is some(next) {
         <p class="alert warning">"{next.name} has had the lucky room less often."</p>
       }
-      if list.count(room => room.guests is :odd_bed(_)) > 1 {
+      if list.count(room => room.bed() == :odd_bed) > 1 {
         <p class="alert warning">"More than one sharer is alone, so every sharer pays more."</p>
       }
     }

@@ -6,8 +6,8 @@ import ./words
 
 pub view SplitSummary(price: Price, nights: Int, list: List<Room>) {
   live shares = split.charges(price, list).filter(it => it.is_sharer()).map(it => it.nightly)
-  live private_count = list.count(room => room.guests is :private_room(_))
-  live empty_beds = list.count(room => room.guests is :odd_bed(_))
+  live private_count = list.count(room => room.is_private)
+  live empty_beds = list.count(room => room.bed() == :odd_bed)
   live shared_count = list.size - @private_count
 
   <dl class="stats split-summary">

@@ -74,11 +74,10 @@ proof fn is_charged_by_choice(city: City, id: Text) {
     }
 
     prove any room in city.rooms {
-      room.guests.ids().has(id)
-        and (room.guests is :private_room(_)) == (charge.bed == :private_room)
+      room.ids().has(id) and room.is_private == (charge.bed == :private_room)
     }
 
-    prove every room in city.rooms { plan.honors(room.guests, city.choices) }
+    prove every room in city.rooms { plan.honors(room, city.choices) }
     prove (charge.bed == :private_room) == (city.choices.get(id) == :private_room)
   }
 }
