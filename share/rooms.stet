@@ -1,10 +1,12 @@
 // Who sleeps where. People go by their account's id.
 import bytes
 import ./counting
+import ./dates { Dates }
+import ./stay { Stay }
 
 pub type RoomNumber = Text where it.char_count() <= 12, "Keep a room's number to 12 characters."
 
-pub data Guest { id: Text }
+pub data Guest { id: Text, dates: Dates = Dates {} }
 
 // `number` is the one on the hotel's door, and is blank until that's known. A room is private if
 // its guest asked for privacy. There's no way to write an empty room, or a private one for two.
@@ -33,6 +35,19 @@ pub fn Room.ids(self) -> List<Text> { @guests.map(guest => copy guest.id) }
 
 pub fn Room.bed(self) -> Bed {
   if @is_private { :private_room } else if @guests.size == 1 { :odd_bed } else { :shared }
+}
+
+pub fn Room.headcount(self, stay: Stay, night: Int) -> Int {
+  @guests.count(guest => guest.dates.has_night(stay, night))
+}
+
+// The nights that the hotel charges for.
+pub fn Room.nights_occupied(self, stay: Stay) -> Int {
+  stay.count_nights(night => @headcount(stay, night) > 0)
+}
+
+pub fn Room.nights_alone(self, stay: Stay, guest: Guest) -> Int {
+  stay.count_nights(night => guest.dates.has_night(stay, night) and @headcount(stay, night) == 1)
 }
 
 pub fn everyone(list: [Room]) -> List<Text> {

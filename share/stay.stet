@@ -21,3 +21,15 @@ pub fn Stay.nights_shared_with(self, other: Stay) -> Int {
   (ours, theirs) = (Int(@check_in.day_number()), Int(other.check_in.day_number()))
   max(0, min(ours + @nights, theirs + other.nights) - max(ours, theirs))
 }
+
+// How many of its nights pass the test, which is given each one's number from 0.
+pub fn Stay.count_nights(self, counts: fn(Int) -> Bool) -> Int {
+  claim result == range_list(0, @nights).count(counts) and 0 <= result <= @nights
+
+  var count = 0
+  for night in 0..@nights {
+    if counts(night) { count += 1 }
+  }
+
+  count
+}

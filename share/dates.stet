@@ -1,0 +1,26 @@
+// A guest's own check-in and check-out. A city's nights are numbered from 0.
+import time
+import ./stay { Stay }
+
+// A date that's none is the city's, and moves with it. So by default a guest stays throughout.
+pub data Dates { check_in: time.Date? = none, check_out: time.Date? = none }
+
+pub fn Dates.is_part_stay(self) -> Bool { self != Dates {} }
+
+pub fn Dates.arrival(self, stay: Stay) -> time.Date { @check_in else stay.check_in }
+pub fn Dates.departure(self, stay: Stay) -> time.Date { @check_out else stay.check_out() }
+
+// The number of their first night.
+pub fn Dates.start(self, stay: Stay) -> Int {
+  if @check_in is some(day) { time.days_between(stay.check_in, day) } else { 0 }
+}
+
+// The number of the night after their last.
+pub fn Dates.end(self, stay: Stay) -> Int {
+  if @check_out is some(day) { time.days_between(stay.check_in, day) } else { stay.nights }
+}
+
+pub fn Dates.has_night(self, stay: Stay, night: Int) -> Bool { @start(stay) <= night < @end(stay) }
+
+// Whether they're within the city's, and at least a night apart.
+pub fn Dates.fit(self, stay: Stay) -> Bool { 0 <= @start(stay) < @end(stay) <= stay.nights }
