@@ -50,6 +50,10 @@ pub fn Room.nights_alone(self, stay: Stay, guest: Guest) -> Int {
   stay.count_nights(night => guest.dates.has_night(stay, night) and @headcount(stay, night) == 1)
 }
 
+fn Room.is_ever_shared(self, stay: Stay) -> Bool {
+  stay.count_nights(night => @headcount(stay, night) > 1) > 0
+}
+
 pub fn everyone(list: [Room]) -> List<Text> {
   claim every person: Text { result.count(it => it == person) == beds_of(list, person) }
   claim result.size >= list.size
@@ -74,10 +78,18 @@ pub fn has_nobody_twice(list: [Room]) -> Bool {
   Set.of(ids).size == ids.size
 }
 
-// An odd bed is only lucky if some sharers are paired. Otherwise its guest pays for the whole room.
-pub fn is_lucky(list: [Room], id: Str) -> Bool {
-  list.any(room => room.bed() == :odd_bed and room.guests[0].id == id)
-    and list.any(room => room.bed() == :shared)
+// Nights alone are only lucky if some two people share a room. Otherwise each pays for a whole one.
+pub fn lucky_nights(list: [Room], stay: Stay, id: Str) -> Int {
+  alone = list.sum(room => room.guests.sum(guest => {
+    if guest.id == id and not room.is_private { room.nights_alone(stay, guest) } else { 0 }
+  }))
+
+  if alone > 0 and list.any(room => room.is_ever_shared(stay)) { alone } else { 0 }
+}
+
+// Whether this city counts as their turn in the lucky room.
+pub fn is_lucky(list: [Room], stay: Stay, id: Str) -> Bool {
+  2 * lucky_nights(list, stay, id) > stay.nights
 }
 
 pub type Bed = private_room | shared | odd_bed

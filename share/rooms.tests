@@ -48,3 +48,19 @@ test "a room's nights are counted by who is in it" {
   expect counts(["ann:-2", "bo:4-"]) == (2, [1, 1])
   expect counts(["ann:-3", "bo:2-4"]) == (3, [1, 1])
 }
+
+fn luck_of_ann(list: [Room], nights: Nights = 4) -> (Int, Bool) {
+  (lucky_nights(list, tulsa(nights: nights), "ann"), is_lucky(list, tulsa(nights: nights), "ann"))
+}
+
+test "lucky nights make a turn only when they're more than half of the city's" {
+  expect luck_of_ann([shared(["ann", "bo:-2"])]) == (3, true)
+  expect luck_of_ann([shared(["ann", "bo:-3"])]) == (2, false)
+  expect luck_of_ann([shared(["ann", "bo:-3"])], nights: 5) == (3, true)
+  expect luck_of_ann([shared(["ann:-2", "bo:4-"]), shared(["cy", "di"])]) == (1, false)
+}
+
+test "no night is lucky in a private room, or where no two people ever share" {
+  expect luck_of_ann([private("ann"), shared(["cy", "di"])]) == (0, false)
+  expect luck_of_ann([shared(["ann:-4", "bo:4-"]), shared(["cy"])]) == (0, false)
+}

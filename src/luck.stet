@@ -11,7 +11,7 @@ pub data Standing {
   key id: Text,
   name: Text,
   turns: Int,
-  nights: Int,
+  nights: Int,  // All their lucky nights, including those that made no turn.
   last_turn: time.Date?,
   cities: List<Text>,  // Where they had it.
 }
@@ -56,10 +56,15 @@ pub fn suggest(db: State, sharers: [Text], cities: [City]) -> Text? {
   line_up(db, sharers, cities)[0].id
 }
 
-// They had an odd bed there while other sharers were paired.
+// They were a sharer who was alone for over half of its nights, and some two people shared a room.
 spec fn had_it(id: Text, city: City) -> Bool {
-  (any room in city.rooms { room.bed() == :odd_bed and room.ids() == [id] })
-    and (any room in city.rooms { room.bed() == :shared })
+  alone = city.rooms.sum(room => room.guests.sum(guest => {
+    if guest.id == id and not room.is_private { room.nights_alone(city.stay, guest) } else { 0 }
+  }))
+
+  2 * alone > city.stay.nights and any room in city.rooms {
+    range_list(0, city.stay.nights).count(night => room.headcount(city.stay, night) > 1) > 0
+  }
 }
 
 pub spec fn turns_of(id: Text, cities: [City]) -> Int { cities.count(city => had_it(id, city)) }
@@ -107,12 +112,13 @@ pub fn line_up(db: State, ids: [Text], cities: [City]) -> List<Standing> {
 fn standing(id: Text, name: Text, cities: [City]) -> Standing {
   claim result.id == id and result.turns == turns_of(id, cities)
 
-  lucky_in = cities.filter(city => rooms.is_lucky(city.rooms, id))
+  alone_in = cities.filter(city => rooms.lucky_nights(city.rooms, city.stay, id) > 0)
+  lucky_in = alone_in.filter(city => rooms.is_lucky(city.rooms, city.stay, id))
   Standing {
     id,
     name,
     turns: lucky_in.size,
-    nights: lucky_in.sum(city => Int(city.stay.nights)),
+    nights: alone_in.sum(city => rooms.lucky_nights(city.rooms, city.stay, id)),
     last_turn: lucky_in.map(city => city.stay.check_in).max(),
     cities: lucky_in.map(city => Text(city.stay.city)),
   }

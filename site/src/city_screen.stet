@@ -56,7 +56,7 @@ view CityScreen(id: Text) at "/cities/{id}" in Shell {
           </button>
         }
       </header>
-      <RoomCards price={@stay.price} list={@page.rooms} names={@page.names}/>
+      <RoomCards stay={@stay} list={@page.rooms} names={@page.names}/>
     </section>
   } else {
     <section>

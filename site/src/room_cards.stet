@@ -1,17 +1,17 @@
 // A city's rooming list. Each card has a room's two beds, and what each guest pays for a night.
 import icons { Icon }
-import ../../share/money { Price }
 import ../../share/rooms { Room }
 import ../../share/split { Charge }
+import ../../share/stay { Stay }
 import ./layout { PersonName }
 import ./words
 
-pub view RoomCards(price: Price, list: List<Room>, names: Map<Text, Text>) {
-  live charges = split.charges(price, list)
+pub view RoomCards(stay: Stay, list: List<Room>, names: Map<Text, Text>) {
+  live charges = split.charges(stay.price, list)
 
   <ul class="rooms">
     for room in list key room.ids()[0] {
-      is_lucky = rooms.is_lucky(list, room.guests[0].id)
+      is_lucky = rooms.is_lucky(list, stay, room.guests[0].id)
       <li class="room" class.lucky={is_lucky}>
         <div class="door">
           <b>{words.room_name(room.number)}</b>
