@@ -24,3 +24,9 @@ pub fn Dates.has_night(self, stay: Stay, night: Int) -> Bool { @start(stay) <= n
 
 // Whether they're within the city's, and at least a night apart.
 pub fn Dates.fit(self, stay: Stay) -> Bool { 0 <= @start(stay) < @end(stay) <= stay.nights }
+
+pub fn Dates.nights(self, stay: Stay) -> Int {
+  claim if @fit(stay) { result == @end(stay) - @start(stay) }
+
+  stay.count_nights(night => @has_night(stay, night))
+}

@@ -33,10 +33,6 @@ type Guests = private_room(Text) | pair(Text, Text) | odd_bed(Text)
 
 pub fn Room.ids(self) -> List<Text> { @guests.map(guest => copy guest.id) }
 
-pub fn Room.bed(self) -> Bed {
-  if @is_private { :private_room } else if @guests.size == 1 { :odd_bed } else { :shared }
-}
-
 pub fn Room.headcount(self, stay: Stay, night: Int) -> Int {
   @guests.count(guest => guest.dates.has_night(stay, night))
 }
@@ -66,24 +62,24 @@ pub spec fn beds_of(list: [Room], person: Text) -> Int {
   list.sum(room => room.ids().count(it => it == person))
 }
 
-// A Set can't hold more guests than this, and it's few enough that a night's sums can't overflow.
-pub const max_rooms = 1 << 32
-
 pub fn has_nobody_twice(list: [Room]) -> Bool {
   claim result == every person: Text { beds_of(list, person) <= 1 }
-  claim if result { list.size <= max_rooms }
 
   ids = everyone(list)
   proof counting.distinct_is_at_most_once(ids)
   Set.of(ids).size == ids.size
 }
 
-// Nights alone are only lucky if some two people share a room. Otherwise each pays for a whole one.
-pub fn lucky_nights(list: [Room], stay: Stay, id: Str) -> Int {
-  alone = list.sum(room => room.guests.sum(guest => {
+// The nights that someone spends alone as a sharer.
+pub fn nights_alone(list: [Room], stay: Stay, id: Str) -> Int {
+  list.sum(room => room.guests.sum(guest => {
     if guest.id == id and not room.is_private { room.nights_alone(stay, guest) } else { 0 }
   }))
+}
 
+// Nights alone are only lucky if some two people share a room. Otherwise each pays for a whole one.
+pub fn lucky_nights(list: [Room], stay: Stay, id: Str) -> Int {
+  alone = nights_alone(list, stay, id)
   if alone > 0 and list.any(room => room.is_ever_shared(stay)) { alone } else { 0 }
 }
 
@@ -92,36 +88,44 @@ pub fn is_lucky(list: [Room], stay: Stay, id: Str) -> Bool {
   2 * lucky_nights(list, stay, id) > stay.nights
 }
 
-pub type Bed = private_room | shared | odd_bed
-
-// How many beds of this kind the person has in these rooms. Only claims use it.
-pub spec fn bed_count(list: [Room], person: Text, bed: Bed) -> Int {
-  list.sum(room => if room.bed() == bed { room.ids().count(it => it == person) } else { 0 })
+// The nights that the hotel charges for, over all these rooms.
+pub fn nights_occupied(list: [Room], stay: Stay) -> Int {
+  list.sum(room => room.nights_occupied(stay))
 }
 
-pub data Sleepers { private: List<Text> = [], paired: List<Text> = [], alone: List<Text> = [] }
+// A guest, with all that their charge depends on.
+pub data Sleeper { id: Text, dates: Dates, is_private: Bool, nights: Int, nights_alone: Int }
 
-// Groups people by their kind of bed, and keeps them in the order of their rooms.
-pub fn sleepers(list: [Room]) -> Sleepers {
-  claim are_sleepers_of(result, list)
-
-  var found = Sleepers {}
-  for room in list {
-    match room.bed() {
-      :private_room => found.private.append(room.ids())
-      :shared => found.paired.append(room.ids())
-      :odd_bed => found.alone.append(room.ids())
-    }
+pub fn Room.sleeper(self, stay: Stay, guest: Guest) -> Sleeper {
+  Sleeper {
+    id: guest.id,
+    dates: guest.dates,
+    is_private: @is_private,
+    nights: guest.dates.nights(stay),
+    nights_alone: @nights_alone(stay, guest),
   }
-
-  found
 }
 
-spec fn are_sleepers_of(found: Sleepers, list: [Room]) -> Bool {
-  2 * list.size == 2 * found.private.size + found.paired.size + 2 * found.alone.size
-    and every person: Text {
-      found.private.count(it => it == person) == bed_count(list, person, :private_room)
-        and found.paired.count(it => it == person) == bed_count(list, person, :shared)
-        and found.alone.count(it => it == person) == bed_count(list, person, :odd_bed)
-    }
+// Everyone in these rooms, down the rooming list.
+pub fn sleepers(list: [Room], stay: Stay) -> List<Sleeper> {
+  claim every person: Text { result.count(it => it.id == person) == beds_of(list, person) }
+  claim every sleeper in result { is_sleeper_in(sleeper, list, stay) }
+
+  list.flat_map(room => room.guests.map(guest => room.sleeper(stay, guest)))
+}
+
+pub spec fn is_sleeper_in(sleeper: Sleeper, list: [Room], stay: Stay) -> Bool {
+  any room in list {
+    any guest in room.guests { sleeper == room.sleeper(stay, guest) }
+  }
+}
+
+// `alone` is for a sharer who never had a roommate, but whose stay wasn't a lucky turn.
+pub type Bed = private_room | shared | alone | lucky_room
+
+pub fn Sleeper.bed(self, list: [Room], stay: Stay) -> Bed {
+  if @is_private { return :private_room }
+  if @nights_alone == 0 { return :shared }
+  if is_lucky(list, stay, @id) { return :lucky_room }
+  if @nights_alone == @nights { :alone } else { :shared }
 }

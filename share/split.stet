@@ -2,103 +2,105 @@
 part proofs/split
 
 import ./money { Price, Usd }
-import ./rooms { Bed, Room, Sleepers }
+import ./rooms { Room, Sleeper }
+import ./stay { Stay }
 
-// What one person pays for one night.
-pub data Charge { key id: Text, bed: Bed, nightly: Usd }
+// The prices of someone's cheapest and dearest nights.
+pub data Nightly { low: Usd, high: Usd }
 
-pub fn Charge.is_sharer(self) -> Bool { @bed != :private_room }
+// What one guest pays for their own nights.
+pub data Charge { sleeper: Sleeper, nightly: Nightly, amount: Usd }
 
-// Those in private rooms pay for their own. The sharers divide the cost of all the other rooms,
-// empty beds included.
-pub fn charges(price: Price, list: [Room]) -> List<Charge> {
-  require list.size <= rooms.max_rooms
+pub fn hotel_bill(stay: Stay, list: [Room]) -> Usd {
+  stay.price * rooms.nights_occupied(list, stay)
+}
 
-  // People are charged once for each bed that they have, as that kind of bed, and for nothing else.
+// Those in private rooms pay for their own. The sharers divide the cost of all the other rooms'
+// nights, empty beds included.
+pub fn charges(stay: Stay, list: [Room]) -> List<Charge> {
+  // People are charged once for each bed that they have, for their own nights, and for nothing
+  // else.
   claim every person: Text {
-    every bed: Bed {
-      result.count(it => it.id == person and it.bed == bed) == rooms.bed_count(list, person, bed)
-    }
+    result.count(it => it.sleeper.id == person) == rooms.beds_of(list, person)
   }
+
+  claim every charge in result { rooms.is_sleeper_in(charge.sleeper, list, stay) }
+  claim every charge in result { is_for_own_nights(charge, stay.price) }
 
   // The charges add up to what the hotel asks.
-  claim result.sum(it => it.nightly.units) == price.units * list.size
+  claim result.sum(it => it.amount.units) == stay.price.units * rooms.nights_occupied(list, stay)
 
-  // Everyone who offered to share pays the same, to within a cent.
   claim every a in result {
-    every b in result {
-      if a.bed != :private_room and b.bed != :private_room {
-        a.nightly.units - b.nightly.units <= 1
-      }
-    }
+    every b in result { is_fair_beside(a, b) }
   }
 
-  // Privacy costs the whole room. Nobody pays more than that, or is paid to stay.
-  claim every charge in result {
-    if charge.bed == :private_room { charge.nightly == price }
-  }
+  sleepers = rooms.sleepers(list, stay)
+  room_nights = list.sum(room => if room.is_private { 0 } else { room.nights_occupied(stay) })
+  (rate, left_over) = divide(stay.price, room_nights, sleepers.sum(nights_as_sharer))
 
-  claim every charge in result { 0 <= charge.nightly <= price }
-
-  // Being left without a roommate never costs extra, not even the odd cent.
-  claim every alone in result {
-    every paired in result {
-      if alone.bed == :odd_bed and paired.bed == :shared { alone.nightly <= paired.nightly }
-    }
-  }
-
-  Sleepers { private, paired, alone } = rooms.sleepers(list)
-  (each_pays, left_over) = divide(price, list.size - private.size, paired.size + alone.size)
-
-  // The cents that are left over go to those who have roommates first.
-  charge_each(private, :private_room, price.units)
-    + charge_each(paired, :shared, each_pays, odd_cents: min(left_over, paired.size))
-    + charge_each(alone, :odd_bed, each_pays, odd_cents: max(0, left_over - paired.size))
+  // The sort is stable, so a tie goes down the rooming list.
+  charge_each(sleepers.sorted_by(it => it.nights_alone), stay.price, rate, left_over)
 }
 
-// All that these charges ask of one person for a night, in cents. Only claims use it.
+// Privacy costs the whole room. No night costs more than that, and nobody is paid to stay.
+pub spec fn is_for_own_nights(charge: Charge, price: Price) -> Bool {
+  (low, high, nights) = (charge.nightly.low.units, charge.nightly.high.units, charge.sleeper.nights)
+  0 <= low
+    and high <= price.units
+    and low * nights <= charge.amount.units <= high * nights
+    and if charge.sleeper.is_private { low == price.units and high == price.units }
+}
+
+// A sharer's dearest night is within a cent of another's cheapest. If they spent more nights alone,
+// it doesn't cost even that cent more.
+pub spec fn is_fair_beside(a: Charge, b: Charge) -> Bool {
+  leeway = if a.sleeper.nights_alone > b.sleeper.nights_alone { 0 } else { 1 }
+  a.sleeper.is_private
+    or b.sleeper.is_private
+    or a.nightly.high.units - b.nightly.low.units <= leeway
+}
+
+// All that these charges ask of one person, in cents. Only claims use it.
 pub spec fn cents_of(charged: [Charge], person: Text) -> Int {
-  charged.sum(it => if it.id == person { it.nightly.units } else { 0 })
+  charged.sum(it => if it.sleeper.id == person { it.amount.units } else { 0 })
 }
 
-// Returns each sharer's whole cents, and the cents that are left over.
-fn divide(price: Price, room_count: Int, sharer_count: Int) -> (Int, Int) {
-  proved require 0 <= room_count <= sharer_count
-  claim result.0 * sharer_count + result.1 == price.units * room_count
-  claim 0 <= result.1 < max(1, sharer_count)
+fn nights_as_sharer(sleeper: Sleeper) -> Int {
+  if sleeper.is_private { 0 } else { sleeper.nights }
+}
+
+// Returns the whole cents for each of the sharers' nights, and the cents that are left over.
+fn divide(price: Price, room_nights: Int, sharer_nights: Int) -> (Int, Int) {
+  proved require 0 <= room_nights <= sharer_nights
+  claim result.0 * sharer_nights + result.1 == price.units * room_nights
+  claim 0 <= result.1 < max(1, sharer_nights)
   claim 0 <= result.0 and result.0 + min(1, result.1) <= price.units
 
-  if sharer_count == 0 { return (0, 0) }
-  cents = price.units * room_count
-  (cents / sharer_count, cents % sharer_count)
+  if sharer_nights == 0 { return (0, 0) }
+  cents = price.units * room_nights
+  (cents / sharer_nights, cents % sharer_nights)
 }
 
-// The first `odd_cents` people pay one cent more than the rest.
-fn charge_each(people: [Text], bed: Bed, cents: Int, odd_cents: Int = 0) -> List<Charge> {
-  proved require 0 <= odd_cents <= people.size
-  claim every person: Text {
-    every kind: Bed {
-      result.count(it => it.id == person and it.bed == kind)
-        == if kind == bed { people.count(it => it == person) } else { 0 }
-    }
-  }
-
-  claim result.sum(it => it.nightly.units) == cents * people.size + odd_cents
-  claim every charge in result {
-    charge.bed == bed
-      and ((charge.nightly.units == cents and odd_cents < people.size)
-        or (charge.nightly.units == cents + 1 and odd_cents > 0))
-  }
-
-  var charged = List<Charge>()
-  for place, id in people {
-    invariant charged.sum(it => it.nightly.units) == place * cents + min(place, odd_cents)
-
-    nightly = Usd.units(if place < odd_cents { cents + 1 } else { cents })
-    charged.push(Charge { id, bed, nightly })
+// The cents that are left over go one to a night, filling one sharer's nights before the next's.
+fn charge_each(sleepers: [Sleeper], price: Price, rate: Int, left_over: Int) -> List<Charge> {
+  var charged = List<Charge>(), left = left_over
+  for sleeper in sleepers {
+    odd_cents = min(left, nights_as_sharer(sleeper))
+    charged.push(charge_at(sleeper, if sleeper.is_private { price.units } else { rate }, odd_cents))
+    left -= odd_cents
   }
 
   charged
+}
+
+fn charge_at(sleeper: Sleeper, rate: Int, odd_cents: Int) -> Charge {
+  high = if odd_cents > 0 { rate + 1 } else { rate }
+  low = if odd_cents < sleeper.nights { rate } else { high }
+  Charge {
+    sleeper,
+    nightly: Nightly { low: Usd.units(low), high: Usd.units(high) },
+    amount: Usd.units(rate * sleeper.nights + odd_cents),
+  }
 }
 
 // The most that each of this many sharers pays for a night, if they're paired up as far as can be.

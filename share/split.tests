@@ -1,12 +1,16 @@
-import ./rooms { private, shared }
+import ./rooms { private, shared, tulsa }
+
+fn amounts(stay: Stay, list: [Room]) -> List<Text> {
+  charges(stay, list).map(charge => "{charge.sleeper.id} {charge.amount}").sorted()
+}
 
 fn nightly(price: Price, list: [Room]) -> List<Text> {
-  charges(price, list).map(charge => "{charge.id} {charge.nightly}")
+  amounts(tulsa(nights: 1, price: price), list)
 }
 
 test "with even numbers, a sharer pays half a room" {
   expect nightly(150.00, [shared(["ann", "bo"]), private("cy")])
-    == ["cy 150.00", "ann 75.00", "bo 75.00"]
+    == ["ann 75.00", "bo 75.00", "cy 150.00"]
 }
 
 test "the empty bed is spread across all the sharers, and not those in private rooms" {
@@ -15,7 +19,7 @@ test "the empty bed is spread across all the sharers, and not those in private r
     shared(["cy"]),
     private("di"),
     shared(["ed", "flo"]),
-  ]) == ["di 150.00", "ann 90.00", "bo 90.00", "ed 90.00", "flo 90.00", "cy 90.00"]
+  ]) == ["ann 90.00", "bo 90.00", "cy 90.00", "di 150.00", "ed 90.00", "flo 90.00"]
 }
 
 test "odd cents go to those with roommates, even if the odd bed is listed first" {
@@ -29,7 +33,7 @@ test "two empty beds are both spread" {
 }
 
 test "a city may have one sharer, no sharers or nobody at all" {
-  expect nightly(99.99, [shared(["ann"]), private("bo")]) == ["bo 99.99", "ann 99.99"]
+  expect nightly(99.99, [shared(["ann"]), private("bo")]) == ["ann 99.99", "bo 99.99"]
   expect nightly(99.99, [private("bo")]) == ["bo 99.99"]
   expect nightly(99.99, []).is_empty()
 }
@@ -38,5 +42,41 @@ test "an estimate is the highest of the sharers' charges" (price: Price) {
   sharer_count = each(1..=7)
   var list = List.filled(sharer_count / 2, shared(["a", "b"]))
   if sharer_count % 2 == 1 { list.push(shared(["c"])) }
-  expect charges(price, list).map(it => it.nightly).max() == sharing_estimate(price, sharer_count)
+  expect charges(tulsa(price: price), list).map(it => it.nightly.high).max()
+    == sharing_estimate(price, sharer_count)
+}
+
+test "odd cents fill one sharer's nights before the next's, and go last to whoever was most alone" {
+  list = [shared(["ann", "bo:-2"]), shared(["cy", "di"])]
+  expect amounts(tulsa(), list) == ["ann 246.14", "bo 61.54", "cy 246.16", "di 246.16"]
+  expect charges(tulsa(), list).map(it => "{it.sleeper.id} {it.nightly.low} {it.nightly.high}")
+    == ["bo 61.54 61.54", "cy 61.54 61.54", "di 61.54 61.54", "ann 61.53 61.54"]
+}
+
+test "among those who were equally alone, odd cents go down the rooming list" {
+  expect amounts(tulsa(), [shared(["ann", "bo:-3"]), shared(["di", "cy"])])
+    == ["ann 228.56", "bo 114.30", "cy 228.56", "di 228.58"]
+}
+
+test "nobody pays for a night when a room is empty" {
+  list = [shared(["ann:-2", "bo:4-"]), shared(["cy", "di"]), private("ed:2-4")]
+  expect hotel_bill(tulsa(), list) == 800.00
+  expect amounts(tulsa(), list) == ["ann 60.00", "bo 60.00", "cy 240.00", "di 240.00", "ed 200.00"]
+}
+
+test "where everyone stays throughout, each night is charged alike" (
+  price: Price,
+  nights: stay.Nights,
+) {
+  list = [
+    shared(["ann"]),
+    shared(["bo", "cy"]),
+    private("di"),
+    shared(["ed"]),
+    shared(["flo", "gus"]),
+    shared(["hal"]),
+  ]
+  used = list[..each(1..=6)]
+  expect charges(tulsa(nights: nights, price: price), used).map(it => it.amount)
+    == charges(tulsa(nights: 1, price: price), used).map(it => it.amount * nights)
 }

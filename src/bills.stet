@@ -3,10 +3,11 @@
 part proofs/bills
 
 import server/backend { User }
+import ../share/dates { Dates }
 import ../share/money { Usd }
 import ../share/plan
 import ../share/rooms { Bed }
-import ../share/split
+import ../share/split { Nightly }
 import ../share/stay { Stay }
 import ../share/transfer { Transfer }
 import ./access
@@ -18,7 +19,9 @@ pub data Line {
   key city_id: Text,
   stay: Stay,
   bed: Bed,
-  nightly: Usd,
+  dates: Dates,
+  nights: Int,
+  nightly: Nightly,
   amount: Usd,
   is_billed: Bool,
 }
@@ -115,9 +118,11 @@ fn line_for(id: Str, city_id: Str, city: City) -> Line? {
   Line {
     city_id,
     stay: city.stay,
-    bed: charge.bed,
+    bed: charge.sleeper.bed(city.rooms, city.stay),
+    dates: charge.sleeper.dates,
+    nights: charge.sleeper.nights,
     nightly: charge.nightly,
-    amount: charge.nightly * city.stay.nights,
+    amount: charge.amount,
     is_billed: city.stage == :billed,
   }
 }
@@ -145,8 +150,10 @@ pub spec fn are_totals_of(totals: Totals, db: State, id: Text) -> Bool {
     and totals.balance.units == totals.billed.units - totals.paid.units
 }
 
-// What someone owes for a whole stay.
-pub spec fn cents_for(city: City, id: Text) -> Int { city.nightly_cents(id) * city.stay.nights }
+// What someone owes for one city.
+pub spec fn cents_for(city: City, id: Text) -> Int {
+  split.cents_of(split.charges(city.stay, city.rooms), id)
+}
 
 // What they owe for all the cities that are billed, or for all the others.
 pub spec fn cents_over(tour: [(Text, City)], id: Text, is_billed: Bool) -> Int {
@@ -176,18 +183,23 @@ pub spec fn are_lines_of(lines: [Line], tour: [(Text, City)], id: Text) -> Bool 
     and every at, line in lines { is_line_of(line, stays[at].0, stays[at].1, id) }
 }
 
-spec fn is_line_of(line: Line, city_id: Text, city: City, id: Text) -> Bool {
+pub spec fn is_line_of(line: Line, city_id: Text, city: City, id: Text) -> Bool {
   line.city_id == city_id
     and line.stay == city.stay
     and line.is_billed == (city.stage == :billed)
-    and rooms.bed_count(city.rooms, id, line.bed) == 1
-    and line.nightly.units == city.nightly_cents(id)
     and line.amount.units == cents_for(city, id)
+    and any charge in split.charges(city.stay, city.rooms) {
+      charge.sleeper.id == id
+        and line.bed == charge.sleeper.bed(city.rooms, city.stay)
+        and line.dates == charge.sleeper.dates
+        and line.nights == charge.sleeper.nights
+        and line.nightly == charge.nightly
+    }
 }
 
 // What the hotel asks for a whole stay.
 pub spec fn hotel_cents(city: City) -> Int {
-  city.stay.price.units * city.rooms.size * city.stay.nights
+  city.stay.price.units * city.rooms.sum(room => room.nights_occupied(city.stay))
 }
 
 pub spec fn hotel_cents_over(tour: [(Text, City)], is_billed: Bool) -> Int {

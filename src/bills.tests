@@ -40,7 +40,7 @@ test "a running bill lists each city, and adds up only those that are billed" wi
     _ = play_three_cities(company)
     tab.reload()
     expect tab.texts(css(".charges td a")) == ["Reno", "Tulsa", "Omaha"]
-    expect tab.texts(css(".charges td:nth-child(3)")) == ["Shared", "Private", "Odd bed"]
+    expect tab.texts(css(".charges td:nth-child(3)")) == ["Shared", "Private", "Lucky room"]
     expect tab.texts(css(".charges .status")) == ["Billed", "Billed", "Not yet"]
     expect tab.texts(css(".charges td:nth-child(6)")) == ["$66.67", "$149.99", "$60.00"]
     expect tab.texts(css(".charges .amount")) == ["$200.01", "$299.98", "$300.00"]

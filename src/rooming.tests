@@ -68,8 +68,8 @@ test "only those in rooms are charged, and a late arrival counts as a sharer" {
       Entry { people: [di_id] },
     ]
     company.manager.send(Server.rooming.save(denver, Seen.of([]), entries))
-    expect listing(company.as("bo"), denver).my_bed?.nightly == 66.67
-    expect listing(di, denver).my_bed?.nightly == 66.66
+    expect listing(company.as("bo"), denver).my_bed?.amount == 200.01
+    expect listing(di, denver).my_bed?.amount == 199.98
     expect listing(company.as("cy"), denver).my_bed is none
   })
 }
@@ -98,8 +98,8 @@ test "someone who was off tour at the lock still gets the privacy that they aske
     expect company.room(denver, ["ann bo", "cy"]) fails e
       and e.message == "bo asked for privacy, so can't have a roommate."
     company.room(denver, ["bo", "ann cy"])
-    expect listing(bo, denver).my_bed?.nightly == 100.00
-    expect listing(company.as("ann"), denver).my_bed?.nightly == 50.00
+    expect listing(bo, denver).my_bed?.amount == 300.00
+    expect listing(company.as("ann"), denver).my_bed?.amount == 150.00
   })
 }
 

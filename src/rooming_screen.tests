@@ -78,7 +78,7 @@ test "a manager chooses whose rooms to keep when another saves first" {
     company.room(denver, ["cy", "ann bo", "di"])
     tab.click("Save rooms")
     test_tabs.wait(15s)
-    expect listing(company.as("cy"), denver).my_bed?.kind == :odd_bed
+    expect listing(company.as("cy"), denver).my_bed?.kind == :lucky_room
 
     (button, lucky) = each(("Use theirs", "cy"), ("Keep mine", "bo"))
     tab.click(button)

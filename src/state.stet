@@ -52,22 +52,16 @@ pub fn City.cast_choices(self) -> Choices {
   @choices.filter((id, _) => not @off_tour.has(id))
 }
 
-// What the split asks of someone for a night here, in cents. Only claims use it.
-pub spec fn City.nightly_cents(self, id: Text) -> Int {
-  split.cents_of(split.charges(@stay.price, @rooms), id)
-}
-
 // Charges aren't saved, so they can't disagree with the rooms or the price. Nobody has two beds, so
-// the first that's found is all that they pay for a night.
+// the first that's found is all that they pay.
 pub fn City.charge_to(self, id: Str) -> Charge? {
+  spec charges = split.charges(@stay, @rooms)
   claim (result is none) == (rooms.beds_of(@rooms, id) == 0)
-  claim (result?.nightly.units else 0) == @nightly_cents(id)
-  claim if result is some(charge) { rooms.bed_count(@rooms, id, charge.bed) == 1 }
+  claim (result?.amount.units else 0) == split.cents_of(charges, id)
 
-  charged = split.charges(@stay.price, @rooms)
-  proof split.one_charge_for_each_bed(charged, @rooms, id)
+  charged = split.charges(@stay, @rooms)
   proof split.an_only_charge_is_the_total(charged, id)
-  charged.first_where(it => it.id == id)
+  charged.first_where(it => it.sleeper.id == id)
 }
 
 // This goes up with every change, so it tells whether a screen is out of date.

@@ -3,9 +3,11 @@ import server/backend { User }
 import ../share/choice { Choice, Choices }
 import ../share/money { Usd }
 import ../share/rooms { Room }
+import ../share/split { Nightly }
 import ../share/stay { Stay }
 import ./access
 import ./account
+import ./bills
 import ./luck
 import ./state { City, State }
 
@@ -23,7 +25,13 @@ pub data ListedCity {
   my_bed: MyBed?,
 }
 
-pub data MyBed { room_number: Text, roommate: Text?, kind: rooms.Bed, nightly: Usd }
+pub data MyBed {
+  room_number: Text,
+  roommate: Text?,
+  kind: rooms.Bed,
+  nightly: Nightly,
+  amount: Usd,
+}
 
 pub data CityPage {
   city: ListedCity,
@@ -124,11 +132,17 @@ fn listed(db: State, user: User, id: Str, city: City) -> ListedCity {
 }
 
 fn bed_of(db: State, city: City, id: Str) -> MyBed? {
-  // A city's screen shows the same nightly charge as the bill.
-  claim (result?.nightly.units else 0) == city.nightly_cents(id)
+  // A city's screen shows the same amount as the bill.
+  claim (result?.amount.units else 0) == bills.cents_for(city, id)
 
   charge = try city.charge_to(id)
   room = city.rooms.first_where(it => it.ids().has(id)) else panic("only guests are charged")
   roommate = room.ids().first_where(other => other != id).map(other => account.name_of(db, other))
-  MyBed { room_number: room.number, roommate, kind: charge.bed, nightly: charge.nightly }
+  MyBed {
+    room_number: room.number,
+    roommate,
+    kind: charge.sleeper.bed(city.rooms, city.stay),
+    nightly: charge.nightly,
+    amount: charge.amount,
+  }
 }

@@ -5,6 +5,7 @@ import router
 import widgets/dialog
 import widgets/menus
 import ../../share/rooms
+import ../../share/split
 import ../../src/cities
 import ../../src/tour { CityPage }
 import ./stay_form { EditCityDialog }
@@ -16,7 +17,7 @@ pub view CityActions(page: CityPage) {
   var is_editing = false
 
   fn bill() {
-    total = words.dollars(@city.stay.price * (page.rooms.size * @city.stay.nights))
+    total = words.dollars(split.hotel_bill(@city.stay, page.rooms))
     guests = rooms.everyone(page.rooms).size.with_noun("person", "people")
     var detail = "{total} will be added to the bills of {guests}."
     if words.overlap_warning(page.overlaps) is some(warning) { detail.add(" {warning}") }

@@ -41,12 +41,12 @@ view CityScreen(id: Text) at "/cities/{id}" in Shell {
       <Icon name={icons.key_round}/>
       <span>
         <b>"{words.bed(bed.kind, bed.roommate)}. "</b>
-        "You pay {words.dollars(bed.nightly)} a night, which is {words.dollars(bed.nightly * @stay.nights)} for the stay."
+        "You pay {words.nightly(bed.nightly)} a night, which is {words.dollars(bed.amount)} for the stay."
       </span>
     </p>
   }
   if @city.has_rooms {
-    <SplitSummary price={@stay.price} nights={@stay.nights} list={@page.rooms}/>
+    <SplitSummary stay={@stay} list={@page.rooms}/>
     <section>
       <header>
         <h2>"Who sleeps where"</h2>

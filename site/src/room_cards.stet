@@ -7,11 +7,11 @@ import ./layout { PersonName }
 import ./words
 
 pub view RoomCards(stay: Stay, list: List<Room>, names: Map<Text, Text>) {
-  live charges = split.charges(stay.price, list)
+  live charges = split.charges(stay, list)
 
   <ul class="rooms">
     for room in list key room.ids()[0] {
-      is_lucky = rooms.is_lucky(list, stay, room.guests[0].id)
+      is_lucky = room.guests.any(guest => rooms.is_lucky(list, stay, guest.id))
       <li class="room" class.lucky={is_lucky}>
         <div class="door">
           <b>{words.room_name(room.number)}</b>
@@ -20,13 +20,15 @@ pub view RoomCards(stay: Stay, list: List<Room>, names: Map<Text, Text>) {
             <span class="badge"><Icon name={icons.key_round}/>"Private"</span>
           }
         </div>
-        for charge in @charges.filter(it => room.ids().has(it.id)) {
-          <Guest charge={charge} name={words.name(names, charge.id)}/>
+        for guest in room.guests key guest.id {
+          charge = @charges.first_where(it => it.sleeper.id == guest.id)
+            else panic("every guest is charged")
+          <Guest charge={charge} name={words.name(names, guest.id)}/>
         }
-        match room.bed() {
-          :shared => {}
-          :private_room => <EmptyBed note="Paid for by its guest"/>
-          :odd_bed => <EmptyBed note="Split among the sharers"/>
+        if room.is_private {
+          <EmptyBed note="Paid for by its guest"/>
+        } else if room.guests.size == 1 {
+          <EmptyBed note="Split among the sharers"/>
         }
       </li>
     }
@@ -35,7 +37,7 @@ pub view RoomCards(stay: Stay, list: List<Room>, names: Map<Text, Text>) {
 
 view Guest(charge: Charge, name: Str) {
   <div class="bed">
-    <PersonName name={name}/><span class="number end nightly">{words.dollars(charge.nightly)}</span>
+    <PersonName name={name}/><span class="number end nightly">{words.nightly(charge.nightly)}</span>
   </div>
 }
 

@@ -1,6 +1,7 @@
 // A rooming list as a manager rearranges it, before it's saved.
 import ../../share/plan { Entry }
 import ../../share/rooms { Room }
+import ../../share/stay { Stay }
 import ../../src/luck { Standing }
 import ../../src/rooming { Sheet }
 
@@ -65,8 +66,18 @@ fn has_room_of(entries: [Entry], group: Entry) -> Bool {
 }
 
 // Returns a sharer who has had the lucky room less than someone who is being given it.
-pub fn passed_over(list: [Room], line: [Standing]) -> Standing? {
-  sleepers = rooms.sleepers(list)
-  next = try line.first_where(it => sleepers.paired.has(it.id))
-  if line.any(it => sleepers.alone.has(it.id) and it.turns > next.turns) { next } else { none }
+pub fn passed_over(list: [Room], stay: Stay, line: [Standing]) -> Standing? {
+  sharers = rooms.everyone(list.filter(room => not room.is_private))
+  lucky = sharers.filter(id => rooms.is_lucky(list, stay, id))
+  next = try line.first_where(it => sharers.has(it.id) and not lucky.has(it.id))
+  if line.any(it => lucky.has(it.id) and it.turns > next.turns) { next } else { none }
+}
+
+// Whether two sharers are alone on the same night, when one room would have done for both.
+pub fn has_several_alone(list: [Room], stay: Stay) -> Bool {
+  wasteful_nights = stay.count_nights(night => {
+    list.count(room => not room.is_private and room.headcount(stay, night) == 1) > 1
+  })
+
+  wasteful_nights > 0
 }

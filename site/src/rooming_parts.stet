@@ -2,7 +2,7 @@
 import icons { Icon }
 import locale
 import ../../share/plan { Entry, Problem }
-import ../../share/rooms { Bed, Room }
+import ../../share/rooms { Room }
 import ../../src/rooming { Sheet }
 import ./rooming_draft
 import ./split_summary { SplitSummary }
@@ -10,8 +10,8 @@ import ./words
 
 type Checked<T> = fine(T) | wrong(Problem)
 
-fn check_room(people: [Text], sheet: Sheet) -> Checked<Bed> {
-  :fine(plan.room_of("", people, sheet.choices).bed() catch problem { return :wrong(problem) })
+fn check_room(people: [Text], sheet: Sheet) -> Checked<Room> {
+  :fine(plan.room_of("", people, sheet.choices) catch problem { return :wrong(problem) })
 }
 
 fn check_list(entries: [Entry], sheet: Sheet) -> Checked<List<Room>> {
@@ -54,9 +54,9 @@ pub view RoomLabel(people: List<Text>, sheet: Sheet) {
   }
 
   match check_room(people, sheet) {
-    :fine(:private_room) => <span class="badge">"Private"</span>
-    :fine(:odd_bed) => <span class="badge gold">"Odd bed"</span>
-    :fine(:shared) => {}
+    :fine(room) if room.is_private => <span class="badge">"Private"</span>
+    :fine(room) if room.guests.size == 1 => <span class="badge gold">"Odd bed"</span>
+    :fine(_) => {}
     :wrong(:crowded) => <span class="badge danger">"Too many"</span>
     :wrong(_) => <span class="badge danger">"Must be alone"</span>
   }
@@ -67,7 +67,7 @@ pub view Preview(entries: List<Entry>, sheet: Sheet) {
   <section class="preview">
     <h2>"If you save this"</h2>
     match check_list(entries, sheet) {
-      :fine(list) => <SplitSummary price={sheet.stay.price} nights={sheet.stay.nights} list={list}/>
+      :fine(list) => <SplitSummary stay={sheet.stay} list={list}/>
       :wrong(_) => <p class="empty">"The charges will show once the rooms are in order."</p>
     }
   </section>
@@ -84,10 +84,10 @@ pub view Warnings(entries: List<Entry>, unplaced: List<Text>, sheet: Sheet) {
   match check_list(entries, sheet) {
     :wrong(problem) => <p class="alert danger">{problem.explain(sheet.names)}</p>
     :fine(list) => {
-      if rooming_draft.passed_over(list, sheet.line) is some(next) {
+      if rooming_draft.passed_over(list, sheet.stay, sheet.line) is some(next) {
         <p class="alert warning">"{next.name} has had the lucky room less often."</p>
       }
-      if list.count(room => room.bed() == :odd_bed) > 1 {
+      if rooming_draft.has_several_alone(list, sheet.stay) {
         <p class="alert warning">"More than one sharer is alone, so every sharer pays more."</p>
       }
     }

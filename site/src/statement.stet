@@ -5,6 +5,7 @@ import time
 import extra/data_table
 import ../../share/money { Usd }
 import ../../share/rooms { Bed }
+import ../../share/split { Nightly }
 import ../../src/bills { Line, Statement }
 import ./words
 
@@ -14,7 +15,8 @@ data Row {
   check_in: time.Date,
   bed: Bed,
   nights: Int,
-  nightly: Usd,
+  nightly: Usd,  // The column sorts by their cheapest night.
+  dearest: Usd,
   amount: Usd,
   is_billed: Bool,
 }
@@ -67,7 +69,7 @@ pub view Charges(lines: List<Line>) {
           "check_in" => "{locale.date(row.check_in)}"
           "bed" => "{words.bed_kind(row.bed)}"
           "nights" => "{row.nights}"
-          "nightly" => "{words.dollars(row.nightly)}"
+          "nightly" => "{words.nightly(Nightly { low: row.nightly, high: row.dearest })}"
           else => <span class="amount" class.muted={not row.is_billed}>
             {words.dollars(row.amount)}
           </span>
@@ -78,14 +80,15 @@ pub view Charges(lines: List<Line>) {
 }
 
 fn row_of(line: Line) -> Row {
-  Line { city_id, stay, bed, nightly, amount, is_billed } = line
+  Line { city_id, stay, bed, dates, nights, nightly, amount, is_billed } = line
   Row {
     id: city_id,
     city: stay.city,
-    check_in: stay.check_in,
+    check_in: dates.arrival(stay),
     bed,
-    nights: stay.nights,
-    nightly,
+    nights,
+    nightly: nightly.low,
+    dearest: nightly.high,
     amount,
     is_billed,
   }

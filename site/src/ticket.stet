@@ -47,7 +47,7 @@ view Outcome(city: ListedCity) {
         if bed.room_number != "" { " · {words.room_name(bed.room_number)}" }
       </b>
       <span class="muted">
-        "{words.dollars(bed.nightly)} a night, {words.dollars(bed.nightly * city.stay.nights)} in all"
+        "{words.nightly(bed.nightly)} a night, {words.dollars(bed.amount)} in all"
       </span>
     } else if city.my_choice is some(choice) {
       if city.has_rooms or city.is_canceled or choice == :no_bed {

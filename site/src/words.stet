@@ -3,10 +3,16 @@ import locale
 import ../../share/choice { Choice }
 import ../../share/money { Usd }
 import ../../share/rooms { Bed }
+import ../../share/split { Nightly }
 import ../../share/stay { Stay }
 import ../../src/tour { Overlap }
 
 pub fn dollars(amount: Usd) -> Text { locale.money(amount, "USD") }
+
+// Nights differ by a cent when the cost doesn't divide evenly.
+pub fn nightly(price: Nightly) -> Text {
+  if price.low == price.high { dollars(price.low) } else { "{dollars(price.low)}–{price.high}" }
+}
 
 pub fn balance(owed: Usd) -> Text {
   if owed == 0 { return "Settled" }
@@ -46,12 +52,13 @@ pub fn bed(kind: Bed, roommate: Text?) -> Text {
   match kind {
     :private_room => "Private room"
     :shared => "Sharing with {roommate else "someone"}"
-    :odd_bed => "A room to yourself"
+    :alone | :lucky_room => "A room to yourself"
   }
 }
 
 pub table bed_kind(kind: Bed) -> Str {
   :private_room => "Private"
   :shared       => "Shared"
-  :odd_bed      => "Odd bed"
+  :alone        => "Alone"
+  :lucky_room   => "Lucky room"
 }
