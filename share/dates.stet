@@ -30,3 +30,13 @@ pub fn Dates.nights(self, stay: Stay) -> Int {
 
   stay.count_nights(night => @has_night(stay, night))
 }
+
+// The same nights, with each date that matches the city's left to move with it.
+pub fn Dates.tied_to(self, stay: Stay) -> Dates {
+  claim result.start(stay) == @start(stay) and result.end(stay) == @end(stay)
+
+  Dates {
+    check_in: if @start(stay) == 0 { none } else { @check_in },
+    check_out: if @end(stay) == stay.nights { none } else { @check_out },
+  }
+}

@@ -70,6 +70,32 @@ pub fn has_nobody_twice(list: [Room]) -> Bool {
   Set.of(ids).size == ids.size
 }
 
+// Those who have no night, or a night outside the stay.
+pub fn misfits(list: [Room], stay: Stay) -> List<Text> {
+  claim result.is_empty() == every room in list {
+    every guest in room.guests { guest.dates.fit(stay) }
+  }
+
+  list.flat_map(room => room.guests.filter(it => not it.dates.fit(stay)).map(it => copy it.id))
+}
+
+// The first night on which any of the rooms has more than two people.
+pub fn first_crowded_night(list: [Room], stay: Stay) -> Int? {
+  claim every night in 0..(result else stay.nights) {
+    every room in list { room.headcount(stay, night) <= 2 }
+  }
+
+  claim if result is some(night) {
+    0 <= night < stay.nights and any room in list { room.headcount(stay, night) > 2 }
+  }
+
+  for night in 0..stay.nights {
+    if list.any(room => room.headcount(stay, night) > 2) { return night }
+  }
+
+  none
+}
+
 // The nights that someone spends alone as a sharer.
 pub fn nights_alone(list: [Room], stay: Stay, id: Str) -> Int {
   list.sum(room => room.guests.sum(guest => {

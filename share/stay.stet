@@ -12,8 +12,11 @@ pub type Day = time.Date where 2000 <= it.year <= 2999, "Check the year of that 
 // `price` is for one room for one night, however many sleep in it.
 pub data Stay { city: CityName, hotel: HotelName, check_in: Day, nights: Nights, price: Price }
 
-pub fn Stay.check_out(self) -> time.Date {
-  @check_in.plus_days(@nights) else panic("a stay ends long before the year 9999")
+pub fn Stay.check_out(self) -> time.Date { @day(@nights) }
+
+// The date after this many nights.
+pub fn Stay.day(self, number: Int) -> time.Date {
+  @check_in.plus_days(number) else panic("a stay ends long before the year 9999")
 }
 
 // The day of check-out isn't a night.

@@ -4,7 +4,8 @@ import time
 import server/scenarios { TestClient }
 import ../share/choice { Choice, Choices }
 import ../share/money { Price, Usd }
-import ../share/plan { Entry }
+import ../share/plan { Entry, PartStays }
+import ../share/rooms { guest_from }
 import ../share/stay { CityName, Day, Nights, Stay }
 import ./account { signed_in }
 import ./bills
@@ -63,16 +64,20 @@ pub fn Company.lock(self, city_id: Str) {
   @manager.send(Server.cities.lock(city_id, Seen.of(@choices(city_id))))
 }
 
-// Each text has the names of those in one room, as in "ann bo". Rooms are numbered from 101.
-pub fn Company.room(self, city_id: Str, rooms: [Str]) {
-  var entries = List<Entry>()
-  for at, names in rooms {
-    people = names.split(' ').list().map(name => @id(name))
-    entries.push(Entry { number: "{101 + at}", people })
+// Each text has the names of those in one room, as in "ann bo". Rooms are numbered from 101. A name
+// may have days in February, as in "bo:2-4".
+pub fn Company.room(self, city_id: Str, list: [Str]) {
+  var entries = List<Entry>(), part_stays = PartStays()
+  for at, names in list {
+    guests = names.split(' ').list().map(guest_from)
+    entries.push(Entry { number: "{101 + at}", people: guests.map(guest => @id(guest.id)) })
+    for guest in guests {
+      if guest.dates.is_part_stay() { part_stays[@id(guest.id)] = guest.dates }
+    }
   }
 
   saved = @manager.send(Server.tour.city(city_id)).rooms
-  @manager.send(Server.rooming.save(city_id, Seen.of(saved), entries))
+  @manager.send(Server.rooming.save(city_id, Seen.of(saved), entries, part_stays))
 }
 
 pub fn Company.revision(self, city_id: Str) -> Seen<Int> {

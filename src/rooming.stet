@@ -7,7 +7,7 @@ import server/members { Members }
 import server/saved_state { Database }
 import ../share/choice { Choices }
 import ../share/counting
-import ../share/plan { Entry }
+import ../share/plan { Entry, PartStays }
 import ../share/rooms { Room }
 import ../share/stay { Stay }
 import ./access
@@ -68,7 +68,7 @@ spec fn is_fair_offer(offer: Sheet, db: State, id: Text) -> Bool {
   }
 
   identical(offer.choices, saved.choices)
-    and plan.is_good(offer.suggested, offer.choices)
+    and plan.is_always_good(offer.suggested, offer.choices)
     and has_nobody_off_tour
     and has_a_bed_for_each_who_asked
     and goes_by_turns
@@ -100,7 +100,7 @@ spec fn is_fair_suggestion(
     }
   }
 
-  plan.is_good(entries, saved.choices) and has_a_bed_for_each_who_stays and goes_by_turns
+  plan.is_always_good(entries, saved.choices) and has_a_bed_for_each_who_stays and goes_by_turns
 }
 
 fn sheet_for(manager: Staff, db: State, accounts: Members, id: Text) -> Sheet {
@@ -160,13 +160,14 @@ export mutation save(
   id: Text,
   seen: Seen<List<Room>>,
   entries: List<Entry>,
+  part_stays: PartStays = Map(),
 ) {
   // A good list of people who may have a bed is always saved, and no other list is.
   claim succeeds
     == (old db.cities.row(id) is some(was)
       and was.stage == :locked
       and was.rooms == seen.value
-      and plan.is_good(entries, was.choices)
+      and plan.is_good(entries, part_stays, was.choices, was.stay)
       and every entry in entries {
         every person in entry.people {
           (old db).may_have_bed(old tx.members, was, person)
@@ -186,7 +187,8 @@ export mutation save(
   // The rooms that are saved are the ones that were entered, and no other city is touched.
   claim if succeeds {
     db.cities.row(id) is some(now)
-      and plan.are_rooms_of(now.rooms, entries, now.choices)
+      and plan.are_rooms_of(now.rooms, entries, part_stays, now.stay)
+      and (every room in now.rooms { plan.honors(room, now.choices) })
       and now.stage == :locked
       and now.stay == (old db).cities.row(id)?.stay
   }
@@ -202,7 +204,7 @@ export mutation save(
     fail calls.invalid("Someone in those rooms isn't on tour.")
   }
 
-  list = plan.to_rooms(entries, city.choices) catch problem {
+  list = plan.to_rooms(entries, part_stays, city.choices, city.stay) catch problem {
     fail calls.invalid(problem.explain(names))
   }
 

@@ -19,7 +19,7 @@ test "a rooming list that couldn't be billed is refused, with the reason" {
 
     company.lock(denver)
     expect company.room(denver, ["ann bo cy"]) fails e
-      and e.message == "A room holds at most two people."
+      and e.message == "A room holds at most two people, but one has more on the night of 9 March."
     for pair in ["ann di", "di ann"] {
       expect company.room(denver, [pair]) fails e
         and e.message == "di asked for privacy, so can't have a roommate."

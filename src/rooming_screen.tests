@@ -50,7 +50,8 @@ test "a manager who moves people about is told what's wrong or unfair" {
     tab = company.manager.open_tab("/cities/{denver}/rooms")
     tab.resize(1400, 1000)
     drag(tab, "bo", "Room 2")
-    expect tab.texts(css(".save-bar .alert")) == ["A room holds at most two people."]
+    expect tab.texts(css(".save-bar .alert"))
+      == ["A room holds at most two people, but one has more on the night of 9 March."]
     tab.click("Save rooms")
     expect not listing(company.manager, denver).has_rooms
 

@@ -35,12 +35,18 @@ pub data City {
   off_tour: List<Text> = [],
   rooms: List<Room> = [],
   history: List<Event> = [],
-} where are_billable(@rooms, @choices)
+} where are_billable(@rooms, @choices, @stay)
 
-// Nobody is charged twice, and people pay for privacy just if they asked for it.
-fn are_billable(list: [Room], choices: Choices) -> Bool {
+// Nobody is charged twice or for a night outside the stay, people pay for privacy just if they
+// asked for it, and no room is crowded. A guest's date that matches the city's is saved as the
+// city's.
+fn are_billable(list: [Room], choices: Choices, stay: Stay) -> Bool {
   rooms.has_nobody_twice(list)
-    and list.all(room => room.guests.size <= 2 and plan.honors(room, choices))
+    and list.all(room => plan.honors(room, choices))
+    and list.all(
+      room => room.guests.all(it => it.dates.fit(stay) and it.dates == it.dates.tied_to(stay))
+    )
+    and rooms.first_crowded_night(list, stay) is none
 }
 
 // The locked choices of those who were on tour at the lock.

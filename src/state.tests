@@ -1,7 +1,8 @@
 // These tests break each rule in `State.rules` on purpose. The mutations never do, so nothing else
 // would notice if a rule were weakened or removed.
+import ../share/dates { Dates }
 import ../share/money { Amount }
-import ../share/rooms { private, shared }
+import ../share/rooms { private, shared, tulsa }
 import ./company { day, stay_in }
 
 // Ann usually pays for privacy, and Bo hasn't said.
@@ -184,9 +185,11 @@ test "a billed city keeps its price, nights and rooms" {
 
   expect broken("max", :admin, db => db.cities.remove("billed")) == rule
 
+  leaving_early = rooms.Guest { id: "ann", dates: Dates { check_out: day("2027-03-10") } }
   changed = each(
     City { ..billed, stage: :locked, rooms: [] },
     City { ..billed, rooms: [shared(["bo"])] },
+    City { ..billed, rooms: [Room { ..private("ann"), guests: [leaving_early] }] },
     City { ..billed, stay: stay_in("Omaha", price: 1.00) },
     City { ..billed, stay: stay_in("Omaha", nights: 1) },
   )
@@ -260,9 +263,15 @@ test "nobody's bill can drop out of the books for want of a name" {
 
 test "a city can't hold rooms that charge someone twice, or against their choice" {
   choices = locked_with(:private_room).choices
-  expect are_billable([private("ann"), shared(["bo"])], choices)
-  expect not are_billable([private("bo")], choices)
-  expect not are_billable([shared(["ann"])], choices)
-  expect not are_billable([shared(["bo", "ann"])], choices)
-  expect not are_billable([shared(["bo", "cy"]), shared(["bo"])], choices)
+  expect are_billable([private("ann"), shared(["bo"])], choices, tulsa())
+  expect not are_billable([private("bo")], choices, tulsa())
+  expect not are_billable([shared(["ann"])], choices, tulsa())
+  expect not are_billable([shared(["bo", "ann"])], choices, tulsa())
+  expect not are_billable([shared(["bo", "cy"]), shared(["bo"])], choices, tulsa())
+}
+
+test "a city can't hold a crowded room, or dates that don't fit or wouldn't move with its own" {
+  expect are_billable([shared(["ann", "bo:-3", "ed:3-"])], Choices(), tulsa())
+  expect not are_billable([shared(["ann", "bo:-3", "ed:2-"])], Choices(), tulsa())
+  expect not are_billable([shared([each("bo:-6", "bo:3-3", "bo:1-", "bo:-5")])], Choices(), tulsa())
 }

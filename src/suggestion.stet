@@ -29,7 +29,7 @@ pub fn rooms_for(
   }
 
   // The manager can save it as it is.
-  claim plan.is_good(result, city.choices)
+  claim plan.is_always_good(result, city.choices)
 
   private = staying.filter(id => city.choices.get(id) == :private_room)
   sharers = staying.filter(id => city.choices.get(id) != :private_room)

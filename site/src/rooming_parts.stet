@@ -11,11 +11,15 @@ import ./words
 type Checked<T> = fine(T) | wrong(Problem)
 
 fn check_room(people: [Text], sheet: Sheet) -> Checked<Room> {
-  :fine(plan.room_of("", people, sheet.choices) catch problem { return :wrong(problem) })
+  :fine(plan.to_rooms([Entry { people }], Map(), sheet.choices, sheet.stay)[0] catch problem {
+    return :wrong(problem)
+  })
 }
 
 fn check_list(entries: [Entry], sheet: Sheet) -> Checked<List<Room>> {
-  :fine(plan.to_rooms(entries, sheet.choices) catch problem { return :wrong(problem) })
+  :fine(plan.to_rooms(entries, Map(), sheet.choices, sheet.stay) catch problem {
+    return :wrong(problem)
+  })
 }
 
 pub view GuestTag(id: Text, sheet: Sheet) {
@@ -57,7 +61,7 @@ pub view RoomLabel(people: List<Text>, sheet: Sheet) {
     :fine(room) if room.is_private => <span class="badge">"Private"</span>
     :fine(room) if room.guests.size == 1 => <span class="badge gold">"Odd bed"</span>
     :fine(_) => {}
-    :wrong(:crowded) => <span class="badge danger">"Too many"</span>
+    :wrong(:crowded(_)) => <span class="badge danger">"Too many"</span>
     :wrong(_) => <span class="badge danger">"Must be alone"</span>
   }
 }
