@@ -3,8 +3,11 @@
 import calls { Edit, Seen }
 import server/backend { Staff, Tx }
 import ../share/choice { Choices }
+import ../share/dates { Dates }
+import ../share/rooms
 import ../share/stay { Stay }
 import ./access
+import ./account
 import ./state { City, Stage, State }
 
 export mutation add(_manager: Staff, edit db: State, edit tx: Tx, stay: Stay) -> Text {
@@ -31,7 +34,7 @@ export mutation update(
       and db.cities.row(id) is some(now)
       and now.stay == result
       and now.stage == was.stage
-      and now.rooms == was.rooms
+      and only_dates_moved(was, now)
   }
 
   claim db.cities.differs_only_at(old db.cities, id)
@@ -39,7 +42,15 @@ export mutation update(
   city = access.city_to_change(db, id)
   stay = change.over(city.stay)
   if stay != city.stay {
-    db.cities.put(id, City { ..city, stay }.noting(:edited(city.stay), tx))
+    misfits = rooms.misfits(city.rooms, stay).map(person => account.name_of(db, person))
+    if not misfits.is_empty() {
+      fail calls.invalid(
+        "That would leave {misfits.join(" and ")} with no night, or a night outside the stay. Change their dates under Edit rooms first."
+      )
+    }
+
+    corrected = City { ..city, stay, rooms: rooms.tied_to(city.rooms, stay) }
+    db.cities.put(id, corrected.noting(:edited(city.stay), tx))
   }
 
   stay
@@ -129,4 +140,24 @@ spec fn only_stage_changed(before: State, after: State, id: Text, stage: Stage) 
     and now.stay == was.stay
     and now.rooms == was.rooms
     and after.cities.differs_only_at(before.cities, id)
+}
+
+// Everyone is still in the same place in the same room.
+spec fn only_dates_moved(was: City, now: City) -> Bool {
+  now.rooms.size == was.rooms.size and every at, room in now.rooms {
+    room.number == was.rooms[at].number
+      and room.is_private == was.rooms[at].is_private
+      and room.guests.size == was.rooms[at].guests.size
+      and every place, guest in was.rooms[at].guests {
+        room.guests[place].id == guest.id
+          and follows(guest.dates, was.stay, room.guests[place].dates, now.stay)
+      }
+  }
+}
+
+// A check-in or a check-out that matched the city's still does, and any other is on the same day.
+spec fn follows(before: Dates, was: Stay, after: Dates, now: Stay) -> Bool {
+  start = if before.start(was) == 0 { 0 } else { before.start(now) }
+  end = if before.end(was) == was.nights { Int(now.nights) } else { before.end(now) }
+  after.start(now) == start and after.end(now) == end and after.fit(now)
 }

@@ -1,14 +1,16 @@
 // Guests who join late or leave early. A name's days are in February, as in "Bo:-2".
-import calls { Seen }
+import calls { Edit, Seen }
 import server/scenarios
 import ../share/dates { Dates }
 import ../share/plan { PartStays }
+import ../share/stay { Nights }
 import ./cities
 import ./company { Company, company_of, day, stay_in }
 import ./luck
 import ./main { play }
 import ./rooming
 import ./tour
+import ./bills
 
 with scenarios
 
@@ -116,5 +118,47 @@ test "only a manager sets dates, which go in the history, and not while the city
     give_bo(company, manager, tulsa, early)
     expect manager.send(Server.tour.city(tulsa)).history.map(it => copy it.deed)
       == [:added, :locked, :saved_rooms, :billed, :reopened, :saved_rooms]
+  })
+}
+
+fn correct(company: Company, city_id: Str, check_in: Str, nights: Nights) {
+  was = company.manager.send(Server.tour.city(city_id)).city.stay
+  change = Edit.of(was, stay_in("Tulsa", check_in, nights: nights))
+  _ = company.manager.send(Server.cities.update(city_id, change))
+}
+
+fn dates_on_bill(company: Company, name: Str) -> Text {
+  line = company.as(name).send(Server.bills.mine()).lines[0]
+  "{line.dates.arrival(line.stay)} to {line.dates.departure(line.stay)}"
+}
+
+test "a correction moves the dates that match the city's, and leaves the others" {
+  play(() => {
+    (company, tulsa) = locked_tulsa()
+    company.room(tulsa, ["Ann Bo:-2", "Cy Di"])
+    before = company.manager.send(Server.tour.city(tulsa))
+    expect correct(company, tulsa, "2027-02-02", 3) fails e
+      and e.message.starts_with("That would leave Bo with no night")
+    expect company.manager.send(Server.tour.city(tulsa)) == before
+
+    correct(company, tulsa, "2027-01-31", 5)
+    expect dates_on_bill(company, "Bo") == "2027-01-31 to 2027-02-02"
+    company.bill(tulsa)
+    expect company.balances() == [294.10, 117.66, 294.14, 294.10, 0.00]
+  })
+}
+
+test "a refused correction names everyone, and a date that comes to match moves from then on" {
+  play(() => {
+    (company, tulsa) = locked_tulsa()
+    company.room(tulsa, ["Ann Bo:-4", "Cy Di:3-"])
+    expect correct(company, tulsa, "2027-02-01", 2) fails e
+      and e.message.starts_with("That would leave Bo and Di with")
+
+    correct(company, tulsa, "2027-02-03", 1)
+    correct(company, tulsa, "2027-04-01", 2)
+    for name in ["Bo", "Di"] {
+      expect dates_on_bill(company, name) == "2027-04-01 to 2027-04-03"
+    }
   })
 }
