@@ -23,6 +23,11 @@ pub fn entries_of(list: [Room]) -> List<Entry> {
   list.map(room => Entry { number: room.number, people: room.ids() })
 }
 
+pub fn part_stays_of(list: [Room]) -> PartStays {
+  guests = list.flat_map(room => room.guests.filter(guest => guest.dates.is_part_stay()))
+  Map.of(guests, guest => (copy guest.id, guest.dates))
+}
+
 pub fn dates_of(id: Str, part_stays: PartStays) -> Dates { part_stays.get(id) else Dates {} }
 
 pub fn to_rooms(entries: [Entry], part_stays: PartStays, choices: Choices, stay: Stay) -> List<Room>

@@ -50,6 +50,7 @@ main.flow > section, .columns > section { border-top: 0; padding-top: 0 }
 .wraps { white-space: normal; overflow-wrap: anywhere }
 .capitalized { text-transform: capitalize }
 .field-pair { display: grid; grid-template-columns: 3fr 2fr; gap: 1rem }
+.field-pair.even { grid-template-columns: repeat(auto-fit, minmax(9.5rem, 1fr)) }
 
 /* Rooms, as they're shown and as they're entered */
 .rooms { display: grid; grid-template-columns: repeat(auto-fill, minmax(15rem, 1fr)); gap: .75rem; margin: 0; padding: 0; list-style: none }

@@ -1,5 +1,5 @@
 // A rooming list as a manager rearranges it, before it's saved.
-import ../../share/plan { Entry }
+import ../../share/plan { Entry, PartStays, Problem }
 import ../../share/rooms { Room }
 import ../../share/stay { Stay }
 import ../../src/luck { Standing }
@@ -63,6 +63,12 @@ pub fn dealt_out(suggested: [Entry], board: [Entry]) -> List<Entry> {
 
 fn has_room_of(entries: [Entry], group: Entry) -> Bool {
   entries.any(entry => entry.people.sorted() == group.people.sorted())
+}
+
+// Why the server would refuse these rooms.
+pub fn problem_with(entries: [Entry], part_stays: PartStays, sheet: Sheet) -> Problem? {
+  _ = plan.to_rooms(entries, part_stays, sheet.choices, sheet.stay) catch problem { return problem }
+  none
 }
 
 // Returns a sharer who has had the lucky room less than someone who is being given it.

@@ -3,3 +3,4 @@
 .guest small { display: block; color: var(--muted-foreground); line-height: 1.2 }
 .guest .off-tour { color: var(--destructive); font-weight: 600 }
 .turns { display: inline-flex; align-items: center; gap: .15rem; color: var(--warning); font-size: .87rem }
+.own-dates { display: block; min-height: 1.6rem; font-size: .87rem; text-align: start }

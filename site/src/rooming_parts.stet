@@ -1,28 +1,15 @@
 // What the rooming screen says about each person, each room and the whole list.
 import icons { Icon }
 import locale
-import ../../share/plan { Entry, Problem }
-import ../../share/rooms { Room }
+import ../../share/plan { Problem }
+import ../../share/rooms { Room, Sleeper }
+import ../../share/stay { Stay }
 import ../../src/rooming { Sheet }
 import ./rooming_draft
 import ./split_summary { SplitSummary }
 import ./words
 
-type Checked<T> = fine(T) | wrong(Problem)
-
-fn check_room(people: [Text], sheet: Sheet) -> Checked<Room> {
-  :fine(plan.to_rooms([Entry { people }], Map(), sheet.choices, sheet.stay)[0] catch problem {
-    return :wrong(problem)
-  })
-}
-
-fn check_list(entries: [Entry], sheet: Sheet) -> Checked<List<Room>> {
-  :fine(plan.to_rooms(entries, Map(), sheet.choices, sheet.stay) catch problem {
-    return :wrong(problem)
-  })
-}
-
-pub view GuestTag(id: Text, sheet: Sheet) {
+pub view GuestTag(id: Text, sheet: Sheet, children: view()) {
   live turns = sheet.line.first_where(it => it.id == id)?.turns else 0
 
   <span class="guest">
@@ -37,6 +24,7 @@ pub view GuestTag(id: Text, sheet: Sheet) {
           <small>"Asked for {wanted}"</small>
         }
       }
+      children()
     </span>
     if @turns > 0 {
       <span
@@ -51,43 +39,57 @@ pub view GuestTag(id: Text, sheet: Sheet) {
   </span>
 }
 
-pub view RoomLabel(people: List<Text>, sheet: Sheet) {
-  if people.is_empty() {
-    <small class="muted">"Spare room"</small>
-    return
+pub view OwnNights(sleeper: Sleeper, name: Str, stay: Stay, on.edit_dates) {
+  if sleeper.dates.is_part_stay() {
+    dates = words.own_dates(sleeper.dates, stay)
+    <button class="link own-dates" aria-label="{name}'s dates: {dates}" on.click={on.edit_dates()}>
+      {dates}
+    </button>
   }
+  if sleeper.nights_alone > 0 and not sleeper.is_private {
+    <small class="alone">"{words.nights(sleeper.nights_alone)} alone"</small>
+  }
+}
 
-  match check_room(people, sheet) {
-    :fine(room) if room.is_private => <span class="badge">"Private"</span>
-    :fine(room) if room.guests.size == 1 => <span class="badge gold">"Odd bed"</span>
-    :fine(_) => {}
-    :wrong(:crowded(_)) => <span class="badge danger">"Too many"</span>
-    :wrong(_) => <span class="badge danger">"Must be alone"</span>
+// `list` has all the board's rooms, since a turn depends on whether anyone shares.
+pub view RoomLabel(people: List<Text>, list: List<Room>, sheet: Sheet) {
+  match list.first_where(room => people.has(room.guests[0].id)) {
+    none => <small class="muted">"Spare room"</small>
+    some(room) => if rooms.first_crowded_night([room], sheet.stay) is not none {
+      <span class="badge danger">"Too many"</span>
+    } else if plan.denied_privacy(people, sheet.choices) is not none {
+      <span class="badge danger">"Must be alone"</span>
+    } else if room.is_private {
+      <span class="badge">"Private"</span>
+    } else if people.any(id => rooms.is_lucky(list, sheet.stay, id)) {
+      <span class="badge gold">"Lucky room"</span>
+    }
   }
 }
 
 // Shows what everyone would pay if the list were saved.
-pub view Preview(entries: List<Entry>, sheet: Sheet) {
+pub view Preview(list: List<Room>, problem: Problem?, stay: Stay) {
   <section class="preview">
     <h2>"If you save this"</h2>
-    match check_list(entries, sheet) {
-      :fine(list) => <SplitSummary stay={sheet.stay} list={list}/>
-      :wrong(_) => <p class="empty">"The charges will show once the rooms are in order."</p>
+    if problem is none {
+      <SplitSummary stay={stay} list={list}/>
+    } else {
+      <p class="empty">"The charges will show once the rooms are in order."</p>
     }
   </section>
 }
 
 // Says why the list can't be saved, or what may be unfair about it.
-pub view Warnings(entries: List<Entry>, unplaced: List<Text>, sheet: Sheet) {
+pub view Warnings(list: List<Room>, problem: Problem?, unplaced: List<Text>, sheet: Sheet) {
   live left_out = unplaced.filter(id => {
     sheet.on_tour.has(id) and sheet.choices.get(id) is some(:sharing | :private_room)
   })
 
   live their_names = locale.list(@left_out.map(id => words.name(sheet.names, id)))
 
-  match check_list(entries, sheet) {
-    :wrong(problem) => <p class="alert danger">{problem.explain(sheet.names)}</p>
-    :fine(list) => {
+  match problem {
+    some(reason) => <p class="alert danger">{reason.explain(sheet.names)}</p>
+    none => {
       if rooming_draft.passed_over(list, sheet.stay, sheet.line) is some(next) {
         <p class="alert warning">"{next.name} has had the lucky room less often."</p>
       }

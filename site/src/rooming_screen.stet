@@ -4,11 +4,12 @@ import icons { Icon }
 import router
 import extra/sortable
 import ../../share/plan { Entry }
-import ../../share/rooms { Room }
+import ../../share/rooms { Guest, Room }
 import ../../src/rooming { Sheet }
 import ./layout { Shell }
+import ./part_stay_dialog { PartStayDialog }
 import ./rooming_draft
-import ./rooming_parts { GuestTag, Preview, RoomLabel, Warnings }
+import ./rooming_parts { GuestTag, OwnNights, Preview, RoomLabel, Warnings }
 import ./words
 
 view RoomingScreen(id: Text) at "/cities/{id}/rooms" in Shell {
@@ -21,16 +22,23 @@ view RoomingScreen(id: Text) at "/cities/{id}/rooms" in Shell {
 view RoomingEditor(id: Text, sheet: Sheet) {
   var began: List<Room> = sheet.saved
   var entries = starting_entries(sheet)
+  var part_stays = plan.part_stays_of(sheet.saved)
   var offered = sheet.suggested
   var placed_by_hand: List<Text> = []
-  live placed = @entries.flat_map(entry => copy entry.people)
+  var editing_dates_of: Text? = none
+  live placed = @entries.flat_map(entry => copy entry.people).sorted_by(it => name_in(sheet, it))
   live unplaced = sheet.line.map(it => copy it.id).filter(it => not @placed.has(it))
+  live list = plan.as_entered(@entries, @part_stays, sheet.choices, sheet.stay)
+  live problem = rooming_draft.problem_with(@entries, @part_stays, sheet)
+  live sleepers = rooms.sleepers(@list, sheet.stay)
+  live has_part_stay = @sleepers.any(it => it.dates.is_part_stay())
 
   // The board's first list has those who aren't at the hotel, and each of the others is a room.
   live lists = List.filled(1, @unplaced) + @entries.map(entry => copy entry.people)
   live board = sortable.board(@lists, it => copy it, it => name_in(sheet, it), on.move: move(value))
 
-  live is_changed = @entries != starting_entries(sheet)
+  live is_changed =
+    @entries != starting_entries(sheet) or @part_stays != plan.part_stays_of(sheet.saved)
 
   task ask_before_losing_it {
     run while @is_changed
@@ -42,7 +50,9 @@ view RoomingEditor(id: Text, sheet: Sheet) {
   task follow_the_cast {
     restart on sheet.on_tour
 
-    is_untouched_offer = @began.is_empty() and @entries == rooming_draft.with_spare_room(@offered)
+    is_untouched_offer = @began.is_empty()
+      and not @has_part_stay
+      and @entries == rooming_draft.with_spare_room(@offered)
     @offered = sheet.suggested
     @entries = if is_untouched_offer {
       rooming_draft.with_spare_room(@offered)
@@ -57,6 +67,22 @@ view RoomingEditor(id: Text, sheet: Sheet) {
     @entries = rooming_draft.moved(@entries, made.id, room, made.before)
   }
 
+  fn set_dates(guest: Guest) {
+    if guest.dates.is_part_stay() {
+      @part_stays[guest.id] = guest.dates
+      @placed_by_hand.push(guest.id)
+    } else {
+      _ = @part_stays.swap_remove(guest.id)
+    }
+
+    @editing_dates_of = none
+  }
+
+  fn use_theirs() {
+    (@began, @entries) = (sheet.saved, starting_entries(sheet))
+    @part_stays = plan.part_stays_of(sheet.saved)
+  }
+
   fn suggest() {
     suggested = await Server.rooming.suggest(id, rooming_draft.staying(@entries, sheet))
     @entries = rooming_draft.dealt_out(suggested, @entries)
@@ -64,7 +90,7 @@ view RoomingEditor(id: Text, sheet: Sheet) {
 
   fn save() {
     // allow(unchecked-edit): `began` is the list that this draft was made from, not the latest one.
-    await Server.rooming.save(id, calls.Seen.of(@began), @entries)
+    await Server.rooming.save(id, calls.Seen.of(@began), @entries, @part_stays)
     router.push("/cities/{id}")
   }
 
@@ -73,7 +99,12 @@ view RoomingEditor(id: Text, sheet: Sheet) {
       <h1>"Rooms in {sheet.stay.city}"</h1>
       <p>"Drag people between rooms, or tap a handle and then a room."</p>
     </hgroup>
-    <button on.click={await suggest()}><Icon name={icons.sparkles}/>"Suggest again"</button>
+    <div class="row">
+      <button disabled={@placed.is_empty()} on.click={@editing_dates_of = @placed.first()}>
+        <Icon name={icons.calendar_range}/>"Part stay"
+      </button>
+      <button on.click={await suggest()}><Icon name={icons.sparkles}/>"Suggest again"</button>
+    </div>
   </header>
   <ul class="rooms">
     for at, entry in @entries key at {
@@ -85,10 +116,21 @@ view RoomingEditor(id: Text, sheet: Sheet) {
             maxlength="12"
             value={edit @entries[at].number}
           />
-          <RoomLabel people={entry.people} sheet={sheet}/>
+          <RoomLabel people={entry.people} list={@list} sheet={sheet}/>
         </div>
         <sortable.Column board={@board} index={at + 1} label="Room {at + 1}" class="beds">
-          view row(person) { <GuestTag id={person} sheet={sheet}/> }
+          view row(person) {
+            <GuestTag id={person} sheet={sheet}>
+              if @has_part_stay and @sleepers.first_where(it => it.id == person) is some(sleeper) {
+                <OwnNights
+                  sleeper={sleeper}
+                  name={name_in(sheet, person)}
+                  stay={sheet.stay}
+                  on.edit_dates={@editing_dates_of = person}
+                />
+              }
+            </GuestTag>
+          }
         </sortable.Column>
       </li>
     }
@@ -99,23 +141,28 @@ view RoomingEditor(id: Text, sheet: Sheet) {
       </sortable.Column>
     </li>
   </ul>
-  <Preview entries={@entries} sheet={sheet}/>
+  <Preview list={@list} problem={@problem} stay={sheet.stay}/>
+  if @editing_dates_of is some(person) {
+    <PartStayDialog
+      first={person}
+      placed={@placed}
+      part_stays={@part_stays}
+      sheet={sheet}
+      on.set={set_dates(value)}
+      on.close={@editing_dates_of = none}
+    />
+  }
 
   // This stays in view, since a large cast's rooms fill more than a screen.
   <footer class="save-bar">
     if sheet.saved != @began {
       <div class="alert warning row">
         "Another manager has saved different rooms since you began."
-        <button
-          class="small"
-          on.click={(@began, @entries) = (sheet.saved, starting_entries(sheet))}
-        >
-          "Use theirs"
-        </button>
+        <button class="small" on.click={use_theirs()}>"Use theirs"</button>
         <button class="small" on.click={@began = sheet.saved}>"Keep mine"</button>
       </div>
     }
-    <Warnings entries={@entries} unplaced={@unplaced} sheet={sheet}/>
+    <Warnings list={@list} problem={@problem} unplaced={@unplaced} sheet={sheet}/>
     <div class="row">
       <small class="muted wide-only">"Nothing counts until you save."</small>
       <button class="ghost end" on.click={router.push("/cities/{id}")}>"Cancel"</button>

@@ -1,6 +1,7 @@
 // How the screens write amounts and dates.
 import locale
 import ../../share/choice { Choice }
+import ../../share/dates { Dates }
 import ../../share/money { Usd }
 import ../../share/rooms { Bed }
 import ../../share/split { Nightly }
@@ -23,6 +24,10 @@ pub fn nights(count: Int) -> Text { count.with_noun("night", "nights") }
 
 pub fn dates(stay: Stay) -> Text {
   "{locale.date(stay.check_in, :month_and_day)} – {locale.date(stay.check_out())}"
+}
+
+pub fn own_dates(own: Dates, stay: Stay) -> Text {
+  [own.arrival(stay), own.departure(stay)].map(day => locale.date(day, :month_and_day)).join(" – ")
 }
 
 pub fn hotel_and_price(stay: Stay) -> Text {
