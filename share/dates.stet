@@ -22,6 +22,10 @@ pub fn Dates.end(self, stay: Stay) -> Int {
 
 pub fn Dates.has_night(self, stay: Stay, night: Int) -> Bool { @start(stay) <= night < @end(stay) }
 
+pub fn Dates.overlap(self, other: Dates, stay: Stay) -> Bool {
+  @start(stay) < other.end(stay) and other.start(stay) < @end(stay)
+}
+
 // Whether they're within the city's, and at least a night apart.
 pub fn Dates.fit(self, stay: Stay) -> Bool { 0 <= @start(stay) < @end(stay) <= stay.nights }
 

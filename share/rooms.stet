@@ -46,6 +46,13 @@ pub fn Room.nights_alone(self, stay: Stay, guest: Guest) -> Int {
   stay.count_nights(night => guest.dates.has_night(stay, night) and @headcount(stay, night) == 1)
 }
 
+// The others who are here on any of this guest's nights.
+pub fn Room.roommates(self, stay: Stay, guest: Guest) -> List<Text> {
+  @guests
+    .filter(it => it.id != guest.id and it.dates.overlap(guest.dates, stay))
+    .map(it => copy it.id)
+}
+
 fn Room.is_ever_shared(self, stay: Stay) -> Bool {
   stay.count_nights(night => @headcount(stay, night) > 1) > 0
 }

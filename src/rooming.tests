@@ -142,8 +142,10 @@ test "a manager downloads the rooming list for the hotel" with test_tabs {
     tab = company.manager.open_tab("/cities/{denver}")
     tab.click("Download for the hotel")
     expect tab.downloads()[0].name == "Rooms in Denver.csv"
-    expect tab.downloads()[0].text().lines()[1..]
-      == ["101,2027-03-09,2027-03-12,cy,", "102,2027-03-09,2027-03-12,ann,bo"]
+    expect tab.downloads()[0].text().lines()[1..] == [
+      "101,cy,2027-03-09,2027-03-12", "102,ann,2027-03-09,2027-03-12",
+      "102,bo,2027-03-09,2027-03-12",
+    ]
   })
 }
 
@@ -158,6 +160,19 @@ test "the hotel's list marks a room's number that a spreadsheet would change" wi
     tab = company.manager.open_tab("/cities/{denver}")
     tab.click("Download for the hotel")
     expect tab.downloads()[0].text().replace(`"`, "").lines()[1].starts_with("'{number},")
+  })
+}
+
+test "the hotel's list shows who shares, even before the rooms have numbers" with test_tabs {
+  play(() => {
+    company = company_of(["ann", "bo", "cy"])
+    denver = company.add(stay_in("Denver"))
+    company.lock(denver)
+    tab = company.manager.open_tab("/cities/{denver}/rooms")
+    tab.click("Save rooms")
+    tab.click("Download for the hotel")
+    expect tab.downloads()[0].text().lines()[1..].map(row => Text(row.cut_text(",2027").0))
+      == ["Unnumbered 1,ann", "Unnumbered 2,bo", "Unnumbered 2,cy"]
   })
 }
 

@@ -1,8 +1,9 @@
 // The tour as the whole company sees it.
 import server/backend { User }
 import ../share/choice { Choice, Choices }
+import ../share/dates { Dates }
 import ../share/money { Usd }
-import ../share/rooms { Room }
+import ../share/rooms { Guest, Room }
 import ../share/split { Nightly }
 import ../share/stay { Stay }
 import ./access
@@ -27,7 +28,8 @@ pub data ListedCity {
 
 pub data MyBed {
   room_number: Text,
-  roommate: Text?,
+  roommates: List<Text>,
+  dates: Dates,
   kind: rooms.Bed,
   nightly: Nightly,
   amount: Usd,
@@ -137,10 +139,12 @@ fn bed_of(db: State, city: City, id: Str) -> MyBed? {
 
   charge = try city.charge_to(id)
   room = city.rooms.first_where(it => it.ids().has(id)) else panic("only guests are charged")
-  roommate = room.ids().first_where(other => other != id).map(other => account.name_of(db, other))
+  dates = charge.sleeper.dates
+  roommates = room.roommates(city.stay, Guest { id, dates })
   MyBed {
     room_number: room.number,
-    roommate,
+    roommates: roommates.map(other => account.name_of(db, other)),
+    dates,
     kind: charge.sleeper.bed(city.rooms, city.stay),
     nightly: charge.nightly,
     amount: charge.amount,

@@ -40,7 +40,7 @@ view CityScreen(id: Text) at "/cities/{id}" in Shell {
     <p class="callout my-bed">
       <Icon name={icons.key_round}/>
       <span>
-        <b>"{words.bed(bed.kind, bed.roommate)}. "</b>
+        <b>"{words.bed(bed)}, {words.own_dates(bed.dates, @stay)}. "</b>
         "You pay {words.nightly(bed.nightly)} a night, which is {words.dollars(bed.amount)} for the stay."
       </span>
     </p>
@@ -73,16 +73,14 @@ view CityScreen(id: Text) at "/cities/{id}" in Shell {
 // This leaves out what people pay, which is no business of the hotel's.
 fn download_rooming_list(page: CityPage) {
   stay = page.city.stay
-  var sheet: List<List<Text>> = [["Room", "Check-in", "Check-out", "Guest", "Second guest"]]
-  for room in page.rooms {
-    guests = room.ids().map(id => words.name(page.names, id))
-    sheet.push([
-      room.number,
-      "{stay.check_in}",
-      "{stay.check_out()}",
-      guests[0],
-      guests.get(1) else "",
-    ])
+  var sheet: List<List<Text>> = [["Room", "Guest", "Check-in", "Check-out"]]
+  for at, room in page.rooms {
+    // Only this column says who shares, so a room with no number yet needs a name too.
+    door: Text = if room.number == "" { "Unnumbered {at + 1}" } else { room.number }
+    for guest in room.guests {
+      (name, own) = (words.name(page.names, guest.id), guest.dates)
+      sheet.push([door, name, "{own.arrival(stay)}", "{own.departure(stay)}"])
+    }
   }
 
   spreadsheet.download("Rooms in {stay.city}", sheet)

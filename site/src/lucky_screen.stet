@@ -41,7 +41,10 @@ view Place(number: Int, standing: Standing) {
     <PersonName name={standing.name}/>
     <span class="record">
       if standing.turns == 0 {
-        <span class="muted">"Not yet"</span>
+        nights = standing.nights.with_noun("lucky night", "lucky nights")
+        <span class="muted">
+          if standing.nights == 0 { "Not yet" } else { "No turn yet, {nights}" }
+        </span>
       } else {
         <span class="badge gold">
           <Icon name={icons.star}/>

@@ -1,6 +1,6 @@
-// A city's rooming list. Each card has a room's two beds, and what each guest pays for a night.
+// A city's rooming list. Each card has a room's guests, and what each pays for a night.
 import icons { Icon }
-import ../../share/rooms { Room }
+import ../../share/rooms { Room, Sleeper }
 import ../../share/split { Charge }
 import ../../share/stay { Stay }
 import ./layout { PersonName }
@@ -23,7 +23,7 @@ pub view RoomCards(stay: Stay, list: List<Room>, names: Map<Text, Text>) {
         for guest in room.guests key guest.id {
           charge = @charges.first_where(it => it.sleeper.id == guest.id)
             else panic("every guest is charged")
-          <Guest charge={charge} name={words.name(names, guest.id)}/>
+          <Guest charge={charge} name={words.name(names, guest.id)} stay={stay}/>
         }
         if room.is_private {
           <EmptyBed note="Paid for by its guest"/>
@@ -35,10 +35,20 @@ pub view RoomCards(stay: Stay, list: List<Room>, names: Map<Text, Text>) {
   </ul>
 }
 
-view Guest(charge: Charge, name: Str) {
+view Guest(charge: Charge, name: Str, stay: Stay) {
+  live notes = notes_on(charge.sleeper, stay)
+
   <div class="bed">
     <PersonName name={name}/><span class="number end nightly">{words.nightly(charge.nightly)}</span>
+    if not @notes.is_empty() { <small class="own-nights">{@notes.join(" · ")}</small> }
   </div>
+}
+
+fn notes_on(sleeper: Sleeper, stay: Stay) -> List<Text> {
+  var notes = List<Text>()
+  if sleeper.dates.is_part_stay() { notes.push(words.own_dates(sleeper.dates, stay)) }
+  if words.nights_alone(sleeper) is some(note) { notes.push(note) }
+  notes
 }
 
 view EmptyBed(note: Str) {

@@ -46,9 +46,7 @@ pub view OwnNights(sleeper: Sleeper, name: Str, stay: Stay, on.edit_dates) {
       {dates}
     </button>
   }
-  if sleeper.nights_alone > 0 and not sleeper.is_private {
-    <small class="alone">"{words.nights(sleeper.nights_alone)} alone"</small>
-  }
+  if words.nights_alone(sleeper) is some(note) { <small class="alone">{note}</small> }
 }
 
 // `list` has all the board's rooms, since a turn depends on whether anyone shares.

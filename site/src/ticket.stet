@@ -43,9 +43,10 @@ view Outcome(city: ListedCity) {
   <p class="outcome">
     if city.my_bed is some(bed) {
       <b>
-        {words.bed(bed.kind, bed.roommate)}
+        {words.bed(bed)}
         if bed.room_number != "" { " · {words.room_name(bed.room_number)}" }
       </b>
+      if bed.dates.is_part_stay() { <span>{words.own_dates(bed.dates, city.stay)}</span> }
       <span class="muted">
         "{words.nightly(bed.nightly)} a night, {words.dollars(bed.amount)} in all"
       </span>

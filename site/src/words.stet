@@ -3,10 +3,10 @@ import locale
 import ../../share/choice { Choice }
 import ../../share/dates { Dates }
 import ../../share/money { Usd }
-import ../../share/rooms { Bed }
+import ../../share/rooms { Bed, Sleeper }
 import ../../share/split { Nightly }
 import ../../share/stay { Stay }
-import ../../src/tour { Overlap }
+import ../../src/tour { MyBed, Overlap }
 
 pub fn dollars(amount: Usd) -> Text { locale.money(amount, "USD") }
 
@@ -21,6 +21,11 @@ pub fn balance(owed: Usd) -> Text {
 }
 
 pub fn nights(count: Int) -> Text { count.with_noun("night", "nights") }
+
+pub fn nights_alone(sleeper: Sleeper) -> Text? {
+  if sleeper.is_private or sleeper.nights_alone == 0 { return none }
+  "{nights(sleeper.nights_alone)} alone"
+}
 
 pub fn dates(stay: Stay) -> Text {
   "{locale.date(stay.check_in, :month_and_day)} – {locale.date(stay.check_out())}"
@@ -53,12 +58,10 @@ pub fn room_name(number: Str) -> Text {
   if number == "" { "Room" } else { "Room {number}" }
 }
 
-pub fn bed(kind: Bed, roommate: Text?) -> Text {
-  match kind {
-    :private_room => "Private room"
-    :shared => "Sharing with {roommate else "someone"}"
-    :alone | :lucky_room => "A room to yourself"
-  }
+pub fn bed(mine: MyBed) -> Text {
+  if mine.kind == :private_room { return "Private room" }
+  if mine.roommates.is_empty() { return "A room to yourself" }
+  "Sharing with {locale.list(mine.roommates)}"
 }
 
 pub table bed_kind(kind: Bed) -> Str {
