@@ -115,9 +115,12 @@ fn previous_pairs(others: [City], city: City) -> List<(Text, Text)> {
   previous = others.last_where(
     it => it.stay.check_in <= city.stay.check_in and not it.rooms.is_empty()
   ) else return []
-  previous.rooms.filter_map(room => if room.guests is [a, b] {
-    some((copy a.id, copy b.id))
-  } else {
-    none
-  })
+  var pairs = List<(Text, Text)>()
+  for room in previous.rooms {
+    for guest in room.guests {
+      for roommate in room.roommates(previous.stay, guest) { pairs.push((guest.id, roommate)) }
+    }
+  }
+
+  pairs
 }

@@ -65,6 +65,17 @@ test "mutual requests are paired first, and then the last city's roommates" {
   })
 }
 
+test "the last city's roommates are those who shared a night there" {
+  play(() => {
+    cast: [Str] = ["ann", "bo", "cy", "di", "ed", "flo"]
+    company = company_of(cast)
+    (reno, tulsa) = (company.add(stay_in("Reno", "2027-02-01")), company.add(stay_in("Tulsa")))
+    for id in [copy reno, copy tulsa] { company.lock(id) }
+    company.room(reno, ["ann:-2 cy:2- flo:2-", "bo:-3 ed:3-"])
+    expect suggested(company, tulsa, cast) == ["cy flo", "ann bo", "di ed"]
+  })
+}
+
 test "a city's screen and its offered rooms agree, after people have joined and left" {
   play(() => {
     company = company_of(["ann", "bo", "cy", "di", "ed"])
