@@ -50,7 +50,7 @@ test "a performer's own bed gives their dates, their amount and just those whom 
     (company, tulsa) = locked_tulsa()
     company.room(tulsa, ["Ann Bo:-3 Ed:3-", "Cy Di"])
     expect company.as("Ann").open_tab("/cities/{tulsa}").texts(css(".my-bed")) == [
-      "Sharing with Bo and Ed, Feb 1 – Feb 5. You pay $50.00 a night, which is $200.00 for the stay.",
+      "Sharing with Bo and Ed. Your dates are Feb 1 – Feb 5. You pay $50.00 a night, which is $200.00 for the stay.",
     ]
     expect company.as("Ed").open_tab("/").texts(css(".outcome > *"))
       == ["Sharing with Ann · Room 101", "Feb 3 – Feb 5", "$50.00 a night, $100.00 in all"]

@@ -40,7 +40,8 @@ view CityScreen(id: Text) at "/cities/{id}" in Shell {
     <p class="callout my-bed">
       <Icon name={icons.key_round}/>
       <span>
-        <b>"{words.bed(bed)}, {words.own_dates(bed.dates, @stay)}. "</b>
+        <b>"{words.bed(bed)}. "</b>
+        "Your dates are {words.own_dates(bed.dates, @stay)}. "
         "You pay {words.nightly(bed.nightly)} a night, which is {words.dollars(bed.amount)} for the stay."
       </span>
     </p>

@@ -33,7 +33,7 @@ pub view PartStayDialog(
 
   <dialog.Dialog aria-label="Set a part stay" on.close={on.close()}>
     <h2>"Set a part stay"</h2>
-    <p class="muted">"The company is in {@stay.city} {words.dates(@stay)}."</p>
+    <p class="muted">"{@stay.city} · {words.dates(@stay)}"</p>
     <form data-never-store="" on.submit={set(form)}>
       <label>
         "Guest"
