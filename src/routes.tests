@@ -21,6 +21,10 @@ type Small = Int where 1 <= it <= 3
 data Terms { day: Small, nights: Small, price: Price }
 type Door = away | one | two | three
 
+// Days of February, some of which are outside any stay.
+type OwnDay = Int where 1 <= it <= 6
+data Days { check_in: Int, check_out: Int }
+
 type Step =
   | choose(Person, Slot, Choice)
   | set_usual(Person, Choice)
@@ -28,6 +32,9 @@ type Step =
   | lock(Slot)
   | take_offer(Slot)
   | arrange(Slot, (Door, Door, Door, Door, Door))
+  | set_dates(Slot, Person, OwnDay, OwnDay)
+  | cut_short(Slot, Person, is_late: Bool)
+  | take_over(Slot, leaver: Person, replacement: Person)
   | bill(Slot)
   | reopen(Slot)
   | correct(Slot, Terms)
@@ -47,6 +54,7 @@ data Stop {
   held_to: Map<Person, Choice> = Map(),  // Those who were on tour at the lock.
   private: List<Person> = [],            // All who had asked for privacy by then, on tour or not.
   rooms: List<List<Person>> = [],
+  days: Map<Person, Days> = Map(),  // Anyone who isn't here stays throughout.
 }
 
 data Model {
@@ -67,26 +75,77 @@ fn Model.wish(self, stop: Stop, person: Person) -> Choice {
 
 fn Stop.is_private(self, person: Person) -> Bool { @private.has(person) }
 
-// Deals out the shared rooms' cost in turn, to those with roommates first.
-fn Stop.cents(self, person: Person) -> Int {
-  if not @rooms.any(room => room.has(person)) { return 0 }
-  if @is_private(person) { return @terms.price.units * @terms.nights }
-  shared = @rooms.filter(room => not @is_private(room[0]))
-  sharers = shared.sorted_by(room => -room.size).flat_map(room => copy room)
-  place = sharers.find(person) else panic("they have a room")
-  (@terms.price.units * shared.size - place).ceil_div(sharers.size) * @terms.nights
+fn Terms.days(self) -> Days { Days { check_in: @day, check_out: @day + @nights } }
+fn Stop.days_of(self, person: Person) -> Days { @days.get(person) else @terms.days() }
+
+fn Stop.days_fit(self) -> Bool {
+  whole = @terms.days()
+  @days.all((_, own) => whole.check_in <= own.check_in < own.check_out <= whole.check_out)
 }
 
-fn Stop.was_lucky(self, person: Person) -> Bool {
-  @rooms.has([person]) and not @is_private(person) and @rooms.any(room => room.size == 2)
+fn Stop.corrected(self, terms: Terms) -> Stop {
+  (was, now) = (@terms.days(), terms.days())
+  var stop = Stop { ..self, terms }
+  for person, own in @days {
+    stop.days[person] = Days {
+      check_in: if own.check_in == was.check_in { now.check_in } else { own.check_in },
+      check_out: if own.check_out == was.check_out { now.check_out } else { own.check_out },
+    }
+  }
+
+  stop
 }
+
+// Who is there, for each night of each room that has someone in it.
+fn Stop.room_nights(self) -> List<List<Person>> {
+  var found = List<List<Person>>()
+  for room in @rooms {
+    for day in 1..=28 {
+      there = room.filter(person => @days_of(person).check_in <= day < @days_of(person).check_out)
+      if not there.is_empty() { found.push(there) }
+    }
+  }
+
+  found
+}
+
+// Deals out the shared rooms' cost to the sharers' nights in turn, least alone first.
+fn Stop.cents(self, person: Person) -> Int {
+  slept = @room_nights()
+  if @is_private(person) {
+    return @terms.price.units * slept.count(there => there.has(person))
+  }
+
+  shared = slept.filter(there => not @is_private(there[0]))
+  in_turn = @rooms
+    .flat_map(room => copy room)
+    .sorted_by(guest => shared.count(there => there == [guest]))
+    .flat_map(guest => List.filled(shared.count(there => there.has(guest)), guest))
+
+  var cents = 0
+  for place, guest in in_turn {
+    if guest == person {
+      cents += (@terms.price.units * shared.size - place).ceil_div(in_turn.size)
+    }
+  }
+
+  cents
+}
+
+fn Stop.lucky_nights(self, person: Person) -> Int {
+  slept = @room_nights()
+  if @is_private(person) or slept.all(there => there.size == 1) { return 0 }
+  slept.count(there => there == [person])
+}
+
+fn Stop.was_lucky(self, person: Person) -> Bool { @lucky_nights(person) > @terms.nights / 2 }
 
 fn in_line(people: [Person], stops: [Stop]) -> List<Person> {
   people.sorted_by(person => {
     turns = stops.filter(stop => stop.was_lucky(person)).map(stop => copy stop.terms)
     (
       turns.size,
-      turns.sum(it => Int(it.nights)),
+      stops.sum(stop => stop.lucky_nights(person)),
       turns.map(it => Int(it.day)).max() else 0,
       Int(person),
     )
@@ -100,7 +159,7 @@ fn Model.lucky(self, stop: Stop) -> Person? {
 }
 
 fn Terms.stay(self) -> Stay {
-  stay_in("Reno", "2027-04-0{@day}", nights: @nights, price: @price)
+  stay_in("Reno", "2027-02-0{@day}", nights: @nights, price: @price)
 }
 
 // A refusal has to be a deliberate one, and not a broken rule or a panic.
@@ -113,7 +172,10 @@ pub fn is_taken(call: fn() fails CallError) -> Bool {
   true
 }
 
-fn Model.arrange(edit self, company: Company, slot: Slot, rooms: List<List<Person>>) {
+fn Model.arrange(edit self, company: Company, slot: Slot, take wanted: Stop) {
+  wanted.rooms.retain(room => not room.is_empty())
+  rooms = copy wanted.rooms
+  wanted.days.retain((person, _) => rooms.any(room => room.has(person)))
   stop = copy @stops[Int(slot)]
   may_stay = Person.all.filter(person => {
     stop.held_to.has(person) or not @away.has(person) or stop.rooms.any(room => room.has(person))
@@ -121,13 +183,19 @@ fn Model.arrange(edit self, company: Company, slot: Slot, rooms: List<List<Perso
 
   is_good = rooms.all(room => {
     room.all(person => may_stay.has(person))
-      and (room.size == 1 or (room.size == 2 and not room.any(person => stop.is_private(person))))
+      and (room.size == 1 or not room.any(person => stop.is_private(person)))
   })
 
-  names = rooms.map(room => room.map(person => person.name).join(" "))
+  nights_are_good = wanted.days_fit() and wanted.room_nights().all(there => there.size <= 2)
+  names = rooms.map(room => room.map(person => wanted.as_typed(person)).join(" "))
   is_saved = is_taken(() => company.room(stop.id, names.map(it => it[..])))
-  expect is_saved == (stop.stage == :locked and is_good)
-  if is_saved { @stops[Int(slot)].rooms = rooms }
+  expect is_saved == (stop.stage == :locked and is_good and nights_are_good)
+  if is_saved { @stops[Int(slot)] = wanted }
+}
+
+fn Stop.as_typed(self, person: Person) -> Text {
+  own = @days.get(person) else return person.name
+  "{person.name}:{own.check_in}-{own.check_out}"
 }
 
 fn Model.play_step(edit self, company: Company, step: Step) {
@@ -169,12 +237,36 @@ fn Model.play_step(edit self, company: Company, step: Step) {
         == @lucky(stop)
       expect Person.all.filter(person => rooms.any(room => room.has(person)))
         == Person.all.filter(person => @choice(stop, person) is some(:sharing | :private_room))
-      @arrange(company, slot, rooms)
+      @arrange(company, slot, Stop { ..stop, rooms, days: Map() })
     }
     :arrange(slot, (a, b, c, d, e)) => {
       doors = [a, b, c, d, e]
       rooms = [Door.one, :two, :three].map(door => Person.all.filter(it => doors[Int(it)] == door))
-      @arrange(company, slot, rooms.filter(room => not room.is_empty()))
+      @arrange(company, slot, Stop { ..@stops[Int(slot)], rooms })
+    }
+    :set_dates(slot, person, check_in, check_out) => {
+      var stop = copy @stops[Int(slot)]
+      stop.days[person] = Days { check_in, check_out }
+      @arrange(company, slot, stop)
+    }
+    :cut_short(slot, person, is_late) => {
+      var stop = copy @stops[Int(slot)]
+      var days = stop.days_of(person)
+      if is_late { days.check_in += 1 } else { days.check_out -= 1 }
+      stop.days[person] = days
+      @arrange(company, slot, stop)
+    }
+    :take_over(slot, leaver, replacement) => {
+      var stop = copy @stops[Int(slot)]
+      for edit room in stop.rooms {
+        room.retain(person => person != replacement)
+        if room.has(leaver) { room.push(replacement) }
+      }
+
+      whole = stop.terms.days()
+      stop.days[leaver] = Days { ..whole, check_out: whole.check_in + 1 }
+      stop.days[replacement] = Days { ..whole, check_in: whole.check_out - 1 }
+      @arrange(company, slot, stop)
     }
     :bill(slot) => {
       edit stop = @stops[Int(slot)]
@@ -191,8 +283,10 @@ fn Model.play_step(edit self, company: Company, step: Step) {
     :correct(slot, terms) => {
       edit stop = @stops[Int(slot)]
       correcting = Server.cities.update(stop.id, Edit.of(stop.terms.stay(), terms.stay()))
-      expect is_taken(() => _ = manager.send(correcting)) == (stop.stage != :billed)
-      if stop.stage != :billed { stop.terms = terms }
+      corrected = stop.corrected(terms)
+      may = stop.stage != :billed and corrected.days_fit()
+      expect is_taken(() => _ = manager.send(correcting)) == may
+      if may { stop = corrected }
     }
     :replace(slot, terms) => {
       edit stop = @stops[Int(slot)]
@@ -239,6 +333,12 @@ fn Model.compare(self, company: Company) {
   expect company.manager.send(Server.luck.line()).map(it => person_with(company, it.id))
     == in_line(Person.all.filter(person => not @away.has(person)), @stops)
 
+  for standing in company.manager.send(Server.luck.line()) {
+    person = person_with(company, standing.id)
+    expect standing.turns == @stops.count(stop => stop.was_lucky(person))
+    expect standing.nights == @stops.sum(stop => stop.lucky_nights(person))
+  }
+
   books = company.manager.send(Server.ledger.accounts())
   for person in Person.all {
     billed = @stops.filter(stop => stop.stage == :billed).sum(stop => stop.cents(person))
@@ -257,9 +357,11 @@ test "the server agrees with a plain model of a tour" (terms: (Terms, Terms, Ter
       stops: [terms.0, terms.1, terms.2].map(it => Stop { id: company.add(it.stay()), terms: it }),
     }
 
-    // Few runs would get this far by chance: a billed city, one with rooms, and one that's open.
+    // Few runs would get this far by chance: a billed city, one with part stays, and one that's
+    // open.
     opening: List<Step> = [
-      :take_offer(:first), :bill(:first), :take_offer(:second), :pay(:ed, :payment, 80.00),
+      :take_offer(:first), :bill(:first), :take_offer(:second), :take_over(:second, :bo, :cy),
+      :pay(:ed, :payment, 80.00),
     ]
     for step in opening + steps {
       model.play_step(company, step)
