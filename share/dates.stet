@@ -29,10 +29,11 @@ pub fn Dates.overlap(self, other: Dates, stay: Stay) -> Bool {
 // Whether they're within the city's, and at least a night apart.
 pub fn Dates.fit(self, stay: Stay) -> Bool { 0 <= @start(stay) < @end(stay) <= stay.nights }
 
+// How many of the city's nights are theirs.
 pub fn Dates.nights(self, stay: Stay) -> Int {
-  claim if @fit(stay) { result == @end(stay) - @start(stay) }
+  claim result == range_list(0, stay.nights).count(night => @has_night(stay, night))
 
-  stay.count_nights(night => @has_night(stay, night))
+  max(0, min(@end(stay), stay.nights) - max(@start(stay), 0))
 }
 
 // The same nights, with each date that matches the city's left to move with it.

@@ -37,12 +37,26 @@ pub fn Room.headcount(self, stay: Stay, night: Int) -> Int {
   @guests.count(guest => guest.dates.has_night(stay, night))
 }
 
+// If nobody comes or goes, every night is alike, and they needn't be counted one by one.
+fn Room.is_steady(self) -> Bool { @guests.all(guest => not guest.dates.is_part_stay()) }
+
 // The nights that the hotel charges for.
 pub fn Room.nights_occupied(self, stay: Stay) -> Int {
+  claim result == range_list(0, stay.nights).count(night => @headcount(stay, night) > 0)
+
+  if @is_steady() { return stay.nights }
   stay.count_nights(night => @headcount(stay, night) > 0)
 }
 
 pub fn Room.nights_alone(self, stay: Stay, guest: Guest) -> Int {
+  claim result == range_list(0, stay.nights).count(night => {
+    guest.dates.has_night(stay, night) and @headcount(stay, night) == 1
+  })
+
+  if @is_steady() {
+    return if @guests.size == 1 { guest.dates.nights(stay) } else { 0 }
+  }
+
   stay.count_nights(night => guest.dates.has_night(stay, night) and @headcount(stay, night) == 1)
 }
 
@@ -51,10 +65,6 @@ pub fn Room.roommates(self, stay: Stay, guest: Guest) -> List<Text> {
   @guests
     .filter(it => it.id != guest.id and it.dates.overlap(guest.dates, stay))
     .map(it => copy it.id)
-}
-
-fn Room.is_ever_shared(self, stay: Stay) -> Bool {
-  stay.count_nights(night => @headcount(stay, night) > 1) > 0
 }
 
 pub fn everyone(list: [Room]) -> List<Text> {
@@ -112,40 +122,45 @@ pub fn first_crowded_night(list: [Room], stay: Stay) -> Int? {
   none
 }
 
-// The nights that someone spends alone as a sharer.
-pub fn nights_alone(list: [Room], stay: Stay, id: Str) -> Int {
-  list.sum(room => room.guests.sum(guest => {
-    if guest.id == id and not room.is_private { room.nights_alone(stay, guest) } else { 0 }
-  }))
-}
-
-// Nights alone are only lucky if some two people share a room. Otherwise each pays for a whole one.
-pub fn lucky_nights(list: [Room], stay: Stay, id: Str) -> Int {
-  alone = nights_alone(list, stay, id)
-  if alone > 0 and list.any(room => room.is_ever_shared(stay)) { alone } else { 0 }
-}
-
-// Whether this city counts as their turn in the lucky room.
-pub fn is_lucky(list: [Room], stay: Stay, id: Str) -> Bool {
-  2 * lucky_nights(list, stay, id) > stay.nights
-}
-
 // The nights that the hotel charges for, over all these rooms.
 pub fn nights_occupied(list: [Room], stay: Stay) -> Int {
   list.sum(room => room.nights_occupied(stay))
 }
 
-// A guest, with all that their charge depends on.
-pub data Sleeper { id: Text, dates: Dates, is_private: Bool, nights: Int, nights_alone: Int }
+// `lucky_room` is a sharer's turn. `alone` is for one who never had a roommate, but had no turn.
+pub type Bed = private_room | shared | alone | lucky_room
 
-pub fn Room.sleeper(self, stay: Stay, guest: Guest) -> Sleeper {
-  Sleeper {
-    id: guest.id,
-    dates: guest.dates,
-    is_private: @is_private,
-    nights: guest.dates.nights(stay),
-    nights_alone: @nights_alone(stay, guest),
-  }
+// A guest, with all that their charge and their luck depend on.
+pub data Sleeper {
+  id: Text,
+  dates: Dates,
+  bed: Bed,
+  nights: Int,
+  nights_alone: Int,
+  lucky_nights: Int,
+}
+
+pub fn Sleeper.is_private(self) -> Bool { @bed == :private_room }
+
+// Nights alone are only lucky if some two people share a room. Otherwise each pays for a whole one.
+pub fn Room.sleeper(self, stay: Stay, guest: Guest, is_anyone_sharing: Bool) -> Sleeper {
+  (nights, nights_alone) = (guest.dates.nights(stay), @nights_alone(stay, guest))
+  lucky_nights = if is_anyone_sharing and not @is_private { nights_alone } else { 0 }
+  bed = kind_of_bed(@is_private, 2 * lucky_nights > stay.nights, nights_alone == nights)
+  Sleeper { id: guest.id, dates: guest.dates, bed, nights, nights_alone, lucky_nights }
+}
+
+table kind_of_bed(is_private: Bool, is_turn: Bool, is_always_alone: Bool) -> Bed {
+  true | _    | _    => :private_room
+  _    | true | _    => :lucky_room
+  _    | _    | true => :alone
+  _    | _    | _    => :shared
+}
+
+pub fn anyone_shares(list: [Room], stay: Stay) -> Bool {
+  list.any(
+    room => room.guests.size > 1 and stay.count_nights(night => room.headcount(stay, night) > 1) > 0
+  )
 }
 
 // Everyone in these rooms, down the rooming list.
@@ -153,21 +168,19 @@ pub fn sleepers(list: [Room], stay: Stay) -> List<Sleeper> {
   claim every person: Text { result.count(it => it.id == person) == beds_of(list, person) }
   claim every sleeper in result { is_sleeper_in(sleeper, list, stay) }
 
-  list.flat_map(room => room.guests.map(guest => room.sleeper(stay, guest)))
+  is_anyone_sharing = anyone_shares(list, stay)
+  list.flat_map(room => room.guests.map(guest => room.sleeper(stay, guest, is_anyone_sharing)))
 }
 
 pub spec fn is_sleeper_in(sleeper: Sleeper, list: [Room], stay: Stay) -> Bool {
   any room in list {
-    any guest in room.guests { sleeper == room.sleeper(stay, guest) }
+    any guest in room.guests {
+      sleeper == room.sleeper(stay, guest, anyone_shares(list, stay))
+    }
   }
 }
 
-// `alone` is for a sharer who never had a roommate, but whose stay wasn't a lucky turn.
-pub type Bed = private_room | shared | alone | lucky_room
-
-pub fn Sleeper.bed(self, list: [Room], stay: Stay) -> Bed {
-  if @is_private { return :private_room }
-  if @nights_alone == 0 { return :shared }
-  if is_lucky(list, stay, @id) { return :lucky_room }
-  if @nights_alone == @nights { :alone } else { :shared }
+// Those for whom this city is a turn in the lucky room.
+pub fn lucky_guests(list: [Room], stay: Stay) -> List<Text> {
+  sleepers(list, stay).filter(it => it.bed == :lucky_room).map(it => copy it.id)
 }

@@ -50,7 +50,8 @@ test "a room's nights are counted by who is in it" {
 }
 
 fn luck_of_ann(list: [Room], nights: Nights = 4) -> (Int, Bool) {
-  (lucky_nights(list, tulsa(nights: nights), "ann"), is_lucky(list, tulsa(nights: nights), "ann"))
+  ann = sleepers(list, tulsa(nights: nights))[0]
+  (ann.lucky_nights, ann.bed == :lucky_room)
 }
 
 test "lucky nights make a turn only when they're more than half of the city's" {

@@ -48,15 +48,15 @@ pub spec fn is_for_own_nights(charge: Charge, price: Price) -> Bool {
   0 <= low
     and high <= price.units
     and low * nights <= charge.amount.units <= high * nights
-    and if charge.sleeper.is_private { low == price.units and high == price.units }
+    and if charge.sleeper.is_private() { low == price.units and high == price.units }
 }
 
 // A sharer's dearest night is within a cent of another's cheapest. If they spent more nights alone,
 // it doesn't cost even that cent more.
 pub spec fn is_fair_beside(a: Charge, b: Charge) -> Bool {
   leeway = if a.sleeper.nights_alone > b.sleeper.nights_alone { 0 } else { 1 }
-  a.sleeper.is_private
-    or b.sleeper.is_private
+  a.sleeper.is_private()
+    or b.sleeper.is_private()
     or a.nightly.high.units - b.nightly.low.units <= leeway
 }
 
@@ -66,7 +66,7 @@ pub spec fn cents_of(charged: [Charge], person: Text) -> Int {
 }
 
 fn nights_as_sharer(sleeper: Sleeper) -> Int {
-  if sleeper.is_private { 0 } else { sleeper.nights }
+  if sleeper.is_private() { 0 } else { sleeper.nights }
 }
 
 // Returns the whole cents for each of the sharers' nights, and the cents that are left over.
@@ -86,7 +86,9 @@ fn charge_each(sleepers: [Sleeper], price: Price, rate: Int, left_over: Int) -> 
   var charged = List<Charge>(), left = left_over
   for sleeper in sleepers {
     odd_cents = min(left, nights_as_sharer(sleeper))
-    charged.push(charge_at(sleeper, if sleeper.is_private { price.units } else { rate }, odd_cents))
+    charged.push(
+      charge_at(sleeper, if sleeper.is_private() { price.units } else { rate }, odd_cents)
+    )
     left -= odd_cents
   }
 

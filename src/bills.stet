@@ -6,7 +6,7 @@ import server/backend { User }
 import ../share/dates { Dates }
 import ../share/money { Usd }
 import ../share/plan
-import ../share/rooms { Bed }
+import ../share/rooms { Bed, Guest, Room }
 import ../share/split { Nightly }
 import ../share/stay { Stay }
 import ../share/transfer { Transfer }
@@ -118,7 +118,7 @@ fn line_for(id: Str, city_id: Str, city: City) -> Line? {
   Line {
     city_id,
     stay: city.stay,
-    bed: charge.sleeper.bed(city.rooms, city.stay),
+    bed: charge.sleeper.bed,
     dates: charge.sleeper.dates,
     nights: charge.sleeper.nights,
     nightly: charge.nightly,
@@ -189,12 +189,16 @@ pub spec fn is_line_of(line: Line, city_id: Text, city: City, id: Text) -> Bool 
     and line.is_billed == (city.stage == :billed)
     and line.amount.units == cents_for(city, id)
     and any charge in split.charges(city.stay, city.rooms) {
-      charge.sleeper.id == id
-        and line.bed == charge.sleeper.bed(city.rooms, city.stay)
-        and line.dates == charge.sleeper.dates
-        and line.nights == charge.sleeper.nights
-        and line.nightly == charge.nightly
+      charge.sleeper.id == id and shows(line, charge)
     }
+}
+
+pub spec fn shows(line: Line, charge: split.Charge) -> Bool {
+  line.bed == charge.sleeper.bed
+    and line.dates == charge.sleeper.dates
+    and line.nights == charge.sleeper.nights
+    and line.nightly == charge.nightly
+    and line.amount == charge.amount
 }
 
 // What the hotel asks for a whole stay.

@@ -2,7 +2,8 @@
 // correcting one corrects the line too.
 import time
 import server/backend { User }
-import ../share/rooms
+import ../share/rooms { Sleeper }
+import ../share/stay { Stay }
 import ./access
 import ./account
 import ./state { City, State }
@@ -58,13 +59,16 @@ pub fn suggest(db: State, sharers: [Text], cities: [City]) -> Text? {
 
 // They were a sharer who was alone for over half of its nights, and some two people shared a room.
 spec fn had_it(id: Text, city: City) -> Bool {
-  alone = city.rooms.sum(room => room.guests.sum(guest => {
-    if guest.id == id and not room.is_private { room.nights_alone(city.stay, guest) } else { 0 }
-  }))
-
-  2 * alone > city.stay.nights and any room in city.rooms {
-    range_list(0, city.stay.nights).count(night => room.headcount(city.stay, night) > 1) > 0
-  }
+  (any room in city.rooms {
+    any night in 0..city.stay.nights { room.headcount(city.stay, night) > 1 }
+  })
+    and any room in city.rooms {
+      any guest in room.guests {
+        guest.id == id
+          and not room.is_private
+          and 2 * room.nights_alone(city.stay, guest) > city.stay.nights
+      }
+    }
 }
 
 pub spec fn turns_of(id: Text, cities: [City]) -> Int { cities.count(city => had_it(id, city)) }
@@ -104,22 +108,40 @@ pub fn line_up(db: State, ids: [Text], cities: [City]) -> List<Standing> {
     every j in i..result.size { result[i].turns <= result[j].turns }
   }
 
+  tallies = cities.map(tally_of)
   ids
-    .map(id => standing(id, account.name_of(db, id), cities))
+    .map(id => standing(id, account.name_of(db, id), tallies))
     .sorted_by(it => (it.turns, it.nights, it.last_turn?.day_number() else 0, it.id[..]))
 }
 
-fn standing(id: Text, name: Text, cities: [City]) -> Standing {
-  claim result.id == id and result.turns == turns_of(id, cities)
+// Those who had a lucky night in one city.
+data Tally { stay: Stay, lucky: List<Sleeper> }
 
-  alone_in = cities.filter(city => rooms.lucky_nights(city.rooms, city.stay, id) > 0)
-  lucky_in = alone_in.filter(city => rooms.is_lucky(city.rooms, city.stay, id))
+fn tally_of(city: City) -> Tally {
+  claim every id: Text { result.is_turn_of(id) == had_it(id, city) }
+
+  lucky = rooms.sleepers(city.rooms, city.stay).filter(it => it.lucky_nights > 0)
+  Tally { stay: city.stay, lucky }
+}
+
+fn Tally.is_turn_of(self, id: Str) -> Bool {
+  @lucky.any(it => it.id == id and it.bed == :lucky_room)
+}
+
+fn standing(id: Text, name: Text, tallies: [Tally]) -> Standing {
+  claim result.id == id and result.turns == tallies.count(tally => tally.is_turn_of(id))
+
+  turns = tallies.filter(tally => tally.is_turn_of(id))
   Standing {
     id,
     name,
-    turns: lucky_in.size,
-    nights: alone_in.sum(city => rooms.lucky_nights(city.rooms, city.stay, id)),
-    last_turn: lucky_in.map(city => city.stay.check_in).max(),
-    cities: lucky_in.map(city => Text(city.stay.city)),
+    turns: turns.size,
+    nights: tallies.sum(tally => tally.lucky.sum(it => if it.id == id {
+      it.lucky_nights
+    } else {
+      0
+    })),
+    last_turn: turns.map(turn => turn.stay.check_in).max(),
+    cities: turns.map(turn => Text(turn.stay.city)),
   }
 }

@@ -145,7 +145,7 @@ fn bed_of(db: State, city: City, id: Str) -> MyBed? {
     room_number: room.number,
     roommates: roommates.map(other => account.name_of(db, other)),
     dates,
-    kind: charge.sleeper.bed(city.rooms, city.stay),
+    kind: charge.sleeper.bed,
     nightly: charge.nightly,
     amount: charge.amount,
   }

@@ -8,10 +8,11 @@ import ./words
 
 pub view RoomCards(stay: Stay, list: List<Room>, names: Map<Text, Text>) {
   live charges = split.charges(stay, list)
+  live lucky = rooms.lucky_guests(list, stay)
 
   <ul class="rooms">
     for room in list key room.ids()[0] {
-      is_lucky = room.guests.any(guest => rooms.is_lucky(list, stay, guest.id))
+      is_lucky = room.guests.any(guest => @lucky.has(guest.id))
       <li class="room" class.lucky={is_lucky}>
         <div class="door">
           <b>{words.room_name(room.number)}</b>

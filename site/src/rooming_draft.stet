@@ -74,7 +74,7 @@ pub fn problem_with(entries: [Entry], part_stays: PartStays, sheet: Sheet) -> Pr
 // Returns a sharer who has had the lucky room less than someone who is being given it.
 pub fn passed_over(list: [Room], stay: Stay, line: [Standing]) -> Standing? {
   sharers = rooms.everyone(list.filter(room => not room.is_private))
-  lucky = sharers.filter(id => rooms.is_lucky(list, stay, id))
+  lucky = rooms.lucky_guests(list, stay)
   next = try line.first_where(it => sharers.has(it.id) and not lucky.has(it.id))
   if line.any(it => lucky.has(it.id) and it.turns > next.turns) { next } else { none }
 }

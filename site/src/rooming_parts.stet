@@ -49,8 +49,8 @@ pub view OwnNights(sleeper: Sleeper, name: Str, stay: Stay, on.edit_dates) {
   if words.nights_alone(sleeper) is some(note) { <small class="alone">{note}</small> }
 }
 
-// `list` has all the board's rooms, since a turn depends on whether anyone shares.
-pub view RoomLabel(people: List<Text>, list: List<Room>, sheet: Sheet) {
+// `list` has all the board's rooms, and `lucky` all those who would have a turn.
+pub view RoomLabel(people: List<Text>, list: List<Room>, lucky: List<Text>, sheet: Sheet) {
   match list.first_where(room => people.has(room.guests[0].id)) {
     none => <small class="muted">"Spare room"</small>
     some(room) => if rooms.first_crowded_night([room], sheet.stay) is not none {
@@ -59,7 +59,7 @@ pub view RoomLabel(people: List<Text>, list: List<Room>, sheet: Sheet) {
       <span class="badge danger">"Must be alone"</span>
     } else if room.is_private {
       <span class="badge">"Private"</span>
-    } else if people.any(id => rooms.is_lucky(list, sheet.stay, id)) {
+    } else if people.any(id => lucky.has(id)) {
       <span class="badge gold">"Lucky room"</span>
     }
   }

@@ -31,6 +31,7 @@ view RoomingEditor(id: Text, sheet: Sheet) {
   live list = plan.as_entered(@entries, @part_stays, sheet.choices, sheet.stay)
   live problem = rooming_draft.problem_with(@entries, @part_stays, sheet)
   live sleepers = rooms.sleepers(@list, sheet.stay)
+  live lucky = rooms.lucky_guests(@list, sheet.stay)
   live has_part_stay = @sleepers.any(it => it.dates.is_part_stay())
 
   // The board's first list has those who aren't at the hotel, and each of the others is a room.
@@ -116,7 +117,7 @@ view RoomingEditor(id: Text, sheet: Sheet) {
             maxlength="12"
             value={edit @entries[at].number}
           />
-          <RoomLabel people={entry.people} list={@list} sheet={sheet}/>
+          <RoomLabel people={entry.people} list={@list} lucky={@lucky} sheet={sheet}/>
         </div>
         <sortable.Column board={@board} index={at + 1} label="Room {at + 1}" class="beds">
           view row(person) {

@@ -5,7 +5,7 @@ import ../../share/stay { Stay }
 import ./words
 
 pub view SplitSummary(stay: Stay, list: List<Room>) {
-  live shares = split.charges(stay, list).filter(it => not it.sleeper.is_private)
+  live shares = split.charges(stay, list).filter(it => not it.sleeper.is_private())
 
   <dl class="stats split-summary">
     <div>

@@ -23,7 +23,7 @@ pub fn balance(owed: Usd) -> Text {
 pub fn nights(count: Int) -> Text { count.with_noun("night", "nights") }
 
 pub fn nights_alone(sleeper: Sleeper) -> Text? {
-  if sleeper.is_private or sleeper.nights_alone == 0 { return none }
+  if sleeper.is_private() or sleeper.nights_alone == 0 { return none }
   "{nights(sleeper.nights_alone)} alone"
 }
 

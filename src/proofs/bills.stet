@@ -22,31 +22,53 @@ pub proof fn the_tour_adds_up(tour: [(Text, City)], people: [Text], is_billed: B
       + if (city.stage == :billed) == is_billed { people.sum(id => cents_for(city, id)) } else { 0 }
 }
 
-// The brief's promises, for a city's lines on two people's bills.
-pub proof fn a_stay_is_fair(city: City, one: Text, mine: Line, other: Text, theirs: Line) {
-  require is_line_of(mine, mine.city_id, city, one)
-  require is_line_of(theirs, theirs.city_id, city, other)
+// This guest is in this room of the city, and this is the city's line on their bill.
+pub spec fn is_line_for(line: Line, city: City, room: Room, guest: Guest) -> Bool {
+  city.rooms.has(room) and room.guests.has(guest) and is_line_of(line, line.city_id, city, guest.id)
+}
 
-  spec (low, high, price) = (mine.nightly.low.units, mine.nightly.high.units, city.stay.price.units)
-  claim 0 <= low and high <= price
-  claim low * mine.nights <= mine.amount.units <= high * mine.nights
-  claim if city.choices.get(one) == :private_room {
-    mine.amount.units == price * mine.nights
-  } else if city.choices.get(other) != :private_room {
-    high - theirs.nightly.low.units <= 1
+// Nobody pays for a night outside their own dates, or more than a room's price for one.
+pub proof fn a_line_is_for_own_nights(line: Line, city: City, room: Room, guest: Guest) {
+  require is_line_for(line, city, room, guest)
+
+  spec (low, high, price) = (line.nightly.low.units, line.nightly.high.units, city.stay.price.units)
+  claim line.dates == guest.dates
+  claim line.nights == guest.dates.end(city.stay) - guest.dates.start(city.stay)
+  claim 0 <= low and high <= price and low * line.nights <= line.amount.units <= high * line.nights
+  claim if city.choices.get(guest.id) == :private_room { line.amount.units == price * line.nights }
+
+  has_its_charge(line, city, room, guest)
+}
+
+// On two sharers' bills, all nights cost the same to within a cent. If one of them spent more
+// nights alone, none of theirs costs more than any of the other's.
+pub proof fn a_stay_is_fair(
+  city: City,
+  mine: Line,
+  my_room: Room,
+  me: Guest,
+  theirs: Line,
+  their_room: Room,
+  them: Guest,
+) {
+  require is_line_for(mine, city, my_room, me) and city.choices.get(me.id) != :private_room
+  require is_line_for(theirs, city, their_room, them) and city.choices.get(them.id) != :private_room
+  claim mine.nightly.high.units - theirs.nightly.low.units <= 1
+  claim if my_room.nights_alone(city.stay, me) > their_room.nights_alone(city.stay, them) {
+    mine.nightly.high <= theirs.nightly.low
   }
 
-  claim every room in city.rooms {
-    every guest in room.guests {
-      if guest.id == one {
-        mine.dates == guest.dates and mine.nights == guest.dates.nights(city.stay)
-      }
-    }
-  }
+  // Each of them has one charge, and the split's claims compare those two.
+  has_its_charge(mine, city, my_room, me)
+  has_its_charge(theirs, city, their_room, them)
+}
 
-  claim if city.choices.get(other) != :private_room
-      and rooms.nights_alone(city.rooms, city.stay, one)
-        > rooms.nights_alone(city.rooms, city.stay, other) {
-    high <= theirs.nightly.low.units
+proof fn has_its_charge(line: Line, city: City, room: Room, guest: Guest) {
+  require is_line_for(line, city, room, guest)
+  claim room.is_private == (city.choices.get(guest.id) == :private_room)
+    and guest.dates.fit(city.stay)
+  claim any charge in split.charges(city.stay, city.rooms) {
+    charge.sleeper == room.sleeper(city.stay, guest, rooms.anyone_shares(city.rooms, city.stay))
+      and shows(line, charge)
   }
 }
