@@ -60,6 +60,16 @@ pub spec fn is_fair_beside(a: Charge, b: Charge) -> Bool {
     or a.nightly.high.units - b.nightly.low.units <= leeway
 }
 
+// Nobody has two beds in a city, so the first charge that's found is all that they pay.
+pub fn charge_to(charged: [Charge], id: Str) -> Charge? {
+  proved require charged.count(it => it.sleeper.id == id) <= 1
+  claim (result is none) == (charged.count(it => it.sleeper.id == id) == 0)
+  claim (result?.amount.units else 0) == cents_of(charged, id)
+
+  proof an_only_charge_is_the_total(charged, id)
+  charged.first_where(it => it.sleeper.id == id)
+}
+
 // All that these charges ask of one person, in cents. Only claims use it.
 pub spec fn cents_of(charged: [Charge], person: Text) -> Int {
   charged.sum(it => if it.sleeper.id == person { it.amount.units } else { 0 })

@@ -7,7 +7,7 @@ import ../share/dates { Dates }
 import ../share/money { Usd }
 import ../share/plan
 import ../share/rooms { Bed, Guest, Room }
-import ../share/split { Nightly }
+import ../share/split { Charge, Nightly }
 import ../share/stay { Stay }
 import ../share/transfer { Transfer }
 import ./access
@@ -43,10 +43,25 @@ export query mine(user: User, db: State) -> Statement {
   claim succeeds and result.id == user.id and are_totals_of(result.totals, db, user.id)
   claim succeeds and are_lines_of(result.lines, access.tour(db), user.id)
 
-  statement(db, access.tour(db), user.id, access.own_payments(db, user))
+  tour = access.tour(db)
+  statement(db, tour, splits_of(tour), user.id, access.own_payments(db, user))
 }
 
-pub fn statement(db: State, tour: [(Text, City)], id: Str, payments: [Payment]) -> Statement {
+// Each city's charges, which the books work out once for everyone's bill.
+pub fn splits_of(tour: [(Text, City)]) -> List<List<Charge>> {
+  claim are_splits_of(result, tour)
+
+  tour.map(((_, city)) => split.charges(city.stay, city.rooms))
+}
+
+pub fn statement(
+  db: State,
+  tour: [(Text, City)],
+  splits: [List<Charge>],
+  id: Str,
+  payments: [Payment],
+) -> Statement {
+  proved require are_splits_of(splits, tour)
   claim result.id == id and are_lines_of(result.lines, tour, id)
   claim result.totals.billed.units == cents_over(tour, id, is_billed: true)
   claim result.totals.to_come.units == cents_over(tour, id, is_billed: false)
@@ -62,7 +77,7 @@ pub fn statement(db: State, tour: [(Text, City)], id: Str, payments: [Payment]) 
       and (it.voided_by is none) == (payments[number].voided_by is none)
   }
 
-  lines = lines_for(id, tour)
+  lines = lines_for(id, tour, splits)
   billed = total(lines, is_billed: true)
   paid = payments.filter(it => it.voided_by is none).sum(it => it.transfer.credit())
   Statement {
@@ -88,7 +103,8 @@ fn shown(db: State, number: Int, payment: Payment) -> ShownPayment {
   }
 }
 
-fn lines_for(id: Str, tour: [(Text, City)]) -> List<Line> {
+fn lines_for(id: Str, tour: [(Text, City)], splits: [List<Charge>]) -> List<Line> {
+  proved require are_splits_of(splits, tour)
   claim are_lines_of(result, tour, id)
   claim every is_billed: Bool {
     cents_on(result, is_billed) == cents_over(tour, id, is_billed)
@@ -100,13 +116,14 @@ fn lines_for(id: Str, tour: [(Text, City)]) -> List<Line> {
       cents_on(lines, is_billed) == cents_over(tour[..at], id, is_billed)
     }
 
-    if line_for(id, city_id, city) is some(line) { lines.push(line) }
+    if line_for(id, city_id, city, splits[at]) is some(line) { lines.push(line) }
   }
 
   lines
 }
 
-fn line_for(id: Str, city_id: Str, city: City) -> Line? {
+fn line_for(id: Str, city_id: Str, city: City, charged: [Charge]) -> Line? {
+  proved require identical(charged, split.charges(city.stay, city.rooms))
   claim (result is none) == (rooms.beds_of(city.rooms, id) == 0)
   claim if result is some(line) {
     is_line_of(line, city_id, city, id)
@@ -114,7 +131,7 @@ fn line_for(id: Str, city_id: Str, city: City) -> Line? {
     cents_for(city, id) == 0
   }
 
-  charge = try city.charge_to(id)
+  charge = try split.charge_to(charged, id)
   Line {
     city_id,
     stay: city.stay,
@@ -148,6 +165,12 @@ pub spec fn are_totals_of(totals: Totals, db: State, id: Text) -> Bool {
           0
         })
     and totals.balance.units == totals.billed.units - totals.paid.units
+}
+
+pub spec fn are_splits_of(splits: [List<Charge>], tour: [(Text, City)]) -> Bool {
+  splits.size == tour.size and every at, charged in splits {
+    identical(charged, split.charges(tour[at].1.stay, tour[at].1.rooms))
+  }
 }
 
 // What someone owes for one city.
@@ -193,7 +216,7 @@ pub spec fn is_line_of(line: Line, city_id: Text, city: City, id: Text) -> Bool 
     }
 }
 
-pub spec fn shows(line: Line, charge: split.Charge) -> Bool {
+pub spec fn shows(line: Line, charge: Charge) -> Bool {
   line.bed == charge.sleeper.bed
     and line.dates == charge.sleeper.dates
     and line.nights == charge.sleeper.nights

@@ -3,6 +3,7 @@ import calls { Seen }
 import server/backend { Staff, Tx }
 import server/private_rows { Private }
 import ../share/rooms
+import ../share/split { Charge }
 import ../share/transfer { Transfer }
 import ./access
 import ./bills { Statement, Totals }
@@ -25,6 +26,7 @@ export query accounts(manager: Staff, db: State) -> List<Account> {
   }
 
   tour = access.tour(db)
+  splits = bills.splits_of(tour)
   people = db.names.all().keys()
   var listed = List<Account>()
   for at, id in people {
@@ -36,7 +38,7 @@ export query accounts(manager: Staff, db: State) -> List<Account> {
     invariant listed.sum(it => it.totals.billed.units)
       == people[..at].sum(person => bills.cents_over(db.cities.entries(), person, is_billed: true))
 
-    if account_of(db, manager, tour, id) is some(account) { listed.push(account) }
+    if account_of(db, manager, tour, splits, id) is some(account) { listed.push(account) }
   }
 
   prove every id: Text {
@@ -53,7 +55,14 @@ export query accounts(manager: Staff, db: State) -> List<Account> {
   listed
 }
 
-fn account_of(db: State, manager: Staff, tour: [(Text, City)], id: Text) -> Account? {
+fn account_of(
+  db: State,
+  manager: Staff,
+  tour: [(Text, City)],
+  splits: [List<Charge>],
+  id: Text,
+) -> Account? {
+  proved require bills.are_splits_of(splits, tour)
   proved require is_permutation(tour, db.cities.entries()) and db.names.row(id) is not none
   claim succeeds and (result is not none) == is_in_the_books(db, id)
   claim succeeds
@@ -63,7 +72,7 @@ fn account_of(db: State, manager: Staff, tour: [(Text, City)], id: Text) -> Acco
       bills.cents_over(db.cities.entries(), id, is_billed: true) == 0
     }
 
-  bill = bills.statement(db, tour, id, access.payments_of(db, manager, id))
+  bill = bills.statement(db, tour, splits, id, access.payments_of(db, manager, id))
   is_touring = db.is_touring(id)
   if not is_touring and bill.lines.is_empty() and bill.payments.is_empty() { return none }
   Account { id, name: bill.name, is_touring, totals: bill.totals }
@@ -84,7 +93,8 @@ export query statement(manager: Staff, db: State, id: Text) -> Statement {
       and bills.are_lines_of(result.lines, access.tour(db), id)
   }
 
-  bills.statement(db, access.tour(db), id, access.payments_of(db, manager, id))
+  tour = access.tour(db)
+  bills.statement(db, tour, bills.splits_of(tour), id, access.payments_of(db, manager, id))
 }
 
 // `seen_count` is how many payments they were shown, so that two managers don't both enter one.

@@ -2,6 +2,7 @@
 import bytes
 import codec
 import ../share/rooms
+import ./bills
 import ./luck
 import ./state { City, State }
 
@@ -20,7 +21,9 @@ test "a city that was saved before part stays keeps its rooms, its bills and its
     == ["101 ann", "102 bo cy", "103 di ed", "104 flo"]
 
   cast = rooms.everyone(tulsa.rooms)
-  expect cast.map(id => tulsa.charge_to(id)?.amount else 0)
+  tour: List<(Text, City)> = [("tulsa", tulsa)]
+  splits = bills.splits_of(tour)
+  expect cast.map(id => bills.statement(State {}, tour, splits, id, []).totals.balance)
     == [240.00, 240.00, 240.00, 240.00, 240.00, 400.00]
   expect luck.line_up(State {}, cast, [tulsa]).map(it => "{it.id} {it.turns} {it.nights}")
     == ["bo 0 0", "cy 0 0", "di 0 0", "ed 0 0", "flo 0 0", "ann 1 4"]

@@ -10,7 +10,6 @@ import ../share/choice { Choice, Choices }
 import ../share/counting
 import ../share/plan
 import ../share/rooms { Room }
-import ../share/split { Charge }
 import ../share/stay { Stay }
 import ../share/transfer { Transfer }
 import ./naming
@@ -27,7 +26,8 @@ pub type Stage = open | locked | billed
 
 // `choices` is filled in by the lock. Until then, they're worked out from people's answers.
 // `off_tour` lists those in it who weren't on tour at the lock. They aren't expected at the hotel,
-// but their choice stands if they come back.
+// but their choice stands if they come back. Charges aren't saved, so they can't disagree with the
+// rooms or the price.
 pub data City {
   stay: Stay,
   stage: Stage = :open,
@@ -56,18 +56,6 @@ pub fn City.cast_choices(self) -> Choices {
   }
 
   @choices.filter((id, _) => not @off_tour.has(id))
-}
-
-// Charges aren't saved, so they can't disagree with the rooms or the price. Nobody has two beds, so
-// the first that's found is all that they pay.
-pub fn City.charge_to(self, id: Str) -> Charge? {
-  spec charges = split.charges(@stay, @rooms)
-  claim (result is none) == (rooms.beds_of(@rooms, id) == 0)
-  claim (result?.amount.units else 0) == split.cents_of(charges, id)
-
-  charged = split.charges(@stay, @rooms)
-  proof split.an_only_charge_is_the_total(charged, id)
-  charged.first_where(it => it.sleeper.id == id)
 }
 
 // This goes up with every change, so it tells whether a screen is out of date.

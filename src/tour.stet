@@ -137,7 +137,7 @@ fn bed_of(db: State, city: City, id: Str) -> MyBed? {
   // A city's screen shows the same amount as the bill.
   claim (result?.amount.units else 0) == bills.cents_for(city, id)
 
-  charge = try city.charge_to(id)
+  charge = try split.charge_to(split.charges(city.stay, city.rooms), id)
   room = city.rooms.first_where(it => it.ids().has(id)) else panic("only guests are charged")
   dates = charge.sleeper.dates
   roommates = room.roommates(city.stay, Guest { id, dates })
