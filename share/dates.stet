@@ -33,6 +33,7 @@ pub fn Dates.fit(self, stay: Stay) -> Bool { 0 <= @start(stay) < @end(stay) <= s
 pub fn Dates.nights(self, stay: Stay) -> Int {
   claim result == range_list(0, stay.nights).count(night => @has_night(stay, night))
 
+  proof nights_up_to(self, stay, stay.nights)
   max(0, min(@end(stay), stay.nights) - max(@start(stay), 0))
 }
 
@@ -44,4 +45,11 @@ pub fn Dates.tied_to(self, stay: Stay) -> Dates {
     check_in: if @start(stay) == 0 { none } else { @check_in },
     check_out: if @end(stay) == stay.nights { none } else { @check_out },
   }
+}
+
+proof fn nights_up_to(dates: Dates, stay: Stay, last: Int) {
+  claim range_list(0, last).count(night => dates.has_night(stay, night))
+    == max(0, min(dates.end(stay), last) - max(dates.start(stay), 0))
+
+  if last > 0 { nights_up_to(dates, stay, last - 1) }
 }

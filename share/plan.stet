@@ -39,9 +39,15 @@ pub fn to_rooms(entries: [Entry], part_stays: PartStays, choices: Choices, stay:
     every room in result { honors(room, choices) }
   }
 
-  // Nobody is charged twice, whatever was entered.
+  // Nobody is charged twice, whatever was entered, or without being entered.
   claim if succeeds {
     every person: Text { rooms.beds_of(result, person) <= 1 }
+  }
+
+  claim if succeeds {
+    every person: Text {
+      rooms.beds_of(result, person) == 0 or any entry in entries { entry.people.has(person) }
+    }
   }
 
   list = as_entered(entries, part_stays, choices, stay)
@@ -60,12 +66,55 @@ pub fn as_entered(
   stay: Stay,
 ) -> List<Room> {
   claim are_rooms_of(result, entries, part_stays, stay)
+  claim every person: Text {
+    rooms.beds_of(result, person) == times_listed(entries, person)
+  }
 
-  entries.filter(entry => entry.people.size > 0).map(entry => Room {
+  claim every room in result {
+    any entry in entries { stands_for(room, entry, part_stays, choices, stay) }
+  }
+
+  claim every entry in entries {
+    entry.people.size == 0
+      or any room in result { stands_for(room, entry, part_stays, choices, stay) }
+  }
+
+  var list = List<Room>()
+  for at, entry in entries {
+    invariant are_rooms_of(list, entries[..at], part_stays, stay)
+
+    if entry.people.size > 0 { list.push(room_of(entry, part_stays, choices, stay)) }
+  }
+
+  list
+}
+
+fn room_of(entry: Entry, part_stays: PartStays, choices: Choices, stay: Stay) -> Room {
+  claim identical(result.ids(), entry.people)
+  claim stands_for(result, entry, part_stays, choices, stay)
+
+  Room {
     number: RoomNumber.of(entry.number.trim()) else panic("trimming doesn't lengthen it"),
     is_private: entry.people is [only] and wants_privacy(only, choices),
     guests: entry.people.map(id => Guest { id, dates: dates_of(id, part_stays).tied_to(stay) }),
-  })
+  }
+}
+
+// Checking the room is as good as checking the entry.
+pub spec fn stands_for(
+  room: Room,
+  entry: Entry,
+  part_stays: PartStays,
+  choices: Choices,
+  stay: Stay,
+) -> Bool {
+  (not keeps_privacy(entry.people, choices) or honors(room, choices))
+    and (every guest in room.guests { guest.dates.fit(stay) })
+      == (every id in entry.people { dates_of(id, part_stays).fit(stay) })
+    and every night in 0..stay.nights {
+      room.headcount(stay, night)
+        == entry.people.count(id => dates_of(id, part_stays).has_night(stay, night))
+    }
 }
 
 // Checks all that doesn't depend on dates.

@@ -1,4 +1,6 @@
 // Who sleeps where. People go by their account's id.
+part proofs/rooms
+
 import bytes
 import ./counting
 import ./dates { Dates }
@@ -99,10 +101,15 @@ pub fn misfits(list: [Room], stay: Stay) -> List<Text> {
 // The same rooms once the city's dates are corrected. A guest's date that now matches the city's
 // will move with it from here on.
 pub fn tied_to(list: [Room], stay: Stay) -> List<Room> {
-  list.map(room => Room {
-    ..room,
-    guests: room.guests.map(guest => Guest { ..guest, dates: guest.dates.tied_to(stay) }),
-  })
+  claim identical(everyone(result), everyone(list))
+
+  list.map(room => room.tied_to(stay))
+}
+
+fn Room.tied_to(self, stay: Stay) -> Room {
+  claim identical(result.ids(), @ids())
+
+  Room { ..self, guests: @guests.map(guest => Guest { ..guest, dates: guest.dates.tied_to(stay) }) }
 }
 
 // The first night on which any of the rooms has more than two people.
@@ -142,6 +149,14 @@ pub data Sleeper {
 
 pub fn Sleeper.is_private(self) -> Bool { @bed == :private_room }
 
+pub fn Sleeper.sharer_nights(self) -> Int {
+  if @is_private() { 0 } else { @nights }
+}
+
+pub spec fn Sleeper.private_nights(self) -> Int {
+  if @is_private() { @nights } else { 0 }
+}
+
 // Nights alone are only lucky if some two people share a room. Otherwise each pays for a whole one.
 pub fn Room.sleeper(self, stay: Stay, guest: Guest, is_anyone_sharing: Bool) -> Sleeper {
   (nights, nights_alone) = (guest.dates.nights(stay), @nights_alone(stay, guest))
@@ -158,18 +173,73 @@ table kind_of_bed(is_private: Bool, is_turn: Bool, is_always_alone: Bool) -> Bed
 }
 
 pub fn anyone_shares(list: [Room], stay: Stay) -> Bool {
-  list.any(
-    room => room.guests.size > 1 and stay.count_nights(night => room.headcount(stay, night) > 1) > 0
-  )
+  claim result == any room in list {
+    any night in 0..stay.nights { room.headcount(stay, night) > 1 }
+  }
+
+  for room in list {
+    if room.guests.size == 1 { continue }
+    for night in 0..stay.nights {
+      if room.headcount(stay, night) > 1 { return true }
+    }
+  }
+
+  false
 }
 
 // Everyone in these rooms, down the rooming list.
 pub fn sleepers(list: [Room], stay: Stay) -> List<Sleeper> {
   claim every person: Text { result.count(it => it.id == person) == beds_of(list, person) }
   claim every sleeper in result { is_sleeper_in(sleeper, list, stay) }
+  claim every room in list {
+    every guest in room.guests {
+      result.has(room.sleeper(stay, guest, anyone_shares(list, stay)))
+    }
+  }
+
+  claim cover_nights(result, list, stay)
 
   is_anyone_sharing = anyone_shares(list, stay)
-  list.flat_map(room => room.guests.map(guest => room.sleeper(stay, guest, is_anyone_sharing)))
+  var found = List<Sleeper>()
+  for at, room in list {
+    invariant every person: Text {
+      found.count(it => it.id == person) == beds_of(list[..at], person)
+    }
+
+    invariant cover_nights(found, list[..at], stay)
+
+    found.append(room.sleepers(stay, is_anyone_sharing))
+  }
+
+  found
+}
+
+fn Room.sleepers(self, stay: Stay, is_anyone_sharing: Bool) -> List<Sleeper> {
+  claim every person: Text {
+    result.count(it => it.id == person) == @ids().count(it => it == person)
+  }
+
+  claim if @is_private {
+    result.sum(it => it.private_nights()) == @nights_occupied(stay)
+      and result.sum(it => it.sharer_nights()) == 0
+  } else {
+    result.sum(it => it.private_nights()) == 0
+      and result.sum(it => it.sharer_nights()) >= @nights_occupied(stay)
+  }
+
+  proof each_night_has_a_guest(self, stay, stay.nights)
+  found = @guests.map(guest => @sleeper(stay, guest, is_anyone_sharing))
+  prove every sleeper in found { sleeper.is_private() == @is_private }
+  prove found.sum(it => it.nights) == @guests.sum(guest => guest.dates.nights(stay))
+  found
+}
+
+// Each night of a private room is one of its guest's, and each of a shared room is some sharer's.
+pub spec fn cover_nights(found: [Sleeper], list: [Room], stay: Stay) -> Bool {
+  found.sum(it => it.private_nights())
+      == list.sum(room => if room.is_private { room.nights_occupied(stay) } else { 0 })
+    and found.sum(it => it.sharer_nights())
+      >= list.sum(room => if room.is_private { 0 } else { room.nights_occupied(stay) })
 }
 
 pub spec fn is_sleeper_in(sleeper: Sleeper, list: [Room], stay: Stay) -> Bool {

@@ -25,6 +25,14 @@ pub fn charges(stay: Stay, list: [Room]) -> List<Charge> {
   }
 
   claim every charge in result { rooms.is_sleeper_in(charge.sleeper, list, stay) }
+  claim every room in list {
+    every guest in room.guests {
+      any charge in result {
+        charge.sleeper == room.sleeper(stay, guest, rooms.anyone_shares(list, stay))
+      }
+    }
+  }
+
   claim every charge in result { is_for_own_nights(charge, stay.price) }
 
   // The charges add up to what the hotel asks.
@@ -36,10 +44,14 @@ pub fn charges(stay: Stay, list: [Room]) -> List<Charge> {
 
   sleepers = rooms.sleepers(list, stay)
   room_nights = list.sum(room => if room.is_private { 0 } else { room.nights_occupied(stay) })
-  (rate, left_over) = divide(stay.price, room_nights, sleepers.sum(nights_as_sharer))
+  sharer_nights = sleepers.sum(it => it.sharer_nights())
+  (rate, left_over) = divide(stay.price, room_nights, sharer_nights)
 
   // The sort is stable, so a tie goes down the rooming list.
-  charge_each(sleepers.sorted_by(it => it.nights_alone), stay.price, rate, left_over)
+  in_turn = sleepers.sorted_by(it => it.nights_alone)
+  prove in_turn.sum(it => it.sharer_nights()) == sharer_nights
+  prove in_turn.sum(it => it.private_nights()) + room_nights == rooms.nights_occupied(list, stay)
+  charge_each(in_turn, stay.price, rate, left_over)
 }
 
 // Privacy costs the whole room. No night costs more than that, and nobody is paid to stay.
@@ -75,10 +87,6 @@ pub spec fn cents_of(charged: [Charge], person: Text) -> Int {
   charged.sum(it => if it.sleeper.id == person { it.amount.units } else { 0 })
 }
 
-fn nights_as_sharer(sleeper: Sleeper) -> Int {
-  if sleeper.is_private() { 0 } else { sleeper.nights }
-}
-
 // Returns the whole cents for each of the sharers' nights, and the cents that are left over.
 fn divide(price: Price, room_nights: Int, sharer_nights: Int) -> (Int, Int) {
   proved require 0 <= room_nights <= sharer_nights
@@ -93,21 +101,68 @@ fn divide(price: Price, room_nights: Int, sharer_nights: Int) -> (Int, Int) {
 
 // The cents that are left over go one to a night, filling one sharer's nights before the next's.
 fn charge_each(sleepers: [Sleeper], price: Price, rate: Int, left_over: Int) -> List<Charge> {
+  proved require 0 <= left_over <= sleepers.sum(it => it.sharer_nights())
+  proved require 0 <= rate and rate + min(1, left_over) <= price.units
+  proved require every sleeper in sleepers { sleeper.nights >= 0 }
+  proved require every j in 0..sleepers.size {
+    every i in 0..j { sleepers[i].nights_alone <= sleepers[j].nights_alone }
+  }
+
+  claim identical(result.map(it => it.sleeper), sleepers)
+  claim every person: Text {
+    result.count(it => it.sleeper.id == person) == sleepers.count(it => it.id == person)
+  }
+
+  claim every charge in result { is_for_own_nights(charge, price) }
+  claim every a in result {
+    every b in result { is_fair_beside(a, b) }
+  }
+
+  claim result.sum(it => it.amount.units)
+    == price.units * sleepers.sum(it => it.private_nights())
+      + rate * sleepers.sum(it => it.sharer_nights())
+      + left_over
+
   var charged = List<Charge>(), left = left_over
-  for sleeper in sleepers {
-    odd_cents = min(left, nights_as_sharer(sleeper))
-    charged.push(
-      charge_at(sleeper, if sleeper.is_private() { price.units } else { rate }, odd_cents)
-    )
-    left -= odd_cents
+  for at, sleeper in sleepers {
+    invariant left == max(0, left_over - sleepers[..at].sum(it => it.sharer_nights()))
+      and left <= left_over
+    invariant charged.size == at and every i in 0..at { charged[i].sleeper == sleepers[i] }
+    invariant charged.sum(it => it.amount.units) + left
+      == price.units * sleepers[..at].sum(it => it.private_nights())
+        + rate * sleepers[..at].sum(it => it.sharer_nights())
+        + left_over
+    invariant every charge in charged { is_for_own_nights(charge, price) }
+    invariant every a in charged {
+      every b in charged { is_fair_beside(a, b) }
+    }
+
+    // While any cents are left, each sharer so far has had one for every night.
+    invariant every charge in charged {
+      charge.sleeper.is_private()
+        or (rate + min(1, left) <= charge.nightly.low.units
+          and charge.nightly.high.units <= rate + 1)
+    }
+
+    if sleeper.is_private() {
+      charged.push(private_charge(sleeper, price))
+    } else {
+      odd_cents = min(left, sleeper.nights)
+      charged.push(shared_charge(sleeper, rate, odd_cents))
+      left -= odd_cents
+    }
   }
 
   charged
 }
 
-fn charge_at(sleeper: Sleeper, rate: Int, odd_cents: Int) -> Charge {
+fn private_charge(sleeper: Sleeper, price: Usd) -> Charge {
+  Charge { sleeper, nightly: Nightly { low: price, high: price }, amount: price * sleeper.nights }
+}
+
+fn shared_charge(sleeper: Sleeper, rate: Int, odd_cents: Int) -> Charge {
+  low = if odd_cents < sleeper.nights { rate } else { rate + 1 }
   high = if odd_cents > 0 { rate + 1 } else { rate }
-  low = if odd_cents < sleeper.nights { rate } else { high }
   Charge {
     sleeper,
     nightly: Nightly { low: Usd.units(low), high: Usd.units(high) },

@@ -123,7 +123,7 @@ fn lines_for(id: Str, tour: [(Text, City)], splits: [List<Charge>]) -> List<Line
 }
 
 fn line_for(id: Str, city_id: Str, city: City, charged: [Charge]) -> Line? {
-  proved require identical(charged, split.charges(city.stay, city.rooms))
+  proved require is_split_of(charged, city)
   claim (result is none) == (rooms.beds_of(city.rooms, id) == 0)
   claim if result is some(line) {
     is_line_of(line, city_id, city, id)
@@ -168,10 +168,15 @@ pub spec fn are_totals_of(totals: Totals, db: State, id: Text) -> Bool {
 }
 
 pub spec fn are_splits_of(splits: [List<Charge>], tour: [(Text, City)]) -> Bool {
-  splits.size == tour.size and every at, charged in splits {
-    identical(charged, split.charges(tour[at].1.stay, tour[at].1.rooms))
-  }
+  splits.size == tour.size and every at, charged in splits { is_split_of(charged, tour[at].1) }
 }
+
+pub spec fn is_split_of(charged: [Charge], city: City) -> Bool {
+  can_be_split(city) and identical(charged, split.charges(city.stay, city.rooms))
+}
+
+// Working out its charges doesn't panic, as it would if memory ran out.
+pub spec fn can_be_split(city: City) -> Bool { split.charges(city.stay, city.rooms) returns _ }
 
 // What someone owes for one city.
 pub spec fn cents_for(city: City, id: Text) -> Int {

@@ -49,8 +49,9 @@ export mutation update(
       )
     }
 
-    corrected = City { ..city, stay, rooms: rooms.tied_to(city.rooms, stay) }
-    db.cities.put(id, corrected.noting(:edited(city.stay), tx))
+    // An open city has no rooms yet.
+    list = if city.stage == :open { city.rooms } else { rooms.tied_to(city.rooms, stay) }
+    db.cities.put(id, City { ..city, stay, rooms: list }.noting(:edited(city.stay), tx))
   }
 
   stay

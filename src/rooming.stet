@@ -208,6 +208,9 @@ export mutation save(
     fail calls.invalid(problem.explain(names))
   }
 
+  spec guests = rooms.everyone(list)
+  prove every person in guests { rooms.beds_of(list, person) > 0 }
+  prove every person in guests { db.names.row(person) is not none }
   if list != city.rooms {
     db.cities.put(id, City { ..city, rooms: list }.noting(:saved_rooms, tx))
   }

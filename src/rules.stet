@@ -192,8 +192,11 @@ pub State is saved_state.Stored {
     kept_names = checks.keeps_rule("a name is never removed", names_stay)
     proved require kept_names
 
-    guests_are_named =
-      cities.all_new_values(before.cities, city => city.rooms, list => after.has_names_for(list))
+    guests_are_named = cities.all_new_values(
+      before.cities,
+      city => rooms.everyone(city.rooms),
+      ids => after.has_names_for(ids),
+    )
     kept_guests = checks.keeps_rule("everyone who has a bed has a name", guests_are_named)
     proved require kept_guests
 
@@ -206,10 +209,11 @@ pub State is saved_state.Stored {
   }
 }
 
-fn State.has_names_for(self, list: [Room]) -> Bool {
-  claim result == @are_guests_named(list)
+fn State.has_names_for(self, ids: [Text]) -> Bool { ids.all(id => @names.has(id)) }
 
-  rooms.everyone(list).all(id => @names.has(id))
+// That invariant is just what the claim about the books' total rests on.
+pub proof fn names_cover_beds(db: State, list: [Room]) {
+  claim db.has_names_for(rooms.everyone(list)) == db.are_guests_named(list)
 }
 
 pub spec fn State.are_guests_named(self, list: [Room]) -> Bool {

@@ -34,6 +34,7 @@ pub view PartStayDialog(
   <dialog.Dialog aria-label="Set a part stay" on.close={on.close()}>
     <h2>"Set a part stay"</h2>
     <p class="muted">"{@stay.city} · {words.dates(@stay)}"</p>
+    // allow(unchecked-edit): This only changes the board, which is checked when it's saved.
     <form data-never-store="" on.submit={set(form)}>
       <label>
         "Guest"

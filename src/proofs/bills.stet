@@ -3,14 +3,14 @@ part of bills
 
 // A city's lines on all the bills add up to just what its rooms cost.
 pub proof fn a_city_adds_up(city: City, people: [Text]) {
-  require covers_guests(people, city)
+  require can_be_split(city) and covers_guests(people, city)
   claim people.sum(id => cents_for(city, id)) == hotel_cents(city)
 
   split.people_cover_the_charges(split.charges(city.stay, city.rooms), people)
 }
 
 pub proof fn the_tour_adds_up(tour: [(Text, City)], people: [Text], is_billed: Bool) {
-  require every (_, city) in tour { covers_guests(people, city) }
+  require every (_, city) in tour { can_be_split(city) and covers_guests(people, city) }
   claim people.sum(id => cents_over(tour, id, is_billed)) == hotel_cents_over(tour, is_billed)
 
   (_, city) = tour.last() else return
@@ -24,7 +24,9 @@ pub proof fn the_tour_adds_up(tour: [(Text, City)], people: [Text], is_billed: B
 
 // This guest is in this room of the city, and this is the city's line on their bill.
 pub spec fn is_line_for(line: Line, city: City, room: Room, guest: Guest) -> Bool {
-  city.rooms.has(room) and room.guests.has(guest) and is_line_of(line, line.city_id, city, guest.id)
+  (any it in city.rooms { identical(it, room) })
+    and room.guests.has(guest)
+    and is_line_of(line, line.city_id, city, guest.id)
 }
 
 // Nobody pays for a night outside their own dates, or more than a room's price for one.
@@ -70,5 +72,16 @@ proof fn has_its_charge(line: Line, city: City, room: Room, guest: Guest) {
   claim any charge in split.charges(city.stay, city.rooms) {
     charge.sleeper == room.sleeper(city.stay, guest, rooms.anyone_shares(city.rooms, city.stay))
       and shows(line, charge)
+  }
+
+  prove every it in city.rooms { plan.honors(it, city.choices) }
+  prove plan.honors(room, city.choices)
+
+  charged = split.charges(city.stay, city.rooms)
+  prove charged.count(it => it.sleeper.id == guest.id) <= 1
+  prove every a in charged {
+    every b in charged {
+      if a.sleeper.id == guest.id and b.sleeper.id == guest.id { a == b }
+    }
   }
 }
