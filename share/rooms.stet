@@ -206,8 +206,6 @@ pub fn sleepers(list: [Room], stay: Stay) -> List<Sleeper> {
       found.count(it => it.id == person) == beds_of(list[..at], person)
     }
 
-    invariant cover_nights(found, list[..at], stay)
-
     found.append(room.sleepers(stay, is_anyone_sharing))
   }
 

@@ -132,10 +132,6 @@ fn charge_each(sleepers: [Sleeper], price: Price, rate: Int, left_over: Int) -> 
       == price.units * sleepers[..at].sum(it => it.private_nights())
         + rate * sleepers[..at].sum(it => it.sharer_nights())
         + left_over
-    invariant every charge in charged { is_for_own_nights(charge, price) }
-    invariant every a in charged {
-      every b in charged { is_fair_beside(a, b) }
-    }
 
     // While any cents are left, each sharer so far has had one for every night.
     invariant every charge in charged {

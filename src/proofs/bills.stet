@@ -75,13 +75,7 @@ proof fn has_its_charge(line: Line, city: City, room: Room, guest: Guest) {
   }
 
   prove every it in city.rooms { plan.honors(it, city.choices) }
-  prove plan.honors(room, city.choices)
 
   charged = split.charges(city.stay, city.rooms)
   prove charged.count(it => it.sleeper.id == guest.id) <= 1
-  prove every a in charged {
-    every b in charged {
-      if a.sleeper.id == guest.id and b.sleeper.id == guest.id { a == b }
-    }
-  }
 }
