@@ -64,19 +64,41 @@ test "nobody pays for a night when a room is empty" {
   expect amounts(tulsa(), list) == ["ann 60.00", "bo 60.00", "cy 240.00", "di 240.00", "ed 200.00"]
 }
 
-test "where everyone stays throughout, each night is charged alike" (
+type Kind = pair | odd_bed | private_room
+
+test "where everyone stays throughout, bills and turns are as they were before part stays" (
   price: Price,
   nights: stay.Nights,
+  kinds: List<Kind>,
 ) {
-  list = [
-    shared(["ann"]),
-    shared(["bo", "cy"]),
-    private("di"),
-    shared(["ed"]),
-    shared(["flo", "gus"]),
-    shared(["hal"]),
-  ]
-  used = list[..each(1..=6)]
-  expect charges(tulsa(nights: nights, price: price), used).map(it => it.amount)
-    == charges(tulsa(nights: 1, price: price), used).map(it => it.amount * nights)
+  var list = List<Room>(), paired = List<Text>(), alone = List<Text>()
+  for at, kind in kinds {
+    room = match kind {
+      :pair => shared(["a{at}", "b{at}"])
+      :odd_bed => shared(["a{at}"])
+      :private_room => private("a{at}")
+    }
+
+    if kind == :pair { paired.append(room.ids()) }
+    if kind == :odd_bed { alone.append(room.ids()) }
+    list.push(room)
+  }
+
+  // Each night's cents were dealt out in turn, to those with roommates first.
+  (city, sharers) = (tulsa(nights: nights, price: price), paired + alone)
+  cents = price.units * kinds.count(kind => kind != :private_room)
+  charged = charges(city, list)
+  for id in rooms.everyone(list) {
+    each_night: Usd = if sharers.find(id) is some(place) {
+      Usd.units((cents - place).ceil_div(sharers.size))
+    } else {
+      price
+    }
+
+    charge = charged.first_where(it => it.sleeper.id == id) else panic("every guest is charged")
+    expect charge.nightly == Nightly { low: each_night, high: each_night }
+    expect charge.amount == each_night * nights
+  }
+
+  expect rooms.lucky_guests(list, city) == alone.filter(_ => not paired.is_empty())
 }

@@ -38,16 +38,37 @@ def wait_for_server():
     raise SystemExit("the server didn't start")
 
 
-def play_city(week, cents, nights):
+def play_city(week, cents, nights, rearrange=lambda rooms, check_in: (rooms, {})):
     """Takes a city from its announcement to its bill, and returns its rooms."""
     check_in = date(2027, 1, 4) + timedelta(weeks=week)
     stay = {"city": f"City {week}", "hotel": "", "check_in": str(check_in), "nights": nights, "price": cents / 100}
     city_id = call("cities/add", stay=stay)
     call("cities/lock", id=city_id, seen=call("tour/city", id=city_id)["choices"])
-    rooms = call("rooming/sheet", id=city_id)["suggested"]
-    call("rooming/save", id=city_id, seen=[], entries=rooms)
+    rooms, part_stays = rearrange(call("rooming/sheet", id=city_id)["suggested"], check_in)
+    call("rooming/save", id=city_id, seen=[], entries=rooms, part_stays=part_stays)
     call("cities/bill", id=city_id, revision=call("tour/city", id=city_id)["revision"])
     return rooms
+
+
+def as_relay(rooms, check_in):
+    """Puts everyone in one room. One stays throughout, and the rest take the other bed for 6 nights each."""
+    people = [person for room in rooms for person in room["people"]]
+    days = [str(check_in + timedelta(days=6 * turn)) for turn in range(len(people))]
+    part_stays = {person: {"check_in": a, "check_out": b} for person, a, b in zip(people[1:], days, days[1:])}
+    return [{"people": people}], part_stays
+
+
+def billed_cents():
+    return [account["totals"]["billed"] * 100 for account in call("ledger/accounts")]
+
+
+def play_longest_stay():
+    before = billed_cents()
+    play_city(CITY_COUNT, 999_999, 365, as_relay)
+    *relay, throughout = sorted(now - was for now, was in zip(billed_cents(), before))
+    rate = 999_999 * 365 // (365 + 6 * len(relay))
+    assert sum(relay) + throughout == 999_999 * 365, "the part stays don't add up"
+    assert all(6 * rate <= cents <= 6 * (rate + 1) for cents in relay), "a part stay isn't at the sharers' rate"
 
 
 def play_tour():
@@ -63,7 +84,7 @@ def play_tour():
         all_nights += nights
         turns.update(room["people"][0] for room in rooms if len(room["people"]) == 1)
 
-    bills = [account["totals"]["billed"] * 100 for account in call("ledger/accounts")]
+    bills = billed_cents()
     assert len(bills) == CAST_SIZE and sum(bills) == hotel_cents, "the bills don't add up"
     assert max(bills) - min(bills) <= all_nights, "two sharers differ by over a cent a night"
     assert len(turns) == CAST_SIZE and set(turns.values()) == {2, 3}, "the lucky room didn't go round"
@@ -82,6 +103,7 @@ with tempfile.TemporaryDirectory() as folder:
     try:
         wait_for_server()
         play_tour()
+        play_longest_stay()
     finally:
         server.terminate()
         server.wait()
