@@ -84,7 +84,8 @@ Who may see and do what
   doesn't warn that they have no bed.
 - Someone whose invitation is withdrawn keeps any room that's saved, but can't be given a new bed.
 - If someone leaves or comes back while an untouched offer is on the screen, it's made afresh. On
-  any other open board, a leaver is taken out unless their room was saved or given by hand.
+  any other open board, a leaver is taken out unless their room was saved, or they were given a room
+  or dates by hand.
 - The lucky room is only a suggestion. A manager may give it to someone else, or leave several
   sharers alone, and then all the empty beds are spread across the sharers.
 - An only sharer is warned that they pay for the whole room, and it doesn't use up their lucky turn.
@@ -102,7 +103,8 @@ Who may see and do what
 - The rooming list says how many nights each sharer is alone. The board only does once someone has a
   part stay, and only warns of several lone sharers if they're alone on the same night.
 - The hotel's download has a row for each guest, with their dates. A room number that a spreadsheet
-  would change, such as 3-12, follows a '.
+  would change, such as 3-12, follows a '. A room with no number is "Unnumbered" and its place in
+  the list, so that the hotel can tell who shares.
 - A running bill counts only the cities that a manager has billed. Others that have rooms are
   listed as not billed yet.
 - A manager can correct a city's price or dates until it's billed, even after the lock. A guest's

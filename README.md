@@ -2,11 +2,12 @@
 
 A web app with which a touring cast shares its hotel costs. A private room costs extra, and being left without a roommate doesn't.
 
-The company manager adds each city with its room price. Performers choose to share or to pay for privacy, until the manager locks that city. The app then suggests the rooms, with the lucky one for whoever has had it least. The manager drags people to where they really slept and bills the cast, and any empty bed is spread across all the sharers. Each performer has a running bill, against which the manager records payments. NOTES.md has the rules and the open questions.
+The company manager adds each city with its room price. Performers choose to share or to pay for privacy, until the manager locks that city. The app then suggests the rooms, with the lucky one for whoever has had it least. The manager drags people to where they really slept, gives their own dates to any who joined late or left early, and bills the cast. Each guest pays for their own nights, and any empty bed is spread across all the sharers. Each performer has a running bill, against which the manager records payments. NOTES.md has the rules and the open questions.
 
 ## Limits
 - An only sharer pays for the whole room, since the charges have to cover the hotel's bill.
-- "Had it least" counts cities, and nights break a tie.
+- Nobody changes room within a city, and each guest has one check-in and one check-out there.
+- "Had it least" counts turns, which are cities where over half the nights were lucky. All lucky nights break a tie.
 - A choice stands when the price is corrected.
 - Someone invited after the lock counts as a sharer there.
 - A bill and lucky turns don't pass from a withdrawn invitation to a new one.
@@ -28,32 +29,35 @@ Open http://127.0.0.1:8081, sign in with those, and invite the cast from People.
 The proofs are about the server and the sums in share/, and stop at what a query returns, apart from one about "Suggest again". They take Stet's store and sign-in on trust. They say nothing of a call that panics, which gets an error and saves nothing.
 
 **What a city costs each person** (share/split.stet, src/proofs/bills.stet):
-- All of a city's sharers are charged the same for a night, to within a cent, and one who is alone is never charged more than one who has a roommate.
-- A guest whose locked choice is privacy pays the room's whole price, and nobody pays more. Someone with no bed pays nothing.
-- A city's lines on all the bills add up to just what its rooms cost for the whole stay.
+- A guest is charged for just the nights between their own check-in and check-out. Someone with no bed pays nothing.
+- All sharers' nights in a city cost the same, to within a cent, and no sharer is charged more for a night than one who spent fewer nights alone.
+- A guest whose locked choice is privacy pays the room's whole price for each of their nights, and no night costs more.
+- A city's lines on all the bills add up to just what its rooms cost on the nights when someone is in them.
 
-Which sharers get the odd cents is only tested.
+It's only tested which of those who were equally alone get the odd cents, and that bills and turns are as they used to be where everyone stays throughout. So is turning a date into a night's number, which the claims share with the code.
 
 **What a performer owes** (src/bills.stet, src/ledger.stet):
-- Their bill has one line for each city in which they had a bed, which is their nightly charge times its nights.
+- Their bill has one line for each city in which they had a bed, with their own dates, nights and charge.
 - Their balance is the sum of the billed cities, less their payments and plus their refunds, leaving out any that are void. It's the same on their own bill, on a manager's copy and in the books.
 - The books list everyone who is on tour or has had a bed or a payment, once, and what they've been billed adds up to what the billed cities' rooms cost. That rests on all of those people having names. It's proved below for those with a bed or a payment, and only tested for the rest of the cast.
 - A payment is saved as it was entered. That Void is sent the number of the payment that's shown is only tested.
 
 **The lucky room** (src/luck.stet, src/suggestion.stet, src/rooming.stet):
+- A city is counted as someone's turn just if they were a sharer who was alone for more than half of its nights, and some two people shared a room there.
 - If a city has an odd number of sharers, its screen is given the name of one who has had the lucky room no more often than any other, counting every other saved city. With an even number it's given none. The page shows that name until the rooms are saved, unless there's only one sharer.
-- The rooms that a manager is offered leave just that sharer alone, along with those who asked for privacy. Everyone who asked for a bed has one if they were on tour at the lock and are now, nobody else does, and the list is a good one, as below.
+- The rooms that a manager is offered leave just that sharer alone, along with those who asked for privacy. Everyone who asked for a bed has one if they were on tour at the lock and are now, nobody else does, and the list is a good one, as below, with any dates that fit the city's.
 - Nobody who is off tour is in that offer, in a city's list of choices, or named for its lucky room. That a board which is already open follows the cast is only tested.
 - "Suggest again" gives one bed to each person who is staying and may have one, and doesn't leave a sharer alone while another has had fewer turns. The page asks it for everyone who is in a room, and for nobody else who isn't in the server's offer.
 - The line has just those who are on tour, with the right number of turns, and the fewest first.
 
-The proofs about the offer and "Suggest again" reach the manager's reply, and go by the data that its query fetched. Breaking ties, who is paired with whom, and which room number they get are only tested.
+The proofs about the offer and "Suggest again" reach the manager's reply, and go by the data that its query fetched. Counting lucky nights, breaking ties, who is paired with whom, and which room number they get are only tested.
 
 **Saving rooms** (share/plan.stet, src/rooming.stet):
-- A list is good if nobody is in it twice, no two rooms share a number, and each room has one guest or two who didn't ask for privacy.
+- A list is good if nobody is in it twice, no two rooms share a number, anyone who asked for privacy is the only one in their room, each guest's dates are within the city's and at least a night apart, and no room has more than two people on one night. Which night a refusal names is only tested.
 - A list is saved just if it's good, its people may have a bed there, the city is locked but not billed, and its saved rooms are still the ones that the manager began from.
 - Someone who has no account, as after a withdrawn invitation, is only saved in a city where they already have a bed.
-- The saved rooms are the ones that were entered, in order, less any empty ones and any spaces around a number.
+- The saved rooms are the ones that were entered, in order and with each guest's dates, less any empty ones and any spaces around a number.
+- A correction to a city that's saved leaves everyone in their room, with at least a night and none outside the stay. A guest's date that matched the city's still does, and any other hasn't moved (src/cities.stet). It's only tested that no other correction is refused over its dates, and whom a refusal names.
 
 **For every mutation,** including any that's added later (src/rules.stet):
 - A city is locked with the choices that people had made, whether or not they're on tour. After that, its choices never change and it's never unlocked, though it can be deleted if it has never been billed.
@@ -61,7 +65,7 @@ The proofs about the offer and "Suggest again" reach the manager's reply, and go
 - Nobody takes a name that someone else has in the books, except that a new account may start as Admin, as one from the server's settings does. It's only tested that capitals and surrounding spaces make no difference, that the names of others in the company are refused too, that a free name is accepted, and that a withdrawn person can't come back into the books beside a namesake.
 - Only a manager can change the cast, a city or a payment.
 - Rooms are only saved in a city that's already locked, and a city is only billed once it has rooms.
-- A billed city keeps its price, nights and rooms until it's reopened, and a city that has ever been billed is never deleted.
+- A billed city keeps its price, nights, rooms and guests' dates until it's reopened, and a city that has ever been billed is never deleted.
 - Each change to a city, short of deleting it, is added to its history under the id of whoever made it, and earlier lines stay as they were.
 - A payment or a request is saved under its owner's id. A new payment takes their next number, names who recorded it, and isn't void.
 - A payment can be voided, but not edited or erased.
@@ -72,16 +76,17 @@ These are about changes, and are checked again as each one is saved. Only the la
 **What's private** (src/privacy.stet): someone else's payments and roommate request make no difference to the reply or the refusal of any query that a performer can call on the saved data. A new query has to be added to that file's list. The proof leaves out timing and mutations. The rooms that a manager saves can hint at who asked for whom, and a refused name at whether a withdrawn invitation has a payment.
 
 ## What's checked or tested
-Two rules are checked at run time, whichever mutation is saving. A city can't hold rooms that have someone twice, or that charge for privacy against their choice, which the proofs about bills rest on. And only a manager can give a newcomer their name. The compiler checks that an export can only look inside a payment or a roommate request through two functions in src/access.stet, one for its owner and one for managers, and that no change skips its proof.
+Two rules are checked at run time, whichever mutation is saving. A city can't hold rooms that have someone twice, a crowded night or dates that don't fit its own, or that charge for privacy against their choice, which the proofs about bills rest on. And only a manager can give a newcomer their name. The compiler checks that an export can only look inside a payment or a roommate request through two functions in src/access.stet, one for its owner and one for managers, and that no change skips its proof.
 
-The rest is only tested, including accounts, invitations, roles, which cities share a night, who may call a manager's queries, and all of the page, with its previews, estimates, totals and downloads.
-- src/routes.tests plays generated tours, with crashes, on the server and on a plain model, and compares the choices, the line and every balance after each step.
+The rest is only tested, including accounts, invitations, roles, which cities share a night, who someone's roommates are, who may call a manager's queries, and all of the page, with its previews, estimates, totals and downloads.
+- src/routes.tests plays generated tours, with part stays and crashes, on the server and on a plain model, and compares the choices, the line and every balance after each step.
 - src/naming.tests plays generated renames, invitations and withdrawals against a plain list.
 - src/overlaps.tests reads the warning about shared nights back from the page, for generated stays.
+- share/split.tests compares generated whole stays with the way that they used to be split, and src/old_data.tests reads a city that was saved before there were part stays.
 - src/state.tests breaks each rule on purpose, and checks that it's that rule which refuses.
 - Scenes cover stale screens, races, lost replies and direct calls by the wrong person. They check through every route that the cast can't tell who has paid, whom anyone asked to room with, or anyone's email address.
 - site/src/rooming_draft.tests deals suggestions into generated boards, and checks the rooms' numbers.
-- test/long_tour.py plays 150 cities with a cast of 61 on the built server.
+- test/long_tour.py plays 150 cities with a cast of 61 on the built server, and then a year in which they all pass through one room.
 
 ## Finding your way
 - share/ has the sums and types that both sides use. Start with split.stet.
@@ -89,10 +94,12 @@ The rest is only tested, including accounts, invitations, roles, which cities sh
 - share/proofs/ and src/proofs/ have the longer proofs, and proofs/ has what the prover saves.
 - site/ is the page, which starts in site/src/app.stet.
 
-The page uses Stet's look, tables, sortable board, dialogs, menus, toasts and tooltips. The line for the lucky room, the payments and a city's history are plain lists and not extra/data_table, since each has one order that means something. The roommate picker is a plain select and not a combobox, since a cast is short enough to scroll through.
+The page uses Stet's look, tables, sortable board, dialogs, menus, toasts and tooltips. The line for the lucky room, the payments and a city's history are plain lists and not extra/data_table, since each has one order that means something. The pickers for a roommate and for the guest of a part stay are plain selects and not comboboxes, since a cast is short enough to scroll through.
 
 ## Putting it online
 Stet's pages are experimental, and `stet doc KNOWN.pages` lists their known bugs.
+
+Take a backup before you upgrade a server from before part stays. Its data opens as it is, but going back to that release needs the backup.
 
 For a hosting service, run `stet release --verify --target x86_64-linux-gnu` and then `stet deploy docker`, which adds a Dockerfile and out/backup. Ship everything in out/, and give it these settings. `stet doc DEPLOY BACKUPS` has the rest.
 - HOST=0.0.0.0 serves other machines, and PORT is 8080 by default. HOSTS lists the names that people call it by, separated by commas, such as notes.example.com or a router's nas.lan or nas.fritz.box. The server refuses any other, apart from an address or a local name such as localhost.
