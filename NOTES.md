@@ -1,9 +1,13 @@
 # Notes
 
 ## Open questions
-- **Should "Suggest again" look at dates?** It pairs people as if they all stayed throughout. So it
-  parts a replacement from the bed that they took over, and may leave someone alone whose stay is too
-  short to be a turn. The preview shows what that costs before anything is saved.
+- **Should a lucky turn pull someone out of a hand-over room?** It doesn't now, since everyone else
+  is dealt out "among themselves". So if they're odd in number, "Suggest again" may leave one alone
+  who has had the lucky room more often than a guest in a hand-over. The board then warns of that.
+- **Should "Suggest again" keep someone whose bed can't be saved?** That's a guest with no saved room
+  whose invitation is withdrawn while the board is open, or who wasn't on tour at the lock and has
+  left again. Outside a hand-over it takes them out, as it always has, though everyone else keeps a
+  bed. In a hand-over they stay, and saving is refused until a manager takes them out.
 
 ## Rules that must always hold
 Money
@@ -28,11 +32,22 @@ Money
 - Each change to a city is added to its history, which is never rewritten.
 
 The lucky room
-- It's suggested for whichever of that city's sharers has had it least.
+- It's suggested for whichever of that city's sharers has had it least. "Suggest again" chooses
+  among the sharers whom it deals out.
 - Each night that a sharer spends alone is a lucky night, unless no two people ever share a room in
   that city. They make a turn only when they're more than half of the city's nights.
-- The suggested rooms leave no other sharer alone, and the city's screen names the same person.
+- The suggested rooms leave no other sharer alone, and the city's screen names the same person as
+  the rooms that are first offered.
 - Nobody who is off tour is offered a room unless a manager has put them in one.
+
+"Suggest again"
+- It leaves a hand-over room as it is, with its number, its guests in their order, and their dates.
+  That's a room on the board, saved or not, that lists three or more people, none of whom asked for
+  privacy, and never has more than two on one night.
+- Everyone who was in a room then has exactly one bed, and the dates that they had. The second open
+  question has the one exception.
+- It never suggests a room with more than two people on one night.
+- A board with no hand-over room gets just the suggestion that it got before those were kept.
 
 Choices
 - Only a performer can make their own choice. A manager can't make it for them.
@@ -97,8 +112,11 @@ Who may see and do what
 - Suggested rooms pair those who asked for each other, and then those who shared in the city before.
 - A request for someone who has left the tour shows as "Anyone". It still counts in a city where
   both have beds, and comes back if they do.
-- "Suggest again" deals out those who are in a room. On an empty board, it goes back to those on
-  tour who asked for a bed. Room numbers stay, and so do guests whose roommate doesn't change.
+- "Suggest again" deals out those who are in any room but a hand-over, among themselves. On an empty
+  board, it goes back to those on tour who asked for a bed. Room numbers stay, and so do guests whose
+  roommate doesn't change.
+- It takes nobody out of a hand-over room for a request, for who shared in the city before, or for
+  having left the tour. A manager can still drag them anywhere.
 - Rooms that aren't saved aren't kept, so a manager is asked before they leave a changed board.
 - The rooming list says how many nights each sharer is alone. The board only does once someone has a
   part stay, and only warns of several lone sharers if they're alone on the same night.
