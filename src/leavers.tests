@@ -12,13 +12,13 @@ import ./rooming_screen { drag, in_room }
 with scenarios, test_tabs
 
 // Each text has the names of those in one room that's in use.
-fn board(tab: BrowserTab) -> List<Text> {
+pub fn board(tab: BrowserTab) -> List<Text> {
   List
     .filled_by(tab.count(css(".door input")), at => in_room(tab, "Room {at + 1}").join(" "))
     .filter(names => names != "")
 }
 
-fn marked_off_tour(tab: BrowserTab) -> List<Text> {
+pub fn marked_off_tour(tab: BrowserTab) -> List<Text> {
   tab.texts(css(".guest"))
     .filter(it => it.contains("Off tour"))
     .map(it => { Text(it.cut_text("Off tour").0.trim()) })

@@ -10,11 +10,11 @@ import ./rooming_screen { drag, in_room }
 
 with scenarios, test_tabs
 
-fn open_board(company: Company, city_id: Str) -> BrowserTab {
+pub fn open_board(company: Company, city_id: Str) -> BrowserTab {
   company.manager.open_tab("/cities/{city_id}/rooms")
 }
 
-fn set_dates(tab: BrowserTab, name: Str, check_in: Str? = none, check_out: Str? = none) {
+pub fn set_dates(tab: BrowserTab, name: Str, check_in: Str? = none, check_out: Str? = none) {
   tab.click("Part stay")
   tab.type("Guest", name)
   if check_in is some(day) { tab.type("Check-in", day) }
@@ -22,7 +22,7 @@ fn set_dates(tab: BrowserTab, name: Str, check_in: Str? = none, check_out: Str? 
   tab.click("Set dates")
 }
 
-fn hotel_bill(tab: BrowserTab) -> Text { tab.texts(css(".split-summary dd"))[4] }
+pub fn hotel_bill(tab: BrowserTab) -> Text { tab.texts(css(".split-summary dd"))[4] }
 
 test "a manager gives a guest an early check-out, and takes it back" {
   play(() => {

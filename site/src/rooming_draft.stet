@@ -28,17 +28,37 @@ pub fn with_only(take entries: List<Entry>, people: [Text]) -> List<Entry> {
   entries
 }
 
+// Whether someone takes over a bed in this room, so that a new suggestion should leave it alone.
+fn is_hand_over(entry: Entry, part_stays: PartStays, sheet: Sheet) -> Bool {
+  if entry.people.size < 3 { return false }
+  list = plan.as_entered([entry], part_stays, sheet.choices, sheet.stay)
+  plan.denied_privacy(entry.people, sheet.choices) is none
+    and rooms.first_crowded_night(list, sheet.stay) is none
+}
+
 // Who is dealt out again when the manager asks for a new suggestion.
-pub fn staying(entries: [Entry], sheet: Sheet) -> List<Text> {
+pub fn to_deal(entries: [Entry], part_stays: PartStays, sheet: Sheet) -> List<Text> {
   // Nobody loses a bed, and nobody gains one that the server's own offer wouldn't give them.
-  claim every id: Text {
-    if has_bed(entries, id) { result.has(id) }
+  claim every entry in entries {
+    is_hand_over(entry, part_stays, sheet) or every id in entry.people { result.has(id) }
   }
 
   claim every id in result { has_bed(entries, id) or has_bed(sheet.suggested, id) }
 
   is_empty = entries.all(entry => entry.people.is_empty())
-  (if is_empty { sheet.suggested[..] } else { entries }).flat_map(entry => copy entry.people)
+  others = entries.filter(entry => not is_hand_over(entry, part_stays, sheet))
+  (if is_empty { sheet.suggested[..] } else { others[..] }).flat_map(entry => copy entry.people)
+}
+
+// The board once the server has suggested rooms for those who are dealt out.
+pub fn with_suggestion(
+  board: [Entry],
+  suggested: [Entry],
+  part_stays: PartStays,
+  sheet: Sheet,
+) -> List<Entry> {
+  hand_overs = board.filter(entry => is_hand_over(entry, part_stays, sheet))
+  dealt_out(hand_overs + suggested, board)
 }
 
 spec fn has_bed(entries: [Entry], id: Text) -> Bool {
@@ -48,7 +68,7 @@ spec fn has_bed(entries: [Entry], id: Text) -> Bool {
 // Puts the suggested people in the board's rooms, whose numbers stay where they were typed. Those
 // whose roommate hasn't changed stay where they are, and the rest fill the rooms that were in use
 // before any spare one.
-pub fn dealt_out(suggested: [Entry], board: [Entry]) -> List<Entry> {
+fn dealt_out(suggested: [Entry], board: [Entry]) -> List<Entry> {
   movers = suggested.filter(group => not has_room_of(board, group))
   free = List
     .filled_by(board.size, at => at)

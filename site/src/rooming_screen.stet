@@ -85,8 +85,9 @@ view RoomingEditor(id: Text, sheet: Sheet) {
   }
 
   fn suggest() {
-    suggested = await Server.rooming.suggest(id, rooming_draft.staying(@entries, sheet))
-    @entries = rooming_draft.dealt_out(suggested, @entries)
+    suggested =
+      await Server.rooming.suggest(id, rooming_draft.to_deal(@entries, @part_stays, sheet))
+    @entries = rooming_draft.with_suggestion(@entries, suggested, @part_stays, sheet)
   }
 
   fn save() {

@@ -1,0 +1,162 @@
+// "Suggest again" on a board where someone takes over a bed. A name's days are in February.
+import test_tabs { BrowserTab, css }
+import server/scenarios
+import ./company { Company, company_of, stay_in }
+import ./leavers { board, marked_off_tour }
+import ./main { play }
+import ./part_stays_board { hotel_bill, open_board, set_dates }
+import ./requests
+import ./rooming_screen { drag, in_room }
+
+with scenarios, test_tabs
+
+const hand_over: Str = "Cy Bo:-3 Ed:3-"
+
+// Tulsa is locked with these rooms saved, and is 4 nights from 1 February at $100.00.
+fn tulsa_with(list: [Str], private: Str? = none) -> (Company, Text) {
+  company = company_of(["Ann", "Bo", "Cy", "Di", "Ed", "Flo", "Gus"])
+  tulsa = company.add(stay_in("Tulsa", "2027-02-01", nights: 4))
+  if private is some(name) { company.choose(name, tulsa, :private_room) }
+  company.lock(tulsa)
+  company.room(tulsa, list)
+  (company, tulsa)
+}
+
+fn expect_no_change(tab: BrowserTab) {
+  before = (tab.screen(), numbers(tab))
+  tab.click("Suggest again")
+  expect (tab.screen(), numbers(tab)) == before
+}
+
+fn numbers(tab: BrowserTab) -> List<Text> {
+  List.filled_by(tab.count(css(".door input")), at => tab.value("Number of room {at + 1}"))
+}
+
+fn expect_hand_over_in_101(tab: BrowserTab) {
+  expect numbers(tab)[0] == "101" and in_room(tab, "Room 1") == ["Cy", "Bo", "Ed"]
+  expect tab.texts(css("[aria-label='Room 1'] .own-dates")) == ["Feb 1 – Feb 3", "Feb 3 – Feb 5"]
+}
+
+test "a hand-over and a pair are left as they are" {
+  play(() => {
+    (company, tulsa) = tulsa_with([hand_over, "Ann Di"])
+    tab = open_board(company, tulsa)
+    expect_no_change(tab)
+    expect hotel_bill(tab) == "$800.00"
+    tab.click("Save rooms")
+    company.bill(tulsa)
+    expect company.balances() == [200.00, 100.00, 200.00, 200.00, 100.00, 0.00, 0.00]
+  })
+}
+
+test "two who are alone beside a hand-over are paired" {
+  play(() => {
+    (company, tulsa) = tulsa_with([hand_over, "Ann", "Di"])
+    tab = open_board(company, tulsa)
+    expect hotel_bill(tab) == "$1,200.00"
+    tab.click("Suggest again")
+    expect_hand_over_in_101(tab)
+    expect board(tab) == ["Cy Bo Ed", "Ann Di"] and hotel_bill(tab) == "$800.00"
+  })
+}
+
+test "an odd number beside a hand-over have a lucky room among them" {
+  play(() => {
+    (company, tulsa) = tulsa_with([hand_over, "Ann Di", "Flo"])
+    tab = open_board(company, tulsa)
+    tab.click("Suggest again")
+    expect_hand_over_in_101(tab)
+    expect board(tab) == ["Cy Bo Ed", "Ann", "Di Flo"]
+    tab.click("Save rooms")
+    company.bill(tulsa)
+    expect company.balances() == [240.00, 120.00, 240.00, 240.00, 120.00, 240.00, 0.00]
+  })
+}
+
+test "neither a request nor leaving the tour takes anyone out of a hand-over" {
+  play(() => {
+    (company, tulsa) = tulsa_with([hand_over, "Ann Di", "Flo"], private: "Flo")
+    company.as("Cy").send(Server.requests.set(company.id("Di")))
+    company.as("Di").send(Server.requests.set(company.id("Cy")))
+    company.set_touring("Bo", false)
+    tab = open_board(company, tulsa)
+    expect_no_change(tab)
+    expect_hand_over_in_101(tab)
+    expect marked_off_tour(tab) == ["Bo"] and hotel_bill(tab) == "$1,200.00"
+  })
+}
+
+test "a board that has only hand-overs isn't taken for an empty one" {
+  play(() => {
+    (company, tulsa) = tulsa_with([hand_over, "Di Flo:-2 Gus:2-"])
+    tab = open_board(company, tulsa)
+    expect_no_change(tab)
+    expect in_room(tab, "Not at the hotel") == ["Ann"]
+    tab.click("Save rooms")
+    company.bill(tulsa)
+    expect company.balances() == [0.00, 100.00, 200.00, 200.00, 100.00, 50.00, 150.00]
+  })
+}
+
+test "a hand-over that isn't saved is kept, until it's crowded" {
+  play(() => {
+    (company, tulsa) = tulsa_with(["Cy Bo", "Ann Di"])
+    tab = open_board(company, tulsa)
+    tab.resize(1400, 1000)
+    set_dates(tab, "Bo", check_out: "2027-02-03")
+    drag(tab, "Ed", "Room 1")
+    set_dates(tab, "Ed", check_in: "2027-02-03")
+    expect in_room(tab, "Room 1").sorted() == ["Bo", "Cy", "Ed"]
+    expect_no_change(tab)
+
+    set_dates(tab, "Ed", check_in: "2027-02-02")
+    tab.click("Suggest again")
+    expect board(tab) == ["Ann", "Bo Cy", "Di Ed"]
+    expect tab.is_visible("Bo's dates: Feb 1 – Feb 3")
+      and tab.is_visible("Ed's dates: Feb 2 – Feb 5")
+  })
+}
+
+test "a room that lists only two is dealt out, though one takes over from the other" {
+  play(() => {
+    (company, tulsa) = tulsa_with(["Bo:-3 Ed:3-", "Ann Cy"])
+    tab = open_board(company, tulsa)
+    tab.click("Suggest again")
+    expect board(tab) == ["Ann Bo", "Cy Ed"]
+  })
+}
+
+test "a room of three is dealt out if one of them asked for privacy" {
+  play(() => {
+    (company, tulsa) = tulsa_with(["Cy Bo:-3", "Ed:3-"], private: "Ed")
+    tab = open_board(company, tulsa)
+    tab.resize(1400, 1000)
+    drag(tab, "Ed", "Room 1")
+    expect tab.is_visible("Must be alone")
+    tab.click("Suggest again")
+    expect board(tab) == ["Bo Cy", "Ed"]
+  })
+}
+
+test "the last city's roommates aren't brought together out of a hand-over" {
+  play(() => {
+    (company, tulsa) = tulsa_with(["Ann Di", hand_over])
+    reno = company.add(stay_in("Reno", "2027-01-20"))
+    company.lock(reno)
+    company.room(reno, ["Ann Cy", "Bo Di"])
+    expect_no_change(open_board(company, tulsa))
+  })
+}
+
+test "the board warns if a guest in a hand-over has had fewer turns than all who are dealt out" {
+  play(() => {
+    (company, tulsa) = tulsa_with([hand_over, "Ann Di", "Flo"])
+    reno = company.add(stay_in("Reno", "2027-01-20"))
+    company.lock(reno)
+    company.room(reno, ["Ann", "Di", "Flo", "Bo Cy"])
+    tab = open_board(company, tulsa)
+    tab.click("Suggest again")
+    expect board(tab) == ["Cy Bo Ed", "Ann", "Di Flo"]
+    expect tab.texts(css(".save-bar .alert.warning"))[0] == "Bo has had the lucky room less often."
+  })
+}
