@@ -117,6 +117,7 @@ Who may see and do what
   roommate doesn't change.
 - It takes nobody out of a hand-over room for a request, for who shared in the city before, or for
   having left the tour. A manager can still drag them anywhere.
+- If a manager changes the board while a suggestion is on its way, it goes by the changed board.
 - Rooms that aren't saved aren't kept, so a manager is asked before they leave a changed board.
 - The rooming list says how many nights each sharer is alone. The board only does once someone has a
   part stay, and only warns of several lone sharers if they're alone on the same night.

@@ -160,3 +160,30 @@ test "the board warns if a guest in a hand-over has had fewer turns than all who
     expect tab.texts(css(".save-bar .alert.warning"))[0] == "Bo has had the lucky room less often."
   })
 }
+
+test "a hand-over that's crowded while the suggestion is on its way is dealt out" {
+  play(() => {
+    (company, tulsa) = tulsa_with([hand_over, "Ann Di"])
+    tab = open_board(company, tulsa)
+    tab.set_network(:late_request(5s), only: "rooming/suggest")
+    tab.click("Suggest again")
+    set_dates(tab, "Ed", check_in: "2027-02-02")
+    expect tab.is_visible("Too many")
+    test_tabs.wait(15s)
+    expect board(tab) == ["Ann", "Bo Cy", "Di Ed"]
+  })
+}
+
+test "a hand-over that's made while the suggestion is on its way is kept" {
+  play(() => {
+    (company, tulsa) = tulsa_with([hand_over, "Ann", "Di"])
+    tab = open_board(company, tulsa)
+    set_dates(tab, "Ed", check_in: "2027-02-02")
+    tab.set_network(:late_request(5s), only: "rooming/suggest")
+    tab.click("Suggest again")
+    set_dates(tab, "Ed", check_in: "2027-02-03")
+    expect board(tab) == ["Cy Bo Ed", "Ann", "Di"]
+    test_tabs.wait(15s)
+    expect board(tab) == ["Cy Bo Ed", "Ann Di"]
+  })
+}

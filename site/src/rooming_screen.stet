@@ -33,6 +33,7 @@ view RoomingEditor(id: Text, sheet: Sheet) {
   live sleepers = rooms.sleepers(@list, sheet.stay)
   live lucky = rooms.lucky_guests(@list, sheet.stay)
   live has_part_stay = @sleepers.any(it => it.dates.is_part_stay())
+  live to_deal = rooming_draft.to_deal(@entries, @part_stays, sheet)
 
   // The board's first list has those who aren't at the hotel, and each of the others is a room.
   live lists = List.filled(1, @unplaced) + @entries.map(entry => copy entry.people)
@@ -84,10 +85,16 @@ view RoomingEditor(id: Text, sheet: Sheet) {
     @part_stays = plan.part_stays_of(sheet.saved)
   }
 
+  // The board may change during the wait. An answer for other people would then cost someone their
+  // bed or give them two, so it's asked for again.
   fn suggest() {
-    suggested =
-      await Server.rooming.suggest(id, rooming_draft.to_deal(@entries, @part_stays, sheet))
-    @entries = rooming_draft.with_suggestion(@entries, suggested, @part_stays, sheet)
+    loop {
+      asked_for = @to_deal
+      suggested = await Server.rooming.suggest(id, asked_for)
+      if asked_for != @to_deal { continue }
+      @entries = rooming_draft.with_suggestion(@entries, suggested, @part_stays, sheet)
+      return
+    }
   }
 
   fn save() {
