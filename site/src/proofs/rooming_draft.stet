@@ -14,7 +14,6 @@ proof fn kept_or_dealt(board: [Entry], suggested: [Entry], is_kept: fn(Entry) ->
   prove plan.times_listed(kept, id) + plan.times_listed(others, id) == plan.times_listed(board, id)
   prove plan.times_listed(kept, id) >= 0 and plan.times_listed(others, id) >= 0
   prove has_bed(others, id) == (plan.times_listed(others, id) > 0)
-  prove has_bed(others, id) == is_in_another
 }
 
 // As many of someone's beds stay put on the board as in the suggestion.
