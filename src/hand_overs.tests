@@ -5,6 +5,7 @@ import ./company { Company, company_of, stay_in }
 import ./leavers { board, marked_off_tour }
 import ./main { play }
 import ./part_stays_board { hotel_bill, open_board, set_dates }
+import ./people { id_of }
 import ./requests
 import ./rooming_screen { drag, in_room }
 
@@ -185,5 +186,24 @@ test "a hand-over that's made while the suggestion is on its way is kept" {
     expect board(tab) == ["Cy Bo Ed", "Ann", "Di"]
     test_tabs.wait(15s)
     expect board(tab) == ["Cy Bo Ed", "Ann Di"]
+  })
+}
+
+test "a guest whose bed can no longer be saved only stays if they're in a hand-over" {
+  play(() => {
+    (company, tulsa) = tulsa_with(["Cy Bo:-3", "Ann Di"])
+    company.manager.send(Server.people.invite("Hal", "hal@example.com", :performer))
+    tab = open_board(company, tulsa)
+    tab.resize(1400, 1000)
+    room = each("Room 1", "Room 3")
+    drag(tab, "Hal", room)
+    set_dates(tab, "Hal", check_in: "2027-02-03")
+    company.manager.send(Server.people.withdraw(id_of(company.manager, "hal")))
+    test_tabs.wait(15s)
+
+    tab.click("Suggest again")
+    expect tab.count(css(".own-dates")) == if room == "Room 1" { 2 } else { 1 }
+    tab.click("Save rooms")
+    expect tab.screen().contains("Someone in those rooms isn't on tour.") == (room == "Room 1")
   })
 }
