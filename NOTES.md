@@ -47,7 +47,7 @@ The lucky room
 - Everyone who was in a room then has exactly one bed, and the dates that they had. The second open
   question has the one exception.
 - It never suggests a room with more than two people on one night.
-- A board with no hand-over room gets just the suggestion that it got before those were kept.
+- On a board with no hand-over room, everyone who is in a room is dealt out, whatever their dates.
 
 Choices
 - Only a performer can make their own choice. A manager can't make it for them.

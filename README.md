@@ -7,6 +7,7 @@ The company manager adds each city with its room price. Performers choose to sha
 ## Limits
 - An only sharer pays for the whole room, since the charges have to cover the hotel's bill.
 - Nobody changes room within a city, and each guest has one check-in and one check-out there.
+- "Suggest again" leaves a hand-over room as it is, and otherwise ignores dates. It pairs everyone else as if they stayed throughout, so it may part two who take turns in a room, or leave someone alone whose stay is too short to be a turn. The preview shows what that costs before anything is saved.
 - "Had it least" counts turns, which are cities where over half the nights were lucky. All lucky nights break a tie.
 - A choice stands when the price is corrected.
 - Someone invited after the lock counts as a sharer there.
@@ -26,7 +27,7 @@ Open http://127.0.0.1:8081, sign in with those, and invite the cast from People.
     stet release    # writes a release of the server, with the page in it, to out/
 
 ## What's proved
-The proofs are about the server and the sums in share/, and stop at what a query returns, apart from one about "Suggest again". They take Stet's store and sign-in on trust. They say nothing of a call that panics, which gets an error and saves nothing.
+The proofs are about the server and the sums in share/, and stop at what a query returns, apart from those about how the page uses "Suggest again". They take Stet's store and sign-in on trust. They say nothing of a call that panics, which gets an error and saves nothing.
 
 **What a city costs each person** (share/split.stet, src/proofs/bills.stet):
 - A guest is charged for just the nights between their own check-in and check-out. Someone with no bed pays nothing.
@@ -47,10 +48,18 @@ It's only tested which of those who were equally alone get the odd cents, and th
 - If a city has an odd number of sharers, its screen is given the name of one who has had the lucky room no more often than any other, counting every other saved city. With an even number it's given none. The page shows that name until the rooms are saved, unless there's only one sharer.
 - The rooms that a manager is offered leave just that sharer alone, along with those who asked for privacy. Everyone who asked for a bed has one if they were on tour at the lock and are now, nobody else does, and the list is a good one, as below, with any dates that fit the city's.
 - Nobody who is off tour is in that offer, in a city's list of choices, or named for its lucky room. That a board which is already open follows the cast is only tested.
-- "Suggest again" gives one bed to each person who is staying and may have one, and doesn't leave a sharer alone while another has had fewer turns. The page asks it for everyone who is in a room, and for nobody else who isn't in the server's offer.
+- For "Suggest again", the server gives one bed to each person who is dealt out and may have one, in a good list. It doesn't leave a sharer alone while another who is dealt out has had fewer turns.
 - The line has just those who are on tour, with the right number of turns, and the fewest first.
 
 The proofs about the offer and "Suggest again" reach the manager's reply, and go by the data that its query fetched. Counting lucky nights, breaking ties, who is paired with whom, and which room number they get are only tested.
+
+**"Suggest again" on the board** (site/src/rooming_draft.stet):
+- A room is a hand-over just if it lists three or more people, none of whom asked for privacy, and has no more than two on any of the city's nights. It keeps its place, its number and its guests in their order.
+- Those who are dealt out are just the people in the other rooms, or on an empty board those in the server's offer.
+- Given a reply like the one above, no room then has more than two people on one night. If the reply has all who were dealt out, everyone who had one bed still has exactly one, and nobody else gets any unless the board was empty.
+- With no hand-over, the reply goes into the rooms by the same step as before, with nothing added.
+
+It's only tested that the button passes the board and the reply to these functions, even if the board changes during the wait, and that it leaves everyone's dates alone.
 
 **Saving rooms** (share/plan.stet, src/rooming.stet):
 - A list is good if nobody is in it twice, no two rooms share a number, anyone who asked for privacy is the only one in their room, each guest's dates are within the city's and at least a night apart, and no room has more than two people on one night. Which night a refusal names is only tested.
@@ -85,13 +94,13 @@ The rest is only tested, including accounts, invitations, roles, which cities sh
 - share/split.tests compares generated whole stays with the way that they used to be split, and src/old_data.tests reads a city that was saved before there were part stays.
 - src/state.tests breaks each rule on purpose, and checks that it's that rule which refuses.
 - Scenes cover stale screens, races, lost replies and direct calls by the wrong person. They check through every route that the cast can't tell who has paid, whom anyone asked to room with, or anyone's email address.
-- site/src/rooming_draft.tests deals suggestions into generated boards, and checks the rooms' numbers.
+- site/src/rooming_draft.tests deals suggestions into generated boards, with part stays, and checks the rooms' numbers and the hand-overs. src/hand_overs.tests presses the button.
 - test/long_tour.py plays 150 cities with a cast of 61 on the built server, and then a year in which they all pass through one room.
 
 ## Finding your way
 - share/ has the sums and types that both sides use. Start with split.stet.
 - src/ is the server. state.stet has the data, rules.stet its rules, and access.stet who may see what.
-- share/proofs/ and src/proofs/ have the longer proofs, and proofs/ has what the prover saves.
+- share/proofs/, src/proofs/ and site/src/proofs/ have the longer proofs, and proofs/ has what the prover saves.
 - site/ is the page, which starts in site/src/app.stet.
 
 The page uses Stet's look, tables, sortable board, dialogs, menus, toasts and tooltips. The line for the lucky room, the payments and a city's history are plain lists and not extra/data_table, since each has one order that means something. The pickers for a roommate and for the guest of a part stay are plain selects and not comboboxes, since a cast is short enough to scroll through.
