@@ -47,7 +47,8 @@ The lucky room
 - Everyone who was in a room then has exactly one bed, and the dates that they had. The second open
   question has the one exception.
 - It never suggests a room with more than two people on one night.
-- On a board with no hand-over room, everyone who is in a room is dealt out, whatever their dates.
+- On a board with no hand-over room, everyone who is in a room is dealt out, whatever their dates,
+  just as they were before hand-overs were kept.
 
 Choices
 - Only a performer can make their own choice. A manager can't make it for them.

@@ -57,7 +57,7 @@ The proofs about the offer and "Suggest again" reach the manager's reply, and go
 - A room is a hand-over just if it lists three or more people, none of whom asked for privacy, and has no more than two on any of the city's nights. It keeps its place, its number and its guests in their order.
 - Those who are dealt out are just the people in the other rooms, or on an empty board those in the server's offer.
 - Given a reply like the one above, no room then has more than two people on one night. If the reply has all who were dealt out, everyone who had one bed still has exactly one, and nobody else gets any unless the board was empty.
-- With no hand-over, the reply goes into the rooms by the same step as before, with nothing added.
+- With no hand-over, only the reply is put into the rooms.
 
 It's only tested that the button passes the board and the reply to these functions, even if the board changes during the wait, and that it leaves everyone's dates alone.
 
