@@ -2,7 +2,7 @@
 
 A web app with which a touring cast shares its hotel costs. A private room costs extra, and being left without a roommate doesn't.
 
-The company manager adds each city with its room price. Performers choose to share or to pay for privacy, until the manager locks that city. The app then suggests the rooms, with the lucky one for whoever has had it least. The manager drags people to where they really slept, gives their own dates to any who joined late or left early, and bills the cast. Each guest pays for their own nights, and any empty bed is spread across all the sharers. Each performer has a running bill, against which the manager records payments. NOTES.md has the rules and the open questions.
+The company manager adds each city with its room price. Performers choose to share or to pay for privacy, until the manager locks that city. The app then suggests the rooms, with the lucky one for whoever has had it least. The manager drags people to where they really slept, gives their own dates to any who joined late or left early, and bills the cast. Each guest pays for their own nights, and any empty bed is spread across all the sharers. Each performer has a running bill, against which the manager records payments. NOTES.md has the rules and the open questions, and REVIEWS.md what a review found.
 
 ## Limits
 - An only sharer pays for the whole room, since the charges have to cover the hotel's bill.
@@ -10,7 +10,7 @@ The company manager adds each city with its room price. Performers choose to sha
 - "Suggest again" leaves a hand-over room as it is, and otherwise ignores dates. It pairs everyone else as if they stayed throughout, so it may part two who take turns in a room, or leave someone alone whose stay is too short to be a turn. The preview shows what that costs before anything is saved.
 - "Had it least" counts turns, which are cities where over half the nights were lucky. All lucky nights break a tie.
 - A choice stands when the price is corrected.
-- Someone invited after the lock counts as a sharer there.
+- Someone invited after the lock isn't offered a room there. If a manager gives them a bed, they pay as a sharer.
 - A bill and lucky turns don't pass from a withdrawn invitation to a new one.
 - A refused name can hint that a withdrawn invitation has a payment, though not how much.
 
@@ -27,7 +27,7 @@ Open http://127.0.0.1:8081, sign in with those, and invite the cast from People.
     stet release    # writes a release of the server, with the page in it, to out/
 
 ## What's proved
-The proofs are about the server and the sums in share/, and stop at what a query returns, apart from those about how the page uses "Suggest again". They take Stet's store and sign-in on trust. They say nothing of a call that panics, which gets an error and saves nothing.
+The proofs cover what the server saves and replies, the sums in share/, and how the board uses "Suggest again". The rest of the page is only tested. The proofs know people by their accounts, so it's also only tested that the right name goes with each bill, room and turn. They take Stet's store and sign-in on trust, and say nothing of a call that panics, which gets an error and saves nothing.
 
 **What a city costs each person** (share/split.stet, src/proofs/bills.stet):
 - A guest is charged for just the nights between their own check-in and check-out. Someone with no bed pays nothing.
@@ -35,43 +35,45 @@ The proofs are about the server and the sums in share/, and stop at what a query
 - A guest whose locked choice is privacy pays the room's whole price for each of their nights, and no night costs more.
 - A city's lines on all the bills add up to just what its rooms cost on the nights when someone is in them.
 
-It's only tested which of those who were equally alone get the odd cents, and that bills and turns are as they used to be where everyone stays throughout. So is turning a date into a night's number, which the claims share with the code.
+Three things are only tested: which nights a guest's dates stand for, who gets the odd cents among those who were equally alone, and that whole stays have the same bills and turns as before there were part stays.
 
 **What a performer owes** (src/bills.stet, src/ledger.stet):
 - Their bill has one line for each city in which they had a bed, with their own dates, nights and charge.
 - Their balance is the sum of the billed cities, less their payments and plus their refunds, leaving out any that are void. It's the same on their own bill, on a manager's copy and in the books.
 - The books list everyone who is on tour or has had a bed or a payment, once, and what they've been billed adds up to what the billed cities' rooms cost. That rests on all of those people having names. It's proved below for those with a bed or a payment, and only tested for the rest of the cast.
-- A payment is saved as it was entered. That Void is sent the number of the payment that's shown is only tested.
+- A payment is saved as it was sent. It's only tested that the Void button picks the payment that it's beside.
 
 **The lucky room** (src/luck.stet, src/suggestion.stet, src/rooming.stet):
 - A city is counted as someone's turn just if they were a sharer who was alone for more than half of its nights, and some two people shared a room there.
-- If a city has an odd number of sharers, its screen is given the name of one who has had the lucky room no more often than any other, counting every other saved city. With an even number it's given none. The page shows that name until the rooms are saved, unless there's only one sharer.
-- The rooms that a manager is offered leave just that sharer alone, along with those who asked for privacy. Everyone who asked for a bed has one if they were on tour at the lock and are now, nobody else does, and the list is a good one, as below, with any dates that fit the city's.
-- Nobody who is off tour is in that offer, in a city's list of choices, or named for its lucky room. That a board which is already open follows the cast is only tested.
-- For "Suggest again", the server gives one bed to each person who is dealt out and may have one, in a good list. It doesn't leave a sharer alone while another who is dealt out has had fewer turns.
+- If a city has an odd number of sharers, the one who is picked for its lucky room has had no more turns in other cities than any of the rest. With an even number, nobody is picked.
+- The rooms that a manager is first offered give a room of their own to just that sharer and those who asked for privacy.
+- That offer has one bed for each person who asked for one, was on tour at the lock and is now. It has nobody else, and it's a good list (see "Saving rooms").
+- Nobody who is off tour is in a city's list of choices, or picked for its lucky room.
+- "Suggest again" sends the server the people to deal out. Its reply is a good list, with one bed for each of them who may have one. No sharer gets a room of their own while another of those sharers has had fewer turns.
 - The line has just those who are on tour, with the right number of turns, and the fewest first.
 
-The proofs about the offer and "Suggest again" reach the manager's reply, and go by the data that its query fetched. Counting lucky nights, breaking ties, who is paired with whom, and which room number they get are only tested.
+These rules about suggested rooms ignore dates, so a sharer whose roommate leaves early may still get a turn ahead of someone who has had fewer. Counting lucky nights, breaking ties, who is paired with whom, and which room number they get are only tested. So is how an open board follows people who leave the tour or come back.
 
 **"Suggest again" on the board** (site/src/rooming_draft.stet):
 - A room is a hand-over just if it lists three or more people, none of whom asked for privacy, and has no more than two on any of the city's nights. It keeps its place, its number and its guests in their order.
-- Those who are dealt out are just the people in the other rooms, or on an empty board those in the server's offer.
-- Given a reply like the one above, no room then has more than two people on one night. If the reply has all who were dealt out, everyone who had one bed still has exactly one, and nobody else gets any unless the board was empty.
-- With no hand-over, only the reply is put into the rooms.
+- Just the people in the other rooms are dealt out. On an empty board, it's those in the first offer.
+- Afterwards, no room has more than two people on one night.
+- Everyone who had one bed still has exactly one, provided that all who are dealt out may have a bed. Nobody else gets one, unless the board was empty.
+- On a board with no hand-over, people are roomed together as the server suggested. Beside a hand-over, that's only tested.
 
-It's only tested that the button passes the board and the reply to these functions, even if the board changes during the wait, and that it leaves everyone's dates alone.
+It's only tested that the button follows these rules, even if the board changes while it waits, and that it leaves everyone's dates alone.
 
 **Saving rooms** (share/plan.stet, src/rooming.stet):
 - A list is good if nobody is in it twice, no two rooms share a number, anyone who asked for privacy is the only one in their room, each guest's dates are within the city's and at least a night apart, and no room has more than two people on one night. Which night a refusal names is only tested.
 - A list is saved just if it's good, its people may have a bed there, the city is locked but not billed, and its saved rooms are still the ones that the manager began from.
-- Someone who has no account, as after a withdrawn invitation, is only saved in a city where they already have a bed.
-- The saved rooms are the ones that were entered, in order and with each guest's dates, less any empty ones and any spaces around a number.
-- A correction to a city that's saved leaves everyone in their room, with at least a night and none outside the stay. A guest's date that matched the city's still does, and any other hasn't moved (src/cities.stet). It's only tested that no other correction is refused over its dates, and whom a refusal names.
+- Someone may have a bed if they already have a saved one in that city. Anyone else has to be on tour now or have been at the lock, and their invitation mustn't have been withdrawn.
+- The saved rooms are the ones that the page sent, in order and with each guest's dates, less any empty ones and any spaces around a number.
+- Correcting a city leaves everyone in their room, with at least a night and none outside the stay. A guest's date that matched the city's still does, and any other hasn't moved (src/cities.stet). It's only tested that a correction which fits everyone's dates is accepted, and whom a refusal names.
 
 **For every mutation,** including any that's added later (src/rules.stet):
 - A city is locked with the choices that people had made, whether or not they're on tour. After that, its choices never change and it's never unlocked, though it can be deleted if it has never been billed.
 - Nobody can set someone else's choice or roommate request, or change their name.
-- Nobody takes a name that someone else has in the books, except that a new account may start as Admin, as one from the server's settings does. It's only tested that capitals and surrounding spaces make no difference, that the names of others in the company are refused too, that a free name is accepted, and that a withdrawn person can't come back into the books beside a namesake.
+- Nobody takes a name that someone else has in the books, except that a new account may start as Admin, as one from the server's settings does. Telling whether two names are the same is only tested, and names that merely look alike can get through. It's also only tested that a free name is accepted, that a name held outside the books is refused, and that a withdrawn person can't come back into the books beside a namesake.
 - Only a manager can change the cast, a city or a payment.
 - Rooms are only saved in a city that's already locked, and a city is only billed once it has rooms.
 - A billed city keeps its price, nights, rooms and guests' dates until it's reopened, and a city that has ever been billed is never deleted.
@@ -80,14 +82,16 @@ It's only tested that the button passes the board and the reply to these functio
 - A payment can be voided, but not edited or erased.
 - Everyone who has a bed or a payment has a name, and a name is never removed.
 
-These are about changes, and are checked again as each one is saved. Only the last is also checked on the rows that a new release starts with. A server that refused everything would keep them all, so it's also proved that a valid call to choose, to add, lock, bill, reopen or delete a city, or to record or void a payment, isn't refused by its mutation. A payment isn't valid for a withdrawn invitation whose name has gone to someone else. It's only tested that a correction to a city or a usual choice is saved as it was entered, and that a line of history describes the right change.
+These are about changes, and are checked again as each one is saved. Only the last is also checked on the rows that a new release starts with. It's only tested that a correction to a city or a usual choice is saved as it was entered, and that a line of history describes the right change.
+
+A server that refused everything would keep all of those rules. So it's also proved that a valid call is accepted when it makes a choice, voids a payment, or adds, locks, bills, reopens or deletes a city. A valid payment is accepted too, unless it's for a withdrawn invitation whose name has gone to someone else. Telling whose name has gone is only tested.
 
 **What's private** (src/privacy.stet): someone else's payments and roommate request make no difference to the reply or the refusal of any query that a performer can call on the saved data. A new query has to be added to that file's list. The proof leaves out timing and mutations. The rooms that a manager saves can hint at who asked for whom, and a refused name at whether a withdrawn invitation has a payment.
 
 ## What's checked or tested
 Two rules are checked at run time, whichever mutation is saving. A city can't hold rooms that have someone twice, a crowded night or dates that don't fit its own, or that charge for privacy against their choice, which the proofs about bills rest on. And only a manager can give a newcomer their name. The compiler checks that an export can only look inside a payment or a roommate request through two functions in src/access.stet, one for its owner and one for managers, and that no change skips its proof.
 
-The rest is only tested, including accounts, invitations, roles, which cities share a night, who someone's roommates are, who may call a manager's queries, and all of the page, with its previews, estimates, totals and downloads.
+The rest is only tested, including accounts, invitations, roles, which cities share a night, who someone's roommates are, who may call a manager's queries, and the rest of the page, with its previews, estimates, totals and downloads.
 - src/routes.tests plays generated tours, with part stays and crashes, on the server and on a plain model, and compares the choices, the line and every balance after each step.
 - src/naming.tests plays generated renames, invitations and withdrawals against a plain list.
 - src/overlaps.tests reads the warning about shared nights back from the page, for generated stays.
