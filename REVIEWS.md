@@ -27,3 +27,34 @@ I saw each of these. They follow the rules as written, or could be meant, but co
 - **"Suggest again" in Chromium:** 150 generated boards, with 113 hand-overs, and with leavers, privacy and requests. Every bed, date and hand-over was kept, and each preview matched what was saved.
 - **The page:** lost and repeated replies, a restart, an ended session, a city billed or deleted under an open board, Back between two boards, odd prices, dates and names, both downloads, and a phone's width.
 - **Size:** 121 people in 300 cities of hand-overs, 30 of them a year long. None of the five main screens took over half a second, and the books were the same after a kill.
+
+## 9 January 2027, again, at cc0dd7b
+This looked where the review above didn't, and uses the same cast and Tulsa. I found two more bugs, both on the page. The code hasn't changed since that review, so its bug and its cases still stand.
+
+### Bug: on a slow connection, a performer's last choice is dropped and the one before it is saved
+- **Input:** Tulsa is still open. With 2 seconds of delay on her connection, Ann taps Share, then Private, then Share again, 0.6 seconds apart. It's the same if she's offline, taps 3 seconds apart, and then gets her signal back. The manager later locks Tulsa, saves the offered rooms and bills it.
+- **Right answer:** Share, which is what she chose last before the lock, and so $240.00 each. Failing that, she should be told that her tap wasn't taken. Her ticket says "You can change it until the lock".
+- **What it did:** just after her last tap, the page showed Share as selected, though dimmed. It then turned to Private by itself, with no notice. Ann was billed $400.00 and the others $200.00, and nobody can undo that after the lock. Private, Share, Private likewise saves Share, and "Your usual choice" drops a tap in the same way.
+
+### Bug: on a phone, a warning covers the whole board, so a large cast's city can't be canceled
+- **Input:** a cast of 60, with names such as "Eleanor Castillo", in a window of 390 by 664. Bill Tulsa and reopen it. Then cancel it as the app says to, by moving everyone to "Not at the hotel".
+- **Right answer:** the rooms stay within reach until the last guest is out. NOTES.md gives no other way to cancel a city that has been billed.
+- **What it did:** "… asked for a bed, but won't have one" names everyone who is out, and stays on top of the board as it grows. With 30 out, it and the buttons take 405 of the 664 pixels. My taps got stuck at 47. With 48 out, no part of any room shows at any scroll position, even on a board that's just been opened. With the phone on its side, I got stuck at 31. All 60 moves worked at 390 by 844, and at 1280 by 650.
+
+### For the owner to decide
+I saw each of these. They follow the rules as written, or could be meant, but could hurt someone.
+1. **Entering a city twice for a price change loses its locked choices.** Ann chooses privacy, and Tulsa is locked. Shorten it to 2 nights, add the other 2 at $120.00 as NOTES.md says to, and lock that. Ann now gets her usual choice there, which is sharing. She keeps her own room, but pays $144.00 for it in place of $240.00, and uses up a lucky turn. The other four each pay $24.00 more. The only hint is "5 who didn't answer" in the question before the lock.
+2. **Someone who has left is billed with no warning.** Save Tulsa's rooms ahead of time, and then take Bo off tour. Tulsa's screen still shows him at $60.00 a night, and the question before billing counts 5 people. Neither says that he has left. The board does, but there's no need to open it again.
+3. **Disabling an account and enabling it again leaves that person off tour.** Di had asked for privacy. After that and the lock, she isn't offered a room, isn't on the board, and isn't warned of. Nothing asks before an account is disabled.
+4. **All bills doesn't say that a city is reopened.** If Bo has paid in full and a city is then reopened for a correction, he shows as in credit by that city's charge, which invites a refund. Only his own bill has "Not billed yet".
+5. **"Cancel" throws away a changed board without asking,** and it's next to "Save rooms". A test says that's meant, but NOTES.md says that a manager is asked before they leave a changed board, with no exception.
+6. **The "Part stay" dialog forgets its dates when the guest is changed.** Type a check-out, then pick Bo, and press "Set dates". The field has gone back to the city's date, so the dialog closes with nothing set and no notice.
+7. **Nobody can take over a private room.** If Ann had privacy in 101 until 3 February, and Bo has 101 from that day, it's refused both as one room and as two with that number. So the hotel's download can't have the right room for both.
+8. **The roommate picker can save the wrong person from the keyboard.** With 0.3 seconds of delay, three quick presses of Down from "Anyone" save Bo, where with no delay they save Di. The picker does end up showing Bo.
+
+### What I tried
+- **Upgrades:** six generated tours of 25 cities, with leavers, payments and refunds, saved by the built servers of 1762ad8 and ee0472c and opened by today's. Every bill and place in the line was the same, and still was after each billed city was reopened, saved and billed again. An old server refused the upgraded data, and didn't harm it.
+- **Accounts and mail:** invitations that had expired, were disabled or outranked the caller, odd addresses, 120 invitations in a row, a restart with the relay down, and ADMIN_EMAIL set to a performer or a disabled admin. Also a second server on the same data, a demotion under an open screen, and Back after signing out.
+- **The board in Chromium:** typed room numbers through a reload, Back and Cancel, someone leaving during a drag, and typing with 60 part stays on a slowed processor, which took under 0.1 seconds a key.
+- **Other screens:** seven languages and time zones, 13 ways of writing an amount in three of them, nine tabs at once, five hours offline, a payment during a two-minute outage, and rooms changed under the question before billing.
+- **Not tried:** a backup and its restore, a real phone, or any browser but Chromium.
