@@ -52,6 +52,9 @@ The lucky room
 
 Choices
 - Only a performer can make their own choice. A manager can't make it for them.
+- A choice that the page has taken is never dropped without a word. The last one that's made for a
+  city, as a usual choice or as a roommate request is shown at once. It's saved, or else it goes back
+  with a notice, as when the lock comes first.
 - Nobody's choice changes once the manager has locked that city, and a lock can't be undone.
 - A city is locked with just the choices that people had made, even those who are off tour then.
 

@@ -128,12 +128,15 @@ fn place_of(company: Company, wanted_id: Text) -> Int? {
   [Text(""), company.id("Bo"), company.id("Cy")].find(wanted_id)
 }
 
-test "whatever is picked last is shown at once, and is saved" (picks: Picks, over: Connection) {
+test "whatever is picked last is shown at once, and is saved" (
+  picker: Picker,
+  picks: Picks,
+  over: Connection,
+) {
   set_time_limit(2m)
   play(() => {
     (company, _) = open_tulsa()
     _ = company.add(stay_in("Reno"))
-    picker = each(Picker.tulsa, :reno, :usual, :roommate)
     tab = company.as("Ann").open_tab(if picker is :tulsa | :reno { "/" } else { "/account" })
     tab.set_network(over.mode, optional: true)
     for (place, pause) in picks {
@@ -171,11 +174,13 @@ test "a last pick that the lock beats is refused in words, which a pick elsewher
     _ = company.add(stay_in("Reno"))
     tab = company.as("Ann").open_tab("/")
     tab.set_network(:late_reply(2s))
-    for place in [Place(0), 1, 0] { pick(tab, :tulsa, place) }
+    picks: List<Place> = each([0, 1, 0], [1, 2, 1, 0])
+    for place in picks { pick(tab, :tulsa, place) }
     pick(tab, :reno, 1)
     company.lock(tulsa)
     wait(20s)
-    expect tab.is_visible("Tulsa is locked, so choices there can't be changed.")
-    expect saved(company, :tulsa) == 0 and saved(company, :reno) == 1
+    expect tab.has_text(role(:alert), "Share about $60.00: Tulsa is locked, so choices there can't")
+    expect tab.texts(css(".outcome b")) == [choice_names[picks[0]]]
+    expect saved(company, :tulsa) == picks[0] and saved(company, :reno) == 1
   })
 }

@@ -31,11 +31,13 @@ view AccountScreen() at "/account" in Shell {
 }
 
 view UsualChoice(usual: Choice) {
+  live chosen = Server.choices.set_usual.pending.last()?.args.choice else usual
+
   <div class="card stack">
     <b>"Your usual choice"</b>
     <div class="segmented" role="group" aria-label="Your usual choice">
       for option in Choice.all key option {
-        <button aria-pressed={option == usual} on.click={await Server.choices.set_usual(option)}>
+        <button aria-pressed={option == @chosen} on.click={Server.choices.set_usual(option)}>
           {words.choice_name(option)}
         </button>
       }
@@ -45,12 +47,15 @@ view UsualChoice(usual: Choice) {
 }
 
 view RoommateRequest(wanted_id: Text?, castmates: List<Castmate>) {
+  live chosen_id =
+    if Server.requests.set.pending.last() is some(sent) { sent.args.wanted_id } else { wanted_id }
+
   <div class="card stack">
     <label>
       "Roommate"
       <select
-        value={wanted_id else ""}
-        on.change={await Server.requests.set(if value == "" { none } else { value })}
+        value={@chosen_id else ""}
+        on.change={Server.requests.set(if value == "" { none } else { value })}
       >
         <option value="">"Anyone"</option>
         for castmate in castmates { <option value={castmate.id}>{castmate.name}</option> }

@@ -11,14 +11,19 @@ import ./words
 pub view ChoicePicker(city: ListedCity) {
   live decision = calls.deciding_on(city.stay)
 
+  // A button that awaited its save would drop a press meanwhile, which may be their last word.
+  live chosen: Choice? =
+    if Server.choices.choose.pending_for(city.id) is some(sent) { sent.choice } else { city.my_choice }
+
   <div class="picker" role="group" aria-label="Your bed in {city.stay.city}">
     for option in Choice.all key option {
       <button
         class="plain"
-        aria-pressed={city.my_choice == option}
-        on.click={await Server.choices.choose(city.id, @decision.seen, option)}
+        aria-pressed={@chosen == option}
+        on.click={Server.choices.choose(city.id, @decision.seen, option)}
       >
         <b><ChoiceIcon choice={option}/>{words.choice_name(option)}</b>
+        " "  // A refusal quotes the button's text.
         <small>
           match option {
             :sharing => "about {words.dollars(nightly_estimate(city, option))}"
