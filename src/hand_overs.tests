@@ -29,7 +29,7 @@ fn expect_no_change(tab: BrowserTab) {
   expect (tab.screen(), numbers(tab)) == before
 }
 
-fn numbers(tab: BrowserTab) -> List<Text> {
+pub fn numbers(tab: BrowserTab) -> List<Text> {
   List.filled_by(tab.count(css(".door input")), at => tab.value("Number of room {at + 1}"))
 }
 
