@@ -24,6 +24,7 @@ Money
 - A performer owes for their own nights in each billed city, less what they've paid.
 - Rooms and their guests' dates are saved as they were entered, and only once the city is locked. A
   city with no rooms can't be billed.
+- A change that the board has taken is never dropped without a word, except by "Cancel".
 - A city that's on the bills doesn't change until a manager reopens it.
 - A city that has ever been billed stays on record, with its history.
 - A payment is never edited or erased. One that was a mistake is marked void, and stays in view.
@@ -123,6 +124,9 @@ Who may see and do what
   having left the tour. A manager can still drag them anywhere.
 - If a manager changes the board while a suggestion is on its way, it goes by the changed board.
 - Rooms that aren't saved aren't kept, so a manager is asked before they leave a changed board.
+  "Cancel" leaves without a question.
+- The board is dimmed and takes no changes while it saves, or while another screen loads. If the save
+  fails, it takes them again. "Save rooms" can't be pressed while a suggestion is on its way.
 - The rooming list says how many nights each sharer is alone. The board only does once someone has a
   part stay, and only warns of several lone sharers if they're alone on the same night.
 - The hotel's download has a row for each guest, with their dates. A room number that a spreadsheet

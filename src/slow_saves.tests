@@ -7,6 +7,7 @@ import ./leavers { board }
 import ./main { play }
 import ./part_stays { locked_tulsa }
 import ./part_stays_board { open_board, set_dates }
+import ./rooming_screen { in_room }
 
 with scenarios, test_tabs
 
@@ -39,6 +40,7 @@ test "the board takes no changes while it saves" {
     try_to_set_dates(tab, "Bo", "2027-02-03")
     try_to_drag(tab, "Ann", "Not at the hotel")
     expect board(tab) == ["Ann", "Bo Cy", "Di Ed"] and tab.count(css(".own-dates")) == 0
+    expect tab.is_visible("Saving…")
 
     tab.set_network(:ok)
     wait(20s)
@@ -65,8 +67,15 @@ fn try_to_make(tab: BrowserTab, change: Change) {
   }
 }
 
-fn as_shown(tab: BrowserTab) -> (List<Text>, List<Text>, List<Text>) {
-  (board(tab), numbers(tab).filter(it => it != ""), tab.texts(css(".own-dates")))
+// The rooms with their numbers, and then the part stays. An empty room is never saved.
+fn as_shown(tab: BrowserTab) -> List<Text> {
+  var shown = List<Text>()
+  for at, number in numbers(tab) {
+    names = in_room(tab, "Room {at + 1}")
+    if not names.is_empty() { shown.push("{number}: {names.join(" ")}") }
+  }
+
+  shown + tab.texts(css(".own-dates"))
 }
 
 // What a manager may be waiting for, with the board still on the screen.

@@ -47,8 +47,11 @@ view UsualChoice(usual: Choice) {
 }
 
 view RoommateRequest(wanted_id: Text?, castmates: List<Castmate>) {
-  live chosen_id =
-    if Server.requests.set.pending.last() is some(sent) { sent.args.wanted_id } else { wanted_id }
+  live chosen_id = if Server.requests.set.pending.last() is some(sent) {
+    sent.args.wanted_id
+  } else {
+    wanted_id
+  }
 
   <div class="card stack">
     <label>

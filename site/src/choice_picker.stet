@@ -12,8 +12,11 @@ pub view ChoicePicker(city: ListedCity) {
   live decision = calls.deciding_on(city.stay)
 
   // A button that awaited its save would drop a press meanwhile, which may be their last word.
-  live chosen: Choice? =
-    if Server.choices.choose.pending_for(city.id) is some(sent) { sent.choice } else { city.my_choice }
+  live chosen: Choice? = if Server.choices.choose.pending_for(city.id) is some(sent) {
+    sent.choice
+  } else {
+    city.my_choice
+  }
 
   <div class="picker" role="group" aria-label="Your bed in {city.stay.city}">
     for option in Choice.all key option {

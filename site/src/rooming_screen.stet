@@ -42,6 +42,11 @@ view RoomingEditor(id: Text, sheet: Sheet) {
   live is_changed =
     @entries != starting_entries(sheet) or @part_stays != plan.part_stays_of(sheet.saved)
 
+  // The board stays on the screen until the next one has loaded, and a change that it took in that
+  // time would go with it.
+  live is_saving = Server.rooming.save.pending_for(id) is not none
+  live is_closing = @is_saving or router.shown_url() != router.url
+
   task ask_before_losing_it {
     run while @is_changed
 
@@ -64,6 +69,7 @@ view RoomingEditor(id: Text, sheet: Sheet) {
   }
 
   fn move(made: sortable.Move<Text>) {
+    if @is_closing { return }  // They were already being dragged.
     room: Int? = if made.to.list == 0 { none } else { made.to.list - 1 }
     if room is not none { @placed_by_hand.push(made.id) }
     @entries = rooming_draft.moved(@entries, made.id, room, made.before)
@@ -87,7 +93,9 @@ view RoomingEditor(id: Text, sheet: Sheet) {
 
   // The board may change during the wait. An answer for other people would then cost someone their
   // bed or give them two, so it's asked for again.
-  fn suggest() {
+  action suggest() {
+    skip if running
+
     loop {
       asked_for = @to_deal
       suggested = await Server.rooming.suggest(id, asked_for)
@@ -98,8 +106,11 @@ view RoomingEditor(id: Text, sheet: Sheet) {
   }
 
   fn save() {
+    sent = @list
+
     // allow(unchecked-edit): `began` is the list that this draft was made from, not the latest one.
     await Server.rooming.save(id, calls.Seen.of(@began), @entries, @part_stays)
+    @began = sent
     router.push("/cities/{id}")
   }
 
@@ -109,13 +120,18 @@ view RoomingEditor(id: Text, sheet: Sheet) {
       <p>"Drag people between rooms, or tap a handle and then a room."</p>
     </hgroup>
     <div class="row">
-      <button disabled={@placed.is_empty()} on.click={@editing_dates_of = @placed.first()}>
+      <button
+        disabled={@is_closing or @placed.is_empty()}
+        on.click={@editing_dates_of = @placed.first()}
+      >
         <Icon name={icons.calendar_range}/>"Part stay"
       </button>
-      <button on.click={await suggest()}><Icon name={icons.sparkles}/>"Suggest again"</button>
+      <button disabled={@is_closing} aria-busy={suggest.running} on.click={suggest()}>
+        <Icon name={icons.sparkles}/>"Suggest again"
+      </button>
     </div>
   </header>
-  <ul class="rooms">
+  <ul class="rooms" inert={@is_closing}>
     for at, entry in @entries key at {
       <li class="room" class.spare={entry.people.is_empty()}>
         <div class="door">
@@ -164,7 +180,7 @@ view RoomingEditor(id: Text, sheet: Sheet) {
 
   // This stays in view, since a large cast's rooms fill more than a screen.
   <footer class="save-bar">
-    if sheet.saved != @began {
+    if sheet.saved != @began and not @is_closing {
       <div class="alert warning row">
         "Another manager has saved different rooms since you began."
         <button class="small" on.click={use_theirs()}>"Use theirs"</button>
@@ -173,9 +189,17 @@ view RoomingEditor(id: Text, sheet: Sheet) {
     }
     <Warnings list={@list} problem={@problem} unplaced={@unplaced} sheet={sheet}/>
     <div class="row">
-      <small class="muted wide-only">"Nothing counts until you save."</small>
+      if @is_saving {
+        <small role="status">"Saving…"</small>
+      } else if not @is_closing {
+        <small class="muted wide-only">"Nothing counts until you save."</small>
+      }
       <button class="ghost end" on.click={router.push("/cities/{id}")}>"Cancel"</button>
-      <button class="primary" on.click={await save()}>"Save rooms"</button>
+
+      // A suggestion that arrived behind a save would be shown, and then lost.
+      <button class="primary" disabled={suggest.running} on.click={await save()}>
+        "Save rooms"
+      </button>
     </div>
   </footer>
 }
