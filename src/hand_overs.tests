@@ -23,7 +23,7 @@ fn tulsa_with(list: [Str], private: Str? = none) -> (Company, Text) {
   (company, tulsa)
 }
 
-fn expect_no_change(tab: BrowserTab) {
+pub fn expect_no_change(tab: BrowserTab) {
   before = (tab.screen(), numbers(tab))
   tab.click("Suggest again")
   expect (tab.screen(), numbers(tab)) == before
