@@ -23,6 +23,12 @@ pub fn entries_of(list: [Room]) -> List<Entry> {
   list.map(room => Entry { number: room.number, people: room.ids() })
 }
 
+// There's always an empty room to move someone into.
+pub fn with_spare_room(take entries: List<Entry>) -> List<Entry> {
+  if not entries.any(entry => entry.people.is_empty()) { entries.push(Entry {}) }
+  entries
+}
+
 pub fn part_stays_of(list: [Room]) -> PartStays {
   guests = list.flat_map(room => room.guests.filter(guest => guest.dates.is_part_stay()))
   Map.of(guests, guest => (copy guest.id, guest.dates))
@@ -200,7 +206,7 @@ pub spec fn times_listed(entries: [Entry], person: Text) -> Int {
   entries.sum(entry => entry.people.count(it => it == person))
 }
 
-spec fn keeps_privacy(people: [Text], choices: Choices) -> Bool {
+pub spec fn keeps_privacy(people: [Text], choices: Choices) -> Bool {
   people.size <= 1 or every id in people { choices.get(id) != :private_room }
 }
 

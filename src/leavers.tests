@@ -155,7 +155,7 @@ test "someone whose invitation is withdrawn keeps a bed that's saved, but gets n
 
     expect manager.send(Server.rooming.save(tulsa, Seen.of([]), [Entry { people: [gus] }])) fails e
       and e.message == "Someone in those rooms isn't on tour."
-    expect manager.send(Server.rooming.suggest(tulsa, [gus])).is_empty()
+    expect manager.send(Server.rooming.suggest(tulsa, [Entry { people: [gus] }])) == [Entry {}]
     tab = manager.open_tab("/cities/{tulsa}/rooms")
     expect board(tab) == ["Ann", "Bo Cy", "Di Ed"] and in_room(tab, "Not at the hotel").is_empty()
 

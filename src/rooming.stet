@@ -12,6 +12,7 @@ import ../share/rooms { Room }
 import ../share/stay { Stay }
 import ./access
 import ./account
+import ./dealing
 import ./luck { Standing }
 import ./state { database, City, State }
 import ./suggestion
@@ -38,13 +39,21 @@ export query sheet(manager: Staff, id: Text) -> Sheet {
   sheet_for(manager, database.state(), database.members(), id)
 }
 
-export query suggest(manager: Staff, id: Text, staying: List<Text>) -> List<Entry> {
+// Returns the board as "Suggest again" leaves it.
+export query suggest(
+  manager: Staff,
+  id: Text,
+  board: List<Entry>,
+  part_stays: PartStays = Map(),
+) -> List<Entry> {
   claim last Database<State>.state(_) returned db
     and last Database<State>.members(_) returned accounts
     and succeeds == (db.cities.row(id)?.stage == :locked)
-    and if succeeds { is_fair_suggestion(result, db, accounts, id, staying) }
+    and if succeeds {
+      is_fair_suggestion(result, db, accounts, id, board, part_stays)
+    }
 
-  suggest_for(manager, database.state(), database.members(), id, staying)
+  suggest_for(manager, database.state(), database.members(), id, board, part_stays)
 }
 
 spec fn is_fair_offer(offer: Sheet, db: State, id: Text) -> Bool {
@@ -79,28 +88,49 @@ spec fn is_fair_suggestion(
   db: State,
   accounts: Members,
   id: Text,
-  staying: [Text],
+  board: [Entry],
+  part_stays: PartStays,
 ) -> Bool {
   saved = db.cities.row(id) else return false
+  hand_overs = dealing.hand_overs(board, part_stays, saved)
 
-  has_a_bed_for_each_who_stays = every person: Text {
-    plan.times_listed(entries, person)
-      == Int(staying.has(person) and db.may_have_bed(accounts, saved, person))
+  has_a_bed_for_each_who_stays = if every person: Text { plan.times_listed(board, person) <= 1 } {
+    every person: Text {
+      plan.times_listed(entries, person) == Int(
+        dealing.has_bed(hand_overs, person)
+          or (wants_bed(person, board, db.expected_in(saved))
+            and db.may_have_bed(accounts, saved, person))
+      )
+    }
   }
 
-  // No sharer is left alone while another who is staying has had fewer turns.
-  goes_by_turns = every lucky in staying {
-    every other in staying {
+  keeps_hand_overs = every at, entry in board {
+    if dealing.is_hand_over(entry, part_stays, saved) { entries.get(at) == entry }
+  }
+
+  // No sharer is left alone while another who is dealt out has had fewer turns.
+  goes_by_turns = every lucky: Text {
+    every other: Text {
       if suggestion.is_alone(entries, lucky)
           and saved.choices.get(lucky) != :private_room
-          and db.may_have_bed(accounts, saved, other)
+          and dealing.has_bed(entries, other)
+          and not dealing.has_bed(hand_overs, other)
           and saved.choices.get(other) != :private_room {
         luck.turns_elsewhere(db, id, lucky) <= luck.turns_elsewhere(db, id, other)
       }
     }
   }
 
-  plan.is_always_good(entries, saved.choices) and has_a_bed_for_each_who_stays and goes_by_turns
+  dealing.are_fit(entries, part_stays, saved)
+    and has_a_bed_for_each_who_stays
+    and keeps_hand_overs
+    and goes_by_turns
+}
+
+// They're in a room, or else the board is empty and they'd be in the first offer.
+fn wants_bed(person: Text, board: [Entry], expected: Choices) -> Bool {
+  if board.any(entry => entry.people.size > 0) { return dealing.has_bed(board, person) }
+  expected.get(person) is some(:sharing | :private_room)
 }
 
 fn sheet_for(manager: Staff, db: State, accounts: Members, id: Text) -> Sheet {
@@ -135,21 +165,24 @@ fn suggest_for(
   db: State,
   accounts: Members,
   id: Text,
-  staying: [Text],
+  board: [Entry],
+  part_stays: PartStays,
 ) -> List<Entry> {
   claim succeeds == (db.cities.row(id)?.stage == :locked)
-  claim if succeeds { is_fair_suggestion(result, db, accounts, id, staying) }
-
-  city = access.city_to_room(db, id)
-  guests = db.possible_guests(accounts, city).filter(person => staying.has(person))
-  spec sharers = suggestion.sharers_among(guests, city)
-  prove every other in staying {
-    if db.may_have_bed(accounts, city, other) and city.choices.get(other) != :private_room {
-      sharers.has(other)
-    }
+  claim if succeeds {
+    is_fair_suggestion(result, db, accounts, id, board, part_stays)
   }
 
-  suggestion.rooms_for(db, manager, id, city, guests)
+  city = access.city_to_room(db, id)
+  hand_overs = dealing.hand_overs(board, part_stays, city)
+  expected = db.expected_in(city)
+  staying = db.possible_guests(accounts, city).filter(person => wants_bed(person, board, expected))
+  prove every person: Text {
+    staying.count(it => it == person)
+      == Int(wants_bed(person, board, expected) and db.may_have_bed(accounts, city, person))
+  }
+
+  suggestion.around(hand_overs, db, manager, id, city, board, part_stays, staying)
 }
 
 // `seen` is the rooming list that they began from, so two managers can't overwrite each other.

@@ -1,7 +1,8 @@
-// The rooming list that a manager is offered to start from.
+// The rooming list that a manager is offered to start from, or when they press "Suggest again".
 import server/backend { Staff }
-import ../share/plan { Entry }
+import ../share/plan { Entry, PartStays }
 import ./access
+import ./dealing
 import ./luck
 import ./pairing
 import ./state { City, State }
@@ -54,6 +55,70 @@ pub fn rooms_for(
   }
 
   alone(lucky) + together(pairs) + alone(private)
+}
+
+// The board once everyone who is staying has been dealt out, apart from those in the `kept` rooms.
+pub fn around(
+  kept: [Entry],
+  db: State,
+  manager: Staff,
+  city_id: Str,
+  city: City,
+  board: [Entry],
+  part_stays: PartStays,
+  staying: [Text],
+) -> List<Entry> {
+  proved require every person: Text { staying.count(it => it == person) <= 1 }
+  proved require every room in kept { dealing.is_hand_over(room, part_stays, city) }
+  claim dealing.are_fit(result, part_stays, city)
+  claim every at, entry in board {
+    if kept.has(entry) { result.get(at) == entry }
+  }
+
+  claim if every person: Text {
+    plan.times_listed(board, person) <= 1 and plan.times_listed(kept, person) <= 1
+  } {
+    every person: Text {
+      plan.times_listed(result, person) == Int(staying.has(person) or dealing.has_bed(kept, person))
+    }
+  }
+
+  claim every person: Text {
+    if dealing.has_bed(result, person) { staying.has(person) or dealing.has_bed(kept, person) }
+  }
+
+  // No sharer is left alone while another who is dealt out has had fewer turns.
+  claim every person: Text {
+    if is_alone(result, person) and city.choices.get(person) != :private_room {
+      every other in staying {
+        if not dealing.has_bed(kept, other) and city.choices.get(other) != :private_room {
+          luck.turns_elsewhere(db, city_id, person) <= luck.turns_elsewhere(db, city_id, other)
+        }
+      }
+    }
+  }
+
+  groups = kept + rooms_for(db, manager, city_id, city, outside(kept, staying))
+  prove every person: Text {
+    plan.times_listed(groups, person)
+      == plan.times_listed(kept, person)
+        + Int(staying.has(person) and not dealing.has_bed(kept, person))
+  }
+
+  prove every person: Text { plan.times_listed(kept, person) >= 0 }
+  dealt = dealing.dealt_out(groups, board)
+  proof dealing.no_new_guests(dealt, groups)
+  proof dealing.fit_in_any_order(dealt, groups, part_stays, city)
+  dealt
+}
+
+fn outside(kept: [Entry], staying: [Text]) -> List<Text> {
+  claim every person: Text {
+    result.count(it => it == person)
+      == if dealing.has_bed(kept, person) { 0 } else { staying.count(it => it == person) }
+  }
+
+  staying.filter(id => not dealing.has_bed(kept, id))
 }
 
 pub spec fn sharers_among(staying: [Text], city: City) -> [Text] {

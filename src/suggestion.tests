@@ -12,13 +12,15 @@ with scenarios
 
 // Each text has the names of those in one suggested room.
 fn suggested(company: Company, city_id: Str, staying: [Str]) -> List<Text> {
-  entries =
-    company.manager.send(Server.rooming.suggest(city_id, staying.map(name => company.id(name))))
-  entries.map(
-    entry => entry.people
-      .map(id => staying.first_where(name => company.id(name) == id) else "?")
-      .join(" ")
-  )
+  crowd = Entry { people: staying.map(name => company.id(name)) }
+  entries = company.manager.send(Server.rooming.suggest(city_id, [crowd]))
+  entries
+    .filter(entry => not entry.people.is_empty())
+    .map(
+      entry => entry.people
+        .map(id => staying.first_where(name => company.id(name) == id) else "?")
+        .join(" ")
+    )
 }
 
 test "nobody is offered the lucky room twice until everyone has had it" {

@@ -33,7 +33,6 @@ view RoomingEditor(id: Text, sheet: Sheet) {
   live sleepers = rooms.sleepers(@list, sheet.stay)
   live lucky = rooms.lucky_guests(@list, sheet.stay)
   live has_part_stay = @sleepers.any(it => it.dates.is_part_stay())
-  live to_deal = rooming_draft.to_deal(@entries, @part_stays, sheet)
 
   // The board's first list has those who aren't at the hotel, and each of the others is a room.
   live lists = List.filled(1, @unplaced) + @entries.map(entry => copy entry.people)
@@ -57,12 +56,11 @@ view RoomingEditor(id: Text, sheet: Sheet) {
   task follow_the_cast {
     restart on sheet.on_tour
 
-    is_untouched_offer = @began.is_empty()
-      and not @has_part_stay
-      and @entries == rooming_draft.with_spare_room(@offered)
+    is_untouched_offer =
+      @began.is_empty() and not @has_part_stay and @entries == plan.with_spare_room(@offered)
     @offered = sheet.suggested
     @entries = if is_untouched_offer {
-      rooming_draft.with_spare_room(@offered)
+      plan.with_spare_room(@offered)
     } else {
       rooming_draft.with_only(@entries, sheet.on_tour + @placed_by_hand + rooms.everyone(@began))
     }
@@ -91,16 +89,16 @@ view RoomingEditor(id: Text, sheet: Sheet) {
     @part_stays = plan.part_stays_of(sheet.saved)
   }
 
-  // The board may change during the wait. An answer for other people would then cost someone their
-  // bed or give them two, so it's asked for again.
+  // The board may change during the wait. An answer for the earlier one would undo that change, so
+  // it's asked for again.
   action suggest() {
     skip if running
 
     loop {
-      asked_for = @to_deal
-      suggested = await Server.rooming.suggest(id, asked_for)
-      if asked_for != @to_deal { continue }
-      @entries = rooming_draft.with_suggestion(@entries, suggested, @part_stays, sheet)
+      asked_about = (@entries, @part_stays)
+      suggested = await Server.rooming.suggest(id, @entries, @part_stays)
+      if asked_about != (@entries, @part_stays) { continue }
+      @entries = suggested
       return
     }
   }
@@ -205,7 +203,7 @@ view RoomingEditor(id: Text, sheet: Sheet) {
 }
 
 fn starting_entries(sheet: Sheet) -> List<Entry> {
-  rooming_draft.with_spare_room(
+  plan.with_spare_room(
     if sheet.saved.is_empty() { sheet.suggested } else { plan.entries_of(sheet.saved) }
   )
 }

@@ -1,20 +1,5 @@
 // Lemmas about dealing a suggestion into the board.
-part of rooming_draft
-
-// Someone's one bed is either in a room that's kept, or in the suggestion.
-proof fn kept_or_dealt(board: [Entry], suggested: [Entry], is_kept: fn(Entry) -> Bool, id: Text) {
-  spec is_in_another = any entry in board { entry.people.has(id) and not is_kept(entry) }
-  claim if plan.times_listed(board, id) <= 1
-      and plan.times_listed(suggested, id) == Int(is_in_another) {
-    plan.times_listed(board.filter(is_kept) + suggested, id) == plan.times_listed(board, id)
-  }
-
-  spec kept = board.filter(is_kept)
-  spec others = board.filter(entry => not is_kept(entry))
-  prove plan.times_listed(kept, id) + plan.times_listed(others, id) == plan.times_listed(board, id)
-  prove plan.times_listed(kept, id) >= 0 and plan.times_listed(others, id) >= 0
-  prove has_bed(others, id) == (plan.times_listed(others, id) > 0)
-}
+part of dealing
 
 // As many of someone's beds stay put on the board as in the suggestion.
 proof fn stays_in_both(board: [Entry], suggested: [Entry], id: Text) {
@@ -42,25 +27,33 @@ proof fn beds_that_stay(these: [Entry], those: [Entry], id: Text) {
   prove (plan.times_listed(staying, id) > 0) == any entry in staying { entry.people.has(id) }
 }
 
-// Listing a room's people in another order makes it no more crowded.
-proof fn order_crowds_no_room(dealt: [Entry], groups: [Entry], part_stays: PartStays, stay: Stay) {
+// Listing a room's people in another order makes it no less fit.
+pub proof fn fit_in_any_order(dealt: [Entry], groups: [Entry], part_stays: PartStays, city: City) {
   require every entry in dealt {
     entry.people.size == 0 or any group in groups { is_permutation(entry.people, group.people) }
   }
 
-  claim if every group in groups { is_never_crowded(group.people, part_stays, stay) } {
-    every entry in dealt { is_never_crowded(entry.people, part_stays, stay) }
-  }
+  claim if are_fit(groups, part_stays, city) { are_fit(dealt, part_stays, city) }
 
   prove every entry in dealt {
     every group in groups {
       if is_permutation(entry.people, group.people) {
-        is_never_crowded(entry.people, part_stays, stay)
-          == is_never_crowded(group.people, part_stays, stay)
+        is_never_crowded(entry.people, part_stays, city.stay)
+          == is_never_crowded(group.people, part_stays, city.stay)
       }
     }
   } by {
-    crowded_in_any_order(entry.people, group.people, part_stays, stay)
+    crowded_in_any_order(entry.people, group.people, part_stays, city.stay)
+  }
+}
+
+pub proof fn no_new_guests(dealt: [Entry], groups: [Entry]) {
+  require every entry in dealt {
+    entry.people.size == 0 or any group in groups { is_permutation(entry.people, group.people) }
+  }
+
+  claim every id: Text {
+    if has_bed(dealt, id) { has_bed(groups, id) }
   }
 }
 

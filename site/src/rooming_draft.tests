@@ -1,104 +1,0 @@
-import ../../share/choice { Choice }
-import ../../share/rooms { guest_from, tulsa }
-
-// Each of five people is in one of four rooms, or at 0, which is out of the hotel.
-type Door = Int where 0 <= it <= 4
-type Doors = (Door, Door, Door, Door, Door)
-
-fn board(doors: Doors) -> List<Entry> {
-  (a, b, c, d, e) = doors
-  guests: List<(Text, Door)> = [("ann", a), ("bo", b), ("cy", c), ("di", d), ("ed", e)]
-  List.filled_by(4, at => Entry {
-    number: "10{at + 1}",
-    people: guests.filter(it => it.1 == at + 1).map(it => copy it.0),
-  })
-}
-
-fn groups(entries: [Entry]) -> List<List<Text>> {
-  entries.map(entry => entry.people.sorted()).filter(people => not people.is_empty()).sorted()
-}
-
-test "a suggestion loses no room's number, and only moves those whose roommates change" (
-  before: Doors,
-  after: Doors,
-) {
-  typed = board(before)[..each(1, 4)]
-  suggested = groups(board(after)).map(people => Entry { people: people.reversed() })
-  dealt = dealt_out(suggested, typed)
-
-  expect groups(dealt) == groups(suggested)
-  expect dealt.map(it => it.number).filter(it => it != "") == typed.map(it => it.number)
-  for at, entry in typed {
-    if groups(suggested).has(entry.people) { expect dealt[at].people.sorted() == entry.people }
-  }
-
-  // A room that the manager has emptied is only used once the others are full.
-  in_use = typed.filter(it => not it.people.is_empty()).map(it => it.number)
-  expect dealt.count(it => in_use.has(it.number) and not it.people.is_empty())
-    == min(in_use.size, suggested.size)
-}
-
-// A guest's room, and the days in February on which they check in and out.
-type Lodging = (Door, Days)
-
-table Days    | from: Int | to: Int {
-  throughout  | 1         | 5
-  first_night | 1         | 2
-  first_half  | 1         | 3
-  middle      | 2         | 4
-  second_half | 3         | 5
-  last_night  | 4         | 5
-}
-
-// Gus asked for privacy.
-const cast: List<Text> = ["ann", "bo", "cy", "di", "ed", "flo", "gus"]
-
-fn sheet_of_tulsa() -> Sheet {
-  Sheet {
-    stay: tulsa(),
-    choices: Map.of(
-      cast,
-      id => (copy id, if id == "gus" { Choice.private_room } else { :sharing }),
-    ),
-    saved: [],
-    on_tour: cast,
-    suggested: [Entry { people: ["ann", "bo"] }],
-    line: [],
-    names: Map(),
-    requests: Map(),
-  }
-}
-
-test "a suggestion keeps just the hand-overs, crowds no room, and leaves everyone one bed" (
-  lodgings: [Lodging; 7],
-) {
-  guests = List.filled_by(7, at => (copy cast[at], lodgings[at].0, lodgings[at].1))
-  days = Map.of(guests, it => (copy it.0, it.2))
-  part_stays = Map.of(cast, id => (copy id, guest_from("{id}:{days[id].from}-{days[id].to}").dates))
-  typed = List.filled_by(4, at => Entry {
-    number: "10{at + 1}",
-    people: guests.filter(it => it.1 == at + 1).map(it => copy it.0).reversed(),
-  })
-
-  placed = typed.flat_map(entry => copy entry.people)
-  kept = typed.filter(it => {
-    it.people.size >= 3 and not it.people.has("gus") and not is_crowded(it.people, days)
-  })
-
-  // Pairs in alphabetical order stand in for the server's suggestion.
-  asked_for = to_deal(typed, part_stays, sheet_of_tulsa())
-  suggested = asked_for.sorted().chunks(2).map(people => Entry { people })
-  dealt = with_suggestion(typed, suggested, part_stays, sheet_of_tulsa())
-
-  expect dealt.flat_map(entry => copy entry.people).sorted()
-    == if placed.is_empty() { ["ann", "bo"] } else { placed.sorted() }
-  expect not dealt.any(entry => is_crowded(entry.people, days))
-  expect dealt.filter(entry => entry.people.size > 2) == kept
-  if kept.is_empty() and not placed.is_empty() {
-    expect asked_for == placed and dealt == dealt_out(suggested, typed)
-  }
-}
-
-fn is_crowded(people: [Text], days: Map<Text, Days>) -> Bool {
-  [1, 2, 3, 4].any(day => people.count(id => days[id].from <= day < days[id].to) > 2)
-}

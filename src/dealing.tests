@@ -1,0 +1,124 @@
+import server/scenarios
+import ../share/rooms { guest_from }
+import ./company { Company, company_of, stay_in }
+import ./main { play }
+import ./rooming
+
+// Each of five people is in one of four rooms, or at 0, which is out of the hotel.
+type Door = Int where 0 <= it <= 4
+type Doors = (Door, Door, Door, Door, Door)
+
+fn board(doors: Doors) -> List<Entry> {
+  (a, b, c, d, e) = doors
+  guests: List<(Text, Door)> = [("ann", a), ("bo", b), ("cy", c), ("di", d), ("ed", e)]
+  List.filled_by(4, at => Entry {
+    number: "10{at + 1}",
+    people: guests.filter(it => it.1 == at + 1).map(it => copy it.0),
+  })
+}
+
+fn groups(entries: [Entry]) -> List<List<Text>> {
+  entries.map(entry => entry.people.sorted()).filter(people => not people.is_empty()).sorted()
+}
+
+test "a suggestion loses no room's number, and only moves those whose roommates change" (
+  before: Doors,
+  after: Doors,
+) {
+  typed = board(before)[..each(1, 4)]
+  suggested = groups(board(after)).map(people => Entry { people: people.reversed() })
+  dealt = dealt_out(suggested, typed)
+
+  expect groups(dealt) == groups(suggested)
+  expect dealt.map(it => it.number).filter(it => it != "") == typed.map(it => it.number)
+  for at, entry in typed {
+    if groups(suggested).has(entry.people) { expect dealt[at].people.sorted() == entry.people }
+  }
+
+  // A room that the manager has emptied is only used once the others are full.
+  in_use = typed.filter(it => not it.people.is_empty()).map(it => it.number)
+  expect dealt.count(it => in_use.has(it.number) and not it.people.is_empty())
+    == min(in_use.size, suggested.size)
+}
+
+// A guest's room, and the days in February on which they check in and out.
+type Lodging = (Door, Days)
+
+table Days    | from: Int | to: Int {
+  throughout  | 1         | 5
+  first_night | 1         | 2
+  first_half  | 1         | 3
+  middle      | 2         | 4
+  second_half | 3         | 5
+  last_night  | 4         | 5
+}
+
+const cast: List<Text> = ["ann", "bo", "cy", "di", "ed", "flo", "gus"]
+
+// Tulsa is locked, and is 4 nights from 1 February. Gus asked for privacy.
+fn cast_in_tulsa() -> (Company, Text) {
+  company = company_of(cast.map(name => name[..]))
+  tulsa = company.add(stay_in("Tulsa", "2027-02-01", nights: 4))
+  company.choose("gus", tulsa, :private_room)
+  company.lock(tulsa)
+  (company, tulsa)
+}
+
+// Takes and returns a board that has names in place of ids.
+fn suggest_again(
+  company: Company,
+  city_id: Str,
+  typed: [Entry],
+  days: Map<Text, Days>,
+) -> List<Entry> {
+  part_stays =
+    Map.of(cast, name => (company.id(name), guest_from(":{days[name].from}-{days[name].to}").dates))
+  sent = typed.map(entry => Entry { ..entry, people: entry.people.map(name => company.id(name)) })
+  names = Map.of(cast, name => (company.id(name), copy name))
+  company.manager.send(Server.rooming.suggest(city_id, sent, part_stays))
+    .map(entry => Entry { ..entry, people: entry.people.map(id => copy names[id]) })
+}
+
+test "a suggestion keeps just the hand-overs, crowds no room, and leaves everyone one bed" (
+  boards: [[Lodging; 7]; 10],
+) with scenarios {
+  play(() => {
+    (company, tulsa) = cast_in_tulsa()
+    for lodgings in boards {
+      guests = List.filled_by(7, at => (copy cast[at], lodgings[at].0, lodgings[at].1))
+      days = Map.of(guests, it => (copy it.0, it.2))
+      typed = List.filled_by(4, at => Entry {
+        number: "10{at + 1}",
+        people: guests.filter(it => it.1 == at + 1).map(it => copy it.0).reversed(),
+      })
+
+      placed = typed.flat_map(entry => copy entry.people)
+      kept = typed.filter(it => {
+        it.people.size >= 3 and not it.people.has("gus") and not is_crowded(it.people, days)
+      })
+
+      dealt = suggest_again(company, tulsa, typed, days)
+      expect dealt.flat_map(entry => copy entry.people).sorted()
+        == if placed.is_empty() { cast } else { placed.sorted() }
+      expect not dealt.any(entry => is_crowded(entry.people, days))
+      expect dealt.filter(entry => entry.people.size > 2) == kept
+
+      // With no hand-over, they're paired in the order that they joined, after any lucky one.
+      if kept.is_empty() and not placed.is_empty() {
+        sharers = placed.filter(name => name != "gus").sorted()
+        odd = sharers.size % 2
+        suggested = [sharers[..odd]]
+          + sharers[odd..].chunks(2).map(pair => pair)
+          + [placed.filter(name => name == "gus")]
+        expect dealt == dealt_out(
+          suggested.filter(it => not it.is_empty()).map(people => Entry { people }),
+          typed,
+        )
+      }
+    }
+  })
+}
+
+fn is_crowded(people: [Text], days: Map<Text, Days>) -> Bool {
+  [1, 2, 3, 4].any(day => people.count(id => days[id].from <= day < days[id].to) > 2)
+}
