@@ -1,3 +1,4 @@
+import random
 import server/scenarios
 import ../share/rooms { guest_from }
 import ./company { Company, company_of, stay_in }
@@ -53,11 +54,29 @@ table Days    | from: Int | to: Int {
   last_night  | 4         | 5
 }
 
-const cast: List<Text> = ["ann", "bo", "cy", "di", "ed", "flo", "gus"]
+// They join in this order. Gus asks for privacy.
+const cast: List<Text> = ["ann", "bo", "cy", "di", "ed", "flo", "gus", "hal", "ivy", "jo"]
 
-// Tulsa is locked, and is 4 nights from 1 February. Gus asked for privacy.
-fn cast_in_tulsa() -> (Company, Text) {
-  company = company_of(cast.map(name => name[..]))
+// How many lucky turns each of them has had.
+type Turns = Int where 0 <= it <= 2
+type History = [Turns; 10]
+
+fn turns_of(name: Text, history: History) -> Int {
+  history[cast.find(name) else panic("they aren't in the cast")]
+}
+
+// Tulsa is locked, and is 4 nights from 1 February. Two who have since left shared a room before
+// it, so that the others' nights alone were lucky.
+fn cast_in_tulsa(history: History) -> (Company, Text) {
+  company = company_of(cast.map(name => name[..]) + ["yan", "zed"])
+  for turn in 1..=2 {
+    earlier = company.add(stay_in("Reno", "2027-01-{turn}0"))
+    company.lock(earlier)
+    alone = cast.filter(name => turns_of(name, history) >= turn)
+    company.room(earlier, alone.map(name => name[..]) + ["yan zed"])
+  }
+
+  for name in ["yan", "zed"] { company.set_touring(name, false) }
   tulsa = company.add(stay_in("Tulsa", "2027-02-01", nights: 4))
   company.choose("gus", tulsa, :private_room)
   company.lock(tulsa)
@@ -71,8 +90,10 @@ fn suggest_again(
   typed: [Entry],
   days: Map<Text, Days>,
 ) -> List<Entry> {
-  part_stays =
-    Map.of(cast, name => (company.id(name), guest_from(":{days[name].from}-{days[name].to}").dates))
+  part_stays = Map.of(
+    days.keys(),
+    name => (company.id(name), guest_from(":{days[name].from}-{days[name].to}").dates),
+  )
   sent = typed.map(entry => Entry { ..entry, people: entry.people.map(name => company.id(name)) })
   names = Map.of(cast, name => (company.id(name), copy name))
   company.manager.send(Server.rooming.suggest(city_id, sent, part_stays))
@@ -83,10 +104,13 @@ test "a suggestion keeps just the hand-overs, crowds no room, and leaves everyon
   boards: [[Lodging; 7]; 10],
 ) with scenarios {
   play(() => {
-    (company, tulsa) = cast_in_tulsa()
+    (company, tulsa) = cast_in_tulsa([0; 10])
     for lodgings in boards {
       guests = List.filled_by(7, at => (copy cast[at], lodgings[at].0, lodgings[at].1))
-      days = Map.of(guests, it => (copy it.0, it.2))
+      days = Map.of(
+        cast,
+        name => (copy name, guests.first_where(it => it.0 == name)?.2 else Days.throughout),
+      )
       typed = List.filled_by(4, at => Entry {
         number: "10{at + 1}",
         people: guests.filter(it => it.1 == at + 1).map(it => copy it.0).reversed(),
@@ -121,4 +145,56 @@ test "a suggestion keeps just the hand-overs, crowds no room, and leaves everyon
 
 fn is_crowded(people: [Text], days: Map<Text, Days>) -> Bool {
   [1, 2, 3, 4].any(day => people.count(id => days[id].from <= day < days[id].to) > 2)
+}
+
+// A hand-over's guests, in their order.
+type Shape = steady_first | steady_last | nobody_steady | two_relays
+
+table days_in(shape: Shape) -> List<Days> {
+  :steady_first  => [:throughout, :first_half, :second_half]
+  :steady_last   => [:first_night, :middle, :last_night, :throughout]
+  :nobody_steady => [:first_half, :middle, :second_half]
+  :two_relays    => [:first_half, :second_half, :first_half, :second_half]
+}
+
+// The sharers fill two hand-overs, or one, in an order that `seed` picks. Some of the rest then
+// have a room each, as Gus does.
+data Layout { first: Shape, second: Shape?, others: Door, their_days: Days, seed: u8 }
+
+fn Layout.board(self) -> (List<Entry>, Map<Text, Days>) {
+  var waiting = cast.filter(name => name != "gus"), dice = random.new(@seed)
+  dice.shuffle(edit waiting)
+
+  var plan: List<List<Days>> = [days_in(@first)]
+  if @second is some(shape) { plan.push(days_in(shape)) }
+  plan.grow_by(min(@others + 1, waiting.size - plan.sum(room => room.size)), [@their_days])
+
+  var typed: List<Entry> = [Entry { number: "100", people: ["gus"] }], days = Map<Text, Days>()
+  days["gus"] = :throughout
+  for at, room in plan {
+    people = room.map(_ => waiting.pop() else panic("there's a sharer for each bed"))
+    for place, name in people { days[name] = room[place] }
+    typed.push(Entry { number: "10{at + 1}", people })
+  }
+
+  (typed, days)
+}
+
+test "no sharer gets a room of their own while another in the rooms has had fewer turns" (
+  history: History,
+  layouts: [Layout; 10],
+) with scenarios {
+  play(() => {
+    (company, tulsa) = cast_in_tulsa(history)
+    for layout in layouts {
+      (typed, days) = layout.board()
+      dealt = suggest_again(company, tulsa, typed, days)
+      sharers = days.keys().filter(name => name != "gus")
+      for name in sharers {
+        if dealt.any(entry => entry.people == [name]) {
+          expect sharers.all(other => turns_of(name, history) <= turns_of(other, history))
+        }
+      }
+    }
+  })
 }

@@ -108,13 +108,12 @@ spec fn is_fair_suggestion(
     if dealing.is_hand_over(entry, part_stays, saved) { entries.get(at) == entry }
   }
 
-  // No sharer is left alone while another who is dealt out has had fewer turns.
+  // No sharer is left alone while another in any of the rooms has had fewer turns.
   goes_by_turns = every lucky: Text {
     every other: Text {
       if suggestion.is_alone(entries, lucky)
           and saved.choices.get(lucky) != :private_room
           and dealing.has_bed(entries, other)
-          and not dealing.has_bed(hand_overs, other)
           and saved.choices.get(other) != :private_room {
         luck.turns_elsewhere(db, id, lucky) <= luck.turns_elsewhere(db, id, other)
       }
