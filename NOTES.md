@@ -1,13 +1,11 @@
 # Notes
 
 ## Open questions
-- **Should a lucky turn pull someone out of a hand-over room?** It doesn't now, since everyone else
-  is dealt out "among themselves". So if they're odd in number, "Suggest again" may leave one alone
-  who has had the lucky room more often than a guest in a hand-over. The board then warns of that.
 - **Should "Suggest again" keep someone whose bed can't be saved?** That's a guest with no saved room
   whose invitation is withdrawn while the board is open, or who wasn't on tour at the lock and has
   left again. Outside a hand-over it takes them out, as it always has, though everyone else keeps a
-  bed. In a hand-over they stay, and saving is refused until a manager takes them out.
+  bed. In a hand-over they stay, and saving is refused until a manager takes them out. They also keep
+  a bed through a press that moves them out of a hand-over for a lucky turn.
 
 ## Rules that must always hold
 Money
@@ -33,8 +31,8 @@ Money
 - Each change to a city is added to its history, which is never rewritten.
 
 The lucky room
-- It's suggested for whichever of that city's sharers has had it least. "Suggest again" chooses
-  among the sharers whom it deals out.
+- It's suggested for whichever of that city's sharers has had it least. No suggestion gives a sharer
+  a room of their own while another sharer in its rooms has had fewer turns.
 - Each night that a sharer spends alone is a lucky night, unless no two people ever share a room in
   that city. They make a turn only when they're more than half of the city's nights.
 - The suggested rooms leave no other sharer alone, and the city's screen names the same person as
@@ -45,8 +43,11 @@ The lucky room
 - It leaves a hand-over room as it is, with its number, its guests in their order, and their dates.
   That's a room on the board, saved or not, that lists three or more people, none of whom asked for
   privacy, and never has more than two on one night.
-- Everyone who was in a room then has exactly one bed, and the dates that they had. The second open
-  question has the one exception.
+- The one exception is where a sharer would be left alone who has had more turns than a guest in a
+  hand-over. That guest is the one with the fewest. A tie goes to one who stays throughout, and then
+  by the line. If they stay throughout, the two swap places, and otherwise that one room is dealt out.
+- Everyone who was in a room then has exactly one bed, and the dates that they had. The open question
+  has the one exception.
 - It never suggests a room with more than two people on one night.
 - On a board with no hand-over room, everyone who is in a room is dealt out, whatever their dates,
   just as they were before hand-overs were kept.

@@ -4,10 +4,17 @@ A web app with which a touring cast shares its hotel costs. A private room costs
 
 The company manager adds each city with its room price. Performers choose to share or to pay for privacy, until the manager locks that city. The app then suggests the rooms, with the lucky one for whoever has had it least. The manager drags people to where they really slept, gives their own dates to any who joined late or left early, and bills the cast. Each guest pays for their own nights, and any empty bed is spread across all the sharers. Each performer has a running bill, against which the manager records payments. NOTES.md has the rules and the open questions, and REVIEWS.md what a review found.
 
+## Hand-overs and the lucky room
+A hand-over is a room of three or more sharers, with never more than two on one night. "Suggest again" leaves it as it is, unless a sharer would be left alone who has had more turns than one of its guests. It then finds the hand-over guest with the fewest turns. In a tie it prefers one who stays throughout, and then goes by the line.
+- If that guest stays throughout, the two swap places, each with their own dates. The rest of the hand-over is untouched.
+- Otherwise, that one room is dealt out like any other.
+
+With equal turns, or nobody left alone, every hand-over stays as it is. A city's screen names whoever the first offer leaves alone, so "Suggest again" may pick someone else.
+
 ## Limits
 - An only sharer pays for the whole room, since the charges have to cover the hotel's bill.
 - Nobody changes room within a city, and each guest has one check-in and one check-out there.
-- "Suggest again" leaves a hand-over room as it is, and otherwise ignores dates. It pairs everyone else as if they stayed throughout, so it may part two who take turns in a room, or leave someone alone whose stay is too short to be a turn. The preview shows what that costs before anything is saved.
+- Apart from hand-overs, "Suggest again" ignores dates. It pairs everyone else as if they stayed throughout, so it may part two who take turns in a room, or leave someone alone whose stay is too short to be a turn. The preview shows what that costs before anything is saved.
 - "Had it least" counts turns, which are cities where over half the nights were lucky. All lucky nights break a tie.
 - A choice stands when the price is corrected.
 - Someone invited after the lock isn't offered a room there. If a manager gives them a bed, they pay as a sharer.
@@ -27,7 +34,7 @@ Open http://127.0.0.1:8081, sign in with those, and invite the cast from People.
     stet release    # writes a release of the server, with the page in it, to out/
 
 ## What's proved
-The proofs cover what the server saves and replies, the sums in share/, and how the board uses "Suggest again". The rest of the page is only tested. The proofs know people by their accounts, so it's also only tested that the right name goes with each bill, room and turn. They take Stet's store and sign-in on trust, and say nothing of a call that panics, which gets an error and saves nothing.
+The proofs cover what the server saves and replies, and the sums in share/. The page is only tested. The proofs know people by their accounts, so it's also only tested that the right name goes with each bill, room and turn. They take Stet's store and sign-in on trust, and say nothing of a call that panics, which gets an error and saves nothing.
 
 **What a city costs each person** (share/split.stet, src/proofs/bills.stet):
 - A guest is charged for just the nights between their own check-in and check-out. Someone with no bed pays nothing.
@@ -49,19 +56,17 @@ Three things are only tested: which nights a guest's dates stand for, who gets t
 - The rooms that a manager is first offered give a room of their own to just that sharer and those who asked for privacy.
 - That offer has one bed for each person who asked for one, was on tour at the lock and is now. It has nobody else, and it's a good list (see "Saving rooms").
 - Nobody who is off tour is in a city's list of choices, or picked for its lucky room.
-- "Suggest again" sends the server the people to deal out. Its reply is a good list, with one bed for each of them who may have one. No sharer gets a room of their own while another of those sharers has had fewer turns.
 - The line has just those who are on tour, with the right number of turns, and the fewest first.
 
 These rules about suggested rooms ignore dates, so a sharer whose roommate leaves early may still get a turn ahead of someone who has had fewer. Counting lucky nights, breaking ties, who is paired with whom, and which room number they get are only tested. So is how an open board follows people who leave the tour or come back.
 
-**"Suggest again" on the board** (site/src/rooming_draft.stet):
-- A room is a hand-over just if it lists three or more people, none of whom asked for privacy, and has no more than two on any of the city's nights. It keeps its place, its number and its guests in their order.
-- Just the people in the other rooms are dealt out. On an empty board, it's those in the first offer.
-- Afterwards, no room has more than two people on one night.
-- Everyone who had one bed still has exactly one, provided that all who are dealt out may have a bed. Nobody else gets one, unless the board was empty.
-- On a board with no hand-over, people are roomed together as the server suggested. Beside a hand-over, that's only tested.
+**"Suggest again"** (src/rooming.stet, src/suggestion.stet, src/dealing.stet). The page sends its whole board, and these are proved of the board that the server sends back:
+- No sharer has a room of their own while another sharer in any of its rooms, hand-overs included, has had fewer turns in other cities.
+- A room is a hand-over just if it lists three or more people, none of whom asked for privacy, and has no more than two on any of the city's nights. It keeps its place, its number and its guests in their order, apart from the room of at most one guest. That guest has had no more turns than anyone in a hand-over, and fewer than each of the sharers outside one, who are odd in number.
+- No room has more than two people on one night, and nobody who asked for privacy has a roommate.
+- If nobody was on the board twice, everyone who was in a hand-over has exactly one bed, and so does everyone else in a room who may have one. Nobody else gets one. On an empty board, it's those in the first offer who may have one.
 
-It's only tested that the button follows these rules, even if the board changes while it waits, and that it leaves everyone's dates alone.
+It's only tested that a tie among a hand-over's guests is broken as above, that its room then has the swap or is dealt out, and that no more sharers are left alone than have to be. So is the button: that it shows the reply, asks again if the board changes while it waits, and leaves everyone's dates alone.
 
 **Saving rooms** (share/plan.stet, src/rooming.stet):
 - A list is good if nobody is in it twice, no two rooms share a number, anyone who asked for privacy is the only one in their room, each guest's dates are within the city's and at least a night apart, and no room has more than two people on one night. Which night a refusal names is only tested.
@@ -98,13 +103,14 @@ The rest is only tested, including accounts, invitations, roles, which cities sh
 - share/split.tests compares generated whole stays with the way that they used to be split, and src/old_data.tests reads a city that was saved before there were part stays.
 - src/state.tests breaks each rule on purpose, and checks that it's that rule which refuses.
 - Scenes cover stale screens, races, lost replies and direct calls by the wrong person. They check through every route that the cast can't tell who has paid, whom anyone asked to room with, or anyone's email address.
-- site/src/rooming_draft.tests deals suggestions into generated boards, with part stays, and checks the rooms' numbers and the hand-overs. src/hand_overs.tests presses the button.
+- src/dealing.tests asks for suggestions on generated boards, with part stays and earlier turns, and checks the rooms' numbers, the hand-overs and who is left alone. src/hand_overs.tests and src/hand_over_turns.tests press the button.
+- src/quick_choices.tests makes generated picks over a bad connection, and src/slow_saves.tests tries each kind of change to the board during each kind of wait.
 - test/long_tour.py plays 150 cities with a cast of 61 on the built server, and then a year in which they all pass through one room.
 
 ## Finding your way
 - share/ has the sums and types that both sides use. Start with split.stet.
 - src/ is the server. state.stet has the data, rules.stet its rules, and access.stet who may see what.
-- share/proofs/, src/proofs/ and site/src/proofs/ have the longer proofs, and proofs/ has what the prover saves.
+- share/proofs/ and src/proofs/ have the longer proofs, and proofs/ has what the prover saves.
 - site/ is the page, which starts in site/src/app.stet.
 
 The page uses Stet's look, tables, sortable board, dialogs, menus, toasts and tooltips. The line for the lucky room, the payments and a city's history are plain lists and not extra/data_table, since each has one order that means something. The pickers for a roommate and for the guest of a part stay are plain selects and not comboboxes, since a cast is short enough to scroll through.

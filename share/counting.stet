@@ -1,4 +1,20 @@
-// Lemmas about lists of ids, for the proofs in other files. None of this is built.
+// Lists of ids, and lemmas about them for the proofs in other files.
+
+// Each id stays where it first comes.
+pub fn each_once(people: [Text]) -> List<Text> {
+  claim every person: Text { result.count(it => it == person) == Int(people.has(person)) }
+
+  var ids = List<Text>()
+  for at, id in people {
+    invariant every person: Text {
+      ids.count(it => it == person) == Int(people[..at].has(person))
+    }
+
+    if not ids.has(id) { ids.push(id) }
+  }
+
+  ids
+}
 
 pub proof fn distinct_is_at_most_once(ids: [Text]) {
   claim ids.all_distinct(id => id) == every person: Text { ids.count(it => it == person) <= 1 }

@@ -29,6 +29,10 @@ pub fn Dates.overlap(self, other: Dates, stay: Stay) -> Bool {
 // Whether they're within the city's, and at least a night apart.
 pub fn Dates.fit(self, stay: Stay) -> Bool { 0 <= @start(stay) < @end(stay) <= stay.nights }
 
+pub fn Dates.is_throughout(self, stay: Stay) -> Bool {
+  @start(stay) == 0 and @end(stay) == stay.nights
+}
+
 // How many of the city's nights are theirs.
 pub fn Dates.nights(self, stay: Stay) -> Int {
   claim result == range_list(0, stay.nights).count(night => @has_night(stay, night))

@@ -198,3 +198,54 @@ test "no sharer gets a room of their own while another in the rooms has had fewe
     }
   })
 }
+
+// The rooms that should list more than two afterwards, going by NOTES.md, and who should have
+// swapped into a room alone.
+fn hand_overs_after(
+  typed: [Entry],
+  days: Map<Text, Days>,
+  history: History,
+) -> (List<Entry>, Text?) {
+  var kept = typed.filter(it => it.people.size > 2)
+  guests = kept.flat_map(it => copy it.people).sorted()
+  others = days.keys().filter(name => name != "gus" and not guests.has(name)).sorted()
+  if others.size % 2 == 0 { return (kept, none) }
+
+  lucky = others.sorted_by(name => turns_of(name, history))[0]
+  fewest =
+    guests.filter(name => guests.all(other => turns_of(name, history) <= turns_of(other, history)))
+  if turns_of(fewest[0], history) >= turns_of(lucky, history) { return (kept, none) }
+
+  steady = fewest.first_where(name => days[name] == :throughout)
+    else return (kept.filter(it => not it.people.has(fewest[0])), none)
+  for edit room in kept {
+    if room.people.find(steady) is some(place) { room.people[place] = lucky }
+  }
+
+  (kept, steady)
+}
+
+test "a hand-over only makes way for its own guest's turn, by a swap if that can be" (
+  history: History,
+  layouts: [Layout; 10],
+) with scenarios {
+  play(() => {
+    (company, tulsa) = cast_in_tulsa(history)
+    for layout in layouts {
+      (typed, days) = layout.board()
+      dealt = suggest_again(company, tulsa, typed, days)
+      (kept, swapped_out) = hand_overs_after(typed, days, history)
+      expect dealt.filter(it => it.people.size > 2) == kept
+
+      // They get the very room of the one who took their bed.
+      if swapped_out is some(name) {
+        vacated = typed.first_where(it => it.people.size == 1 and has_bed(kept, it.people[0]))
+        expect dealt.first_where(it => it.people == [name])?.number == vacated?.number
+      }
+
+      expect dealt.flat_map(entry => copy entry.people).sorted() == days.keys().sorted()
+      expect not dealt.any(entry => is_crowded(entry.people, days))
+      expect suggest_again(company, tulsa, dealt, days) == dealt
+    }
+  })
+}

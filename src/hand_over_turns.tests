@@ -6,6 +6,8 @@ import ./hand_overs { expect_no_change, numbers }
 import ./leavers { board }
 import ./main { play }
 import ./part_stays_board { hotel_bill, open_board }
+import ./people { id_of }
+import ./rooming_screen { drag }
 
 with scenarios, test_tabs
 
@@ -61,5 +63,24 @@ test "with nobody left alone, a hand-over stays as it is" {
   play(() => {
     (_, _, tab) = after_reno(["Cy", "Di", "Flo", "Ann Bo"], in_tulsa: [hand_over, "Cy Di"])
     expect_no_change(tab)
+  })
+}
+
+test "a guest whose bed can no longer be saved isn't taken out when their turn comes" {
+  play(() => {
+    (company, _, tab) =
+      after_reno(["Cy", "Di", "Flo", "Ann Bo"], in_tulsa: ["Bo:-3 Ed:3-", "Cy Di", "Flo"])
+    company.manager.send(Server.people.invite("Hal", "hal@example.com", :performer))
+    tab.resize(1400, 1000)
+    test_tabs.wait(15s)
+    drag(tab, "Hal", "Room 1")
+    company.manager.send(Server.people.withdraw(id_of(company.manager, "hal")))
+    test_tabs.wait(15s)
+
+    tab.click("Suggest again")
+    expect board(tab).map(names => names.split(' ').list().sorted().join(" "))
+      == ["Bo Cy Ed", "Someone", "Di Flo"]
+    tab.click("Save rooms")
+    expect tab.screen().contains("Someone in those rooms isn't on tour.")
   })
 }

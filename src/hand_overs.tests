@@ -149,16 +149,19 @@ test "the last city's roommates aren't brought together out of a hand-over" {
   })
 }
 
-test "the board warns if a guest in a hand-over has had fewer turns than all who are dealt out" {
+test "the board warns of a hand-over's guest who is passed over, until \"Suggest again\" is pressed" {
   play(() => {
     (company, tulsa) = tulsa_with([hand_over, "Ann Di", "Flo"])
     reno = company.add(stay_in("Reno", "2027-01-20"))
     company.lock(reno)
     company.room(reno, ["Ann", "Di", "Flo", "Bo Cy"])
     tab = open_board(company, tulsa)
-    tab.click("Suggest again")
-    expect board(tab) == ["Cy Bo Ed", "Ann", "Di Flo"]
     expect tab.texts(css(".save-bar .alert.warning"))[0] == "Bo has had the lucky room less often."
+
+    // Bo is ahead in the line, but Cy stays throughout.
+    tab.click("Suggest again")
+    expect board(tab) == ["Ann Bo Ed", "Cy", "Di Flo"]
+    expect not tab.screen().contains("less often")
   })
 }
 

@@ -104,26 +104,11 @@ spec fn is_fair_suggestion(
     }
   }
 
-  keeps_hand_overs = every at, entry in board {
-    if dealing.is_hand_over(entry, part_stays, saved) { entries.get(at) == entry }
-  }
-
-  // No sharer is left alone while another in any of the rooms has had fewer turns.
-  goes_by_turns = every lucky: Text {
-    every other: Text {
-      if suggestion.is_alone(entries, lucky)
-          and saved.choices.get(lucky) != :private_room
-          and dealing.has_bed(entries, other)
-          and saved.choices.get(other) != :private_room {
-        luck.turns_elsewhere(db, id, lucky) <= luck.turns_elsewhere(db, id, other)
-      }
-    }
-  }
-
+  staying = still_staying(db, accounts, saved, board, part_stays)
   dealing.are_fit(entries, part_stays, saved)
     and has_a_bed_for_each_who_stays
-    and keeps_hand_overs
-    and goes_by_turns
+    and suggestion.goes_by_turns(entries, db, id, saved)
+    and suggestion.keeps_hand_overs(entries, db, id, saved, board, part_stays, staying)
 }
 
 // They're in a room, or else the board is empty and they'd be in the first offer.
@@ -173,15 +158,30 @@ fn suggest_for(
   }
 
   city = access.city_to_room(db, id)
-  hand_overs = dealing.hand_overs(board, part_stays, city)
-  expected = db.expected_in(city)
-  staying = db.possible_guests(accounts, city).filter(person => wants_bed(person, board, expected))
-  prove every person: Text {
-    staying.count(it => it == person)
-      == Int(wants_bed(person, board, expected) and db.may_have_bed(accounts, city, person))
+  staying = still_staying(db, accounts, city, board, part_stays)
+  suggestion.again(db, manager, id, city, board, part_stays, staying)
+}
+
+// Who has a bed after "Suggest again". A hand-over's guest keeps theirs even if it can't be saved.
+fn still_staying(
+  db: State,
+  accounts: Members,
+  city: City,
+  board: [Entry],
+  part_stays: PartStays,
+) -> List<Text> {
+  claim every person: Text {
+    result.count(it => it == person) == Int(
+      dealing.has_bed(dealing.hand_overs(board, part_stays, city), person)
+        or (wants_bed(person, board, db.expected_in(city))
+          and db.may_have_bed(accounts, city, person))
+    )
   }
 
-  suggestion.around(hand_overs, db, manager, id, city, board, part_stays, staying)
+  expected = db.expected_in(city)
+  welcome = db.possible_guests(accounts, city).filter(person => wants_bed(person, board, expected))
+  in_hand_overs = dealing.guests_of(dealing.hand_overs(board, part_stays, city))
+  counting.each_once(welcome + in_hand_overs)
 }
 
 // `seen` is the rooming list that they began from, so two managers can't overwrite each other.

@@ -191,15 +191,5 @@ pub fn State.possible_guests(self, accounts: Members, city: City) -> List<Text> 
   }
 
   welcome = (city.cast_choices().keys() + @touring()).filter(id => accounts.get(id) is not none)
-  people = welcome + rooms.everyone(city.rooms)
-  var ids = List<Text>()
-  for at, id in people {
-    invariant every person: Text {
-      ids.count(it => it == person) == Int(people[..at].has(person))
-    }
-
-    if not ids.has(id) { ids.push(id) }
-  }
-
-  ids
+  counting.each_once(welcome + rooms.everyone(city.rooms))
 }
