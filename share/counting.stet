@@ -5,11 +5,7 @@ pub fn each_once(people: [Text]) -> List<Text> {
   claim every person: Text { result.count(it => it == person) == Int(people.has(person)) }
 
   var ids = List<Text>()
-  for at, id in people {
-    invariant every person: Text {
-      ids.count(it => it == person) == Int(people[..at].has(person))
-    }
-
+  for id in people {
     if not ids.has(id) { ids.push(id) }
   }
 

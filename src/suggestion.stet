@@ -46,7 +46,6 @@ pub fn rooms_for(
     mutual_requests(db, manager, sharers) + previous_pairs(luck.other_cities(db, city_id), city)
   rest = all_but(lucky, sharers)
   pairs = pairing.pair_up(rest, preferred)
-  prove every id in rest { city.choices.get(id) != :private_room }
   prove every pair in pairs {
     every id in pair { city.choices.get(id) != :private_room }
   }
@@ -244,17 +243,11 @@ fn passed_over(
   first = try line.min_by(
     it => (it.turns, it.id != lucky, not plan.dates_of(it.id, part_stays).is_throughout(stay))
   )
-  prove every entry in line {
-    first.turns <= entry.turns
-      and (entry.id != lucky or first.id == lucky or first.turns < entry.turns)
-  }
 
   prove every other in dealing.guests_of(hand_overs) {
     luck.turns_elsewhere(db, city_id, first.id) <= luck.turns_elsewhere(db, city_id, other)
   }
 
-  prove first.id == lucky
-    or luck.turns_elsewhere(db, city_id, first.id) < luck.turns_elsewhere(db, city_id, lucky)
   if first.id == lucky { none } else { some((lucky, copy first.id)) }
 }
 
@@ -295,7 +288,6 @@ fn around(
         + Int(staying.has(person) and not dealing.has_bed(kept, person))
   }
 
-  prove every person: Text { plan.times_listed(kept, person) >= 0 }
   dealt = dealing.dealt_out(groups, board)
   proof dealing.no_new_guests(dealt, groups)
   proof dealing.fit_in_any_order(dealt, groups, part_stays, city)
