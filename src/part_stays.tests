@@ -121,13 +121,13 @@ test "only a manager sets dates, which go in the history, and not while the city
   })
 }
 
-fn correct(company: Company, city_id: Str, check_in: Str, nights: Nights) {
+pub fn correct(company: Company, city_id: Str, check_in: Str, nights: Nights) {
   was = company.manager.send(Server.tour.city(city_id)).city.stay
   change = Edit.of(was, stay_in("Tulsa", check_in, nights: nights))
   _ = company.manager.send(Server.cities.update(city_id, change))
 }
 
-fn dates_on_bill(company: Company, name: Str) -> Text {
+pub fn dates_on_bill(company: Company, name: Str) -> Text {
   line = company.as(name).send(Server.bills.mine()).lines[0]
   "{line.dates.arrival(line.stay)} to {line.dates.departure(line.stay)}"
 }

@@ -1,0 +1,67 @@
+// A manager mistypes a city's dates, and corrects them back. A name's days are in February.
+import test_tabs { wait }
+import server/scenarios
+import ./company { Company }
+import ./main { play }
+import ./part_stays { correct, dates_on_bill, locked_tulsa }
+import ./part_stays_board { open_board, set_dates }
+
+with scenarios, test_tabs
+
+// Bo checks out after two of Tulsa's four nights, and Tulsa has been cut to two.
+fn mistyped_tulsa() -> (Company, Text) {
+  (company, tulsa) = locked_tulsa()
+  company.room(tulsa, ["Ann Bo:-3", "Cy Di"])
+  correct(company, tulsa, "2027-02-01", 2)
+  (company, tulsa)
+}
+
+fn expect_early_check_out(company: Company, tulsa: Str) {
+  correct(company, tulsa, "2027-02-01", 4)
+  expect dates_on_bill(company, "Bo") == "2027-02-01 to 2027-02-03"
+  company.bill(tulsa)
+  expect company.balances() == [228.56, 114.30, 228.58, 228.56, 0.00]
+}
+
+test "an early check-out outlasts a mistyped correction" {
+  play(() => {
+    (company, tulsa) = mistyped_tulsa()
+    expect_early_check_out(company, tulsa)
+  })
+}
+
+test "an early check-out outlasts a save while it matches the city's" {
+  play(() => {
+    (company, tulsa) = mistyped_tulsa()
+    tab = open_board(company, tulsa)
+    tab.type("Number of room 1", "314")
+    tab.click("Save rooms")
+    expect tab.is_visible("Room 314")
+    expect_early_check_out(company, tulsa)
+  })
+}
+
+test "an early check-out is kept if the city comes to match it before it's saved" {
+  play(() => {
+    (company, tulsa) = locked_tulsa()
+    company.room(tulsa, ["Ann Bo", "Cy Di"])
+    tab = open_board(company, tulsa)
+    set_dates(tab, "Bo", check_out: "2027-02-03")
+    correct(company, tulsa, "2027-02-01", 2)
+    wait(15s)
+    tab.click("Save rooms")
+    expect_early_check_out(company, tulsa)
+  })
+}
+
+test "a check-out that's set again while it matches the city's moves with it" {
+  play(() => {
+    (company, tulsa) = mistyped_tulsa()
+    tab = open_board(company, tulsa)
+    set_dates(tab, "Bo", check_out: "2027-02-03")
+    tab.click("Save rooms")
+    correct(company, tulsa, "2027-02-01", 4)
+    company.bill(tulsa)
+    expect company.balances() == [200.00, 200.00, 200.00, 200.00, 0.00]
+  })
+}
