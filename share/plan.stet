@@ -231,7 +231,7 @@ pub spec fn are_rooms_of(
       and room.guests.size == used[at].people.size
       and every place, guest in room.guests {
         guest.id == used[at].people[place]
-          and guest.dates == dates_of(guest.id, part_stays).tied_to(stay)
+          and guest.dates == dates_of(guest.id, part_stays)
       }
   }
 }

@@ -2,9 +2,11 @@
 import test_tabs { wait }
 import server/scenarios
 import ./company { Company }
+import ./ledger
 import ./main { play }
 import ./part_stays { correct, dates_on_bill, locked_tulsa }
 import ./part_stays_board { open_board, set_dates }
+import ./tour
 
 with scenarios, test_tabs
 
@@ -63,5 +65,28 @@ test "a check-out that's set again while it matches the city's moves with it" {
     correct(company, tulsa, "2027-02-01", 4)
     company.bill(tulsa)
     expect company.balances() == [200.00, 200.00, 200.00, 200.00, 0.00]
+  })
+}
+
+test "correcting a city and correcting it back leaves every guest's dates and charge as they were" {
+  play(() => {
+    (company, tulsa) = locked_tulsa()
+    first_room = each("Ann Bo:-2", "Ann Bo:3-", "Ann Bo:2-4", "Ann:-4 Bo:2-", "Ann Bo:-3 Ed:3-")
+    company.room(tulsa, [first_room, "Cy Di"])
+    (manager, books) = (company.manager, company.manager.send(Server.ledger.accounts()))
+    list = manager.send(Server.tour.city(tulsa)).rooms
+
+    for check_in in ["2027-01-31", "2027-02-01", "2027-02-02", "2027-02-03", "2027-02-04"] {
+      for nights in 1..=6 {
+        correct(company, tulsa, check_in, nights) catch refusal {
+          expect refusal.message.starts_with("That would leave")
+          continue
+        }
+
+        correct(company, tulsa, "2027-02-01", 4)
+        expect manager.send(Server.tour.city(tulsa)).rooms == list
+        expect manager.send(Server.ledger.accounts()) == books
+      }
+    }
   })
 }

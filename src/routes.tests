@@ -25,6 +25,9 @@ type Door = away | one | two | three
 type OwnDay = Int where 1 <= it <= 6
 data Days { check_in: Int, check_out: Int }
 
+// A day is none if it was the city's when it was set.
+data OwnDays { check_in: Int? = none, check_out: Int? = none }
+
 type Step =
   | choose(Person, Slot, Choice)
   | set_usual(Person, Choice)
@@ -38,6 +41,7 @@ type Step =
   | bill(Slot)
   | reopen(Slot)
   | correct(Slot, Terms)
+  | mistype(Slot, nights: Small)
   | replace(Slot, Terms)
   | pay(Person, Kind, Amount)
   | void(Person, Small)
@@ -54,7 +58,7 @@ data Stop {
   held_to: Map<Person, Choice> = Map(),  // Those who were on tour at the lock.
   private: List<Person> = [],            // All who had asked for privacy by then, on tour or not.
   rooms: List<List<Person>> = [],
-  days: Map<Person, Days> = Map(),  // Anyone who isn't here stays throughout.
+  days: Map<Person, OwnDays> = Map(),  // Anyone who isn't here stays throughout.
 }
 
 data Model {
@@ -76,24 +80,25 @@ fn Model.wish(self, stop: Stop, person: Person) -> Choice {
 fn Stop.is_private(self, person: Person) -> Bool { @private.has(person) }
 
 fn Terms.days(self) -> Days { Days { check_in: @day, check_out: @day + @nights } }
-fn Stop.days_of(self, person: Person) -> Days { @days.get(person) else @terms.days() }
+
+fn Stop.days_of(self, person: Person) -> Days {
+  (own, whole) = (@days.get(person) else OwnDays {}, @terms.days())
+  Days { check_in: own.check_in else whole.check_in, check_out: own.check_out else whole.check_out }
+}
+
+fn Stop.set_days(edit self, person: Person, days: Days) {
+  whole = @terms.days()
+  @days[person] = OwnDays {
+    check_in: if days.check_in == whole.check_in { none } else { days.check_in },
+    check_out: if days.check_out == whole.check_out { none } else { days.check_out },
+  }
+}
 
 fn Stop.days_fit(self) -> Bool {
   whole = @terms.days()
-  @days.all((_, own) => whole.check_in <= own.check_in < own.check_out <= whole.check_out)
-}
-
-fn Stop.corrected(self, terms: Terms) -> Stop {
-  (was, now) = (@terms.days(), terms.days())
-  var stop = Stop { ..self, terms }
-  for person, own in @days {
-    stop.days[person] = Days {
-      check_in: if own.check_in == was.check_in { now.check_in } else { own.check_in },
-      check_out: if own.check_out == was.check_out { now.check_out } else { own.check_out },
-    }
-  }
-
-  stop
+  Person.all
+    .map(person => @days_of(person))
+    .all(own => whole.check_in <= own.check_in < own.check_out <= whole.check_out)
 }
 
 // Who is there, for each night of each room that has someone in it.
@@ -195,7 +200,8 @@ fn Model.arrange(edit self, company: Company, slot: Slot, take wanted: Stop) {
 
 fn Stop.as_typed(self, person: Person) -> Text {
   own = @days.get(person) else return person.name
-  "{person.name}:{own.check_in}-{own.check_out}"
+  days = [own.check_in, own.check_out].map(day => day.map(it => "{it}") else "")
+  "{person.name}:{days.join("-")}"
 }
 
 fn Model.play_step(edit self, company: Company, step: Step) {
@@ -246,14 +252,14 @@ fn Model.play_step(edit self, company: Company, step: Step) {
     }
     :set_dates(slot, person, check_in, check_out) => {
       var stop = copy @stops[Int(slot)]
-      stop.days[person] = Days { check_in, check_out }
+      stop.set_days(person, Days { check_in, check_out })
       @arrange(company, slot, stop)
     }
     :cut_short(slot, person, is_late) => {
       var stop = copy @stops[Int(slot)]
       var days = stop.days_of(person)
       if is_late { days.check_in += 1 } else { days.check_out -= 1 }
-      stop.days[person] = days
+      stop.set_days(person, days)
       @arrange(company, slot, stop)
     }
     :take_over(slot, leaver, replacement) => {
@@ -264,8 +270,8 @@ fn Model.play_step(edit self, company: Company, step: Step) {
       }
 
       whole = stop.terms.days()
-      stop.days[leaver] = Days { ..whole, check_out: whole.check_in + 1 }
-      stop.days[replacement] = Days { ..whole, check_in: whole.check_out - 1 }
+      stop.set_days(leaver, Days { ..whole, check_out: whole.check_in + 1 })
+      stop.set_days(replacement, Days { ..whole, check_in: whole.check_out - 1 })
       @arrange(company, slot, stop)
     }
     :bill(slot) => {
@@ -283,10 +289,17 @@ fn Model.play_step(edit self, company: Company, step: Step) {
     :correct(slot, terms) => {
       edit stop = @stops[Int(slot)]
       correcting = Server.cities.update(stop.id, Edit.of(stop.terms.stay(), terms.stay()))
-      corrected = stop.corrected(terms)
+      corrected = Stop { ..stop, terms }
       may = stop.stage != :billed and corrected.days_fit()
       expect is_taken(() => _ = manager.send(correcting)) == may
       if may { stop = corrected }
+    }
+    :mistype(slot, nights) => {
+      (was, books) = (copy @stops[Int(slot)], manager.send(Server.ledger.accounts()))
+      @play_step(company, :correct(slot, Terms { ..was.terms, nights }))
+      @arrange(company, slot, copy @stops[Int(slot)])
+      @play_step(company, :correct(slot, was.terms))
+      expect manager.send(Server.ledger.accounts()) == books
     }
     :replace(slot, terms) => {
       edit stop = @stops[Int(slot)]

@@ -120,6 +120,17 @@ pub State is saved_state.Stored {
     kept_bills = tx.keeps_rule("a billed city keeps its price, nights and rooms", bills_hold)
     proved require kept_bills
 
+    // A guest's dates and charge follow from the rooms and the stay, so correcting a city and then
+    // correcting it back leaves them as they were.
+    rooms_outlast = cities.all_changes(before.cities, (_, old_city, new_city) => {
+      (some(previous), some(city)) = (old_city, new_city) else return true
+      city.stay == previous.stay or city.rooms == previous.rooms
+    })
+
+    kept_rooms_outlast =
+      tx.keeps_rule("correcting a city leaves its rooms and guests' dates alone", rooms_outlast)
+    proved require kept_rooms_outlast
+
     // A city's revision is the size of its history, so a change that added no line could be billed
     // or deleted from a screen that hadn't shown it.
     is_noted = cities.all_changes(before.cities, (_, old_city, new_city) => {

@@ -196,6 +196,18 @@ test "a billed city keeps its price, nights and rooms" {
   expect broken("max", :admin, db => db.cities.put("billed", changed)) == rule
 }
 
+test "correcting a city leaves its rooms and guests' dates alone" {
+  rule = "correcting a city leaves its rooms and guests' dates alone"
+  var before = sample_state()
+  was = City { ..locked_with(:sharing), stay: tulsa(), rooms: [shared(["ann", "bo:-3"])] }
+  before.cities.put("locked", was)
+  shortened = noted(City { ..was, stay: tulsa(nights: 3) })
+  expect broken_from(before, "max", :admin, db => db.cities.put("locked", shortened)) is none
+
+  forgetful = City { ..shortened, rooms: [shared(["ann", "bo"])] }
+  expect broken_from(before, "max", :admin, db => db.cities.put("locked", forgetful)) == rule
+}
+
 test "each change to a city is added to its history" {
   rule = "each change to a city is added to its history"
   blank = City { stay: stay_in("Omaha", price: 120.00) }
