@@ -16,6 +16,7 @@ Money
 - A city's charges add up to exactly what its rooms cost on the nights when someone is in them.
 - Where everyone stays throughout, bills and lucky turns are just as they were before part stays.
 - A guest's dates are within the city's, and at least a night apart.
+- Correcting a city and then correcting it back leaves every guest's dates and charge as they were.
 - A room never has more than two people on one night, and a private room lists only its guest.
 - Nobody pays for privacy unless they asked for it, and nobody who asked for it is given a roommate.
 - Nobody is in two rooms in one city, so nobody is charged twice.
@@ -135,9 +136,11 @@ Who may see and do what
   the list, so that the hotel can tell who shares.
 - A running bill counts only the cities that a manager has billed. Others that have rooms are
   listed as not billed yet.
-- A manager can correct a city's price or dates until it's billed, even after the lock. A guest's
-  check-in or check-out that matches the city's moves with it, and any other stays put. If that would
+- A manager can correct a city's price or dates until it's billed, even after the lock. If that would
   leave anyone with no night, or a night outside the stay, it's refused and they're all named.
+- A guest's check-in or check-out that was the city's when it was set moves with the city's. Any other
+  is their own, and stays put through corrections and saves until a manager sets their dates again.
+  It's still shown as their own while it happens to match the city's.
 - Stays may overlap. A manager is warned on a city's screen, and in the question before billing it,
   of each other city that shares a night with it and of how many, in check-in order. The day of
   check-out isn't a night. A city that's entered in two parts counts as two lucky turns. A canceled

@@ -73,7 +73,7 @@ It's only tested that a tie among a hand-over's guests is broken as above, that 
 - A list is saved just if it's good, its people may have a bed there, the city is locked but not billed, and its saved rooms are still the ones that the manager began from.
 - Someone may have a bed if they already have a saved one in that city. Anyone else has to be on tour now or have been at the lock, and their invitation mustn't have been withdrawn.
 - The saved rooms are the ones that the page sent, in order and with each guest's dates, less any empty ones and any spaces around a number.
-- Correcting a city leaves everyone in their room, with at least a night and none outside the stay. A guest's date that matched the city's still does, and any other hasn't moved (src/cities.stet). It's only tested that a correction which fits everyone's dates is accepted, and whom a refusal names.
+- Each of a guest's dates is saved as either their own or the city's. Correcting a city changes none of that, so correcting it back restores every date and charge. It leaves everyone at least a night, and none outside the stay (src/cities.stet). It's only tested that a correction which fits everyone's dates is accepted, whom a refusal names, and that the board takes a date for the city's just if the two match when it's set.
 
 **For every mutation,** including any that's added later (src/rules.stet):
 - A city is locked with the choices that people had made, whether or not they're on tour. After that, its choices never change and it's never unlocked, though it can be deleted if it has never been billed.
@@ -82,6 +82,7 @@ It's only tested that a tie among a hand-over's guests is broken as above, that 
 - Only a manager can change the cast, a city or a payment.
 - Rooms are only saved in a city that's already locked, and a city is only billed once it has rooms.
 - A billed city keeps its price, nights, rooms and guests' dates until it's reopened, and a city that has ever been billed is never deleted.
+- A change to a city's price or dates leaves its rooms, and its guests' own dates, as they were.
 - Each change to a city, short of deleting it, is added to its history under the id of whoever made it, and earlier lines stay as they were.
 - A payment or a request is saved under its owner's id. A new payment takes their next number, names who recorded it, and isn't void.
 - A payment can be voided, but not edited or erased.
@@ -118,7 +119,7 @@ The page uses Stet's look, tables, sortable board, dialogs, menus, toasts and to
 ## Putting it online
 Stet's pages are experimental, and `stet doc KNOWN.pages` lists their known bugs.
 
-Take a backup before you upgrade a server from before part stays. Its data opens as it is, but going back to that release needs the backup.
+Take a backup before you upgrade a server. Its data opens as it is, but going back may need the backup. A release from before part stays can't read the new data, and one from before a guest's own date could match the city's can't read a city where one does.
 
 For a hosting service, run `stet release --verify --target x86_64-linux-gnu` and then `stet deploy docker`, which adds a Dockerfile and out/backup. Ship everything in out/, and give it these settings. `stet doc DEPLOY BACKUPS` has the rest.
 - HOST=0.0.0.0 serves other machines, and PORT is 8080 by default. HOSTS lists the names that people call it by, separated by commas, such as notes.example.com or a router's nas.lan or nas.fritz.box. The server refuses any other, apart from an address or a local name such as localhost.

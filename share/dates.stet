@@ -2,9 +2,11 @@
 import time
 import ./stay { Stay }
 
-// A date that's none is the city's, and moves with it. So by default a guest stays throughout.
+// A date that's none is the city's, and moves with it. So by default a guest stays throughout. Any
+// other is their own and stays put, even while it happens to match the city's.
 pub data Dates { check_in: time.Date? = none, check_out: time.Date? = none }
 
+// Whether either is their own. After a correction, they may have all the city's nights even so.
 pub fn Dates.is_part_stay(self) -> Bool { self != Dates {} }
 
 pub fn Dates.arrival(self, stay: Stay) -> time.Date { @check_in else stay.check_in }
@@ -41,7 +43,8 @@ pub fn Dates.nights(self, stay: Stay) -> Int {
   max(0, min(@end(stay), stay.nights) - max(@start(stay), 0))
 }
 
-// The same nights, with each date that matches the city's left to move with it.
+// The same nights, with each date that matches the city's left to move with it. This is only for
+// the moment when a manager sets them, since a later match may be a mistyped correction.
 pub fn Dates.tied_to(self, stay: Stay) -> Dates {
   claim result.start(stay) == @start(stay) and result.end(stay) == @end(stay)
 

@@ -40,7 +40,7 @@ pub fn to_rooms(entries: [Entry], part_stays: PartStays, choices: Choices, stay:
     fails Problem {
   // Every good list is accepted, and no other.
   claim succeeds == is_good(entries, part_stays, choices, stay)
-  claim if succeeds { are_rooms_of(result, entries, part_stays, stay) }
+  claim if succeeds { are_rooms_of(result, entries, part_stays) }
   claim if succeeds {
     every room in result { honors(room, choices) }
   }
@@ -71,7 +71,7 @@ pub fn as_entered(
   choices: Choices,
   stay: Stay,
 ) -> List<Room> {
-  claim are_rooms_of(result, entries, part_stays, stay)
+  claim are_rooms_of(result, entries, part_stays)
   claim every person: Text {
     rooms.beds_of(result, person) == times_listed(entries, person)
   }
@@ -87,7 +87,7 @@ pub fn as_entered(
 
   var list = List<Room>()
   for at, entry in entries {
-    invariant are_rooms_of(list, entries[..at], part_stays, stay)
+    invariant are_rooms_of(list, entries[..at], part_stays)
 
     if entry.people.size > 0 { list.push(room_of(entry, part_stays, choices, stay)) }
   }
@@ -102,7 +102,7 @@ fn room_of(entry: Entry, part_stays: PartStays, choices: Choices, stay: Stay) ->
   Room {
     number: RoomNumber.of(entry.number.trim()) else panic("trimming doesn't lengthen it"),
     is_private: entry.people is [only] and wants_privacy(only, choices),
-    guests: entry.people.map(id => Guest { id, dates: dates_of(id, part_stays).tied_to(stay) }),
+    guests: entry.people.map(id => Guest { id, dates: dates_of(id, part_stays) }),
   }
 }
 
@@ -219,19 +219,13 @@ spec fn clash(a: Entry, b: Entry) -> Bool {
 
 // There's a room for each entry that isn't empty, in the same order, with its number, its people
 // and their dates.
-pub spec fn are_rooms_of(
-  list: [Room],
-  entries: [Entry],
-  part_stays: PartStays,
-  stay: Stay,
-) -> Bool {
+pub spec fn are_rooms_of(list: [Room], entries: [Entry], part_stays: PartStays) -> Bool {
   used = entries.filter(entry => entry.people.size > 0)
   list.size == used.size and every at, room in list {
     room.number == used[at].number.trim()
       and room.guests.size == used[at].people.size
       and every place, guest in room.guests {
-        guest.id == used[at].people[place]
-          and guest.dates == dates_of(guest.id, part_stays)
+        guest.id == used[at].people[place] and guest.dates == dates_of(guest.id, part_stays)
       }
   }
 }

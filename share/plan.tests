@@ -45,6 +45,6 @@ test "a private room lists only its guest, even on nights when they're away" {
   expect rooms_from(["di:-3 bo:4-"]) fails Problem.wants_privacy("di")
 }
 
-test "a date that matches the city's is saved as the city's" {
-  expect rooms_from(["ann:1-5 bo:1-3"]) == [shared(["ann", "bo:-3"])]
+test "a guest's own date is saved as their own, even if it matches the city's" {
+  expect rooms_from(["ann:1-5 bo:1-3"]) == [shared(["ann:1-5", "bo:1-3"])]
 }

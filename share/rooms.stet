@@ -98,20 +98,6 @@ pub fn misfits(list: [Room], stay: Stay) -> List<Text> {
   list.flat_map(room => room.guests.filter(it => not it.dates.fit(stay)).map(it => copy it.id))
 }
 
-// The same rooms once the city's dates are corrected. A guest's date that now matches the city's
-// will move with it from here on.
-pub fn tied_to(list: [Room], stay: Stay) -> List<Room> {
-  claim identical(everyone(result), everyone(list))
-
-  list.map(room => room.tied_to(stay))
-}
-
-fn Room.tied_to(self, stay: Stay) -> Room {
-  claim identical(result.ids(), @ids())
-
-  Room { ..self, guests: @guests.map(guest => Guest { ..guest, dates: guest.dates.tied_to(stay) }) }
-}
-
 // The first night on which any of the rooms has more than two people.
 pub fn first_crowded_night(list: [Room], stay: Stay) -> Int? {
   claim every night in 0..(result else stay.nights) {

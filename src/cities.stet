@@ -3,7 +3,6 @@
 import calls { Edit, Seen }
 import server/backend { Staff, Tx }
 import ../share/choice { Choices }
-import ../share/dates { Dates }
 import ../share/rooms
 import ../share/stay { Stay }
 import ./access
@@ -34,7 +33,8 @@ export mutation update(
       and db.cities.row(id) is some(now)
       and now.stay == result
       and now.stage == was.stage
-      and only_dates_moved(was, now)
+      and now.rooms == was.rooms
+      and rooms.misfits(now.rooms, now.stay).is_empty()
   }
 
   claim db.cities.differs_only_at(old db.cities, id)
@@ -49,9 +49,7 @@ export mutation update(
       )
     }
 
-    // An open city has no rooms yet.
-    list = if city.stage == :open { city.rooms } else { rooms.tied_to(city.rooms, stay) }
-    db.cities.put(id, City { ..city, stay, rooms: list }.noting(:edited(city.stay), tx))
+    db.cities.put(id, City { ..city, stay }.noting(:edited(city.stay), tx))
   }
 
   stay
@@ -141,24 +139,4 @@ spec fn only_stage_changed(before: State, after: State, id: Text, stage: Stage) 
     and now.stay == was.stay
     and now.rooms == was.rooms
     and after.cities.differs_only_at(before.cities, id)
-}
-
-// Everyone is still in the same place in the same room.
-spec fn only_dates_moved(was: City, now: City) -> Bool {
-  now.rooms.size == was.rooms.size and every at, room in now.rooms {
-    room.number == was.rooms[at].number
-      and room.is_private == was.rooms[at].is_private
-      and room.guests.size == was.rooms[at].guests.size
-      and every place, guest in was.rooms[at].guests {
-        room.guests[place].id == guest.id
-          and follows(guest.dates, was.stay, room.guests[place].dates, now.stay)
-      }
-  }
-}
-
-// A check-in or a check-out that matched the city's still does, and any other is on the same day.
-spec fn follows(before: Dates, was: Stay, after: Dates, now: Stay) -> Bool {
-  start = if before.start(was) == 0 { 0 } else { before.start(now) }
-  end = if before.end(was) == was.nights { Int(now.nights) } else { before.end(now) }
-  after.start(now) == start and after.end(now) == end and after.fit(now)
 }

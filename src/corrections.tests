@@ -36,6 +36,7 @@ test "an early check-out outlasts a save while it matches the city's" {
   play(() => {
     (company, tulsa) = mistyped_tulsa()
     tab = open_board(company, tulsa)
+    expect tab.is_visible("Bo's dates: Feb 1 – Feb 3")
     tab.type("Number of room 1", "314")
     tab.click("Save rooms")
     expect tab.is_visible("Room 314")
@@ -65,6 +66,27 @@ test "a check-out that's set again while it matches the city's moves with it" {
     correct(company, tulsa, "2027-02-01", 4)
     company.bill(tulsa)
     expect company.balances() == [200.00, 200.00, 200.00, 200.00, 0.00]
+  })
+}
+
+test "a date that's the city's when it's set moves with it" {
+  play(() => {
+    (company, tulsa) = locked_tulsa()
+    company.room(tulsa, ["Ann Bo", "Cy Di"])
+    (tab, revision) = (open_board(company, tulsa), company.revision(tulsa))
+
+    // So it's no change to spell out both of the city's.
+    set_dates(tab, "Bo", check_in: "2027-02-01", check_out: "2027-02-05")
+    tab.click("Save rooms")
+    expect company.revision(tulsa).value == revision.value
+
+    tab.click("Edit rooms")
+    set_dates(tab, "Bo", check_in: "2027-02-01", check_out: "2027-02-03")
+    set_dates(tab, "Di", check_in: "2027-02-02", check_out: "2027-02-05")
+    tab.click("Save rooms")
+    correct(company, tulsa, "2027-01-31", 7)
+    expect dates_on_bill(company, "Bo") == "2027-01-31 to 2027-02-03"
+    expect dates_on_bill(company, "Di") == "2027-02-02 to 2027-02-07"
   })
 }
 

@@ -5,6 +5,7 @@ import ./company { Company, company_of, stay_in }
 import ./hand_overs { expect_no_change, numbers }
 import ./leavers { board }
 import ./main { play }
+import ./part_stays { correct }
 import ./part_stays_board { hotel_bill, open_board }
 import ./people { id_of }
 import ./rooming_screen { drag }
@@ -38,6 +39,17 @@ test "a hand-over's steady guest swaps with a sharer who has had more turns" {
     tab.click("Save rooms")
     company.bill(tulsa)
     expect company.balances() == [240.00, 120.00, 240.00, 240.00, 120.00, 240.00]
+  })
+}
+
+test "a guest stays throughout if a correction has made their own dates the city's" {
+  play(() => {
+    (company, tulsa, tab) =
+      after_reno(["Cy", "Di", "Flo", "Ann Bo"], in_tulsa: ["Ann:-4 Bo:-3 Ed:3-", "Cy Di", "Flo"])
+    correct(company, tulsa, "2027-02-01", 3)
+    test_tabs.wait(15s)
+    tab.click("Suggest again")
+    expect board(tab) == ["Cy Bo Ed", "Ann", "Di Flo"]
   })
 }
 

@@ -99,8 +99,6 @@ test "dates outside the city's, or with no night, are refused and save nothing" 
         and e.message == "Bo must stay at least one night, within the city's dates."
     }
 
-    // Nor is it a change to spell out the city's own dates.
-    company.room(tulsa, ["Ann Bo:1-5", "Cy Di"])
     expect company.manager.send(Server.tour.city(tulsa)) == before
   })
 }
@@ -148,7 +146,7 @@ test "a correction moves the dates that match the city's, and leaves the others"
   })
 }
 
-test "a refused correction names everyone, and a date that comes to match moves from then on" {
+test "a refused correction names everyone, even one whose own date has come to match" {
   play(() => {
     (company, tulsa) = locked_tulsa()
     company.room(tulsa, ["Ann Bo:-4", "Cy Di:3-"])
@@ -156,9 +154,10 @@ test "a refused correction names everyone, and a date that comes to match moves 
       and e.message.starts_with("That would leave Bo and Di with")
 
     correct(company, tulsa, "2027-02-03", 1)
-    correct(company, tulsa, "2027-04-01", 2)
-    for name in ["Bo", "Di"] {
-      expect dates_on_bill(company, name) == "2027-04-01 to 2027-04-03"
-    }
+    expect correct(company, tulsa, "2027-04-01", 2) fails e
+      and e.message.starts_with("That would leave Bo and Di with")
+    correct(company, tulsa, "2027-02-02", 4)
+    expect dates_on_bill(company, "Bo") == "2027-02-02 to 2027-02-04"
+    expect dates_on_bill(company, "Di") == "2027-02-03 to 2027-02-06"
   })
 }

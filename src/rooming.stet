@@ -219,7 +219,7 @@ export mutation save(
   // The rooms that are saved are the ones that were entered, and no other city is touched.
   claim if succeeds {
     db.cities.row(id) is some(now)
-      and plan.are_rooms_of(now.rooms, entries, part_stays, now.stay)
+      and plan.are_rooms_of(now.rooms, entries, part_stays)
       and (every room in now.rooms { plan.honors(room, now.choices) })
       and now.stage == :locked
       and now.stay == (old db).cities.row(id)?.stay

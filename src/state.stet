@@ -38,14 +38,11 @@ pub data City {
 } where are_billable(@rooms, @choices, @stay)
 
 // Nobody is charged twice or for a night outside the stay, people pay for privacy just if they
-// asked for it, and no room is crowded. A guest's date that matches the city's is saved as the
-// city's.
+// asked for it, and no room is crowded.
 fn are_billable(list: [Room], choices: Choices, stay: Stay) -> Bool {
   rooms.has_nobody_twice(list)
     and list.all(room => plan.honors(room, choices))
-    and list.all(
-      room => room.guests.all(it => it.dates.fit(stay) and it.dates == it.dates.tied_to(stay))
-    )
+    and list.all(room => room.guests.all(it => it.dates.fit(stay)))
     and rooms.first_crowded_night(list, stay) is none
 }
 

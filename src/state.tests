@@ -282,8 +282,9 @@ test "a city can't hold rooms that charge someone twice, or against their choice
   expect not are_billable([shared(["bo", "cy"]), shared(["bo"])], choices, tulsa())
 }
 
-test "a city can't hold a crowded room, or dates that don't fit or wouldn't move with its own" {
+test "a city can't hold a crowded room, or dates that don't fit its own" {
   expect are_billable([shared(["ann", "bo:-3", "ed:3-"])], Choices(), tulsa())
   expect not are_billable([shared(["ann", "bo:-3", "ed:2-"])], Choices(), tulsa())
-  expect not are_billable([shared([each("bo:-6", "bo:3-3", "bo:1-", "bo:-5")])], Choices(), tulsa())
+  expect not are_billable([shared([each("bo:-6", "bo:3-3")])], Choices(), tulsa())
+  expect are_billable([shared([each("bo:1-", "bo:-5")])], Choices(), tulsa())
 }
