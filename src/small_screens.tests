@@ -1,12 +1,15 @@
 // The board of a large cast, on a phone.
+import calls { Seen }
 import test_tabs { BrowserTab, css }
 import server/scenarios
+import ../share/plan { Entry }
 import ./cities
 import ./company { Company, company_of, listing, stay_in }
 import ./main { play }
 import ./part_stays_board { open_board }
 import ./people
 import ./rooming
+import ./tour
 
 with scenarios, test_tabs
 
@@ -51,5 +54,42 @@ test "a billed city is canceled on a phone, by moving a cast of 60 out one at a 
 
     tab.tap("Save rooms")
     expect listing(company.manager, tulsa).is_canceled
+  })
+}
+
+// The first two have a room each, and the next ones share, until this many have a bed.
+fn save_beds(company: Company, city_id: Str, count: Int) {
+  page = company.manager.send(Server.tour.city(city_id))
+  ids = page.choices.keys().sorted()[..count]
+  alone = ids[..min(2, count)].map(id => Entry { people: [id] })
+  entries = alone + ids[alone.size..].chunks(2).map(people => Entry { people })
+  company.manager.send(Server.rooming.save(city_id, Seen.of(page.rooms), entries))
+}
+
+test "whatever the board warns of, half of the window is left for the rooms" {
+  set_time_limit(5m)
+  play(() => {
+    (company, tulsa) = sixty_in_tulsa(each("Eleanor Castillo", "Wolfeschlegel ".repeat(7)[..97]))
+
+    // With this, Tulsa's two lone sharers are also out of turn.
+    reno = company.add(stay_in("Reno", "2027-01-20"))
+    company.lock(reno)
+    save_beds(company, reno, 4)
+
+    tab = company.manager.open_tab("/")
+    for out in [1, 3, 4, 30, 56, 59] {
+      save_beds(company, tulsa, 60 - out)
+      tab.visit("/cities/{tulsa}/rooms")
+
+      // Another manager's save adds one more warning.
+      save_beds(company, tulsa, 60)
+      test_tabs.wait(5s)
+      expect tab.count(css(".save-bar .alert")) == if out == 59 { 2 } else { 4 }
+      for (width, height) in [upright, sideways] {
+        tab.resize(width, height)
+        expect tab.bounding_box(css(".save-bar")).y >= F64(height) / 2.0
+        expect not tab.overflows_horizontally(css(".save-bar"))
+      }
+    }
   })
 }
