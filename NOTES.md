@@ -129,6 +129,8 @@ Who may see and do what
   "Cancel" leaves without a question.
 - The board is dimmed and takes no changes while it saves, or while another screen loads. If the save
   fails, it takes them again. "Save rooms" can't be pressed while a suggestion is on its way.
+- The board's warnings scroll if they'd cover more than half of the window. The one about people
+  with no bed names up to three, and otherwise counts them.
 - The rooming list says how many nights each sharer is alone. The board only does once someone has a
   part stay, and only warns of several lone sharers if they're alone on the same night.
 - The hotel's download has a row for each guest, with their dates. A room number that a spreadsheet

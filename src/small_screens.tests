@@ -32,29 +32,44 @@ fn sixty_in_tulsa(name: Str) -> (Company, Text) {
 
 fn take_out(tab: BrowserTab, room: Int) {
   tab.tap(css("[aria-label='Room {room}'] li:first-of-type button"))
-  tab.tap(css(".beds[aria-label='Not at the hotel']"))
-  test_tabs.wait(1s)
+
+  // A lifted guest floats over the page, and only follows a scroll at the next frame.
+  tab.scroll_by(css("main"), 0.0, tab.bounding_box(css(".away")).y - 60.0)
+  test_tabs.wait(50ms)
+
+  // A tap on a list that's taller than the window might be aimed at someone's handle.
+  is_empty = tab.count(css(".away .name")) == 0
+  tab.tap(css(if is_empty { ".away .beds" } else { ".away .beds li:first-of-type .name" }))
+  test_tabs.wait(100ms)
 }
 
-test "a billed city is canceled on a phone, by moving a cast of 60 out one at a time" {
-  set_time_limit(5m)
-  play(() => {
-    (company, tulsa) = sixty_in_tulsa("Eleanor Castillo")
-    open_board(company, tulsa).click("Save rooms")
-    company.bill(tulsa)
-    company.manager.send(Server.cities.reopen(tulsa, company.revision(tulsa)))
-    tab = open_board(company, tulsa)
-    (width, height) = each(upright, sideways)
-    tab.resize(width, height)
-    for moved in 0..60 {
-      take_out(tab, moved / 2 + 1)
-      expect tab.count(css(".away .name")) == moved + 1
-      expect tab.has_text(css(".save-bar .alert"), "asked for a bed, but won't have one")
-    }
+// Bills Tulsa and reopens it, and then moves everyone out, one at a time.
+fn cancel_in(window: (Int, Int)) {
+  (company, tulsa) = sixty_in_tulsa("Eleanor Castillo")
+  open_board(company, tulsa).click("Save rooms")
+  company.bill(tulsa)
+  company.manager.send(Server.cities.reopen(tulsa, company.revision(tulsa)))
+  tab = open_board(company, tulsa)
+  tab.resize(window.0, window.1)
+  for moved in 0..60 {
+    take_out(tab, moved / 2 + 1)
+    expect tab.count(css(".away .name")) == moved + 1
+    who: Text = if moved < 3 { "Eleanor Castillo {10 + moved}" } else { "{moved + 1} people" }
+    expect tab.has_text(css(".save-bar .alert"), "{who} asked for a bed, but won't have one")
+  }
 
-    tab.tap("Save rooms")
-    expect listing(company.manager, tulsa).is_canceled
-  })
+  tab.tap("Save rooms")
+  expect listing(company.manager, tulsa).is_canceled
+}
+
+test "a billed city with a cast of 60 is canceled on a phone" {
+  set_time_limit(5m)
+  play(() => cancel_in(upright))
+}
+
+test "a billed city with a cast of 60 is canceled on a phone that's on its side" {
+  set_time_limit(5m)
+  play(() => cancel_in(sideways))
 }
 
 // The first two have a room each, and the next ones share, until this many have a bed.

@@ -77,13 +77,20 @@ pub view Preview(list: List<Room>, problem: Problem?, stay: Stay) {
   </section>
 }
 
+// With more people than this, a warning counts them. "Not at the hotel" has all their names.
+const most_named = 3
+
 // Says why the list can't be saved, or what may be unfair about it.
 pub view Warnings(list: List<Room>, problem: Problem?, unplaced: List<Text>, sheet: Sheet) {
   live left_out = unplaced.filter(id => {
     sheet.on_tour.has(id) and sheet.choices.get(id) is some(:sharing | :private_room)
   })
 
-  live their_names = locale.list(@left_out.map(id => words.name(sheet.names, id)))
+  live who: Text = if @left_out.size > most_named {
+    "{@left_out.size} people"
+  } else {
+    locale.list(@left_out.map(id => words.name(sheet.names, id)))
+  }
 
   match problem {
     some(reason) => <p class="alert danger">{reason.explain(sheet.names)}</p>
@@ -97,6 +104,6 @@ pub view Warnings(list: List<Room>, problem: Problem?, unplaced: List<Text>, she
     }
   }
   if not @left_out.is_empty() {
-    <p class="alert warning">"{@their_names} asked for a bed, but won't have one or be charged."</p>
+    <p class="alert warning">"{@who} asked for a bed, but won't have one or be charged."</p>
   }
 }

@@ -178,14 +178,16 @@ view RoomingEditor(id: Text, sheet: Sheet) {
 
   // This stays in view, since a large cast's rooms fill more than a screen.
   <footer class="save-bar">
-    if sheet.saved != @began and not @is_closing {
-      <div class="alert warning row">
-        "Another manager has saved different rooms since you began."
-        <button class="small" on.click={use_theirs()}>"Use theirs"</button>
-        <button class="small" on.click={@began = sheet.saved}>"Keep mine"</button>
-      </div>
-    }
-    <Warnings list={@list} problem={@problem} unplaced={@unplaced} sheet={sheet}/>
+    <div class="warnings">
+      if sheet.saved != @began and not @is_closing {
+        <div class="alert warning row">
+          "Another manager has saved different rooms since you began."
+          <button class="small" on.click={use_theirs()}>"Use theirs"</button>
+          <button class="small" on.click={@began = sheet.saved}>"Keep mine"</button>
+        </div>
+      }
+      <Warnings list={@list} problem={@problem} unplaced={@unplaced} sheet={sheet}/>
+    </div>
     <div class="row">
       if @is_saving {
         <small role="status">"Saving…"</small>
