@@ -1,4 +1,4 @@
-// Puts a suggestion into the rooms of a manager's board, around any hand-overs.
+// Finds the hand-overs on a manager's board, and puts a suggestion into its rooms.
 part proofs/dealing
 
 import ../share/plan { Entry, PartStays }

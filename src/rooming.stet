@@ -15,6 +15,7 @@ import ./account
 import ./dealing
 import ./luck { Standing }
 import ./state { database, City, State }
+import ./suggest_again
 import ./suggestion
 import ./tour
 
@@ -107,8 +108,8 @@ spec fn is_fair_suggestion(
   staying = still_staying(db, accounts, saved, board, part_stays)
   dealing.are_fit(entries, part_stays, saved)
     and has_a_bed_for_each_who_stays
-    and suggestion.goes_by_turns(entries, db, id, saved)
-    and suggestion.keeps_hand_overs(entries, db, id, saved, board, part_stays, staying)
+    and suggest_again.goes_by_turns(entries, db, id, saved)
+    and suggest_again.keeps_hand_overs(entries, db, id, saved, board, part_stays, staying)
 }
 
 // They're in a room, or else the board is empty and they'd be in the first offer.
@@ -159,7 +160,7 @@ fn suggest_for(
 
   city = access.city_to_room(db, id)
   staying = still_staying(db, accounts, city, board, part_stays)
-  suggestion.again(db, manager, id, city, board, part_stays, staying)
+  suggest_again.new_board(db, manager, id, city, board, part_stays, staying)
 }
 
 // Who has a bed after "Suggest again". A hand-over's guest keeps theirs even if it can't be saved.
