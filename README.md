@@ -107,7 +107,7 @@ The rest is only tested, including accounts, invitations, roles, which cities sh
 - src/dealing.tests asks for suggestions on generated boards, with part stays and earlier turns, and checks the rooms' numbers, the hand-overs and who is left alone. src/hand_overs.tests and src/hand_over_turns.tests press the button.
 - src/quick_choices.tests makes generated picks over a bad connection, and src/slow_saves.tests tries each kind of change to the board during each kind of wait.
 - src/small_screens.tests cancels a city with a cast of 60 in a phone's window, and measures the board's warnings there. src/corrections.tests mistypes a city's dates and corrects them back.
-- test/long_tour.py plays 150 cities with a cast of 61 on the built server, and then a year in which they all pass through one room.
+- test/long_tour.py plays 150 cities with a cast of 61 on the built server, then a year in which they all pass through one room, and then asks for a suggestion beside 20 hand-overs.
 
 ## Finding your way
 - share/ has the sums and types that both sides use. Start with split.stet.

@@ -142,3 +142,32 @@ test "the board takes changes again once a save has failed" {
     expect company.balances() == [0.00, 114.30, 228.56, 228.58, 228.56]
   })
 }
+
+test "a guest who is dropped after the save has begun goes back to their room" {
+  play(() => {
+    (company, tulsa) = locked_tulsa()
+    tab = open_board(company, tulsa)
+    tab.resize(1400, 1000)
+    aim_at(tab, css(".guest .name", text: "Ann"))
+    tab.pointer_down()
+    aim_at(tab, css(".away .beds"))
+    tab.set_network(:late_reply(1900ms))
+    tab.press_in("Save rooms", "enter")
+    tab.pointer_up()
+    expect tab.is_visible("Saving…") and board(tab) == ["Ann", "Bo Cy", "Di Ed"]
+  })
+}
+
+test "a manager who goes back before the next screen has loaded can change the board and save it" {
+  play(() => {
+    (company, tulsa) = locked_tulsa()
+    tab = open_board(company, tulsa)
+    begin(tab, :screen_after_save)
+    tab.back()
+    wait(5s)
+    expect tab.address() == "/cities/{tulsa}/rooms" and tab.count(css(".alert")) == 0
+    set_dates(tab, "Bo", check_out: "2027-02-03")
+    tab.click("Save rooms")
+    expect open_board(company, tulsa).is_visible("Bo's dates: Feb 1 – Feb 3")
+  })
+}

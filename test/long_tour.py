@@ -71,6 +71,24 @@ def play_longest_stay():
     assert all(6 * rate <= cents <= 6 * (rate + 1) for cents in relay), "a part stay isn't at the sharers' rate"
 
 
+def play_most_hand_overs():
+    """Asks for a suggestion for a year in which all but one are in hand-overs, and that one has had most turns."""
+    line = call("luck/line")
+    *people, alone = [entry["id"] for entry in line]
+    assert line[0]["turns"] < line[-1]["turns"], "everyone has had equal turns"
+    stay = {"city": "Last", "hotel": "", "check_in": "2032-01-01", "nights": 365, "price": 100}
+    city_id = call("cities/add", stay=stay)
+    call("cities/lock", id=city_id, seen=call("tour/city", id=city_id)["choices"])
+    rooms = [people[at : at + 3] for at in range(0, len(people), 3)]
+    part_stays = {room[1]: {"check_out": "2032-07-01"} for room in rooms}
+    part_stays |= {room[2]: {"check_in": "2032-07-01"} for room in rooms}
+
+    board = [{"people": room} for room in rooms + [[alone]]]
+    suggested = call("rooming/suggest", id=city_id, board=board, part_stays=part_stays)
+    swapped = [[alone] + rooms[0][1:]] + rooms[1:] + [[people[0]], []]
+    assert [room["people"] for room in suggested] == swapped, "the first in line didn't get the lucky room"
+
+
 def play_tour():
     call("account/sign_in", email="admin@example.com", password="a-long-password")
     for number in range(CAST_SIZE):
@@ -104,6 +122,7 @@ with tempfile.TemporaryDirectory() as folder:
         wait_for_server()
         play_tour()
         play_longest_stay()
+        play_most_hand_overs()
     finally:
         server.terminate()
         server.wait()
