@@ -66,7 +66,7 @@ These rules about suggested rooms ignore dates, so a sharer whose roommate leave
 - No room has more than two people on one night, and nobody who asked for privacy has a roommate.
 - If nobody was on the board twice, everyone who was in a hand-over has exactly one bed, and so does everyone else in a room who may have one. Nobody else gets one. On an empty board, it's those in the first offer who may have one.
 
-It's only tested that a tie among a hand-over's guests is broken as above, that its room then has the swap or is dealt out, and that no more sharers are left alone than have to be. So is the button: that it shows the reply, asks again if the board changes while it waits, and leaves everyone's dates alone.
+Here too, a room of their own is one that lists nobody else, whatever the dates. It's only tested that a tie among a hand-over's guests is broken as above, that its room then has the swap or is dealt out, and that no more sharers are left alone than have to be. So is the button: that it shows the reply, asks again if the board changes while it waits, and leaves everyone's dates alone.
 
 **Saving rooms** (share/plan.stet, src/rooming.stet):
 - A list is good if nobody is in it twice, no two rooms share a number, anyone who asked for privacy is the only one in their room, each guest's dates are within the city's and at least a night apart, and no room has more than two people on one night. Which night a refusal names is only tested.

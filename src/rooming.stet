@@ -113,8 +113,8 @@ spec fn is_fair_suggestion(
 }
 
 // They're in a room, or else the board is empty and they'd be in the first offer.
-fn wants_bed(person: Text, board: [Entry], expected: Choices) -> Bool {
-  if board.any(entry => entry.people.size > 0) { return dealing.has_bed(board, person) }
+spec fn wants_bed(person: Text, board: [Entry], expected: Choices) -> Bool {
+  if any entry in board { entry.people.size > 0 } { return plan.times_listed(board, person) > 0 }
   expected.get(person) is some(:sharing | :private_room)
 }
 
@@ -180,7 +180,15 @@ fn still_staying(
   }
 
   expected = db.expected_in(city)
-  welcome = db.possible_guests(accounts, city).filter(person => wants_bed(person, board, expected))
+  is_empty = board.all(entry => entry.people.is_empty())
+  welcome = db.possible_guests(accounts, city).filter(person => {
+    if is_empty {
+      (expected.get(person) else :no_bed) != :no_bed
+    } else {
+      dealing.has_bed(board, person)
+    }
+  })
+
   in_hand_overs = dealing.guests_of(dealing.hand_overs(board, part_stays, city))
   counting.each_once(welcome + in_hand_overs)
 }

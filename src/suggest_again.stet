@@ -128,7 +128,7 @@ fn making_way(
   }
 
   hand_overs = dealing.hand_overs(board, part_stays, city)
-  dealt = sharers_among(outside(hand_overs, staying), city)
+  dealt = outside(hand_overs, staying).filter(id => city.choices.get(id) != :private_room)
   (lucky, guest) = passed_over(db, city_id, hand_overs, dealt, part_stays, city.stay)
     else return (hand_overs, board)
 

@@ -32,7 +32,7 @@ pub fn rooms_for(
   claim plan.is_always_good(result, city.choices)
 
   private = staying.filter(id => city.choices.get(id) == :private_room)
-  sharers = sharers_among(staying, city)
+  sharers = staying.filter(id => city.choices.get(id) != :private_room)
   prove every person: Text {
     sharers.count(it => it == person) + private.count(it => it == person)
       == staying.count(it => it == person)
@@ -55,11 +55,7 @@ pub fn rooms_for(
   alone(lucky) + together(pairs) + alone(private)
 }
 
-pub fn sharers_among(staying: [Text], city: City) -> List<Text> {
-  claim every id: Text {
-    result.has(id) == (staying.has(id) and city.choices.get(id) != :private_room)
-  }
-
+pub spec fn sharers_among(staying: [Text], city: City) -> [Text] {
   staying.filter(id => city.choices.get(id) != :private_room)
 }
 
