@@ -2,7 +2,7 @@
 
 A web app with which a touring cast shares its hotel costs. A private room costs extra, and being left without a roommate doesn't.
 
-The company manager adds each city with its room price. Performers choose to share or to pay for privacy, until the manager locks that city. The app then suggests the rooms, with the lucky one for whoever has had it least. The manager drags people to where they really slept, gives their own dates to any who joined late or left early, and bills the cast. Each guest pays for their own nights, and any empty bed is spread across all the sharers. Each performer has a running bill, against which the manager records payments. NOTES.md has the rules and the open questions, and REVIEWS.md what a review found.
+The company manager adds each city with its room price. Performers choose to share or to pay for privacy, until the manager locks that city. The app then suggests the rooms, with the lucky one for whoever has had it least. The manager drags people to where they really slept, gives their own dates to any who joined late or left early, and bills the cast. Each guest pays for their own nights, and any empty bed is spread across all the sharers. Each performer has a running bill, against which the manager records payments. NOTES.md has the rules, and REVIEWS.md what a review found.
 
 ## Hand-overs and the lucky room
 A hand-over is a room of three or more sharers, with never more than two on one night. "Suggest again" leaves it as it is, unless a sharer would be left alone who has had more turns than one of its guests. It then finds the hand-over guest with the fewest turns. In a tie it prefers one who stays throughout, and then goes by the line.
