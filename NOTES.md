@@ -72,8 +72,6 @@ People
 
 Cities and choices
 - A server holds one tour, and its money is in US dollars.
-- A city has one room price, which is per night. If it changes partway through, enter the city twice.
-  Each part can then be a lucky turn.
 - A performer may also say that they don't need a bed in a city. Someone who hasn't answered gets
   their usual choice, which starts as sharing.
 - Choices stay open until the lock, even if the city's dates have passed. A city whose dates have

@@ -2,7 +2,7 @@
 
 A web app with which a touring cast shares its hotel costs. A private room costs extra, and being left without a roommate doesn't.
 
-The company manager adds each city with its room price. Performers choose to share or to pay for privacy, until the manager locks that city. The app then suggests the rooms, with the lucky one for whoever has had it least. The manager drags people to where they really slept, gives their own dates to any who joined late or left early, and bills the cast. Each guest pays for their own nights, and any empty bed is spread across all the sharers. Each performer has a running bill, against which the manager records payments. NOTES.md has the rules, and REVIEWS.md what a review found.
+The company manager adds each city with its room price. Performers choose to share or to pay for privacy, until the manager locks that city. The app then suggests the rooms, with the lucky one for whoever has had it least. The manager drags people to where they really slept, gives their own dates to any who joined late or left early, and bills the cast. Each guest pays for their own nights, and any empty bed is spread across all the sharers. Each performer has a running bill, against which the manager records payments. NOTES.md has the rules.
 
 ## Hand-overs and the lucky room
 A hand-over is a room of three or more sharers, with never more than two on one night. "Suggest again" leaves it as it is, unless a sharer would be left alone who has had more turns than one of its guests. It then finds the hand-over guest with the fewest turns. In a tie it prefers one who stays throughout, and then goes by the line.
@@ -17,8 +17,12 @@ With equal turns, or nobody left alone, every hand-over stays as it is. A city's
 - Apart from hand-overs, "Suggest again" ignores dates. It pairs everyone else as if they stayed throughout, so it may part two who take turns in a room, or leave someone alone whose stay is too short to be a turn. The preview shows what that costs before anything is saved.
 - "Had it least" counts turns, which are cities where over half the nights were lucky. All lucky nights break a tie.
 - A choice stands when the price is corrected.
+- A city has one room price, so if that changes partway through, enter the city twice. A city that's entered twice needs its choices made again, or people get their usual choice in the second part. Each part can also count as a lucky turn.
+- A leaver who has a saved room is billed with no warning. If they didn't sleep there, take them out of it before you bill the city.
+- While a city is reopened, those who have paid for it show as in credit. Bill it again before you refund anyone.
+- Enabling an account doesn't put that person back on tour. They're offered no room until you switch on "On tour" for them in People.
 - Someone invited after the lock isn't offered a room there. If a manager gives them a bed, they pay as a sharer.
-- A bill and lucky turns don't pass from a withdrawn invitation to a new one.
+- Withdrawing an invitation can't be undone. That person can't be given a new bed, and their bill and lucky turns don't pass to a new invitation.
 - A refused name can hint that a withdrawn invitation has a payment, though not how much.
 
 ## Starting it
