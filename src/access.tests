@@ -5,7 +5,7 @@ import server/two_worlds
 import ./account { joined, signed_in }
 import ./choices
 import ./cities
-import ./company { stay_in }
+import ./helpers/company { stay_in }
 import ./main { play }
 import ./people { invited }
 

@@ -4,28 +4,13 @@ import test_tabs { css }
 import server/scenarios
 import ../share/plan { Entry }
 import ./cities
-import ./company { Company, company_of, stay_in }
+import ./helpers/company { Company, company_of, play_three_cities, stay_in }
 import ./main { play }
 import ./people { invited }
 import ./rooming
 import ./tour
 
 with scenarios
-
-// Ann shares in Reno and pays for privacy in Tulsa, which are both billed. She has the lucky room
-// in Omaha, which isn't. This returns Reno's id.
-pub fn play_three_cities(company: Company) -> Text {
-  reno = company.add(stay_in("Reno", "2027-01-05", nights: 3, price: 100.00))
-  tulsa = company.add(stay_in("Tulsa", "2027-01-12", nights: 2, price: 149.99))
-  omaha = company.add(stay_in("Omaha", "2027-03-09", nights: 5, price: 90.00))
-  company.choose("ann", tulsa, :private_room)
-  for id in [copy reno, copy tulsa, copy omaha] { company.lock(id) }
-  company.room(reno, ["ann bo", "cy"])
-  company.room(tulsa, ["ann", "bo cy"])
-  company.room(omaha, ["ann", "bo cy"])
-  for id in [copy reno, copy tulsa] { company.bill(id) }
-  reno
-}
 
 fn billed_to(company: Company, name: Str) -> Usd {
   company.as(name).send(Server.bills.mine()).totals.billed

@@ -2,11 +2,10 @@
 import test_tabs { css }
 import server/scenarios
 import ./cities
-import ./company { Company, five_in_tulsa, stay_in }
-import ./ledger { paying }
+import ./helpers/board { drag }
+import ./helpers/company { Company, five_in_tulsa, paying, stay_in }
 import ./luck
 import ./main { play }
-import ./rooming_screen { drag }
 import ./tour
 
 with scenarios

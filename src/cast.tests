@@ -1,11 +1,12 @@
 import test_tabs { css }
 import server/scenarios { TestClient }
 import ./account { signed_in }
-import ./ledger { paying }
+import ./helpers/company { paying }
+import ./ledger
+import ./luck
 import ./main { play }
 import ./people { invited }
 import ./tour
-import ./luck
 
 with scenarios
 

@@ -1,7 +1,7 @@
 import tasks
 import test_tabs { css }
 import server/scenarios { anonymous }
-import ./company { company_of, listing, stay_in }
+import ./helpers/company { company_of, listing, stay_in }
 import ./main { play }
 import ./people { invited }
 import ./cast

@@ -1,7 +1,7 @@
 import test_tabs { BrowserTab, css }
 import server/scenarios { anonymous, kill, start }
 import ./account { joined, signed_in }
-import ./company { company_of, listing, stay_in }
+import ./helpers/company { company_of, listing, stay_in }
 import ./main { play }
 import ./tour
 

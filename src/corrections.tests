@@ -1,11 +1,11 @@
 // A manager mistypes a city's dates, and corrects them back. A name's days are in February.
 import test_tabs { wait }
 import server/scenarios
-import ./company { Company }
+import ./helpers/board { open_board, set_dates }
+import ./helpers/company { Company }
 import ./ledger
 import ./main { play }
-import ./part_stays { correct, dates_on_bill, locked_tulsa }
-import ./part_stays_board { open_board, set_dates }
+import ./part_stays { locked_tulsa }
 import ./tour
 
 with scenarios, test_tabs
@@ -14,13 +14,13 @@ with scenarios, test_tabs
 fn mistyped_tulsa() -> (Company, Text) {
   (company, tulsa) = locked_tulsa()
   company.room(tulsa, ["Ann Bo:-3", "Cy Di"])
-  correct(company, tulsa, "2027-02-01", 2)
+  company.correct(tulsa, "2027-02-01", 2)
   (company, tulsa)
 }
 
 fn expect_early_check_out(company: Company, tulsa: Str) {
-  correct(company, tulsa, "2027-02-01", 4)
-  expect dates_on_bill(company, "Bo") == "2027-02-01 to 2027-02-03"
+  company.correct(tulsa, "2027-02-01", 4)
+  expect company.dates_on_bill("Bo") == "2027-02-01 to 2027-02-03"
   company.bill(tulsa)
   expect company.balances() == [228.56, 114.30, 228.58, 228.56, 0.00]
 }
@@ -50,7 +50,7 @@ test "an early check-out is kept if the city comes to match it before it's saved
     company.room(tulsa, ["Ann Bo", "Cy Di"])
     tab = open_board(company, tulsa)
     set_dates(tab, "Bo", check_out: "2027-02-03")
-    correct(company, tulsa, "2027-02-01", 2)
+    company.correct(tulsa, "2027-02-01", 2)
     wait(15s)
     tab.click("Save rooms")
     expect_early_check_out(company, tulsa)
@@ -63,7 +63,7 @@ test "a check-out that's set again while it matches the city's moves with it" {
     tab = open_board(company, tulsa)
     set_dates(tab, "Bo", check_out: "2027-02-03")
     tab.click("Save rooms")
-    correct(company, tulsa, "2027-02-01", 4)
+    company.correct(tulsa, "2027-02-01", 4)
     company.bill(tulsa)
     expect company.balances() == [200.00, 200.00, 200.00, 200.00, 0.00]
   })
@@ -84,9 +84,9 @@ test "a date that's the city's when it's set moves with it" {
     set_dates(tab, "Bo", check_in: "2027-02-01", check_out: "2027-02-03")
     set_dates(tab, "Di", check_in: "2027-02-02", check_out: "2027-02-05")
     tab.click("Save rooms")
-    correct(company, tulsa, "2027-01-31", 7)
-    expect dates_on_bill(company, "Bo") == "2027-01-31 to 2027-02-03"
-    expect dates_on_bill(company, "Di") == "2027-02-02 to 2027-02-07"
+    company.correct(tulsa, "2027-01-31", 7)
+    expect company.dates_on_bill("Bo") == "2027-01-31 to 2027-02-03"
+    expect company.dates_on_bill("Di") == "2027-02-02 to 2027-02-07"
   })
 }
 
@@ -100,12 +100,12 @@ test "correcting a city and correcting it back leaves every guest's dates and ch
 
     for check_in in ["2027-01-31", "2027-02-01", "2027-02-02", "2027-02-03", "2027-02-04"] {
       for nights in 1..=6 {
-        correct(company, tulsa, check_in, nights) catch refusal {
+        company.correct(tulsa, check_in, nights) catch refusal {
           expect refusal.message.starts_with("That would leave")
           continue
         }
 
-        correct(company, tulsa, "2027-02-01", 4)
+        company.correct(tulsa, "2027-02-01", 4)
         expect manager.send(Server.tour.city(tulsa)).rooms == list
         expect manager.send(Server.ledger.accounts()) == books
       }

@@ -1,7 +1,7 @@
 import random
 import server/scenarios
 import ../share/rooms { guest_from }
-import ./company { Company, company_of, stay_in }
+import ./helpers/company { Company, company_of, stay_in }
 import ./main { play }
 import ./rooming
 

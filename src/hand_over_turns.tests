@@ -1,14 +1,11 @@
 // Whose turn "Suggest again" takes it to be, on a board with a hand-over.
 import test_tabs { BrowserTab, css }
 import server/scenarios
-import ./company { Company, company_of, stay_in }
-import ./hand_overs { expect_no_change, numbers }
-import ./leavers { board }
+import ./hand_overs { expect_no_change }
+import ./helpers/board { board, drag, hotel_bill, numbers, open_board }
+import ./helpers/company { Company, company_of, stay_in }
 import ./main { play }
-import ./part_stays { correct }
-import ./part_stays_board { hotel_bill, open_board }
 import ./people { id_of }
-import ./rooming_screen { drag }
 
 with scenarios, test_tabs
 
@@ -46,7 +43,7 @@ test "a guest stays throughout if a correction has made their own dates the city
   play(() => {
     (company, tulsa, tab) =
       after_reno(["Cy", "Di", "Flo", "Ann Bo"], in_tulsa: ["Ann:-4 Bo:-3 Ed:3-", "Cy Di", "Flo"])
-    correct(company, tulsa, "2027-02-01", 3)
+    company.correct(tulsa, "2027-02-01", 3)
     test_tabs.wait(15s)
     tab.click("Suggest again")
     expect board(tab) == ["Cy Bo Ed", "Ann", "Di Flo"]

@@ -1,13 +1,13 @@
 // "Suggest again" on a board where someone takes over a bed. A name's days are in February.
 import test_tabs { BrowserTab, css }
 import server/scenarios
-import ./company { Company, company_of, stay_in }
-import ./leavers { board, marked_off_tour }
+import ./helpers/company { Company, company_of, stay_in }
+import ./helpers/board {
+  board, drag, hotel_bill, in_room, marked_off_tour, numbers, open_board, set_dates,
+}
 import ./main { play }
-import ./part_stays_board { hotel_bill, open_board, set_dates }
 import ./people { id_of }
 import ./requests
-import ./rooming_screen { drag, in_room }
 
 with scenarios, test_tabs
 
@@ -27,10 +27,6 @@ pub fn expect_no_change(tab: BrowserTab) {
   before = (tab.screen(), numbers(tab))
   tab.click("Suggest again")
   expect (tab.screen(), numbers(tab)) == before
-}
-
-pub fn numbers(tab: BrowserTab) -> List<Text> {
-  List.filled_by(tab.count(css(".door input")), at => tab.value("Number of room {at + 1}"))
 }
 
 fn expect_hand_over_in_101(tab: BrowserTab) {

@@ -3,26 +3,13 @@ import calls { Seen }
 import test_tabs { BrowserTab, css }
 import server/scenarios
 import ../share/plan { Entry }
-import ./company { five_in_tulsa, stay_in }
+import ./helpers/company { five_in_tulsa, stay_in }
+import ./helpers/board { board, drag, in_room, marked_off_tour, open_board }
 import ./main { play }
 import ./people { id_of }
 import ./rooming
-import ./rooming_screen { drag, in_room }
 
 with scenarios, test_tabs
-
-// Each text has the names of those in one room that's in use.
-pub fn board(tab: BrowserTab) -> List<Text> {
-  List
-    .filled_by(tab.count(css(".door input")), at => in_room(tab, "Room {at + 1}").join(" "))
-    .filter(names => names != "")
-}
-
-pub fn marked_off_tour(tab: BrowserTab) -> List<Text> {
-  tab.texts(css(".guest"))
-    .filter(it => it.contains("Off tour"))
-    .map(it => { Text(it.cut_text("Off tour").0.trim()) })
-}
 
 test "someone who leaves after the lock isn't counted, offered a room or billed" {
   play(() => {
@@ -66,7 +53,7 @@ test "a leaver's locked choice stands if they come back, or are put in a room by
     company.choose("Ann", tulsa, :private_room)
     company.lock(tulsa)
     company.set_touring("Ann", false)
-    tab = company.manager.open_tab("/cities/{tulsa}/rooms")
+    tab = open_board(company, tulsa)
     tab.resize(1400, 1000)
     expect board(tab) == ["Bo Cy", "Di Ed"]
 
@@ -88,7 +75,7 @@ test "a leaver keeps a room that's saved, and is marked on the board" {
   play(() => {
     (company, tulsa) = five_in_tulsa()
     company.lock(tulsa)
-    tab = company.manager.open_tab("/cities/{tulsa}/rooms")
+    tab = open_board(company, tulsa)
     tab.click("Save rooms")
     company.set_touring("Ann", false)
     tab.click("Edit rooms")
@@ -104,7 +91,7 @@ test "a new suggestion for an empty board leaves out a leaver" {
     company.lock(tulsa)
     company.room(tulsa, ["Ann"])
     company.set_touring("Ann", false)
-    tab = company.manager.open_tab("/cities/{tulsa}/rooms")
+    tab = open_board(company, tulsa)
     tab.resize(1400, 1000)
     drag(tab, "Ann", "Not at the hotel")
     tab.click("Suggest again")
@@ -116,7 +103,7 @@ test "an offer that's on the screen follows the cast" {
   play(() => {
     (company, tulsa) = five_in_tulsa()
     company.lock(tulsa)
-    tab = company.manager.open_tab("/cities/{tulsa}/rooms")
+    tab = open_board(company, tulsa)
     company.set_touring("Bo", false)
     test_tabs.wait(15s)
     expect board(tab) == ["Ann Cy", "Di Ed"] and marked_off_tour(tab) == ["Bo"]
@@ -132,7 +119,7 @@ test "on a board that's being changed, a leaver only keeps a bed that a manager 
     company.lock(tulsa)
     was_saved = each(false, true)
     if was_saved { company.room(tulsa, ["Ann", "Bo Cy", "Di Ed"]) }
-    tab = company.manager.open_tab("/cities/{tulsa}/rooms")
+    tab = open_board(company, tulsa)
     tab.resize(1400, 1000)
     tab.type("Number of room 3", "314")
     drag(tab, "Bo", "Room 4")
@@ -156,7 +143,7 @@ test "someone whose invitation is withdrawn keeps a bed that's saved, but gets n
     expect manager.send(Server.rooming.save(tulsa, Seen.of([]), [Entry { people: [gus] }])) fails e
       and e.message == "Someone in those rooms isn't on tour."
     expect manager.send(Server.rooming.suggest(tulsa, [Entry { people: [gus] }])) == [Entry {}]
-    tab = manager.open_tab("/cities/{tulsa}/rooms")
+    tab = open_board(company, tulsa)
     expect board(tab) == ["Ann", "Bo Cy", "Di Ed"] and in_room(tab, "Not at the hotel").is_empty()
 
     tab.visit("/cities/{omaha}/rooms")

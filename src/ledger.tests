@@ -3,29 +3,13 @@ import tasks
 import test_tabs { css }
 import server/scenarios { anonymous }
 import server/two_worlds
-import ../share/money { Amount }
-import ../share/transfer { Kind }
-import ./bills { play_three_cities }
-import ./company { company_of, day }
+import ./bills
+import ./cities
+import ./helpers/company { company_of, paying, play_three_cities }
 import ./main { play }
 import ./people { invited }
-import ./cities
 
 with scenarios
-
-pub fn paying(
-  id: Str,
-  amount: Amount,
-  seen_count: Int = 0,
-  kind: Kind = :payment,
-) -> ExportCall<()> {
-  Server.ledger.record(id, Seen.of(seen_count), Transfer {
-    kind,
-    amount,
-    date: day("2027-02-20"),
-    note: "",
-  })
-}
 
 test "a manager records a payment and voids it, and the performer sees both" with test_tabs {
   play(() => {

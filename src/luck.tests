@@ -1,17 +1,10 @@
 import test_tabs { css }
 import server/scenarios
-import ../share/stay { Stay }
 import ./choices
-import ./company { Company, company_of, stay_in }
+import ./helpers/company { Company, company_of, stay_in }
 import ./main { play }
 
 with scenarios
-
-fn play_city(company: Company, stay: Stay, list: [Str]) {
-  id = company.add(stay)
-  company.lock(id)
-  company.room(id, list)
-}
 
 fn names_in_line(company: Company) -> List<Text> {
   company.manager.send(Server.luck.line()).map(it => it.name)
@@ -20,11 +13,11 @@ fn names_in_line(company: Company) -> List<Text> {
 test "the line goes by turns, then nights, then the longest wait, and then joining" with test_tabs {
   play(() => {
     company = company_of(["flo", "ed", "di", "cy", "bo", "ann"])
-    play_city(company, stay_in("Reno", "2027-01-04", nights: 1), ["ann", "ed flo"])
-    play_city(company, stay_in("Boise", "2027-01-05", nights: 1), ["ann", "ed flo"])
-    play_city(company, stay_in("Tulsa", "2027-01-11", nights: 7), ["bo", "ed flo"])
-    play_city(company, stay_in("Omaha", "2027-02-08", nights: 3), ["cy", "ed flo"])
-    play_city(company, stay_in("Fargo", "2027-02-01", nights: 3), ["di", "ed flo"])
+    company.play_city(stay_in("Reno", "2027-01-04", nights: 1), ["ann", "ed flo"])
+    company.play_city(stay_in("Boise", "2027-01-05", nights: 1), ["ann", "ed flo"])
+    company.play_city(stay_in("Tulsa", "2027-01-11", nights: 7), ["bo", "ed flo"])
+    company.play_city(stay_in("Omaha", "2027-02-08", nights: 3), ["cy", "ed flo"])
+    company.play_city(stay_in("Fargo", "2027-02-01", nights: 3), ["di", "ed flo"])
 
     tab = company.as("bo").open_tab("/lucky")
     expect tab.texts(css(".marquee h2")) == ["flo"]
@@ -40,9 +33,9 @@ test "the line goes by turns, then nights, then the longest wait, and then joini
 test "a room that someone paid for in full doesn't use up their turn" {
   play(() => {
     company = company_of(["ann", "bo", "cy", "di"])
-    play_city(company, stay_in("Reno"), ["ann"])
+    company.play_city(stay_in("Reno"), ["ann"])
     company.as("bo").send(Server.choices.set_usual(:private_room))
-    play_city(company, stay_in("Tulsa"), ["bo", "cy di"])
+    company.play_city(stay_in("Tulsa"), ["bo", "cy di"])
     expect company.manager.send(Server.luck.line()).map(it => it.turns) == [0, 0, 0, 0]
   })
 }
@@ -63,7 +56,7 @@ test "a city names the first of its sharers in line, and only if they're an odd 
     with test_tabs {
   play(() => {
     company = company_of(["ann", "bo", "cy", "di"])
-    play_city(company, stay_in("Reno", "2027-02-01"), ["bo", "cy di"])
+    company.play_city(stay_in("Reno", "2027-02-01"), ["bo", "cy di"])
     denver = company.add(stay_in("Denver"))
     tab = company.as("di").open_tab("/cities/{denver}")
     expect tab.texts(css(".forecast")) == ["4 sharers, so everyone has a roommate."]

@@ -4,14 +4,13 @@ import test_tabs { css }
 import server/scenarios { TestClient, checkpoint, kill, start }
 import ../share/plan { Entry }
 import ./account { UserName, mailed_code, signed_in }
-import ./company { Company, company_of, five_in_tulsa, stay_in }
-import ./ledger { paying }
+import ./cast
+import ./helpers/company { Company, company_of, five_in_tulsa, is_accepted, paying, stay_in }
+import ./ledger
 import ./main { play }
 import ./people { id_of }
 import ./rooming
-import ./routes
 import ./tour
-import ./cast
 
 with scenarios
 
@@ -179,12 +178,12 @@ fn Model.play_step(edit self, company: Company, step: Step) {
   match step {
     :rename(name) => {
       may = @is_free(name, asker: 0)
-      expect routes.is_taken(() => rename(company.as("Zoe"), name.typed)) == may
+      expect is_accepted(() => rename(company.as("Zoe"), name.typed)) == may
       if may { @people[0].name = name }
     }
     :invite(name) => {
       (may, login) = (@is_free(name), "p{@people.size}")
-      expect routes.is_taken(() => invite(company, name.typed, login)) == may
+      expect is_accepted(() => invite(company, name.typed, login)) == may
       if may { @people.push(Person { id: id_of(manager, login), name }) }
     }
     :invite_again(who) => {
@@ -198,14 +197,14 @@ fn Model.play_step(edit self, company: Company, step: Step) {
     }
     :take_off_tour(who) => {
       person = @people[@invitee(who)]
-      expect routes.is_taken(() => manager.send(Server.cast.set_touring(person.id, false)))
+      expect is_accepted(() => manager.send(Server.cast.set_touring(person.id, false)))
         != person.is_withdrawn
     }
     :pay(who) => {
       at = @invitee(who)
       may = @is_free(@people[at].name, asker: at)
       recording = paying(@people[at].id, 5.00, seen_count: @people[at].payments)
-      expect routes.is_taken(() => manager.send(recording)) == may
+      expect is_accepted(() => manager.send(recording)) == may
       if may { @people[at].payments += 1 }
     }
     :put_in_the_room(who) => {
@@ -217,7 +216,7 @@ fn Model.play_step(edit self, company: Company, step: Step) {
       may = not @people[at].is_withdrawn or @guest == at
       saved = Seen.of(manager.send(Server.tour.city(@city_id)).rooms)
       saving = Server.rooming.save(@city_id, saved, [Entry { people: [copy @people[at].id] }])
-      expect routes.is_taken(() => manager.send(saving)) == may
+      expect is_accepted(() => manager.send(saving)) == may
       if may { @guest = at }
     }
     :empty_the_room => {

@@ -1,6 +1,6 @@
 import test_tabs { css }
 import server/scenarios
-import ./company { company_of, five_in_tulsa, stay_in }
+import ./helpers/company { company_of, five_in_tulsa, stay_in }
 import ./main { play }
 import ./cities
 

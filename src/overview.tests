@@ -1,8 +1,6 @@
 import test_tabs { css }
 import server/scenarios
-import ./bills { play_three_cities }
-import ./company { company_of, stay_in }
-import ./ledger { paying }
+import ./helpers/company { company_of, paying, play_three_cities, stay_in }
 import ./main { play }
 
 with scenarios, test_tabs

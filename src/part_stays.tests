@@ -3,14 +3,12 @@ import calls { Edit, Seen }
 import server/scenarios
 import ../share/dates { Dates }
 import ../share/plan { PartStays }
-import ../share/stay { Nights }
 import ./cities
-import ./company { Company, company_of, day, stay_in }
+import ./helpers/company { Company, company_of, day, stay_in }
 import ./luck
 import ./main { play }
 import ./rooming
 import ./tour
-import ./bills
 
 with scenarios
 
@@ -119,28 +117,17 @@ test "only a manager sets dates, which go in the history, and not while the city
   })
 }
 
-pub fn correct(company: Company, city_id: Str, check_in: Str, nights: Nights) {
-  was = company.manager.send(Server.tour.city(city_id)).city.stay
-  change = Edit.of(was, stay_in("Tulsa", check_in, nights: nights))
-  _ = company.manager.send(Server.cities.update(city_id, change))
-}
-
-pub fn dates_on_bill(company: Company, name: Str) -> Text {
-  line = company.as(name).send(Server.bills.mine()).lines[0]
-  "{line.dates.arrival(line.stay)} to {line.dates.departure(line.stay)}"
-}
-
 test "a correction moves the dates that match the city's, and leaves the others" {
   play(() => {
     (company, tulsa) = locked_tulsa()
     company.room(tulsa, ["Ann Bo:-2", "Cy Di"])
     before = company.manager.send(Server.tour.city(tulsa))
-    expect correct(company, tulsa, "2027-02-02", 3) fails e
+    expect company.correct(tulsa, "2027-02-02", 3) fails e
       and e.message.starts_with("That would leave Bo with no night")
     expect company.manager.send(Server.tour.city(tulsa)) == before
 
-    correct(company, tulsa, "2027-01-31", 5)
-    expect dates_on_bill(company, "Bo") == "2027-01-31 to 2027-02-02"
+    company.correct(tulsa, "2027-01-31", 5)
+    expect company.dates_on_bill("Bo") == "2027-01-31 to 2027-02-02"
     company.bill(tulsa)
     expect company.balances() == [294.10, 117.66, 294.14, 294.10, 0.00]
   })
@@ -150,14 +137,14 @@ test "a refused correction names everyone, even one whose own date has come to m
   play(() => {
     (company, tulsa) = locked_tulsa()
     company.room(tulsa, ["Ann Bo:-4", "Cy Di:3-"])
-    expect correct(company, tulsa, "2027-02-01", 2) fails e
+    expect company.correct(tulsa, "2027-02-01", 2) fails e
       and e.message.starts_with("That would leave Bo and Di with")
 
-    correct(company, tulsa, "2027-02-03", 1)
-    expect correct(company, tulsa, "2027-04-01", 2) fails e
+    company.correct(tulsa, "2027-02-03", 1)
+    expect company.correct(tulsa, "2027-04-01", 2) fails e
       and e.message.starts_with("That would leave Bo and Di with")
-    correct(company, tulsa, "2027-02-02", 4)
-    expect dates_on_bill(company, "Bo") == "2027-02-02 to 2027-02-04"
-    expect dates_on_bill(company, "Di") == "2027-02-03 to 2027-02-06"
+    company.correct(tulsa, "2027-02-02", 4)
+    expect company.dates_on_bill("Bo") == "2027-02-02 to 2027-02-04"
+    expect company.dates_on_bill("Di") == "2027-02-03 to 2027-02-06"
   })
 }

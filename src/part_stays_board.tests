@@ -2,27 +2,13 @@ import calls { Edit }
 import test_tabs { BrowserTab, css }
 import server/scenarios
 import ./cities
-import ./company { Company, stay_in }
+import ./helpers/company { Company, stay_in }
+import ./helpers/board { drag, hotel_bill, in_room, open_board, set_dates, warnings }
 import ./main { play }
 import ./part_stays { locked_tulsa }
 import ./people { invited }
-import ./rooming_screen { drag, in_room }
 
 with scenarios, test_tabs
-
-pub fn open_board(company: Company, city_id: Str) -> BrowserTab {
-  company.manager.open_tab("/cities/{city_id}/rooms")
-}
-
-pub fn set_dates(tab: BrowserTab, name: Str, check_in: Str? = none, check_out: Str? = none) {
-  tab.click("Part stay")
-  tab.type("Guest", name)
-  if check_in is some(day) { tab.type("Check-in", day) }
-  if check_out is some(day) { tab.type("Check-out", day) }
-  tab.click("Set dates")
-}
-
-pub fn hotel_bill(tab: BrowserTab) -> Text { tab.texts(css(".split-summary dd"))[4] }
 
 test "a manager gives a guest an early check-out, and takes it back" {
   play(() => {
@@ -113,8 +99,7 @@ test "dates follow a guest who is moved, and last through a new suggestion" {
     tab.click("Suggest again")
     expect in_room(tab, "Room 1") == ["Ann"] and in_room(tab, "Room 2") == ["Bo", "Cy"]
     expect tab.is_visible("Bo's dates: Feb 1 – Feb 2") and hotel_bill(tab) == "$1,200.00"
-    expect tab.texts(css(".save-bar .alert"))
-      == ["More than one sharer is alone, so every sharer pays more."]
+    expect warnings(tab) == ["More than one sharer is alone, so every sharer pays more."]
   })
 }
 
@@ -160,7 +145,6 @@ test "dates on an open board stay put when the city's are corrected" {
     _ = company.manager.send(Server.cities.update(tulsa, change))
     test_tabs.wait(15s)
     expect tab.is_visible("Di's dates: Feb 2 – Feb 4")
-    expect tab.texts(css(".save-bar .alert"))
-      == ["Bo must stay at least one night, within the city's dates."]
+    expect warnings(tab) == ["Bo must stay at least one night, within the city's dates."]
   })
 }

@@ -1,7 +1,7 @@
 // What the cast and the hotel see of part stays.
 import test_tabs { css }
 import server/scenarios
-import ./company { Company }
+import ./helpers/company { Company }
 import ./main { play }
 import ./part_stays { locked_tulsa }
 

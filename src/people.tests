@@ -1,7 +1,8 @@
 import test_tabs { open_tab }
 import server/scenarios { TestClient, anonymous, checkpoint }
 import ./account { mailed_code, signed_in }
-import ./ledger { paying }
+import ./helpers/company { paying }
+import ./ledger
 import ./main { play }
 import ./people
 import ./reset

@@ -4,7 +4,8 @@ import test_tabs { BrowserTab, css, role, wait }
 import server/scenarios
 import ../share/money { Usd }
 import ./choices
-import ./company { Company, company_of, stay_in }
+import ./helpers/company { Company, company_of, stay_in }
+import ./helpers/board { open_board }
 import ./main { play }
 import ./requests
 import ./tour
@@ -27,7 +28,7 @@ fn tap_each(tab: BrowserTab, group: Str, options: [Str], pause: Duration) {
 
 fn billed_as_offered(company: Company, city_id: Str) -> List<Usd> {
   company.lock(city_id)
-  company.manager.open_tab("/cities/{city_id}/rooms").click("Save rooms")
+  open_board(company, city_id).click("Save rooms")
   company.bill(city_id)
   company.balances()
 }

@@ -2,11 +2,12 @@ import calls { Seen }
 import test_tabs { css }
 import server/scenarios
 import ../share/rooms { RoomNumber }
-import ./company { company_of, listing, stay_in }
+import ./cast
+import ./choices
+import ./helpers/company { company_of, listing, stay_in }
+import ./helpers/board { open_board }
 import ./main { play }
 import ./people { invited }
-import ./choices
-import ./cast
 
 with scenarios
 
@@ -168,7 +169,7 @@ test "the hotel's list shows who shares, even before the rooms have numbers" wit
     company = company_of(["ann", "bo", "cy"])
     denver = company.add(stay_in("Denver"))
     company.lock(denver)
-    tab = company.manager.open_tab("/cities/{denver}/rooms")
+    tab = open_board(company, denver)
     tab.click("Save rooms")
     tab.click("Download for the hotel")
     expect tab.downloads()[0].text().lines()[1..].map(row => Text(row.cut_text(",2027").0))

@@ -1,6 +1,7 @@
 import test_tabs { BrowserTab, css }
 import server/scenarios
-import ./company { Company, company_of, listing, stay_in }
+import ./helpers/company { Company, company_of, listing, stay_in }
+import ./helpers/board { drag, in_room, open_board, warnings }
 import ./main { play }
 import ./people { invited }
 import ./requests
@@ -14,15 +15,6 @@ fn set_up_denver(company: Company) -> Text {
   for id in [copy reno, copy denver] { company.lock(id) }
   company.room(reno, ["ann", "bo cy"])
   denver
-}
-
-pub fn in_room(tab: BrowserTab, label: Str) -> List<Text> {
-  tab.texts(css("[aria-label='{label}'] .name"))
-}
-
-pub fn drag(tab: BrowserTab, name: Str, label: Str) {
-  tab.drag(css(".guest .name", text: name), css(".beds[aria-label='{label}']"))
-  test_tabs.wait(1s)
 }
 
 test "a manager starts from the suggested rooms, numbers one, and saves" {
@@ -47,19 +39,19 @@ test "a manager who moves people about is told what's wrong or unfair" {
   play(() => {
     company = company_of(["ann", "bo", "cy", "di"])
     denver = set_up_denver(company)
-    tab = company.manager.open_tab("/cities/{denver}/rooms")
+    tab = open_board(company, denver)
     tab.resize(1400, 1000)
     drag(tab, "bo", "Room 2")
-    expect tab.texts(css(".save-bar .alert"))
+    expect warnings(tab)
       == ["A room holds at most two people, but one has more on the night of 9 March."]
     tab.click("Save rooms")
     expect not listing(company.manager, denver).has_rooms
 
     drag(tab, "ann", "Room 1")
-    expect tab.texts(css(".save-bar .alert")) == ["bo has had the lucky room less often."]
+    expect warnings(tab) == ["bo has had the lucky room less often."]
 
     drag(tab, "cy", "Not at the hotel")
-    expect tab.texts(css(".save-bar .alert")) == [
+    expect warnings(tab) == [
       "More than one sharer is alone, so every sharer pays more.",
       "cy asked for a bed, but won't have one or be charged.",
     ]
@@ -75,7 +67,7 @@ test "a manager chooses whose rooms to keep when another saves first" {
   play(() => {
     company = company_of(["ann", "bo", "cy", "di"])
     denver = set_up_denver(company)
-    tab = company.manager.open_tab("/cities/{denver}/rooms")
+    tab = open_board(company, denver)
     company.room(denver, ["cy", "ann bo", "di"])
     tab.click("Save rooms")
     test_tabs.wait(15s)
@@ -100,7 +92,7 @@ test "a performer can't open the rooming screen" {
 test "on a phone, a tap on a handle and then on a room moves someone" {
   play(() => {
     company = company_of(["ann", "bo", "cy", "di"])
-    tab = company.manager.open_tab("/cities/{set_up_denver(company)}/rooms")
+    tab = open_board(company, set_up_denver(company))
     tab.resize(390, 1400)
     tab.tap(css("[aria-label='Room 2'] li:first-of-type button"))
     tab.tap(css(".beds[aria-label='Room 4']"))
@@ -114,7 +106,7 @@ test "the board shows a request, and keeps its room numbers through a new sugges
   play(() => {
     company = company_of(["ann", "bo", "cy", "di"])
     company.as("ann").send(Server.requests.set(company.id("bo")))
-    tab = company.manager.open_tab("/cities/{set_up_denver(company)}/rooms")
+    tab = open_board(company, set_up_denver(company))
     expect tab.texts(css("[aria-label='Room 2'] small")) == ["Asked for bo"]
     tab.type("Number of room 2", "314")
     tab.click("Suggest again")
@@ -129,7 +121,7 @@ test "a new suggestion for an empty board only has those who asked for a bed" {
     company.choose("ann", denver, :no_bed)
     company.lock(denver)
     _ = invited("di")
-    tab = company.manager.open_tab("/cities/{denver}/rooms")
+    tab = open_board(company, denver)
     tab.resize(1400, 1000)
     for name in ["bo", "cy"] { drag(tab, name, "Not at the hotel") }
     tab.click("Suggest again")
@@ -143,7 +135,7 @@ test "a new suggestion leaves people in the rooms that they're still in" {
     company = company_of(["ann", "bo", "cy", "di"])
     denver = set_up_denver(company)
     company.room(denver, ["bo", "ann cy", "di"])
-    tab = company.manager.open_tab("/cities/{denver}/rooms")
+    tab = open_board(company, denver)
     tab.resize(1400, 1000)
     drag(tab, "bo", "Not at the hotel")
     tab.click("Suggest again")
@@ -169,12 +161,12 @@ test "a manager is asked before rooms that aren't saved are lost" {
     }
 
     // A test's tab answers that it wants to stay.
-    board = (in_room(tab, "Room 1"), tab.value("Number of room 2"))
+    shown = (in_room(tab, "Room 1"), tab.value("Number of room 2"))
     tab.click("Lucky room")
     expect tab.address() == "/cities/{denver}/rooms"
     tab.back()
     expect tab.address() == "/cities/{denver}/rooms"
-    expect (in_room(tab, "Room 1"), tab.value("Number of room 2")) == board
+    expect (in_room(tab, "Room 1"), tab.value("Number of room 2")) == shown
 
     // Nothing is asked at Cancel, or when there's nothing to lose.
     tab.click("Cancel")

@@ -7,8 +7,8 @@ import ../share/choice { Choice }
 import ../share/money { Amount, Price }
 import ../share/stay { Stay }
 import ../share/transfer { Kind }
-import ./company { Company, company_of, stay_in }
-import ./ledger { paying }
+import ./helpers/company { Company, company_of, is_accepted, paying, stay_in }
+import ./ledger
 import ./main { play }
 import ./state { Stage }
 
@@ -167,16 +167,6 @@ fn Terms.stay(self) -> Stay {
   stay_in("Reno", "2027-02-0{@day}", nights: @nights, price: @price)
 }
 
-// A refusal has to be a deliberate one, and not a broken rule or a panic.
-pub fn is_taken(call: fn() fails CallError) -> Bool {
-  call() catch refusal {
-    expect refusal.kind is :invalid | :forbidden | :not_found
-    return false
-  }
-
-  true
-}
-
 fn Model.arrange(edit self, company: Company, slot: Slot, take wanted: Stop) {
   wanted.rooms.retain(room => not room.is_empty())
   rooms = copy wanted.rooms
@@ -193,7 +183,7 @@ fn Model.arrange(edit self, company: Company, slot: Slot, take wanted: Stop) {
 
   nights_are_good = wanted.days_fit() and wanted.room_nights().all(there => there.size <= 2)
   names = rooms.map(room => room.map(person => wanted.as_typed(person)).join(" "))
-  is_saved = is_taken(() => company.room(stop.id, names.map(it => it[..])))
+  is_saved = is_accepted(() => company.room(stop.id, names.map(it => it[..])))
   expect is_saved == (stop.stage == :locked and is_good and nights_are_good)
   if is_saved { @stops[Int(slot)] = wanted }
 }
@@ -210,7 +200,7 @@ fn Model.play_step(edit self, company: Company, step: Step) {
     :choose(person, slot, choice) => {
       stop = copy @stops[Int(slot)]
       may = stop.stage == :open and not @away.has(person)
-      expect is_taken(() => company.choose(person.name, stop.id, choice)) == may
+      expect is_accepted(() => company.choose(person.name, stop.id, choice)) == may
       if may { @stops[Int(slot)].answers[person] = choice }
     }
     :set_usual(person, choice) => {
@@ -224,7 +214,7 @@ fn Model.play_step(edit self, company: Company, step: Step) {
     }
     :lock(slot) => {
       var stop = copy @stops[Int(slot)]
-      expect is_taken(() => company.lock(stop.id)) == (stop.stage == :open)
+      expect is_accepted(() => company.lock(stop.id)) == (stop.stage == :open)
       if stop.stage != :open { return }
       for person in Person.all {
         if @choice(stop, person) is some(choice) { stop.held_to[person] = choice }
@@ -277,13 +267,13 @@ fn Model.play_step(edit self, company: Company, step: Step) {
     :bill(slot) => {
       edit stop = @stops[Int(slot)]
       may = stop.stage == :locked and not stop.rooms.is_empty()
-      expect is_taken(() => company.bill(stop.id)) == may
+      expect is_accepted(() => company.bill(stop.id)) == may
       if may { (stop.stage, stop.was_billed) = (:billed, true) }
     }
     :reopen(slot) => {
       edit stop = @stops[Int(slot)]
       reopening = Server.cities.reopen(stop.id, company.revision(stop.id))
-      expect is_taken(() => manager.send(reopening)) == (stop.stage == :billed)
+      expect is_accepted(() => manager.send(reopening)) == (stop.stage == :billed)
       if stop.stage == :billed { stop.stage = :locked }
     }
     :correct(slot, terms) => {
@@ -291,7 +281,7 @@ fn Model.play_step(edit self, company: Company, step: Step) {
       correcting = Server.cities.update(stop.id, Edit.of(stop.terms.stay(), terms.stay()))
       corrected = Stop { ..stop, terms }
       may = stop.stage != :billed and corrected.days_fit()
-      expect is_taken(() => _ = manager.send(correcting)) == may
+      expect is_accepted(() => _ = manager.send(correcting)) == may
       if may { stop = corrected }
     }
     :mistype(slot, nights) => {
@@ -304,7 +294,7 @@ fn Model.play_step(edit self, company: Company, step: Step) {
     :replace(slot, terms) => {
       edit stop = @stops[Int(slot)]
       deleting = Server.cities.delete(stop.id, company.revision(stop.id))
-      expect is_taken(() => manager.send(deleting)) != stop.was_billed
+      expect is_accepted(() => manager.send(deleting)) != stop.was_billed
       if not stop.was_billed { stop = Stop { id: company.add(terms.stay()), terms } }
     }
     :pay(person, kind, amount) => {
@@ -315,7 +305,7 @@ fn Model.play_step(edit self, company: Company, step: Step) {
     :void(person, place) => {
       edit credits = @credits.get_or_insert(person, [])
       voiding = Server.ledger.void(company.id(person.name), place - 1)
-      expect is_taken(() => manager.send(voiding)) == (place <= credits.size)
+      expect is_accepted(() => manager.send(voiding)) == (place <= credits.size)
       if place <= credits.size { credits[place - 1] = 0 }
     }
     :crash => {

@@ -2,12 +2,9 @@
 import test_server { NetworkMode }
 import test_tabs { BrowserTab, css, role, wait }
 import server/scenarios
-import ./hand_overs { numbers }
-import ./leavers { board }
+import ./helpers/board { board, in_room, numbers, open_board, set_dates }
 import ./main { play }
 import ./part_stays { locked_tulsa }
-import ./part_stays_board { open_board, set_dates }
-import ./rooming_screen { in_room }
 
 with scenarios, test_tabs
 

@@ -4,9 +4,9 @@ import test_tabs { BrowserTab, css }
 import server/scenarios
 import ../share/plan { Entry }
 import ./cities
-import ./company { Company, company_of, listing, stay_in }
+import ./helpers/company { Company, company_of, listing, stay_in }
+import ./helpers/board { open_board }
 import ./main { play }
-import ./part_stays_board { open_board }
 import ./people
 import ./rooming
 import ./tour

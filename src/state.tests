@@ -3,7 +3,7 @@
 import ../share/dates { Dates }
 import ../share/money { Amount }
 import ../share/rooms { private, shared, tulsa }
-import ./company { day, stay_in }
+import ./helpers/company { day, stay_in }
 
 // Ann usually pays for privacy, and Bo hasn't said.
 fn sample_state() -> State {

@@ -1,7 +1,7 @@
 import test_tabs
 import server/scenarios { anonymous }
 import server/two_worlds
-import ./company { Company, company_of, stay_in }
+import ./helpers/company { Company, company_of, stay_in }
 import ./main { play }
 import ./people { invited }
 import ./tour

@@ -1,20 +1,22 @@
 // Helpers that set up a company and its tour for the scenes.
-import calls { Seen }
+import calls { CallError, Edit, ExportCall, Seen }
 import time
 import server/scenarios { TestClient }
-import ../share/choice { Choice, Choices }
-import ../share/money { Price, Usd }
-import ../share/plan { Entry, PartStays }
-import ../share/rooms { guest_from }
-import ../share/stay { CityName, Day, Nights, Stay }
-import ./account { signed_in }
-import ./bills
-import ./cast
-import ./choices
-import ./cities
-import ./people { invited }
-import ./rooming
-import ./tour { ListedCity }
+import ../../share/choice { Choice, Choices }
+import ../../share/money { Amount, Price, Usd }
+import ../../share/plan { Entry, PartStays }
+import ../../share/rooms { guest_from }
+import ../../share/stay { CityName, Day, Nights, Stay }
+import ../../share/transfer { Kind, Transfer }
+import ../account { signed_in }
+import ../bills
+import ../cast
+import ../choices
+import ../cities
+import ../ledger
+import ../people { invited }
+import ../rooming
+import ../tour { ListedCity }
 
 // A scene starts on 2027-03-01.
 pub fn day(text: Str) -> Day { time.Date.parse(text) else panic("that isn't a date") }
@@ -80,6 +82,19 @@ pub fn Company.room(self, city_id: Str, list: [Str]) {
   @manager.send(Server.rooming.save(city_id, Seen.of(saved), entries, part_stays))
 }
 
+// Adds a city, locks it and saves these rooms.
+pub fn Company.play_city(self, stay: Stay, list: [Str]) {
+  id = @add(stay)
+  @lock(id)
+  @room(id, list)
+}
+
+pub fn Company.correct(self, city_id: Str, check_in: Str, nights: Nights) {
+  was = @manager.send(Server.tour.city(city_id)).city.stay
+  change = Edit.of(was, Stay { ..was, check_in: day(check_in), nights })
+  _ = @manager.send(Server.cities.update(city_id, change))
+}
+
 pub fn Company.revision(self, city_id: Str) -> Seen<Int> {
   Seen.of(@manager.send(Server.tour.city(city_id)).revision)
 }
@@ -93,6 +108,12 @@ pub fn Company.balances(self) -> List<Usd> {
   @performers.values().map(((client, _)) => client.send(Server.bills.mine()).totals.balance)
 }
 
+// Their dates in the first city on their bill.
+pub fn Company.dates_on_bill(self, name: Str) -> Text {
+  line = @as(name).send(Server.bills.mine()).lines[0]
+  "{line.dates.arrival(line.stay)} to {line.dates.departure(line.stay)}"
+}
+
 // Five sharers, and the id of a city that's still open: 3 nights at $100.00 a room.
 pub fn five_in_tulsa() -> (Company, Text) {
   company = company_of(["Ann", "Bo", "Cy", "Di", "Ed"])
@@ -102,4 +123,43 @@ pub fn five_in_tulsa() -> (Company, Text) {
 
 pub fn listing(viewer: TestClient, city_id: Str) -> ListedCity {
   viewer.send(Server.tour.cities()).first_where(it => it.id == city_id) else panic("not listed")
+}
+
+// Ann shares in Reno and pays for privacy in Tulsa, which are both billed. She has the lucky room
+// in Omaha, which isn't. This returns Reno's id.
+pub fn play_three_cities(company: Company) -> Text {
+  reno = company.add(stay_in("Reno", "2027-01-05", nights: 3, price: 100.00))
+  tulsa = company.add(stay_in("Tulsa", "2027-01-12", nights: 2, price: 149.99))
+  omaha = company.add(stay_in("Omaha", "2027-03-09", nights: 5, price: 90.00))
+  company.choose("ann", tulsa, :private_room)
+  for id in [copy reno, copy tulsa, copy omaha] { company.lock(id) }
+  company.room(reno, ["ann bo", "cy"])
+  company.room(tulsa, ["ann", "bo cy"])
+  company.room(omaha, ["ann", "bo cy"])
+  for id in [copy reno, copy tulsa] { company.bill(id) }
+  reno
+}
+
+pub fn paying(
+  id: Str,
+  amount: Amount,
+  seen_count: Int = 0,
+  kind: Kind = :payment,
+) -> ExportCall<()> {
+  Server.ledger.record(id, Seen.of(seen_count), Transfer {
+    kind,
+    amount,
+    date: day("2027-02-20"),
+    note: "",
+  })
+}
+
+// A refusal has to be a deliberate one, and not a broken rule or a panic.
+pub fn is_accepted(call: fn() fails CallError) -> Bool {
+  call() catch refusal {
+    expect refusal.kind is :invalid | :forbidden | :not_found
+    return false
+  }
+
+  true
 }
