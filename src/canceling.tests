@@ -3,7 +3,8 @@ import test_tabs { css }
 import server/scenarios
 import ./cities
 import ./helpers/board { drag }
-import ./helpers/company { Company, five_in_tulsa, paying, stay_in }
+import ./helpers/company { Company, paying, stay_in }
+import ./helpers/tulsa { locked_tulsa }
 import ./luck
 import ./main { play }
 import ./tour
@@ -12,11 +13,9 @@ with scenarios
 
 // Tulsa is billed, Bo pays his share, and it's reopened.
 fn reopened_tulsa() -> (Company, Text) {
-  (company, tulsa) = five_in_tulsa()
-  company.lock(tulsa)
-  company.room(tulsa, ["Ann", "Bo Cy", "Di Ed"])
+  (company, tulsa) = locked_tulsa(rooms: ["Ann", "Bo Cy", "Di Ed"])
   company.bill(tulsa)
-  company.manager.send(paying(company.id("Bo"), 180.00))
+  company.manager.send(paying(company.id("Bo"), 240.00))
   company.manager.send(Server.cities.reopen(tulsa, company.revision(tulsa)))
   (company, tulsa)
 }
@@ -38,9 +37,7 @@ test "a city that has been billed can't be deleted, even once it's reopened and 
 
 test "a city that has rooms, but was never billed, can be deleted" {
   play(() => {
-    (company, tulsa) = five_in_tulsa()
-    company.lock(tulsa)
-    company.room(tulsa, ["Ann", "Bo Cy", "Di Ed"])
+    (company, tulsa) = locked_tulsa(rooms: ["Ann", "Bo Cy", "Di Ed"])
     delete(company, tulsa)
     expect company.manager.send(Server.tour.cities()).is_empty()
   })
@@ -67,7 +64,7 @@ test "a manager cancels a city by saving it with nobody in a room" with test_tab
       "Admin billed the cast",
     ]
 
-    expect company.balances() == [0.00, -180.00, 0.00, 0.00, 0.00]
+    expect company.balances() == [0.00, -240.00, 0.00, 0.00, 0.00]
     expect company.manager.send(Server.luck.line()).map(it => it.turns) == [0, 0, 0, 0, 0]
     tab.visit("/")
     expect tab.texts(css(".to-do a")) == ["Assign rooms in Omaha"]

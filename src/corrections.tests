@@ -3,17 +3,16 @@ import test_tabs { wait }
 import server/scenarios
 import ./helpers/board { open_board, set_dates }
 import ./helpers/company { Company }
+import ./helpers/tulsa { locked_tulsa }
 import ./ledger
 import ./main { play }
-import ./part_stays { locked_tulsa }
 import ./tour
 
 with scenarios, test_tabs
 
 // Bo checks out after two of Tulsa's four nights, and Tulsa has been cut to two.
 fn mistyped_tulsa() -> (Company, Text) {
-  (company, tulsa) = locked_tulsa()
-  company.room(tulsa, ["Ann Bo:-3", "Cy Di"])
+  (company, tulsa) = locked_tulsa(rooms: ["Ann Bo:-3", "Cy Di"])
   company.correct(tulsa, "2027-02-01", 2)
   (company, tulsa)
 }
@@ -46,8 +45,7 @@ test "an early check-out outlasts a save while it matches the city's" {
 
 test "an early check-out is kept if the city comes to match it before it's saved" {
   play(() => {
-    (company, tulsa) = locked_tulsa()
-    company.room(tulsa, ["Ann Bo", "Cy Di"])
+    (company, tulsa) = locked_tulsa(rooms: ["Ann Bo", "Cy Di"])
     tab = open_board(company, tulsa)
     set_dates(tab, "Bo", check_out: "2027-02-03")
     company.correct(tulsa, "2027-02-01", 2)
@@ -71,8 +69,7 @@ test "a check-out that's set again while it matches the city's moves with it" {
 
 test "a date that's the city's when it's set moves with it" {
   play(() => {
-    (company, tulsa) = locked_tulsa()
-    company.room(tulsa, ["Ann Bo", "Cy Di"])
+    (company, tulsa) = locked_tulsa(rooms: ["Ann Bo", "Cy Di"])
     (tab, revision) = (open_board(company, tulsa), company.revision(tulsa))
 
     // So it's no change to spell out both of the city's.

@@ -2,6 +2,7 @@ import random
 import server/scenarios
 import ../share/rooms { guest_from }
 import ./helpers/company { Company, company_of, stay_in }
+import ./helpers/tulsa { tulsa_stay }
 import ./main { play }
 import ./rooming
 
@@ -70,14 +71,12 @@ fn turns_of(name: Text, history: History) -> Int {
 fn cast_in_tulsa(history: History) -> (Company, Text) {
   company = company_of(cast.map(name => name[..]) + ["yan", "zed"])
   for turn in 1..=2 {
-    earlier = company.add(stay_in("Reno", "2027-01-{turn}0"))
-    company.lock(earlier)
     alone = cast.filter(name => turns_of(name, history) >= turn)
-    company.room(earlier, alone.map(name => name[..]) + ["yan zed"])
+    company.play_city(stay_in("Reno", "2027-01-{turn}0"), alone.map(name => name[..]) + ["yan zed"])
   }
 
   for name in ["yan", "zed"] { company.set_touring(name, false) }
-  tulsa = company.add(stay_in("Tulsa", "2027-02-01", nights: 4))
+  tulsa = company.add(tulsa_stay())
   company.choose("gus", tulsa, :private_room)
   company.lock(tulsa)
   (company, tulsa)

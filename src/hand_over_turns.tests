@@ -3,7 +3,7 @@ import test_tabs { BrowserTab, css }
 import server/scenarios
 import ./hand_overs { expect_no_change }
 import ./helpers/board { board, drag, hotel_bill, numbers, open_board }
-import ./helpers/company { Company, company_of, stay_in }
+import ./helpers/tulsa { locked_tulsa }
 import ./main { play }
 import ./people { id_of }
 
@@ -11,24 +11,14 @@ with scenarios, test_tabs
 
 const hand_over: Str = "Ann Bo:-3 Ed:3-"
 
-// Returns Tulsa's id and its board. It's 4 nights from 1 February at $100.00, and follows Reno.
-fn after_reno(
-  in_reno: [Str],
-  in_tulsa: [Str] = [hand_over, "Cy Di", "Flo"],
-) -> (Company, Text, BrowserTab) {
-  company = company_of(["Ann", "Bo", "Cy", "Di", "Ed", "Flo"])
-  reno = company.add(stay_in("Reno", "2027-01-20"))
-  tulsa = company.add(stay_in("Tulsa", "2027-02-01", nights: 4))
-  for id in [copy reno, copy tulsa] { company.lock(id) }
-  company.room(reno, in_reno)
-  company.room(tulsa, in_tulsa)
-  tab = open_board(company, tulsa)
-  (company, tulsa, tab)
-}
-
 test "a hand-over's steady guest swaps with a sharer who has had more turns" {
   play(() => {
-    (company, tulsa, tab) = after_reno(["Cy", "Di", "Flo", "Ann Bo"])
+    (company, tulsa) = locked_tulsa(
+      rooms: [hand_over, "Cy Di", "Flo"],
+      more_cast: ["Flo"],
+      in_reno: ["Cy", "Di", "Flo", "Ann Bo"],
+    )
+    tab = open_board(company, tulsa)
     tab.click("Suggest again")
     expect board(tab) == ["Cy Bo Ed", "Ann", "Di Flo"] and numbers(tab)[0] == "101"
     expect tab.count(css(".alert")) == 0
@@ -41,8 +31,12 @@ test "a hand-over's steady guest swaps with a sharer who has had more turns" {
 
 test "a guest stays throughout if a correction has made their own dates the city's" {
   play(() => {
-    (company, tulsa, tab) =
-      after_reno(["Cy", "Di", "Flo", "Ann Bo"], in_tulsa: ["Ann:-4 Bo:-3 Ed:3-", "Cy Di", "Flo"])
+    (company, tulsa) = locked_tulsa(
+      rooms: ["Ann:-4 Bo:-3 Ed:3-", "Cy Di", "Flo"],
+      more_cast: ["Flo"],
+      in_reno: ["Cy", "Di", "Flo", "Ann Bo"],
+    )
+    tab = open_board(company, tulsa)
     company.correct(tulsa, "2027-02-01", 3)
     test_tabs.wait(15s)
     tab.click("Suggest again")
@@ -52,7 +46,12 @@ test "a guest stays throughout if a correction has made their own dates the city
 
 test "a hand-over is dealt out if it's the turn of a guest with a part stay" {
   play(() => {
-    (_, _, tab) = after_reno(["Ann", "Cy", "Di", "Flo", "Bo Ed"])
+    (company, tulsa) = locked_tulsa(
+      rooms: [hand_over, "Cy Di", "Flo"],
+      more_cast: ["Flo"],
+      in_reno: ["Ann", "Cy", "Di", "Flo", "Bo Ed"],
+    )
+    tab = open_board(company, tulsa)
     tab.click("Suggest again")
     expect board(tab) == ["Bo Ed", "Ann Cy", "Di Flo"]
     expect tab.texts(css(".own-dates")) == ["Feb 1 – Feb 3", "Feb 3 – Feb 5"]
@@ -62,7 +61,12 @@ test "a hand-over is dealt out if it's the turn of a guest with a part stay" {
 
 test "with equal turns, a hand-over stays as it is" {
   play(() => {
-    (_, _, tab) = after_reno(["Di", "Flo", "Ann Bo"])
+    (company, tulsa) = locked_tulsa(
+      rooms: [hand_over, "Cy Di", "Flo"],
+      more_cast: ["Flo"],
+      in_reno: ["Di", "Flo", "Ann Bo"],
+    )
+    tab = open_board(company, tulsa)
     tab.click("Suggest again")
     expect board(tab) == ["Ann Bo Ed", "Cy", "Di Flo"]
   })
@@ -70,15 +74,22 @@ test "with equal turns, a hand-over stays as it is" {
 
 test "with nobody left alone, a hand-over stays as it is" {
   play(() => {
-    (_, _, tab) = after_reno(["Cy", "Di", "Flo", "Ann Bo"], in_tulsa: [hand_over, "Cy Di"])
+    (company, tulsa) = locked_tulsa(rooms: [hand_over, "Cy Di"], more_cast: ["Flo"], in_reno: [
+      "Cy", "Di", "Flo", "Ann Bo",
+    ])
+    tab = open_board(company, tulsa)
     expect_no_change(tab)
   })
 }
 
 test "a guest whose bed can no longer be saved isn't taken out when their turn comes" {
   play(() => {
-    (company, _, tab) =
-      after_reno(["Cy", "Di", "Flo", "Ann Bo"], in_tulsa: ["Bo:-3 Ed:3-", "Cy Di", "Flo"])
+    (company, tulsa) = locked_tulsa(
+      rooms: ["Bo:-3 Ed:3-", "Cy Di", "Flo"],
+      more_cast: ["Flo"],
+      in_reno: ["Cy", "Di", "Flo", "Ann Bo"],
+    )
+    tab = open_board(company, tulsa)
     company.manager.send(Server.people.invite("Hal", "hal@example.com", :performer))
     tab.resize(1400, 1000)
     test_tabs.wait(15s)

@@ -1,10 +1,10 @@
 // "Suggest again" on a board where someone takes over a bed. A name's days are in February.
 import test_tabs { BrowserTab, css }
 import server/scenarios
-import ./helpers/company { Company, company_of, stay_in }
 import ./helpers/board {
   board, drag, hotel_bill, in_room, marked_off_tour, numbers, open_board, set_dates,
 }
+import ./helpers/tulsa { locked_tulsa }
 import ./main { play }
 import ./people { id_of }
 import ./requests
@@ -12,16 +12,7 @@ import ./requests
 with scenarios, test_tabs
 
 const hand_over: Str = "Cy Bo:-3 Ed:3-"
-
-// Tulsa is locked with these rooms saved, and is 4 nights from 1 February at $100.00.
-fn tulsa_with(list: [Str], private: Str? = none) -> (Company, Text) {
-  company = company_of(["Ann", "Bo", "Cy", "Di", "Ed", "Flo", "Gus"])
-  tulsa = company.add(stay_in("Tulsa", "2027-02-01", nights: 4))
-  if private is some(name) { company.choose(name, tulsa, :private_room) }
-  company.lock(tulsa)
-  company.room(tulsa, list)
-  (company, tulsa)
-}
+const flo_and_gus: [Str] = ["Flo", "Gus"]
 
 pub fn expect_no_change(tab: BrowserTab) {
   before = (tab.screen(), numbers(tab))
@@ -36,7 +27,7 @@ fn expect_hand_over_in_101(tab: BrowserTab) {
 
 test "a hand-over and a pair are left as they are" {
   play(() => {
-    (company, tulsa) = tulsa_with([hand_over, "Ann Di"])
+    (company, tulsa) = locked_tulsa(rooms: [hand_over, "Ann Di"], more_cast: flo_and_gus)
     tab = open_board(company, tulsa)
     expect_no_change(tab)
     expect hotel_bill(tab) == "$800.00"
@@ -48,7 +39,7 @@ test "a hand-over and a pair are left as they are" {
 
 test "two who are alone beside a hand-over are paired" {
   play(() => {
-    (company, tulsa) = tulsa_with([hand_over, "Ann", "Di"])
+    (company, tulsa) = locked_tulsa(rooms: [hand_over, "Ann", "Di"], more_cast: flo_and_gus)
     tab = open_board(company, tulsa)
     expect hotel_bill(tab) == "$1,200.00"
     tab.click("Suggest again")
@@ -59,7 +50,7 @@ test "two who are alone beside a hand-over are paired" {
 
 test "an odd number beside a hand-over have a lucky room among them" {
   play(() => {
-    (company, tulsa) = tulsa_with([hand_over, "Ann Di", "Flo"])
+    (company, tulsa) = locked_tulsa(rooms: [hand_over, "Ann Di", "Flo"], more_cast: flo_and_gus)
     tab = open_board(company, tulsa)
     tab.click("Suggest again")
     expect_hand_over_in_101(tab)
@@ -72,7 +63,8 @@ test "an odd number beside a hand-over have a lucky room among them" {
 
 test "neither a request nor leaving the tour takes anyone out of a hand-over" {
   play(() => {
-    (company, tulsa) = tulsa_with([hand_over, "Ann Di", "Flo"], private: "Flo")
+    (company, tulsa) =
+      locked_tulsa(rooms: [hand_over, "Ann Di", "Flo"], more_cast: flo_and_gus, private: "Flo")
     company.as("Cy").send(Server.requests.set(company.id("Di")))
     company.as("Di").send(Server.requests.set(company.id("Cy")))
     company.set_touring("Bo", false)
@@ -85,7 +77,7 @@ test "neither a request nor leaving the tour takes anyone out of a hand-over" {
 
 test "a board that has only hand-overs isn't taken for an empty one" {
   play(() => {
-    (company, tulsa) = tulsa_with([hand_over, "Di Flo:-2 Gus:2-"])
+    (company, tulsa) = locked_tulsa(rooms: [hand_over, "Di Flo:-2 Gus:2-"], more_cast: flo_and_gus)
     tab = open_board(company, tulsa)
     expect_no_change(tab)
     expect in_room(tab, "Not at the hotel") == ["Ann"]
@@ -97,7 +89,7 @@ test "a board that has only hand-overs isn't taken for an empty one" {
 
 test "a hand-over that isn't saved is kept, until it's crowded" {
   play(() => {
-    (company, tulsa) = tulsa_with(["Cy Bo", "Ann Di"])
+    (company, tulsa) = locked_tulsa(rooms: ["Cy Bo", "Ann Di"], more_cast: flo_and_gus)
     tab = open_board(company, tulsa)
     tab.resize(1400, 1000)
     set_dates(tab, "Bo", check_out: "2027-02-03")
@@ -116,7 +108,7 @@ test "a hand-over that isn't saved is kept, until it's crowded" {
 
 test "a room that lists only two is dealt out, though one takes over from the other" {
   play(() => {
-    (company, tulsa) = tulsa_with(["Bo:-3 Ed:3-", "Ann Cy"])
+    (company, tulsa) = locked_tulsa(rooms: ["Bo:-3 Ed:3-", "Ann Cy"], more_cast: flo_and_gus)
     tab = open_board(company, tulsa)
     tab.click("Suggest again")
     expect board(tab) == ["Ann Bo", "Cy Ed"]
@@ -125,7 +117,8 @@ test "a room that lists only two is dealt out, though one takes over from the ot
 
 test "a room of three is dealt out if one of them asked for privacy" {
   play(() => {
-    (company, tulsa) = tulsa_with(["Cy Bo:-3", "Ed:3-"], private: "Ed")
+    (company, tulsa) =
+      locked_tulsa(rooms: ["Cy Bo:-3", "Ed:3-"], more_cast: flo_and_gus, private: "Ed")
     tab = open_board(company, tulsa)
     tab.resize(1400, 1000)
     drag(tab, "Ed", "Room 1")
@@ -137,20 +130,20 @@ test "a room of three is dealt out if one of them asked for privacy" {
 
 test "the last city's roommates aren't brought together out of a hand-over" {
   play(() => {
-    (company, tulsa) = tulsa_with(["Ann Di", hand_over])
-    reno = company.add(stay_in("Reno", "2027-01-20"))
-    company.lock(reno)
-    company.room(reno, ["Ann Cy", "Bo Di"])
+    (company, tulsa) = locked_tulsa(rooms: ["Ann Di", hand_over], more_cast: flo_and_gus, in_reno: [
+      "Ann Cy", "Bo Di",
+    ])
     expect_no_change(open_board(company, tulsa))
   })
 }
 
 test "the board warns of a hand-over's guest who is passed over, until \"Suggest again\" is pressed" {
   play(() => {
-    (company, tulsa) = tulsa_with([hand_over, "Ann Di", "Flo"])
-    reno = company.add(stay_in("Reno", "2027-01-20"))
-    company.lock(reno)
-    company.room(reno, ["Ann", "Di", "Flo", "Bo Cy"])
+    (company, tulsa) = locked_tulsa(
+      rooms: [hand_over, "Ann Di", "Flo"],
+      more_cast: flo_and_gus,
+      in_reno: ["Ann", "Di", "Flo", "Bo Cy"],
+    )
     tab = open_board(company, tulsa)
     expect tab.texts(css(".save-bar .alert.warning"))[0] == "Bo has had the lucky room less often."
 
@@ -163,7 +156,7 @@ test "the board warns of a hand-over's guest who is passed over, until \"Suggest
 
 test "a hand-over that's crowded while the suggestion is on its way is dealt out" {
   play(() => {
-    (company, tulsa) = tulsa_with([hand_over, "Ann Di"])
+    (company, tulsa) = locked_tulsa(rooms: [hand_over, "Ann Di"], more_cast: flo_and_gus)
     tab = open_board(company, tulsa)
     tab.set_network(:late_request(5s), only: "rooming/suggest")
     tab.click("Suggest again")
@@ -176,7 +169,7 @@ test "a hand-over that's crowded while the suggestion is on its way is dealt out
 
 test "a hand-over that's made while the suggestion is on its way is kept" {
   play(() => {
-    (company, tulsa) = tulsa_with([hand_over, "Ann", "Di"])
+    (company, tulsa) = locked_tulsa(rooms: [hand_over, "Ann", "Di"], more_cast: flo_and_gus)
     tab = open_board(company, tulsa)
     set_dates(tab, "Ed", check_in: "2027-02-02")
     tab.set_network(:late_request(5s), only: "rooming/suggest")
@@ -190,7 +183,7 @@ test "a hand-over that's made while the suggestion is on its way is kept" {
 
 test "a guest whose bed can no longer be saved only stays if they're in a hand-over" {
   play(() => {
-    (company, tulsa) = tulsa_with(["Cy Bo:-3", "Ann Di"])
+    (company, tulsa) = locked_tulsa(rooms: ["Cy Bo:-3", "Ann Di"], more_cast: flo_and_gus)
     company.manager.send(Server.people.invite("Hal", "hal@example.com", :performer))
     tab = open_board(company, tulsa)
     tab.resize(1400, 1000)

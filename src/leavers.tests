@@ -3,8 +3,9 @@ import calls { Seen }
 import test_tabs { BrowserTab, css }
 import server/scenarios
 import ../share/plan { Entry }
-import ./helpers/company { five_in_tulsa, stay_in }
 import ./helpers/board { board, drag, in_room, marked_off_tour, open_board }
+import ./helpers/company { stay_in }
+import ./helpers/tulsa { locked_tulsa, open_tulsa }
 import ./main { play }
 import ./people { id_of }
 import ./rooming
@@ -13,8 +14,7 @@ with scenarios, test_tabs
 
 test "someone who leaves after the lock isn't counted, offered a room or billed" {
   play(() => {
-    (company, tulsa) = five_in_tulsa()
-    company.lock(tulsa)
+    (company, tulsa) = locked_tulsa()
     company.set_touring("Ann", false)
     tab = company.manager.open_tab("/")
     expect tab.texts(css(".outcome")) == ["4 sharing, 0 private"]
@@ -28,14 +28,13 @@ test "someone who leaves after the lock isn't counted, offered a room or billed"
     expect tab.has_text(css(".preview"), "2 rooms among 4 sharers")
     tab.click("Save rooms")
     company.bill(tulsa)
-    expect company.balances() == [0.00, 150.00, 150.00, 150.00, 150.00]
+    expect company.balances() == [0.00, 200.00, 200.00, 200.00, 200.00]
   })
 }
 
 test "the lucky room goes to the first in line who is still on tour" {
   play(() => {
-    (company, tulsa) = five_in_tulsa()
-    company.lock(tulsa)
+    (company, tulsa) = locked_tulsa()
     for name in ["Ann", "Bo"] { company.set_touring(name, false) }
     tab = company.manager.open_tab("/cities/{tulsa}")
     expect tab.texts(css(".forecast b")) == ["Cy"]
@@ -43,15 +42,13 @@ test "the lucky room goes to the first in line who is still on tour" {
     expect board(tab) == ["Cy", "Di Ed"]
     tab.click("Save rooms")
     company.bill(tulsa)
-    expect company.balances() == [0.00, 0.00, 199.98, 200.01, 200.01]
+    expect company.balances() == [0.00, 0.00, 266.64, 266.68, 266.68]
   })
 }
 
 test "a leaver's locked choice stands if they come back, or are put in a room by hand" {
   play(() => {
-    (company, tulsa) = five_in_tulsa()
-    company.choose("Ann", tulsa, :private_room)
-    company.lock(tulsa)
+    (company, tulsa) = locked_tulsa(private: "Ann")
     company.set_touring("Ann", false)
     tab = open_board(company, tulsa)
     tab.resize(1400, 1000)
@@ -67,29 +64,26 @@ test "a leaver's locked choice stands if they come back, or are put in a room by
     drag(tab, "Ann", "Room 3")
     tab.click("Save rooms")
     company.bill(tulsa)
-    expect company.balances() == [300.00, 150.00, 150.00, 150.00, 150.00]
+    expect company.balances() == [400.00, 200.00, 200.00, 200.00, 200.00]
   })
 }
 
 test "a leaver keeps a room that's saved, and is marked on the board" {
   play(() => {
-    (company, tulsa) = five_in_tulsa()
-    company.lock(tulsa)
+    (company, tulsa) = locked_tulsa()
     tab = open_board(company, tulsa)
     tab.click("Save rooms")
     company.set_touring("Ann", false)
     tab.click("Edit rooms")
     expect board(tab) == ["Ann", "Bo Cy", "Di Ed"] and marked_off_tour(tab) == ["Ann"]
     company.bill(tulsa)
-    expect company.balances() == [180.00, 180.00, 180.00, 180.00, 180.00]
+    expect company.balances() == [240.00, 240.00, 240.00, 240.00, 240.00]
   })
 }
 
 test "a new suggestion for an empty board leaves out a leaver" {
   play(() => {
-    (company, tulsa) = five_in_tulsa()
-    company.lock(tulsa)
-    company.room(tulsa, ["Ann"])
+    (company, tulsa) = locked_tulsa(rooms: ["Ann"])
     company.set_touring("Ann", false)
     tab = open_board(company, tulsa)
     tab.resize(1400, 1000)
@@ -101,8 +95,7 @@ test "a new suggestion for an empty board leaves out a leaver" {
 
 test "an offer that's on the screen follows the cast" {
   play(() => {
-    (company, tulsa) = five_in_tulsa()
-    company.lock(tulsa)
+    (company, tulsa) = locked_tulsa()
     tab = open_board(company, tulsa)
     company.set_touring("Bo", false)
     test_tabs.wait(15s)
@@ -115,8 +108,7 @@ test "an offer that's on the screen follows the cast" {
 
 test "on a board that's being changed, a leaver only keeps a bed that a manager gave them" {
   play(() => {
-    (company, tulsa) = five_in_tulsa()
-    company.lock(tulsa)
+    (company, tulsa) = locked_tulsa()
     was_saved = each(false, true)
     if was_saved { company.room(tulsa, ["Ann", "Bo Cy", "Di Ed"]) }
     tab = open_board(company, tulsa)
@@ -132,7 +124,7 @@ test "on a board that's being changed, a leaver only keeps a bed that a manager 
 
 test "someone whose invitation is withdrawn keeps a bed that's saved, but gets no new one" {
   play(() => {
-    (company, tulsa) = five_in_tulsa()
+    (company, tulsa) = open_tulsa()
     (manager, omaha) = (company.manager, company.add(stay_in("Omaha")))
     manager.send(Server.people.invite("Gus", "wrong@example.com", :performer))
     gus = id_of(manager, "wrong")
@@ -156,8 +148,7 @@ test "someone whose invitation is withdrawn keeps a bed that's saved, but gets n
 
 test "someone whose account is disabled after the lock can still be put in a room" {
   play(() => {
-    (company, tulsa) = five_in_tulsa()
-    company.lock(tulsa)
+    (company, tulsa) = locked_tulsa()
     company.manager.send(Server.people.set_disabled(company.id("Ann"), true))
     expect company.room(tulsa, ["Ann Bo"]) succeeds
   })

@@ -5,7 +5,8 @@ import server/scenarios { TestClient, checkpoint, kill, start }
 import ../share/plan { Entry }
 import ./account { UserName, mailed_code, signed_in }
 import ./cast
-import ./helpers/company { Company, company_of, five_in_tulsa, is_accepted, paying, stay_in }
+import ./helpers/company { Company, company_of, is_accepted, paying, stay_in }
+import ./helpers/tulsa { open_tulsa }
 import ./ledger
 import ./main { play }
 import ./people { id_of }
@@ -30,7 +31,7 @@ const taken = "Someone else in the company has that name."
 
 test "nobody takes a castmate's name until they've given it up" {
   play(() => {
-    (company, _) = five_in_tulsa()
+    (company, _) = open_tulsa()
     bo = company.as("Bo")
     company.set_touring("Ann", each(true, false))
     expect rename(bo, "Ann") fails e and e.message == taken
@@ -46,7 +47,7 @@ test "nobody takes a castmate's name until they've given it up" {
 test "a name that's taken is refused beside its field, and nothing is saved or mailed"
     with test_tabs {
   play(() => {
-    (company, _) = five_in_tulsa()
+    (company, _) = open_tulsa()
     tab = company.as("Bo").open_tab("/account")
     tab.type("Your name", "Ann")
     tab.click("Save name")
@@ -74,7 +75,7 @@ test "a name that's taken is refused beside its field, and nothing is saved or m
 
 test "withdrawing an invitation frees its name, unless that person has a bed or a payment" {
   play(() => {
-    (company, tulsa) = five_in_tulsa()
+    (company, tulsa) = open_tulsa()
     invite(company, "Gus", "wrong")
     gus = id_of(company.manager, "wrong")
     company.lock(tulsa)

@@ -1,17 +1,18 @@
 import test_tabs { css }
 import server/scenarios
-import ./helpers/company { company_of, five_in_tulsa, stay_in }
-import ./main { play }
 import ./cities
+import ./helpers/company { company_of, stay_in }
+import ./helpers/tulsa { open_tulsa, tulsa_stay }
+import ./main { play }
 
 with scenarios
 
 test "a manager is warned of shared nights on a city's screen, and before billing it"
     with test_tabs {
   play(() => {
-    (company, tulsa) = five_in_tulsa()
-    _ = company.add(stay_in("Boise", "2027-02-04", nights: 2))
-    omaha = company.add(stay_in("Omaha", "2027-02-03", nights: 2))
+    (company, tulsa) = open_tulsa()
+    _ = company.add(stay_in("Boise", "2027-02-05", nights: 2))
+    omaha = company.add(stay_in("Omaha", "2027-02-04", nights: 2))
     tab = company.manager.open_tab("/cities/{tulsa}")
     expect tab.texts(css(".alert")) == ["This stay shares nights with Omaha (1 night)."]
 
@@ -43,7 +44,7 @@ test "a city that's entered twice warns of its twin, until that's deleted" with 
 test "a canceled city overlaps nothing, until rooms are saved there again" with test_tabs {
   play(() => {
     company = company_of(["Ann", "Bo"])
-    tulsa = company.add(stay_in("Tulsa", "2027-02-01", nights: 4))
+    tulsa = company.add(tulsa_stay())
     company.lock(tulsa)
     company.room(tulsa, ["Ann Bo"])
     company.bill(tulsa)

@@ -4,22 +4,14 @@ import server/scenarios
 import ../share/dates { Dates }
 import ../share/plan { PartStays }
 import ./cities
-import ./helpers/company { Company, company_of, day, stay_in }
+import ./helpers/company { Company, day, stay_in }
+import ./helpers/tulsa { locked_tulsa }
 import ./luck
 import ./main { play }
 import ./rooming
 import ./tour
 
 with scenarios
-
-// Tulsa is locked, and is 4 nights from 1 February at $100.00. All share unless one is named here.
-pub fn locked_tulsa(private: Str? = none) -> (Company, Text) {
-  company = company_of(["Ann", "Bo", "Cy", "Di", "Ed"])
-  tulsa = company.add(stay_in("Tulsa", "2027-02-01", nights: 4))
-  if private is some(name) { company.choose(name, tulsa, :private_room) }
-  company.lock(tulsa)
-  (company, tulsa)
-}
 
 // The turns and the lucky nights of those who have had any, in the line's order.
 fn luck_of(company: Company) -> List<Text> {
@@ -29,8 +21,7 @@ fn luck_of(company: Company) -> List<Text> {
 
 test "someone who leaves after a night pays for one, and gives their roommate a lucky turn" {
   play(() => {
-    (company, tulsa) = locked_tulsa()
-    company.room(tulsa, ["Ann Bo:-2", "Cy Di"])
+    (company, tulsa) = locked_tulsa(rooms: ["Ann Bo:-2", "Cy Di"])
     company.bill(tulsa)
     expect company.balances() == [246.14, 61.54, 246.16, 246.16, 0.00]
     expect luck_of(company) == ["Ann 1 3"]
@@ -39,8 +30,7 @@ test "someone who leaves after a night pays for one, and gives their roommate a 
 
 test "half a stay alone is no turn, but it breaks a tie in the next city" {
   play(() => {
-    (company, tulsa) = locked_tulsa()
-    company.room(tulsa, ["Ann Bo:-3", "Cy Di"])
+    (company, tulsa) = locked_tulsa(rooms: ["Ann Bo:-3", "Cy Di"])
     company.bill(tulsa)
     expect company.balances() == [228.56, 114.30, 228.58, 228.56, 0.00]
     expect luck_of(company) == ["Ann 0 2"]
@@ -84,8 +74,7 @@ fn give_bo(company: Company, caller: scenarios.TestClient, city_id: Str, dates: 
 
 test "dates outside the city's, or with no night, are refused and save nothing" {
   play(() => {
-    (company, tulsa) = locked_tulsa()
-    company.room(tulsa, ["Ann Bo", "Cy Di"])
+    (company, tulsa) = locked_tulsa(rooms: ["Ann Bo", "Cy Di"])
     before = company.manager.send(Server.tour.city(tulsa))
     for dates in [
       Dates { check_in: day("2027-01-31") },
@@ -103,8 +92,7 @@ test "dates outside the city's, or with no night, are refused and save nothing" 
 
 test "only a manager sets dates, which go in the history, and not while the city is billed" {
   play(() => {
-    (company, tulsa) = locked_tulsa()
-    company.room(tulsa, ["Ann Bo", "Cy Di"])
+    (company, tulsa) = locked_tulsa(rooms: ["Ann Bo", "Cy Di"])
     (manager, early) = (company.manager, Dates { check_out: day("2027-02-02") })
     expect give_bo(company, company.as("Bo"), tulsa, early) fails e and e.kind is :forbidden
     company.bill(tulsa)
@@ -119,8 +107,7 @@ test "only a manager sets dates, which go in the history, and not while the city
 
 test "a correction moves the dates that match the city's, and leaves the others" {
   play(() => {
-    (company, tulsa) = locked_tulsa()
-    company.room(tulsa, ["Ann Bo:-2", "Cy Di"])
+    (company, tulsa) = locked_tulsa(rooms: ["Ann Bo:-2", "Cy Di"])
     before = company.manager.send(Server.tour.city(tulsa))
     expect company.correct(tulsa, "2027-02-02", 3) fails e
       and e.message.starts_with("That would leave Bo with no night")
@@ -135,8 +122,7 @@ test "a correction moves the dates that match the city's, and leaves the others"
 
 test "a refused correction names everyone, even one whose own date has come to match" {
   play(() => {
-    (company, tulsa) = locked_tulsa()
-    company.room(tulsa, ["Ann Bo:-4", "Cy Di:3-"])
+    (company, tulsa) = locked_tulsa(rooms: ["Ann Bo:-4", "Cy Di:3-"])
     expect company.correct(tulsa, "2027-02-01", 2) fails e
       and e.message.starts_with("That would leave Bo and Di with")
 

@@ -1,19 +1,15 @@
-import calls { Edit }
 import test_tabs { BrowserTab, css }
 import server/scenarios
-import ./cities
-import ./helpers/company { Company, stay_in }
 import ./helpers/board { drag, hotel_bill, in_room, open_board, set_dates, warnings }
+import ./helpers/tulsa { locked_tulsa }
 import ./main { play }
-import ./part_stays { locked_tulsa }
 import ./people { invited }
 
 with scenarios, test_tabs
 
 test "a manager gives a guest an early check-out, and takes it back" {
   play(() => {
-    (company, tulsa) = locked_tulsa()
-    company.room(tulsa, ["Ann Bo", "Cy Di"])
+    (company, tulsa) = locked_tulsa(rooms: ["Ann Bo", "Cy Di"])
     tab = open_board(company, tulsa)
     set_dates(tab, "Bo", check_out: "2027-02-03")
     expect tab.texts(css(".alone")) == ["2 nights alone"] and tab.count(css(".room .badge")) == 0
@@ -49,8 +45,7 @@ test "where everyone stays throughout, the board only marks a lucky turn" {
 
 test "the board refuses dates outside the city's, or with no night" {
   play(() => {
-    (company, tulsa) = locked_tulsa()
-    company.room(tulsa, ["Ann Bo", "Cy Di"])
+    (company, tulsa) = locked_tulsa(rooms: ["Ann Bo", "Cy Di"])
     (tab, revision) = (open_board(company, tulsa), company.revision(tulsa))
     (check_in, check_out) =
       each(("2027-01-31", "2027-02-05"), ("2027-02-01", "2027-02-06"), ("2027-02-03", "2027-02-03"))
@@ -68,8 +63,7 @@ test "the board refuses dates outside the city's, or with no night" {
 
 test "a manager whose board is open is told when another saves only a date" {
   play(() => {
-    (company, tulsa) = locked_tulsa()
-    company.room(tulsa, ["Ann Bo", "Cy Di"])
+    (company, tulsa) = locked_tulsa(rooms: ["Ann Bo", "Cy Di"])
     tab = invited("Max", :manager).0.open_tab("/cities/{tulsa}/rooms")
     set_dates(tab, "Di", check_in: "2027-02-04")
     company.room(tulsa, ["Ann Bo:-2", "Cy Di"])
@@ -87,8 +81,7 @@ test "a manager whose board is open is told when another saves only a date" {
 
 test "dates follow a guest who is moved, and last through a new suggestion" {
   play(() => {
-    (company, tulsa) = locked_tulsa()
-    company.room(tulsa, ["Ann Bo", "Cy Di", "Ed"])
+    (company, tulsa) = locked_tulsa(rooms: ["Ann Bo", "Cy Di", "Ed"])
     tab = open_board(company, tulsa)
     tab.resize(1400, 1000)
     set_dates(tab, "Bo", check_out: "2027-02-02")
@@ -105,8 +98,7 @@ test "dates follow a guest who is moved, and last through a new suggestion" {
 
 test "the preview counts only occupied nights, and lone sharers on different nights get no warning" {
   play(() => {
-    (company, tulsa) = locked_tulsa(private: "Ed")
-    company.room(tulsa, ["Ann:-2 Bo:4-", "Cy Di", "Ed:2-4"])
+    (company, tulsa) = locked_tulsa(rooms: ["Ann:-2 Bo:4-", "Cy Di", "Ed:2-4"], private: "Ed")
     tab = open_board(company, tulsa)
     expect tab.texts(css(".split-summary dd")) == [
       "$60.00",
@@ -141,8 +133,7 @@ test "dates on an open board stay put when the city's are corrected" {
     tab = open_board(company, tulsa)
     set_dates(tab, "Bo", check_out: "2027-02-02")
     set_dates(tab, "Di", check_out: "2027-02-04")
-    change = Edit.of(stay_in("Tulsa", "2027-02-01", nights: 4), stay_in("Tulsa", "2027-02-02"))
-    _ = company.manager.send(Server.cities.update(tulsa, change))
+    company.correct(tulsa, "2027-02-02", 3)
     test_tabs.wait(15s)
     expect tab.is_visible("Di's dates: Feb 2 – Feb 4")
     expect warnings(tab) == ["Bo must stay at least one night, within the city's dates."]

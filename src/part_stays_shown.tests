@@ -2,8 +2,8 @@
 import test_tabs { css }
 import server/scenarios
 import ./helpers/company { Company }
+import ./helpers/tulsa { locked_tulsa }
 import ./main { play }
-import ./part_stays { locked_tulsa }
 
 with scenarios, test_tabs
 
@@ -13,8 +13,7 @@ fn bill_line(company: Company, name: Str) -> Text {
 
 test "the rooming list shows dates and nights alone, and marks only a turn as lucky" {
   play(() => {
-    (company, tulsa) = locked_tulsa()
-    company.room(tulsa, ["Ann Bo:-2", "Cy Di"])
+    (company, tulsa) = locked_tulsa(rooms: ["Ann Bo:-2", "Cy Di"])
     tab = company.as("Bo").open_tab("/cities/{tulsa}")
     expect tab.texts(css(".own-nights")) == ["3 nights alone", "Feb 1 – Feb 2"]
     expect tab.texts(css(".lucky .door > *")) == ["Room 101", "Lucky room"]
@@ -33,8 +32,7 @@ test "the rooming list shows dates and nights alone, and marks only a turn as lu
 test "a bill's line has its guest's own check-in, nights and amount" {
   set_time_limit(2m)
   play(() => {
-    (company, tulsa) = locked_tulsa()
-    company.room(tulsa, ["Ann Bo:-2", "Cy Di"])
+    (company, tulsa) = locked_tulsa(rooms: ["Ann Bo:-2", "Cy Di"])
     expect bill_line(company, "Ann")
       == "Tulsa | Feb 1, 2027 | Lucky room | Not yet | 4 | $61.53–61.54 | $246.14"
     expect bill_line(company, "Bo")
@@ -47,8 +45,7 @@ test "a bill's line has its guest's own check-in, nights and amount" {
 
 test "a performer's own bed gives their dates, their amount and just those whom they share with" {
   play(() => {
-    (company, tulsa) = locked_tulsa()
-    company.room(tulsa, ["Ann Bo:-3 Ed:3-", "Cy Di"])
+    (company, tulsa) = locked_tulsa(rooms: ["Ann Bo:-3 Ed:3-", "Cy Di"])
     expect company.as("Ann").open_tab("/cities/{tulsa}").texts(css(".my-bed")) == [
       "Sharing with Bo and Ed. Your dates are Feb 1 – Feb 5. You pay $50.00 a night, which is $200.00 for the stay.",
     ]
@@ -59,8 +56,7 @@ test "a performer's own bed gives their dates, their amount and just those whom 
 
 test "the hotel's download has a row for each guest" {
   play(() => {
-    (company, tulsa) = locked_tulsa()
-    company.room(tulsa, ["Ann Bo:-3 Ed:3-", "Cy Di"])
+    (company, tulsa) = locked_tulsa(rooms: ["Ann Bo:-3 Ed:3-", "Cy Di"])
     tab = company.manager.open_tab("/cities/{tulsa}")
     tab.click("Download for the hotel")
     expect tab.downloads()[0].text().replace("\u{feff}", "").lines() == [
@@ -76,8 +72,7 @@ test "the hotel's download has a row for each guest" {
 
 test "the question before billing counts only occupied nights" {
   play(() => {
-    (company, tulsa) = locked_tulsa(private: "Ed")
-    company.room(tulsa, ["Ann:-2 Bo:4-", "Cy Di", "Ed:2-4"])
+    (company, tulsa) = locked_tulsa(rooms: ["Ann:-2 Bo:4-", "Cy Di", "Ed:2-4"], private: "Ed")
     tab = company.manager.open_tab("/cities/{tulsa}")
     expect tab.texts(css(".own-nights"))
       == ["Feb 1 – Feb 2 · 1 night alone", "Feb 4 – Feb 5 · 1 night alone", "Feb 2 – Feb 4"]

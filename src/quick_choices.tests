@@ -4,20 +4,14 @@ import test_tabs { BrowserTab, css, role, wait }
 import server/scenarios
 import ../share/money { Usd }
 import ./choices
-import ./helpers/company { Company, company_of, stay_in }
 import ./helpers/board { open_board }
+import ./helpers/company { Company, stay_in }
+import ./helpers/tulsa { open_tulsa }
 import ./main { play }
 import ./requests
 import ./tour
 
 with scenarios, test_tabs
-
-// Five sharers, and the id of a city that's still open: 4 nights at $100.00 a room.
-fn open_tulsa() -> (Company, Text) {
-  company = company_of(["Ann", "Bo", "Cy", "Di", "Ed"])
-  tulsa = company.add(stay_in("Tulsa", "2027-02-01", nights: 4))
-  (company, tulsa)
-}
 
 fn tap_each(tab: BrowserTab, group: Str, options: [Str], pause: Duration) {
   for option in options {

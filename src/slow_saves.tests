@@ -3,8 +3,8 @@ import test_server { NetworkMode }
 import test_tabs { BrowserTab, css, role, wait }
 import server/scenarios
 import ./helpers/board { board, in_room, numbers, open_board, set_dates }
+import ./helpers/tulsa { locked_tulsa }
 import ./main { play }
-import ./part_stays { locked_tulsa }
 
 with scenarios, test_tabs
 
@@ -99,8 +99,7 @@ fn press_and_hold_up(tab: BrowserTab, target: Str, call: Str) {
 test "if the board closes by itself, what it last showed is what's saved" {
   set_time_limit(5m)
   play(() => {
-    (company, tulsa) = locked_tulsa()
-    company.room(tulsa, ["Cy", "Ann Bo", "Di Ed"])
+    (company, tulsa) = locked_tulsa(rooms: ["Cy", "Ann Bo", "Di Ed"])
     tab = open_board(company, tulsa)
     tab.resize(1400, 1000)
     begin(tab, each(Wait.save, :screen_after_save, :screen_after_link, :suggestion_then_save))

@@ -4,8 +4,9 @@ import test_tabs { BrowserTab, css }
 import server/scenarios
 import ../share/plan { Entry }
 import ./cities
-import ./helpers/company { Company, company_of, listing, stay_in }
 import ./helpers/board { open_board }
+import ./helpers/company { Company, company_of, listing }
+import ./helpers/tulsa { reno_stay, tulsa_stay }
 import ./main { play }
 import ./people
 import ./rooming
@@ -25,7 +26,7 @@ fn sixty_in_tulsa(name: Str) -> (Company, Text) {
     )
   }
 
-  tulsa = company.add(stay_in("Tulsa", "2027-02-01", nights: 4))
+  tulsa = company.add(tulsa_stay())
   company.lock(tulsa)
   (company, tulsa)
 }
@@ -87,7 +88,7 @@ test "whatever the board warns of, half of the window is left for the rooms" {
     (company, tulsa) = sixty_in_tulsa(each("Eleanor Castillo", "Wolfeschlegel ".repeat(7)[..97]))
 
     // With this, Tulsa's two lone sharers are also out of turn.
-    reno = company.add(stay_in("Reno", "2027-01-20"))
+    reno = company.add(reno_stay())
     company.lock(reno)
     save_beds(company, reno, 4)
 

@@ -114,13 +114,6 @@ pub fn Company.dates_on_bill(self, name: Str) -> Text {
   "{line.dates.arrival(line.stay)} to {line.dates.departure(line.stay)}"
 }
 
-// Five sharers, and the id of a city that's still open: 3 nights at $100.00 a room.
-pub fn five_in_tulsa() -> (Company, Text) {
-  company = company_of(["Ann", "Bo", "Cy", "Di", "Ed"])
-  tulsa = company.add(stay_in("Tulsa", "2027-02-01"))
-  (company, tulsa)
-}
-
 pub fn listing(viewer: TestClient, city_id: Str) -> ListedCity {
   viewer.send(Server.tour.cities()).first_where(it => it.id == city_id) else panic("not listed")
 }
