@@ -81,18 +81,6 @@ test "a leaver keeps a room that's saved, and is marked on the board" {
   })
 }
 
-test "a new suggestion for an empty board leaves out a leaver" {
-  play(() => {
-    (company, tulsa) = locked_tulsa(rooms: ["Ann"])
-    company.set_touring("Ann", false)
-    tab = open_board(company, tulsa)
-    tab.resize(1400, 1000)
-    drag(tab, "Ann", "Not at the hotel")
-    tab.click("Suggest again")
-    expect board(tab) == ["Bo Cy", "Di Ed"]
-  })
-}
-
 test "an offer that's on the screen follows the cast" {
   play(() => {
     (company, tulsa) = locked_tulsa()
@@ -134,7 +122,6 @@ test "someone whose invitation is withdrawn keeps a bed that's saved, but gets n
 
     expect manager.send(Server.rooming.save(tulsa, Seen.of([]), [Entry { people: [gus] }])) fails e
       and e.message == "Someone in those rooms isn't on tour."
-    expect manager.send(Server.rooming.suggest(tulsa, [Entry { people: [gus] }])) == [Entry {}]
     tab = open_board(company, tulsa)
     expect board(tab) == ["Ann", "Bo Cy", "Di Ed"] and in_room(tab, "Not at the hotel").is_empty()
 

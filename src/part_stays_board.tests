@@ -1,6 +1,6 @@
 import test_tabs { BrowserTab, css }
 import server/scenarios
-import ./helpers/board { drag, hotel_bill, in_room, open_board, set_dates, warnings }
+import ./helpers/board { hotel_bill, in_room, open_board, set_dates, warnings }
 import ./helpers/tulsa { locked_tulsa }
 import ./main { play }
 import ./people { invited }
@@ -76,23 +76,6 @@ test "a manager whose board is open is told when another saves only a date" {
     tab.click("Save rooms")
     tab.click("Edit rooms")
     expect tab.texts(css(".own-dates")) == [dates]
-  })
-}
-
-test "dates follow a guest who is moved, and last through a new suggestion" {
-  play(() => {
-    (company, tulsa) = locked_tulsa(rooms: ["Ann Bo", "Cy Di", "Ed"])
-    tab = open_board(company, tulsa)
-    tab.resize(1400, 1000)
-    set_dates(tab, "Bo", check_out: "2027-02-02")
-    drag(tab, "Bo", "Room 3")
-    expect in_room(tab, "Room 3").sorted() == ["Bo", "Ed"]
-    expect tab.texts(css("[aria-label='Room 3'] .own-dates")) == ["Feb 1 – Feb 2"]
-
-    tab.click("Suggest again")
-    expect in_room(tab, "Room 1") == ["Ann"] and in_room(tab, "Room 2") == ["Bo", "Cy"]
-    expect tab.is_visible("Bo's dates: Feb 1 – Feb 2") and hotel_bill(tab) == "$1,200.00"
-    expect warnings(tab) == ["More than one sharer is alone, so every sharer pays more."]
   })
 }
 

@@ -1,21 +1,10 @@
 import test_tabs { BrowserTab, css }
 import server/scenarios
-import ./helpers/company { Company, company_of, listing, stay_in }
 import ./helpers/board { drag, in_room, open_board, warnings }
+import ./helpers/company { company_of, listing, set_up_denver }
 import ./main { play }
-import ./people { invited }
-import ./requests
 
 with scenarios, test_tabs
-
-// Ann has had the lucky room in Reno, and Di wants privacy in Denver, whose id this returns.
-fn set_up_denver(company: Company) -> Text {
-  (reno, denver) = (company.add(stay_in("Reno", "2027-02-01")), company.add(stay_in("Denver")))
-  company.choose("di", denver, :private_room)
-  for id in [copy reno, copy denver] { company.lock(id) }
-  company.room(reno, ["ann", "bo cy"])
-  denver
-}
 
 test "a manager starts from the suggested rooms, numbers one, and saves" {
   play(() => {
@@ -55,11 +44,6 @@ test "a manager who moves people about is told what's wrong or unfair" {
       "More than one sharer is alone, so every sharer pays more.",
       "cy asked for a bed, but won't have one or be charged.",
     ]
-
-    tab.click("Suggest again")
-    expect in_room(tab, "Room 1") == ["ann", "bo"] and in_room(tab, "Not at the hotel") == ["cy"]
-    tab.click("Save rooms")
-    expect tab.texts(css(".room .nightly")) == ["$50.00", "$50.00", "$100.00"]
   })
 }
 
@@ -99,49 +83,6 @@ test "on a phone, a tap on a handle and then on a room moves someone" {
     test_tabs.wait(1s)
     expect in_room(tab, "Room 2") == ["cy"] and in_room(tab, "Room 4") == ["ann"]
     expect tab.count(css(".spare")) == 1
-  })
-}
-
-test "the board shows a request, and keeps its room numbers through a new suggestion" {
-  play(() => {
-    company = company_of(["ann", "bo", "cy", "di"])
-    company.as("ann").send(Server.requests.set(company.id("bo")))
-    tab = open_board(company, set_up_denver(company))
-    expect tab.texts(css("[aria-label='Room 2'] small")) == ["Asked for bo"]
-    tab.type("Number of room 2", "314")
-    tab.click("Suggest again")
-    expect tab.value("Number of room 2") == "314"
-  })
-}
-
-test "a new suggestion for an empty board only has those who asked for a bed" {
-  play(() => {
-    company = company_of(["ann", "bo", "cy"])
-    denver = company.add(stay_in("Denver"))
-    company.choose("ann", denver, :no_bed)
-    company.lock(denver)
-    _ = invited("di")
-    tab = open_board(company, denver)
-    tab.resize(1400, 1000)
-    for name in ["bo", "cy"] { drag(tab, name, "Not at the hotel") }
-    tab.click("Suggest again")
-    expect in_room(tab, "Room 1") == ["bo", "cy"]
-    expect in_room(tab, "Not at the hotel") == ["ann", "di"]
-  })
-}
-
-test "a new suggestion leaves people in the rooms that they're still in" {
-  play(() => {
-    company = company_of(["ann", "bo", "cy", "di"])
-    denver = set_up_denver(company)
-    company.room(denver, ["bo", "ann cy", "di"])
-    tab = open_board(company, denver)
-    tab.resize(1400, 1000)
-    drag(tab, "bo", "Not at the hotel")
-    tab.click("Suggest again")
-    tab.click("Save rooms")
-    expect ["ann", "di"].map(name => listing(company.as(name), denver).my_bed?.room_number else "")
-      == ["102", "103"]
   })
 }
 

@@ -133,6 +133,15 @@ pub fn play_three_cities(company: Company) -> Text {
   reno
 }
 
+// Ann has had the lucky room in Reno, and Di wants privacy in Denver, whose id this returns.
+pub fn set_up_denver(company: Company) -> Text {
+  (reno, denver) = (company.add(stay_in("Reno", "2027-02-01")), company.add(stay_in("Denver")))
+  company.choose("di", denver, :private_room)
+  for id in [copy reno, copy denver] { company.lock(id) }
+  company.room(reno, ["ann", "bo cy"])
+  denver
+}
+
 pub fn paying(
   id: Str,
   amount: Amount,

@@ -17,9 +17,9 @@ pub fn open_tulsa(more_cast: [Str] = []) -> (Company, Text) {
 // so is `in_reno`, which gives the cast their earlier turns and roommates.
 pub fn locked_tulsa(
   rooms: [Str] = [],
+  in_reno: [Str] = [],
   more_cast: [Str] = [],
   private: Str? = none,
-  in_reno: [Str] = [],
 ) -> (Company, Text) {
   (company, tulsa) = open_tulsa(more_cast: more_cast)
   if not in_reno.is_empty() { company.play_city(reno_stay(), in_reno) }

@@ -11,10 +11,13 @@ import ./requests
 
 with scenarios, test_tabs
 
-const hand_over: Str = "Cy Bo:-3 Ed:3-"
+// In each of these hand-overs, Ed takes over from Bo.
+const beside_cy: Str = "Cy Bo:-3 Ed:3-"
+const beside_ann: Str = "Ann Bo:-3 Ed:3-"
+
 const flo_and_gus: [Str] = ["Flo", "Gus"]
 
-pub fn expect_no_change(tab: BrowserTab) {
+fn expect_no_change(tab: BrowserTab) {
   before = (tab.screen(), numbers(tab))
   tab.click("Suggest again")
   expect (tab.screen(), numbers(tab)) == before
@@ -25,9 +28,11 @@ fn expect_hand_over_in_101(tab: BrowserTab) {
   expect tab.texts(css("[aria-label='Room 1'] .own-dates")) == ["Feb 1 – Feb 3", "Feb 3 – Feb 5"]
 }
 
+// ## Which rooms are kept
+
 test "a hand-over and a pair are left as they are" {
   play(() => {
-    (company, tulsa) = locked_tulsa(rooms: [hand_over, "Ann Di"], more_cast: flo_and_gus)
+    (company, tulsa) = locked_tulsa(rooms: [beside_cy, "Ann Di"], more_cast: flo_and_gus)
     tab = open_board(company, tulsa)
     expect_no_change(tab)
     expect hotel_bill(tab) == "$800.00"
@@ -39,7 +44,7 @@ test "a hand-over and a pair are left as they are" {
 
 test "two who are alone beside a hand-over are paired" {
   play(() => {
-    (company, tulsa) = locked_tulsa(rooms: [hand_over, "Ann", "Di"], more_cast: flo_and_gus)
+    (company, tulsa) = locked_tulsa(rooms: [beside_cy, "Ann", "Di"], more_cast: flo_and_gus)
     tab = open_board(company, tulsa)
     expect hotel_bill(tab) == "$1,200.00"
     tab.click("Suggest again")
@@ -50,7 +55,7 @@ test "two who are alone beside a hand-over are paired" {
 
 test "an odd number beside a hand-over have a lucky room among them" {
   play(() => {
-    (company, tulsa) = locked_tulsa(rooms: [hand_over, "Ann Di", "Flo"], more_cast: flo_and_gus)
+    (company, tulsa) = locked_tulsa(rooms: [beside_cy, "Ann Di", "Flo"], more_cast: flo_and_gus)
     tab = open_board(company, tulsa)
     tab.click("Suggest again")
     expect_hand_over_in_101(tab)
@@ -64,7 +69,7 @@ test "an odd number beside a hand-over have a lucky room among them" {
 test "neither a request nor leaving the tour takes anyone out of a hand-over" {
   play(() => {
     (company, tulsa) =
-      locked_tulsa(rooms: [hand_over, "Ann Di", "Flo"], more_cast: flo_and_gus, private: "Flo")
+      locked_tulsa(rooms: [beside_cy, "Ann Di", "Flo"], more_cast: flo_and_gus, private: "Flo")
     company.as("Cy").send(Server.requests.set(company.id("Di")))
     company.as("Di").send(Server.requests.set(company.id("Cy")))
     company.set_touring("Bo", false)
@@ -77,7 +82,7 @@ test "neither a request nor leaving the tour takes anyone out of a hand-over" {
 
 test "a board that has only hand-overs isn't taken for an empty one" {
   play(() => {
-    (company, tulsa) = locked_tulsa(rooms: [hand_over, "Di Flo:-2 Gus:2-"], more_cast: flo_and_gus)
+    (company, tulsa) = locked_tulsa(rooms: [beside_cy, "Di Flo:-2 Gus:2-"], more_cast: flo_and_gus)
     tab = open_board(company, tulsa)
     expect_no_change(tab)
     expect in_room(tab, "Not at the hotel") == ["Ann"]
@@ -130,33 +135,18 @@ test "a room of three is dealt out if one of them asked for privacy" {
 
 test "the last city's roommates aren't brought together out of a hand-over" {
   play(() => {
-    (company, tulsa) = locked_tulsa(rooms: ["Ann Di", hand_over], more_cast: flo_and_gus, in_reno: [
-      "Ann Cy", "Bo Di",
-    ])
-    expect_no_change(open_board(company, tulsa))
-  })
-}
-
-test "the board warns of a hand-over's guest who is passed over, until \"Suggest again\" is pressed" {
-  play(() => {
     (company, tulsa) = locked_tulsa(
-      rooms: [hand_over, "Ann Di", "Flo"],
+      rooms: ["Ann Di", beside_cy],
+      in_reno: ["Ann Cy", "Bo Di"],
       more_cast: flo_and_gus,
-      in_reno: ["Ann", "Di", "Flo", "Bo Cy"],
     )
-    tab = open_board(company, tulsa)
-    expect tab.texts(css(".save-bar .alert.warning"))[0] == "Bo has had the lucky room less often."
-
-    // Bo is ahead in the line, but Cy stays throughout.
-    tab.click("Suggest again")
-    expect board(tab) == ["Ann Bo Ed", "Cy", "Di Flo"]
-    expect not tab.screen().contains("less often")
+    expect_no_change(open_board(company, tulsa))
   })
 }
 
 test "a hand-over that's crowded while the suggestion is on its way is dealt out" {
   play(() => {
-    (company, tulsa) = locked_tulsa(rooms: [hand_over, "Ann Di"], more_cast: flo_and_gus)
+    (company, tulsa) = locked_tulsa(rooms: [beside_cy, "Ann Di"], more_cast: flo_and_gus)
     tab = open_board(company, tulsa)
     tab.set_network(:late_request(5s), only: "rooming/suggest")
     tab.click("Suggest again")
@@ -169,7 +159,7 @@ test "a hand-over that's crowded while the suggestion is on its way is dealt out
 
 test "a hand-over that's made while the suggestion is on its way is kept" {
   play(() => {
-    (company, tulsa) = locked_tulsa(rooms: [hand_over, "Ann", "Di"], more_cast: flo_and_gus)
+    (company, tulsa) = locked_tulsa(rooms: [beside_cy, "Ann", "Di"], more_cast: flo_and_gus)
     tab = open_board(company, tulsa)
     set_dates(tab, "Ed", check_in: "2027-02-02")
     tab.set_network(:late_request(5s), only: "rooming/suggest")
@@ -180,6 +170,100 @@ test "a hand-over that's made while the suggestion is on its way is kept" {
     expect board(tab) == ["Cy Bo Ed", "Ann Di"]
   })
 }
+
+// ## Whose turn it is
+
+test "a hand-over's steady guest swaps with a sharer who has had more turns" {
+  play(() => {
+    (company, tulsa) = locked_tulsa(
+      rooms: [beside_ann, "Cy Di", "Flo"],
+      in_reno: ["Cy", "Di", "Flo", "Ann Bo"],
+      more_cast: ["Flo"],
+    )
+    tab = open_board(company, tulsa)
+    tab.click("Suggest again")
+    expect board(tab) == ["Cy Bo Ed", "Ann", "Di Flo"] and numbers(tab)[0] == "101"
+    expect tab.count(css(".alert")) == 0
+    expect_no_change(tab)
+    tab.click("Save rooms")
+    company.bill(tulsa)
+    expect company.balances() == [240.00, 120.00, 240.00, 240.00, 120.00, 240.00]
+  })
+}
+
+test "a guest stays throughout if a correction has made their own dates the city's" {
+  play(() => {
+    (company, tulsa) = locked_tulsa(
+      rooms: ["Ann:-4 Bo:-3 Ed:3-", "Cy Di", "Flo"],
+      in_reno: ["Cy", "Di", "Flo", "Ann Bo"],
+      more_cast: ["Flo"],
+    )
+    tab = open_board(company, tulsa)
+    company.correct(tulsa, "2027-02-01", 3)
+    test_tabs.wait(15s)
+    tab.click("Suggest again")
+    expect board(tab) == ["Cy Bo Ed", "Ann", "Di Flo"]
+  })
+}
+
+test "a hand-over is dealt out if it's the turn of a guest with a part stay" {
+  play(() => {
+    (company, tulsa) = locked_tulsa(
+      rooms: [beside_ann, "Cy Di", "Flo"],
+      in_reno: ["Ann", "Cy", "Di", "Flo", "Bo Ed"],
+      more_cast: ["Flo"],
+    )
+    tab = open_board(company, tulsa)
+    tab.click("Suggest again")
+    expect board(tab) == ["Bo Ed", "Ann Cy", "Di Flo"]
+    expect tab.texts(css(".own-dates")) == ["Feb 1 – Feb 3", "Feb 3 – Feb 5"]
+    expect tab.count(css(".alert")) == 0 and hotel_bill(tab) == "$1,200.00"
+  })
+}
+
+test "with equal turns, a hand-over stays as it is" {
+  play(() => {
+    (company, tulsa) = locked_tulsa(
+      rooms: [beside_ann, "Cy Di", "Flo"],
+      in_reno: ["Di", "Flo", "Ann Bo"],
+      more_cast: ["Flo"],
+    )
+    tab = open_board(company, tulsa)
+    tab.click("Suggest again")
+    expect board(tab) == ["Ann Bo Ed", "Cy", "Di Flo"]
+  })
+}
+
+test "with nobody left alone, a hand-over stays as it is" {
+  play(() => {
+    (company, tulsa) = locked_tulsa(
+      rooms: [beside_ann, "Cy Di"],
+      in_reno: ["Cy", "Di", "Flo", "Ann Bo"],
+      more_cast: ["Flo"],
+    )
+    tab = open_board(company, tulsa)
+    expect_no_change(tab)
+  })
+}
+
+test "the board warns of a hand-over's guest who is passed over, until \"Suggest again\" is pressed" {
+  play(() => {
+    (company, tulsa) = locked_tulsa(
+      rooms: [beside_cy, "Ann Di", "Flo"],
+      in_reno: ["Ann", "Di", "Flo", "Bo Cy"],
+      more_cast: flo_and_gus,
+    )
+    tab = open_board(company, tulsa)
+    expect tab.texts(css(".save-bar .alert.warning"))[0] == "Bo has had the lucky room less often."
+
+    // Bo is ahead in the line, but Cy stays throughout.
+    tab.click("Suggest again")
+    expect board(tab) == ["Ann Bo Ed", "Cy", "Di Flo"]
+    expect not tab.screen().contains("less often")
+  })
+}
+
+// ## Beds that can't be saved
 
 test "a guest whose bed can no longer be saved only stays if they're in a hand-over" {
   play(() => {
@@ -197,5 +281,28 @@ test "a guest whose bed can no longer be saved only stays if they're in a hand-o
     expect tab.count(css(".own-dates")) == if room == "Room 1" { 2 } else { 1 }
     tab.click("Save rooms")
     expect tab.screen().contains("Someone in those rooms isn't on tour.") == (room == "Room 1")
+  })
+}
+
+test "a guest whose bed can no longer be saved isn't taken out when their turn comes" {
+  play(() => {
+    (company, tulsa) = locked_tulsa(
+      rooms: ["Bo:-3 Ed:3-", "Cy Di", "Flo"],
+      in_reno: ["Cy", "Di", "Flo", "Ann Bo"],
+      more_cast: ["Flo"],
+    )
+    tab = open_board(company, tulsa)
+    company.manager.send(Server.people.invite("Hal", "hal@example.com", :performer))
+    tab.resize(1400, 1000)
+    test_tabs.wait(15s)
+    drag(tab, "Hal", "Room 1")
+    company.manager.send(Server.people.withdraw(id_of(company.manager, "hal")))
+    test_tabs.wait(15s)
+
+    tab.click("Suggest again")
+    expect board(tab).map(names => names.split(' ').list().sorted().join(" "))
+      == ["Bo Cy Ed", "Someone", "Di Flo"]
+    tab.click("Save rooms")
+    expect tab.screen().contains("Someone in those rooms isn't on tour.")
   })
 }
