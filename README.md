@@ -102,15 +102,15 @@ A server that refused everything would keep all of those rules. So it's also pro
 Two rules are checked at run time, whichever mutation is saving. A city can't hold rooms that have someone twice, a crowded night or dates that don't fit its own, or that charge for privacy against their choice, which the proofs about bills rest on. And only a manager can give a newcomer their name. The compiler checks that an export can only look inside a payment or a roommate request through two functions in src/access.stet, one for its owner and one for managers, and that no change skips its proof.
 
 The rest is only tested, including accounts, invitations, roles, which cities share a night, who someone's roommates are, who may call a manager's queries, and the rest of the page, with its previews, estimates, totals and downloads.
-- src/routes.tests plays generated tours, with part stays and crashes, on the server and on a plain model, and compares the choices, the line and every balance after each step.
+- src/tour_model.tests plays generated tours, with part stays and crashes, on the server and on a plain model, and compares the choices, the line and every balance after each step.
 - src/naming.tests plays generated renames, invitations and withdrawals against a plain list.
 - src/overlaps.tests reads the warning about shared nights back from the page, for generated stays.
 - share/split.tests compares generated whole stays with the way that they used to be split, and src/old_data.tests reads a city that was saved before there were part stays.
 - src/state.tests breaks each rule on purpose, and checks that it's that rule which refuses.
 - Scenes cover stale screens, races, lost replies and direct calls by the wrong person. They check through every route that the cast can't tell who has paid, whom anyone asked to room with, or anyone's email address.
-- src/dealing.tests asks for suggestions on generated boards, with part stays and earlier turns, and checks the rooms' numbers, the hand-overs and who is left alone. src/hand_overs.tests and src/hand_over_turns.tests press the button.
-- src/quick_choices.tests makes generated picks over a bad connection, and src/slow_saves.tests tries each kind of change to the board during each kind of wait.
-- src/small_screens.tests cancels a city with a cast of 60 in a phone's window, and measures the board's warnings there. src/corrections.tests mistypes a city's dates and corrects them back.
+- src/suggest_again_generated.tests asks for suggestions on generated boards, with part stays and earlier turns, and checks the rooms' numbers, the hand-overs and who is left alone. src/suggest_again.tests and src/suggest_again_hand_overs.tests press the button.
+- src/quick_choices.tests makes generated picks over a bad connection, and src/board_slow_saves.tests tries each kind of change to the board during each kind of wait.
+- src/board_phones.tests cancels a city with a cast of 60 in a phone's window, and measures the board's warnings there. src/corrections.tests mistypes a city's dates and corrects them back.
 - test/long_tour.py plays 150 cities with a cast of 61 on the built server, then a year in which they all pass through one room, and then asks for a suggestion beside 20 hand-overs.
 
 ## Finding your way

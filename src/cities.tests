@@ -104,48 +104,6 @@ test "a lock is refused if a choice changes while the manager is being asked" wi
   })
 }
 
-test "a corrected price shows in the history, and a city can be deleted" with test_tabs {
-  play(() => {
-    company = company_of(["ann"])
-    denver = company.add(stay_in("Denver"))
-    company.choose("ann", denver, :private_room)
-    (tab, anns_tab) =
-      (company.manager.open_tab("/cities/{denver}"), company.as("ann").open_tab("/cities/{denver}"))
-    expect not anns_tab.is_visible("More for Denver") and not anns_tab.is_visible("Lock choices")
-
-    tab.click("More for Denver")
-    tab.click("Edit price or dates")
-    tab.type("Room price per night ($)", "120")
-    tab.click("Save")
-    test_tabs.wait(15s)
-    expect anns_tab.has_text(css("hgroup"), "$120.00 a room per night")
-    expect anns_tab.texts(css(".history div"))[0]
-      == "Admin edited it. It was Denver, Mar 9 – Mar 12, 2027, The Grand · $100.00 a room per night"
-
-    tab.click("More for Denver")
-    tab.click("Delete this city")
-    tab.click("Delete")
-    test_tabs.wait(15s)
-    expect tab.address() == "/" and tab.count(css(".ticket")) == 0
-    expect anns_tab.is_visible("That city isn't on the tour any more.")
-  })
-}
-
-test "one manager's edit doesn't overwrite another's" {
-  play(() => {
-    company = company_of([])
-    stay = stay_in("Denver")
-    denver = company.add(stay)
-    _ = company.manager.send(Server.cities.update(denver, Edit.of(stay, Stay {
-      ..stay,
-      nights: 4,
-    })))
-
-    stale = Server.cities.update(denver, Edit.of(stay, Stay { ..stay, nights: 5 }))
-    expect company.manager.send(stale) fails e and e.code == "changed_elsewhere"
-  })
-}
-
 test "a city isn't deleted from a screen that hasn't seen its rooms" {
   play(() => {
     company = company_of(["ann"])

@@ -1,6 +1,6 @@
 // What happens in a locked city when someone leaves the tour.
 import calls { Seen }
-import test_tabs { BrowserTab, css }
+import test_tabs { css }
 import server/scenarios
 import ../share/plan { Entry }
 import ./helpers/board { board, drag, in_room, marked_off_tour, open_board }

@@ -29,6 +29,15 @@ fn names_in_books(company: Company) -> List<Text> {
 
 const taken = "Someone else in the company has that name."
 
+test "someone can change the name that the company sees" with test_tabs {
+  play(() => {
+    tab = company_of([]).manager.open_tab("/account")
+    tab.type("Your name", "Dolores Quill")
+    tab.click("Save name")
+    expect tab.has_text(css(".me"), "Dolores Quill")
+  })
+}
+
 test "nobody takes a castmate's name until they've given it up" {
   play(() => {
     (company, _) = open_tulsa()

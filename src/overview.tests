@@ -37,12 +37,3 @@ test "a manager is reminded of each city's next job, once it's due" {
     expect company.as("ann").open_tab("/").count(css(".to-do")) == 0
   })
 }
-
-test "someone can change the name that the company sees" {
-  play(() => {
-    tab = company_of([]).manager.open_tab("/account")
-    tab.type("Your name", "Dolores Quill")
-    tab.click("Save name")
-    expect tab.has_text(css(".me"), "Dolores Quill")
-  })
-}

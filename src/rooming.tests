@@ -1,3 +1,4 @@
+// Which rooming lists the server saves, and how a saved one is shown. board.tests has the editor.
 import calls { Seen }
 import test_tabs { css }
 import server/scenarios

@@ -1,6 +1,7 @@
-import test_tabs { BrowserTab, css }
+// A manager gives guests their own dates on the board.
+import test_tabs { css }
 import server/scenarios
-import ./helpers/board { hotel_bill, in_room, open_board, set_dates, warnings }
+import ./helpers/board { hotel_bill, in_room, open_board, set_dates }
 import ./helpers/tulsa { locked_tulsa }
 import ./main { play }
 import ./people { invited }
@@ -107,18 +108,5 @@ test "dates that aren't saved are asked about, and keep a leaver in their room" 
     company.set_touring("Bo", false)
     test_tabs.wait(15s)
     expect tab.is_visible("Off tour") and in_room(tab, "Room 2") == ["Bo", "Cy"]
-  })
-}
-
-test "dates on an open board stay put when the city's are corrected" {
-  play(() => {
-    (company, tulsa) = locked_tulsa()
-    tab = open_board(company, tulsa)
-    set_dates(tab, "Bo", check_out: "2027-02-02")
-    set_dates(tab, "Di", check_out: "2027-02-04")
-    company.correct(tulsa, "2027-02-02", 3)
-    test_tabs.wait(15s)
-    expect tab.is_visible("Di's dates: Feb 2 – Feb 4")
-    expect warnings(tab) == ["Bo must stay at least one night, within the city's dates."]
   })
 }

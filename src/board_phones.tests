@@ -1,11 +1,11 @@
-// The board of a large cast, on a phone.
+// The board on a phone.
 import calls { Seen }
 import test_tabs { BrowserTab, css }
 import server/scenarios
 import ../share/plan { Entry }
 import ./cities
-import ./helpers/board { open_board }
-import ./helpers/company { Company, company_of, listing }
+import ./helpers/board { in_room, open_board }
+import ./helpers/company { Company, company_of, listing, set_up_denver }
 import ./helpers/tulsa { reno_stay, tulsa_stay }
 import ./main { play }
 import ./people
@@ -16,6 +16,19 @@ with scenarios, test_tabs
 
 const upright: (Int, Int) = (390, 664)
 const sideways: (Int, Int) = (664, 390)
+
+test "on a phone, a tap on a handle and then on a room moves someone" {
+  play(() => {
+    company = company_of(["ann", "bo", "cy", "di"])
+    tab = open_board(company, set_up_denver(company))
+    tab.resize(390, 1400)
+    tab.tap(css("[aria-label='Room 2'] li:first-of-type button"))
+    tab.tap(css(".beds[aria-label='Room 4']"))
+    test_tabs.wait(1s)
+    expect in_room(tab, "Room 2") == ["cy"] and in_room(tab, "Room 4") == ["ann"]
+    expect tab.count(css(".spare")) == 1
+  })
+}
 
 // Tulsa is locked for 60 sharers, whose names are this and a number.
 fn sixty_in_tulsa(name: Str) -> (Company, Text) {

@@ -1,7 +1,7 @@
 // Plays generated tours on the real server, and on a plain model that's written from NOTES.md and
 // calls none of the app's sums. This covers what the proofs leave out, such as who gets an odd cent
 // and how a tie in the line is broken.
-import calls { CallError, Edit }
+import calls { Edit }
 import server/scenarios { kill, start }
 import ../share/choice { Choice }
 import ../share/money { Amount, Price }
@@ -11,6 +11,12 @@ import ./helpers/company { Company, company_of, is_accepted, paying, stay_in }
 import ./ledger
 import ./main { play }
 import ./state { Stage }
+import ./choices
+import ./cast
+import ./rooming
+import ./cities
+import ./tour
+import ./luck
 
 // They join in this order, which isn't the alphabet's.
 type Person = ed | bo | di | ann | cy

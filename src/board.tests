@@ -1,4 +1,5 @@
-import test_tabs { BrowserTab, css }
+// A manager moves people between rooms on the board, and saves it.
+import test_tabs { css }
 import server/scenarios
 import ./helpers/board { drag, in_room, open_board, warnings }
 import ./helpers/company { company_of, listing, set_up_denver }
@@ -70,19 +71,6 @@ test "a performer can't open the rooming screen" {
     denver = set_up_denver(company)
     tab = company.as("ann").open_tab("/cities/{denver}/rooms")
     expect tab.is_visible("Go to the tour") and not tab.is_visible("Save rooms")
-  })
-}
-
-test "on a phone, a tap on a handle and then on a room moves someone" {
-  play(() => {
-    company = company_of(["ann", "bo", "cy", "di"])
-    tab = open_board(company, set_up_denver(company))
-    tab.resize(390, 1400)
-    tab.tap(css("[aria-label='Room 2'] li:first-of-type button"))
-    tab.tap(css(".beds[aria-label='Room 4']"))
-    test_tabs.wait(1s)
-    expect in_room(tab, "Room 2") == ["cy"] and in_room(tab, "Room 4") == ["ann"]
-    expect tab.count(css(".spare")) == 1
   })
 }
 
