@@ -1,9 +1,11 @@
 // A manager moves people between rooms on the board, and saves it.
 import test_tabs { css }
 import server/scenarios
-import ./helpers/board { drag, in_room, open_board, warnings }
+import ./helpers/board { board, drag, in_room, open_board, warnings }
 import ./helpers/company { company_of, listing, set_up_denver }
+import ./helpers/tulsa { open_tulsa }
 import ./main { play }
+import ./people { invited }
 
 with scenarios, test_tabs
 
@@ -45,6 +47,27 @@ test "a manager who moves people about is told what's wrong or unfair" {
       "More than one sharer is alone, so every sharer pays more.",
       "cy asked for a bed, but won't have one or be charged.",
     ]
+  })
+}
+
+test "the board says who asked for privacy or no bed, and who joined after the lock" {
+  play(() => {
+    (company, tulsa) = open_tulsa()
+    company.choose("Ann", tulsa, :private_room)
+    company.choose("Bo", tulsa, :no_bed)
+    company.lock(tulsa)
+    _ = invited("Flo")
+    tab = open_board(company, tulsa)
+    tab.resize(1400, 1000)
+    expect board(tab) == ["Cy", "Di Ed", "Ann"] and warnings(tab).is_empty()
+    expect tab.texts(css("[aria-label='Room 3'] small")) == ["Asked for privacy"]
+    expect tab.texts(css(".away .name, .away .guest small"))
+      == ["Bo", "Didn't ask for a bed", "Flo", "Joined after the lock"]
+
+    drag(tab, "Flo", "Room 1")
+    tab.click("Save rooms")
+    company.bill(tulsa)
+    expect company.balances() == [400.00, 0.00, 200.00, 200.00, 200.00]
   })
 }
 

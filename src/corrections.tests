@@ -116,6 +116,20 @@ fn expect_early_check_out(company: Company, tulsa: Str) {
   expect company.balances() == [228.56, 114.30, 228.58, 228.56, 0.00]
 }
 
+test "a guest's own date is still shown as theirs while it matches the city's" {
+  play(() => {
+    (company, tulsa) = mistyped_tulsa()
+    tab = company.as("Bo").open_tab("/")
+    expect tab.texts(css(".outcome > *"))[1] == "Feb 1 – Feb 3"
+    tab.click("Tulsa")
+    expect tab.texts(css(".bed:has(.own-nights) .name, .own-nights")) == ["Bo", "Feb 1 – Feb 3"]
+    expect tab.texts(css(".split-summary dd"))[..2]
+      == ["$50.00", "4 room nights over 8 guest nights"]
+    company.bill(tulsa)
+    expect company.balances() == [100.00, 100.00, 100.00, 100.00, 0.00]
+  })
+}
+
 test "an early check-out outlasts a mistyped correction" {
   play(() => {
     (company, tulsa) = mistyped_tulsa()

@@ -3,9 +3,10 @@ import calls { Seen }
 import test_tabs { css }
 import server/scenarios
 import ../share/plan { Entry }
-import ./helpers/board { board, drag, in_room, marked_off_tour, open_board }
+import ./helpers/board { board, drag, in_room, marked_off_tour, open_board, warnings }
 import ./helpers/company { stay_in }
 import ./helpers/tulsa { locked_tulsa, open_tulsa }
+import ./ledger
 import ./main { play }
 import ./people { id_of }
 import ./rooming
@@ -110,6 +111,24 @@ test "on a board that's being changed, a leaver only keeps a bed that a manager 
   })
 }
 
+test "someone who was placed by hand still keeps a bed when they leave after \"Use theirs\"" {
+  play(() => {
+    (company, tulsa) = locked_tulsa(rooms: ["Ann Bo"])
+    tab = open_board(company, tulsa)
+    tab.resize(1400, 1000)
+    drag(tab, "Cy", "Room 2")
+    company.room(tulsa, [])
+    test_tabs.wait(15s)
+    tab.click("Use theirs")
+    expect board(tab) == ["Ann", "Bo Cy", "Di Ed"]
+
+    tab.type("Number of room 1", "314")
+    for name in ["Cy", "Di"] { company.set_touring(name, false) }
+    test_tabs.wait(15s)
+    expect board(tab) == ["Ann", "Bo Cy", "Ed"]
+  })
+}
+
 test "someone whose invitation is withdrawn keeps a bed that's saved, but gets no new one" {
   play(() => {
     (company, tulsa) = open_tulsa()
@@ -138,5 +157,35 @@ test "someone whose account is disabled after the lock can still be put in a roo
     (company, tulsa) = locked_tulsa()
     company.manager.send(Server.people.set_disabled(company.id("Ann"), true))
     expect company.room(tulsa, ["Ann Bo"]) succeeds
+  })
+}
+
+test "enabling an account doesn't put that person back on tour, but their choice stands" {
+  play(() => {
+    (company, tulsa) = open_tulsa()
+    company.choose("Di", tulsa, :private_room)
+    office = company.manager.open_tab("/people")
+    for change in ["Disable account", "Enable account"] {
+      office.click("Change di@example.com")
+      office.click(change)
+    }
+
+    expect office.has_text(css("hgroup"), "4 on tour.")
+    company.lock(tulsa)
+    tab = open_board(company, tulsa)
+    tab.resize(1400, 1000)
+    expect board(tab) == ["Ann Bo", "Cy Ed"] and in_room(tab, "Not at the hotel").is_empty()
+
+    office.click("Di is on tour")
+    test_tabs.wait(15s)
+    expect in_room(tab, "Not at the hotel") == ["Di"]
+    expect warnings(tab) == ["Di asked for a bed, but won't have one or be charged."]
+    drag(tab, "Di", "Room 3")
+    tab.click("Save rooms")
+    company.bill(tulsa)
+
+    // Di has been signed out, so this goes by the manager's books.
+    expect company.manager.send(Server.ledger.accounts()).map(it => it.totals.balance)
+      == [200.00, 200.00, 200.00, 400.00, 200.00]
   })
 }

@@ -2,7 +2,9 @@
 import calls { Seen }
 import test_tabs { css }
 import server/scenarios
-import ./helpers/board { board, drag, hotel_bill, in_room, open_board, set_dates, warnings }
+import ./helpers/board {
+  board, drag, hotel_bill, in_room, numbers, open_board, set_dates, warnings,
+}
 import ./helpers/company { Company, company_of, listing, set_up_denver, stay_in }
 import ./helpers/tulsa { locked_tulsa, open_tulsa }
 import ./main { play }
@@ -79,6 +81,40 @@ test "the last city's roommates are those who shared a night there" {
     for id in [copy reno, copy tulsa] { company.lock(id) }
     company.room(reno, ["ann:-2 cy:2- flo:2-", "bo:-3 ed:3-"])
     expect suggested(company, tulsa, cast) == ["cy flo", "ann bo", "di ed"]
+  })
+}
+
+test "pairs ignore dates, so the board may then warn that a turn is out of order" {
+  play(() => {
+    (company, tulsa) = locked_tulsa(rooms: ["Ann Cy", "Di Bo:-2"], in_reno: ["Ann", "Cy Di"])
+    company.set_touring("Ed", false)
+    tab = open_board(company, tulsa)
+    expect warnings(tab).is_empty()
+    tab.click("Suggest again")
+    expect board(tab) == ["Cy Di", "Ann Bo"] and numbers(tab)[..2] == ["101", "102"]
+    expect warnings(tab) == ["Bo has had the lucky room less often."]
+    tab.click("Save rooms")
+    ann = company.manager.send(Server.luck.line()).first_where(it => it.name == "Ann")
+    expect ann?.turns == 2 and ann?.nights == 6
+  })
+}
+
+test "a request for a leaver shows as anyone, but counts where both have beds" {
+  play(() => {
+    (company, tulsa) = locked_tulsa(rooms: ["Ann", "Bo Cy", "Di Ed"])
+    company.as("Bo").send(Server.requests.set(company.id("Ed")))
+    company.as("Ed").send(Server.requests.set(company.id("Bo")))
+    company.set_touring("Ed", false)
+    bos_tab = company.as("Bo").open_tab("/account")
+    expect bos_tab.value("Roommate") == ""
+
+    tab = open_board(company, tulsa)
+    tab.click("Suggest again")
+    expect board(tab) == ["Ann", "Bo Ed", "Cy Di"] and numbers(tab)[..3] == ["101", "102", "103"]
+
+    company.set_touring("Ed", true)
+    bos_tab.reload()
+    expect bos_tab.value("Roommate") == company.id("Ed")
   })
 }
 

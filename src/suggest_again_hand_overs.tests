@@ -2,7 +2,7 @@
 import test_tabs { BrowserTab, css }
 import server/scenarios
 import ./helpers/board {
-  board, drag, hotel_bill, in_room, marked_off_tour, numbers, open_board, set_dates,
+  board, drag, hotel_bill, in_room, marked_off_tour, numbers, open_board, set_dates, warnings,
 }
 import ./helpers/tulsa { locked_tulsa }
 import ./main { play }
@@ -188,6 +188,43 @@ test "a hand-over's steady guest swaps with a sharer who has had more turns" {
     tab.click("Save rooms")
     company.bill(tulsa)
     expect company.balances() == [240.00, 120.00, 240.00, 240.00, 120.00, 240.00]
+  })
+}
+
+test "a sharer with a part stay keeps their dates when they swap into a hand-over" {
+  play(() => {
+    (company, tulsa) = locked_tulsa(
+      rooms: [beside_ann, "Cy:2- Di", "Flo"],
+      in_reno: ["Cy", "Di", "Flo", "Ann Bo"],
+      more_cast: ["Flo"],
+    )
+    tab = open_board(company, tulsa)
+    tab.click("Suggest again")
+    expect board(tab) == ["Cy Bo Ed", "Ann", "Di Flo"]
+      and numbers(tab)[..3] == ["101", "102", "103"]
+    expect tab.texts(css(".own-dates")) == ["Feb 2 – Feb 5", "Feb 1 – Feb 3", "Feb 3 – Feb 5"]
+    expect warnings(tab) == ["More than one sharer is alone, so every sharer pays more."]
+    tab.click("Save rooms")
+    company.bill(tulsa)
+    expect company.balances() == [252.60, 126.32, 189.48, 252.64, 126.32, 252.64]
+  })
+}
+
+test "of two hand-overs, only the one whose guest is due a turn is dealt out" {
+  play(() => {
+    (company, tulsa) = locked_tulsa(
+      rooms: [beside_ann, "Cy Di:-2 Flo:2-", "Gus Hal", "Ivy"],
+      in_reno: ["Di Flo", "Ann", "Bo", "Cy", "Ed", "Gus", "Hal", "Ivy"],
+      more_cast: ["Flo", "Gus", "Hal", "Ivy"],
+    )
+    tab = open_board(company, tulsa)
+    tab.click("Suggest again")
+    expect board(tab) == ["Ann Bo Ed", "Di Flo", "Cy Gus", "Hal Ivy"]
+    expect numbers(tab)[..4] == ["101", "102", "103", "104"] and warnings(tab).is_empty()
+    tab.click("Save rooms")
+    company.bill(tulsa)
+    expect company.balances()
+      == [228.60, 114.30, 228.56, 57.14, 114.30, 171.42, 228.56, 228.56, 228.56]
   })
 }
 
