@@ -6,8 +6,8 @@ import ./stay { Stay }
 // other is their own and stays put, even while it happens to match the city's.
 pub data Dates { check_in: time.Date? = none, check_out: time.Date? = none }
 
-// Whether either is their own. After a correction, they may have all the city's nights even so.
-pub fn Dates.is_part_stay(self) -> Bool { self != Dates {} }
+// Whether either date is their own. After a correction, they may stay throughout even so.
+pub fn Dates.has_own_date(self) -> Bool { self != Dates {} }
 
 pub fn Dates.arrival(self, stay: Stay) -> time.Date { @check_in else stay.check_in }
 pub fn Dates.departure(self, stay: Stay) -> time.Date { @check_out else stay.check_out() }

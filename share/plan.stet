@@ -30,7 +30,7 @@ pub fn with_spare_room(take entries: List<Entry>) -> List<Entry> {
 }
 
 pub fn part_stays_of(list: [Room]) -> PartStays {
-  guests = list.flat_map(room => room.guests.filter(guest => guest.dates.is_part_stay()))
+  guests = list.flat_map(room => room.guests.filter(guest => guest.dates.has_own_date()))
   Map.of(guests, guest => (copy guest.id, guest.dates))
 }
 

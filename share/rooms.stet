@@ -40,7 +40,7 @@ pub fn Room.headcount(self, stay: Stay, night: Int) -> Int {
 }
 
 // If nobody comes or goes, every night is alike, and they needn't be counted one by one.
-fn Room.is_steady(self) -> Bool { @guests.all(guest => not guest.dates.is_part_stay()) }
+fn Room.is_steady(self) -> Bool { @guests.all(guest => not guest.dates.has_own_date()) }
 
 // The nights that the hotel charges for.
 pub fn Room.nights_occupied(self, stay: Stay) -> Int {

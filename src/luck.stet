@@ -45,18 +45,6 @@ pub fn other_cities(db: State, city_id: Str) -> List<City> {
   access.tour(db).filter(((id, _)) => id != city_id).map(((_, city)) => copy city)
 }
 
-// Who should get the lucky room among these sharers, if they can't all be paired.
-pub fn suggest(db: State, sharers: [Text], cities: [City]) -> Text? {
-  claim (result is none) == (sharers.size % 2 == 0)
-  claim if result is some(lucky) {
-    sharers.has(lucky)
-      and every other in sharers { turns_of(lucky, cities) <= turns_of(other, cities) }
-  }
-
-  if sharers.size % 2 == 0 { return none }
-  line_up(db, sharers, cities)[0].id
-}
-
 // They were a sharer who was alone for over half of its nights, and some two people shared a room.
 spec fn had_it(id: Text, city: City) -> Bool {
   (any room in city.rooms {
@@ -86,11 +74,13 @@ pub spec fn is_fair_pick(pick: Text?, sharers: [Text], db: State, city_id: Text)
   }
 }
 
-// Whose turn it is in this city. Its screen and its suggested rooms both go by this.
+// Whose turn it is in this city, if these sharers can't all be paired. Its screen and its suggested
+// rooms both go by this.
 pub fn pick(db: State, city_id: Str, sharers: [Text]) -> Text? {
   claim is_fair_pick(result, sharers, db, city_id)
 
-  suggest(db, sharers, other_cities(db, city_id))
+  if sharers.size % 2 == 0 { return none }
+  line_up(db, sharers, other_cities(db, city_id))[0].id
 }
 
 // The last tie goes by id, which is the order of joining. Anyone could change their name to Aaron.

@@ -71,7 +71,7 @@ spec fn is_fair_offer(offer: Sheet, db: State, id: Text) -> Bool {
   }
 
   // The only sharer who is left alone is the one whose turn it is.
-  goes_by_turns = every person: Text {
+  leaves_just_the_pick_alone = every person: Text {
     suggestion.is_alone(offer.suggested, person)
       == (expected.get(person) == :private_room
         or luck.pick(db, id, choice.sharers(expected)) == person)
@@ -81,7 +81,7 @@ spec fn is_fair_offer(offer: Sheet, db: State, id: Text) -> Bool {
     and plan.is_always_good(offer.suggested, offer.choices)
     and has_nobody_off_tour
     and has_a_bed_for_each_who_asked
-    and goes_by_turns
+    and leaves_just_the_pick_alone
 }
 
 spec fn is_fair_suggestion(
@@ -108,7 +108,7 @@ spec fn is_fair_suggestion(
   staying = still_staying(db, accounts, saved, board, part_stays)
   dealing.are_fit(entries, part_stays, saved)
     and has_a_bed_for_each_who_stays
-    and suggest_again.goes_by_turns(entries, db, id, saved)
+    and suggest_again.is_nobody_alone_out_of_turn(entries, db, id, saved)
     and suggest_again.keeps_hand_overs(entries, db, id, saved, board, part_stays, staying)
 }
 

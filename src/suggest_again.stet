@@ -31,7 +31,7 @@ pub fn new_board(
     }
   }
 
-  claim goes_by_turns(result, db, city_id, city)
+  claim is_nobody_alone_out_of_turn(result, db, city_id, city)
   claim keeps_hand_overs(result, db, city_id, city, board, part_stays, staying)
 
   (kept, places) = making_way(db, city_id, city, board, part_stays, staying)
@@ -39,7 +39,12 @@ pub fn new_board(
 }
 
 // No sharer has a room of their own while another in any of the rooms has had fewer turns.
-pub spec fn goes_by_turns(entries: [Entry], db: State, city_id: Text, city: City) -> Bool {
+pub spec fn is_nobody_alone_out_of_turn(
+  entries: [Entry],
+  db: State,
+  city_id: Text,
+  city: City,
+) -> Bool {
   every lucky: Text {
     every other: Text {
       if is_alone(entries, lucky)
@@ -117,7 +122,7 @@ fn making_way(
     }
   }
 
-  claim is_none_passed_over(kept, db, city_id, sharers_among(outside(kept, staying), city))
+  claim is_no_turn_owed(kept, db, city_id, sharers_among(outside(kept, staying), city))
   claim any guest: Text {
     every at, entry in board {
       not dealing.is_hand_over(entry, part_stays, city)
@@ -129,8 +134,8 @@ fn making_way(
 
   hand_overs = dealing.hand_overs(board, part_stays, city)
   dealt = outside(hand_overs, staying).filter(id => city.choices.get(id) != :private_room)
-  (lucky, guest) = passed_over(db, city_id, hand_overs, dealt, part_stays, city.stay)
-    else return (hand_overs, board)
+  (lucky, guest) =
+    turn_owed(db, city_id, hand_overs, dealt, part_stays, city.stay) else return (hand_overs, board)
 
   prove not dealing.has_bed(hand_overs, lucky)
     and staying.has(lucky)
@@ -157,7 +162,7 @@ fn making_way(
 
 // If a sharer who is dealt out will be left alone, one of them has had no more turns than anyone in
 // these rooms.
-spec fn is_none_passed_over(kept: [Entry], db: State, city_id: Text, dealt: [Text]) -> Bool {
+spec fn is_no_turn_owed(kept: [Entry], db: State, city_id: Text, dealt: [Text]) -> Bool {
   dealt.size % 2 == 0 or any sharer in dealt {
     every other: Text {
       if dealing.has_bed(kept, other) {
@@ -169,7 +174,7 @@ spec fn is_none_passed_over(kept: [Entry], db: State, city_id: Text, dealt: [Tex
 
 // Returns the sharer who would be left alone, and the guest of a hand-over whose turn it is
 // instead.
-fn passed_over(
+fn turn_owed(
   db: State,
   city_id: Str,
   hand_overs: [Entry],
@@ -178,7 +183,7 @@ fn passed_over(
   stay: Stay,
 ) -> (Text, Text)? {
   claim match result {
-    none => is_none_passed_over(hand_overs, db, city_id, dealt)
+    none => is_no_turn_owed(hand_overs, db, city_id, dealt)
     some((sharer, guest)) => dealt.has(sharer)
       and dealing.has_bed(hand_overs, guest)
       and is_due(guest, db, city_id, hand_overs, dealt)
@@ -227,8 +232,8 @@ fn around(
     }
   }
 
-  claim if is_none_passed_over(kept, db, city_id, sharers_among(outside(kept, staying), city)) {
-    goes_by_turns(result, db, city_id, city)
+  claim if is_no_turn_owed(kept, db, city_id, sharers_among(outside(kept, staying), city)) {
+    is_nobody_alone_out_of_turn(result, db, city_id, city)
   }
 
   groups = kept + suggestion.rooms_for(db, manager, city_id, city, outside(kept, staying))

@@ -55,7 +55,7 @@ pub view PartStayDialog(
         />
       </div>
       <footer>
-        if @own.is_part_stay() {
+        if @own.has_own_date() {
           <button type="button" class="ghost" on.click={on.set(Guest { id: @id })}>
             "Whole stay"
           </button>

@@ -47,7 +47,7 @@ view Guest(charge: Charge, name: Str, stay: Stay) {
 
 fn notes_on(sleeper: Sleeper, stay: Stay) -> List<Text> {
   var notes = List<Text>()
-  if sleeper.dates.is_part_stay() { notes.push(words.own_dates(sleeper.dates, stay)) }
+  if sleeper.dates.has_own_date() { notes.push(words.own_dates(sleeper.dates, stay)) }
   if words.nights_alone(sleeper) is some(note) { notes.push(note) }
   notes
 }

@@ -28,8 +28,10 @@ pub fn problem_with(entries: [Entry], part_stays: PartStays, sheet: Sheet) -> Pr
   none
 }
 
-// Returns a sharer who has had the lucky room less than someone who is being given it.
-pub fn passed_over(list: [Room], stay: Stay, line: [Standing]) -> Standing? {
+// Returns a sharer who has had the lucky room less than someone who is being given it. This judges
+// any board, so it goes by who would really get a turn, with their dates. "Suggest again" only asks
+// who would be listed alone, so it can suggest a board that this warns of.
+pub fn sharer_with_fewer_turns(list: [Room], stay: Stay, line: [Standing]) -> Standing? {
   sharers = rooms.everyone(list.filter(room => not room.is_private))
   lucky = rooms.lucky_guests(list, stay)
   next = try line.first_where(it => sharers.has(it.id) and not lucky.has(it.id))

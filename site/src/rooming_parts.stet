@@ -40,7 +40,7 @@ pub view GuestTag(id: Text, sheet: Sheet, children: view()) {
 }
 
 pub view OwnNights(sleeper: Sleeper, name: Str, stay: Stay, on.edit_dates) {
-  if sleeper.dates.is_part_stay() {
+  if sleeper.dates.has_own_date() {
     dates = words.own_dates(sleeper.dates, stay)
     <button class="link own-dates" aria-label="{name}'s dates: {dates}" on.click={on.edit_dates()}>
       {dates}
@@ -95,7 +95,7 @@ pub view Warnings(list: List<Room>, problem: Problem?, unplaced: List<Text>, she
   match problem {
     some(reason) => <p class="alert danger">{reason.explain(sheet.names)}</p>
     none => {
-      if rooming_draft.passed_over(list, sheet.stay, sheet.line) is some(next) {
+      if rooming_draft.sharer_with_fewer_turns(list, sheet.stay, sheet.line) is some(next) {
         <p class="alert warning">"{next.name} has had the lucky room less often."</p>
       }
       if rooming_draft.has_several_alone(list, sheet.stay) {

@@ -32,7 +32,7 @@ view RoomingEditor(id: Text, sheet: Sheet) {
   live problem = rooming_draft.problem_with(@entries, @part_stays, sheet)
   live sleepers = rooms.sleepers(@list, sheet.stay)
   live lucky = rooms.lucky_guests(@list, sheet.stay)
-  live has_part_stay = @sleepers.any(it => it.dates.is_part_stay())
+  live has_own_dates = @sleepers.any(it => it.dates.has_own_date())
 
   // The board's first list has those who aren't at the hotel, and each of the others is a room.
   live lists = List.filled(1, @unplaced) + @entries.map(entry => copy entry.people)
@@ -57,7 +57,7 @@ view RoomingEditor(id: Text, sheet: Sheet) {
     restart on sheet.on_tour
 
     is_untouched_offer =
-      @began.is_empty() and not @has_part_stay and @entries == plan.with_spare_room(@offered)
+      @began.is_empty() and not @has_own_dates and @entries == plan.with_spare_room(@offered)
     @offered = sheet.suggested
     @entries = if is_untouched_offer {
       plan.with_spare_room(@offered)
@@ -74,7 +74,7 @@ view RoomingEditor(id: Text, sheet: Sheet) {
   }
 
   fn set_dates(guest: Guest) {
-    if guest.dates.is_part_stay() {
+    if guest.dates.has_own_date() {
       @part_stays[guest.id] = guest.dates
       @placed_by_hand.push(guest.id)
     } else {
@@ -144,7 +144,7 @@ view RoomingEditor(id: Text, sheet: Sheet) {
         <sortable.Column board={@board} index={at + 1} label="Room {at + 1}" class="beds">
           view row(person) {
             <GuestTag id={person} sheet={sheet}>
-              if @has_part_stay and @sleepers.first_where(it => it.id == person) is some(sleeper) {
+              if @has_own_dates and @sleepers.first_where(it => it.id == person) is some(sleeper) {
                 <OwnNights
                   sleeper={sleeper}
                   name={name_in(sheet, person)}

@@ -30,7 +30,7 @@ pub view SplitSummary(stay: Stay, list: List<Room>) {
 // What the sharers in these rooms divide, and among what.
 fn division(shared: [Room], stay: Stay) -> Text {
   sharers = rooms.sleepers(shared, stay)
-  if sharers.any(it => it.dates.is_part_stay()) {
+  if sharers.any(it => it.dates.has_own_date()) {
     occupied = rooms.nights_occupied(shared, stay).with_noun("room night", "room nights")
     slept = sharers.sum(it => it.nights).with_noun("guest night", "guest nights")
     return "{occupied} over {slept}"

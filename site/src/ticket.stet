@@ -46,7 +46,7 @@ view Outcome(city: ListedCity) {
         {words.bed(bed)}
         if bed.room_number != "" { " · {words.room_name(bed.room_number)}" }
       </b>
-      if bed.dates.is_part_stay() { <span>{words.own_dates(bed.dates, city.stay)}</span> }
+      if bed.dates.has_own_date() { <span>{words.own_dates(bed.dates, city.stay)}</span> }
       <span class="muted">
         "{words.nightly(bed.nightly)} a night, {words.dollars(bed.amount)} in all"
       </span>

@@ -74,7 +74,7 @@ pub fn Company.room(self, city_id: Str, list: [Str]) {
     guests = names.split(' ').list().map(guest_from)
     entries.push(Entry { number: "{101 + at}", people: guests.map(guest => @id(guest.id)) })
     for guest in guests {
-      if guest.dates.is_part_stay() { part_stays[@id(guest.id)] = guest.dates }
+      if guest.dates.has_own_date() { part_stays[@id(guest.id)] = guest.dates }
     }
   }
 
