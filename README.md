@@ -64,7 +64,7 @@ Three things are only tested: which nights a guest's dates stand for, who gets t
 
 These rules about suggested rooms ignore dates, so a sharer whose roommate leaves early may still get a turn ahead of someone who has had fewer. Counting lucky nights, breaking ties, who is paired with whom, and which room number they get are only tested. So is how an open board follows people who leave the tour or come back.
 
-**"Suggest again"** (src/rooming.stet, src/suggest_again.stet, src/dealing.stet). The page sends its whole board, and these are proved of the board that the server sends back:
+**"Suggest again"** (src/rooming.stet, src/suggest_again.stet, src/hand_overs.stet). The page sends its whole board, and these are proved of the board that the server sends back:
 - No sharer has a room of their own while another sharer in any of its rooms, hand-overs included, has had fewer turns in other cities.
 - A room is a hand-over just if it lists three or more people, none of whom asked for privacy, and has no more than two on any of the city's nights. It keeps its place, its number and its guests in their order, apart from the room of at most one guest. That guest has had no more turns than anyone in a hand-over, and fewer than each of the sharers outside one, who are odd in number.
 - No room has more than two people on one night, and nobody who asked for privacy has a roommate.

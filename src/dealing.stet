@@ -1,99 +1,10 @@
-// Finds the hand-overs on a manager's board, and puts a suggestion into its rooms.
+// Puts a suggestion into the rooms of a manager's board.
 part proofs/dealing
 
 import ../share/plan { Entry, PartStays }
-import ../share/rooms
 import ../share/stay { Stay }
+import ./entry_lists { are_fit, has_bed, has_room_of, is_never_crowded }
 import ./state { City }
-
-// Whether someone takes over a bed in this room, so that a new suggestion should leave it alone.
-pub fn is_hand_over(entry: Entry, part_stays: PartStays, city: City) -> Bool {
-  claim result
-    == (entry.people.size >= 3
-      and (every id in entry.people { city.choices.get(id) != :private_room })
-      and is_never_crowded(entry.people, part_stays, city.stay))
-
-  if entry.people.size < 3 { return false }
-  list = plan.as_entered([entry], part_stays, city.choices, city.stay)
-  plan.denied_privacy(entry.people, city.choices) is none
-    and rooms.first_crowded_night(list, city.stay) is none
-}
-
-pub fn hand_overs(board: [Entry], part_stays: PartStays, city: City) -> List<Entry> {
-  claim every room in result { board.has(room) and is_hand_over(room, part_stays, city) }
-  claim every entry in board {
-    if is_hand_over(entry, part_stays, city) { result.has(entry) }
-  }
-
-  claim every id: Text {
-    0 <= plan.times_listed(result, id) <= plan.times_listed(board, id)
-  }
-
-  board.filter(entry => is_hand_over(entry, part_stays, city))
-}
-
-spec fn is_never_crowded(people: [Text], part_stays: PartStays, stay: Stay) -> Bool {
-  every night in 0..stay.nights {
-    people.count(id => plan.dates_of(id, part_stays).has_night(stay, night)) <= 2
-  }
-}
-
-// No room has more than two people on one night, or a roommate for someone who asked for privacy.
-pub spec fn are_fit(entries: [Entry], part_stays: PartStays, city: City) -> Bool {
-  every entry in entries {
-    is_never_crowded(entry.people, part_stays, city.stay)
-      and plan.keeps_privacy(entry.people, city.choices)
-  }
-}
-
-pub fn has_bed(entries: [Entry], id: Text) -> Bool {
-  claim result == (plan.times_listed(entries, id) > 0)
-  claim result == any entry in entries { entry.people.has(id) }
-
-  entries.any(entry => entry.people.has(id))
-}
-
-pub fn guests_of(entries: [Entry]) -> List<Text> {
-  claim every id: Text { result.has(id) == has_bed(entries, id) }
-
-  entries.flat_map(entry => copy entry.people)
-}
-
-pub fn without_room_of(entries: [Entry], guest: Text) -> List<Entry> {
-  claim not has_bed(result, guest) and every entry in result { entries.has(entry) }
-  claim every entry in entries { entry.people.has(guest) or result.has(entry) }
-  claim every id: Text {
-    0 <= plan.times_listed(result, id) <= plan.times_listed(entries, id)
-  }
-
-  entries.filter(entry => not entry.people.has(guest))
-}
-
-// The same rooms, with these two in each other's places.
-pub fn swapped(entries: [Entry], one: Text, other: Text) -> List<Entry> {
-  claim result.size == entries.size
-    and every at, entry in entries { result[at] == swapped_in(entry, one, other) }
-  claim every id: Text {
-    plan.times_listed(result, id) == plan.times_listed(entries, in_place_of(id, one, other))
-  }
-
-  entries.map(entry => swapped_in(entry, one, other))
-}
-
-pub fn swapped_in(entry: Entry, one: Text, other: Text) -> Entry {
-  claim every id: Text {
-    result.people.count(it => it == id)
-      == entry.people.count(it => it == in_place_of(id, one, other))
-  }
-
-  claim if not entry.people.has(one) and not entry.people.has(other) { result == entry }
-
-  Entry { ..entry, people: entry.people.map(id => in_place_of(id, one, other)) }
-}
-
-pub fn in_place_of(id: Text, one: Text, other: Text) -> Text {
-  if id == one { other } else if id == other { one } else { id }
-}
 
 // Puts the suggested people in the board's rooms, whose numbers stay where they were typed. Those
 // whose roommate hasn't changed stay where they are, and the rest fill the rooms that were in use
@@ -173,10 +84,4 @@ fn free_rooms(board: [Entry], suggested: [Entry]) -> List<Int> {
   }
 
   free.sorted_by(at => board[at].people.is_empty())
-}
-
-fn has_room_of(entries: [Entry], group: Entry) -> Bool {
-  claim result == any entry in entries { is_permutation(entry.people, group.people) }
-
-  entries.any(entry => entry.people.sorted() == group.people.sorted())
 }

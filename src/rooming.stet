@@ -12,7 +12,8 @@ import ../share/rooms { Room }
 import ../share/stay { Stay }
 import ./access
 import ./account
-import ./dealing
+import ./entry_lists { are_fit, guests_of, has_bed, is_alone }
+import ./hand_overs { hand_overs_on }
 import ./luck { Standing }
 import ./state { database, City, State }
 import ./suggest_again
@@ -72,7 +73,7 @@ spec fn is_fair_offer(offer: Sheet, db: State, id: Text) -> Bool {
 
   // The only sharer who is left alone is the one whose turn it is.
   leaves_just_the_pick_alone = every person: Text {
-    suggestion.is_alone(offer.suggested, person)
+    is_alone(offer.suggested, person)
       == (expected.get(person) == :private_room
         or luck.pick(db, id, choice.sharers(expected)) == person)
   }
@@ -93,12 +94,12 @@ spec fn is_fair_suggestion(
   part_stays: PartStays,
 ) -> Bool {
   saved = db.cities.row(id) else return false
-  hand_overs = dealing.hand_overs(board, part_stays, saved)
+  hand_overs = hand_overs_on(board, part_stays, saved)
 
   has_a_bed_for_each_who_stays = if every person: Text { plan.times_listed(board, person) <= 1 } {
     every person: Text {
       plan.times_listed(entries, person) == Int(
-        dealing.has_bed(hand_overs, person)
+        has_bed(hand_overs, person)
           or (wants_bed(person, board, db.expected_in(saved))
             and db.may_have_bed(accounts, saved, person))
       )
@@ -106,7 +107,7 @@ spec fn is_fair_suggestion(
   }
 
   staying = still_staying(db, accounts, saved, board, part_stays)
-  dealing.are_fit(entries, part_stays, saved)
+  are_fit(entries, part_stays, saved)
     and has_a_bed_for_each_who_stays
     and suggest_again.is_nobody_alone_out_of_turn(entries, db, id, saved)
     and suggest_again.keeps_hand_overs(entries, db, id, saved, board, part_stays, staying)
@@ -173,7 +174,7 @@ fn still_staying(
 ) -> List<Text> {
   claim every person: Text {
     result.count(it => it == person) == Int(
-      dealing.has_bed(dealing.hand_overs(board, part_stays, city), person)
+      has_bed(hand_overs_on(board, part_stays, city), person)
         or (wants_bed(person, board, db.expected_in(city))
           and db.may_have_bed(accounts, city, person))
     )
@@ -182,14 +183,10 @@ fn still_staying(
   expected = db.expected_in(city)
   is_empty = board.all(entry => entry.people.is_empty())
   welcome = db.possible_guests(accounts, city).filter(person => {
-    if is_empty {
-      (expected.get(person) else :no_bed) != :no_bed
-    } else {
-      dealing.has_bed(board, person)
-    }
+    if is_empty { (expected.get(person) else :no_bed) != :no_bed } else { has_bed(board, person) }
   })
 
-  in_hand_overs = dealing.guests_of(dealing.hand_overs(board, part_stays, city))
+  in_hand_overs = guests_of(hand_overs_on(board, part_stays, city))
   counting.each_once(welcome + in_hand_overs)
 }
 

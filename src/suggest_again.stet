@@ -4,9 +4,11 @@ import server/backend { Staff }
 import ../share/plan { Entry, PartStays }
 import ../share/stay { Stay }
 import ./dealing
+import ./entry_lists { are_fit, guests_of, has_bed, is_alone, swapped, without_room_of }
+import ./hand_overs { hand_overs_on, is_hand_over, still_hand_overs }
 import ./luck
 import ./state { City, State }
-import ./suggestion { is_alone, sharers_among }
+import ./suggestion { sharers_among }
 
 // `staying` is everyone who is to have a bed, in a hand-over or not.
 pub fn new_board(
@@ -18,13 +20,13 @@ pub fn new_board(
   part_stays: PartStays,
   staying: [Text],
 ) -> List<Entry> {
-  spec hand_overs = dealing.hand_overs(board, part_stays, city)
+  spec hand_overs = hand_overs_on(board, part_stays, city)
   proved require every person: Text { staying.count(it => it == person) <= 1 }
   proved require every person: Text {
-    if dealing.has_bed(hand_overs, person) { staying.has(person) }
+    if has_bed(hand_overs, person) { staying.has(person) }
   }
 
-  claim dealing.are_fit(result, part_stays, city)
+  claim are_fit(result, part_stays, city)
   claim if every person: Text { plan.times_listed(board, person) <= 1 } {
     every person: Text {
       plan.times_listed(result, person) == Int(staying.has(person))
@@ -49,7 +51,7 @@ pub spec fn is_nobody_alone_out_of_turn(
     every other: Text {
       if is_alone(entries, lucky)
           and city.choices.get(lucky) != :private_room
-          and dealing.has_bed(entries, other)
+          and has_bed(entries, other)
           and city.choices.get(other) != :private_room {
         luck.turns_elsewhere(db, city_id, lucky) <= luck.turns_elsewhere(db, city_id, other)
       }
@@ -67,10 +69,10 @@ pub spec fn keeps_hand_overs(
   part_stays: PartStays,
   staying: [Text],
 ) -> Bool {
-  hand_overs = dealing.hand_overs(board, part_stays, city)
+  hand_overs = hand_overs_on(board, part_stays, city)
   any guest: Text {
     every at, entry in board {
-      not dealing.is_hand_over(entry, part_stays, city)
+      not is_hand_over(entry, part_stays, city)
         or entries.get(at) == entry
         or (entry.people.has(guest)
           and is_due(
@@ -91,7 +93,7 @@ spec fn is_due(guest: Text, db: State, city_id: Text, hand_overs: [Entry], dealt
   dealt.size % 2 == 1
     and (every other in dealt { turns < luck.turns_elsewhere(db, city_id, other) })
     and every other: Text {
-      if dealing.has_bed(hand_overs, other) { turns <= luck.turns_elsewhere(db, city_id, other) }
+      if has_bed(hand_overs, other) { turns <= luck.turns_elsewhere(db, city_id, other) }
     }
 }
 
@@ -106,14 +108,14 @@ fn making_way(
 ) -> (List<Entry>, List<Entry>) {
   spec kept = result.0
   spec places = result.1
-  spec before = dealing.hand_overs(board, part_stays, city)
+  spec before = hand_overs_on(board, part_stays, city)
   proved require every person: Text {
-    if dealing.has_bed(before, person) { staying.has(person) }
+    if has_bed(before, person) { staying.has(person) }
   }
 
-  claim every room in kept { dealing.is_hand_over(room, part_stays, city) }
+  claim every room in kept { is_hand_over(room, part_stays, city) }
   claim every person: Text {
-    if dealing.has_bed(kept, person) { staying.has(person) }
+    if has_bed(kept, person) { staying.has(person) }
   }
 
   claim if every person: Text { plan.times_listed(board, person) <= 1 } {
@@ -125,39 +127,39 @@ fn making_way(
   claim is_no_turn_owed(kept, db, city_id, sharers_among(outside(kept, staying), city))
   claim any guest: Text {
     every at, entry in board {
-      not dealing.is_hand_over(entry, part_stays, city)
+      not is_hand_over(entry, part_stays, city)
         or (places.get(at) == entry and kept.has(entry))
         or (entry.people.has(guest)
           and is_due(guest, db, city_id, before, sharers_among(outside(before, staying), city)))
     }
   }
 
-  hand_overs = dealing.hand_overs(board, part_stays, city)
+  hand_overs = hand_overs_on(board, part_stays, city)
   dealt = outside(hand_overs, staying).filter(id => city.choices.get(id) != :private_room)
   (lucky, guest) =
     turn_owed(db, city_id, hand_overs, dealt, part_stays, city.stay) else return (hand_overs, board)
 
-  prove not dealing.has_bed(hand_overs, lucky)
+  prove not has_bed(hand_overs, lucky)
     and staying.has(lucky)
     and city.choices.get(lucky) != :private_room
   prove staying.has(guest) and city.choices.get(guest) != :private_room
 
   // Only a bed that's taken on every night is sure to suit the other's dates.
   if not plan.dates_of(guest, part_stays).is_throughout(city.stay) {
-    others = dealing.without_room_of(hand_overs, guest)
+    others = without_room_of(hand_overs, guest)
     prove sharers_among(outside(others, staying), city).has(guest)
     return (others, board)
   }
 
-  proof dealing.still_hand_overs(hand_overs, lucky, guest, part_stays, city)
-  changed = dealing.swapped(hand_overs, lucky, guest)
+  proof still_hand_overs(hand_overs, lucky, guest, part_stays, city)
+  changed = swapped(hand_overs, lucky, guest)
   prove every person: Text {
-    dealing.has_bed(changed, person)
-      == (person == lucky or (person != guest and dealing.has_bed(hand_overs, person)))
+    has_bed(changed, person)
+      == (person == lucky or (person != guest and has_bed(hand_overs, person)))
   }
 
   prove sharers_among(outside(changed, staying), city).has(guest)
-  (changed, dealing.swapped(board, lucky, guest))
+  (changed, swapped(board, lucky, guest))
 }
 
 // If a sharer who is dealt out will be left alone, one of them has had no more turns than anyone in
@@ -165,7 +167,7 @@ fn making_way(
 spec fn is_no_turn_owed(kept: [Entry], db: State, city_id: Text, dealt: [Text]) -> Bool {
   dealt.size % 2 == 0 or any sharer in dealt {
     every other: Text {
-      if dealing.has_bed(kept, other) {
+      if has_bed(kept, other) {
         luck.turns_elsewhere(db, city_id, sharer) <= luck.turns_elsewhere(db, city_id, other)
       }
     }
@@ -185,13 +187,13 @@ fn turn_owed(
   claim match result {
     none => is_no_turn_owed(hand_overs, db, city_id, dealt)
     some((sharer, guest)) => dealt.has(sharer)
-      and dealing.has_bed(hand_overs, guest)
+      and has_bed(hand_overs, guest)
       and is_due(guest, db, city_id, hand_overs, dealt)
   }
 
   if hand_overs.is_empty() { return none }
   lucky = try luck.pick(db, city_id, dealt)
-  guests = dealing.guests_of(hand_overs)
+  guests = guests_of(hand_overs)
   line = luck.line_up(db, guests + [lucky], luck.other_cities(db, city_id))
 
   // A tie goes to whoever disturbs a hand-over least, and then by the line.
@@ -199,7 +201,7 @@ fn turn_owed(
     it => (it.turns, it.id != lucky, not plan.dates_of(it.id, part_stays).is_throughout(stay))
   )
 
-  prove every other in dealing.guests_of(hand_overs) {
+  prove every other in guests_of(hand_overs) {
     luck.turns_elsewhere(db, city_id, first.id) <= luck.turns_elsewhere(db, city_id, other)
   }
 
@@ -218,8 +220,8 @@ fn around(
   staying: [Text],
 ) -> List<Entry> {
   proved require every person: Text { staying.count(it => it == person) <= 1 }
-  proved require every room in kept { dealing.is_hand_over(room, part_stays, city) }
-  claim dealing.are_fit(result, part_stays, city)
+  proved require every room in kept { is_hand_over(room, part_stays, city) }
+  claim are_fit(result, part_stays, city)
   claim every at, entry in board {
     if kept.has(entry) { result.get(at) == entry }
   }
@@ -228,7 +230,7 @@ fn around(
     plan.times_listed(board, person) <= 1 and plan.times_listed(kept, person) <= 1
   } {
     every person: Text {
-      plan.times_listed(result, person) == Int(staying.has(person) or dealing.has_bed(kept, person))
+      plan.times_listed(result, person) == Int(staying.has(person) or has_bed(kept, person))
     }
   }
 
@@ -239,8 +241,7 @@ fn around(
   groups = kept + suggestion.rooms_for(db, manager, city_id, city, outside(kept, staying))
   prove every person: Text {
     plan.times_listed(groups, person)
-      == plan.times_listed(kept, person)
-        + Int(staying.has(person) and not dealing.has_bed(kept, person))
+      == plan.times_listed(kept, person) + Int(staying.has(person) and not has_bed(kept, person))
   }
 
   dealt = dealing.dealt_out(groups, board)
@@ -248,8 +249,8 @@ fn around(
   proof dealing.fit_in_any_order(dealt, groups, part_stays, city)
   spec sharers = sharers_among(outside(kept, staying), city)
   prove every person: Text {
-    if dealing.has_bed(dealt, person) and city.choices.get(person) != :private_room {
-      sharers.has(person) or dealing.has_bed(kept, person)
+    if has_bed(dealt, person) and city.choices.get(person) != :private_room {
+      sharers.has(person) or has_bed(kept, person)
     }
   }
 
@@ -265,8 +266,8 @@ fn around(
 fn outside(kept: [Entry], staying: [Text]) -> List<Text> {
   claim every person: Text {
     result.count(it => it == person)
-      == if dealing.has_bed(kept, person) { 0 } else { staying.count(it => it == person) }
+      == if has_bed(kept, person) { 0 } else { staying.count(it => it == person) }
   }
 
-  staying.filter(id => not dealing.has_bed(kept, id))
+  staying.filter(id => not has_bed(kept, id))
 }

@@ -3,7 +3,8 @@ import random
 import server/scenarios
 import ../share/plan { Entry }
 import ../share/rooms { guest_from }
-import ./dealing { dealt_out, has_bed }
+import ./dealing { dealt_out }
+import ./entry_lists { has_bed }
 import ./helpers/company { Company, company_of, stay_in }
 import ./helpers/tulsa { tulsa_stay }
 import ./main { play }

@@ -1,7 +1,8 @@
-// The rooming list that a manager is offered to start from.
+// Who should share with whom. It's a manager's first offer, and "Suggest again" deals by it too.
 import server/backend { Staff }
 import ../share/plan { Entry }
 import ./access
+import ./entry_lists { is_alone }
 import ./luck
 import ./pairing
 import ./state { City, State }
@@ -57,10 +58,6 @@ pub fn rooms_for(
 
 pub spec fn sharers_among(staying: [Text], city: City) -> [Text] {
   staying.filter(id => city.choices.get(id) != :private_room)
-}
-
-pub spec fn is_alone(entries: [Entry], person: Text) -> Bool {
-  any entry in entries { entry.people == [person] }
 }
 
 fn all_but(lucky: [Text], sharers: [Text]) -> List<Text> {

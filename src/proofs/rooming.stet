@@ -17,7 +17,7 @@ pub fn screens_agree(
   page = tour.city(user, db, id) catch _ { return proof_only(false) }
   proof_only(
     (page.lucky_next == person)
-      == (page.choices.get(person) == :sharing and suggestion.is_alone(offered.suggested, person))
+      == (page.choices.get(person) == :sharing and is_alone(offered.suggested, person))
   )
 }
 
