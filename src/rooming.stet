@@ -12,8 +12,7 @@ import ../share/rooms { Room }
 import ../share/stay { Stay }
 import ./access
 import ./account
-import ./entry_lists { are_fit, guests_of, has_bed, is_alone }
-import ./hand_overs { hand_overs_on }
+import ./entry_lists { is_alone }
 import ./luck { Standing }
 import ./state { database, City, State }
 import ./suggest_again
@@ -52,10 +51,10 @@ export query suggest(
     and last Database<State>.members(_) returned accounts
     and succeeds == (db.cities.row(id)?.stage == :locked)
     and if succeeds {
-      is_fair_suggestion(result, db, accounts, id, board, part_stays)
+      suggest_again.is_fair_suggestion(result, db, accounts, id, board, part_stays)
     }
 
-  suggest_for(manager, database.state(), database.members(), id, board, part_stays)
+  suggest_again.new_board(manager, database.state(), database.members(), id, board, part_stays)
 }
 
 spec fn is_fair_offer(offer: Sheet, db: State, id: Text) -> Bool {
@@ -85,40 +84,6 @@ spec fn is_fair_offer(offer: Sheet, db: State, id: Text) -> Bool {
     and leaves_just_the_pick_alone
 }
 
-spec fn is_fair_suggestion(
-  entries: [Entry],
-  db: State,
-  accounts: Members,
-  id: Text,
-  board: [Entry],
-  part_stays: PartStays,
-) -> Bool {
-  saved = db.cities.row(id) else return false
-  hand_overs = hand_overs_on(board, part_stays, saved)
-
-  has_a_bed_for_each_who_stays = if every person: Text { plan.times_listed(board, person) <= 1 } {
-    every person: Text {
-      plan.times_listed(entries, person) == Int(
-        has_bed(hand_overs, person)
-          or (wants_bed(person, board, db.expected_in(saved))
-            and db.may_have_bed(accounts, saved, person))
-      )
-    }
-  }
-
-  staying = still_staying(db, accounts, saved, board, part_stays)
-  are_fit(entries, part_stays, saved)
-    and has_a_bed_for_each_who_stays
-    and suggest_again.is_nobody_alone_out_of_turn(entries, db, id, saved)
-    and suggest_again.keeps_hand_overs(entries, db, id, saved, board, part_stays, staying)
-}
-
-// They're in a room, or else the board is empty and they'd be in the first offer.
-spec fn wants_bed(person: Text, board: [Entry], expected: Choices) -> Bool {
-  if any entry in board { entry.people.size > 0 } { return plan.times_listed(board, person) > 0 }
-  expected.get(person) is some(:sharing | :private_room)
-}
-
 fn sheet_for(manager: Staff, db: State, accounts: Members, id: Text) -> Sheet {
   claim succeeds == (db.cities.row(id)?.stage == :locked)
   claim if succeeds { is_fair_offer(result, db, id) }
@@ -144,50 +109,6 @@ fn sheet_for(manager: Staff, db: State, accounts: Members, id: Text) -> Sheet {
     names: account.names_of(db, guests),
     requests,
   }
-}
-
-fn suggest_for(
-  manager: Staff,
-  db: State,
-  accounts: Members,
-  id: Text,
-  board: [Entry],
-  part_stays: PartStays,
-) -> List<Entry> {
-  claim succeeds == (db.cities.row(id)?.stage == :locked)
-  claim if succeeds {
-    is_fair_suggestion(result, db, accounts, id, board, part_stays)
-  }
-
-  city = access.city_to_room(db, id)
-  staying = still_staying(db, accounts, city, board, part_stays)
-  suggest_again.new_board(db, manager, id, city, board, part_stays, staying)
-}
-
-// Who has a bed after "Suggest again". A hand-over's guest keeps theirs even if it can't be saved.
-fn still_staying(
-  db: State,
-  accounts: Members,
-  city: City,
-  board: [Entry],
-  part_stays: PartStays,
-) -> List<Text> {
-  claim every person: Text {
-    result.count(it => it == person) == Int(
-      has_bed(hand_overs_on(board, part_stays, city), person)
-        or (wants_bed(person, board, db.expected_in(city))
-          and db.may_have_bed(accounts, city, person))
-    )
-  }
-
-  expected = db.expected_in(city)
-  is_empty = board.all(entry => entry.people.is_empty())
-  welcome = db.possible_guests(accounts, city).filter(person => {
-    if is_empty { (expected.get(person) else :no_bed) != :no_bed } else { has_bed(board, person) }
-  })
-
-  in_hand_overs = guests_of(hand_overs_on(board, part_stays, city))
-  counting.each_once(welcome + in_hand_overs)
 }
 
 // `seen` is the rooming list that they began from, so two managers can't overwrite each other.
