@@ -110,3 +110,18 @@ test "dates that aren't saved are asked about, and keep a leaver in their room" 
     expect tab.is_visible("Off tour") and in_room(tab, "Room 2") == ["Bo", "Cy"]
   })
 }
+
+test "a reload only puts a typed room number back if no dates were lost with it" {
+  play(() => {
+    (company, tulsa) = locked_tulsa(rooms: ["Ann Bo", "Cy Di"])
+    tab = open_board(company, tulsa)
+    (check_out, number) = each(("2027-02-03", "101"), ("2027-02-05", "314"))
+    is_typed_first = each(true, false)
+    if is_typed_first { tab.type("Number of room 1", "314") }
+    set_dates(tab, "Bo", check_out: check_out)
+    if not is_typed_first { tab.type("Number of room 1", "314") }
+    tab.reload()
+    test_tabs.wait(15s)
+    expect tab.value("Number of room 1") == number and tab.count(css(".own-dates")) == 0
+  })
+}

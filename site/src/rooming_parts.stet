@@ -1,11 +1,9 @@
 // What the rooming screen says about each person, each room and the whole list.
 import icons { Icon }
-import locale
 import ../../share/plan { Problem }
 import ../../share/rooms { Room, Sleeper }
 import ../../share/stay { Stay }
 import ../../src/rooming { Sheet }
-import ./rooming_draft
 import ./split_summary { SplitSummary }
 import ./words
 
@@ -75,35 +73,4 @@ pub view Preview(list: List<Room>, problem: Problem?, stay: Stay) {
       <p class="empty">"The charges will show once the rooms are in order."</p>
     }
   </section>
-}
-
-// With more people than this, a warning counts them. "Not at the hotel" has all their names.
-const most_named = 3
-
-// Says why the list can't be saved, or what may be unfair about it.
-pub view Warnings(list: List<Room>, problem: Problem?, unplaced: List<Text>, sheet: Sheet) {
-  live left_out = unplaced.filter(id => {
-    sheet.on_tour.has(id) and sheet.choices.get(id) is some(:sharing | :private_room)
-  })
-
-  live who: Text = if @left_out.size > most_named {
-    "{@left_out.size} people"
-  } else {
-    locale.list(@left_out.map(id => words.name(sheet.names, id)))
-  }
-
-  match problem {
-    some(reason) => <p class="alert danger">{reason.explain(sheet.names)}</p>
-    none => {
-      if rooming_draft.sharer_with_fewer_turns(list, sheet.stay, sheet.line) is some(next) {
-        <p class="alert warning">"{next.name} has had the lucky room less often."</p>
-      }
-      if rooming_draft.has_several_alone(list, sheet.stay) {
-        <p class="alert warning">"More than one sharer is alone, so every sharer pays more."</p>
-      }
-    }
-  }
-  if not @left_out.is_empty() {
-    <p class="alert warning">"{@who} asked for a bed, but won't have one or be charged."</p>
-  }
 }
