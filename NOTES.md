@@ -89,9 +89,9 @@ Cities and choices
 
 Leaving the tour
 - Someone who leaves keeps their bill, their lucky turns and any room that's saved for them.
-- Someone who is off tour isn't counted or listed in a city, even once it's billed. If they come
-  back, the choice that they had at the lock stands. They count again if they were on tour at the
-  lock. Otherwise they aren't offered a room there, but a manager can give them a bed.
+- Someone who is off tour isn't counted or listed in a city's choices, even once it's billed. If they
+  come back, the choice that they had at the lock stands. They count again if they were on tour at
+  the lock. Otherwise they aren't offered a room there, but a manager can give them a bed.
 - Someone who leaves after the lock may have slept there, so a manager can still put them in a room.
   The board marks them "Off tour", in a room or not, and doesn't warn that they have no bed.
 - A bed can't be saved for someone who has no saved room in that city, if their invitation has been
@@ -106,8 +106,8 @@ Suggestions
 - The lucky room is only a suggestion. A manager may give it to someone else, or leave several
   sharers alone, and then all the empty beds are spread across the sharers.
 - A lucky turn counts as soon as that city's rooms are saved, so cities whose rooms aren't saved yet
-  may all name the same person. The first in line has had the fewest turns, then the fewest lucky
-  nights, even ones that made no turn, then has waited longest, and then joined the company first.
+  may all name the same person. Among those with equal turns and equal lucky nights, counting ones
+  that made no turn, the first in line has waited longest, and then joined the company first.
 - Suggested rooms pair those who asked for each other, and then those who shared in the city before.
 - "Suggest again" deals out those who are in any room but a hand-over, among themselves. On an empty
   board, it goes back to those on tour who asked for a bed. Room numbers stay, and so do guests whose
@@ -124,7 +124,8 @@ The board
   is their own, and stays put through corrections and saves until a manager sets their dates again.
   It's still shown as their own while it happens to match the city's.
 - A room may list more than two sharers. A refusal names the first night that any room is crowded.
-- Rooms that aren't saved aren't kept, so a manager is asked before they leave a changed board.
+- Rooms that aren't saved aren't kept, so a manager is asked before they leave a changed board,
+  except by "Cancel".
 - The board is dimmed and takes no changes while it saves, or while another screen loads. If the save
   fails, it takes them again. "Save rooms" can't be pressed while a suggestion is on its way.
 - Its warnings scroll if they'd cover more than half of the window. The one about people with no bed
