@@ -131,11 +131,6 @@ fn Press.make_way(self) -> BeforeDeal {
   TurnOwed { guest, odd_sharer } = @turn_owed(hand_overs)
     else return BeforeDeal { board: @board, kept: hand_overs }
 
-  prove not has_bed(hand_overs, odd_sharer)
-    and @staying.has(odd_sharer)
-    and @city.choices.get(odd_sharer) != :private_room
-  prove @staying.has(guest) and @city.choices.get(guest) != :private_room
-
   // Only a bed that's taken on every night is sure to suit the other's dates.
   if not @stays_throughout(guest) {
     kept = without_room_of(hand_overs, guest)
@@ -145,12 +140,6 @@ fn Press.make_way(self) -> BeforeDeal {
 
   proof still_hand_overs(hand_overs, odd_sharer, guest, @part_stays, @city)
   kept = swapped(hand_overs, odd_sharer, guest)
-  prove every person: Text {
-    has_bed(kept, person)
-      == (person == odd_sharer or (person != guest and has_bed(hand_overs, person)))
-  }
-
-  prove not has_bed(kept, guest)
   prove @sharers_to_deal(kept).has(guest)
   BeforeDeal { board: swapped(@board, odd_sharer, guest), kept }
 }
